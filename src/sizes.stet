@@ -1,0 +1,74 @@
+// The engineer's table of pipe sizes, and the choice of a size for a flow.
+import ./units { Diameter, Flow, LitresPerSecond, Slope }
+
+pub data PipeSize { diameter: Diameter, capacity: Flow, min_slope: Slope }
+
+pub type SizeTable { pub readonly rows: List<PipeSize> }
+  claim @rows.size > 0, "the table needs at least one size"
+  claim is_rising(@rows), "the diameters have to rise from row to row"
+
+spec fn is_rising(rows: [PipeSize]) -> Bool {
+  every j in 0..rows.size {
+    every i in 0..j { rows[i].diameter < rows[j].diameter }
+  }
+}
+
+pub table TableError | message: Str {
+  repeated_diameter  | "The table already has that diameter."
+  last_size          | "The table needs at least one size."
+}
+
+// Concrete pipes flowing full at about 0.9 m/s, by Manning's formula with n = 0.013.
+pub fn SizeTable.standard() -> SizeTable {
+  SizeTable {
+    rows: [
+      PipeSize { diameter: 300, capacity: 64, min_slope: 0.44 },
+      PipeSize { diameter: 375, capacity: 99, min_slope: 0.32 },
+      PipeSize { diameter: 450, capacity: 145, min_slope: 0.26 },
+      PipeSize { diameter: 525, capacity: 197, min_slope: 0.21 },
+      PipeSize { diameter: 600, capacity: 253, min_slope: 0.17 },
+      PipeSize { diameter: 750, capacity: 401, min_slope: 0.13 },
+      PipeSize { diameter: 900, capacity: 572, min_slope: 0.1 },
+      PipeSize { diameter: 1200, capacity: 1031, min_slope: 0.07 },
+    ],
+  }
+}
+
+pub fn SizeTable.add(edit self, size: PipeSize) {
+  claim fails == (old @rows).any(row => row.diameter == size.diameter)
+  claim if succeeds { @rows.has(size) }
+
+  if @rows.any(row => row.diameter == size.diameter) { fail TableError.repeated_diameter }
+  position = @rows.find_where(row => row.diameter > size.diameter) else @rows.size
+  @rows.insert(position, size)
+}
+
+pub fn SizeTable.remove(edit self, row: Size) {
+  require row < @rows.size
+
+  if @rows.size == 1 { fail TableError.last_size }
+  @rows.remove(row)
+}
+
+// Returns the smallest size that carries the flow. If none does, it returns the largest, so that
+// the rest of the drain can still be worked out.
+pub fn SizeTable.size_for(self, flow: LitresPerSecond) -> PipeSize {
+  claim @rows.has(result)
+  claim every row in @rows {
+    if row.capacity >= flow { result.capacity >= flow and result.diameter <= row.diameter }
+  }
+
+  claim result.capacity >= flow or every row in @rows { row.diameter <= result.diameter }
+
+  @rows[@rows.find_where(row => row.capacity >= flow) else (@rows.size - 1)]
+}
+
+// This holds even for a table whose capacities don't rise with its diameters.
+pub proof fn more_flow_never_gets_a_smaller_size(
+  sizes: SizeTable,
+  less: LitresPerSecond,
+  more: LitresPerSecond,
+) {
+  require less <= more
+  claim sizes.size_for(less).diameter <= sizes.size_for(more).diameter
+}
