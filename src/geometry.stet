@@ -1,0 +1,83 @@
+// Places on the street plan, which are in whole metres, and distances along lines, which are in
+// millimetres.
+
+pub const max_coordinate = 100_000
+
+pub type Coordinate = Int where -max_coordinate <= it <= max_coordinate
+
+pub data Point { east: Coordinate, north: Coordinate }
+pub data Segment { from: Point, to: Point }
+
+// A part of a segment, given by its distances from the segment's start.
+pub data Stretch { from: Size, to: Size }
+
+data Offset { east: Int, north: Int }
+
+fn Point.offset_to(self, other: Point) -> Offset {
+  Offset { east: other.east - @east, north: other.north - @north }
+}
+
+fn Offset.dot(self, other: Offset) -> Int { @east * other.east + @north * other.north }
+fn Offset.cross(self, other: Offset) -> Int { @east * other.north - @north * other.east }
+
+// This rounds up, so that a pipe's true slope is never less than its stated one.
+pub fn Point.distance_to(self, other: Point) -> Size {
+  offset = @offset_to(other)
+  squared = offset.dot(offset) * 1_000_000
+  root = squared.isqrt()
+  if root * root < squared { root + 1 } else { root }
+}
+
+pub fn Segment.length(self) -> Size { @from.distance_to(@to) }
+
+fn Segment.direction(self) -> Offset { @from.offset_to(@to) }
+
+// This is positive to the left of the segment's line, negative to its right and 0 on it.
+fn Segment.side_of(self, point: Point) -> Int { @direction().cross(@from.offset_to(point)) }
+
+// How far along the segment a point lies, from 0 at its start to `progress(to)` at its end.
+fn Segment.progress(self, point: Point) -> Int { @direction().dot(@from.offset_to(point)) }
+
+// The stretch between two fractions of the length, rounded outward.
+fn Segment.stretch(self, from: Int, to: Int, whole: Int) -> Stretch {
+  Stretch {
+    from: @length().mul_div(from, whole, :down) else panic("a part is no longer than the whole"),
+    to: @length().mul_div(to, whole, :up) else panic("a part is no longer than the whole"),
+  }
+}
+
+// Returns the part of this segment that the other one crosses, touches or runs along.
+pub fn Segment.meeting(self, other: Segment) -> Stretch? {
+  require @from != @to
+
+  (first_side, last_side) = (@side_of(other.from), @side_of(other.to))
+  if first_side == 0 and last_side == 0 { return @overlap(other) }
+
+  (start_side, end_side) = (other.side_of(@from), other.side_of(@to))
+  if first_side.sign() == last_side.sign() or start_side.sign() == end_side.sign() { return none }
+  @stretch(start_side.abs(), start_side.abs(), start_side.abs() + end_side.abs())
+}
+
+// The other segment has to lie on this one's line.
+fn Segment.overlap(self, other: Segment) -> Stretch? {
+  whole = @progress(@to)
+  from = max(min(@progress(other.from), @progress(other.to)), 0)
+  to = min(max(@progress(other.from), @progress(other.to)), whole)
+  if from <= to { @stretch(from, to, whole) } else { none }
+}
+
+// Returns where the segment passes a point that's at most `reach` metres to one side of it.
+pub fn Segment.passing(self, point: Point, reach: Int) -> Stretch? {
+  require @from != @to
+
+  (progress, whole) = (@progress(point), @progress(@to))
+  is_near = @side_of(point).abs() * 1000 <= reach * @length()
+  if is_near and 0 <= progress <= whole { @stretch(progress, progress, whole) } else { none }
+}
+
+// The distance from a point to the nearest part of the segment.
+pub fn Segment.distance_to(self, point: Point) -> Int {
+  if @progress(point) <= 0 { return @from.distance_to(point) }
+  if @progress(point) >= @progress(@to) { return @to.distance_to(point) }
+  @side_of(point).abs() * 1_000_000 / @length()
+}
