@@ -1,0 +1,149 @@
+// Lays one straight pipe as high as it can go. All lengths and levels here are in millimetres, and
+// the levels are those of the pipe's crown, which is its top.
+
+// A place where the pipe has to be at or below `ceiling`, unless it can pass over what's there.
+pub data Limit { at: Size, ceiling: Int, way_over: Floor? = none }
+
+// To pass over something, the pipe has to be at or above `level` here.
+pub data Floor { at: Size, level: Int }
+
+fn Limit.is_within(self, length: Size) -> Bool {
+  @at <= length and (@way_over?.at else 0) <= length
+}
+
+// The route of a pipe. It can't start above `top`, and has to drop by at least `min_fall`.
+pub data Span { length: Size, min_fall: Size, top: Int, limits: List<Limit> }
+  where length > 0 and limits.all(limit => limit.is_within(length))
+
+// The levels at a pipe's two ends.
+pub data Grade { start: Int, end: Int }
+
+// The level at a distance along the pipe, times its length, so that nothing is rounded.
+pub spec fn scaled_level(start: Int, end: Int, length: Int, at: Int) -> Int {
+  start * (length - at) + end * at
+}
+
+pub spec fn keeps_to(limit: Limit, length: Int, start: Int, end: Int) -> Bool {
+  scaled_level(start, end, length, limit.at) <= limit.ceiling * length
+    or (limit.way_over is some(floor)
+      and scaled_level(start, end, length, floor.at) >= floor.level * length)
+}
+
+pub spec fn Span.allows(self, start: Int, end: Int) -> Bool {
+  start <= @top
+    and start - end >= @min_fall
+    and every limit in @limits { keeps_to(limit, @length, start, end) }
+}
+
+// Returns the grade that ends highest, and of those, the one that starts highest. A higher end is
+// never worse for the pipes below, since water can drop in a manhole.
+pub fn Span.highest_grade(self) -> Grade {
+  claim @allows(result.start, result.end)
+  claim every start: Int {
+    every end: Int {
+      if @allows(start, end) { end <= result.end }
+    }
+  }
+
+  // A steeper pipe may get over one main and under the next, so no end can be skipped. This search
+  // goes no deeper than the mains that are in the way are thick.
+  var end = @highest_end_without_mains()
+  loop {
+    invariant every start: Int {
+      every other: Int {
+        if @allows(start, other) { other <= end }
+      }
+    }
+
+    if @highest_start(end) is some(start) { return Grade { start, end } }
+    end -= 1
+  }
+}
+
+fn Span.highest_end_without_mains(self) -> Int {
+  claim every start: Int {
+    every end: Int {
+      if @allows(start, end) { end <= result }
+    }
+  }
+
+  var highest = @top - @min_fall
+  for limit in @limits {
+    invariant every start: Int {
+      every end: Int {
+        if @allows(start, end) { end <= highest }
+      }
+    }
+
+    if limit.way_over is none { highest = min(highest, @highest_end_under(limit)) }
+  }
+
+  highest
+}
+
+fn Span.highest_end_under(self, limit: Limit) -> Int {
+  require limit.at <= @length and limit.way_over is none
+  claim every start: Int {
+    every end: Int {
+      if start - end >= @min_fall and keeps_to(limit, @length, start, end) { end <= result }
+    }
+  }
+
+  limit.ceiling - (@min_fall * (@length - limit.at)).ceil_div(@length)
+}
+
+fn Span.highest_start(self, end: Int) -> Int? {
+  claim if result is some(start) { @allows(start, end) }
+  claim every other: Int {
+    if @allows(other, end) { result is some(start) and other <= start }
+  }
+
+  var start = @top
+  while start - end >= @min_fall {
+    invariant start <= @top
+    invariant every other: Int {
+      if @allows(other, end) { other <= start }
+    }
+
+    broken = @first_broken(Grade { start, end }) else return start
+    start = try @start_under(@limits[broken], Grade { start, end })
+  }
+
+  none
+}
+
+// Lowers the start of a grade that breaks a limit, just far enough to pass under it.
+fn Span.start_under(self, limit: Limit, broken: Grade) -> Int? {
+  require limit.is_within(@length)
+  proved require not keeps_to(limit, @length, broken.start, broken.end)
+  claim every other: Int {
+    if other <= broken.start and keeps_to(limit, @length, other, broken.end) {
+      result is some(start) and other <= start
+    }
+  }
+
+  if limit.at == @length { return none }
+  broken.end + ((limit.ceiling - broken.end) * @length).floor_div(@length - limit.at)
+}
+
+fn Span.first_broken(self, grade: Grade) -> Size? {
+  @limits.find_where(limit => not @is_clear(grade, limit))
+}
+
+fn Span.is_clear(self, grade: Grade, limit: Limit) -> Bool {
+  claim result == keeps_to(limit, @length, grade.start, grade.end)
+
+  fall = grade.start - grade.end
+  if grade.end + (fall * (@length - limit.at)).ceil_div(@length) <= limit.ceiling { return true }
+  floor = limit.way_over else return false
+  grade.end + (fall * (@length - floor.at)).floor_div(@length) >= floor.level
+}
+
+// Returns the position of the limit that keeps the highest grade from ending any higher, or none
+// if it's `top` that does. A main is named only when nothing else is in the way.
+pub fn Span.holding_down(self, highest: Grade) -> Size? {
+  raised = Grade { start: highest.end + 1 + @min_fall, end: highest.end + 1 }
+  ground = @limits.find_where(limit => limit.way_over is none and not @is_clear(raised, limit))
+  if ground is not none or raised.start > @top { return ground }
+  some(@first_broken(raised) else panic("the highest grade can't be raised"))
+}

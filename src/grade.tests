@@ -1,0 +1,68 @@
+// A pipe of 100 m, which can start at 10 m and has to fall half a metre.
+fn span(take limits: List<Limit>) -> Span {
+  Span { length: 100_000, min_fall: 500, top: 10_000, limits }
+}
+
+fn main_at(at: Size, under: Int, over: Int) -> Limit {
+  Limit { at, ceiling: under, way_over: Floor { at, level: over } }
+}
+
+fn laid(take limits: List<Limit>) -> (Int, Int, Size?) {
+  route = span(limits)
+  grade = route.highest_grade()
+  (grade.start, grade.end, route.holding_down(grade))
+}
+
+test "under level ground a pipe has its least slope" {
+  expect laid([Limit { at: 100_000, ceiling: 10_000 }]) == (10_000, 9500, none)
+}
+
+test "a pipe follows steep ground down" {
+  expect laid([Limit { at: 100_000, ceiling: 7000 }]) == (10_000, 7000, 0)
+}
+
+test "a dip lowers the start, so that no more height is lost than has to be" {
+  expect laid([Limit { at: 20_000, ceiling: 9000 }]) == (9100, 8600, 0)
+}
+
+test "a pipe goes over a main if it just can, and otherwise under" {
+  expect laid([main_at(50_000, 8500, 9750)]) == (10_000, 9500, none)
+  expect laid([main_at(50_000, 8500, 9751)]) == (8750, 8250, 0)
+}
+
+test "going under one main can force a pipe under the next" {
+  expect laid([main_at(80_000, 7500, 8700), main_at(20_000, 8900, 10_100)]) == (7900, 7400, 0)
+}
+
+test "a steeper pipe gets over one main and under the next" {
+  expect laid([main_at(0, 7000, 10_000), main_at(80_000, 8800, 9900)]) == (10_000, 8500, 0)
+}
+
+type Small = Int where 0 <= it <= 12
+
+test "no grade is higher, when every one is tried" (
+  marks: List<(Small, Small, Small?)>,
+  min_fall: Small,
+) {
+  limits = marks.first_items(4).map(((at, ceiling, thickness)) => {
+    Limit { at, ceiling, way_over: thickness.map(extra => Floor { at, level: ceiling + extra }) }
+  })
+
+  var best: Grade? = none
+  for end in -12..=12 {
+    for start in (end + min_fall)..=12 {
+      is_allowed = limits.all(limit => {
+        twelfths = 12 * start - (start - end) * limit.at
+        twelfths <= 12 * limit.ceiling
+          or (limit.way_over is some(floor) and twelfths >= 12 * floor.level)
+      })
+
+      if is_allowed { best = Grade { start, end } }
+    }
+  }
+
+  route = Span { length: 12, min_fall, top: 12, limits }
+  grade = route.highest_grade()
+  expect best == grade
+  expect route.holding_down(grade) is not none or grade.end == 12 - min_fall
+}
