@@ -1,0 +1,134 @@
+// One pipe of the drain, laid under the ground and past the mains on its route. Lengths and levels
+// are in millimetres.
+import ./geometry { Segment }
+import ./grade { Floor, Grade, Limit, Span, scaled_level }
+import ./network { Structure }
+import ./plan { Crossing, PassedSpot, Plan }
+import ./sizes { PipeSize }
+import ./units { Level, Percent }
+
+// A slope of 100%, in a Percent's units.
+const whole_slope = 100_000
+
+pub type Obstacle = low_spot(name: Text) | crossing(main: Text)
+
+pub fn Obstacle.description(self) -> Text {
+  match self {
+    :low_spot(name) => "the low spot at {name}"
+    :crossing(main) => "the crossing of main {main}"
+  }
+}
+
+// What keeps a pipe from ending any higher, and how far along the pipe it is.
+pub data Hold { obstacle: Obstacle, along: Size }
+
+pub data Pipe {
+  from: Structure,
+  to: Structure,
+  size: PipeSize,
+  length: Size,
+  crown: Grade,
+  spots: List<PassedSpot>,
+  crossings: List<Crossing>,
+  // This is none if it's the pipes above that hold this one down.
+  hold: Hold?,
+}
+
+pub fn Pipe.name(self) -> Text { "{@from.name}-{@to.name}" }
+pub fn Pipe.route(self) -> Segment { Segment { from: @from.at, to: @to.at } }
+pub fn Pipe.start_invert(self) -> Int { @crown.start - @size.diameter }
+pub fn Pipe.end_invert(self) -> Int { @crown.end - @size.diameter }
+fn Pipe.fall(self) -> Int { @crown.start - @crown.end }
+pub fn Pipe.slope(self) -> Percent { Percent.units(@fall() * whole_slope / @length) }
+pub fn Pipe.crown_at(self, along: Int) -> Int { @crown.start - @fall() * along / @length }
+
+pub fn Pipe.passes_over(self, crossing: Crossing) -> Bool {
+  @crown_at(crossing.along.to) > crossing.main.top.units
+}
+
+// The height between the pipe and a main that it crosses.
+pub fn Pipe.gap_to(self, crossing: Crossing) -> Int {
+  top = crossing.main.top.units
+  if @passes_over(crossing) { return @crown_at(crossing.along.to) - @size.diameter - top }
+  top - crossing.main.diameter - @crown_at(crossing.along.from)
+}
+
+pub spec fn Pipe.falls_enough(self) -> Bool {
+  @crown.start > @crown.end
+    and (@crown.start - @crown.end) * 100_000 >= @size.min_slope.units * @length
+}
+
+pub spec fn Pipe.has_cover(self, cover: Int) -> Bool {
+  @crown.start + cover <= @from.ground.units
+    and @crown.end + cover <= @to.ground.units
+    and every passed in @spots {
+      @scaled_crown(passed.along.from) <= (passed.spot.ground.units - cover) * @length
+    }
+}
+
+pub spec fn Pipe.clears_mains(self, clearance: Int) -> Bool {
+  every crossing in @crossings {
+    main = crossing.main
+    @scaled_crown(crossing.along.from) <= (main.top.units - main.diameter - clearance) * @length
+      or @scaled_crown(crossing.along.to) >= (main.top.units + clearance + @size.diameter) * @length
+  }
+}
+
+spec fn Pipe.scaled_crown(self, along: Int) -> Int {
+  scaled_level(@crown.start, @crown.end, @length, along)
+}
+
+// `incoming` is the lowest crown of the pipes that arrive at `from`.
+pub fn Pipe.lay(
+  plan: Plan,
+  from: Structure,
+  to: Structure,
+  size: PipeSize,
+  incoming: Int?,
+) -> Pipe {
+  claim result.from == from and result.to == to and result.size == size
+  claim if incoming is some(crown) { result.crown.start <= crown }
+  claim result.falls_enough()
+  claim result.has_cover(plan.cover.units)
+  claim result.clears_mains(plan.clearance.units)
+
+  route = Segment { from: from.at, to: to.at }
+  length = route.length()
+  spots = plan.spots_along(route)
+  crossings = plan.crossings(route)
+
+  // These two lists are in step.
+  limits = [under_ground(plan, 0, from.ground), under_ground(plan, length, to.ground)]
+    + spots.map(passed => under_ground(plan, passed.along.from, passed.spot.ground))
+    + crossings.map(crossing => past_main(plan, crossing, size))
+  obstacles = [Obstacle.low_spot(from.name), Obstacle.low_spot(to.name)]
+    + spots.map(passed => Obstacle.low_spot(passed.spot.name))
+    + crossings.map(crossing => Obstacle.crossing(crossing.main.name))
+
+  highest = from.ground.units - plan.cover.units
+  span = Span {
+    length,
+    min_fall: (size.min_slope.units * length).ceil_div(whole_slope),
+    top: min(highest, incoming else highest),
+    limits,
+  }
+
+  crown = span.highest_grade()
+  hold =
+    span.holding_down(crown).map(i => Hold { obstacle: obstacles[i], along: span.limits[i].at })
+  Pipe { from, to, size, length, crown, spots, crossings, hold }
+}
+
+fn under_ground(plan: Plan, at: Size, ground: Level) -> Limit {
+  Limit { at, ceiling: ground.units - plan.cover.units }
+}
+
+// A falling pipe is highest where it first meets the main, and lowest where it leaves it.
+fn past_main(plan: Plan, crossing: Crossing, size: PipeSize) -> Limit {
+  top = crossing.main.top.units
+  Limit {
+    at: crossing.along.from,
+    ceiling: top - crossing.main.diameter - plan.clearance.units,
+    way_over: Floor { at: crossing.along.to, level: top + plan.clearance.units + size.diameter },
+  }
+}

@@ -1,0 +1,48 @@
+import ./sketch { main_at, manhole, point, spot_at }
+
+// Lays 100 m of 300 mm pipe under ground that's level at 100 m.
+fn laid(plan: Plan, incoming: Int? = none) -> Pipe {
+  size = PipeSize { diameter: 300, capacity: 60, min_slope: 0.5 }
+  Pipe.lay(
+    plan,
+    manhole("M1", point(0), 100, "M2"),
+    manhole("M2", point(100), 100, none),
+    size,
+    incoming,
+  )
+}
+
+test "a pipe starts with the least cover, unless a lower one feeds it" {
+  first = laid(Plan.new())
+  expect (first.start_invert(), first.end_invert()) == (98_700, 98_200) and first.slope() == 0.5
+  expect first.hold == Hold { obstacle: :low_spot("M1"), along: 0 }
+
+  fed = laid(Plan.new(), 98_000)
+  expect fed.crown == Grade { start: 98_000, end: 97_500 } and fed.hold is none
+}
+
+test "a pipe keeps its cover under a ditch" {
+  pipe = laid(Plan { ..Plan.new(), spots: [spot_at("G1", 20, 101), spot_at("G2", 40, 99)] })
+  expect pipe.crown_at(40_000) == 98_000
+  expect pipe.hold == Hold { obstacle: :low_spot("G2"), along: 40_000 }
+}
+
+test "a pipe passes over a main that's deep enough" {
+  pipe = laid(Plan { ..Plan.new(), mains: [main_at("W1", 40, 98.2), main_at("W2", 101, 98.6)] })
+  expect pipe.crown.start == 99_000 and pipe.crossings.size == 1
+  expect pipe.passes_over(pipe.crossings[0]) and pipe.gap_to(pipe.crossings[0]) == 300
+}
+
+test "a pipe passes under a main that's a millimetre higher" {
+  pipe = laid(Plan { ..Plan.new(), mains: [main_at("W1", 40, 98.201)] })
+  expect pipe.crown == Grade { start: 97_901, end: 97_401 }
+  expect not pipe.passes_over(pipe.crossings[0]) and pipe.gap_to(pipe.crossings[0]) == 300
+  expect pipe.hold == Hold { obstacle: :crossing("W1"), along: 40_000 }
+}
+
+test "a main that runs along the pipe is cleared all the way" {
+  var main = main_at("W1", 40, 98.2)
+  main.route = Segment { from: point(40), to: point(60) }
+  pipe = laid(Plan { ..Plan.new(), mains: [main] })
+  expect not pipe.passes_over(pipe.crossings[0]) and pipe.crown_at(40_000) == 97_700
+}

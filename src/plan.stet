@@ -1,0 +1,47 @@
+// All that the engineer has drawn and entered. Nothing here is worked out.
+import ./geometry { Point, Segment, Stretch }
+import ./network { Name, Structure }
+import ./sizes { SizeTable }
+import ./units { Diameter, Gap, Level }
+
+// A spot level counts for each pipe that passes within this many metres of it.
+pub const spot_reach = 3
+
+// A straight, level length of water main.
+pub data Main { name: Name, route: Segment, top: Level, diameter: Diameter }
+
+// A ground level between structures, such as the bottom of a ditch.
+pub data Spot { name: Name, at: Point, ground: Level }
+
+// Streets are only a backdrop to draw on.
+pub data Street { name: Name, route: Segment }
+
+pub data Plan {
+  structures: List<Structure> = [],
+  mains: List<Main> = [],
+  spots: List<Spot> = [],
+  streets: List<Street> = [],
+  sizes: SizeTable,
+  cover: Gap,
+  clearance: Gap,
+}
+
+pub fn Plan.new() -> Plan {
+  Plan { sizes: SizeTable.standard(), cover: 1, clearance: 0.3 }
+}
+
+pub data Crossing { main: Main, along: Stretch }
+pub data PassedSpot { spot: Spot, along: Stretch }
+
+// Returns the mains that a pipe on this route would meet, from its start to its end.
+pub fn Plan.crossings(self, route: Segment) -> List<Crossing> {
+  @mains
+    .filter_map(main => route.meeting(main.route).map(along => Crossing { main, along }))
+    .sorted_by(crossing => crossing.along.from)
+}
+
+pub fn Plan.spots_along(self, route: Segment) -> List<PassedSpot> {
+  @spots
+    .filter_map(spot => route.passing(spot.at, spot_reach).map(along => PassedSpot { spot, along }))
+    .sorted_by(passed => passed.along.from)
+}
