@@ -18,6 +18,8 @@ pub data Span { length: Size, min_fall: Size, top: Int, limits: List<Limit> }
 // The levels at a pipe's two ends.
 pub data Grade { start: Int, end: Int }
 
+pub fn Grade.fall(self) -> Int { @start - @end }
+
 // The level at a distance along the pipe, times its length, so that nothing is rounded.
 pub spec fn scaled_level(start: Int, end: Int, length: Int, at: Int) -> Int {
   start * (length - at) + end * at
@@ -133,17 +135,29 @@ fn Span.first_broken(self, grade: Grade) -> Size? {
 fn Span.is_clear(self, grade: Grade, limit: Limit) -> Bool {
   claim result == keeps_to(limit, @length, grade.start, grade.end)
 
-  fall = grade.start - grade.end
-  if grade.end + (fall * (@length - limit.at)).ceil_div(@length) <= limit.ceiling { return true }
-  floor = limit.way_over else return false
-  grade.end + (fall * (@length - floor.at)).floor_div(@length) >= floor.level
+  @is_under(grade, limit) or (limit.way_over is some(floor) and @is_over(grade, floor))
+}
+
+fn Span.is_under(self, grade: Grade, limit: Limit) -> Bool {
+  grade.end + (grade.fall() * (@length - limit.at)).ceil_div(@length) <= limit.ceiling
+}
+
+fn Span.is_over(self, grade: Grade, floor: Floor) -> Bool {
+  grade.end + (grade.fall() * (@length - floor.at)).floor_div(@length) >= floor.level
 }
 
 // Returns the position of the limit that keeps the highest grade from ending any higher, or none
-// if it's `top` that does. A main is named only when nothing else is in the way.
+// if it's `top` that does. It's always one that the pipe passes under, and it's a main only when
+// nothing else is in the way.
 pub fn Span.holding_down(self, highest: Grade) -> Size? {
   raised = Grade { start: highest.end + 1 + @min_fall, end: highest.end + 1 }
-  ground = @limits.find_where(limit => limit.way_over is none and not @is_clear(raised, limit))
+  ground = @limits.find_where(limit => limit.way_over is none and not @is_under(raised, limit))
   if ground is not none or raised.start > @top { return ground }
-  some(@first_broken(raised) else panic("the highest grade can't be raised"))
+
+  main = @limits.find_where(limit => @is_under(highest, limit) and not @is_under(raised, limit))
+  if main is not none { return main }
+
+  // The pipe dives from over a main to get under something else.
+  dived_under = @first_broken(Grade { ..highest, end: raised.end })
+  some(dived_under else panic("the highest grade can't be raised"))
 }

@@ -35,7 +35,11 @@ test "going under one main can force a pipe under the next" {
 }
 
 test "a steeper pipe gets over one main and under the next" {
-  expect laid([main_at(0, 7000, 10_000), main_at(80_000, 8800, 9900)]) == (10_000, 8500, 0)
+  expect laid([main_at(0, 7000, 10_000), main_at(80_000, 8800, 9900)]) == (10_000, 8500, 1)
+}
+
+test "a pipe that dives is held down by the main that it goes under" {
+  expect laid([main_at(0, 8900, 10_000), main_at(80_000, 8800, 9900)]) == (10_000, 8500, 1)
 }
 
 type Small = Int where 0 <= it <= 12

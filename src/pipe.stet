@@ -38,9 +38,8 @@ pub fn Pipe.name(self) -> Text { "{@from.name}-{@to.name}" }
 pub fn Pipe.route(self) -> Segment { Segment { from: @from.at, to: @to.at } }
 pub fn Pipe.start_invert(self) -> Int { @crown.start - @size.diameter }
 pub fn Pipe.end_invert(self) -> Int { @crown.end - @size.diameter }
-fn Pipe.fall(self) -> Int { @crown.start - @crown.end }
-pub fn Pipe.slope(self) -> Percent { Percent.units(@fall() * whole_slope / @length) }
-pub fn Pipe.crown_at(self, along: Int) -> Int { @crown.start - @fall() * along / @length }
+pub fn Pipe.slope(self) -> Percent { Percent.units(@crown.fall() * whole_slope / @length) }
+pub fn Pipe.crown_at(self, along: Int) -> Int { @crown.start - @crown.fall() * along / @length }
 
 pub fn Pipe.passes_over(self, crossing: Crossing) -> Bool {
   @crown_at(crossing.along.to) > crossing.main.top.units

@@ -1,7 +1,7 @@
 // Short ways to draw a plan in a test.
 import ./geometry { Point, Segment }
 import ./network { Structure }
-import ./plan { Main, Spot }
+import ./plan { Main, Plan, Spot }
 import ./units { Flow, Level }
 
 pub fn point(east: Int, north: Int = 0) -> Point { Point { east, north } }
@@ -25,4 +25,18 @@ pub fn main_at(name: Str, east: Int, top: Level) -> Main {
 
 pub fn spot_at(name: Str, east: Int, ground: Level) -> Spot {
   Spot { name, at: point(east), ground }
+}
+
+// Two inlets that join at a manhole. The drain arrives at 97.85 m, which is 0.35 m above its
+// outlet.
+pub fn fork() -> Plan {
+  Plan {
+    ..Plan.new(),
+    structures: [
+      outlet("O1", point(200), 100, 97.5),
+      manhole("M1", point(100), 100, "O1"),
+      inlet("I1", point(0), 100, 50, "M1"),
+      inlet("I2", point(100, 50), 101, 70, "M1"),
+    ],
+  }
 }

@@ -1,0 +1,164 @@
+// The whole drain as it's worked out from a plan: every flow, size and depth.
+import ./network { Network, Structure }
+import ./pipe { Hold, Pipe }
+import ./plan { Plan }
+import ./sizes { more_flow_never_gets_a_smaller_size }
+import ./units { LitresPerSecond }
+
+// A structure is known by its position in the network. `flows` and `pipes` go by the same
+// positions, so `pipes[i]` is the pipe that leaves structure i, and it carries `flows[i]`.
+pub type Drain {
+  pub readonly plan: Plan,
+  pub readonly network: Network,
+  pub readonly flows: List<LitresPerSecond>,
+  pub readonly pipes: List<Pipe?>,
+}
+  claim is_permutation(@network.structures, @plan.structures)
+  claim @flows.size == @network.next.size and @pipes.size == @network.next.size
+  // Each flow is exactly the sum of the inlets above.
+  claim every i in 0..@flows.size { @flows[i].units == @network.inflow_above(i) }
+  claim every i in 0..@pipes.size { is_well_laid(@pipes[i], i, @plan, @network, @flows[i]) }
+  claim every i in 0..@pipes.size { joins_well(@pipes, i, @network.next[i]) }
+
+// There's a pipe wherever one was drawn. It has the table's size, falls, and has its cover and
+// clearances.
+spec fn is_well_laid(
+  laid: Pipe?,
+  position: Int,
+  plan: Plan,
+  network: Network,
+  flow: LitresPerSecond,
+) -> Bool {
+  some(some(below)) = network.next.get(position) else return laid is none
+  laid is some(pipe)
+    and network.structures.get(position) == some(pipe.from)
+    and network.structures.get(below) == some(pipe.to)
+    and pipe.size == plan.sizes.size_for(flow)
+    and pipe.falls_enough()
+    and pipe.has_cover(plan.cover.units)
+    and pipe.clears_mains(plan.clearance.units)
+}
+
+// The next pipe is no smaller, and its top is no higher. So its floor is no higher either.
+spec fn joins_well(pipes: [Pipe?], position: Int, next: Size?) -> Bool {
+  if next is some(below)
+      and pipes.get(position) is some(some(upper))
+      and pipes.get(below) is some(some(lower)) {
+    lower.size.diameter >= upper.size.diameter and lower.crown.start <= upper.crown.end
+  } else {
+    true
+  }
+}
+
+pub fn Drain.of(take plan: Plan) -> Drain {
+  claim if succeeds { result.plan == old plan }
+
+  network = Network.of(plan.structures)
+  flows = network.flows()
+  pipes = lay_pipes(plan, network, flows)
+  Drain { plan, network, flows, pipes }
+}
+
+fn lay_pipes(plan: Plan, network: Network, flows: [LitresPerSecond]) -> List<Pipe?> {
+  proved require flows.size == network.next.size
+  proved require every i in 0..flows.size {
+    if network.next[i] is some(below) { flows[i] <= flows[below] }
+  }
+
+  claim result.size == flows.size
+  claim every i in 0..result.size { is_well_laid(result[i], i, plan, network, flows[i]) }
+  claim every i in 0..result.size { joins_well(result, i, network.next[i]) }
+
+  var pipes = List<Pipe?>()
+  var lowest_incoming: List<Int?> = List.filled(flows.size, none)
+  for position, from in network.structures {
+    invariant pipes.size == position and lowest_incoming.size == flows.size
+    invariant every i in 0..position { is_well_laid(pipes[i], i, plan, network, flows[i]) }
+    invariant every i in 0..position { joins_well(pipes, i, network.next[i]) }
+    invariant every i in 0..position {
+      if network.next[i] is some(below) and pipes[i] is some(pipe) {
+        lowest_incoming[below] is some(lowest)
+          and lowest <= pipe.crown.end
+          and pipe.size.diameter <= plan.sizes.size_for(flows[below]).diameter
+      }
+    }
+
+    below = network.next[position] else {
+      pipes.push(none)
+      continue
+    }
+
+    proof more_flow_never_gets_a_smaller_size(plan.sizes, flows[position], flows[below])
+    size = plan.sizes.size_for(flows[position])
+    pipe = Pipe.lay(plan, from, network.structures[below], size, lowest_incoming[position])
+    lowest_incoming[below] = min(pipe.crown.end, lowest_incoming[below] else pipe.crown.end)
+    pipes.push(pipe)
+  }
+
+  pipes
+}
+
+pub fn Drain.structure(self, position: Size) -> read Structure { @network.structures[position] }
+
+pub fn Drain.position_of(self, name: Str) -> Size? {
+  @network.structures.find_where(structure => structure.name == name)
+}
+
+pub fn Drain.pipe_from(self, position: Size) -> read Pipe {
+  require @pipes[position] is not none
+
+  @pipes[position] else panic("that's required")
+}
+
+// The positions of the pipes that arrive at a structure.
+pub fn Drain.feeders(self, position: Size) -> List<Size> {
+  var feeders = List<Size>()
+  for above in 0..position {
+    if @network.next[above] == position { feeders.push(above) }
+  }
+
+  feeders
+}
+
+// The lowest invert of the pipes at a structure, in millimetres.
+pub fn Drain.lowest_invert(self, position: Size) -> Int? {
+  if @pipes[position] is some(pipe) { return pipe.start_invert() }
+  @feeders(position).map(above => @pipe_from(above).end_invert()).min()
+}
+
+// The arriving pipe that sets a structure's depth. Pipes join crown to crown, but at the end of a
+// drain it's the invert that counts.
+pub fn Drain.deepest_feeder(self, position: Size) -> Size? {
+  is_end = @pipes[position] is none
+  @feeders(position).min_by(above => {
+    pipe = @pipe_from(above)
+    if is_end { pipe.end_invert() } else { pipe.crown.end }
+  })
+}
+
+// A crossing or a low spot, and the position of the pipe that it's on.
+pub data Culprit { position: Size, hold: Hold }
+
+// Follows a pipe upstream to what keeps it from ending any higher.
+pub fn Drain.culprit(self, last: Size) -> Culprit {
+  var position = last
+  loop {
+    if @pipe_from(position).hold is some(hold) { return Culprit { position, hold } }
+    position = @deepest_feeder(position) else panic("a pipe that's held from above has a feeder")
+  }
+}
+
+// The positions of the pipes on the run through a structure: from the head of its deepest branch
+// down to the end of the drain.
+pub fn Drain.run_through(self, position: Size) -> List<Size> {
+  var current = position
+  while @deepest_feeder(current) is some(above) { current = above }
+
+  var run = List<Size>()
+  while @network.next[current] is some(below) {
+    run.push(current)
+    current = below
+  }
+
+  run
+}
