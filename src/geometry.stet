@@ -46,6 +46,20 @@ fn Segment.stretch(self, from: Int, to: Int, whole: Int) -> Stretch {
   }
 }
 
+// A quick test of whether the boxes around two segments overlap.
+pub fn Segment.may_meet(self, other: Segment) -> Bool {
+  ranges_overlap(@from.east, @to.east, other.from.east, other.to.east)
+    and ranges_overlap(@from.north, @to.north, other.from.north, other.to.north)
+}
+
+fn ranges_overlap(from: Int, to: Int, other_from: Int, other_to: Int) -> Bool {
+  min(from, to) <= max(other_from, other_to) and min(other_from, other_to) <= max(from, to)
+}
+
+pub fn Segment.contains(self, point: Point) -> Bool {
+  @side_of(point) == 0 and @may_meet(Segment { from: point, to: point })
+}
+
 // Returns the part of this segment that the other one crosses, touches or runs along.
 pub fn Segment.meeting(self, other: Segment) -> Stretch? {
   require @from != @to
@@ -80,4 +94,18 @@ pub fn Segment.distance_to(self, point: Point) -> Int {
   if @progress(point) <= 0 { return @from.distance_to(point) }
   if @progress(point) >= @progress(@to) { return @to.distance_to(point) }
   @side_of(point).abs() * 1_000_000 / @length()
+}
+
+// The point that's nearest to a distance along the segment.
+pub fn Segment.point_at(self, along: Size) -> Point {
+  require along <= @length() and @from != @to
+
+  Point {
+    east: @from.east + @share(@direction().east, along),
+    north: @from.north + @share(@direction().north, along),
+  }
+}
+
+fn Segment.share(self, whole: Int, along: Size) -> Int {
+  whole.mul_div(along, @length(), :half_up) else panic("a part is no longer than the whole")
 }

@@ -1,0 +1,124 @@
+// What keeps a drain from working.
+import ./drain { Culprit, Drain }
+import ./geometry { Point }
+import ./pipe { Pipe }
+import ./units { metres }
+
+// `at` is the place on the plan to look at. There's a culprit if the drain arrives too low.
+pub data Problem { message: Text, at: Point, culprit: Culprit? = none }
+
+// A drain that arrives too low comes first.
+pub fn find(drain: Drain) -> List<Problem> {
+  low_arrivals(drain)
+    + overloads(drain)
+    + mains_through_structures(drain)
+    + collisions(drain)
+    + dead_ends(drain)
+}
+
+// One line on a drain that has no problems.
+pub fn all_clear(drain: Drain) -> Text {
+  spare = drain.pipes.filter_map(pipe => height_to_spare(try pipe)).min()
+    else return "No pipes are drawn yet."
+  "The drain works, and arrives with {metres(spare)} m to spare."
+}
+
+// How far above its outlet a pipe arrives, if it ends at one.
+pub fn height_to_spare(pipe: Pipe) -> Int? {
+  if pipe.to.kind is :outlet(invert) { pipe.end_invert() - invert.units } else { none }
+}
+
+spec fn arrives_low(laid: Pipe?) -> Bool {
+  laid is some(pipe)
+    and pipe.to.kind is :outlet(invert)
+    and pipe.crown.end - pipe.size.diameter < invert.units
+}
+
+fn low_arrivals(drain: Drain) -> List<Problem> {
+  claim result.size == drain.pipes.count(pipe => arrives_low(pipe))
+  claim every problem in result { problem.culprit is not none }
+
+  var problems = List<Problem>()
+  for position, laid in drain.pipes {
+    if laid is some(pipe) and height_to_spare(pipe) is some(spare) and spare < 0 {
+      problems.push(low_arrival(drain, position, -spare))
+    }
+  }
+
+  problems
+}
+
+fn low_arrival(drain: Drain, position: Size, shortfall: Int) -> Problem {
+  culprit = drain.culprit(position)
+  outlet = drain.pipe_from(position).to.name
+  cause = culprit.hold.obstacle.description()
+  Problem {
+    message: "Arrives {metres(shortfall)} m below outlet {outlet} because of {cause}.",
+    at: drain.pipe_from(culprit.position).route().point_at(culprit.hold.along),
+    culprit,
+  }
+}
+
+fn overloads(drain: Drain) -> List<Problem> {
+  var problems = List<Problem>()
+  for position, flow in drain.flows {
+    if drain.pipes[position] is some(pipe) and flow > pipe.size.capacity {
+      message = "No size in the table carries the {flow} L/s in {pipe.name()}."
+      problems.push(Problem { message, at: pipe.from.at })
+    }
+  }
+
+  problems
+}
+
+// Each pipe clears such a main, but the shaft that they meet in reaches up to the ground.
+fn mains_through_structures(drain: Drain) -> List<Problem> {
+  var problems = List<Problem>()
+  for position, structure in drain.network.structures {
+    floor = drain.lowest_invert(position) else continue
+    for main in drain.plan.mains {
+      if main.route.contains(structure.at) and floor < main.top.units + drain.plan.clearance.units {
+        message = "Main {main.name} doesn't clear the shaft of {structure.name}."
+        problems.push(Problem { message, at: structure.at })
+      }
+    }
+  }
+
+  problems
+}
+
+fn collisions(drain: Drain) -> List<Problem> {
+  var problems = List<Problem>()
+  pipes = drain.pipes.filter_map(pipe => pipe)
+  routes = pipes.map(pipe => pipe.route())
+  for later, route in routes {
+    for earlier in 0..later {
+      if route.may_meet(routes[earlier]) and collision(pipes[earlier], pipes[later]) is some(at) {
+        message = "Pipes {pipes[earlier].name()} and {pipes[later].name()} run into each other."
+        problems.push(Problem { message, at })
+      }
+    }
+  }
+
+  problems
+}
+
+fn collision(one: Pipe, other: Pipe) -> Point? {
+  on_one = try one.route().meeting(other.route())
+  on_other = try other.route().meeting(one.route())
+  are_joined = [one.from.at, one.to.at].any(end => end == other.from.at or end == other.to.at)
+  if are_joined and on_one.from == on_one.to { return none }
+
+  is_above = one.crown_at(on_one.to) - one.size.diameter > other.crown_at(on_other.from)
+  is_below = other.crown_at(on_other.to) - other.size.diameter > one.crown_at(on_one.from)
+  if is_above or is_below { none } else { one.route().point_at(on_one.from) }
+}
+
+fn dead_ends(drain: Drain) -> List<Problem> {
+  drain.plan.structures
+    .filter(structure => structure.drains_to is none and structure.kind is not :outlet(_))
+    .map(structure => Problem {
+      message: "No pipe leads on from {structure.name} toward an outlet.",
+      at: structure.at,
+    })
+}

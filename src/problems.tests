@@ -1,0 +1,53 @@
+import ./plan { Plan }
+import ./sketch { fork, inlet, main_at, manhole, point, spot_at }
+
+fn found(plan: Plan) -> List<(Text, Point)> {
+  find(Drain.of(plan)).map(problem => (problem.message, problem.at))
+}
+
+test "a drain may arrive exactly at its outlet, but not a millimetre below" {
+  var plan = fork()
+  expect all_clear(Drain.of(plan)) == "The drain works, and arrives with 0.350 m to spare."
+  plan.structures[0].kind = :outlet(97.85)
+  expect found(plan) == []
+  plan.structures[0].kind = :outlet(97.851)
+  expect found(plan)
+    == [("Arrives 0.001 m below outlet O1 because of the low spot at I1.", point(0))]
+}
+
+test "the crossing that's responsible is named and placed" {
+  expect found(Plan { ..fork(), mains: [main_at("W1", 30, 98.7)] })
+    == [("Arrives 0.318 m below outlet O1 because of the crossing of main W1.", point(30))]
+}
+
+test "so is a ditch" {
+  expect found(Plan { ..fork(), spots: [spot_at("G1", 150, 98)] })
+    == [("Arrives 1.080 m below outlet O1 because of the low spot at G1.", point(150))]
+}
+
+test "a flow that's too large for the table is reported" {
+  var plan = fork()
+  while plan.sizes.rows.size > 2 { plan.sizes.remove(2) }
+  expect found(plan) == [("No size in the table carries the 120.0 L/s in M1-O1.", point(100))]
+}
+
+test "a drain that stops short is reported" {
+  var plan = fork()
+  plan.structures[1].drains_to = none
+  expect found(plan) == [("No pipe leads on from M1 toward an outlet.", point(100))]
+}
+
+test "a main can pass under a shaft but not through it" {
+  expect found(Plan { ..fork(), mains: [main_at("W1", 0, 98.4)] }) == []
+  expect found(Plan { ..fork(), mains: [main_at("W1", 0, 99.6)] })
+    == [("Main W1 doesn't clear the shaft of I1.", point(0))]
+}
+
+test "two pipes can cross only at different depths" {
+  var plan = fork()
+  plan.structures.push(inlet("I3", point(50, 10), 99.8, 1, "M2"))
+  plan.structures.push(manhole("M2", point(50, -10), 101, "M1"))
+  expect found(plan) == [("Pipes I3-M2 and I1-M1 run into each other.", point(50))]
+  plan.structures[4].ground = 101
+  expect found(plan) == []
+}
