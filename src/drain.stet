@@ -126,6 +126,11 @@ pub fn Drain.lowest_invert(self, position: Size) -> Int? {
   @feeders(position).map(above => @pipe_from(above).end_invert()).min()
 }
 
+// The level of a structure's floor, in millimetres. An outlet's is fixed.
+pub fn Drain.invert(self, position: Size) -> Int? {
+  if @structure(position).kind is :outlet(invert) { invert.units } else { @lowest_invert(position) }
+}
+
 // The arriving pipe that sets a structure's depth. Pipes join crown to crown, but at the end of a
 // drain it's the invert that counts.
 pub fn Drain.deepest_feeder(self, position: Size) -> Size? {

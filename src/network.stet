@@ -6,6 +6,14 @@ pub type Name = Text where not it.is_blank(), "can't be blank"
 
 pub type Kind = inlet(inflow: Flow) | manhole | outlet(invert: Level)
 
+pub fn Kind.title(self) -> Text {
+  match self {
+    :inlet(_) => "Inlet"
+    :manhole => "Manhole"
+    :outlet(_) => "Outlet"
+  }
+}
+
 // At most one pipe leaves a structure, so a drain can join but never split.
 pub data Structure { name: Name, kind: Kind, at: Point, ground: Level, drains_to: Text? = none }
 

@@ -1,4 +1,5 @@
 // All that the engineer has drawn and entered. Nothing here is worked out.
+import json { Json }
 import ./geometry { Point, Segment, Stretch }
 import ./network { Name, Structure }
 import ./sizes { SizeTable }
@@ -25,6 +26,8 @@ pub data Plan {
   cover: Gap,
   clearance: Gap,
 }
+
+pub Plan is Json { is_saved = true }
 
 pub fn Plan.new() -> Plan {
   Plan { sizes: SizeTable.standard(), cover: 1, clearance: 0.3 }

@@ -1,4 +1,5 @@
 // The engineer's table of pipe sizes, and the choice of a size for a flow.
+import json { Json }
 import ./units { Diameter, Flow, LitresPerSecond, Slope }
 
 pub data PipeSize { diameter: Diameter, capacity: Flow, min_slope: Slope }
@@ -6,6 +7,8 @@ pub data PipeSize { diameter: Diameter, capacity: Flow, min_slope: Slope }
 pub type SizeTable { pub readonly rows: List<PipeSize> }
   claim @rows.size > 0, "the table needs at least one size"
   claim is_rising(@rows), "the diameters have to rise from row to row"
+
+pub SizeTable is Json
 
 spec fn is_rising(rows: [PipeSize]) -> Bool {
   every j in 0..rows.size {

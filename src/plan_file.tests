@@ -1,0 +1,36 @@
+import io
+import system { FakeDisk }
+import ./sketch { fork, main_at, spot_at }
+
+with Fs, Disk, FileInfo, FileControl = FakeDisk.new()
+
+test "a plan is the same when it's opened again" {
+  var file = open("plan.json").0
+  file.save("plan.json", fork())
+  plan = Plan { ..fork(), mains: [main_at("W1", 30, -0.001)], spots: [spot_at("G1", 5, 99)] }
+  file.save("plan.json", plan)
+  expect open("plan.json").1.plan == plan
+}
+
+test "a change that someone else saved isn't overwritten" {
+  var mine = open("plan.json").0, theirs = open("plan.json").0
+  theirs.save("plan.json", fork())
+  expect mine.save("plan.json", Plan.new()) fails io.Error { reason: :changed, .. }
+  expect open("plan.json").1.plan == fork()
+}
+
+test "a file that was edited into nonsense is refused" {
+  (good, bad) = each(
+    (`"cover"`, `"covers"`),
+    (`"diameter":375`, `"diameter":300`),
+    (`"min_slope":0.440`, `"min_slope":0`),
+    (`"inlet":50.0`, `"inlet":-50.0`),
+  )
+  io.save("plan.json", json.encode(fork()).replace(good, bad))
+  expect open("plan.json") fails json.Error { .. }
+}
+
+test "a file whose pipes run in a circle is refused" {
+  io.save("plan.json", json.encode(fork()).replace(`"drains_to":"O1"`, `"drains_to":"I1"`))
+  expect open("plan.json") fails :circle("M1")
+}
