@@ -1,0 +1,109 @@
+// Changes to a plan. One that tangles the drain is refused later, when the drain is worked out.
+import ./geometry { Point, Segment }
+import ./network { Kind, Structure }
+import ./plan { Main, Plan, Spot, Street }
+
+// Something on the plan, by its index in the plan's list. A pipe goes by the structure it leaves.
+pub type Item = structure(Size) | pipe(Size) | spot(Size) | main(Size) | street(Size)
+
+// Returns the pipe that leaves each structure.
+fn pipe_routes(plan: Plan) -> List<Segment?> {
+  places = Map.of(plan.structures, structure => (structure.name, structure.at))
+  plan.structures.map(from => from.drains_to.map(name => Segment {
+    from: from.at,
+    to: places[name],
+  }))
+}
+
+fn nearest(distances: [Int?], reach: Int) -> Size? {
+  index = try distances.find_min_by(distance => distance else Int.max_value())
+  if try distances[index] <= reach { index } else { none }
+}
+
+// Returns what's within `reach` millimetres of a point. Small things come before those that they
+// lie on.
+pub fn item_at(plan: Plan, point: Point, reach: Int) -> Item? {
+  structure = nearest(plan.structures.map(each => some(each.at.distance_to(point))), reach)
+  if structure is some(index) { return :structure(index) }
+
+  spot = nearest(plan.spots.map(each => some(each.at.distance_to(point))), reach)
+  if spot is some(index) { return :spot(index) }
+
+  main = nearest(plan.mains.map(each => some(each.route.distance_to(point))), reach)
+  if main is some(index) { return :main(index) }
+  if pipe_at(plan, point, reach) is some((index, _)) { return :pipe(index) }
+
+  :street(try nearest(plan.streets.map(each => some(each.route.distance_to(point))), reach))
+}
+
+pub fn pipe_at(plan: Plan, point: Point, reach: Int) -> (Size, Segment)? {
+  routes = pipe_routes(plan)
+  index = try nearest(routes.map(route => route.map(line => line.distance_to(point))), reach)
+  (index, try routes[index])
+}
+
+fn free_name(prefix: Str, names: [Text]) -> Text {
+  taken = Set.of(names)
+  var number = 1
+  while taken.has("{prefix}{number}") { number += 1 }
+  "{prefix}{number}"
+}
+
+// The levels of a new item are 0 until its form is filled in.
+pub fn add_structure(edit plan: Plan, kind: Kind, at: Point, splitting: Size?) -> Item {
+  name = free_name(kind.title().first_bytes(1), plan.structures.map(each => each.name))
+  var added = Structure { name, kind, at, ground: 0 }
+  if splitting is some(above) and kind is not :outlet(_) {
+    added.drains_to = replace(edit plan.structures[above].drains_to, name)
+  }
+
+  plan.structures.push(added)
+  :structure(plan.structures.size - 1)
+}
+
+pub fn add_spot(edit plan: Plan, at: Point) -> Item {
+  plan.spots.push(Spot { name: free_name("G", plan.spots.map(each => each.name)), at, ground: 0 })
+  :spot(plan.spots.size - 1)
+}
+
+pub fn add_main(edit plan: Plan, route: Segment) -> Item {
+  name = free_name("W", plan.mains.map(each => each.name))
+  plan.mains.push(Main { name, route, top: 0, diameter: 1 })
+  :main(plan.mains.size - 1)
+}
+
+pub fn add_street(edit plan: Plan, route: Segment) -> Item {
+  plan.streets.push(Street {
+    name: free_name("Street ", plan.streets.map(each => each.name)),
+    route,
+  })
+
+  :street(plan.streets.size - 1)
+}
+
+// Its pipes stay joined to it, even if it's renamed.
+pub fn replace_structure(edit plan: Plan, index: Size, take structure: Structure) {
+  redirect(edit plan, index, structure.name)
+  plan.structures[index] = structure
+}
+
+fn redirect(edit plan: Plan, index: Size, to: Str?) {
+  name = plan.structures[index].name
+  for edit structure in plan.structures {
+    if structure.drains_to == name { structure.drains_to = to }
+  }
+}
+
+// A structure's pipes go with it.
+pub fn remove(edit plan: Plan, item: Item) {
+  match item {
+    :structure(index) => {
+      redirect(edit plan, index, none)
+      plan.structures.remove(index)
+    }
+    :pipe(index) => plan.structures[index].drains_to = none
+    :spot(index) => plan.spots.remove(index)
+    :main(index) => plan.mains.remove(index)
+    :street(index) => plan.streets.remove(index)
+  }
+}
