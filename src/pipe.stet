@@ -19,8 +19,14 @@ pub fn Obstacle.description(self) -> Text {
   }
 }
 
-// What keeps a pipe from ending any higher, and how far along the pipe it is.
-pub data Hold { obstacle: Obstacle, along: Size }
+pub fn Obstacle.label(self) -> Str {
+  match self {
+    :low_spot(name) | :crossing(name) => name
+  }
+}
+
+// Something that can keep a pipe from ending any higher, and where it is.
+pub data Hold { obstacle: Obstacle, along: Size, level: Int }
 
 pub data Pipe {
   from: Structure,
@@ -100,9 +106,9 @@ pub fn Pipe.lay(
   limits = [under_ground(plan, 0, from.ground), under_ground(plan, length, to.ground)]
     + spots.map(passed => under_ground(plan, passed.along.from, passed.spot.ground))
     + crossings.map(crossing => past_main(plan, crossing, size))
-  obstacles = [Obstacle.low_spot(from.name), Obstacle.low_spot(to.name)]
-    + spots.map(passed => Obstacle.low_spot(passed.spot.name))
-    + crossings.map(crossing => Obstacle.crossing(crossing.main.name))
+  holds = [low_spot(from.name, 0, from.ground), low_spot(to.name, length, to.ground)]
+    + spots.map(passed => low_spot(passed.spot.name, passed.along.from, passed.spot.ground))
+    + crossings.map(crossing => crossed_main(crossing))
 
   highest = from.ground.units - plan.cover.units
   span = Span {
@@ -113,8 +119,7 @@ pub fn Pipe.lay(
   }
 
   crown = span.highest_grade()
-  hold =
-    span.holding_down(crown).map(i => Hold { obstacle: obstacles[i], along: span.limits[i].at })
+  hold = span.holding_down(crown).map(index => holds[index])
   Pipe { from, to, size, length, crown, spots, crossings, hold }
 }
 
@@ -130,4 +135,13 @@ fn past_main(plan: Plan, crossing: Crossing, size: PipeSize) -> Limit {
     ceiling: top - crossing.main.diameter - plan.clearance.units,
     way_over: Floor { at: crossing.along.to, level: top + plan.clearance.units + size.diameter },
   }
+}
+
+fn low_spot(name: Str, along: Size, ground: Level) -> Hold {
+  Hold { obstacle: :low_spot(name), along, level: ground.units }
+}
+
+fn crossed_main(crossing: Crossing) -> Hold {
+  main = crossing.main
+  Hold { obstacle: :crossing(main.name), along: crossing.along.from, level: main.centre() }
 }

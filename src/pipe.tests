@@ -15,7 +15,7 @@ fn laid(plan: Plan, incoming: Int? = none) -> Pipe {
 test "a pipe starts with the least cover, unless a lower one feeds it" {
   first = laid(Plan.new())
   expect (first.start_invert(), first.end_invert()) == (98_700, 98_200) and first.slope() == 0.5
-  expect first.hold == Hold { obstacle: :low_spot("M1"), along: 0 }
+  expect first.hold == Hold { obstacle: :low_spot("M1"), along: 0, level: 100_000 }
 
   fed = laid(Plan.new(), 98_000)
   expect fed.crown == Grade { start: 98_000, end: 97_500 } and fed.hold is none
@@ -24,7 +24,7 @@ test "a pipe starts with the least cover, unless a lower one feeds it" {
 test "a pipe keeps its cover under a ditch" {
   pipe = laid(Plan { ..Plan.new(), spots: [spot_at("G1", 20, 101), spot_at("G2", 40, 99)] })
   expect pipe.crown_at(40_000) == 98_000
-  expect pipe.hold == Hold { obstacle: :low_spot("G2"), along: 40_000 }
+  expect pipe.hold == Hold { obstacle: :low_spot("G2"), along: 40_000, level: 99_000 }
 }
 
 test "a pipe passes over a main that's deep enough" {
@@ -37,7 +37,7 @@ test "a pipe passes under a main that's a millimetre higher" {
   pipe = laid(Plan { ..Plan.new(), mains: [main_at("W1", 40, 98.201)] })
   expect pipe.crown == Grade { start: 97_901, end: 97_401 }
   expect not pipe.passes_over(pipe.crossings[0]) and pipe.gap_to(pipe.crossings[0]) == 300
-  expect pipe.hold == Hold { obstacle: :crossing("W1"), along: 40_000 }
+  expect pipe.hold == Hold { obstacle: :crossing("W1"), along: 40_000, level: 98_101 }
 }
 
 test "a main that runs along the pipe is cleared all the way" {

@@ -11,6 +11,9 @@ pub const spot_reach = 3
 // A straight, level length of water main.
 pub data Main { name: Name, route: Segment, top: Level, diameter: Diameter }
 
+// The level of its middle, in millimetres.
+pub fn Main.centre(self) -> Int { @top.units - @diameter / 2 }
+
 // A ground level between structures, such as the bottom of a ditch.
 pub data Spot { name: Name, at: Point, ground: Level }
 
