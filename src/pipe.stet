@@ -47,8 +47,12 @@ pub fn Pipe.end_invert(self) -> Int { @crown.end - @size.diameter }
 pub fn Pipe.slope(self) -> Percent { Percent.units(@crown.fall() * whole_slope / @length) }
 pub fn Pipe.crown_at(self, along: Int) -> Int { @crown.start - @crown.fall() * along / @length }
 
-pub fn Pipe.passes_over(self, crossing: Crossing) -> Bool {
+fn Pipe.passes_over(self, crossing: Crossing) -> Bool {
   @crown_at(crossing.along.to) > crossing.main.top.units
+}
+
+pub fn Pipe.way_past(self, crossing: Crossing) -> Text {
+  if @passes_over(crossing) { "over" } else { "under" }
 }
 
 // The height between the pipe and a main that it crosses.

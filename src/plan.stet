@@ -36,6 +36,15 @@ pub fn Plan.new() -> Plan {
   Plan { sizes: SizeTable.standard(), cover: 1, clearance: 0.3 }
 }
 
+// The places of all that's drawn, beginning with the structures.
+pub fn Plan.points(self) -> List<Point> {
+  routes = @mains.map(main => main.route) + @streets.map(street => street.route)
+  @structures.map(structure => structure.at)
+    + @spots.map(spot => spot.at)
+    + routes.map(route => route.from)
+    + routes.map(route => route.to)
+}
+
 pub data Crossing { main: Main, along: Stretch }
 pub data PassedSpot { spot: Spot, along: Stretch }
 

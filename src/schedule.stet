@@ -66,7 +66,7 @@ pub fn crossings(drain: Drain) -> Section {
         pipe.to.name,
         "{metres(crossing.along.from)}",
         "{crossing.main.top}",
-        if pipe.passes_over(crossing) { "over" } else { "under" },
+        pipe.way_past(crossing),
         "{metres(pipe.gap_to(crossing))}",
       ])
     }

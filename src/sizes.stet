@@ -6,6 +6,7 @@ pub data PipeSize { diameter: Diameter, capacity: Flow, min_slope: Slope }
 
 pub type SizeTable { pub readonly rows: List<PipeSize> }
   claim @rows.size > 0, "the table needs at least one size"
+  // allow(slow-guard): a table has a few dozen rows, and never more than there are diameters
   claim is_rising(@rows), "the diameters have to rise from row to row"
 
 pub SizeTable is Json

@@ -12,7 +12,9 @@ pub data Area { columns: Int, rows: Int }
 
 pub type Viewport { pub cursor: Point, centre: Point, zoom: Zoom = 2 }
 
-// Shows all of these points, from as close as it can.
+pub fn Viewport.at(point: Point) -> Viewport { Viewport { cursor: point, centre: point } }
+
+// Zooms out until it shows all of these points, and puts the cursor on the first.
 pub fn Viewport.fitting(points: [Point], area: Area) -> Viewport {
   centre = Point {
     east: middle(points.map(point => point.east)),

@@ -1,0 +1,79 @@
+// What each key does. Each function returns false for a key that it has no use for.
+import extra/term_ui as ui
+import extra/tui { Event, Key }
+import /src/app { App, Page }
+import /src/viewport { Area }
+
+// The squares that the cursor moves with Shift.
+const long_step = 5
+
+pub fn handle(edit app: App, event: Event, area: Area) -> Bool {
+  :key(key, mods) = event else return false
+  if mods is not :plain | :shift { return false }
+
+  app.notice.clear()
+  is_used = on_any_page(edit app, key) or match app.page {
+    :plan => moving(edit app, key, mods.has_shift, area)
+    :side_view => along_run(edit app, key)
+  }
+
+  app.viewport.follow_cursor(area)
+  is_used
+}
+
+fn on_any_page(edit app: App, key: Key) -> Bool {
+  if key is :char(digit) and digit.to_digit(10) is some(number) {
+    app.page = Page.all.get(Int(number) - 1) else return false
+    return true
+  }
+
+  match key {
+    :char('n') => app.go_to_next_structure(1)
+    :char('N') => app.go_to_next_structure(-1)
+    :char(']') => app.go_downstream()
+    :char('[') => app.go_upstream()
+    :char('!') => app.go_to_next_problem()
+    :char('q') => ui.quit()
+    else => return false
+  }
+
+  true
+}
+
+// In squares to the east and to the north.
+fn direction(key: Key) -> (Int, Int)? {
+  match key {
+    :left | :char('h' | 'H') => (-1, 0)
+    :down | :char('j' | 'J') => (0, -1)
+    :up | :char('k' | 'K') => (0, 1)
+    :right | :char('l' | 'L') => (1, 0)
+    else => none
+  }
+}
+
+fn moving(edit app: App, key: Key, has_shift: Bool, area: Area) -> Bool {
+  if direction(key) is some((east, north)) {
+    squares = if has_shift or key is :char('A'..='Z') { long_step } else { 1 }
+    app.step(east * squares, north * squares)
+    return true
+  }
+
+  match key {
+    :char('+' | '=') => app.viewport.zoom_out(-1)
+    :char('-') => app.viewport.zoom_out(1)
+    :char('f') => app.fit(area)
+    else => return false
+  }
+
+  true
+}
+
+fn along_run(edit app: App, key: Key) -> Bool {
+  match direction(key) {
+    some((-1, _)) => app.go_upstream()
+    some((1, _)) => app.go_downstream()
+    else => return false
+  }
+
+  true
+}

@@ -1,0 +1,101 @@
+// The layout of the screen.
+import extra/term_ui as ui
+import extra/tui { Run, Style }
+import /src/app { App, Page }
+import /src/problems
+import /src/viewport { Area }
+import ./details
+import ./keys
+import ./plan_view
+import ./side_view
+import ./styles
+
+// The rows for the page titles, the verdict and the hints.
+const bar_rows = 3
+const details_columns = 28
+const borders = 2
+
+fn side_view_rows(screen_rows: Int) -> Size { max(screen_rows - bar_rows, 0) * 2 / 5 }
+
+// The room that the plan has on a screen of this size.
+pub fn plan_area(columns: Int, rows: Int) -> Area {
+  Area {
+    columns: columns - details_columns - borders,
+    rows: rows - bar_rows - side_view_rows(rows) - borders,
+  }
+}
+
+pub fn show(edit app: App) {
+  ui.with_size((columns, rows) => {
+    page_titles(app.page)
+    match app.page {
+      :plan => {
+        ui.row(height: :fill, () => plan_panels(app))
+        side_panel(app, :fixed(side_view_rows(rows)))
+      }
+      :side_view => side_panel(app, :fill)
+    }
+
+    verdict(app)
+    hints(app)
+    ui.on_event(event => keys.handle(edit app, event, plan_area(columns, rows)))
+  })
+}
+
+fn page_titles(current: Page) {
+  titles = Page.all.map(page => {
+    Run { text: " {Int(page) + 1} {page.title} ", style: Style { reverse: page == current } }
+  })
+
+  ui.styled_text(titles, wraps: false)
+}
+
+fn plan_panels(app: App) {
+  cursor = app.viewport.cursor
+  title = "East {cursor.east}, north {cursor.north}, in steps of {app.viewport.scale()} m"
+  ui.panel(title, width: :fill, () => ui.canvas((edit frame) => {
+    // The screen may have shrunk since the last key.
+    var viewport = copy app.viewport
+    viewport.follow_cursor(Area { columns: frame.columns, rows: frame.rows })
+    plan_view.draw(edit frame, app.document.design, viewport, app.selected_run(), none)
+  }))
+
+  ui.panel("Details", width: :fixed(details_columns), () => {
+    for line in details.lines(app) { ui.label(line) }
+  })
+}
+
+fn side_panel(app: App, height: ui.Length) {
+  run = app.selected_run()
+  if run.is_empty() {
+    return ui.panel("Side view", height: height, () => {
+      ui.label("Move the cursor onto a pipe to see its run.", style: styles.faint)
+    })
+  }
+
+  selected = app.selected_position() else panic("a run goes through the selected structure")
+  head = app.drain().pipe_from(run[0]).from
+  end = app.drain().pipe_from(run[run.size - 1]).to
+  ui.panel("Side view from {head.name} to {end.name}", height: height, () => {
+    ui.canvas((edit frame) => side_view.draw(edit frame, app.document.design, run, selected))
+  })
+}
+
+fn verdict(app: App) {
+  found = app.document.design.problems
+  first = found.first() else return ui.label(problems.all_clear(app.drain()), style: styles.good)
+  others = if found.size > 1 { " (+{found.size - 1} more)" } else { "" }
+  ui.text(first.message + others, style: styles.bad)
+}
+
+fn hints(app: App) {
+  if not app.notice.is_empty() { return ui.text(app.notice, style: styles.selected) }
+  ui.label(hint(app), style: styles.faint)
+}
+
+fn hint(app: App) -> Text {
+  match app.page {
+    :plan => "arrows move  + - zoom  q quit"
+    :side_view => "← upstream  → downstream  n next structure  ! next problem  q quit"
+  }
+}
