@@ -54,6 +54,18 @@ pub fn SizeTable.remove(edit self, row: Size) {
   @rows.remove(row)
 }
 
+pub fn SizeTable.change(edit self, row: Size, size: PipeSize) {
+  require row < @rows.size
+
+  replaced = @rows[row].diameter
+  if size.diameter == replaced {
+    @rows[row] = size
+  } else {
+    @add(size)
+    @remove(if size.diameter < replaced { row + 1 } else { row })
+  }
+}
+
 // Returns the smallest size that carries the flow. If none does, it returns the largest, so that
 // the rest of the drain can still be worked out.
 pub fn SizeTable.size_for(self, flow: LitresPerSecond) -> PipeSize {

@@ -1,0 +1,197 @@
+// The forms in which levels, flows and sizes are entered.
+import ./editing { Item }
+import ./geometry { Coordinate, Point, Segment }
+import ./network { Kind, Structure }
+import ./plan { Main, Plan, Spot, Street }
+import ./sizes { PipeSize }
+import ./units { Diameter, Flow, Gap, Level, LitresPerSecond, Metres, Percent, Slope }
+
+const a_level = "a level from -10000 to 10000, with up to 3 decimals"
+const a_gap = "from 0 to 100 m, with up to 3 decimals"
+const a_flow = "from 0 to 10000000 L/s, with up to 1 decimal"
+const a_coordinate = "whole metres from -100000 to 100000"
+
+pub table Question | title: Str          | wanted: Str {
+  called           | "Name"              | "a name"
+  ground           | "Ground level (m)"  | a_level
+  invert           | "Outlet invert (m)" | a_level
+  top              | "Top of main (m)"   | a_level
+  inflow           | "Inflow (L/s)"      | a_flow
+  capacity         | "Capacity (L/s)"    | a_flow
+  diameter         | "Diameter (mm)"     | "whole millimetres from 1 to 20000"
+  min_slope        | "Least slope (%)"   | "from 0.001 to 100, with up to 3 decimals"
+  cover            | "Soil cover (m)"    | a_gap
+  clearance        | "Gap to mains (m)"  | a_gap
+  east             | "East (m)"          | a_coordinate
+  north            | "North (m)"         | a_coordinate
+  to_east          | "To east (m)"       | a_coordinate
+  to_north         | "To north (m)"      | a_coordinate
+}
+
+// A field keeps its `current` value unless something is typed. One that has none has to be filled.
+pub data Field { question: Question, current: Text, typed: Text = "" }
+
+pub fn Field.answer(self) -> Str {
+  if @typed.is_blank() { @current } else { @typed.trim() }
+}
+
+// `size` holds a row of the table, or none for a new one.
+pub type Subject = item(Item) | size(Size?) | rules
+
+// `draft` is the plan that the answers go into. It already has the item, if that's a new one.
+pub data Form {
+  title: Text,
+  subject: Subject,
+  draft: Frozen<Plan>,
+  fields: List<Field>,
+  error: Text = "",
+}
+
+pub data BadAnswer { field: Field }
+
+fn field<T: Shown>(question: Question, current: T) -> Field {
+  Field { question, current: "{current}" }
+}
+
+fn place_fields(at: Point) -> List<Field> { [field(:east, at.east), field(:north, at.north)] }
+
+fn route_fields(route: Segment) -> List<Field> {
+  place_fields(route.from) + [field(:to_east, route.to.east), field(:to_north, route.to.north)]
+}
+
+// Returns a form's title, the fields that come from the survey, and the others.
+fn item_fields(plan: Plan, item: Item) -> (Text, List<Field>, List<Field>) {
+  match item {
+    :structure(index) | :pipe(index) => {
+      structure = plan.structures[index]
+      var surveyed: List<Field> = [field(:ground, structure.ground)]
+      if structure.kind is :inlet(inflow) { surveyed.push(field(:inflow, inflow)) }
+      if structure.kind is :outlet(invert) { surveyed.push(field(:invert, invert)) }
+      (
+        structure.kind.title(),
+        surveyed,
+        [field(:called, structure.name)] + place_fields(structure.at),
+      )
+    }
+    :spot(index) => {
+      spot = plan.spots[index]
+      (
+        "Spot level",
+        [field(:ground, spot.ground)],
+        [field(:called, spot.name)] + place_fields(spot.at),
+      )
+    }
+    :main(index) => {
+      main = plan.mains[index]
+      surveyed: List<Field> = [field(:top, main.top), field(:diameter, main.diameter)]
+      ("Water main", surveyed, [field(:called, main.name)] + route_fields(main.route))
+    }
+    :street(index) => {
+      street = plan.streets[index]
+      ("Street", [], [field(:called, street.name)] + route_fields(street.route))
+    }
+  }
+}
+
+// A new item has no figures to keep, so that a level is never made up.
+pub fn Form.for_item(take plan: Plan, item: Item, is_new: Bool = false) -> Form {
+  (title, surveyed, others) = item_fields(plan, item)
+  first = if is_new { surveyed.map(each => field(each.question, "")) } else { surveyed }
+  Form { title, subject: :item(item), draft: Frozen.of(plan), fields: first + others }
+}
+
+pub fn Form.for_size(take plan: Plan, row: Size?) -> Form {
+  fields: List<Field> = if row is some(index) {
+    size = plan.sizes.rows[index]
+    [
+      field(:diameter, size.diameter),
+      field(:capacity, size.capacity),
+      field(:min_slope, size.min_slope),
+    ]
+  } else {
+    [field(:diameter, ""), field(:capacity, ""), field(:min_slope, "")]
+  }
+
+  Form { title: "Pipe size", subject: :size(row), draft: Frozen.of(plan), fields }
+}
+
+pub fn Form.for_rules(take plan: Plan) -> Form {
+  fields: List<Field> = [field(:cover, plan.cover), field(:clearance, plan.clearance)]
+  Form { title: "Cover and clearance", subject: :rules, draft: Frozen.of(plan), fields }
+}
+
+// Returns the plan with the answers in it, or fails at the first field that won't do.
+pub fn Form.filled_in(self) -> Plan {
+  var plan: Plan = @draft
+  match @subject {
+    :item(:structure(index) | :pipe(index)) => {
+      editing.replace_structure(edit plan, index, @structure(plan.structures[index]))
+    }
+    :item(:spot(index)) => {
+      plan.spots[index] = Spot { ground: @level(:ground), name: @name(), at: @point(:east, :north) }
+    }
+    :item(:main(index)) => {
+      plan.mains[index] = Main {
+        top: @level(:top),
+        diameter: @diameter(),
+        name: @name(),
+        route: @route(),
+      }
+    }
+    :item(:street(index)) => plan.streets[index] = Street { name: @name(), route: @route() }
+    :size(row) => {
+      size = PipeSize { diameter: @diameter(), capacity: @flow(:capacity), min_slope: @slope() }
+      if row is some(index) { plan.sizes.change(index, size) } else { plan.sizes.add(size) }
+    }
+    :rules => (plan.cover, plan.clearance) = (@gap(:cover), @gap(:clearance))
+  }
+
+  plan
+}
+
+fn Form.structure(self, before: Structure) -> Structure {
+  ground = @level(:ground)
+  kind: Kind = match before.kind {
+    :inlet(_) => :inlet(@flow(:inflow))
+    :manhole => :manhole
+    :outlet(_) => :outlet(@level(:invert))
+  }
+
+  Structure { ..before, name: @name(), kind, at: @point(:east, :north), ground }
+}
+
+fn Form.parsed<T: Owned>(self, question: Question, parse: fn(Str) -> T?) -> T {
+  asked = @fields.first_where(each => each.question == question) else panic("the form asks this")
+  parse(asked.answer()) else fail BadAnswer { field: asked }
+}
+
+fn Form.name(self) -> Text { @parsed<Text>(:called, text => some(copy text)) }
+
+fn Form.level(self, question: Question) -> Level {
+  @parsed(question, text => Level.of(try Metres.read(text)))
+}
+
+fn Form.gap(self, question: Question) -> Gap {
+  @parsed(question, text => Gap.of(try Metres.read(text)))
+}
+
+fn Form.flow(self, question: Question) -> Flow {
+  @parsed(question, text => Flow.of(try LitresPerSecond.read(text)))
+}
+
+fn Form.slope(self) -> Slope {
+  @parsed(:min_slope, text => Slope.of(try Percent.read(text)))
+}
+
+fn Form.diameter(self) -> Diameter { @parsed(:diameter, text => Diameter.of(try text.to_int())) }
+
+fn Form.point(self, east: Question, north: Question) -> Point {
+  Point {
+    east: @parsed(east, text => Coordinate.of(try text.to_int())),
+    north: @parsed(north, text => Coordinate.of(try text.to_int())),
+  }
+}
+
+fn Form.route(self) -> Segment {
+  Segment { from: @point(:east, :north), to: @point(:to_east, :to_north) }
+}

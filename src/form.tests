@@ -1,0 +1,42 @@
+import ./sketch { fork, main_at, point, spot_at }
+
+fn answered(take form: Form, answers: [Str]) -> Plan {
+  for index, answer in answers { form.fields[index].typed = answer }
+  form.filled_in()
+}
+
+test "a form that's left alone changes nothing" {
+  var plan = Plan { ..fork(), mains: [main_at("W1", 30, 98.7)], spots: [spot_at("G1", 5, -9)] }
+  street = editing.add_street(edit plan, Segment { from: point(1, 2), to: point(3, 4) })
+  item: Item = each(:structure(0), :structure(1), :pipe(2), :spot(0), :main(0), street)
+  expect Form.for_item(plan, item).filled_in() == plan
+  expect Form.for_size(plan, 3).filled_in() == plan and Form.for_rules(plan).filled_in() == plan
+}
+
+test "only what's typed changes" {
+  inlet = answered(Form.for_item(fork(), :structure(2)), ["", " 12.5 ", "", "-7"]).structures[2]
+  expect inlet == Structure { ..fork().structures[2], kind: :inlet(12.5), at: point(-7) }
+}
+
+test "a new inlet needs its ground level and its inflow" {
+  form = Form.for_item(fork(), :structure(2), is_new: true)
+  expect answered(form, []) fails BadAnswer { field: Field { question: :ground, .. } }
+  expect answered(form, ["99"]) fails BadAnswer { field: Field { question: :inflow, .. } }
+}
+
+test "a figure is refused, and never rounded or cut down" {
+  inflow = each("-1", "0.05", "1,5", "lots", "10000001", "99999999999999999999")
+  expect answered(Form.for_item(fork(), :structure(2)), ["", inflow]) fails BadAnswer { .. }
+  expect answered(Form.for_size(fork(), 0), ["", "", "0"]) fails BadAnswer { .. }
+}
+
+test "a fraction can be typed without its 0" {
+  expect answered(Form.for_rules(fork()), [".9"]).cover == 0.9
+}
+
+test "a size whose diameter changes moves to its place in the table" {
+  row = each(0, 2)
+  diameters = answered(Form.for_size(fork(), row), ["400"]).sizes.rows.map(size => size.diameter)
+  expect diameters[..3] == if row == 0 { [375, 400, 450] } else { [300, 375, 400] }
+  expect answered(Form.for_size(fork(), row), ["375"]) fails :repeated_diameter
+}
