@@ -1,9 +1,14 @@
 // The state of the interface, and what the engineer can do to it.
+part drawing
+
 import ./document { Document }
 import ./drain { Drain }
 import ./editing { Item }
+import ./form { BadAnswer, Form, Question }
 import ./geometry { Point, Segment }
+import ./network { Kind }
 import ./plan { Plan }
+import ./sizes { TableError }
 import ./viewport { Area, Viewport }
 
 pub table Page | title: Str {
@@ -17,6 +22,8 @@ pub data App {
   page: Page = :plan,
   // The name of the structure whose run is in the side view. It stays when the cursor moves off.
   selected: Text? = none,
+  line: Line? = none,
+  form: Form? = none,
   // This is shown until the next key.
   notice: Text = "",
   problems_visited: Int = 0,

@@ -3,8 +3,21 @@ import ./geometry { Point, Segment }
 import ./network { Kind, Structure }
 import ./plan { Main, Plan, Spot, Street }
 
+// In metres.
+const half_short_main = 3
+
 // Something on the plan, by its index in the plan's list. A pipe goes by the structure it leaves.
 pub type Item = structure(Size) | pipe(Size) | spot(Size) | main(Size) | street(Size)
+
+pub fn description(plan: Plan, item: Item) -> Text {
+  match item {
+    :structure(index) => plan.structures[index].name
+    :pipe(index) => "the pipe from {plan.structures[index].name}"
+    :spot(index) => plan.spots[index].name
+    :main(index) => plan.mains[index].name
+    :street(index) => plan.streets[index].name
+  }
+}
 
 // Returns the pipe that leaves each structure.
 fn pipe_routes(plan: Plan) -> List<Segment?> {
@@ -72,6 +85,14 @@ pub fn add_main(edit plan: Plan, route: Segment) -> Item {
   :main(plan.mains.size - 1)
 }
 
+// A short length of main that crosses a pipe at this distance along it.
+pub fn main_across(pipe: Segment, along: Size) -> Segment {
+  middle = pipe.point_at(along)
+  runs_east = (pipe.to.east - pipe.from.east).abs() >= (pipe.to.north - pipe.from.north).abs()
+  (east, north) = if runs_east { (0, half_short_main) } else { (half_short_main, 0) }
+  Segment { from: middle.moved(-east, -north), to: middle.moved(east, north) }
+}
+
 pub fn add_street(edit plan: Plan, route: Segment) -> Item {
   plan.streets.push(Street {
     name: free_name("Street ", plan.streets.map(each => each.name)),
@@ -79,6 +100,11 @@ pub fn add_street(edit plan: Plan, route: Segment) -> Item {
   })
 
   :street(plan.streets.size - 1)
+}
+
+// This replaces any pipe that already leaves `from`.
+pub fn connect(edit plan: Plan, from: Size, to: Size) {
+  plan.structures[from].drains_to = plan.structures[to].name
 }
 
 // Its pipes stay joined to it, even if it's renamed.

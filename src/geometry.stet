@@ -11,6 +11,14 @@ pub data Segment { from: Point, to: Point }
 // A part of a segment, given by its distances from the segment's start.
 pub data Stretch { from: Size, to: Size }
 
+// It stops at the edge of the plan.
+pub fn Point.moved(self, east: Int, north: Int) -> Point {
+  Point {
+    east: (@east + east).clamp(-max_coordinate, max_coordinate),
+    north: (@north + north).clamp(-max_coordinate, max_coordinate),
+  }
+}
+
 data Offset { east: Int, north: Int }
 
 fn Point.offset_to(self, other: Point) -> Offset {

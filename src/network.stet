@@ -17,6 +17,8 @@ pub fn Kind.title(self) -> Text {
 // At most one pipe leaves a structure, so a drain can join but never split.
 pub data Structure { name: Name, kind: Kind, at: Point, ground: Level, drains_to: Text? = none }
 
+pub fn Structure.is_dead_end(self) -> Bool { @drains_to is none and @kind is not :outlet(_) }
+
 pub type Tangle =
   | repeated_name(Text)
   | same_place(Text, Text)

@@ -115,10 +115,8 @@ fn collision(one: Pipe, other: Pipe) -> Point? {
 }
 
 fn dead_ends(drain: Drain) -> List<Problem> {
-  drain.plan.structures
-    .filter(structure => structure.drains_to is none and structure.kind is not :outlet(_))
-    .map(structure => Problem {
-      message: "No pipe leads on from {structure.name} toward an outlet.",
-      at: structure.at,
-    })
+  drain.plan.structures.filter(structure => structure.is_dead_end()).map(structure => Problem {
+    message: "No pipe leads on from {structure.name} toward an outlet.",
+    at: structure.at,
+  })
 }

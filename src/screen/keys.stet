@@ -13,7 +13,7 @@ pub fn handle(edit app: App, event: Event, area: Area) -> Bool {
 
   app.notice.clear()
   is_used = on_any_page(edit app, key) or match app.page {
-    :plan => moving(edit app, key, mods.has_shift, area)
+    :plan => moving(edit app, key, mods.has_shift, area) or drawing(edit app, key)
     :side_view => along_run(edit app, key)
   }
 
@@ -33,6 +33,8 @@ fn on_any_page(edit app: App, key: Key) -> Bool {
     :char(']') => app.go_downstream()
     :char('[') => app.go_upstream()
     :char('!') => app.go_to_next_problem()
+    :char('u') => app.undo()
+    :char('r') => app.redo()
     :char('q') => ui.quit()
     else => return false
   }
@@ -62,6 +64,26 @@ fn moving(edit app: App, key: Key, has_shift: Bool, area: Area) -> Bool {
     :char('+' | '=') => app.viewport.zoom_out(-1)
     :char('-') => app.viewport.zoom_out(1)
     :char('f') => app.fit(area)
+    else => return false
+  }
+
+  true
+}
+
+fn drawing(edit app: App, key: Key) -> Bool {
+  is_drawing = app.line is not none
+  match key {
+    :char('i') => app.place_structure(:inlet(0))
+    :char('m') => app.place_structure(:manhole)
+    :char('o') => app.place_structure(:outlet(0))
+    :char('g') => app.place_spot()
+    :escape => app.line = none
+    :enter | :char('p' | 'w' | 's') if is_drawing => app.finish_line()
+    :char('p') => app.start_pipe()
+    :char('w') => app.line = :main(app.viewport.cursor)
+    :char('s') => app.line = :street(app.viewport.cursor)
+    :enter => app.open_item()
+    :delete | :char('x') if not is_drawing => app.remove_item()
     else => return false
   }
 

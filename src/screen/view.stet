@@ -5,6 +5,7 @@ import /src/app { App, Page }
 import /src/problems
 import /src/viewport { Area }
 import ./details
+import ./dialogs
 import ./keys
 import ./plan_view
 import ./side_view
@@ -40,6 +41,8 @@ pub fn show(edit app: App) {
     hints(app)
     ui.on_event(event => keys.handle(edit app, event, plan_area(columns, rows)))
   })
+
+  dialogs.form(edit app)
 }
 
 fn page_titles(current: Page) {
@@ -57,7 +60,7 @@ fn plan_panels(app: App) {
     // The screen may have shrunk since the last key.
     var viewport = copy app.viewport
     viewport.follow_cursor(Area { columns: frame.columns, rows: frame.rows })
-    plan_view.draw(edit frame, app.document.design, viewport, app.selected_run(), none)
+    plan_view.draw(edit frame, app.document.design, viewport, app.selected_run(), app.line_start())
   }))
 
   ui.panel("Details", width: :fixed(details_columns), () => {
@@ -95,7 +98,14 @@ fn hints(app: App) {
 
 fn hint(app: App) -> Text {
   match app.page {
-    :plan => "arrows move  + - zoom  q quit"
+    :plan => match app.line {
+      none => "i inlet  m manhole  o outlet  p pipe  w main  Enter change  x remove  q quit"
+      some(:pipe(_)) =>
+        "Move downstream. Enter joins a structure, i m o place a new one, Esc stops."
+      some(:main(_)) =>
+        "Enter marks a crossing here, or move to the main's other end first. Esc stops."
+      some(:street(_)) => "Move to the street's other end, and press Enter. Esc stops."
+    }
     :side_view => "← upstream  → downstream  n next structure  ! next problem  q quit"
   }
 }

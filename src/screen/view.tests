@@ -42,3 +42,49 @@ test "every page can be drawn at any size" (page: Page, columns: u8, rows: u8) {
   var desk = Desk.new(fork(), columns, rows)
   _ = desk.press("{Int(page) + 1}")
 }
+
+test "a drain is drawn from its inlet down to its outlet" {
+  var desk = Desk.new(Plan.new())
+  screen = desk.press("i100\r50\rpLLLLm100\rLLLLo100\r97.5\rHHHHKKi101\r70\rpJJ\r")
+  expect screen.contains("The drain works, and arrives with 0.350 m to spare.")
+  expect desk.app.plan().structures.all(each => fork().structures.has(each))
+  expect desk.app.line is none
+}
+
+test "a crossing is marked on a pipe, and undo takes it away" {
+  var desk = Desk.new(fork())
+  expect desk.press("HHHw\r98.7\r200\r").contains("because of the crossing of main W1.")
+  expect desk.press("u").contains("The drain works") and desk.app.plan() == fork()
+  expect desk.press("rx").contains("Removed W1.") and desk.app.plan() == fork()
+}
+
+test "a low spot is marked, and then corrected" {
+  var desk = Desk.new(fork())
+  expect desk.press("Hg98\r").contains("because of the low spot at G1.")
+  expect desk.press("\r99.8\r").contains("The drain works")
+}
+
+test "a form stays open until its answers will do, and Esc drops it" {
+  var desk = Desk.new(fork())
+  expect desk.press("Hmq\r").contains("has to be a level") and not desk.session.has_quit()
+  expect desk.press("\x7f100\tM1\r").contains("can't both be called M1")
+  expect not desk.press("\x1b").contains("Ground level (m)") and desk.app.plan() == fork()
+}
+
+test "a pipe that would close a circle is refused" {
+  var desk = Desk.new(fork())
+  expect desk.press("npn\r").contains("would run in a circle") and desk.app.plan() == fork()
+}
+
+const strokes = [
+  "h", "j", "k", "l", "H", "K", "n", "[", "]", "!", "+", "-", "f", "u", "r", "x", "p", "w", "s",
+  "\r", "\x1b", "\t", "i", "1", "2", "i100\r90\r", "i-10000\r10000000\r", "m99.5\r", "m10000\r",
+  "o99\r97.5\r", "g98\r", "pn\r", "w\r98.5\r300\r", "wK\r98\r100\r", "sH\r\r",
+]
+
+test "whatever is typed, undo gets back to the start" (choices: List<u8>) {
+  var desk = Desk.new(fork(), 60, 20)
+  _ = desk.press(choices.first_items(25).map(choice => strokes[choice % strokes.size]).join(""))
+  while desk.app.document.undo() {}
+  expect desk.app.plan() == fork()
+}

@@ -1,0 +1,141 @@
+// The actions that change the plan.
+part of app
+
+// The line that's being drawn. A pipe starts at a structure's index in the plan.
+pub type Line = pipe(Size) | main(Point) | street(Point)
+
+pub fn App.line_start(self) -> Point? {
+  match try @line {
+    :pipe(index) => @plan().structures[index].at
+    :main(start) | :street(start) => start
+  }
+}
+
+// A structure splits a pipe that it's put on, and ends the one that's being drawn.
+pub fn App.place_structure(edit self, kind: Kind) {
+  if @item_at_cursor() is some(:structure(index)) {
+    return @say("{@plan().structures[index].name} is already here. Enter changes it.")
+  }
+
+  var plan = copy @plan()
+  splitting = @pipe_at_cursor().map(((index, _)) => index)
+  item = editing.add_structure(edit plan, kind, @viewport.cursor, splitting)
+  if @line is some(:pipe(from)) { editing.connect(edit plan, from, plan.structures.size - 1) }
+  @form = Form.for_item(plan, item, is_new: true)
+}
+
+pub fn App.place_spot(edit self) {
+  var plan = copy @plan()
+  item = editing.add_spot(edit plan, @viewport.cursor)
+  @form = Form.for_item(plan, item, is_new: true)
+}
+
+pub fn App.start_pipe(edit self) {
+  some(:structure(index)) =
+    @item_at_cursor() else return @say("A pipe starts at an inlet or a manhole.")
+  if @plan().structures[index].kind is :outlet(_) { return @say("Draw pipes toward the outlet.") }
+  @line = :pipe(index)
+}
+
+pub fn App.finish_line(edit self) {
+  var plan = copy @plan()
+  item = match @line else return {
+    :pipe(from) => return @finish_pipe(from)
+    :main(start) => editing.add_main(
+      edit plan,
+      @main_from(start) else return @say("Move to the main's other end."),
+    )
+    :street(start) if start == @viewport.cursor => return @say("Move to the street's other end.")
+    :street(start) => editing.add_street(edit plan, Segment { from: start, to: @viewport.cursor })
+  }
+
+  @line = none
+  @form = Form.for_item(plan, item, is_new: true)
+}
+
+// A main that ends where it starts marks a crossing of the pipe that's there.
+fn App.main_from(self, start: Point) -> Segment? {
+  if start != @viewport.cursor { return Segment { from: start, to: @viewport.cursor } }
+
+  (_, route) = try @pipe_at_cursor()
+  editing.main_across(route, (try route.passing(start, @viewport.scale())).from)
+}
+
+fn App.finish_pipe(edit self, from: Size) {
+  some(:structure(to)) =
+    @item_at_cursor() else return @say("A pipe ends at a structure. Press m to put a manhole here.")
+  if to == from {
+    @line = none
+    return
+  }
+
+  var plan = copy @plan()
+  editing.connect(edit plan, from, to)
+  @document.change_to(plan) catch tangle { return @say(tangle.message()) }
+  @continue_pipe_from(to)
+}
+
+// Drawing goes on downstream until the water has somewhere to go.
+fn App.continue_pipe_from(edit self, index: Size) {
+  @line = if @plan().structures[index].is_dead_end() { :pipe(index) } else { none }
+}
+
+pub fn App.open_item(edit self) {
+  item = @item_at_cursor() else return @say("There's nothing here to change.")
+  @form = Form.for_item(@plan(), item)
+}
+
+pub fn App.remove_item(edit self) {
+  item = @item_at_cursor() else return @say("There's nothing here to remove.")
+  var plan = copy @plan()
+  @say("Removed {editing.description(plan, item)}. Press u to bring it back.")
+  editing.remove(edit plan, item)
+  @document.change_to(plan) catch _ { panic("a removal can't tangle the drain") }
+}
+
+// Closes the form if its answers will do. Otherwise it may return the question to go back to.
+pub fn App.submit_form(edit self) -> Question? {
+  edit form = @form else return none
+  plan = form.filled_in() catch e {
+    match e {
+      BadAnswer(bad) => {
+        asked = bad.field.question
+        form.error = if bad.field.answer().is_empty() {
+          ""
+        } else {
+          "{asked.title} has to be {asked.wanted}."
+        }
+
+        return asked
+      }
+      TableError(error) => {
+        form.error = error.message
+        return none
+      }
+    }
+  }
+
+  @document.change_to(plan) catch tangle {
+    form.error = tangle.message()
+    return none
+  }
+
+  if @form.take()?.subject is some(:item(:structure(index) | :pipe(index))) {
+    @go_to(@plan().structures[index].at)
+    if @line is some(:pipe(_)) { @continue_pipe_from(index) }
+  }
+
+  none
+}
+
+pub fn App.undo(edit self) {
+  @line = none
+  if not @document.undo() { @say("There's nothing to undo.") }
+  @select_at_cursor()
+}
+
+pub fn App.redo(edit self) {
+  @line = none
+  if not @document.redo() { @say("There's nothing to redo.") }
+  @select_at_cursor()
+}
