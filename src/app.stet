@@ -26,6 +26,8 @@ pub data App {
   form: Form? = none,
   // This is shown until the next key.
   notice: Text = "",
+  // Why the latest changes aren't in the file. This is shown until they are.
+  save_error: Text? = none,
   problems_visited: Int = 0,
 }
 

@@ -14,7 +14,8 @@ import ./network { Tangle }
 import ./plan_file { PlanFile }
 import ./screen/view
 
-// Lays out a storm drain on the street plan in the file PLAN, which needn't exist yet.
+// Lays out a storm drain on the street plan in the file PLAN, which needn't exist yet. Each change
+// is saved as it's made.
 data Options { plan: cli.File }
 
 Options is cli.Cli { plan as "PLAN" }
@@ -22,7 +23,12 @@ Options is cli.Cli { plan as "PLAN" }
 // How long the program has to finish after a signal such as SIGTERM.
 const time_to_stop = 5s
 
+const retry_interval = 2s
+
 type Failure { message: LogLine }
+
+// `saved_revision` is the document's revision that the file holds.
+type State { app: App, file: PlanFile, saved_revision: Int = 0 }
 
 fn open(path: Path) -> (PlanFile, Drain) {
   plan_file.open(path) catch e {
@@ -36,15 +42,31 @@ fn open(path: Path) -> (PlanFile, Drain) {
   }
 }
 
+fn save_changes(edit state: State, path: Path) {
+  if state.app.document.revision == state.saved_revision { return }
+
+  state.file.save(path, state.app.plan())
+  state.saved_revision = state.app.document.revision
+  state.app.save_error = none
+}
+
+// Work can go on after a failure, and the save is tried again.
+fn autosave(edit state: State, path: Path) {
+  if state.app.save_error is none or ui.every("save", retry_interval) {
+    save_changes(edit state, path) catch e { state.app.save_error = "{e}" }
+  }
+}
+
 fn run(path: Path) -> ui.Ending {
-  (_, drain) = open(path)
-  var app = App.new(drain)
+  (file, drain) = open(path)
+  var state = State { app: App.new(drain), file }
   (ending, received) = terminal.full_screen(time_to_stop, screen => with ScreenIo = screen.io() {
     (columns, rows) = screen.size()
-    app.fit(view.plan_area(columns, rows))
+    state.app.fit(view.plan_area(columns, rows))
     options = ui.Options { uses_mouse: false, uses_alt: false }
-    ui.run(edit app, options, (edit draft, edit provider) => with ui.View = edit provider {
-      view.show(edit draft)
+    ui.run(edit state, options, (edit draft, edit provider) => with ui.View = edit provider {
+      view.show(edit draft.app)
+      autosave(edit draft, path)
     })
   }) catch e {
     fail Failure { message: "can't use the terminal: {e}" }
@@ -52,6 +74,12 @@ fn run(path: Path) -> ui.Ending {
 
   // If a signal stopped the program, it exits by that signal once main has returned.
   if received is some(signal) { Signals.exit_with_signal(signal) }
+
+  save_changes(edit state, path) catch e {
+    Console.print(plan_file.contents(state.app.plan()))
+    fail Failure { message: "can't save the plan, so it's printed above: {e}" }
+  }
+
   ending
 }
 

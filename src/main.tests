@@ -43,3 +43,33 @@ test "a file that isn't a plan is left alone" {
   Stdin.after(1s, "q")
   expect main() == 1 and Fs.files["elm.json"] == "shopping list"
 }
+
+const inlet_to_outlet = "i100\r50\rpLLo100\r98\r"
+
+fn saved_names() -> List<Text> { open("elm.json").1.plan.structures.map(each => each.name) }
+
+test "a drawing is saved as it's made, and opened again by the next run" {
+  run_as_written()
+  Stdin.after(1s, inlet_to_outlet)
+  Signals.after(2s, :term)
+  _ = main()
+  expect saved_names() == ["I1", "O1"]
+
+  Stdin.after(1s, "Lm100\rq")
+  expect main() == 0 and saved_names() == ["I1", "O1", "M1"]
+}
+
+test "looking at a plan doesn't write it" {
+  run_as_written()
+  Stdin.after(1s, "lk2q")
+  expect main() == 0 and Fs.files.is_empty()
+}
+
+test "a plan that can't be saved is printed at the end" {
+  run_as_written()
+  Fs.free_bytes = 0
+  Stdin.after(1s, inlet_to_outlet)
+  Stdin.after(9s, "q")
+  expect main() == 1
+  expect Stdout.out.contains("NOT SAVED") and Stdout.out.contains(`"drains_to": "O1"`)
+}

@@ -14,9 +14,11 @@ pub fn open(path: Path) -> (PlanFile, Drain) {
   (PlanFile { snapshot: Frozen.of(snapshot) }, Drain.of(plan))
 }
 
+pub fn contents(plan: Plan) -> Text { json.pretty(json.encode(plan)) }
+
 // Fails if something else has changed the file, such as a second copy of this program.
 pub fn PlanFile.save(edit self, path: Path, plan: Plan) {
-  bytes = "{json.pretty(json.encode(plan))}\n".into_bytes()
+  bytes = "{contents(plan)}\n".into_bytes()
   @snapshot.replace_if_unchanged(path, bytes)
   @snapshot = Frozen.of(Snapshot { bytes })
 }

@@ -37,6 +37,7 @@ pub fn show(edit app: App) {
       :side_view => side_panel(app, :fill)
     }
 
+    if app.save_error is some(error) { ui.text("NOT SAVED: {error}", style: styles.culprit) }
     verdict(app)
     hints(app)
     ui.on_event(event => keys.handle(edit app, event, plan_area(columns, rows)))
