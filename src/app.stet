@@ -14,6 +14,10 @@ import ./viewport { Area, Viewport }
 pub table Page | title: Str {
   plan         | "Plan"
   side_view    | "Side view"
+  pipes        | "Pipes"
+  manholes     | "Manholes"
+  crossings    | "Crossings"
+  sizes        | "Sizes"
 }
 
 pub data App {
@@ -22,6 +26,8 @@ pub data App {
   page: Page = :plan,
   // The name of the structure whose run is in the side view. It stays when the cursor moves off.
   selected: Text? = none,
+  // The selected row, on a page that's a table.
+  row: Size = 0,
   line: Line? = none,
   form: Form? = none,
   // This is shown until the next key.
@@ -95,6 +101,12 @@ pub fn App.go_downstream(edit self) {
 pub fn App.go_upstream(edit self) {
   above = @drain().deepest_feeder(@selected_position() else return) else return
   @go_to(@drain().structure(above).at)
+}
+
+pub fn App.turn_to(edit self, page: Page) {
+  @page = page
+  @row = 0
+  @line = none
 }
 
 pub fn App.go_to_next_problem(edit self) {

@@ -93,6 +93,13 @@ pub fn App.remove_item(edit self) {
   @document.change_to(plan) catch _ { panic("a removal can't tangle the drain") }
 }
 
+pub fn App.remove_size(edit self) {
+  var plan = copy @plan()
+  plan.sizes.remove(@row) catch error { return @say(error.message) }
+  @row = min(@row, plan.sizes.rows.size - 1)
+  @document.change_to(plan) catch _ { panic("a size can't tangle the drain") }
+}
+
 // Closes the form if its answers will do. Otherwise it may return the question to go back to.
 pub fn App.submit_form(edit self) -> Question? {
   edit form = @form else return none

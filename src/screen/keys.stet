@@ -2,6 +2,7 @@
 import extra/term_ui as ui
 import extra/tui { Event, Key }
 import /src/app { App, Page }
+import /src/form { Form }
 import /src/viewport { Area }
 
 // The squares that the cursor moves with Shift.
@@ -15,6 +16,8 @@ pub fn handle(edit app: App, event: Event, area: Area) -> Bool {
   is_used = on_any_page(edit app, key) or match app.page {
     :plan => moving(edit app, key, mods.has_shift, area) or drawing(edit app, key)
     :side_view => along_run(edit app, key)
+    :sizes => in_size_table(edit app, key)
+    :pipes | :manholes | :crossings => false
   }
 
   app.viewport.follow_cursor(area)
@@ -23,7 +26,7 @@ pub fn handle(edit app: App, event: Event, area: Area) -> Bool {
 
 fn on_any_page(edit app: App, key: Key) -> Bool {
   if key is :char(digit) and digit.to_digit(10) is some(number) {
-    app.page = Page.all.get(Int(number) - 1) else return false
+    app.turn_to(Page.all.get(Int(number) - 1) else return false)
     return true
   }
 
@@ -94,6 +97,18 @@ fn along_run(edit app: App, key: Key) -> Bool {
   match direction(key) {
     some((-1, _)) => app.go_upstream()
     some((1, _)) => app.go_downstream()
+    else => return false
+  }
+
+  true
+}
+
+fn in_size_table(edit app: App, key: Key) -> Bool {
+  match key {
+    :enter => app.form = Form.for_size(app.plan(), app.row)
+    :char('a') => app.form = Form.for_size(app.plan(), none)
+    :char('c') => app.form = Form.for_rules(app.plan())
+    :delete | :char('x') => app.remove_size()
     else => return false
   }
 

@@ -10,6 +10,7 @@ import ./keys
 import ./plan_view
 import ./side_view
 import ./styles
+import ./tables
 
 // The rows for the page titles, the verdict and the hints.
 const bar_rows = 3
@@ -35,6 +36,10 @@ pub fn show(edit app: App) {
         side_panel(app, :fixed(side_view_rows(rows)))
       }
       :side_view => side_panel(app, :fill)
+      :pipes => app.row = tables.show(app.document.design.pipes, app.row)
+      :manholes => app.row = tables.show(app.document.design.structures, app.row)
+      :crossings => app.row = tables.show(app.document.design.crossings, app.row)
+      :sizes => app.row = tables.show(tables.sizes(app.plan()), app.row)
     }
 
     if app.save_error is some(error) { ui.text("NOT SAVED: {error}", style: styles.culprit) }
@@ -108,5 +113,7 @@ fn hint(app: App) -> Text {
       some(:street(_)) => "Move to the street's other end, and press Enter. Esc stops."
     }
     :side_view => "← upstream  → downstream  n next structure  ! next problem  q quit"
+    :pipes | :manholes | :crossings => "↑ ↓ scroll  q quit"
+    :sizes => "Enter change  a add a size  x remove  c cover and clearance  q quit"
   }
 }

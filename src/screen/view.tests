@@ -76,7 +76,24 @@ test "a pipe that would close a circle is refused" {
   expect desk.press("npn\r").contains("would run in a circle") and desk.app.plan() == fork()
 }
 
+test "the schedule fits on the screen" {
+  var desk = Desk.new(Plan { ..fork(), mains: [main_at("W1", 50, 98)] })
+  expect desk.press("3")
+    .contains("M1 O1 100.000  450 120.0 0.260 98.110 97.850 1.440 1.700    145.0")
+  expect desk.press("4").contains("M1 Manhole")
+  expect desk.press("5").contains("over 0.480")
+}
+
+test "the drain follows changes to the table and the cover" {
+  var desk = Desk.new(fork())
+  expect desk.press("6\r\t\t0.5\r").contains("0.290 m to spare")
+  expect desk.press("a400\r120\r0.26\r").contains("0.340 m to spare")
+  expect desk.press("c1.2\r").contains("0.140 m to spare")
+  expect desk.press("\x1b[Fxxxxxxxxx").contains("needs at least one size")
+}
+
 const strokes = [
+  "3", "4", "5", "6", "\x1b[F", "a900\r1\r100\r", "a20000\r1\r100\r", "c0\t0\r",
   "h", "j", "k", "l", "H", "K", "n", "[", "]", "!", "+", "-", "f", "u", "r", "x", "p", "w", "s",
   "\r", "\x1b", "\t", "i", "1", "2", "i100\r90\r", "i-10000\r10000000\r", "m99.5\r", "m10000\r",
   "o99\r97.5\r", "g98\r", "pn\r", "w\r98.5\r300\r", "wK\r98\r100\r", "sH\r\r",
