@@ -12,6 +12,7 @@ import ./app { App }
 import ./drain { Drain }
 import ./network { Tangle }
 import ./plan_file { PlanFile }
+import ./schedule
 import ./screen/view
 
 // Lays out a storm drain on the street plan in the file PLAN, which needn't exist yet. Each change
@@ -57,7 +58,17 @@ fn autosave(edit state: State, path: Path) {
   }
 }
 
-fn run(path: Path) -> ui.Ending {
+fn export(edit app: App, stem: Str) {
+  app.wants_export = false
+  io.save("./{stem}-schedule.csv", schedule.to_csv(app.drain())) catch e {
+    return app.say("Not exported: {e}")
+  }
+
+  warning = if app.document.design.problems.is_empty() { "" } else { ", marked DO NOT BUILD" }
+  app.say("Exported {stem}-schedule.csv{warning}.")
+}
+
+fn run(path: Path, stem: Str) -> ui.Ending {
   (file, drain) = open(path)
   var state = State { app: App.new(drain), file }
   (ending, received) = terminal.full_screen(time_to_stop, screen => with ScreenIo = screen.io() {
@@ -67,6 +78,7 @@ fn run(path: Path) -> ui.Ending {
     ui.run(edit state, options, (edit draft, edit provider) => with ui.View = edit provider {
       view.show(edit draft.app)
       autosave(edit draft, path)
+      if draft.app.wants_export { export(edit draft.app, stem) }
     })
   }) catch e {
     fail Failure { message: "can't use the terminal: {e}" }
@@ -85,7 +97,7 @@ fn run(path: Path) -> ui.Ending {
 
 fn main() -> u8 {
   options = cli.read<Options>("storm-drain") catch e { return cli.report(e) }
-  ending = run(options.plan.path()) catch failure {
+  ending = run(options.plan.path(), plan_file.stem(options.plan.text())) catch failure {
     return io.report(1, "storm-drain: {failure.message}")
   }
 

@@ -73,3 +73,18 @@ test "a plan that can't be saved is printed at the end" {
   expect main() == 1
   expect Stdout.out.contains("NOT SAVED") and Stdout.out.contains(`"drains_to": "O1"`)
 }
+
+test "e exports the schedule" {
+  run_as_written()
+  Stdin.after(1s, "{inlet_to_outlet}eq")
+  expect main() == 0
+  expect Fs.files["elm-schedule.csv"].contains("I1,O1,50.000,300,50.0,0.440,98.700,98.480")
+}
+
+test "an export that fails says so" {
+  run_as_written()
+  Fs.free_bytes = 0
+  Stdin.after(1s, "e")
+  Stdin.after(2s, "q")
+  expect main() == 0 and Stdout.out.contains("Not exported")
+}

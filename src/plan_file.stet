@@ -22,3 +22,9 @@ pub fn PlanFile.save(edit self, path: Path, plan: Plan) {
   @snapshot.replace_if_unchanged(path, bytes)
   @snapshot = Frozen.of(Snapshot { bytes })
 }
+
+// The file's name, without its folder or its extension.
+pub fn stem(path: Str) -> Str {
+  (whole, after_folder) = path.cut_last('/')
+  (after_folder else whole).trim_suffix(".json")
+}

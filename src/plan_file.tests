@@ -34,3 +34,6 @@ test "a file whose pipes run in a circle is refused" {
   io.save("plan.json", json.encode(fork()).replace(`"drains_to":"O1"`, `"drains_to":"I1"`))
   expect open("plan.json") fails :circle("M1")
 }
+
+expect stem("jobs/elm.json") == "elm"
+expect stem("elm.v2") == "elm.v2"

@@ -38,6 +38,7 @@ fn on_any_page(edit app: App, key: Key) -> Bool {
     :char('!') => app.go_to_next_problem()
     :char('u') => app.undo()
     :char('r') => app.redo()
+    :char('e') => app.wants_export = true
     :char('q') => ui.quit()
     else => return false
   }

@@ -113,7 +113,7 @@ fn hint(app: App) -> Text {
       some(:street(_)) => "Move to the street's other end, and press Enter. Esc stops."
     }
     :side_view => "← upstream  → downstream  n next structure  ! next problem  q quit"
-    :pipes | :manholes | :crossings => "↑ ↓ scroll  q quit"
+    :pipes | :manholes | :crossings => "↑ ↓ scroll  e export  q quit"
     :sizes => "Enter change  a add a size  x remove  c cover and clearance  q quit"
   }
 }
