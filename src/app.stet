@@ -34,6 +34,7 @@ pub data App {
   notice: Text = "",
   // Why the latest changes aren't in the file. This is shown until they are.
   save_error: Text? = none,
+  shows_help: Bool = false,
   wants_export: Bool = false,
   problems_visited: Int = 0,
 }

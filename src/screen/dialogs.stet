@@ -6,6 +6,30 @@ import ./styles
 
 const label_columns = 19
 
+const key_guide = """
+  arrows, hjkl  move (far with Shift)     i  inlet
+  + -  f        zoom, fit the plan        m  manhole
+  n N           step through structures   o  outlet
+  [ ]           upstream, downstream      p  pipe, drawn downstream
+  !             next problem              w  water main
+  1 to 6        pages                     g  spot level of the ground
+  u r           undo, redo                s  street
+  e             export the schedule       x  remove what's here
+  q             quit                      Enter changes what's here
+
+  Each change is saved as you make it.
+  """
+
+pub fn help(edit app: App) {
+  ui.dialog("help", "Keys", width: :fit, () => {
+    for line in key_guide.lines() { ui.label(line) }
+    ui.on_event(_ => {
+      app.shows_help = false
+      true
+    })
+  })
+}
+
 pub fn form(edit app: App) {
   title = app.form?.title else return
   ui.dialog("form", title, () => {

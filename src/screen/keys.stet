@@ -39,6 +39,7 @@ fn on_any_page(edit app: App, key: Key) -> Bool {
     :char('u') => app.undo()
     :char('r') => app.redo()
     :char('e') => app.wants_export = true
+    :char('?') => app.shows_help = true
     :char('q') => ui.quit()
     else => return false
   }

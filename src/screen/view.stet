@@ -49,6 +49,7 @@ pub fn show(edit app: App) {
   })
 
   dialogs.form(edit app)
+  if app.shows_help { dialogs.help(edit app) }
 }
 
 fn page_titles(current: Page) {
@@ -105,7 +106,7 @@ fn hints(app: App) {
 fn hint(app: App) -> Text {
   match app.page {
     :plan => match app.line {
-      none => "i inlet  m manhole  o outlet  p pipe  w main  Enter change  x remove  q quit"
+      none => "i inlet  m manhole  o outlet  p pipe  w main  Enter change  ? all keys  q quit"
       some(:pipe(_)) =>
         "Move downstream. Enter joins a structure, i m o place a new one, Esc stops."
       some(:main(_)) =>

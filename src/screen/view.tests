@@ -92,6 +92,12 @@ test "the drain follows changes to the table and the cover" {
   expect desk.press("\x1b[Fxxxxxxxxx").contains("needs at least one size")
 }
 
+test "any key closes the help, and does nothing else" {
+  var desk = Desk.new(fork())
+  expect desk.press("?").contains("export the schedule")
+  expect not desk.press("x").contains("export the schedule") and desk.app.plan() == fork()
+}
+
 const strokes = [
   "3", "4", "5", "6", "\x1b[F", "a900\r1\r100\r", "a20000\r1\r100\r", "c0\t0\r",
   "h", "j", "k", "l", "H", "K", "n", "[", "]", "!", "+", "-", "f", "u", "r", "x", "p", "w", "s",
