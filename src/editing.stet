@@ -1,6 +1,6 @@
 // Changes to a plan. One that tangles the drain is refused later, when the drain is worked out.
 import ./geometry { Point, Segment }
-import ./network { Kind, Structure }
+import ./network { Kind, Name, Structure }
 import ./plan { Main, Plan, Spot, Street }
 
 // In metres.
@@ -55,10 +55,11 @@ pub fn pipe_at(plan: Plan, point: Point, reach: Int) -> (Size, Segment)? {
   (index, try routes[index])
 }
 
-fn free_name(prefix: Str, names: [Text]) -> Text {
+fn free_name(prefix: Str, names: [Text]) -> Name {
   taken = Set.of(names)
   var number = 1
   while taken.has("{prefix}{number}") { number += 1 }
+  // allow(slow-guard): a name is a few letters long
   "{prefix}{number}"
 }
 
