@@ -59,6 +59,7 @@ fn free_name(prefix: Str, names: [Text]) -> Name {
   taken = Set.of(names)
   var number = 1
   while taken.has("{prefix}{number}") { number += 1 }
+
   // allow(slow-guard): a name is a few letters long
   "{prefix}{number}"
 }

@@ -97,6 +97,9 @@ pub fn Pipe.lay(
 ) -> Pipe {
   claim result.from == from and result.to == to and result.size == size
   claim if incoming is some(crown) { result.crown.start <= crown }
+  claim result.length == result.route().length()
+  claim result.spots == plan.spots_along(result.route())
+  claim result.crossings == plan.crossings(result.route())
   claim result.falls_enough()
   claim result.has_cover(plan.cover.units)
   claim result.clears_mains(plan.clearance.units)
@@ -123,6 +126,11 @@ pub fn Pipe.lay(
   }
 
   crown = span.highest_grade()
+
+  // The second limit is the one that gives the lower end its cover.
+  prove span.limits[1] == under_ground(plan, length, to.ground)
+  prove crown.end <= span.limits[1].ceiling
+
   hold = span.holding_down(crown).map(index => holds[index])
   Pipe { from, to, size, length, crown, spots, crossings, hold }
 }

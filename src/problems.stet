@@ -2,13 +2,31 @@
 import ./drain { Culprit, Drain }
 import ./geometry { Point }
 import ./pipe { Pipe }
-import ./units { metres }
+import ./units { LitresPerSecond, metres }
 
 // `at` is the place on the plan to look at. There's a culprit if the drain arrives too low.
 pub data Problem { message: Text, at: Point, culprit: Culprit? = none }
 
 // A drain that arrives too low comes first.
 pub fn find(drain: Drain) -> List<Problem> {
+  // A drain is never passed if water would back up in it.
+  claim if result.is_empty() {
+    every i in 0..drain.pipes.size {
+      not arrives_low(drain.pipes[i]) and not is_overloaded(drain.pipes[i], drain.flows[i])
+    }
+  }
+
+  claim if result.is_empty() {
+    every structure in drain.plan.structures {
+      structure.drains_to is not none or structure.kind is :outlet(_)
+    }
+  }
+
+  // One that arrives too low always has something to point at.
+  claim if drain.pipes.any(pipe => arrives_low(pipe)) {
+    result.first() is some(problem) and problem.culprit is not none
+  }
+
   low_arrivals(drain)
     + overloads(drain)
     + mains_through_structures(drain)
@@ -32,6 +50,10 @@ spec fn arrives_low(laid: Pipe?) -> Bool {
   laid is some(pipe)
     and pipe.to.kind is :outlet(invert)
     and pipe.crown.end - pipe.size.diameter < invert.units
+}
+
+spec fn is_overloaded(laid: Pipe?, flow: LitresPerSecond) -> Bool {
+  laid is some(pipe) and flow > pipe.size.capacity
 }
 
 fn low_arrivals(drain: Drain) -> List<Problem> {
@@ -60,6 +82,9 @@ fn low_arrival(drain: Drain, position: Size, shortfall: Int) -> Problem {
 }
 
 fn overloads(drain: Drain) -> List<Problem> {
+  claim result.is_empty()
+    == every i in 0..drain.pipes.size { not is_overloaded(drain.pipes[i], drain.flows[i]) }
+
   var problems = List<Problem>()
   for position, flow in drain.flows {
     if drain.pipes[position] is some(pipe) and flow > pipe.size.capacity {
