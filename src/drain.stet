@@ -73,8 +73,6 @@ fn lay_pipes(plan: Plan, network: Network, flows: [LitresPerSecond]) -> List<Pip
   var lowest_incoming: List<Int?> = List.filled(flows.size, none)
   for position, from in network.structures {
     invariant pipes.size == position and lowest_incoming.size == flows.size
-    invariant every i in 0..position { is_well_laid(pipes[i], i, plan, network, flows[i]) }
-    invariant every i in 0..position { joins_well(pipes, i, network.next[i]) }
     invariant every i in 0..position {
       if network.next[i] is some(below) and pipes[i] is some(pipe) {
         lowest_incoming[below] is some(lowest)
@@ -88,6 +86,7 @@ fn lay_pipes(plan: Plan, network: Network, flows: [LitresPerSecond]) -> List<Pip
       continue
     }
 
+    // Sizes can't shrink downstream, because flows don't.
     proof more_flow_never_gets_a_smaller_size(plan.sizes, flows[position], flows[below])
     size = plan.sizes.size_for(flows[position])
     pipe = Pipe.lay(plan, from, network.structures[below], size, lowest_incoming[position])

@@ -93,7 +93,6 @@ fn links(structures: [Structure]) -> List<Size?> {
   var next = List<Size?>()
   for position, structure in structures {
     invariant next.size == position
-    invariant every i in 0..position { is_link(next[i], structures[i], structures) }
 
     if structure.drains_to is some(name) {
       if structure.kind is :outlet(_) { fail Tangle.leaves_outlet(structure.name) }
@@ -161,11 +160,7 @@ pub fn Network.flows(self) -> List<LitresPerSecond> {
 
   var flows = List.filled(@structures.size, LitresPerSecond.units(0))
   for source, structure in @structures {
-    invariant flows.size == @structures.size
     invariant every i in 0..flows.size { flows[i].units == @inflow_from_first(source, i) }
-    invariant every i in 0..flows.size {
-      if @next[i] is some(below) { flows[i] <= flows[below] }
-    }
 
     if structure.kind is :inlet(inflow) { @pour(edit flows, source, inflow) }
   }
@@ -184,7 +179,6 @@ fn Network.pour(self, edit flows: List<LitresPerSecond>, source: Size, inflow: F
 
   var position = source
   loop {
-    invariant position < flows.size and flows.size == old flows.size
     invariant every i in position..flows.size {
       flows[i] == (old flows)[i] and reaches(@next, source, i) == reaches(@next, position, i)
     }

@@ -131,6 +131,11 @@ pub fn Pipe.lay(
   prove span.limits[1] == under_ground(plan, length, to.ground)
   prove crown.end <= span.limits[1].ceiling
 
+  // The limits for the mains come after those for the ground.
+  prove every i in 0..crossings.size {
+    span.limits[2 + spots.size + i] == past_main(plan, crossings[i], size)
+  }
+
   hold = span.holding_down(crown).map(index => holds[index])
   Pipe { from, to, size, length, crown, spots, crossings, hold }
 }
