@@ -24,9 +24,18 @@ pub fn App.place_structure(edit self, kind: Kind) {
   @form = Form.for_item(plan, item, is_new: true)
 }
 
+// Returns the pipe under the cursor, and how far along it the cursor is.
+fn App.place_on_pipe(self) -> (Segment, Size)? {
+  (_, route) = try @pipe_at_cursor()
+  (route, (try route.passing(@viewport.cursor, @viewport.scale())).from)
+}
+
+// From far out, a cursor that looks to be on a pipe can be too far from it for a spot to count. So
+// the spot goes on the pipe itself.
 pub fn App.place_spot(edit self) {
+  at = @place_on_pipe().map(((route, along)) => route.point_at(along)) else @viewport.cursor
   var plan = copy @plan()
-  item = editing.add_spot(edit plan, @viewport.cursor)
+  item = editing.add_spot(edit plan, at)
   @form = Form.for_item(plan, item, is_new: true)
 }
 
@@ -57,8 +66,8 @@ pub fn App.finish_line(edit self) {
 fn App.main_from(self, start: Point) -> Segment? {
   if start != @viewport.cursor { return Segment { from: start, to: @viewport.cursor } }
 
-  (_, route) = try @pipe_at_cursor()
-  editing.main_across(route, (try route.passing(start, @viewport.scale())).from)
+  (route, along) = try @place_on_pipe()
+  editing.main_across(route, along)
 }
 
 fn App.finish_pipe(edit self, from: Size) {

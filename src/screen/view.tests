@@ -64,6 +64,13 @@ test "a low spot is marked, and then corrected" {
   expect desk.press("\r99.8\r").contains("The drain works")
 }
 
+test "a spot level counts for a pipe that's between the cursor's steps" {
+  var plan = fork()
+  plan.structures[1].at = point(100, 10)
+  var desk = Desk.new(plan)
+  expect desk.press("Hg98\r").contains("because of the low spot at G1.")
+}
+
 test "a form stays open until its answers will do, and Esc drops it" {
   var desk = Desk.new(fork())
   expect desk.press("Hmq\r").contains("has to be a level") and not desk.session.has_quit()
