@@ -120,7 +120,7 @@ pub fn Drain.feeders(self, position: Size) -> List<Size> {
 }
 
 // The lowest invert of the pipes at a structure, in millimetres.
-pub fn Drain.lowest_invert(self, position: Size) -> Int? {
+fn Drain.lowest_invert(self, position: Size) -> Int? {
   if @pipes[position] is some(pipe) { return pipe.start_invert() }
   @feeders(position).map(above => @pipe_from(above).end_invert()).min()
 }

@@ -100,7 +100,7 @@ fn overloads(drain: Drain) -> List<Problem> {
 fn mains_through_structures(drain: Drain) -> List<Problem> {
   var problems = List<Problem>()
   for position, structure in drain.network.structures {
-    floor = drain.lowest_invert(position) else continue
+    floor = drain.invert(position) else continue
     for main in drain.plan.mains {
       if main.route.contains(structure.at) and floor < main.top.units + drain.plan.clearance.units {
         message = "Main {main.name} doesn't clear the shaft of {structure.name}."

@@ -43,6 +43,11 @@ test "a main can pass under a shaft but not through it" {
     == [("Main W1 doesn't clear the shaft of I1.", point(0))]
 }
 
+test "an outlet's shaft goes down to its own invert" {
+  expect found(Plan { ..fork(), mains: [main_at("W1", 200, 97.5)] })
+    == [("Main W1 doesn't clear the shaft of O1.", point(200))]
+}
+
 test "two pipes can cross only at different depths" {
   var plan = fork()
   plan.structures.push(inlet("I3", point(50, 10), 99.8, 1, "M2"))
