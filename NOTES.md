@@ -14,6 +14,30 @@
 3. Each pipe's flow is exactly the sum of the inlets above it.
 4. Every pipe has its soil cover, and keeps clear of every water main that it crosses.
 5. If the drain would arrive below its outlet, I'm shown the crossing or low spot responsible, and
-   I'm never told so when other depths would have worked.
+   I'm never told so when other depths would have brought the same pipes in high enough.
 6. A schedule never passes off a drain that doesn't work as one that does.
 7. My drawing is never lost or overwritten without my being told.
+
+## Other rules
+- Units are metric. Levels are to the millimetre, flows to 0.1 L/s, and places to the metre, within
+  100 km of the origin. A figure that's finer or out of range is refused, and never rounded.
+- A new plan has 1 m of cover, 0.3 m of clearance, and a sample table of concrete pipes.
+- Cover and clearance are measured to the pipe's bore, so they have to allow for its wall. Clearance
+  is vertical, and is measured where the centre lines meet.
+- Cover is needed right up to the outlet, whose ground level is the top of the bank.
+- The ground runs straight between structures, except at a spot level within 3 m of the pipe.
+- Each length of water main is straight and level.
+- Pipes join crown to crown, or with a drop. There's no greatest slope, drop or depth.
+- Only the flow chooses a size. A pipe is never made larger to get a flatter slope.
+- A flow that no size carries gets the largest size, and is reported as a problem.
+- A main that runs through a structure's shaft is a problem, and so are two pipes that run into each
+  other. The program doesn't change depths to avoid either.
+- Each pipe that arrives too low gets one culprit, which is what holds it down now. Another may show
+  once that's mended. On a long flat run, it's the ground at the head of the run.
+- A plan may have several outlets. Only one pipe leaves a structure, so a new one replaces the old.
+- An inlet or a manhole that's placed on a pipe splits it. Removing a structure removes its pipes.
+- Upstream of the selected structure, the side view takes the deepest branch.
+- A drain that has problems can be exported, with a DO NOT BUILD line at the top for each. An export
+  replaces the last one of that name.
+- If a save fails, or something else has changed the file, the screen says NOT SAVED and the save is
+  tried again. A plan that's still unsaved at the end is printed, and the exit code is 1.
