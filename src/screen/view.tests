@@ -1,6 +1,6 @@
 import /src/drain { Drain }
 import /src/plan { Plan }
-import /src/sketch { fork, main_at, point }
+import /src/sketch { fork, inlet, main_at, outlet, point }
 
 type Desk { app: App, session: ui.Session }
 
@@ -117,4 +117,27 @@ test "whatever is typed, undo gets back to the start" (choices: List<u8>) {
   _ = desk.press(choices.first_items(25).map(choice => strokes[choice % strokes.size]).join(""))
   while desk.app.document.undo() {}
   expect desk.app.plan() == fork()
+}
+
+// One pipe, which runs between the cursor's steps of 10 m.
+fn slanting() -> Plan {
+  Plan {
+    ..Plan.new(),
+    structures: [inlet("I1", point(0), 100, 50, "O1"), outlet("O1", point(160, 30), 100, 97.6)],
+  }
+}
+
+test "a crossing still counts once a manhole has split its pipe" {
+  var desk = Desk.new(slanting())
+  too_low = "Arrives 0.208 m below outlet O1 because of the crossing of main W1."
+  expect desk.press("Lllkw\r98.6\r200\r").contains(too_low)
+  expect desk.press("lm100\r").contains(too_low)
+  expect desk.app.plan().structures[2].at == point(79, 15)
+  expect desk.app.document.design.crossings.rows is [["W1", "I1", "M1", _, _, "under", "0.300"]]
+}
+
+test "a ditch still counts once a manhole has split its pipe" {
+  var desk = Desk.new(slanting())
+  expect desk.press("Lllkg99.1\rlm100\r")
+    .contains("Arrives 0.208 m below outlet O1 because of the low spot at G1.")
 }
