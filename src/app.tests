@@ -1,0 +1,77 @@
+import ./sketch { inlet, outlet, point }
+
+// Types these answers into the form's first fields, and accepts it.
+fn App.answer(edit self, answers: [Str]) {
+  edit form = @form else panic("a form is open")
+  for index, answer in answers { form.fields[index].typed = answer }
+  _ = @submit_form()
+}
+
+type ZoomSteps = Int where -2 <= it <= 6
+
+// One pipe at any slant and zoom. Its ends are given in thirds of a square.
+data Scene { zoom: ZoomSteps, from: (i8, i8), to: (i8, i8) }
+
+// A place on a pipe, in 255ths of its length, and how far the cursor is off it, in 256ths of a
+// square.
+data Aim { along: u8, east: i8, north: i8 }
+
+fn Scene.opened(self) -> (App, Segment)? {
+  var viewport = Viewport.at(point(0))
+  viewport.zoom_out(@zoom)
+  ends = [@from, @to].map(
+    ((east, north)) => point(viewport.scale() * east / 3, viewport.scale() * north / 3)
+  )
+  if ends[0] == ends[1] { return none }
+
+  plan = Plan {
+    ..Plan.new(),
+    structures: [inlet("I1", ends[0], 100, 50, "O1"), outlet("O1", ends[1], 100, 90)],
+  }
+
+  (App { viewport, document: Document.new(Drain.of(plan)) }, Segment { from: ends[0], to: ends[1] })
+}
+
+// Returns false if the cursor then misses the pipe, or picks one of its ends.
+fn App.aim_at(edit self, pipe: Segment, aim: Aim) -> Bool {
+  scale = @viewport.scale()
+  target = pipe.point_at(pipe.length() * aim.along / 255)
+  @go_to(target.moved(scale * aim.east / 256, scale * aim.north / 256))
+  @pipe_at_cursor() is not none and @item_at_cursor() is not some(:structure(_))
+}
+
+test "a structure that splits a pipe goes at the nearest place on it" (scene: Scene, aim: Aim) {
+  (opened, pipe) = scene.opened() else return
+  var app = opened
+  if not app.aim_at(pipe, aim) { return }
+
+  cursor = app.viewport.cursor
+  (east, north) = (F64(pipe.to.east - pipe.from.east), F64(pipe.to.north - pipe.from.north))
+  share = (F64(cursor.east - pipe.from.east) * east + F64(cursor.north - pipe.from.north) * north)
+    / (east * east + north * north)
+
+  app.place_structure(each(:manhole, :inlet(0)))
+  offered = (app.form else panic("a form is open")).draft.structures[2].at
+  half_metre = 0.5 + 1e-9  // This allows for floating point.
+  expect (F64(offered.east - pipe.from.east) - share * east).abs() <= half_metre
+  expect (F64(offered.north - pipe.from.north) - share * north).abs() <= half_metre
+}
+
+test "splitting a pipe loses no mark on it" (scene: Scene, mark: Aim, split: Aim) {
+  (opened, pipe) = scene.opened() else return
+  var app = opened
+  if not app.aim_at(pipe, mark) { return }
+
+  app.place_spot()
+  app.answer(["99.1"])
+  app.line = :main(app.viewport.cursor)
+  app.finish_line()
+  app.answer(["98.6", "200"])
+  if not app.aim_at(pipe, split) { return }
+
+  app.place_structure(:manhole)
+  app.answer(["100"])
+  pipes = app.drain().pipes.filter_map(laid => laid)
+  expect pipes.size == 2 or (app.form is some(form) and form.error.contains("the same place"))
+  expect pipes.any(laid => laid.crossings.size == 1) and pipes.any(laid => laid.spots.size == 1)
+}
