@@ -35,7 +35,9 @@
 - Each pipe that arrives too low gets one culprit, which is what holds it down now. Another may show
   once that's mended. On a long flat run, it's the ground at the head of the run.
 - A plan may have several outlets. Only one pipe leaves a structure, so a new one replaces the old.
-- An inlet or a manhole that's placed on a pipe splits it. Removing a structure removes its pipes.
+- An inlet or a manhole that's placed on a pipe splits it. At any zoom, it's offered at the nearest
+  place on that pipe, rounded to whole metres, and another place can be typed in its form.
+- Removing a structure removes its pipes.
 - Upstream of the selected structure, the side view takes the deepest branch.
 - A drain that has problems can be exported, with a DO NOT BUILD line at the top for each. An export
   replaces the last one of that name.

@@ -69,6 +69,9 @@ pub fn add_structure(edit plan: Plan, kind: Kind, at: Point, splitting: Size?) -
   name = free_name(kind.title().first_bytes(1), plan.structures.map(each => each.name))
   var added = Structure { name, kind, at, ground: 0 }
   if splitting is some(above) and kind is not :outlet(_) {
+    // From far out, `at` can be many metres to one side, which would pull the pipe off its marks.
+    route = pipe_routes(plan)[above] else panic("there's a pipe to split")
+    added.at = route.nearest_to(at)
     added.drains_to = replace(edit plan.structures[above].drains_to, name)
   }
 

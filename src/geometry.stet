@@ -104,16 +104,28 @@ pub fn Segment.distance_to(self, point: Point) -> Int {
   @side_of(point).abs() * 1_000_000 / @length()
 }
 
+// The place on the segment that's nearest to a point, rounded to whole metres.
+pub fn Segment.nearest_to(self, point: Point) -> Point {
+  require @from != @to
+
+  whole = @progress(@to)
+  @part_way(@progress(point).clamp(0, whole), whole)
+}
+
 // The point that's nearest to a distance along the segment.
 pub fn Segment.point_at(self, along: Size) -> Point {
   require along <= @length() and @from != @to
 
+  @part_way(along, @length())
+}
+
+fn Segment.part_way(self, part: Int, whole: Int) -> Point {
   Point {
-    east: @from.east + @share(@direction().east, along),
-    north: @from.north + @share(@direction().north, along),
+    east: @from.east + share(@direction().east, part, whole),
+    north: @from.north + share(@direction().north, part, whole),
   }
 }
 
-fn Segment.share(self, whole: Int, along: Size) -> Int {
-  whole.mul_div(along, @length(), :half_up) else panic("a part is no longer than the whole")
+fn share(distance: Int, part: Int, whole: Int) -> Int {
+  distance.mul_div(part, whole, :half_up) else panic("a part is no longer than the whole")
 }

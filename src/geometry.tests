@@ -44,6 +44,18 @@ test "the distance to a segment is to its side or its nearer end" {
   expect street.distance_to(Point { east: 103, north: 4 }) == 5000
 }
 
+test "the nearest place on a segment is beside the point, or at its nearer end" {
+  expect street.nearest_to(Point { east: 50, north: -7 }) == Point { east: 50, north: 0 }
+  expect street.nearest_to(Point { east: -3, north: 4 }) == street.from
+  expect street.nearest_to(Point { east: 103, north: 4 }) == street.to
+}
+
+test "a place halfway between two on a diagonal is rounded along it" {
+  far = max_coordinate
+  expect segment(-far, far, far, -far).nearest_to(Point { east: 1, north: 0 })
+    == Point { east: 1, north: -1 }
+}
+
 type Near = Int where -3 <= it <= 3
 
 test "if one segment meets another, the other meets it" (ends: [Near; 8]) {

@@ -1,6 +1,6 @@
 import /src/drain { Drain }
 import /src/plan { Plan }
-import /src/sketch { fork, inlet, main_at, outlet, point }
+import /src/sketch { fork, inlet, main_at, manhole, outlet, point }
 
 type Desk { app: App, session: ui.Session }
 
@@ -140,4 +140,17 @@ test "a ditch still counts once a manhole has split its pipe" {
   var desk = Desk.new(slanting())
   expect desk.press("Lllkg99.1\rlm100\r")
     .contains("Arrives 0.208 m below outlet O1 because of the low spot at G1.")
+}
+
+test "another place can be typed for a manhole that splits a pipe" {
+  var desk = Desk.new(slanting())
+  _ = desk.press("Llllkm100\t\t\t10\r")
+  expect desk.app.plan().structures[2] == manhole("M1", point(79, 10), 100, "O1")
+}
+
+test "an outlet splits no pipe, and stays at the cursor" {
+  var desk = Desk.new(slanting())
+  _ = desk.press("Llllko100\r97\r")
+  expect desk.app.plan().structures
+    == slanting().structures + [outlet("O2", point(80, 10), 100, 97)]
 }
