@@ -2,6 +2,7 @@
 import sockets { FakeSignals }
 import system { FakeDisk, FakeEnv, FakeLog, FakeStdin, FakeStdout }
 import unix { FakeTerminal }
+import ./sketch { straight }
 
 with Env = FakeEnv { vars: Map(), arguments: ["elm.json"] },
   Fs, Disk, FileInfo, FileControl = FakeDisk.new(),
@@ -87,4 +88,17 @@ test "an export that fails says so" {
   Stdin.after(1s, "e")
   Stdin.after(2s, "q")
   expect main() == 0 and Stdout.out.contains("Not exported")
+}
+
+test "a crossing that its pipe has left is still a problem in the next run, and in the export" {
+  run_as_written()
+  io.save("elm.json", plan_file.contents(straight()))
+  Stdin.after(1s, "Llllw\r98.6\r200\rll\r\t\t\t4\rq")
+  expect main() == 0
+
+  Stdin.after(1s, "eq")
+  expect main() == 0
+  expect Fs.files["elm-schedule.csv"].starts_with(
+    "\u{feff}DO NOT BUILD,Crossing W1 is no longer on any pipe."
+  )
 }

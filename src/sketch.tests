@@ -27,6 +27,18 @@ pub fn spot_at(name: Str, east: Int, ground: Level) -> Spot {
   Spot { name, at: point(east), ground }
 }
 
+// Two pipes in a line. The drain arrives 0.12 m above its outlet.
+pub fn straight() -> Plan {
+  Plan {
+    ..Plan.new(),
+    structures: [
+      inlet("I1", point(0), 100, 50, "M1"),
+      manhole("M1", point(100), 100, "O1"),
+      outlet("O1", point(200), 100, 97.7),
+    ],
+  }
+}
+
 // Two inlets that join at a manhole. The drain arrives at 97.85 m, which is 0.35 m above its
 // outlet.
 pub fn fork() -> Plan {

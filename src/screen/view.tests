@@ -1,6 +1,6 @@
 import /src/drain { Drain }
 import /src/plan { Plan }
-import /src/sketch { fork, inlet, main_at, manhole, outlet, point }
+import /src/sketch { fork, inlet, main_at, manhole, outlet, point, straight }
 
 type Desk { app: App, session: ui.Session }
 
@@ -153,4 +153,52 @@ test "an outlet splits no pipe, and stays at the cursor" {
   _ = desk.press("Llllko100\r97\r")
   expect desk.app.plan().structures
     == slanting().structures + [outlet("O2", point(80, 10), 100, 97)]
+}
+
+fn Desk.problems(self) -> List<Text> { @app.document.design.problems.map(each => each.message) }
+
+// W1 is marked at east 80, and then M1 is moved 4 m north.
+fn Desk.with_crossing_left_behind() -> Desk {
+  var desk = Desk.new(straight())
+  _ = desk.press("Llllw\r98.6\r200\rll\r\t\t\t4\r")
+  desk
+}
+
+test "a crossing that its pipe has left is a problem, which follows undo and redo" {
+  var desk = Desk.with_crossing_left_behind()
+  expect desk.press("").contains("Crossing W1 is no longer on any pipe.")
+  expect desk.press("u")
+    .contains("Arrives 0.428 m below outlet O1 because of the crossing of main W1.")
+  expect desk.press("r").contains("Crossing W1 is no longer on any pipe.")
+}
+
+test "that problem goes when the crossing is on a pipe again, or is removed" {
+  var desk = Desk.with_crossing_left_behind()
+  expect desk.press("!").contains("1 of 1: Crossing W1") and desk.app.viewport.cursor == point(80)
+  expect desk.press("x").contains("The drain works, and arrives with 0.118 m to spare.")
+  _ = desk.press("u\r\t\t\t\t\t\t10\r")
+  expect desk.problems() == ["Arrives 0.430 m below outlet O1 because of the crossing of main W1."]
+  expect desk.press("x").contains("The drain works, and arrives with 0.118 m to spare.")
+}
+
+test "that problem stays when the crossing gets a new level and name" {
+  var desk = Desk.with_crossing_left_behind()
+  expect desk.press("!\r90\t\tElm\r").contains("Crossing Elm is no longer on any pipe.")
+}
+
+test "a spot level is a problem once its pipe is over 3 m away, whatever its level and name" {
+  var desk = Desk.new(straight())
+  expect desk.press("Llllg99.1\rll\r\t\t\t3\r")
+    .contains("Arrives 0.430 m below outlet O1 because of the low spot at G1.")
+  expect desk.press("\r\t\t\t4\r").contains("Spot level G1 is no longer on any pipe.")
+  expect desk.press("!\r100\tDitch\r").contains("Spot level Ditch is no longer on any pipe.")
+  expect desk.press("x").contains("The drain works")
+}
+
+test "a main that's drawn, or a spot level that's placed away from every pipe, is no problem" {
+  var desk = Desk.new(straight())
+  expect desk.press("Llllkkwk\r98.6\r200\rhhhg99.1\r")
+    .contains("The drain works, and arrives with 0.120 m to spare.")
+  expect desk.app.plan().mains[0].route.to == point(80, 30)
+  expect desk.app.plan().spots[0].at == point(50, 30)
 }
