@@ -1,4 +1,6 @@
-import ./sketch { inlet, outlet, point }
+import json
+import ./plan_file
+import ./sketch { inlet, outlet, point, straight }
 
 // Types these answers into the form's first fields, and accepts it.
 fn App.answer(edit self, answers: [Str]) {
@@ -74,4 +76,76 @@ test "splitting a pipe loses no mark on it" (scene: Scene, mark: Aim, split: Aim
   pipes = app.drain().pipes.filter_map(laid => laid)
   expect pipes.size == 2 or (app.form is some(form) and form.error.contains("the same place"))
   expect pipes.any(laid => laid.crossings.size == 1) and pipes.any(laid => laid.spots.size == 1)
+}
+
+type Sideways = Int where -8 <= it <= 8
+
+// A u8 picks one of the structures.
+type Edit =
+  | move(u8, north: Sideways)
+  | split(east: u8, north: Sideways)
+  | connect(u8, u8)
+  | remove_pipe(u8)
+  | remove_structure(u8)
+  | change_crossing(to_north: Sideways)
+  | change_spot(north: Sideways)
+  | undo
+  | redo
+  | reopen
+
+fn App.change(edit self, item: Item, answers: [Str]) {
+  @form = Form.for_item(@plan(), item)
+  @answer(answers)
+}
+
+fn App.make(edit self, change: Edit) {
+  var plan = copy @plan()
+  count = plan.structures.size
+  match change {
+    :move(_, _) | :connect(_, _) | :remove_pipe(_) | :remove_structure(_) if count == 0 => return
+    :move(pick, north) => plan.structures[pick % count].at.north = north
+    :connect(from, to) => editing.connect(edit plan, from % count, to % count)
+    :remove_pipe(pick) => editing.remove(edit plan, :pipe(pick % count))
+    :remove_structure(pick) => editing.remove(edit plan, :structure(pick % count))
+    :split(east, north) => {
+      @form = none
+      @go_to(point(east))
+      @place_structure(:manhole)
+      if @form is not none { @answer(["100", "", "", "{north}"]) }
+      return
+    }
+    :change_crossing(to_north) =>
+      return @change(:main(0), ["90", "", "Elm", "", "", "", "{to_north}"])
+    :change_spot(north) => return @change(:spot(0), ["101", "Ditch", "", "{north}"])
+    :undo => return @undo()
+    :redo => return @redo()
+    :reopen => {
+      self = App.new(Drain.of(json.decode_saved<Plan>(plan_file.contents(plan))))
+      return
+    }
+  }
+
+  @document.change_to(plan) catch _ {}  // A tangle is refused, and leaves the plan as it was.
+}
+
+test "after any edits, a mark on a pipe either counts or is a problem" (edits: List<Edit>) {
+  var app = App.new(Drain.of(straight()))
+  app.go_to(point(80))
+  app.line = :main(point(80))
+  app.finish_line()
+  app.answer(["98.6", "200"])
+  app.go_to(point(120))
+  app.place_spot()
+  app.answer(["99.1"])
+  app.make(:reopen)  // Now undo can't take the marks away.
+
+  for change in edits {
+    app.make(change)
+    pipes = app.drain().pipes.filter_map(laid => laid)
+    messages = app.document.design.problems.map(problem => problem.message)
+    expect messages.has("Crossing {app.plan().mains[0].name} is no longer on any pipe.")
+      == pipes.all(pipe => pipe.crossings.is_empty())
+    expect messages.has("Spot level {app.plan().spots[0].name} is no longer on any pipe.")
+      == pipes.all(pipe => pipe.spots.is_empty())
+  }
 }

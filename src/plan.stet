@@ -9,13 +9,26 @@ import ./units { Diameter, Gap, Level }
 pub const spot_reach = 3
 
 // A straight, level length of water main.
-pub data Main { name: Name, route: Segment, top: Level, diameter: Diameter }
+pub data Main {
+  name: Name,
+  route: Segment,
+  top: Level,
+  diameter: Diameter,
+  // It was marked as the crossing of a pipe, so it's a problem whenever it meets none.
+  needs_pipe: Bool = false,
+}
 
 // The level of its middle, in millimetres.
 pub fn Main.centre(self) -> Int { @top.units - @diameter / 2 }
 
 // A ground level between structures, such as the bottom of a ditch.
-pub data Spot { name: Name, at: Point, ground: Level }
+pub data Spot {
+  name: Name,
+  at: Point,
+  ground: Level,
+  // It was placed on a pipe, so it's a problem whenever it counts for none.
+  needs_pipe: Bool = false,
+}
 
 // Streets are only a backdrop to draw on.
 pub data Street { name: Name, route: Segment }

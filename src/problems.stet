@@ -2,6 +2,7 @@
 import ./drain { Culprit, Drain }
 import ./geometry { Point }
 import ./pipe { Pipe }
+import ./plan { Main, Spot }
 import ./units { LitresPerSecond, metres }
 
 // `at` is the place on the plan to look at. There's a culprit if the drain arrives too low.
@@ -19,6 +20,19 @@ pub fn find(drain: Drain) -> List<Problem> {
   claim if result.is_empty() {
     every structure in drain.plan.structures {
       structure.drains_to is not none or structure.kind is :outlet(_)
+    }
+  }
+
+  // Nor is it passed while something that was marked on a pipe counts for no pipe.
+  claim if result.is_empty() {
+    every main in drain.plan.mains {
+      if main.needs_pipe { is_crossed(main, drain.pipes) }
+    }
+  }
+
+  claim if result.is_empty() {
+    every spot in drain.plan.spots {
+      if spot.needs_pipe { is_passed(spot, drain.pipes) }
     }
   }
 
@@ -54,6 +68,14 @@ spec fn arrives_low(laid: Pipe?) -> Bool {
 
 spec fn is_overloaded(laid: Pipe?, flow: LitresPerSecond) -> Bool {
   laid is some(pipe) and flow > pipe.size.capacity
+}
+
+spec fn is_crossed(main: Main, pipes: [Pipe?]) -> Bool {
+  pipes.any(laid => laid is some(pipe) and pipe.crossings.any(crossing => crossing.main == main))
+}
+
+spec fn is_passed(spot: Spot, pipes: [Pipe?]) -> Bool {
+  pipes.any(laid => laid is some(pipe) and pipe.spots.any(passed => passed.spot == spot))
 }
 
 fn low_arrivals(drain: Drain) -> List<Problem> {
