@@ -1,6 +1,9 @@
 # Notes
 
 ## Open questions
+- **When is a spot level "placed on a pipe"?** It's taken to be when it counts for a pipe as its
+  first form is accepted, at the place in that form. That's decided once, so one that was placed away
+  from every pipe never becomes a problem, even if it's later moved onto a pipe and off again.
 - **May the drain arrive above its outlet?** It's taken that it may. Pipes lie as high as they can,
   and the height to spare is shown as a drop into the outlet.
 - **May a pipe pass over a water main?** It's taken that it may, if it keeps the clearance.
@@ -17,6 +20,8 @@
    I'm never told so when other depths would have brought the same pipes in high enough.
 6. A schedule never passes off a drain that doesn't work as one that does.
 7. My drawing is never lost or overwritten without my being told.
+8. I'm never told that the drain works while a crossing or spot level that I marked on a pipe counts
+   for no pipe.
 
 ## Other rules
 - Units are metric. Levels are to the millimetre, flows to 0.1 L/s, and places to the metre, within
@@ -32,6 +37,8 @@
 - A flow that no size carries gets the largest size, and is reported as a problem.
 - A main that runs through a structure's shaft is a problem, and so are two pipes that run into each
   other. The program doesn't change depths to avoid either.
+- A mark that has lost its pipe is listed after all other problems, and `!` goes to its middle.
+  Renaming it, changing its level or reopening the plan doesn't clear the problem.
 - Each pipe that arrives too low gets one culprit, which is what holds it down now. Another may show
   once that's mended. On a long flat run, it's the ground at the head of the run.
 - A plan may have several outlets. Only one pipe leaves a structure, so a new one replaces the old.

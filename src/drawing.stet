@@ -50,24 +50,18 @@ pub fn App.finish_line(edit self) {
   var plan = copy @plan()
   item = match @line else return {
     :pipe(from) => return @finish_pipe(from)
-    :main(start) => editing.add_main(
-      edit plan,
-      @main_from(start) else return @say("Move to the main's other end."),
-    )
+    // A main that ends where it starts marks a crossing of the pipe that's there.
+    :main(start) if start == @viewport.cursor => {
+      (route, along) = @place_on_pipe() else return @say("Move to the main's other end.")
+      editing.add_crossing(edit plan, route, along)
+    }
+    :main(start) => editing.add_main(edit plan, Segment { from: start, to: @viewport.cursor })
     :street(start) if start == @viewport.cursor => return @say("Move to the street's other end.")
     :street(start) => editing.add_street(edit plan, Segment { from: start, to: @viewport.cursor })
   }
 
   @line = none
   @form = Form.for_item(plan, item, is_new: true)
-}
-
-// A main that ends where it starts marks a crossing of the pipe that's there.
-fn App.main_from(self, start: Point) -> Segment? {
-  if start != @viewport.cursor { return Segment { from: start, to: @viewport.cursor } }
-
-  (route, along) = try @place_on_pipe()
-  editing.main_across(route, along)
 }
 
 fn App.finish_pipe(edit self, from: Size) {

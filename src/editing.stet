@@ -1,7 +1,7 @@
 // Changes to a plan. One that tangles the drain is refused later, when the drain is worked out.
 import ./geometry { Point, Segment }
 import ./network { Kind, Name, Structure }
-import ./plan { Main, Plan, Spot, Street }
+import ./plan { Main, Plan, Spot, Street, spot_reach }
 
 // In metres.
 const half_short_main = 3
@@ -55,6 +55,11 @@ pub fn pipe_at(plan: Plan, point: Point, reach: Int) -> (Size, Segment)? {
   (index, try routes[index])
 }
 
+// Whether a spot level here would count for some pipe.
+pub fn is_by_a_pipe(plan: Plan, at: Point) -> Bool {
+  pipe_routes(plan).any(route => route is some(line) and line.passing(at, spot_reach) is not none)
+}
+
 fn free_name(prefix: Str, names: [Text]) -> Name {
   taken = Set.of(names)
   var number = 1
@@ -84,18 +89,19 @@ pub fn add_spot(edit plan: Plan, at: Point) -> Item {
   :spot(plan.spots.size - 1)
 }
 
-pub fn add_main(edit plan: Plan, route: Segment) -> Item {
+pub fn add_main(edit plan: Plan, route: Segment, needs_pipe: Bool = false) -> Item {
   name = free_name("W", plan.mains.map(each => each.name))
-  plan.mains.push(Main { name, route, top: 0, diameter: 1 })
+  plan.mains.push(Main { name, route, top: 0, diameter: 1, needs_pipe })
   :main(plan.mains.size - 1)
 }
 
-// A short length of main that crosses a pipe at this distance along it.
-pub fn main_across(pipe: Segment, along: Size) -> Segment {
+// Adds a short length of main that crosses a pipe at this distance along it.
+pub fn add_crossing(edit plan: Plan, pipe: Segment, along: Size) -> Item {
   middle = pipe.point_at(along)
   runs_east = (pipe.to.east - pipe.from.east).abs() >= (pipe.to.north - pipe.from.north).abs()
   (east, north) = if runs_east { (0, half_short_main) } else { (half_short_main, 0) }
-  Segment { from: middle.moved(-east, -north), to: middle.moved(east, north) }
+  route = Segment { from: middle.moved(-east, -north), to: middle.moved(east, north) }
+  add_main(edit plan, route, needs_pipe: true)
 }
 
 pub fn add_street(edit plan: Plan, route: Segment) -> Item {

@@ -44,6 +44,7 @@ pub data Form {
   subject: Subject,
   draft: Frozen<Plan>,
   fields: List<Field>,
+  is_new_item: Bool = false,
   error: Text = "",
 }
 
@@ -97,7 +98,13 @@ fn item_fields(plan: Plan, item: Item) -> (Text, List<Field>, List<Field>) {
 pub fn Form.for_item(take plan: Plan, item: Item, is_new: Bool = false) -> Form {
   (title, surveyed, others) = item_fields(plan, item)
   first = if is_new { surveyed.map(each => field(each.question, "")) } else { surveyed }
-  Form { title, subject: :item(item), draft: Frozen.of(plan), fields: first + others }
+  Form {
+    title,
+    subject: :item(item),
+    draft: Frozen.of(plan),
+    fields: first + others,
+    is_new_item: is_new,
+  }
 }
 
 pub fn Form.for_size(take plan: Plan, row: Size?) -> Form {
@@ -127,11 +134,10 @@ pub fn Form.filled_in(self) -> Plan {
     :item(:structure(index) | :pipe(index)) => {
       editing.replace_structure(edit plan, index, @structure(plan.structures[index]))
     }
-    :item(:spot(index)) => {
-      plan.spots[index] = Spot { ground: @level(:ground), name: @name(), at: @point(:east, :north) }
-    }
+    :item(:spot(index)) => plan.spots[index] = @spot(plan.spots[index])
     :item(:main(index)) => {
       plan.mains[index] = Main {
+        ..plan.mains[index],
         top: @level(:top),
         diameter: @diameter(),
         name: @name(),
@@ -158,6 +164,13 @@ fn Form.structure(self, before: Structure) -> Structure {
   }
 
   Structure { ..before, name: @name(), kind, at: @point(:east, :north), ground }
+}
+
+// A new spot's place may be typed, so only now is it known whether it was placed on a pipe.
+fn Form.spot(self, before: Spot) -> Spot {
+  var spot = Spot { ..before, ground: @level(:ground), name: @name(), at: @point(:east, :north) }
+  if @is_new_item { spot.needs_pipe = editing.is_by_a_pipe(@draft, spot.at) }
+  spot
 }
 
 fn Form.parsed<T: Owned>(self, question: Question, parse: fn(Str) -> T?) -> T {

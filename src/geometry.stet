@@ -119,6 +119,8 @@ pub fn Segment.point_at(self, along: Size) -> Point {
   @part_way(along, @length())
 }
 
+pub fn Segment.middle(self) -> Point { @part_way(1, 2) }
+
 fn Segment.part_way(self, part: Int, whole: Int) -> Point {
   Point {
     east: @from.east + share(@direction().east, part, whole),

@@ -12,6 +12,13 @@ test "a plan is the same when it's opened again" {
   expect open("plan.json").1.plan == plan
 }
 
+test "a mark needs no pipe if its file is too old to say" {
+  plan = Plan { ..fork(), mains: [main_at("W1", 30, 98)], spots: [spot_at("G1", -50, 99)] }
+  older = json.encode(plan).replace(`,"needs_pipe":false`, "")
+  io.save("plan.json", older)
+  expect not older.contains("needs_pipe") and open("plan.json").1.plan == plan
+}
+
 test "a change that someone else saved isn't overwritten" {
   var mine = open("plan.json").0, theirs = open("plan.json").0
   theirs.save("plan.json", fork())

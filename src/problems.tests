@@ -1,3 +1,4 @@
+import ./geometry { Segment }
 import ./plan { Plan }
 import ./sketch { fork, inlet, main_at, manhole, point, spot_at }
 
@@ -55,4 +56,25 @@ test "two pipes can cross only at different depths" {
   expect found(plan) == [("Pipes I3-M2 and I1-M1 run into each other.", point(50))]
   plan.structures[4].ground = 101
   expect found(plan) == []
+}
+
+test "each stray mark is reported, after a low arrival, even if its namesake is on a pipe" {
+  plan = Plan {
+    ..fork(),
+    mains: [30, -20].map(east => Main { ..main_at("W1", east, 98.7), needs_pipe: true }),
+    spots: [50, 201].map(east => Spot { ..spot_at("G1", east, 100), needs_pipe: true }),
+  }
+
+  expect found(plan) == [
+    ("Arrives 0.318 m below outlet O1 because of the crossing of main W1.", point(30)),
+    ("Crossing W1 is no longer on any pipe.", point(-20)),
+    ("Spot level G1 is no longer on any pipe.", point(201)),
+  ]
+}
+
+test "a stray crossing is reported even if it has no length, and there are no pipes" {
+  route = Segment { from: point(5, 7), to: point(5, 7) }
+  main = Main { ..main_at("W1", 5, 98.7), route, needs_pipe: true }
+  expect found(Plan { ..Plan.new(), mains: [main] })
+    == [("Crossing W1 is no longer on any pipe.", point(5, 7))]
 }

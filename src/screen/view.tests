@@ -202,3 +202,24 @@ test "a main that's drawn, or a spot level that's placed away from every pipe, i
   expect desk.app.plan().mains[0].route.to == point(80, 30)
   expect desk.app.plan().spots[0].at == point(50, 30)
 }
+
+test "a new spot level needs a pipe if it counts for one where its form puts it" {
+  (keys, needs_pipe) = each(
+    ("Llll+++jjjg99.9\r", true),
+    ("Llll+++jjjjg99.9\r", false),
+    ("Llllkkg99.9\t\t\t0\r", true),
+    ("Llllg99.9\t\t\t20\r", false),
+  )
+  var desk = Desk.new(straight())
+  expect desk.press(keys).contains("The drain works") and desk.app.plan().spots.size == 1
+  _ = desk.press("]\r\t\t\t4\r")
+  expect desk.app.plan().structures[1].at == point(100, 4)
+  expect desk.problems()
+    == if needs_pipe { ["Spot level G1 is no longer on any pipe."] } else { [] }
+}
+
+test "a main that was drawn across a pipe may be left behind" {
+  var desk = Desk.new(straight())
+  expect desk.press("Lllljwkk\r98.6\r200\r").contains("because of the crossing of main W1.")
+  expect desk.press("]\r\t\t\t20\r").contains("The drain works")
+}
