@@ -51,6 +51,7 @@ pub fn Span.highest_grade(self) -> Grade {
   // goes no deeper than the mains that are in the way are thick.
   var end = @highest_end_without_mains()
   loop {
+    // Every higher end has been ruled out.
     invariant every start: Int {
       every other: Int {
         if @allows(start, other) { other <= end }
@@ -71,6 +72,7 @@ fn Span.highest_end_without_mains(self) -> Int {
 
   var highest = @top - @min_fall
   for limit in @limits {
+    // No limit takes this bound below an end that's allowed.
     invariant every start: Int {
       every end: Int {
         if @allows(start, end) { end <= highest }
