@@ -1,9 +1,13 @@
 // Places on the street plan, which are in whole metres, and distances along lines, which are in
 // millimetres.
+part proofs/geometry
 
 pub const max_coordinate = 100_000
 
 pub type Coordinate = Int where -max_coordinate <= it <= max_coordinate
+
+// How far to one side of a line something counts, in metres.
+pub type Reach = Int where 0 <= it <= max_coordinate
 
 pub data Point { east: Coordinate, north: Coordinate }
 pub data Segment { from: Point, to: Point }
@@ -28,8 +32,13 @@ fn Point.offset_to(self, other: Point) -> Offset {
 fn Offset.dot(self, other: Offset) -> Int { @east * other.east + @north * other.north }
 fn Offset.cross(self, other: Offset) -> Int { @east * other.north - @north * other.east }
 
+spec fn square(number: Int) -> Int { number * number }
+
 // This rounds up, so that a pipe's true slope is never less than its stated one.
 pub fn Point.distance_to(self, other: Point) -> Size {
+  spec exact = (square(other.east - @east) + square(other.north - @north)) * 1_000_000
+  claim square(result) >= exact and (result == 0 or square(result - 1) < exact)
+
   offset = @offset_to(other)
   squared = offset.dot(offset) * 1_000_000
   root = squared.isqrt()
@@ -48,6 +57,10 @@ fn Segment.progress(self, point: Point) -> Int { @direction().dot(@from.offset_t
 
 // The stretch between two fractions of the length, rounded outward.
 fn Segment.stretch(self, from: Int, to: Int, whole: Int) -> Stretch {
+  proved require 0 <= from <= to <= whole and whole > 0
+  claim result.from == (@length() * from).floor_div(whole)
+  claim result.to == (@length() * to).ceil_div(whole)
+
   Stretch {
     from: @length().mul_div(from, whole, :down) else panic("a part is no longer than the whole"),
     to: @length().mul_div(to, whole, :up) else panic("a part is no longer than the whole"),
@@ -71,6 +84,7 @@ pub fn Segment.contains(self, point: Point) -> Bool {
 // Returns the part of this segment that the other one crosses, touches or runs along.
 pub fn Segment.meeting(self, other: Segment) -> Stretch? {
   require @from != @to
+  claim never panics
 
   (first_side, last_side) = (@side_of(other.from), @side_of(other.to))
   if first_side == 0 and last_side == 0 { return @overlap(other) }
@@ -82,6 +96,8 @@ pub fn Segment.meeting(self, other: Segment) -> Stretch? {
 
 // The other segment has to lie on this one's line.
 fn Segment.overlap(self, other: Segment) -> Stretch? {
+  proved require @from != @to
+
   whole = @progress(@to)
   from = max(min(@progress(other.from), @progress(other.to)), 0)
   to = min(max(@progress(other.from), @progress(other.to)), whole)
@@ -89,8 +105,9 @@ fn Segment.overlap(self, other: Segment) -> Stretch? {
 }
 
 // Returns where the segment passes a point that's at most `reach` metres to one side of it.
-pub fn Segment.passing(self, point: Point, reach: Int) -> Stretch? {
+pub fn Segment.passing(self, point: Point, reach: Reach) -> Stretch? {
   require @from != @to
+  claim never panics
 
   (progress, whole) = (@progress(point), @progress(@to))
   is_near = @side_of(point).abs() * 1000 <= reach * @length()

@@ -65,3 +65,89 @@ test "if one segment meets another, the other meets it" (ends: [Near; 8]) {
     expect (one.meeting(other) is none) == (other.meeting(one) is none)
   }
 }
+
+// Every place in a block of 4 by 3.
+const block: List<Point> = List.filled_by(12, index => Point { east: index % 4, north: index / 4 })
+
+// Finds where two segments in the block meet, by trying each fraction of the way along the first.
+// None there has a denominator over 12.
+fn meeting_by_search(one: Segment, other: Segment, length: Int) -> Stretch? {
+  var distances = List<Int>()
+  for whole in 1..=12 {
+    for part in 0..=whole {
+      east = one.from.east * (whole - part) + one.to.east * part
+      north = one.from.north * (whole - part) + one.to.north * part
+      (back_east, back_north) = (other.from.east * whole - east, other.from.north * whole - north)
+      (on_east, on_north) = (other.to.east * whole - east, other.to.north * whole - north)
+
+      // From a place on the other segment, its ends lie in opposite directions.
+      if back_east * on_north == back_north * on_east
+          and back_east * on_east + back_north * on_north <= 0 {
+        distances.append([(length * part).floor_div(whole), (length * part).ceil_div(whole)])
+      }
+    }
+  }
+
+  Stretch { from: try distances.min(), to: try distances.max() }
+}
+
+test "every two segments in a block meet just where a search finds" {
+  segments = block.flat_map(from => block.map(to => Segment { from, to }))
+  for one in segments.filter(line => line.from != line.to) {
+    for other in segments {
+      expect one.meeting(other) == meeting_by_search(one, other, one.length())
+    }
+  }
+}
+
+type Spacing = Int where 1 <= it <= 2 * max_coordinate / 3
+
+test "so do two in a block that's stretched across the plan" (
+  picks: [u8; 4],
+  wide: Spacing,
+  tall: Spacing,
+) {
+  small = picks.map(pick => block[pick % block.size])
+  if small[0] == small[1] { return }
+
+  large = small.map(at => Point {
+    east: at.east * wide - max_coordinate,
+    north: max_coordinate - at.north * tall,
+  })
+
+  route = Segment { from: large[0], to: large[1] }
+  expect route.meeting(Segment { from: large[2], to: large[3] }) == meeting_by_search(
+    Segment { from: small[0], to: small[1] },
+    Segment { from: small[2], to: small[3] },
+    route.length(),
+  )
+}
+
+test "a segment at any slant passes the points in a strip 3 m to each side" {
+  for east in -7..=7 {
+    for north in -7..=7 {
+      if (east, north) != (0, 0) { check_strip(east, north) }
+    }
+  }
+}
+
+// Turns each point nearby about the segment's start, until the segment runs east.
+fn check_strip(east: Int, north: Int) {
+  route = segment(20, -30, 20 + east, north - 30)
+  (angle, length) = (F64(north).atan2(F64(east)), F64(east).hypot(F64(north)))
+  slack = 1e-9  // This allows for floating point.
+  for x in -11..=11 {
+    for y in -11..=11 {
+      along = F64(x) * angle.cos() + F64(y) * angle.sin()
+      aside = F64(y) * angle.cos() - F64(x) * angle.sin()
+      found = route.passing(route.from.moved(x, y), 3)
+      expect (found is not none)
+        == (-slack <= along <= length + slack and aside.abs() <= 3.0 + slack)
+      if found is some(stretch) {
+        exact = F64(route.length()) * along / length
+        expect F64(stretch.from) == (exact + slack).floor()
+          and F64(stretch.to) == (exact - slack).ceil()
+      }
+    }
+  }
+}

@@ -1,0 +1,256 @@
+// What `meeting` and `passing` find, in terms of exact places on the plan.
+part of geometry
+
+// Whether the place that's `part / whole` of the way along this segment is also the one that's
+// `other_part / whole` of the way along the other.
+pub spec fn Segment.meets_at(self, other: Segment, part: Int, other_part: Int, whole: Int) -> Bool {
+  is_fraction(part, whole)
+    and is_fraction(other_part, whole)
+    and @scaled_east(part, whole) == other.scaled_east(other_part, whole)
+    and @scaled_north(part, whole) == other.scaled_north(other_part, whole)
+}
+
+// Whether a point is straight to one side of the place that's `part / whole` of the way along, and
+// at most `reach` millimetres from it.
+pub spec fn Segment.passes_at(self, point: Point, reach: Int, part: Int, whole: Int) -> Bool {
+  east = point.east * whole - @scaled_east(part, whole)
+  north = point.north * whole - @scaled_north(part, whole)
+  is_fraction(part, whole)
+    and east * (@to.east - @from.east) + north * (@to.north - @from.north) == 0
+    and (square(east) + square(north)) * 1_000_000 <= square(reach * whole)
+}
+
+pub spec fn Segment.meets(self, other: Segment) -> Bool {
+  opaque
+  any part: Int {
+    any other_part: Int {
+      any whole: Int { @meets_at(other, part, other_part, whole) }
+    }
+  }
+}
+
+pub spec fn Segment.passes(self, point: Point, reach: Int) -> Bool {
+  opaque
+  any part: Int {
+    any whole: Int { @passes_at(point, reach, part, whole) }
+  }
+}
+
+spec fn is_fraction(part: Int, whole: Int) -> Bool { 0 <= part <= whole and whole > 0 }
+
+// A place's coordinates, times `whole`, so that nothing is rounded.
+spec fn Segment.scaled_east(self, part: Int, whole: Int) -> Int {
+  @from.east * (whole - part) + @to.east * part
+}
+
+spec fn Segment.scaled_north(self, part: Int, whole: Int) -> Int {
+  @from.north * (whole - part) + @to.north * part
+}
+
+// Whether the stretch has the place that's `part / whole` of the way along a line of this length.
+pub spec fn Stretch.includes(self, length: Int, part: Int, whole: Int) -> Bool {
+  @from * whole <= length * part <= @to * whole
+}
+
+pub proof fn every_meeting_is_found(
+  route: Segment,
+  other: Segment,
+  part: Int,
+  other_part: Int,
+  whole: Int,
+) {
+  require route.from != route.to and route.meets_at(other, part, other_part, whole)
+  claim route.meeting(other) is some(found) and found.includes(route.length(), part, whole)
+
+  (first, last) = (route.side_of(other.from), route.side_of(other.to))
+  (start, end) = (other.side_of(route.from), other.side_of(route.to))
+  if first == 0 and last == 0 {
+    (near, far) = (route.progress(other.from), route.progress(other.to))
+    all = route.progress(route.to)
+    prove all > 0
+    prove near * (whole - other_part) + far * other_part == all * part
+    lies_in_overlap(near, far, all, part, other_part, whole)
+    (from, to) = (max(min(near, far), 0), min(max(near, far), all))
+    rounds_outward(route.length(), from, to, all, part, whole)
+    prove route.meeting(other) == route.stretch(from, to, all)
+  } else {
+    prove first * (whole - other_part) + last * other_part == 0
+    prove start * (whole - part) + end * part == 0
+    prove last - first == start - end
+    changes_side(first, last, other_part, whole)
+    changes_side(start, end, part, whole)
+    rounds_outward(route.length(), start.abs(), start.abs(), start.abs() + end.abs(), part, whole)
+    prove route.meeting(other) == route.stretch(start.abs(), start.abs(), start.abs() + end.abs())
+  }
+}
+
+// Something that changes evenly from `start` to `end` is 0 at `part / whole` of the way.
+proof fn changes_side(start: Int, end: Int, part: Int, whole: Int) {
+  require is_fraction(part, whole) and start * (whole - part) + end * part == 0
+  claim not (start > 0 and end > 0) and not (start < 0 and end < 0)
+  claim start.abs() * whole == (start.abs() + end.abs()) * part
+}
+
+proof fn lies_in_overlap(near: Int, far: Int, all: Int, part: Int, other_part: Int, whole: Int) {
+  require is_fraction(part, whole) and is_fraction(other_part, whole) and all > 0
+  require near * (whole - other_part) + far * other_part == all * part
+  claim max(min(near, far), 0) * whole <= all * part <= min(max(near, far), all) * whole
+}
+
+proof fn rounds_outward(length: Int, from: Int, to: Int, all: Int, part: Int, whole: Int) {
+  require length >= 0 and all > 0 and whole > 0 and from * whole <= all * part <= to * whole
+  claim from <= to
+  claim (length * from).floor_div(all) * whole <= length * part
+  claim length * part <= (length * to).ceil_div(all) * whole
+
+  (low, high) = ((length * from).floor_div(all), (length * to).ceil_div(all))
+  mul_monotonic(low * all, length * from, whole)
+  mul_monotonic(from * whole, all * part, length)
+  scaling_keeps_order(low * whole, length * part, all)
+  mul_monotonic(length * to, high * all, whole)
+  mul_monotonic(all * part, to * whole, length)
+  scaling_keeps_order(high * whole, length * part, all)
+}
+
+pub proof fn every_point_in_reach_is_found(
+  route: Segment,
+  point: Point,
+  reach: Reach,
+  part: Int,
+  whole: Int,
+) {
+  require route.from != route.to and route.passes_at(point, 1000 * reach, part, whole)
+  claim route.passing(point, reach) is some(found) and found.includes(route.length(), part, whole)
+
+  (side, progress, all) = (route.side_of(point), route.progress(point), route.progress(route.to))
+  east = point.east * whole - route.scaled_east(part, whole)
+  north = point.north * whole - route.scaled_north(part, whole)
+  (run_east, run_north) = (route.to.east - route.from.east, route.to.north - route.from.north)
+  prove all > 0
+  prove progress * whole == all * part
+  rounds_outward(route.length(), progress, progress, all, part, whole)
+  is_in_reach(run_east, run_north, east, north, side, reach, whole)
+  is_near(side, reach, all, route.length())
+  prove route.passing(point, reach) == route.stretch(progress, progress, all)
+}
+
+proof fn is_in_reach(
+  run_east: Int,
+  run_north: Int,
+  east: Int,
+  north: Int,
+  side: Int,
+  reach: Int,
+  whole: Int,
+) {
+  require whole > 0 and east * run_east + north * run_north == 0
+  require side * whole == run_east * north - run_north * east
+  require square(east) + square(north) <= square(reach * whole)
+  claim square(side) <= square(reach) * (square(run_east) + square(run_north))
+
+  all = square(run_east) + square(run_north)
+  prove square(run_east * north - run_north * east) + square(east * run_east + north * run_north)
+    == (square(east) + square(north)) * all
+  prove square(side * whole) == (square(east) + square(north)) * all
+  mul_monotonic(square(east) + square(north), square(reach * whole), all)
+  scaling_keeps_order(square(side), square(reach) * all, square(whole))
+}
+
+proof fn is_near(side: Int, reach: Int, all: Int, length: Int) {
+  require reach >= 0 and length >= 0
+  require square(side) <= square(reach) * all and all * 1_000_000 <= square(length)
+  claim side.abs() * 1000 <= reach * length
+
+  mul_monotonic(all * 1_000_000, square(length), square(reach))
+  roots_keep_order(side.abs() * 1000, reach * length)
+}
+
+proof fn roots_keep_order(less: Int, more: Int) {
+  require more >= 0 and square(less) <= square(more)
+  claim less <= more
+}
+
+pub proof fn no_meeting_is_made_up(route: Segment, other: Segment) {
+  require route.from != route.to and route.meeting(other) is not none
+  claim route.meets(other)
+
+  (first, last) = (route.side_of(other.from), route.side_of(other.to))
+  (start, end) = (other.side_of(route.from), other.side_of(route.to))
+  (near, far, all) =
+    (route.progress(other.from), route.progress(other.to), route.progress(route.to))
+  prove all > 0
+  if first != 0 or last != 0 {
+    prove last - first == start - end
+    prove first.sign() != last.sign() and start.sign() != end.sign()
+    if start > end {
+      prove route.meets_at(other, start, -first, start - end)
+    } else {
+      prove route.meets_at(other, -start, first, end - start)
+    }
+  } else {
+    lies_on_line(route, other.from)
+    lies_on_line(route, other.to)
+    prove min(near, far) <= all and max(near, far) >= 0
+    if 0 <= near <= all {
+      prove route.meets_at(other, near, 0, all)
+    } else if 0 <= far <= all {
+      prove route.meets_at(other, far, all, all)
+    } else {
+      // The other segment reaches past both ends, so it has the route's start on it.
+      prove other.scaled_east(near, near - far) == route.from.east * (near - far) by {
+        scaling_keeps_order(
+          other.scaled_east(near, near - far),
+          route.from.east * (near - far),
+          all,
+        )
+      }
+
+      prove other.scaled_north(near, near - far) == route.from.north * (near - far) by {
+        scaling_keeps_order(
+          other.scaled_north(near, near - far),
+          route.from.north * (near - far),
+          all,
+        )
+      }
+
+      prove route.meets_at(other, 0, near.abs(), (near - far).abs())
+    }
+  }
+}
+
+// Lengths are rounded up, which can add a millimetre to each metre of reach.
+pub proof fn no_point_out_of_reach_is_found(route: Segment, point: Point, reach: Reach) {
+  require route.from != route.to and route.passing(point, reach) is not none
+  claim route.passes(point, 1001 * reach)
+
+  (side, progress, all) = (route.side_of(point), route.progress(point), route.progress(route.to))
+  east = point.east * all - route.scaled_east(progress, all)
+  north = point.north * all - route.scaled_north(progress, all)
+  prove all > 0
+  prove square(east) + square(north) == square(side) * all
+  is_nearly_in_reach(side.abs(), reach, all, route.length())
+  prove route.passes_at(point, 1001 * reach, progress, all)
+}
+
+proof fn is_nearly_in_reach(side: Int, reach: Int, all: Int, length: Int) {
+  require side >= 0 and reach >= 0 and all > 0 and length > 0
+  require side * 1000 <= reach * length and square(length - 1) < all * 1_000_000
+  claim square(side) * all * 1_000_000 <= square(1001 * reach * all)
+
+  roots_keep_order(length - 1, 1000 * all)
+  prove square(length) <= square(1001) * all
+  product_grows(side * 1000, side * 1000, reach * length, reach * length)
+  mul_monotonic(square(length), square(1001) * all, square(reach))
+  mul_monotonic(square(side) * 1_000_000, square(1001 * reach) * all, all)
+}
+
+proof fn lies_on_line(route: Segment, point: Point) {
+  require route.side_of(point) == 0
+
+  spec all = route.progress(route.to)
+  claim route.scaled_east(route.progress(point), all) == point.east * all
+  claim route.scaled_north(route.progress(point), all) == point.north * all
+
+  multiply_both_sides(route.side_of(point), 0, route.to.east - route.from.east)
+  multiply_both_sides(route.side_of(point), 0, route.to.north - route.from.north)
+}
