@@ -1,7 +1,11 @@
 // The whole drain as it's worked out from a plan: every flow, size and depth.
+part proofs/drain
+
+import ./geometry { every_meeting_is_found, every_point_in_reach_is_found }
+import ./grade { Grade, scaled_level }
 import ./network { Network, Structure }
 import ./pipe { Hold, Pipe }
-import ./plan { Plan }
+import ./plan { Crossing, Main, PassedSpot, Plan, Spot, spot_reach }
 import ./sizes { more_flow_never_gets_a_smaller_size }
 import ./units { LitresPerSecond }
 
@@ -21,7 +25,7 @@ pub type Drain {
   claim every i in 0..@pipes.size { joins_well(@pipes, i, @network.next[i]) }
 
 // There's a pipe wherever one was drawn. It has the table's size, falls, and has its cover and
-// clearances.
+// clearances from all that the plan puts on its route.
 spec fn is_well_laid(
   laid: Pipe?,
   position: Int,
@@ -34,6 +38,7 @@ spec fn is_well_laid(
     and network.structures.get(position) == some(pipe.from)
     and network.structures.get(below) == some(pipe.to)
     and pipe.size == plan.sizes.size_for(flow)
+    and pipe.follows(plan)
     and pipe.falls_enough()
     and pipe.has_cover(plan.cover.units)
     and pipe.clears_mains(plan.clearance.units)

@@ -57,7 +57,7 @@ fn Segment.progress(self, point: Point) -> Int { @direction().dot(@from.offset_t
 
 // The stretch between two fractions of the length, rounded outward.
 fn Segment.stretch(self, from: Int, to: Int, whole: Int) -> Stretch {
-  proved require 0 <= from <= to <= whole and whole > 0
+  require 0 <= from <= to <= whole and whole > 0
   claim result.from == (@length() * from).floor_div(whole)
   claim result.to == (@length() * to).ceil_div(whole)
 
@@ -96,8 +96,9 @@ pub fn Segment.meeting(self, other: Segment) -> Stretch? {
 
 // The other segment has to lie on this one's line.
 fn Segment.overlap(self, other: Segment) -> Stretch? {
-  proved require @from != @to
+  require @from != @to
 
+  proof makes_progress(self)
   whole = @progress(@to)
   from = max(min(@progress(other.from), @progress(other.to)), 0)
   to = min(max(@progress(other.from), @progress(other.to)), whole)
@@ -109,6 +110,7 @@ pub fn Segment.passing(self, point: Point, reach: Reach) -> Stretch? {
   require @from != @to
   claim never panics
 
+  proof makes_progress(self)
   (progress, whole) = (@progress(point), @progress(@to))
   is_near = @side_of(point).abs() * 1000 <= reach * @length()
   if is_near and 0 <= progress <= whole { @stretch(progress, progress, whole) } else { none }

@@ -62,6 +62,14 @@ pub fn Pipe.gap_to(self, crossing: Crossing) -> Int {
   top - crossing.main.diameter - @crown_at(crossing.along.from)
 }
 
+// Its length, and all that it has to get past, are the plan's.
+pub spec fn Pipe.follows(self, plan: Plan) -> Bool {
+  opaque
+  @length == @route().length()
+    and plan.has_crossings(@route(), @crossings)
+    and plan.has_spots_along(@route(), @spots)
+}
+
 pub spec fn Pipe.falls_enough(self) -> Bool {
   @crown.start > @crown.end
     and (@crown.start - @crown.end) * 100_000 >= @size.min_slope.units * @length
@@ -100,6 +108,7 @@ pub fn Pipe.lay(
   claim result.length == result.route().length()
   claim result.spots == plan.spots_along(result.route())
   claim result.crossings == plan.crossings(result.route())
+  claim result.follows(plan)
   claim result.falls_enough()
   claim result.has_cover(plan.cover.units)
   claim result.clears_mains(plan.clearance.units)

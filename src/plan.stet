@@ -61,14 +61,41 @@ pub fn Plan.points(self) -> List<Point> {
 pub data Crossing { main: Main, along: Stretch }
 pub data PassedSpot { spot: Spot, along: Stretch }
 
+// Whether these are all of the mains that the route meets, and no others.
+pub spec fn Plan.has_crossings(self, route: Segment, found: [Crossing]) -> Bool {
+  route.from != route.to
+    and every main in @mains {
+      if route.meeting(main.route) is some(along) { found.has(Crossing { main, along }) }
+    }
+    and every crossing in found {
+      @mains.has(crossing.main) and route.meeting(crossing.main.route) == crossing.along
+    }
+}
+
+pub spec fn Plan.has_spots_along(self, route: Segment, found: [PassedSpot]) -> Bool {
+  route.from != route.to
+    and every spot in @spots {
+      if route.passing(spot.at, spot_reach) is some(along) { found.has(PassedSpot { spot, along }) }
+    }
+    and every passed in found {
+      @spots.has(passed.spot) and route.passing(passed.spot.at, spot_reach) == passed.along
+    }
+}
+
 // Returns the mains that a pipe on this route would meet, from its start to its end.
 pub fn Plan.crossings(self, route: Segment) -> List<Crossing> {
+  require route.from != route.to
+  claim @has_crossings(route, result)
+
   @mains
     .filter_map(main => route.meeting(main.route).map(along => Crossing { main, along }))
     .sorted_by(crossing => crossing.along.from)
 }
 
 pub fn Plan.spots_along(self, route: Segment) -> List<PassedSpot> {
+  require route.from != route.to
+  claim @has_spots_along(route, result)
+
   @spots
     .filter_map(spot => route.passing(spot.at, spot_reach).map(along => PassedSpot { spot, along }))
     .sorted_by(passed => passed.along.from)

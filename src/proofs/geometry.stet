@@ -67,7 +67,7 @@ pub proof fn every_meeting_is_found(
   if first == 0 and last == 0 {
     (near, far) = (route.progress(other.from), route.progress(other.to))
     all = route.progress(route.to)
-    prove all > 0
+    makes_progress(route)
     prove near * (whole - other_part) + far * other_part == all * part
     lies_in_overlap(near, far, all, part, other_part, whole)
     (from, to) = (max(min(near, far), 0), min(max(near, far), all))
@@ -126,7 +126,7 @@ pub proof fn every_point_in_reach_is_found(
   east = point.east * whole - route.scaled_east(part, whole)
   north = point.north * whole - route.scaled_north(part, whole)
   (run_east, run_north) = (route.to.east - route.from.east, route.to.north - route.from.north)
-  prove all > 0
+  makes_progress(route)
   prove progress * whole == all * part
   rounds_outward(route.length(), progress, progress, all, part, whole)
   is_in_reach(run_east, run_north, east, north, side, reach, whole)
@@ -178,7 +178,7 @@ pub proof fn no_meeting_is_made_up(route: Segment, other: Segment) {
   (start, end) = (other.side_of(route.from), other.side_of(route.to))
   (near, far, all) =
     (route.progress(other.from), route.progress(other.to), route.progress(route.to))
-  prove all > 0
+  makes_progress(route)
   if first != 0 or last != 0 {
     prove last - first == start - end
     prove first.sign() != last.sign() and start.sign() != end.sign()
@@ -226,7 +226,7 @@ pub proof fn no_point_out_of_reach_is_found(route: Segment, point: Point, reach:
   (side, progress, all) = (route.side_of(point), route.progress(point), route.progress(route.to))
   east = point.east * all - route.scaled_east(progress, all)
   north = point.north * all - route.scaled_north(progress, all)
-  prove all > 0
+  makes_progress(route)
   prove square(east) + square(north) == square(side) * all
   is_nearly_in_reach(side.abs(), reach, all, route.length())
   prove route.passes_at(point, 1001 * reach, progress, all)
@@ -253,4 +253,14 @@ proof fn lies_on_line(route: Segment, point: Point) {
 
   multiply_both_sides(route.side_of(point), 0, route.to.east - route.from.east)
   multiply_both_sides(route.side_of(point), 0, route.to.north - route.from.north)
+}
+
+proof fn makes_progress(route: Segment) {
+  require route.from != route.to
+  claim route.progress(route.to) > 0
+
+  (east, north) =
+    ((route.to.east - route.from.east).abs(), (route.to.north - route.from.north).abs())
+  product_grows(1, 1, east, east)
+  product_grows(1, 1, north, north)
 }

@@ -1,0 +1,79 @@
+// The engineer's rules, as they follow from a Drain's claims.
+part of drain
+
+// Wherever a pipe and any main on the plan share a place, the clearance lies between them.
+pub proof fn no_pipe_hits_a_main(
+  drain: Drain,
+  pipe: Pipe,
+  main: Main,
+  part: Int,
+  main_part: Int,
+  whole: Int,
+) {
+  require drain.pipes.has(pipe) and drain.plan.mains.has(main)
+  require pipe.route().meets_at(main.route, part, main_part, whole)
+
+  spec crown = pipe.crown.start * (whole - part) + pipe.crown.end * part
+  spec gap = drain.plan.clearance.units * whole
+  claim (main.top.units - main.diameter) * whole - crown >= gap
+    or crown - (pipe.size.diameter + main.top.units) * whole >= gap
+
+  prove pipe.follows(drain.plan)
+    and pipe.falls_enough()
+    and pipe.clears_mains(drain.plan.clearance.units)
+  unfold pipe.follows(drain.plan)
+  every_meeting_is_found(pipe.route(), main.route, part, main_part, whole)
+  if pipe.route().meeting(main.route) is some(along) {
+    prove pipe.crossings.has(Crossing { main, along })
+    (top, clearance) = (main.top.units, drain.plan.clearance.units)
+    stays_under(pipe.crown, pipe.length, along.from, top - main.diameter - clearance, part, whole)
+    was_over(pipe.crown, pipe.length, along.to, top + clearance + pipe.size.diameter, part, whole)
+  }
+}
+
+// Wherever a pipe passes within 3 m of any spot level on the plan, it has its cover.
+pub proof fn no_pipe_is_bare_at_a_spot(
+  drain: Drain,
+  pipe: Pipe,
+  spot: Spot,
+  part: Int,
+  whole: Int,
+) {
+  require drain.pipes.has(pipe) and drain.plan.spots.has(spot)
+  require pipe.route().passes_at(spot.at, 3000, part, whole)
+
+  spec crown = pipe.crown.start * (whole - part) + pipe.crown.end * part
+  claim spot.ground.units * whole - crown >= drain.plan.cover.units * whole
+
+  prove pipe.follows(drain.plan) and pipe.falls_enough() and pipe.has_cover(drain.plan.cover.units)
+  unfold pipe.follows(drain.plan)
+  every_point_in_reach_is_found(pipe.route(), spot.at, spot_reach, part, whole)
+  if pipe.route().passing(spot.at, spot_reach) is some(along) {
+    prove pipe.spots.has(PassedSpot { spot, along })
+    ceiling = spot.ground.units - drain.plan.cover.units
+    stays_under(pipe.crown, pipe.length, along.from, ceiling, part, whole)
+  }
+}
+
+// A falling pipe that's under a level stays under it further on.
+proof fn stays_under(crown: Grade, length: Int, at: Int, level: Int, part: Int, whole: Int) {
+  require crown.start > crown.end and length > 0 and whole > 0 and at * whole <= length * part
+  claim if scaled_level(crown.start, crown.end, length, at) <= level * length {
+    scaled_level(crown.start, crown.end, whole, part) <= level * whole
+  }
+
+  mul_monotonic(at * whole, length * part, crown.start - crown.end)
+  scaling_keeps_order(scaled_level(crown.start, crown.end, length, at), level * length, whole)
+  scaling_keeps_order(scaled_level(crown.start, crown.end, whole, part), level * whole, length)
+}
+
+proof fn was_over(crown: Grade, length: Int, at: Int, level: Int, part: Int, whole: Int) {
+  require crown.start > crown.end and length > 0 and whole > 0 and length * part <= at * whole
+  claim if scaled_level(crown.start, crown.end, length, at) >= level * length {
+    scaled_level(crown.start, crown.end, whole, part) >= level * whole
+  }
+
+  mul_monotonic(length * part, at * whole, crown.start - crown.end)
+  scaling_keeps_order(scaled_level(crown.start, crown.end, length, at), level * length, whole)
+  scaling_keeps_order(scaled_level(crown.start, crown.end, whole, part), level * whole, length)
+}
