@@ -23,6 +23,10 @@ pub type Drain {
   claim every i in 0..@flows.size { @flows[i].units == @network.inflow_above(i) }
   claim every i in 0..@pipes.size { is_well_laid(@pipes[i], i, @plan, @network, @flows[i]) }
   claim every i in 0..@pipes.size { joins_well(@pipes, i, @network.next[i]) }
+  // No depths that keep the rules would bring any pipe in higher.
+  claim every crowns: List<Grade> {
+    if keeps_rules(crowns, @pipes, @network.next, @plan) { ends_no_higher(crowns, @pipes) }
+  }
 
 // There's a pipe wherever one was drawn. It has the table's size, falls, and has its cover and
 // clearances from all that the plan puts on its route.
@@ -55,6 +59,35 @@ spec fn joins_well(pipes: [Pipe?], position: Int, next: Size?) -> Bool {
   }
 }
 
+// Whether the same pipes could be laid at these depths: each with its slope, cover and clearances,
+// and starting no higher than those that feed it end.
+pub spec fn Drain.could_lie_at(self, crowns: [Grade]) -> Bool {
+  keeps_rules(crowns, @pipes, @network.next, @plan)
+}
+
+spec fn keeps_rules(crowns: [Grade], pipes: [Pipe?], next: [Size?], plan: Plan) -> Bool {
+  crowns.size == next.size and pipes.size <= next.size and every i in 0..pipes.size {
+    if pipes[i] is some(pipe) {
+      pipe.could_lie_at(crowns[i], plan) and every above in 0..i {
+        if next[above] == i { crowns[i].start <= crowns[above].end }
+      }
+    }
+  }
+}
+
+spec fn ends_no_higher(crowns: [Grade], pipes: [Pipe?]) -> Bool {
+  pipes.size <= crowns.size and every i in 0..pipes.size {
+    if pipes[i] is some(pipe) { crowns[i].end <= pipe.crown.end }
+  }
+}
+
+// Whether a pipe arrives at this structure with its crown at this level.
+spec fn is_fed_at(level: Int, position: Int, pipes: [Pipe?], next: [Size?]) -> Bool {
+  pipes.size <= next.size and any above in 0..pipes.size {
+    next[above] == position and pipes[above] is some(pipe) and pipe.crown.end == level
+  }
+}
+
 pub fn Drain.of(take plan: Plan) -> Drain {
   claim if succeeds { result.plan == old plan }
 
@@ -73,6 +106,9 @@ fn lay_pipes(plan: Plan, network: Network, flows: [LitresPerSecond]) -> List<Pip
   claim result.size == flows.size
   claim every i in 0..result.size { is_well_laid(result[i], i, plan, network, flows[i]) }
   claim every i in 0..result.size { joins_well(result, i, network.next[i]) }
+  claim every crowns: List<Grade> {
+    if keeps_rules(crowns, result, network.next, plan) { ends_no_higher(crowns, result) }
+  }
 
   var pipes = List<Pipe?>()
   var lowest_incoming: List<Int?> = List.filled(flows.size, none)
@@ -84,6 +120,15 @@ fn lay_pipes(plan: Plan, network: Network, flows: [LitresPerSecond]) -> List<Pip
           and lowest <= pipe.crown.end
           and pipe.size.diameter <= plan.sizes.size_for(flows[below]).diameter
       }
+    }
+
+    // Other depths bring no water to a structure any higher, so they can't lead it on any higher.
+    invariant every crowns: List<Grade> {
+      if keeps_rules(crowns, pipes, network.next, plan) { ends_no_higher(crowns, pipes) }
+    }
+
+    invariant every i in 0..flows.size {
+      if lowest_incoming[i] is some(lowest) { is_fed_at(lowest, i, pipes, network.next) }
     }
 
     below = network.next[position] else {

@@ -1,7 +1,9 @@
 // One pipe of the drain, laid under the ground and past the mains on its route. Lengths and levels
 // are in millimetres.
+part proofs/pipe
+
 import ./geometry { Segment }
-import ./grade { Floor, Grade, Limit, Span, scaled_level }
+import ./grade { Floor, Grade, Limit, Span, keeps_to, scaled_level }
 import ./network { Structure }
 import ./plan { Crossing, PassedSpot, Plan }
 import ./sizes { PipeSize }
@@ -91,6 +93,15 @@ pub spec fn Pipe.clears_mains(self, clearance: Int) -> Bool {
   }
 }
 
+// Whether the same pipe would have its slope, cover and clearances at another depth.
+pub spec fn Pipe.could_lie_at(self, crown: Grade, plan: Plan) -> Bool {
+  opaque
+  moved = Pipe { ..self, crown }
+  moved.falls_enough()
+    and moved.has_cover(plan.cover.units)
+    and moved.clears_mains(plan.clearance.units)
+}
+
 spec fn Pipe.scaled_crown(self, along: Int) -> Int {
   scaled_level(@crown.start, @crown.end, @length, along)
 }
@@ -112,6 +123,11 @@ pub fn Pipe.lay(
   claim result.falls_enough()
   claim result.has_cover(plan.cover.units)
   claim result.clears_mains(plan.clearance.units)
+  claim every other: Grade {
+    if result.could_lie_at(other, plan) and other.start <= (incoming else other.start) {
+      other.end <= result.crown.end
+    }
+  }
 
   route = Segment { from: from.at, to: to.at }
   length = route.length()
@@ -135,18 +151,21 @@ pub fn Pipe.lay(
   }
 
   crown = span.highest_grade()
+  hold = span.holding_down(crown).map(index => holds[index])
+  pipe = Pipe { from, to, size, length, crown, spots, crossings, hold }
 
-  // The second limit is the one that gives the lower end its cover.
-  prove span.limits[1] == under_ground(plan, length, to.ground)
-  prove crown.end <= span.limits[1].ceiling
-
-  // The limits for the mains come after those for the ground.
-  prove every i in 0..crossings.size {
-    span.limits[2 + spots.size + i] == past_main(plan, crossings[i], size)
+  // The span allows just the depths that the engineer's rules do.
+  prove pipe.has_limits(span, plan) by { unfold pipe.has_limits(span, plan) }
+  proof limits_keep_the_rules(pipe, span, plan)
+  prove every other: Grade {
+    if pipe.could_lie_at(other, plan) and other.start <= (incoming else other.start) {
+      span.allows(other.start, other.end)
+    }
+  } by {
+    rules_keep_the_limits(pipe, span, plan, other)
   }
 
-  hold = span.holding_down(crown).map(index => holds[index])
-  Pipe { from, to, size, length, crown, spots, crossings, hold }
+  pipe
 }
 
 fn under_ground(plan: Plan, at: Size, ground: Level) -> Limit {

@@ -1,6 +1,7 @@
 // What keeps a drain from working.
 import ./drain { Culprit, Drain }
 import ./geometry { Point }
+import ./grade { Grade }
 import ./pipe { Pipe }
 import ./plan { Main, Spot }
 import ./units { LitresPerSecond, metres }
@@ -39,6 +40,15 @@ pub fn find(drain: Drain) -> List<Problem> {
   // One that arrives too low always has something to point at.
   claim if drain.pipes.any(pipe => arrives_low(pipe)) {
     result.first() is some(problem) and problem.culprit is not none
+  }
+
+  // And it's said to be too low only if it would be at any depths that keep the rules.
+  claim every crowns: List<Grade> {
+    if result.any(problem => problem.culprit is not none) and drain.could_lie_at(crowns) {
+      any i in 0..drain.pipes.size {
+        drain.pipes[i] is some(pipe) and arrives_low(Pipe { ..pipe, crown: crowns[i] })
+      }
+    }
   }
 
   low_arrivals(drain)
@@ -106,6 +116,7 @@ fn low_arrival(drain: Drain, position: Size, shortfall: Int) -> Problem {
 }
 
 fn overloads(drain: Drain) -> List<Problem> {
+  claim every problem in result { problem.culprit is none }
   claim result.is_empty()
     == every i in 0..drain.pipes.size { not is_overloaded(drain.pipes[i], drain.flows[i]) }
 
@@ -122,6 +133,8 @@ fn overloads(drain: Drain) -> List<Problem> {
 
 // Each pipe clears such a main, but the shaft that they meet in reaches up to the ground.
 fn mains_through_structures(drain: Drain) -> List<Problem> {
+  claim every problem in result { problem.culprit is none }
+
   var problems = List<Problem>()
   for position, structure in drain.network.structures {
     floor = drain.invert(position) else continue
@@ -137,6 +150,8 @@ fn mains_through_structures(drain: Drain) -> List<Problem> {
 }
 
 fn collisions(drain: Drain) -> List<Problem> {
+  claim every problem in result { problem.culprit is none }
+
   var problems = List<Problem>()
   pipes = drain.pipes.filter_map(pipe => pipe)
   routes = pipes.map(pipe => pipe.route())
@@ -171,6 +186,7 @@ fn dead_ends(drain: Drain) -> List<Problem> {
 }
 
 fn stray_crossings(drain: Drain) -> List<Problem> {
+  claim every problem in result { problem.culprit is none }
   claim if result.is_empty() {
     every main in drain.plan.mains {
       if main.needs_pipe { is_crossed(main, drain.pipes) }
@@ -194,6 +210,7 @@ fn stray_crossings(drain: Drain) -> List<Problem> {
 }
 
 fn stray_spots(drain: Drain) -> List<Problem> {
+  claim every problem in result { problem.culprit is none }
   claim if result.is_empty() {
     every spot in drain.plan.spots {
       if spot.needs_pipe { is_passed(spot, drain.pipes) }

@@ -55,6 +55,16 @@ pub proof fn no_pipe_is_bare_at_a_spot(
   }
 }
 
+// The rules that other depths are held to are ones that the drain's own depths keep.
+pub proof fn own_depths_keep_the_rules(drain: Drain, crowns: List<Grade>) {
+  require crowns.size == drain.pipes.size
+  require every i in 0..crowns.size {
+    if drain.pipes[i] is some(pipe) { crowns[i] == pipe.crown }
+  }
+
+  claim drain.could_lie_at(crowns)
+}
+
 // A falling pipe that's under a level stays under it further on.
 proof fn stays_under(crown: Grade, length: Int, at: Int, level: Int, part: Int, whole: Int) {
   require crown.start > crown.end and length > 0 and whole > 0 and at * whole <= length * part

@@ -1,0 +1,61 @@
+// Carries what's proved of a span and its limits over to the pipe that's laid in it.
+part of pipe
+
+// The span has a limit for each of the pipe's ends, then each spot level, and then each crossing.
+spec fn Pipe.has_limits(self, span: Span, plan: Plan) -> Bool {
+  opaque
+  span.length == @length
+    and span.min_fall == (@size.min_slope.units * @length).ceil_div(whole_slope)
+    and span.limits.size == 2 + @spots.size + @crossings.size
+    and every i in 0..span.limits.size { span.limits[i] == @limit(i, plan) }
+}
+
+spec fn Pipe.limit(self, index: Int, plan: Plan) -> Limit {
+  require 0 <= index < 2 + @spots.size + @crossings.size
+
+  if index == 0 { return under_ground(plan, 0, @from.ground) }
+  if index == 1 { return under_ground(plan, @length, @to.ground) }
+  if index >= 2 + @spots.size {
+    return past_main(plan, @crossings[index - 2 - @spots.size], @size)
+  }
+
+  under_ground(plan, @spots[index - 2].along.from, @spots[index - 2].spot.ground)
+}
+
+proof fn limits_keep_the_rules(pipe: Pipe, span: Span, plan: Plan) {
+  require pipe.has_limits(span, plan) and span.allows(pipe.crown.start, pipe.crown.end)
+  claim pipe.falls_enough()
+  claim pipe.has_cover(plan.cover.units)
+  claim pipe.clears_mains(plan.clearance.units)
+
+  unfold pipe.has_limits(span, plan)
+  (start, end) = (pipe.crown.start, pipe.crown.end)
+  prove keeps_to(span.limits[0], pipe.length, start, end)
+  prove keeps_to(span.limits[1], pipe.length, start, end)
+  scaling_keeps_order(start, span.limits[0].ceiling, pipe.length)
+  scaling_keeps_order(end, span.limits[1].ceiling, pipe.length)
+  prove every i, passed in pipe.spots {
+    span.limits[2 + i] == under_ground(plan, passed.along.from, passed.spot.ground)
+  }
+
+  prove every i, crossing in pipe.crossings {
+    span.limits[2 + pipe.spots.size + i] == past_main(plan, crossing, pipe.size)
+  }
+}
+
+proof fn rules_keep_the_limits(pipe: Pipe, span: Span, plan: Plan, other: Grade) {
+  require pipe.has_limits(span, plan) and pipe.could_lie_at(other, plan)
+  claim other.start <= pipe.from.ground.units - plan.cover.units
+  claim other.start - other.end >= span.min_fall
+  claim every limit in span.limits { keeps_to(limit, span.length, other.start, other.end) }
+
+  unfold pipe.has_limits(span, plan)
+  unfold pipe.could_lie_at(other, plan)
+  mul_monotonic(other.start, pipe.from.ground.units - plan.cover.units, pipe.length)
+  mul_monotonic(other.end, pipe.to.ground.units - plan.cover.units, pipe.length)
+  prove every i in 0..span.limits.size {
+    keeps_to(pipe.limit(i, plan), pipe.length, other.start, other.end)
+  } by {
+    cases i == 0, i == 1, i < 2 + pipe.spots.size
+  }
+}
