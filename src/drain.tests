@@ -1,3 +1,4 @@
+import ./geometry { Segment }
 import ./pipe { Obstacle }
 import ./sketch { fork, inlet, main_at, outlet, point, spot_at }
 import ./units { metres }
@@ -41,20 +42,29 @@ test "a crossing isn't blamed if the drain has to go deeper still below it" {
   expect Drain.of(plan).blamed() == :low_spot("G1")
 }
 
-// The ground and the mains' tops are in steps of 10 mm.
-data Branch { ground: u8, inflow: u8, joins: u8, north: u8, main_top: u8? }
+// Levels are in steps of 10 mm. A spot has its level, and its place in 255ths of the pipe.
+data Branch { ground: u8, inflow: u8, joins: u8, north: u8, main_top: u8?, spot: (u8, u8)? }
 
 fn drawn(branches: [Branch]) -> Plan {
   var plan = Plan { ..Plan.new(), structures: [outlet("O1", point(0), 100, 97)] }
   for index, branch in branches {
     at = point(20 * index + 20, Int(branch.north % 10))
-    below = plan.structures[branch.joins % plan.structures.size].name
+    below = plan.structures[branch.joins % plan.structures.size]
     ground = metres(99_000 + 10 * Int(branch.ground))
     plan.structures.push(
-      inlet("I{index}", at, ground, LitresPerSecond.units(branch.inflow * 7), below)
+      inlet("I{index}", at, ground, LitresPerSecond.units(branch.inflow * 7), below.name)
     )
     if branch.main_top is some(top) {
       plan.mains.push(main_at("W{index}", 20 * index + 7, metres(97_000 + 10 * Int(top))))
+    }
+
+    if branch.spot is some((level, along)) {
+      route = Segment { from: at, to: below.at }
+      plan.spots.push(Spot {
+        name: "G{index}",
+        at: route.point_at(route.length() * along / 255),
+        ground: metres(98_000 + 10 * Int(level)),
+      })
     }
   }
 
@@ -64,8 +74,14 @@ fn drawn(branches: [Branch]) -> Plan {
 // Where the drain arrives if the room under an obstacle is raised by so many millimetres.
 fn arrival_with(take plan: Plan, obstacle: Obstacle, raised_by: Int) -> Int {
   match obstacle {
-    :low_spot(name) => for edit structure in plan.structures {
-      if structure.name == name { structure.ground += metres(raised_by) }
+    :low_spot(name) => {
+      for edit structure in plan.structures {
+        if structure.name == name { structure.ground += metres(raised_by) }
+      }
+
+      for edit spot in plan.spots {
+        if spot.name == name { spot.ground += metres(raised_by) }
+      }
     }
     :crossing(name) => for edit main in plan.mains {
       if main.name == name { main.diameter -= raised_by }
@@ -90,5 +106,22 @@ test "the main that a pipe dives under is blamed, and not the one that it clears
     mains: [main_at("over", 47, 97), main_at("under", 27, 97.55)],
   }
 
+  expect Drain.of(plan).blamed() == :crossing("under")
+}
+
+test "a spot level that a diving pipe only grazes isn't blamed" {
+  plan = Plan {
+    ..Plan.new(),
+    structures: [inlet("I1", point(0), 101, 0, "O1"), outlet("O1", point(100), 101, 97.9)],
+    mains: [
+      Main { ..main_at("over", 20, 98.9), diameter: 300 },
+      Main { ..main_at("under", 99, 98.919), diameter: 600 },
+    ],
+    spots: [spot_at("G1", 10, 100.71)],
+  }
+
+  expect Drain.of(plan).summary("I1") == (0, 300, 99_600, 97_700)
+  expect arrival_with(plan, :low_spot("G1"), 100) == 97_700
+  expect arrival_with(plan, :crossing("under"), 100) > 97_700
   expect Drain.of(plan).blamed() == :crossing("under")
 }

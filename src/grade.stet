@@ -159,7 +159,22 @@ pub fn Span.holding_down(self, highest: Grade) -> Size? {
   main = @limits.find_where(limit => @is_under(highest, limit) and not @is_under(raised, limit))
   if main is not none { return main }
 
-  // The pipe dives from over a main to get under something else.
-  dived_under = @first_broken(Grade { ..highest, end: raised.end })
-  some(dived_under else panic("the highest grade can't be raised"))
+  // The pipe dives from over a main to get under something else. It may graze a limit on its way to
+  // that main too, so it's the furthest one along that counts.
+  diving = Grade { start: @lowest_start_over(highest, raised.end), end: raised.end }
+  dived_under = @limits.filter(limit => not @is_clear(diving, limit)).max_by(limit => limit.at)
+    else panic("the highest grade can't be raised")
+  @limits.find(dived_under)
+}
+
+// The lowest start from which a pipe can fall to this end, and pass over all that `grade` does.
+fn Span.lowest_start_over(self, grade: Grade, end: Int) -> Int {
+  var start = end + @min_fall
+  for limit in @limits {
+    if limit.way_over is some(floor) and floor.at < @length and @is_over(grade, floor) {
+      start = max(start, end + ((floor.level - end) * @length).ceil_div(@length - floor.at))
+    }
+  }
+
+  start
 }
