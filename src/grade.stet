@@ -1,5 +1,6 @@
 // Lays one straight pipe as high as it can go. All lengths and levels here are in millimetres, and
 // the levels are those of the pipe's crown, which is its top.
+part proofs/grade
 
 // A place where the pipe has to be at or below `ceiling`, unless it can pass over what's there.
 pub data Limit { at: Size, ceiling: Int, way_over: Floor? = none }
@@ -141,22 +142,73 @@ fn Span.is_clear(self, grade: Grade, limit: Limit) -> Bool {
 }
 
 fn Span.is_under(self, grade: Grade, limit: Limit) -> Bool {
+  claim result
+    == (scaled_level(grade.start, grade.end, @length, limit.at) <= limit.ceiling * @length)
+
   grade.end + (grade.fall() * (@length - limit.at)).ceil_div(@length) <= limit.ceiling
 }
 
 fn Span.is_over(self, grade: Grade, floor: Floor) -> Bool {
+  claim result == (scaled_level(grade.start, grade.end, @length, floor.at) >= floor.level * @length)
+
   grade.end + (grade.fall() * (@length - floor.at)).floor_div(@length) >= floor.level
+}
+
+// The grade passes under this limit, and no pipe that ended a millimetre higher could, while it
+// fell enough and passed over all that the grade does.
+pub spec fn Span.is_held_by(self, grade: Grade, limit: Limit) -> Bool {
+  opaque
+  scaled_level(grade.start, grade.end, @length, limit.at) <= limit.ceiling * @length
+    and every raised: Grade {
+      if raised.end == grade.end + 1
+          and raised.start - raised.end >= @min_fall
+          and @stays_over(grade, raised.start, raised.end) {
+        scaled_level(raised.start, raised.end, @length, limit.at) > limit.ceiling * @length
+      }
+    }
+}
+
+pub spec fn Span.stays_over(self, grade: Grade, start: Int, end: Int) -> Bool {
+  every limit in @limits {
+    if passes_over(limit, @length, grade.start, grade.end) {
+      passes_over(limit, @length, start, end)
+    }
+  }
+}
+
+pub spec fn passes_over(limit: Limit, length: Int, start: Int, end: Int) -> Bool {
+  limit.way_over is some(floor)
+    and scaled_level(start, end, length, floor.at) >= floor.level * length
 }
 
 // Returns the position of the limit that keeps the highest grade from ending any higher, or none
 // if it's `top` that does. It's always one that the pipe passes under, and it's a main only when
 // nothing else is in the way.
 pub fn Span.holding_down(self, highest: Grade) -> Size? {
+  proved require @allows(highest.start, highest.end)
+  claim if result is some(index) {
+    index < @limits.size and @is_held_by(highest, @limits[index])
+  }
+
+  claim if result is none {
+    highest.start == @top and highest.start - highest.end == @min_fall and every limit in @limits {
+      if limit.at == 0 and limit.way_over is none { @top < limit.ceiling }
+    }
+  }
+
   raised = Grade { start: highest.end + 1 + @min_fall, end: highest.end + 1 }
   ground = @limits.find_where(limit => limit.way_over is none and not @is_under(raised, limit))
+  proof {
+    if ground is some(index) { stops_every_start(self, highest, @limits[index], raised) }
+  }
+
   if ground is not none or raised.start > @top { return ground }
 
   main = @limits.find_where(limit => @is_under(highest, limit) and not @is_under(raised, limit))
+  proof {
+    if main is some(index) { stops_every_start(self, highest, @limits[index], raised) }
+  }
+
   if main is not none { return main }
 
   // The pipe dives from over a main to get under something else. It may graze a limit on its way to
@@ -164,17 +216,42 @@ pub fn Span.holding_down(self, highest: Grade) -> Size? {
   diving = Grade { start: @lowest_start_over(highest, raised.end), end: raised.end }
   dived_under = @limits.filter(limit => not @is_clear(diving, limit)).max_by(limit => limit.at)
     else panic("the highest grade can't be raised")
+  proof stops_every_start(self, highest, dived_under, diving)
   @limits.find(dived_under)
 }
 
 // The lowest start from which a pipe can fall to this end, and pass over all that `grade` does.
 fn Span.lowest_start_over(self, grade: Grade, end: Int) -> Int {
+  require end >= grade.end
+  claim every other: Int {
+    (other >= result) == (other - end >= @min_fall and @stays_over(grade, other, end))
+  }
+
   var start = end + @min_fall
-  for limit in @limits {
+  for index, limit in @limits {
+    // The starts from here up are just those that stay over the limits so far.
+    invariant every other: Int {
+      (other >= start)
+        == (other - end >= @min_fall and every i in 0..index {
+          if passes_over(@limits[i], @length, grade.start, grade.end) {
+            passes_over(@limits[i], @length, other, end)
+          }
+        })
+    }
+
     if limit.way_over is some(floor) and floor.at < @length and @is_over(grade, floor) {
-      start = max(start, end + ((floor.level - end) * @length).ceil_div(@length - floor.at))
+      start = max(start, @start_over(floor, end))
     }
   }
 
   start
+}
+
+fn Span.start_over(self, floor: Floor, end: Int) -> Int {
+  require floor.at < @length
+  claim every start: Int {
+    (start >= result) == (scaled_level(start, end, @length, floor.at) >= floor.level * @length)
+  }
+
+  end + ((floor.level - end) * @length).ceil_div(@length - floor.at)
 }

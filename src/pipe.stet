@@ -3,7 +3,7 @@
 part proofs/pipe
 
 import ./geometry { Segment }
-import ./grade { Floor, Grade, Limit, Span, keeps_to, scaled_level }
+import ./grade { Floor, Grade, Limit, Span, keeps_to, passes_over, scaled_level }
 import ./network { Structure }
 import ./plan { Crossing, PassedSpot, Plan }
 import ./sizes { PipeSize }
@@ -102,6 +102,52 @@ pub spec fn Pipe.could_lie_at(self, crown: Grade, plan: Plan) -> Bool {
     and moved.clears_mains(plan.clearance.units)
 }
 
+pub spec fn Pipe.has_least_slope(self) -> Bool {
+  (@crown.start - @crown.end - 1) * 100_000 < @size.min_slope.units * @length
+}
+
+// The hold names and places something on the route that keeps the pipe from ending any higher.
+pub spec fn Pipe.is_held_by(self, hold: Hold, plan: Plan) -> Bool {
+  opaque
+  match hold.obstacle {
+    :low_spot(name) => @has_ground(name, hold.along, hold.level)
+      and @is_held_under(hold.along, hold.level - plan.cover.units, plan.clearance.units)
+    :crossing(name) => any crossing in @crossings {
+      bottom = crossing.main.top.units - crossing.main.diameter
+      crossing.main.name == name
+        and crossing.along.from == hold.along
+        and @is_held_under(hold.along, bottom - plan.clearance.units, plan.clearance.units)
+    }
+  }
+}
+
+spec fn Pipe.has_ground(self, name: Str, along: Int, level: Int) -> Bool {
+  (@from.name == name and along == 0 and @from.ground.units == level)
+    or (@to.name == name and along == @length and @to.ground.units == level)
+    or any passed in @spots {
+      passed.spot.name == name and along == passed.along.from and passed.spot.ground.units == level
+    }
+}
+
+// The pipe is under a ceiling here. If it ended a millimetre higher it couldn't be, wherever it
+// started, as long as it fell enough and passed over the mains that it does now.
+spec fn Pipe.is_held_under(self, along: Int, ceiling: Int, clearance: Int) -> Bool {
+  opaque
+  @scaled_crown(along) <= ceiling * @length and every crown: Grade {
+    raised = Pipe { ..self, crown }
+    if crown.end == @crown.end + 1 and raised.falls_enough() and every crossing in @crossings {
+      if @is_over(crossing, clearance) { raised.is_over(crossing, clearance) }
+    } {
+      raised.scaled_crown(along) > ceiling * @length
+    }
+  }
+}
+
+spec fn Pipe.is_over(self, crossing: Crossing, clearance: Int) -> Bool {
+  @scaled_crown(crossing.along.to)
+    >= (crossing.main.top.units + clearance + @size.diameter) * @length
+}
+
 spec fn Pipe.scaled_crown(self, along: Int) -> Int {
   scaled_level(@crown.start, @crown.end, @length, along)
 }
@@ -129,6 +175,9 @@ pub fn Pipe.lay(
     }
   }
 
+  claim if result.hold is some(held) { result.is_held_by(held, plan) }
+  claim if result.hold is none { incoming == result.crown.start and result.has_least_slope() }
+
   route = Segment { from: from.at, to: to.at }
   length = route.length()
   spots = plan.spots_along(route)
@@ -151,7 +200,8 @@ pub fn Pipe.lay(
   }
 
   crown = span.highest_grade()
-  hold = span.holding_down(crown).map(index => holds[index])
+  holding = span.holding_down(crown)
+  hold = holding.map(index => holds[index])
   pipe = Pipe { from, to, size, length, crown, spots, crossings, hold }
 
   // The span allows just the depths that the engineer's rules do.
@@ -163,6 +213,15 @@ pub fn Pipe.lay(
     }
   } by {
     rules_keep_the_limits(pipe, span, plan, other)
+  }
+
+  proof {
+    if holding is some(index) {
+      prove holds[index] == pipe.hold_for(index)
+      limit_holds_the_pipe(pipe, span, plan, index)
+    } else {
+      prove span.top < span.limits[0].ceiling
+    }
   }
 
   pipe

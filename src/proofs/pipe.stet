@@ -22,6 +22,16 @@ spec fn Pipe.limit(self, index: Int, plan: Plan) -> Limit {
   under_ground(plan, @spots[index - 2].along.from, @spots[index - 2].spot.ground)
 }
 
+spec fn Pipe.hold_for(self, index: Int) -> Hold {
+  require 0 <= index < 2 + @spots.size + @crossings.size
+
+  if index == 0 { return low_spot(@from.name, 0, @from.ground) }
+  if index == 1 { return low_spot(@to.name, @length, @to.ground) }
+  if index >= 2 + @spots.size { return crossed_main(@crossings[index - 2 - @spots.size]) }
+  passed = @spots[index - 2]
+  low_spot(passed.spot.name, passed.along.from, passed.spot.ground)
+}
+
 proof fn limits_keep_the_rules(pipe: Pipe, span: Span, plan: Plan) {
   require pipe.has_limits(span, plan) and span.allows(pipe.crown.start, pipe.crown.end)
   claim pipe.falls_enough()
@@ -58,4 +68,35 @@ proof fn rules_keep_the_limits(pipe: Pipe, span: Span, plan: Plan, other: Grade)
   } by {
     cases i == 0, i == 1, i < 2 + pipe.spots.size
   }
+}
+
+proof fn limit_holds_the_pipe(pipe: Pipe, span: Span, plan: Plan, index: Size) {
+  require pipe.has_limits(span, plan)
+    and index < span.limits.size
+    and index < 2 + pipe.spots.size + pipe.crossings.size
+  require span.is_held_by(pipe.crown, span.limits[index])
+  claim pipe.is_held_by(pipe.hold_for(index), plan)
+
+  limit_is_a_ceiling(pipe, span, plan, span.limits[index])
+  prove span.limits[index] == pipe.limit(index, plan) by { unfold pipe.has_limits(span, plan) }
+  unfold pipe.is_held_by(pipe.hold_for(index), plan)
+  cases index == 0, index == 1, index < 2 + pipe.spots.size
+}
+
+proof fn limit_is_a_ceiling(pipe: Pipe, span: Span, plan: Plan, limit: Limit) {
+  require pipe.has_limits(span, plan) and span.is_held_by(pipe.crown, limit)
+  claim pipe.is_held_under(limit.at, limit.ceiling, plan.clearance.units)
+
+  clearance = plan.clearance.units
+  unfold pipe.has_limits(span, plan)
+  prove every crown: Grade {
+    if every crossing in pipe.crossings {
+      if pipe.is_over(crossing, clearance) { Pipe { ..pipe, crown }.is_over(crossing, clearance) }
+    } {
+      span.stays_over(pipe.crown, crown.start, crown.end)
+    }
+  }
+
+  unfold span.is_held_by(pipe.crown, limit)
+  unfold pipe.is_held_under(limit.at, limit.ceiling, clearance)
 }
