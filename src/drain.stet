@@ -23,6 +23,7 @@ pub type Drain {
   claim every i in 0..@flows.size { @flows[i].units == @network.inflow_above(i) }
   claim every i in 0..@pipes.size { is_well_laid(@pipes[i], i, @plan, @network, @flows[i]) }
   claim every i in 0..@pipes.size { joins_well(@pipes, i, @network.next[i]) }
+  claim every i in 0..@pipes.size { is_held_down(@pipes, i, @network.next, @plan) }
   // No depths that keep the rules would bring any pipe in higher.
   claim every crowns: List<Grade> {
     if keeps_rules(crowns, @pipes, @network.next, @plan) { ends_no_higher(crowns, @pipes) }
@@ -81,6 +82,13 @@ spec fn ends_no_higher(crowns: [Grade], pipes: [Pipe?]) -> Bool {
   }
 }
 
+// A pipe is held down by something on its route, or else by a pipe that feeds it.
+spec fn is_held_down(pipes: [Pipe?], position: Int, next: [Size?], plan: Plan) -> Bool {
+  some(some(pipe)) = pipes.get(position) else return true
+  if pipe.hold is some(hold) { return pipe.is_held_by(hold, plan) }
+  pipe.has_least_slope() and is_fed_at(pipe.crown.start, position, pipes, next)
+}
+
 // Whether a pipe arrives at this structure with its crown at this level.
 spec fn is_fed_at(level: Int, position: Int, pipes: [Pipe?], next: [Size?]) -> Bool {
   pipes.size <= next.size and any above in 0..pipes.size {
@@ -106,6 +114,7 @@ fn lay_pipes(plan: Plan, network: Network, flows: [LitresPerSecond]) -> List<Pip
   claim result.size == flows.size
   claim every i in 0..result.size { is_well_laid(result[i], i, plan, network, flows[i]) }
   claim every i in 0..result.size { joins_well(result, i, network.next[i]) }
+  claim every i in 0..result.size { is_held_down(result, i, network.next, plan) }
   claim every crowns: List<Grade> {
     if keeps_rules(crowns, result, network.next, plan) { ends_no_higher(crowns, result) }
   }
@@ -130,6 +139,8 @@ fn lay_pipes(plan: Plan, network: Network, flows: [LitresPerSecond]) -> List<Pip
     invariant every i in 0..flows.size {
       if lowest_incoming[i] is some(lowest) { is_fed_at(lowest, i, pipes, network.next) }
     }
+
+    invariant every i in 0..position { is_held_down(pipes, i, network.next, plan) }
 
     below = network.next[position] else {
       pipes.push(none)
@@ -161,6 +172,12 @@ pub fn Drain.pipe_from(self, position: Size) -> read Pipe {
 
 // The positions of the pipes that arrive at a structure.
 pub fn Drain.feeders(self, position: Size) -> List<Size> {
+  require position < @pipes.size
+  claim every above in result { above < position and @network.next[above] == position }
+  claim every above in 0..position {
+    if @network.next[above] == position { result.has(above) }
+  }
+
   var feeders = List<Size>()
   for above in 0..position {
     if @network.next[above] == position { feeders.push(above) }
@@ -183,6 +200,12 @@ pub fn Drain.invert(self, position: Size) -> Int? {
 // The arriving pipe that sets a structure's depth. Pipes join crown to crown, but at the end of a
 // drain it's the invert that counts.
 pub fn Drain.deepest_feeder(self, position: Size) -> Size? {
+  require position < @pipes.size
+  claim if result is some(above) { above < position and @network.next[above] == position }
+  claim if @pipes[position] is some(pipe) and pipe.hold is none {
+    result is some(above) and @pipes[above] is some(feeder) and feeder.crown.end == pipe.crown.start
+  }
+
   is_end = @pipes[position] is none
   @feeders(position).min_by(above => {
     pipe = @pipe_from(above)
@@ -193,10 +216,36 @@ pub fn Drain.deepest_feeder(self, position: Size) -> Size? {
 // A crossing or a low spot, and the position of the pipe that it's on.
 pub data Culprit { position: Size, hold: Hold }
 
+// The culprit holds its own pipe down, and no height is given away between there and `last`.
+pub spec fn Drain.is_culprit(self, culprit: Culprit, last: Int) -> Bool {
+  @pipes.get(culprit.position) is some(some(pipe))
+    and pipe.is_held_by(culprit.hold, @plan)
+    and @loses_no_height(culprit.position, last)
+}
+
+// Each pipe after `first`, down to `last`, starts level with the one before and has its least
+// slope.
+spec fn Drain.loses_no_height(self, first: Int, last: Int) -> Bool {
+  decreases last - first
+
+  if first >= last { return first == last }
+  @network.next.get(first) is some(some(below))
+    and first < below <= last
+    and @pipes.get(first) is some(some(upper))
+    and @pipes.get(below) is some(some(lower))
+    and lower.crown.start == upper.crown.end
+    and lower.has_least_slope()
+    and @loses_no_height(below, last)
+}
+
 // Follows a pipe upstream to what keeps it from ending any higher.
 pub fn Drain.culprit(self, last: Size) -> Culprit {
+  claim @is_culprit(result, last)
+
   var position = last
   loop {
+    invariant position <= last and @loses_no_height(position, last)
+
     if @pipe_from(position).hold is some(hold) { return Culprit { position, hold } }
     position = @deepest_feeder(position) else panic("a pipe that's held from above has a feeder")
   }

@@ -42,6 +42,8 @@ pub fn find(drain: Drain) -> List<Problem> {
     result.first() is some(problem) and problem.culprit is not none
   }
 
+  claim blames_rightly(result, drain)
+
   // And it's said to be too low only if it would be at any depths that keep the rules.
   claim every crowns: List<Grade> {
     if result.any(problem => problem.culprit is not none) and drain.could_lie_at(crowns) {
@@ -78,6 +80,24 @@ spec fn arrives_low(laid: Pipe?) -> Bool {
     and pipe.crown.end - pipe.size.diameter < invert.units
 }
 
+// Each pipe that arrives too low has its culprit in the list, and nothing else is blamed.
+spec fn blames_rightly(problems: [Problem], drain: Drain) -> Bool {
+  every last in 0..drain.pipes.size {
+    if arrives_low(drain.pipes[last]) {
+      any problem in problems { explains(problem, drain, last) }
+    }
+  }
+    and every problem in problems {
+      problem.culprit is none or any last in 0..drain.pipes.size {
+        arrives_low(drain.pipes[last]) and explains(problem, drain, last)
+      }
+    }
+}
+
+spec fn explains(problem: Problem, drain: Drain, last: Int) -> Bool {
+  problem.culprit is some(culprit) and drain.is_culprit(culprit, last)
+}
+
 spec fn is_overloaded(laid: Pipe?, flow: LitresPerSecond) -> Bool {
   laid is some(pipe) and flow > pipe.size.capacity
 }
@@ -93,9 +113,22 @@ spec fn is_passed(spot: Spot, pipes: [Pipe?]) -> Bool {
 fn low_arrivals(drain: Drain) -> List<Problem> {
   claim result.size == drain.pipes.count(pipe => arrives_low(pipe))
   claim every problem in result { problem.culprit is not none }
+  claim blames_rightly(result, drain)
 
   var problems = List<Problem>()
   for position, laid in drain.pipes {
+    invariant every last in 0..position {
+      if arrives_low(drain.pipes[last]) {
+        any problem in problems { explains(problem, drain, last) }
+      }
+    }
+
+    invariant every problem in problems {
+      any last in 0..position {
+        arrives_low(drain.pipes[last]) and explains(problem, drain, last)
+      }
+    }
+
     if laid is some(pipe) and height_to_spare(pipe) is some(spare) and spare < 0 {
       problems.push(low_arrival(drain, position, -spare))
     }
@@ -105,6 +138,8 @@ fn low_arrivals(drain: Drain) -> List<Problem> {
 }
 
 fn low_arrival(drain: Drain, position: Size, shortfall: Int) -> Problem {
+  claim explains(result, drain, position)
+
   culprit = drain.culprit(position)
   outlet = drain.pipe_from(position).to.name
   cause = culprit.hold.obstacle.description()
