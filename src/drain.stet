@@ -2,7 +2,7 @@
 part proofs/drain
 
 import ./geometry { every_meeting_is_found, every_point_in_reach_is_found }
-import ./grade { Grade, scaled_level }
+import ./grade { Grade, stays_under, was_over }
 import ./network { Network, Structure }
 import ./pipe { Hold, Pipe }
 import ./plan { Crossing, Main, PassedSpot, Plan, Spot, spot_reach }
@@ -192,8 +192,25 @@ fn Drain.lowest_invert(self, position: Size) -> Int? {
   @feeders(position).map(above => @pipe_from(above).end_invert()).min()
 }
 
+// Whether a structure's shaft has to reach this level, for a pipe or as an outlet's fixed floor.
+pub spec fn Drain.goes_down_to(self, position: Int, level: Int) -> Bool {
+  opaque
+  structure = @network.structures.get(position) else return false
+  if structure.kind is :outlet(invert) { return invert.units == level }
+  any i in 0..@pipes.size {
+    @pipes[i] is some(pipe)
+      and ((i == position and pipe.crown.start - pipe.size.diameter == level)
+        or (@network.next[i] == position and pipe.crown.end - pipe.size.diameter == level))
+  }
+}
+
 // The level of a structure's floor, in millimetres. An outlet's is fixed.
 pub fn Drain.invert(self, position: Size) -> Int? {
+  require position < @pipes.size
+  claim every level: Int {
+    if @goes_down_to(position, level) { result is some(floor) and floor <= level }
+  }
+
   if @structure(position).kind is :outlet(invert) { invert.units } else { @lowest_invert(position) }
 }
 

@@ -78,6 +78,8 @@ fn ranges_overlap(from: Int, to: Int, other_from: Int, other_to: Int) -> Bool {
 }
 
 pub fn Segment.contains(self, point: Point) -> Bool {
+  claim if @runs_through(point) { result } by { contains_its_places(self, point) }
+
   @side_of(point) == 0 and @may_meet(Segment { from: point, to: point })
 }
 

@@ -47,7 +47,15 @@ pub fn Pipe.route(self) -> Segment { Segment { from: @from.at, to: @to.at } }
 pub fn Pipe.start_invert(self) -> Int { @crown.start - @size.diameter }
 pub fn Pipe.end_invert(self) -> Int { @crown.end - @size.diameter }
 pub fn Pipe.slope(self) -> Percent { Percent.units(@crown.fall() * whole_slope / @length) }
-pub fn Pipe.crown_at(self, along: Int) -> Int { @crown.start - @crown.fall() * along / @length }
+
+// This rounds up.
+pub fn Pipe.crown_at(self, along: Int) -> Int {
+  claim if @falls_enough() and along >= 0 {
+    (result - 1) * @length < @scaled_crown(along) <= result * @length
+  }
+
+  @crown.start - @crown.fall() * along / @length
+}
 
 fn Pipe.passes_over(self, crossing: Crossing) -> Bool {
   @crown_at(crossing.along.to) > crossing.main.top.units

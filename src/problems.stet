@@ -24,6 +24,11 @@ pub fn find(drain: Drain) -> List<Problem> {
     }
   }
 
+  // Nor if a main runs through a shaft.
+  claim if result.is_empty() {
+    every i in 0..drain.pipes.size { mains_clear_shaft(drain, i) }
+  }
+
   // Nor is it passed while something that was marked on a pipe counts for no pipe.
   claim if result.is_empty() {
     every main in drain.plan.mains {
@@ -102,6 +107,20 @@ spec fn is_overloaded(laid: Pipe?, flow: LitresPerSecond) -> Bool {
   laid is some(pipe) and flow > pipe.size.capacity
 }
 
+// Each main that runs by way of this structure is at least the clearance below its shaft.
+spec fn mains_clear_shaft(drain: Drain, position: Int) -> Bool {
+  every main in drain.plan.mains { clears_shaft(main, drain, position) }
+}
+
+spec fn clears_shaft(main: Main, drain: Drain, position: Int) -> Bool {
+  structure = drain.network.structures.get(position) else return true
+  every level: Int {
+    if main.route.runs_through(structure.at) and drain.goes_down_to(position, level) {
+      level - main.top.units >= drain.plan.clearance.units
+    }
+  }
+}
+
 spec fn is_crossed(main: Main, pipes: [Pipe?]) -> Bool {
   pipes.any(laid => laid is some(pipe) and pipe.crossings.any(crossing => crossing.main == main))
 }
@@ -169,6 +188,9 @@ fn overloads(drain: Drain) -> List<Problem> {
 // Each pipe clears such a main, but the shaft that they meet in reaches up to the ground.
 fn mains_through_structures(drain: Drain) -> List<Problem> {
   claim every problem in result { problem.culprit is none }
+  claim if result.is_empty() {
+    every i in 0..drain.pipes.size { mains_clear_shaft(drain, i) }
+  }
 
   var problems = List<Problem>()
   for position, structure in drain.network.structures {

@@ -49,6 +49,15 @@ test "an outlet's shaft goes down to its own invert" {
     == [("Main W1 doesn't clear the shaft of O1.", point(200))]
 }
 
+test "a manhole's shaft goes down to its lowest pipe, even at a dead end" {
+  var plan = Plan { ..fork(), mains: [main_at("W1", 100, 97.81)] }
+  expect found(plan) == []
+  plan.mains[0].top = 99.6
+  expect found(plan) == [("Main W1 doesn't clear the shaft of M1.", point(100))]
+  plan.structures[1].drains_to = none
+  expect found(plan)[0] == ("Main W1 doesn't clear the shaft of M1.", point(100))
+}
+
 test "two pipes can cross only at different depths" {
   var plan = fork()
   plan.structures.push(inlet("I3", point(50, 10), 99.8, 1, "M2"))

@@ -64,26 +64,3 @@ pub proof fn own_depths_keep_the_rules(drain: Drain, crowns: List<Grade>) {
 
   claim drain.could_lie_at(crowns)
 }
-
-// A falling pipe that's under a level stays under it further on.
-proof fn stays_under(crown: Grade, length: Int, at: Int, level: Int, part: Int, whole: Int) {
-  require crown.start > crown.end and length > 0 and whole > 0 and at * whole <= length * part
-  claim if scaled_level(crown.start, crown.end, length, at) <= level * length {
-    scaled_level(crown.start, crown.end, whole, part) <= level * whole
-  }
-
-  mul_monotonic(at * whole, length * part, crown.start - crown.end)
-  scaling_keeps_order(scaled_level(crown.start, crown.end, length, at), level * length, whole)
-  scaling_keeps_order(scaled_level(crown.start, crown.end, whole, part), level * whole, length)
-}
-
-proof fn was_over(crown: Grade, length: Int, at: Int, level: Int, part: Int, whole: Int) {
-  require crown.start > crown.end and length > 0 and whole > 0 and length * part <= at * whole
-  claim if scaled_level(crown.start, crown.end, length, at) >= level * length {
-    scaled_level(crown.start, crown.end, whole, part) >= level * whole
-  }
-
-  mul_monotonic(length * part, at * whole, crown.start - crown.end)
-  scaling_keeps_order(scaled_level(crown.start, crown.end, length, at), level * length, whole)
-  scaling_keeps_order(scaled_level(crown.start, crown.end, whole, part), level * whole, length)
-}

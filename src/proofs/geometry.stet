@@ -20,6 +20,17 @@ pub spec fn Segment.passes_at(self, point: Point, reach: Int, part: Int, whole: 
     and (square(east) + square(north)) * 1_000_000 <= square(reach * whole)
 }
 
+pub spec fn Segment.is_at(self, point: Point, part: Int, whole: Int) -> Bool {
+  @meets_at(Segment { from: point, to: point }, part, 0, whole)
+}
+
+pub spec fn Segment.runs_through(self, point: Point) -> Bool {
+  opaque
+  any part: Int {
+    any whole: Int { @is_at(point, part, whole) }
+  }
+}
+
 pub spec fn Segment.meets(self, other: Segment) -> Bool {
   opaque
   any part: Int {
@@ -253,6 +264,66 @@ proof fn lies_on_line(route: Segment, point: Point) {
 
   multiply_both_sides(route.side_of(point), 0, route.to.east - route.from.east)
   multiply_both_sides(route.side_of(point), 0, route.to.north - route.from.north)
+}
+
+pub proof fn quick_test_misses_nothing(
+  route: Segment,
+  other: Segment,
+  part: Int,
+  other_part: Int,
+  whole: Int,
+) {
+  require route.meets_at(other, part, other_part, whole)
+  claim route.may_meet(other) and other.may_meet(route)
+
+  ranges_share(
+    route.from.east, route.to.east, other.from.east, other.to.east, part, other_part, whole,
+  )
+  ranges_share(
+    route.from.north, route.to.north, other.from.north, other.to.north, part, other_part, whole,
+  )
+}
+
+proof fn ranges_share(
+  from: Int,
+  to: Int,
+  near: Int,
+  far: Int,
+  part: Int,
+  other_part: Int,
+  whole: Int,
+) {
+  require is_fraction(part, whole) and is_fraction(other_part, whole)
+  require from * (whole - part) + to * part == near * (whole - other_part) + far * other_part
+  claim min(from, to) <= max(near, far) and min(near, far) <= max(from, to)
+
+  lies_between(from, to, part, whole)
+  lies_between(near, far, other_part, whole)
+  scaling_keeps_order(min(from, to), max(near, far), whole)
+  scaling_keeps_order(min(near, far), max(from, to), whole)
+}
+
+proof fn lies_between(from: Int, to: Int, part: Int, whole: Int) {
+  require is_fraction(part, whole)
+  claim min(from, to) * whole <= from * (whole - part) + to * part <= max(from, to) * whole
+}
+
+proof fn contains_its_places(route: Segment, point: Point) {
+  claim if route.runs_through(point) {
+    route.side_of(point) == 0 and route.may_meet(Segment { from: point, to: point })
+  }
+
+  unfold route.runs_through(point)
+  prove every part: Int {
+    every whole: Int {
+      if route.is_at(point, part, whole) {
+        route.side_of(point) == 0 and route.may_meet(Segment { from: point, to: point })
+      }
+    }
+  } by {
+    quick_test_misses_nothing(route, Segment { from: point, to: point }, part, 0, whole)
+    prove route.side_of(point) * whole == 0
+  }
 }
 
 proof fn makes_progress(route: Segment) {

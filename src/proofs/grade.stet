@@ -1,4 +1,4 @@
-// Why a limit holds a grade down.
+// How a pipe's level at one place bounds its level elsewhere, or at another depth.
 part of grade
 
 // What the lowest raised pipe can't get under, no higher one can.
@@ -23,4 +23,27 @@ proof fn stops_every_start(span: Span, grade: Grade, limit: Limit, lowest: Grade
   } by {
     mul_monotonic(lowest.start, raised.start, span.length - limit.at)
   }
+}
+
+// A falling pipe that's under a level stays under it further on.
+pub proof fn stays_under(crown: Grade, length: Int, at: Int, level: Int, part: Int, whole: Int) {
+  require crown.start > crown.end and length > 0 and whole > 0 and at * whole <= length * part
+  claim if scaled_level(crown.start, crown.end, length, at) <= level * length {
+    scaled_level(crown.start, crown.end, whole, part) <= level * whole
+  }
+
+  mul_monotonic(at * whole, length * part, crown.start - crown.end)
+  scaling_keeps_order(scaled_level(crown.start, crown.end, length, at), level * length, whole)
+  scaling_keeps_order(scaled_level(crown.start, crown.end, whole, part), level * whole, length)
+}
+
+pub proof fn was_over(crown: Grade, length: Int, at: Int, level: Int, part: Int, whole: Int) {
+  require crown.start > crown.end and length > 0 and whole > 0 and length * part <= at * whole
+  claim if scaled_level(crown.start, crown.end, length, at) >= level * length {
+    scaled_level(crown.start, crown.end, whole, part) >= level * whole
+  }
+
+  mul_monotonic(length * part, at * whole, crown.start - crown.end)
+  scaling_keeps_order(scaled_level(crown.start, crown.end, length, at), level * length, whole)
+  scaling_keeps_order(scaled_level(crown.start, crown.end, whole, part), level * whole, length)
 }
