@@ -1,4 +1,5 @@
 // What keeps a drain from working.
+import ./clash { apart_if_far, are_apart, collision, is_laid }
 import ./drain { Culprit, Drain }
 import ./geometry { Point }
 import ./grade { Grade }
@@ -24,7 +25,8 @@ pub fn find(drain: Drain) -> List<Problem> {
     }
   }
 
-  // Nor if a main runs through a shaft.
+  // Nor if a main runs through a shaft, or two pipes run into each other.
+  claim if result.is_empty() { are_all_apart(drain.pipes.filter_map(pipe => pipe)) }
   claim if result.is_empty() {
     every i in 0..drain.pipes.size { mains_clear_shaft(drain, i) }
   }
@@ -121,6 +123,12 @@ spec fn clears_shaft(main: Main, drain: Drain, position: Int) -> Bool {
   }
 }
 
+spec fn are_all_apart(pipes: [Pipe]) -> Bool {
+  every later in 0..pipes.size {
+    every earlier in 0..later { are_apart(pipes[earlier], pipes[later]) }
+  }
+}
+
 spec fn is_crossed(main: Main, pipes: [Pipe?]) -> Bool {
   pipes.any(laid => laid is some(pipe) and pipe.crossings.any(crossing => crossing.main == main))
 }
@@ -208,12 +216,25 @@ fn mains_through_structures(drain: Drain) -> List<Problem> {
 
 fn collisions(drain: Drain) -> List<Problem> {
   claim every problem in result { problem.culprit is none }
+  claim if result.is_empty() { are_all_apart(drain.pipes.filter_map(pipe => pipe)) }
 
   var problems = List<Problem>()
   pipes = drain.pipes.filter_map(pipe => pipe)
   routes = pipes.map(pipe => pipe.route())
+  prove every pipe in pipes { is_laid(pipe) }
   for later, route in routes {
+    invariant if problems.is_empty() {
+      every j in 0..later {
+        every i in 0..j { are_apart(pipes[i], pipes[j]) }
+      }
+    }
+
     for earlier in 0..later {
+      invariant if problems.is_empty() {
+        every i in 0..earlier { are_apart(pipes[i], pipes[later]) }
+      }
+
+      proof apart_if_far(pipes[earlier], pipes[later])
       if route.may_meet(routes[earlier]) and collision(pipes[earlier], pipes[later]) is some(at) {
         message = "Pipes {pipes[earlier].name()} and {pipes[later].name()} run into each other."
         problems.push(Problem { message, at })
@@ -222,17 +243,6 @@ fn collisions(drain: Drain) -> List<Problem> {
   }
 
   problems
-}
-
-fn collision(one: Pipe, other: Pipe) -> Point? {
-  on_one = try one.route().meeting(other.route())
-  on_other = try other.route().meeting(one.route())
-  are_joined = [one.from.at, one.to.at].any(end => end == other.from.at or end == other.to.at)
-  if are_joined and on_one.from == on_one.to { return none }
-
-  is_above = one.crown_at(on_one.to) - one.size.diameter > other.crown_at(on_other.from)
-  is_below = other.crown_at(on_other.to) - other.size.diameter > one.crown_at(on_one.from)
-  if is_above or is_below { none } else { one.route().point_at(on_one.from) }
 }
 
 fn dead_ends(drain: Drain) -> List<Problem> {

@@ -1,0 +1,68 @@
+// Whether one pipe of a drain is in the way of another.
+part proofs/clash
+
+import ./geometry { Point, Segment, Stretch, every_meeting_is_found, quick_test_misses_nothing }
+import ./grade { scaled_level, stays_under, was_over }
+import ./pipe { Pipe }
+
+// Wherever their routes meet, one pipe lies wholly above the other, unless they're joined there.
+pub spec fn are_apart(one: Pipe, other: Pipe) -> Bool {
+  opaque
+  every part: Int {
+    every other_part: Int {
+      every whole: Int { are_apart_at(one, other, part, other_part, whole) }
+    }
+  }
+}
+
+spec fn are_apart_at(one: Pipe, other: Pipe, part: Int, other_part: Int, whole: Int) -> Bool {
+  opaque
+  if not one.route().meets_at(other.route(), part, other_part, whole) { return true }
+
+  crown = scaled_level(one.crown.start, one.crown.end, whole, part)
+  other_crown = scaled_level(other.crown.start, other.crown.end, whole, other_part)
+  (part == 0 and ends_at(other, one.from.at))
+    or (part == whole and ends_at(other, one.to.at))
+    or crown - one.size.diameter * whole >= other_crown
+    or other_crown - other.size.diameter * whole >= crown
+}
+
+spec fn ends_at(pipe: Pipe, place: Point) -> Bool { pipe.from.at == place or pipe.to.at == place }
+
+// All that these checks take for granted about a pipe.
+pub spec fn is_laid(pipe: Pipe) -> Bool {
+  opaque
+  pipe.from.at != pipe.to.at and pipe.length == pipe.route().length() and pipe.falls_enough()
+}
+
+pub fn collision(one: Pipe, other: Pipe) -> Point? {
+  claim if result is none and is_laid(one) and is_laid(other) { are_apart(one, other) }
+
+  proof apart_unless_they_meet(one, other)
+  on_one = try one.route().meeting(other.route())
+  on_other = try other.route().meeting(one.route())
+  are_joined = [one.from.at, one.to.at].any(end => end == other.from.at or end == other.to.at)
+  proof apart_if_only_joined(one, other, on_one)
+  if are_joined and on_one.from == on_one.to { return none }
+
+  proof apart_if_one_is_above(one, on_one, other, on_other)
+  if is_above(one, on_one, other, on_other) or is_above(other, on_other, one, on_one) {
+    return none
+  }
+
+  one.route().point_at(on_one.from)
+}
+
+fn is_above(upper: Pipe, on_upper: Stretch, lower: Pipe, on_lower: Stretch) -> Bool {
+  claim if result and is_laid(upper) and is_laid(lower) {
+    has_level_between(upper, on_upper, lower, on_lower)
+  }
+
+  level = lower.crown_at(on_lower.from)
+  is_clear = upper.crown_at(on_upper.to) - upper.size.diameter > level
+  prove if is_clear and is_laid(upper) and is_laid(lower) {
+    lies_between(level, upper, on_upper, lower, on_lower)
+  }
+
+  is_clear
+}

@@ -1,0 +1,36 @@
+import ./plan { Plan }
+import ./sizes { PipeSize }
+import ./sketch { manhole, point }
+
+// A pipe of 300 mm whose crown starts at this level, and falls by 5 mm a metre.
+fn laid(from: Point, to: Point, start: Int) -> Pipe {
+  size = PipeSize { diameter: 300, capacity: 60, min_slope: 0.5 }
+  Pipe.lay(Plan.new(), manhole("M1", from, 100, "M2"), manhole("M2", to, 100, none), size, start)
+}
+
+fn eastward() -> Pipe { laid(point(0), point(100), 90_000) }
+
+// The answer has to be the same whichever pipe comes first.
+fn collides(other: Pipe) -> Bool {
+  is_found = collision(eastward(), other) is not none
+  expect (collision(other, eastward()) is not none) == is_found
+  is_found
+}
+
+test "crossing pipes may be a millimetre apart, but may not touch" {
+  (start, expected) = each((90_151, false), (90_150, true), (89_550, true), (89_549, false))
+  expect collides(laid(point(40, 10), point(40, -10), start)) == expected
+}
+
+test "pipes may join at any angle, unless one then runs inside the other" {
+  expect not collides(laid(point(0, 1), point(100), 90_000))
+  expect not collides(laid(point(100), point(each(0, 100, 200), 1), 89_500))
+  expect not collides(laid(point(100), point(200), 89_500))
+  expect collides(laid(point(100), point(99), 89_500))
+  expect collides(laid(point(50), point(100), 89_750))
+}
+
+test "pipes on one line have to be apart all the way" {
+  expect collides(laid(point(90), point(10), 90_000))
+  expect not collides(laid(point(90), point(10), 90_651))
+}

@@ -1,0 +1,141 @@
+// Why two pipes that pass the checks, which round, are apart at every exact place.
+part of clash
+
+spec fn has_level_between(upper: Pipe, on_upper: Stretch, lower: Pipe, on_lower: Stretch) -> Bool {
+  opaque
+  any level: Int { lies_between(level, upper, on_upper, lower, on_lower) }
+}
+
+spec fn lies_between(
+  level: Int,
+  upper: Pipe,
+  on_upper: Stretch,
+  lower: Pipe,
+  on_lower: Stretch,
+) -> Bool {
+  scaled_level(lower.crown.start, lower.crown.end, lower.length, on_lower.from)
+      <= level * lower.length
+    and scaled_level(upper.crown.start, upper.crown.end, upper.length, on_upper.to)
+      >= (level + upper.size.diameter) * upper.length
+}
+
+pub proof fn apart_if_far(one: Pipe, other: Pipe) {
+  claim if not other.route().may_meet(one.route()) { are_apart(one, other) }
+
+  if other.route().may_meet(one.route()) { return }
+  prove every part: Int {
+    every other_part: Int {
+      every whole: Int {
+        not one.route().meets_at(other.route(), part, other_part, whole)
+      }
+    }
+  } by {
+    quick_test_misses_nothing(one.route(), other.route(), part, other_part, whole)
+  }
+}
+
+proof fn apart_unless_they_meet(one: Pipe, other: Pipe) {
+  claim if is_laid(one) and is_laid(other) and not are_apart(one, other) {
+    one.route().meeting(other.route()) is not none
+      and other.route().meeting(one.route()) is not none
+  }
+
+  if not (is_laid(one) and is_laid(other)) { return }
+  if one.route().meeting(other.route()) is none or other.route().meeting(one.route()) is none {
+    prove every part: Int {
+      every other_part: Int {
+        every whole: Int { are_apart_at(one, other, part, other_part, whole) }
+      }
+    } by {
+      found_on_both(one, other, part, other_part, whole)
+    }
+  }
+}
+
+proof fn apart_if_only_joined(one: Pipe, other: Pipe, on_one: Stretch) {
+  require one.from.at != one.to.at and one.route().meeting(other.route()) == on_one
+
+  spec is_joint =
+    (ends_at(other, one.from.at) or ends_at(other, one.to.at)) and on_one.from == on_one.to
+  claim if is_laid(one) and is_laid(other) and is_joint { are_apart(one, other) }
+
+  if not (is_laid(one) and is_laid(other) and is_joint) { return }
+  (joint, place) = if ends_at(other, one.from.at) { (0, one.from.at) } else { (1, one.to.at) }
+  found_on_both(one, other, joint, if other.from.at == place { 0 } else { 1 }, 1)
+  prove on_one.from == if joint == 0 { 0 } else { one.length }
+  prove every part: Int {
+    every other_part: Int {
+      every whole: Int { are_apart_at(one, other, part, other_part, whole) }
+    }
+  } by {
+    found_on_both(one, other, part, other_part, whole)
+    scaling_keeps_order(part, 0, one.length)
+    scaling_keeps_order(part, whole, one.length)
+  }
+}
+
+proof fn apart_if_one_is_above(one: Pipe, on_one: Stretch, other: Pipe, on_other: Stretch) {
+  require one.from.at != one.to.at and one.route().meeting(other.route()) == on_one
+  require other.from.at != other.to.at and other.route().meeting(one.route()) == on_other
+
+  spec are_stacked = has_level_between(one, on_one, other, on_other)
+    or has_level_between(other, on_other, one, on_one)
+  claim if is_laid(one) and is_laid(other) and are_stacked { are_apart(one, other) }
+
+  if not (is_laid(one) and is_laid(other) and are_stacked) { return }
+  prove every part: Int {
+    every other_part: Int {
+      every whole: Int { are_apart_at(one, other, part, other_part, whole) }
+    }
+  } by {
+    found_on_both(one, other, part, other_part, whole)
+    above_all_along(one, on_one, other, on_other, part, other_part, whole)
+    above_all_along(other, on_other, one, on_one, other_part, part, whole)
+  }
+}
+
+proof fn found_on_both(one: Pipe, other: Pipe, part: Int, other_part: Int, whole: Int) {
+  require is_laid(one) and is_laid(other)
+  claim one.length > 0 and other.length > 0
+  claim if one.route().meets_at(other.route(), part, other_part, whole) {
+    one.route().meeting(other.route()) is some(on_one)
+      and on_one.includes(one.length, part, whole)
+      and other.route().meeting(one.route()) is some(on_other)
+      and on_other.includes(other.length, other_part, whole)
+  }
+
+  unfold is_laid(one)
+  unfold is_laid(other)
+  if one.route().meets_at(other.route(), part, other_part, whole) {
+    every_meeting_is_found(one.route(), other.route(), part, other_part, whole)
+    every_meeting_is_found(other.route(), one.route(), other_part, part, whole)
+  }
+}
+
+proof fn above_all_along(
+  upper: Pipe,
+  on_upper: Stretch,
+  lower: Pipe,
+  on_lower: Stretch,
+  part: Int,
+  lower_part: Int,
+  whole: Int,
+) {
+  require is_laid(upper) and is_laid(lower) and upper.length > 0 and lower.length > 0
+
+  spec is_inside = whole > 0
+    and on_upper.includes(upper.length, part, whole)
+    and on_lower.includes(lower.length, lower_part, whole)
+  spec is_higher = scaled_level(upper.crown.start, upper.crown.end, whole, part)
+      - upper.size.diameter * whole
+    >= scaled_level(lower.crown.start, lower.crown.end, whole, lower_part)
+  claim if is_inside and has_level_between(upper, on_upper, lower, on_lower) { is_higher }
+
+  if not is_inside { return }
+  prove every level: Int {
+    if lies_between(level, upper, on_upper, lower, on_lower) { is_higher }
+  } by {
+    stays_under(lower.crown, lower.length, on_lower.from, level, lower_part, whole)
+    was_over(upper.crown, upper.length, on_upper.to, level + upper.size.diameter, part, whole)
+  }
+}
