@@ -1,6 +1,8 @@
 # Notes
 
 ## Open questions
+- **May a pipe run through the shaft of a structure that it doesn't join?** It's taken that it may
+  not, as a main may not, so that's a problem. It may pass under the shaft's floor.
 - **When is a spot level "placed on a pipe"?** It's taken to be when it counts for a pipe as its
   first form is accepted, at the place in that form. That's decided once, so one that was placed away
   from every pipe never becomes a problem, even if it's later moved onto a pipe and off again.
@@ -35,8 +37,10 @@
 - Pipes join crown to crown, or with a drop. There's no greatest slope, drop or depth.
 - Only the flow chooses a size. A pipe is never made larger to get a flatter slope.
 - A flow that no size carries gets the largest size, and is reported as a problem.
-- A main that runs through a structure's shaft is a problem, and so are two pipes that run into each
-  other. The program doesn't change depths to avoid either.
+- A main or a pipe that runs through a structure's shaft is a problem, and so are two pipes that run
+  into each other. The program doesn't change depths to avoid these. They're judged on centre lines,
+  so a near miss on the plan isn't one, and an outlet that no pipe reaches is in no pipe's way.
+- Where two pipes run along one line, the lowest part of one has to be above the highest of the other.
 - A mark that has lost its pipe is listed after all other problems, and `!` goes to its middle.
   Renaming it, changing its level or reopening the plan doesn't clear the problem.
 - Each pipe that arrives too low gets one culprit, which is what holds it down now. Another may show

@@ -1,8 +1,9 @@
-// Whether one pipe of a drain is in the way of another.
+// Whether one pipe of a drain is in the way of another, or of the shafts at its ends.
 part proofs/clash
 
 import ./geometry { Point, Segment, Stretch, every_meeting_is_found, quick_test_misses_nothing }
 import ./grade { scaled_level, stays_under, was_over }
+import ./network { Structure }
 import ./pipe { Pipe }
 
 // Wherever their routes meet, one pipe lies wholly above the other, unless they're joined there.
@@ -28,6 +29,28 @@ spec fn are_apart_at(one: Pipe, other: Pipe, part: Int, other_part: Int, whole: 
 }
 
 spec fn ends_at(pipe: Pipe, place: Point) -> Bool { pipe.from.at == place or pipe.to.at == place }
+
+// The pipe misses the shafts at the other one's ends, which go down to it and to an outlet's floor.
+pub spec fn misses_shafts(pipe: Pipe, other: Pipe) -> Bool {
+  misses_shaft(pipe, other.from.at, other.crown.start - other.size.diameter)
+    and misses_shaft(pipe, other.to.at, other.crown.end - other.size.diameter)
+    and if other.to.kind is :outlet(invert) {
+      misses_shaft(pipe, other.to.at, invert.units)
+    } else {
+      true
+    }
+}
+
+spec fn misses_shaft(pipe: Pipe, shaft: Point, floor: Int) -> Bool {
+  opaque
+  ends_at(pipe, shaft) or every part: Int {
+    every whole: Int {
+      if pipe.route().is_at(shaft, part, whole) {
+        scaled_level(pipe.crown.start, pipe.crown.end, whole, part) <= floor * whole
+      }
+    }
+  }
+}
 
 // All that these checks take for granted about a pipe.
 pub spec fn is_laid(pipe: Pipe) -> Bool {
@@ -65,4 +88,23 @@ fn is_above(upper: Pipe, on_upper: Stretch, lower: Pipe, on_lower: Stretch) -> B
   }
 
   is_clear
+}
+
+// Returns an end of the other pipe whose shaft this one runs through.
+pub fn shaft_in_the_way(pipe: Pipe, other: Pipe) -> read Structure? {
+  claim if result is none and is_laid(pipe) { misses_shafts(pipe, other) }
+
+  if hits_shaft(pipe, other.from.at, other.start_invert()) { return other.from }
+  if hits_shaft(pipe, other.to.at, other.end_invert()) { return other.to }
+  :outlet(invert) = other.to.kind else return none
+  if hits_shaft(pipe, other.to.at, invert.units) { other.to } else { none }
+}
+
+fn hits_shaft(pipe: Pipe, shaft: Point, floor: Int) -> Bool {
+  claim if not result and is_laid(pipe) { misses_shaft(pipe, shaft, floor) }
+
+  if shaft == pipe.from.at or shaft == pipe.to.at { return false }
+  proof missed_if_passed_under(pipe, shaft, floor)
+  along = pipe.route().meeting(Segment { from: shaft, to: shaft }) else return false
+  pipe.crown_at(along.from) >= floor
 }

@@ -34,3 +34,9 @@ test "pipes on one line have to be apart all the way" {
   expect collides(laid(point(90), point(10), 90_000))
   expect not collides(laid(point(90), point(10), 90_651))
 }
+
+test "a pipe may pass a millimetre under a shaft, or at any height to one side" {
+  (east, start, expected) = each((100, 89_249, false), (100, 89_250, true), (99, 95_000, false))
+  passing = laid(point(east, 10), point(east, -10), start)
+  expect (shaft_in_the_way(passing, eastward()) is not none) == expected
+}

@@ -1,5 +1,5 @@
 // What keeps a drain from working.
-import ./clash { apart_if_far, are_apart, collision, is_laid }
+import ./clash { apart_if_far, are_apart, collision, is_laid, misses_shafts, shaft_in_the_way }
 import ./drain { Culprit, Drain }
 import ./geometry { Point }
 import ./grade { Grade }
@@ -25,8 +25,8 @@ pub fn find(drain: Drain) -> List<Problem> {
     }
   }
 
-  // Nor if a main runs through a shaft, or two pipes run into each other.
-  claim if result.is_empty() { are_all_apart(drain.pipes.filter_map(pipe => pipe)) }
+  // Nor if a main or a pipe runs through a shaft, or two pipes run into each other.
+  claim if result.is_empty() { are_all_clear(drain.pipes.filter_map(pipe => pipe)) }
   claim if result.is_empty() {
     every i in 0..drain.pipes.size { mains_clear_shaft(drain, i) }
   }
@@ -123,10 +123,14 @@ spec fn clears_shaft(main: Main, drain: Drain, position: Int) -> Bool {
   }
 }
 
-spec fn are_all_apart(pipes: [Pipe]) -> Bool {
+spec fn are_all_clear(pipes: [Pipe]) -> Bool {
   every later in 0..pipes.size {
-    every earlier in 0..later { are_apart(pipes[earlier], pipes[later]) }
+    every earlier in 0..later { are_clear(pipes[earlier], pipes[later]) }
   }
+}
+
+spec fn are_clear(one: Pipe, other: Pipe) -> Bool {
+  are_apart(one, other) and misses_shafts(one, other) and misses_shafts(other, one)
 }
 
 spec fn is_crossed(main: Main, pipes: [Pipe?]) -> Bool {
@@ -216,7 +220,7 @@ fn mains_through_structures(drain: Drain) -> List<Problem> {
 
 fn collisions(drain: Drain) -> List<Problem> {
   claim every problem in result { problem.culprit is none }
-  claim if result.is_empty() { are_all_apart(drain.pipes.filter_map(pipe => pipe)) }
+  claim if result.is_empty() { are_all_clear(drain.pipes.filter_map(pipe => pipe)) }
 
   var problems = List<Problem>()
   pipes = drain.pipes.filter_map(pipe => pipe)
@@ -225,24 +229,46 @@ fn collisions(drain: Drain) -> List<Problem> {
   for later, route in routes {
     invariant if problems.is_empty() {
       every j in 0..later {
-        every i in 0..j { are_apart(pipes[i], pipes[j]) }
+        every i in 0..j { are_clear(pipes[i], pipes[j]) }
       }
     }
 
     for earlier in 0..later {
       invariant if problems.is_empty() {
-        every i in 0..earlier { are_apart(pipes[i], pipes[later]) }
+        every i in 0..earlier { are_clear(pipes[i], pipes[later]) }
       }
 
       proof apart_if_far(pipes[earlier], pipes[later])
-      if route.may_meet(routes[earlier]) and collision(pipes[earlier], pipes[later]) is some(at) {
-        message = "Pipes {pipes[earlier].name()} and {pipes[later].name()} run into each other."
-        problems.push(Problem { message, at })
+      if route.may_meet(routes[earlier]) {
+        add_clashes(edit problems, pipes[earlier], pipes[later])
       }
     }
   }
 
   problems
+}
+
+fn add_clashes(edit problems: List<Problem>, one: Pipe, other: Pipe) {
+  claim if (old problems).all(problem => problem.culprit is none) {
+    every problem in problems { problem.culprit is none }
+  }
+
+  claim problems.size >= old problems.size
+  claim if problems.is_empty() and is_laid(one) and is_laid(other) { are_clear(one, other) }
+
+  if collision(one, other) is some(at) {
+    message = "Pipes {one.name()} and {other.name()} run into each other."
+    return problems.push(Problem { message, at })
+  }
+
+  // A shaft is found once for each of its own pipes.
+  if through_shaft(one, other) is some(problem) { _ = problems.push_unique(problem) }
+  if through_shaft(other, one) is some(problem) { _ = problems.push_unique(problem) }
+}
+
+fn through_shaft(pipe: Pipe, other: Pipe) -> Problem? {
+  shaft = try shaft_in_the_way(pipe, other)
+  Problem { message: "Pipe {pipe.name()} runs through the shaft of {shaft.name}.", at: shaft.at }
 }
 
 fn dead_ends(drain: Drain) -> List<Problem> {

@@ -1,6 +1,6 @@
 import ./geometry { Segment }
 import ./plan { Plan }
-import ./sketch { fork, inlet, main_at, manhole, point, spot_at }
+import ./sketch { fork, inlet, main_at, manhole, outlet, point, spot_at }
 
 fn found(plan: Plan) -> List<(Text, Point)> {
   find(Drain.of(plan)).map(problem => (problem.message, problem.at))
@@ -65,6 +65,28 @@ test "two pipes can cross only at different depths" {
   expect found(plan) == [("Pipes I3-M2 and I1-M1 run into each other.", point(50))]
   plan.structures[4].ground = 101
   expect found(plan) == []
+}
+
+// A second drain, whose one pipe passes well above the fork's.
+fn with_high_pipe(take plan: Plan, from: Point, to: Point) -> Plan {
+  plan.structures.append([inlet("I3", from, 100.8, 1, "O2"), outlet("O2", to, 100.8, 99)])
+  plan
+}
+
+test "a pipe can pass under a shaft but not through it" {
+  (name, east) = each(("I1", 0), ("M1", 100), ("O1", 200))
+  var plan = with_high_pipe(fork(), point(east - 10, 10), point(east + 10, -10))
+  expect found(plan) == [("Pipe I3-O2 runs through the shaft of {name}.", point(east))]
+  plan.structures[4].ground = 98
+  plan.structures[5].kind = :outlet(90)
+  expect found(plan) == []
+}
+
+test "a pipe can't pass between an outlet's floor and the pipe that drops into it" {
+  var plan = with_high_pipe(fork(), point(200, 10), point(200, -10))
+  plan.structures[4].ground = 98.7
+  plan.structures[5].kind = :outlet(90)
+  expect found(plan) == [("Pipe I3-O2 runs through the shaft of O1.", point(200))]
 }
 
 test "each stray mark is reported, after a low arrival, even if its namesake is on a pipe" {

@@ -20,9 +20,15 @@ spec fn lies_between(
 }
 
 pub proof fn apart_if_far(one: Pipe, other: Pipe) {
-  claim if not other.route().may_meet(one.route()) { are_apart(one, other) }
+  claim if not other.route().may_meet(one.route()) {
+    are_apart(one, other) and misses_shafts(one, other) and misses_shafts(other, one)
+  }
 
   if other.route().may_meet(one.route()) { return }
+  missed_if_far(one, other.from.at)
+  missed_if_far(one, other.to.at)
+  missed_if_far(other, one.from.at)
+  missed_if_far(other, one.to.at)
   prove every part: Int {
     every other_part: Int {
       every whole: Int {
@@ -31,6 +37,15 @@ pub proof fn apart_if_far(one: Pipe, other: Pipe) {
     }
   } by {
     quick_test_misses_nothing(one.route(), other.route(), part, other_part, whole)
+  }
+}
+
+proof fn missed_if_far(pipe: Pipe, shaft: Point) {
+  require not pipe.route().may_meet(Segment { from: shaft, to: shaft })
+  claim every part: Int {
+    every whole: Int { not pipe.route().is_at(shaft, part, whole) }
+  } by {
+    quick_test_misses_nothing(pipe.route(), Segment { from: shaft, to: shaft }, part, 0, whole)
   }
 }
 
@@ -137,5 +152,32 @@ proof fn above_all_along(
   } by {
     stays_under(lower.crown, lower.length, on_lower.from, level, lower_part, whole)
     was_over(upper.crown, upper.length, on_upper.to, level + upper.size.diameter, part, whole)
+  }
+}
+
+proof fn missed_if_passed_under(pipe: Pipe, shaft: Point, floor: Int) {
+  spec place = Segment { from: shaft, to: shaft }
+  spec is_under = pipe.from.at != pipe.to.at
+    and if pipe.route().meeting(place) is some(along) {
+      scaled_level(pipe.crown.start, pipe.crown.end, pipe.length, along.from) <= floor * pipe.length
+    } else {
+      true
+    }
+
+  claim if is_laid(pipe) and is_under { misses_shaft(pipe, shaft, floor) }
+
+  if not (is_laid(pipe) and is_under) { return }
+  unfold is_laid(pipe)
+  prove every part: Int {
+    every whole: Int {
+      if pipe.route().is_at(shaft, part, whole) {
+        scaled_level(pipe.crown.start, pipe.crown.end, whole, part) <= floor * whole
+      }
+    }
+  } by {
+    every_meeting_is_found(pipe.route(), place, part, 0, whole)
+    if pipe.route().meeting(place) is some(along) {
+      stays_under(pipe.crown, pipe.length, along.from, floor, part, whole)
+    }
   }
 }
