@@ -5,13 +5,15 @@ import ./problems { Problem }
 import ./schedule { Section }
 
 // This is worked out once for each change, since the screen is drawn far more often.
-pub data Design {
-  drain: Drain,
-  problems: List<Problem>,
-  pipes: Section,
-  structures: Section,
-  crossings: Section,
+pub type Design {
+  pub readonly drain: Drain,
+  pub readonly problems: List<Problem>,
+  pub readonly pipes: Section,
+  pub readonly structures: Section,
+  pub readonly crossings: Section,
 }
+  // The problems on the screen are never those of an earlier drain.
+  claim problems.found_in(@drain) == @problems
 
 fn Design.of(take drain: Drain) -> Frozen<Design> {
   Frozen.of(Design {

@@ -59,6 +59,8 @@ fn autosave(edit state: State, path: Path) {
 }
 
 fn export(edit app: App, stem: Str) {
+  claim before io.save(_, bytes, _) { bytes == schedule.to_csv((old app).drain()) }
+
   app.wants_export = false
   io.save("./{stem}-schedule.csv", schedule.to_csv(app.drain())) catch e {
     return app.say("Not exported: {e}")

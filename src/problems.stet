@@ -69,8 +69,14 @@ pub fn find(drain: Drain) -> List<Problem> {
     + stray_spots(drain)
 }
 
+// To a proof this is none if `find` doesn't return, which lets a type's claim or a require use it.
+pub fn found_in(drain: Drain) -> List<Problem>? { find(drain) }
+
 // One line on a drain that has no problems.
 pub fn all_clear(drain: Drain) -> Text {
+  // Nothing can say that a drain works without having found that it does.
+  proved require found_in(drain) is some(problems) and problems.is_empty()
+
   spare = drain.pipes.filter_map(pipe => height_to_spare(try pipe)).min()
     else return "No pipes are drawn yet."
   "The drain works, and arrives with {metres(spare)} m to spare."

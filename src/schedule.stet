@@ -78,12 +78,26 @@ pub fn crossings(drain: Drain) -> Section {
   Section { title: "Crossings", headings, rows }
 }
 
+spec fn has_warned_of(message: Str) -> Bool {
+  any csv.Writer.write_row(_, cells) returned _ {
+    cells.size == 2 and cells[0] == "DO NOT BUILD" and cells[1] == message
+  }
+}
+
 // The verdict comes first, so that nobody builds from a schedule without seeing its problems.
 pub fn to_csv(drain: Drain) -> Text {
+  claim every problem in problems.find(drain) { has_warned_of(problem.message) }
+  claim csv.Writer.take_text.calls.size == 1
+  claim last csv.Writer.take_text returned text and result == "\u{feff}{text}"
+
   var out = csv.Writer.for_people(',')
   found = problems.find(drain)
   if found.is_empty() { out.write_row([problems.all_clear(drain)]) }
-  for problem in found { out.write_row(["DO NOT BUILD", problem.message]) }
+  for index, problem in found {
+    invariant every i in 0..index { has_warned_of(found[i].message) }
+
+    out.write_row(["DO NOT BUILD", problem.message])
+  }
 
   for section in [pipes(drain), structures(drain), crossings(drain)] {
     out.write_row(["", ""])

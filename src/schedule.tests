@@ -33,6 +33,19 @@ test "a drain that doesn't work says so on the first line" {
   expect text.starts_with("DO NOT BUILD,Arrives 0.318 m below") and not text.contains("works")
 }
 
+test "each problem has its own line at the top, whatever the names in it" (name: Text) {
+  var plan = Plan { ..fork(), mains: [main_at("W{name}", 30, 98.7), main_at("W2", 0, 99.6)] }
+  plan.structures[3].drains_to = none
+  expected = problems.find(Drain.of(plan)).map(problem => problem.message)
+  rows = csv.rows(to_csv(Drain.of(plan)).trim_prefix("\u{feff}"), ',')
+  expect expected.size == 3 and rows[3] == ["", ""]
+  for index, message in expected {
+    // The writer puts a ' before whatever a spreadsheet would run.
+    expect rows[index].map(cell => cell.replace("'", ""))
+      == ["DO NOT BUILD", message.replace("'", "")]
+  }
+}
+
 test "a level below the datum stays a number, and a name can't be a formula" {
   var plan = fork()
   plan.structures[0].kind = :outlet(-2.5)

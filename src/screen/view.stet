@@ -29,6 +29,9 @@ pub fn plan_area(columns: Int, rows: Int) -> Area {
 
 pub fn show(edit app: App) {
   ui.with_size((columns, rows) => {
+    // Every page has the verdict.
+    claim verdict called
+
     page_titles(app.page)
     match app.page {
       :plan => {
@@ -92,6 +95,10 @@ fn side_panel(app: App, height: ui.Length) {
 }
 
 fn verdict(app: App) {
+  claim if app.document.design.problems.first() is some(problem) {
+    any ui.text(content: line) returned _ { line.starts_with(problem.message) }
+  }
+
   found = app.document.design.problems
   first = found.first() else return ui.label(problems.all_clear(app.drain()), style: styles.good)
   others = if found.size > 1 { " (+{found.size - 1} more)" } else { "" }

@@ -43,6 +43,18 @@ test "every page can be drawn at any size" (page: Page, columns: u8, rows: u8) {
   _ = desk.press("{Int(page) + 1}")
 }
 
+test "every page shows the first problem, and counts the rest" {
+  var plan = Plan { ..fork(), mains: [main_at("W1", 0, 99.6)] }
+  plan.structures[3].drains_to = none
+  (columns, rows) = each((80, 24), (60, 10), (200, 60))
+  var desk = Desk.new(plan, columns, rows)
+  desk.app.save_error = each(none, some("the disk is full"))
+  screen = desk.press("{each(1..=6)}")
+  expect screen.contains("Main W1 doesn't clear the shaft of I1. (+1 more)")
+  expect not screen.contains("works")
+  expect screen.contains("NOT SAVED") == (desk.app.save_error is not none)
+}
+
 test "a drain is drawn from its inlet down to its outlet" {
   var desk = Desk.new(Plan.new())
   screen = desk.press("i100\r50\rpLLLLm100\rLLLLo100\r97.5\rHHHHKKi101\r70\rpJJ\r")
