@@ -32,6 +32,10 @@ pub type Document {
   past: List<Frozen<Plan>> = [],
   undone: List<Frozen<Plan>> = [],
 }
+  // It's a new revision that gets a plan saved.
+  claim every method {
+    @revision > old @revision or (@revision == old @revision and @plan() == (old self).plan())
+  }
 
 pub fn Document.new(take drain: Drain) -> Document { Document { design: Design.of(drain) } }
 

@@ -26,6 +26,9 @@ const time_to_stop = 5s
 
 const retry_interval = 2s
 
+// Only the export writes without first seeing that the file is as it was left.
+claim never uses files except [files.read, PlanFile.save, export]
+
 type Failure { message: LogLine }
 
 // `saved_revision` is the document's revision that the file holds.
@@ -44,6 +47,12 @@ fn open(path: Path) -> (PlanFile, Drain) {
 }
 
 fn save_changes(edit state: State, path: Path) {
+  // A change counts as saved only once the plan that has it has been written.
+  claim if fails { state.saved_revision == old state.saved_revision }
+  claim if succeeds and old state.saved_revision != old state.app.document.revision {
+    any PlanFile.save(_, to, plan) returned _ { to == path and plan == state.app.plan() }
+  }
+
   if state.app.document.revision == state.saved_revision { return }
 
   state.file.save(path, state.app.plan())
@@ -53,6 +62,8 @@ fn save_changes(edit state: State, path: Path) {
 
 // Work can go on after a failure, and the save is tried again.
 fn autosave(edit state: State, path: Path) {
+  claim if save_changes failed _ { state.app.save_error is not none }
+
   if state.app.save_error is none or ui.every("save", retry_interval) {
     save_changes(edit state, path) catch e { state.app.save_error = "{e}" }
   }
@@ -71,6 +82,9 @@ fn export(edit app: App, stem: Str) {
 }
 
 fn run(path: Path, stem: Str) -> ui.Ending {
+  // However the screen closes, the plan is then saved or printed.
+  claim after ui.run(_, _, _) returned _ { save_changes returned _ or Console.print called }
+
   (file, drain) = open(path)
   var state = State { app: App.new(drain), file }
   (ending, received) = terminal.full_screen(time_to_stop, screen => with ScreenIo = screen.io() {

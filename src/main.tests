@@ -1,7 +1,9 @@
 // These tests run the real main on a fake terminal. Time is simulated, so waiting takes no time.
 import sockets { FakeSignals }
 import system { FakeDisk, FakeEnv, FakeLog, FakeStdin, FakeStdout }
+import tasks
 import unix { FakeTerminal }
+import ./plan { Plan }
 import ./sketch { straight }
 
 with Env = FakeEnv { vars: Map(), arguments: ["elm.json"] },
@@ -73,6 +75,40 @@ test "a plan that can't be saved is printed at the end" {
   Stdin.after(9s, "q")
   expect main() == 1
   expect Stdout.out.contains("NOT SAVED") and Stdout.out.contains(`"drains_to": "O1"`)
+}
+
+test "a save that failed is tried again, with no key pressed" {
+  run_as_written()
+  Disk.write_at.answer_next(:failed(:full))
+  Stdin.after(1s, "i100\r50\r")
+  Stdin.after(9s, "q")
+  _ = tasks.all(
+    () => main(),
+    () => {
+      _ = tasks.sleep(2s)
+      expect Stdout.out.contains("NOT SAVED") and saved_names() == []
+      _ = tasks.sleep(3s)
+      expect saved_names() == ["I1"]
+    },
+  )
+}
+
+test "whatever fails, the file is whole, and a change is saved or printed" {
+  io.save("elm.json", plan_file.contents(straight()))
+  changed = Plan { ..straight(), cover: 1.1 }
+  Stdin.after(1s, "6c1.1\r")
+  Stdin.after(each(1s, 9s), "q")
+  code = simulate(only: [:error], () => main())
+  saved = open("elm.json").1.plan
+  if code == 0 {
+    expect saved == changed
+  } else if Stdout.out.is_empty() {
+    // It stopped before it showed anything, so no change was made.
+    expect code == 1 and saved == straight() and Log.lines.size == 1
+  } else {
+    expect code == 1 and Stdout.out.contains(plan_file.contents(changed))
+    expect saved == changed or saved == straight()
+  }
 }
 
 test "e exports the schedule" {

@@ -18,6 +18,9 @@ pub fn contents(plan: Plan) -> Text { json.pretty(json.encode(plan)) }
 
 // Fails if something else has changed the file, such as a second copy of this program.
 pub fn PlanFile.save(edit self, path: Path, plan: Plan) {
+  claim never uses files except [Snapshot.replace_if_unchanged]
+  claim if succeeds { Snapshot.replace_if_unchanged returned _ }
+
   bytes = "{contents(plan)}\n".into_bytes()
   @snapshot.replace_if_unchanged(path, bytes)
   @snapshot = Frozen.of(Snapshot { bytes })

@@ -12,6 +12,10 @@ test "a plan is the same when it's opened again" {
   expect open("plan.json").1.plan == plan
 }
 
+test "all that any plan holds is read back" (plan: Plan) {
+  expect json.decode_saved<Plan>(contents(plan)) == plan
+}
+
 test "a mark needs no pipe if its file is too old to say" {
   plan = Plan { ..fork(), mains: [main_at("W1", 30, 98)], spots: [spot_at("G1", -50, 99)] }
   older = json.encode(plan).replace(`,"needs_pipe":false`, "")
