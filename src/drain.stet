@@ -1,7 +1,10 @@
 // The whole drain as it's worked out from a plan: every flow, size and depth.
 part proofs/drain
 
-import ./geometry { every_meeting_is_found, every_point_in_reach_is_found }
+import ./geometry {
+  every_meeting_is_found, every_point_in_reach_is_found, no_meeting_is_made_up,
+  no_point_out_of_reach_is_found,
+}
 import ./grade { Grade, stays_under, was_over }
 import ./network { Network, Structure }
 import ./pipe { Hold, Pipe }

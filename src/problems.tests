@@ -26,6 +26,25 @@ test "so is a ditch" {
     == [("Arrives 1.080 m below outlet O1 because of the low spot at G1.", point(150))]
 }
 
+test "each pipe that arrives too low has its own culprit, placed on its route" {
+  plan = Plan {
+    ..Plan.new(),
+    structures: [
+      inlet("I1", point(-60, -80), 100, 1, "O1"),
+      inlet("I2", point(80, 60), 100, 1, "O1"),
+      inlet("I3", point(0, 50), 100, 1, "O1"),
+      outlet("O1", point(0), 100, 98),
+    ],
+    mains: [main_at("W1", -6, 98.5)],
+    spots: [Spot { name: "G1", at: point(39, 32), ground: 99 }],
+  }
+
+  expect found(plan) == [
+    ("Arrives 0.344 m below outlet O1 because of the crossing of main W1.", point(-6, -8)),
+    ("Arrives 0.522 m below outlet O1 because of the low spot at G1.", point(40, 30)),
+  ]
+}
+
 test "a flow that's too large for the table is reported" {
   var plan = fork()
   while plan.sizes.rows.size > 2 { plan.sizes.remove(2) }

@@ -37,8 +37,16 @@ def district():
         "top": (47_000 + 30 * index + rng.randrange(2500)) / 1000,
         "diameter": 200,
     } for index in range(0, COUNT, 10)]
+    spots = [{
+        "name": f"G{index}",
+        "at": {"east": 19 * index + 11, "north": rng.randrange(60)},
+        "ground": (47_000 + 30 * index + rng.randrange(2500)) / 1000,
+    } for index in range(0, COUNT, 10)]
     rows = [dict(zip(["diameter", "capacity", "min_slope"], size)) for size in SIZES]
-    return {"structures": structures, "mains": mains, "sizes": {"rows": rows}, "cover": COVER, "clearance": CLEARANCE}
+    return {
+        "structures": structures, "mains": mains, "spots": spots,
+        "sizes": {"rows": rows}, "cover": COVER, "clearance": CLEARANCE,
+    }
 
 
 def exported_pipes(plan):
@@ -74,6 +82,7 @@ pipes = exported_pipes(plan)
 structures = {structure["name"]: structure for structure in plan["structures"]}
 assert len(pipes) == COUNT - 1
 
+spots_passed = 0
 tenths = dict.fromkeys(structures, 0)
 for index in range(COUNT - 1, 0, -1):
     upper = structures[f"S{index}"]
@@ -104,3 +113,14 @@ for index in range(COUNT - 1, 0, -1):
             invert = end + (start - end) * (at - west) / (east - west)
             gap = max(invert - main["top"], main["top"] - main["diameter"] / 1000 - invert - height)
             assert gap >= CLEARANCE - EPSILON, (pipe, main)
+
+    # As complex numbers, dividing by the pipe's route lays it from 0 to 1.
+    head, foot = complex(*upper["at"].values()), complex(*lower["at"].values())
+    for spot in plan["spots"]:
+        place = (complex(*spot["at"].values()) - head) / (foot - head)
+        if 0 <= place.real <= 1 and abs(place.imag) * length <= 3:
+            crown = start + (end - start) * place.real + height
+            assert crown + COVER <= spot["ground"] + EPSILON, (pipe, spot)
+            spots_passed += 1
+
+assert spots_passed > 100

@@ -55,6 +55,24 @@ pub proof fn no_pipe_is_bare_at_a_spot(
   }
 }
 
+// A mark counts only for a pipe that it's on. Rounding can add 3 mm to a spot level's reach.
+pub proof fn marks_that_count_are_on_the_pipe(drain: Drain, pipe: Pipe) {
+  require drain.pipes.has(pipe)
+  claim every crossing in pipe.crossings { pipe.route().meets(crossing.main.route) }
+  claim every passed in pipe.spots { pipe.route().passes(passed.spot.at, 3003) }
+
+  prove pipe.follows(drain.plan)
+
+  unfold pipe.follows(drain.plan)
+  prove every crossing in pipe.crossings { pipe.route().meets(crossing.main.route) } by {
+    no_meeting_is_made_up(pipe.route(), crossing.main.route)
+  }
+
+  prove every passed in pipe.spots { pipe.route().passes(passed.spot.at, 3003) } by {
+    no_point_out_of_reach_is_found(pipe.route(), passed.spot.at, spot_reach)
+  }
+}
+
 // The rules that other depths are held to are ones that the drain's own depths keep.
 pub proof fn own_depths_keep_the_rules(drain: Drain, crowns: List<Grade>) {
   require crowns.size == drain.pipes.size
