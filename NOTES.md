@@ -3,6 +3,9 @@
 ## Open questions
 - **May a pipe run through the shaft of a structure that it doesn't join?** It's taken that it may
   not, as a main may not, so that's a problem. It may pass under the shaft's floor.
+- **Must a larger pipe's crown be as low as its feeder's?** It's taken that it must, so rule 5's "other
+  depths" join crown to crown or with a drop. Joining floor to floor could save a drain that's called
+  too low.
 - **When is a spot level "placed on a pipe"?** It's taken to be when it counts for a pipe as its
   first form is accepted, at the place in that form. That's decided once, so one that was placed away
   from every pipe never becomes a problem, even if it's later moved onto a pipe and off again.
@@ -44,7 +47,8 @@
 - A mark that has lost its pipe is listed after all other problems, and `!` goes to its middle.
   Renaming it, changing its level or reopening the plan doesn't clear the problem.
 - Each pipe that arrives too low gets one culprit, which is what holds it down now. Another may show
-  once that's mended. On a long flat run, it's the ground at the head of the run.
+  once that's mended. On a long flat run, it's the ground at the head of the run. Where a pipe dives
+  from over a main to get under something else, it's what the pipe goes under.
 - A plan may have several outlets. Only one pipe leaves a structure, so a new one replaces the old.
 - An inlet or a manhole that's placed on a pipe splits it. At any zoom, it's offered at the nearest
   place on that pipe, rounded to whole metres, and another place can be typed in its form.
