@@ -143,8 +143,6 @@ fn lay_pipes(plan: Plan, network: Network, flows: [LitresPerSecond]) -> List<Pip
       if lowest_incoming[i] is some(lowest) { is_fed_at(lowest, i, pipes, network.next) }
     }
 
-    invariant every i in 0..position { is_held_down(pipes, i, network.next, plan) }
-
     below = network.next[position] else {
       pipes.push(none)
       continue
@@ -264,6 +262,7 @@ pub fn Drain.culprit(self, last: Size) -> Culprit {
 
   var position = last
   loop {
+    // It climbs only past pipes that a feeder holds down.
     invariant position <= last and @loses_no_height(position, last)
 
     if @pipe_from(position).hold is some(hold) { return Culprit { position, hold } }

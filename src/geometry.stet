@@ -100,7 +100,6 @@ pub fn Segment.meeting(self, other: Segment) -> Stretch? {
 fn Segment.overlap(self, other: Segment) -> Stretch? {
   require @from != @to
 
-  proof makes_progress(self)
   whole = @progress(@to)
   from = max(min(@progress(other.from), @progress(other.to)), 0)
   to = min(max(@progress(other.from), @progress(other.to)), whole)
@@ -112,7 +111,6 @@ pub fn Segment.passing(self, point: Point, reach: Reach) -> Stretch? {
   require @from != @to
   claim never panics
 
-  proof makes_progress(self)
   (progress, whole) = (@progress(point), @progress(@to))
   is_near = @side_of(point).abs() * 1000 <= reach * @length()
   if is_near and 0 <= progress <= whole { @stretch(progress, progress, whole) } else { none }

@@ -106,6 +106,8 @@ fn Span.highest_start(self, end: Int) -> Int? {
   var start = @top
   while start - end >= @min_fall {
     invariant start <= @top
+
+    // Every higher start has been ruled out.
     invariant every other: Int {
       if @allows(other, end) { other <= start }
     }

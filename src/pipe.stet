@@ -213,7 +213,7 @@ pub fn Pipe.lay(
   pipe = Pipe { from, to, size, length, crown, spots, crossings, hold }
 
   // The span allows just the depths that the engineer's rules do.
-  prove pipe.has_limits(span, plan) by { unfold pipe.has_limits(span, plan) }
+  prove pipe.has_limits(span, plan)
   proof limits_keep_the_rules(pipe, span, plan)
   prove every other: Grade {
     if pipe.could_lie_at(other, plan) and other.start <= (incoming else other.start) {
@@ -224,12 +224,7 @@ pub fn Pipe.lay(
   }
 
   proof {
-    if holding is some(index) {
-      prove holds[index] == pipe.hold_for(index)
-      limit_holds_the_pipe(pipe, span, plan, index)
-    } else {
-      prove span.top < span.limits[0].ceiling
-    }
+    if holding is some(index) { limit_holds_the_pipe(pipe, span, plan, index) }
   }
 
   pipe

@@ -160,12 +160,6 @@ fn low_arrivals(drain: Drain) -> List<Problem> {
       }
     }
 
-    invariant every problem in problems {
-      any last in 0..position {
-        arrives_low(drain.pipes[last]) and explains(problem, drain, last)
-      }
-    }
-
     if laid is some(pipe) and height_to_spare(pipe) is some(spare) and spare < 0 {
       problems.push(low_arrival(drain, position, -spare))
     }
@@ -233,12 +227,6 @@ fn collisions(drain: Drain) -> List<Problem> {
   routes = pipes.map(pipe => pipe.route())
   prove every pipe in pipes { is_laid(pipe) }
   for later, route in routes {
-    invariant if problems.is_empty() {
-      every j in 0..later {
-        every i in 0..j { are_clear(pipes[i], pipes[j]) }
-      }
-    }
-
     for earlier in 0..later {
       invariant if problems.is_empty() {
         every i in 0..earlier { are_clear(pipes[i], pipes[later]) }

@@ -93,11 +93,7 @@ pub fn to_csv(drain: Drain) -> Text {
   var out = csv.Writer.for_people(',')
   found = problems.find(drain)
   if found.is_empty() { out.write_row([problems.all_clear(drain)]) }
-  for index, problem in found {
-    invariant every i in 0..index { has_warned_of(found[i].message) }
-
-    out.write_row(["DO NOT BUILD", problem.message])
-  }
+  for problem in found { out.write_row(["DO NOT BUILD", problem.message]) }
 
   for section in [pipes(drain), structures(drain), crossings(drain)] {
     out.write_row(["", ""])

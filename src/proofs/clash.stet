@@ -25,6 +25,8 @@ pub proof fn apart_if_far(one: Pipe, other: Pipe) {
   }
 
   if other.route().may_meet(one.route()) { return }
+
+  // The ends of each lie outside the box around the other.
   missed_if_far(one, other.from.at)
   missed_if_far(one, other.to.at)
   missed_if_far(other, one.from.at)
@@ -44,8 +46,6 @@ proof fn missed_if_far(pipe: Pipe, shaft: Point) {
   require not pipe.route().may_meet(Segment { from: shaft, to: shaft })
   claim every part: Int {
     every whole: Int { not pipe.route().is_at(shaft, part, whole) }
-  } by {
-    quick_test_misses_nothing(pipe.route(), Segment { from: shaft, to: shaft }, part, 0, whole)
   }
 }
 
@@ -85,7 +85,6 @@ proof fn apart_if_only_joined(one: Pipe, other: Pipe, on_one: Stretch) {
   } by {
     found_on_both(one, other, part, other_part, whole)
     scaling_keeps_order(part, 0, one.length)
-    scaling_keeps_order(part, whole, one.length)
   }
 }
 
@@ -119,9 +118,8 @@ proof fn found_on_both(one: Pipe, other: Pipe, part: Int, other_part: Int, whole
       and on_other.includes(other.length, other_part, whole)
   }
 
-  unfold is_laid(one)
-  unfold is_laid(other)
   if one.route().meets_at(other.route(), part, other_part, whole) {
+    // The place is found from each pipe's side.
     every_meeting_is_found(one.route(), other.route(), part, other_part, whole)
     every_meeting_is_found(other.route(), one.route(), other_part, part, whole)
   }
@@ -167,7 +165,6 @@ proof fn missed_if_passed_under(pipe: Pipe, shaft: Point, floor: Int) {
   claim if is_laid(pipe) and is_under { misses_shaft(pipe, shaft, floor) }
 
   if not (is_laid(pipe) and is_under) { return }
-  unfold is_laid(pipe)
   prove every part: Int {
     every whole: Int {
       if pipe.route().is_at(shaft, part, whole) {

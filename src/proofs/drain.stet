@@ -21,7 +21,6 @@ pub proof fn no_pipe_hits_a_main(
   prove pipe.follows(drain.plan)
     and pipe.falls_enough()
     and pipe.clears_mains(drain.plan.clearance.units)
-  unfold pipe.follows(drain.plan)
   every_meeting_is_found(pipe.route(), main.route, part, main_part, whole)
   if pipe.route().meeting(main.route) is some(along) {
     prove pipe.crossings.has(Crossing { main, along })
@@ -46,7 +45,6 @@ pub proof fn no_pipe_is_bare_at_a_spot(
   claim spot.ground.units * whole - crown >= drain.plan.cover.units * whole
 
   prove pipe.follows(drain.plan) and pipe.falls_enough() and pipe.has_cover(drain.plan.cover.units)
-  unfold pipe.follows(drain.plan)
   every_point_in_reach_is_found(pipe.route(), spot.at, spot_reach, part, whole)
   if pipe.route().passing(spot.at, spot_reach) is some(along) {
     prove pipe.spots.has(PassedSpot { spot, along })
@@ -63,7 +61,6 @@ pub proof fn marks_that_count_are_on_the_pipe(drain: Drain, pipe: Pipe) {
 
   prove pipe.follows(drain.plan)
 
-  unfold pipe.follows(drain.plan)
   prove every crossing in pipe.crossings { pipe.route().meets(crossing.main.route) } by {
     no_meeting_is_made_up(pipe.route(), crossing.main.route)
   }

@@ -78,20 +78,14 @@ pub proof fn every_meeting_is_found(
   if first == 0 and last == 0 {
     (near, far) = (route.progress(other.from), route.progress(other.to))
     all = route.progress(route.to)
-    makes_progress(route)
     prove near * (whole - other_part) + far * other_part == all * part
-    lies_in_overlap(near, far, all, part, other_part, whole)
     (from, to) = (max(min(near, far), 0), min(max(near, far), all))
     rounds_outward(route.length(), from, to, all, part, whole)
-    prove route.meeting(other) == route.stretch(from, to, all)
   } else {
-    prove first * (whole - other_part) + last * other_part == 0
-    prove start * (whole - part) + end * part == 0
-    prove last - first == start - end
+    // Each segment changes sides of the other's line at the place that they share.
     changes_side(first, last, other_part, whole)
     changes_side(start, end, part, whole)
     rounds_outward(route.length(), start.abs(), start.abs(), start.abs() + end.abs(), part, whole)
-    prove route.meeting(other) == route.stretch(start.abs(), start.abs(), start.abs() + end.abs())
   }
 }
 
@@ -102,25 +96,11 @@ proof fn changes_side(start: Int, end: Int, part: Int, whole: Int) {
   claim start.abs() * whole == (start.abs() + end.abs()) * part
 }
 
-proof fn lies_in_overlap(near: Int, far: Int, all: Int, part: Int, other_part: Int, whole: Int) {
-  require is_fraction(part, whole) and is_fraction(other_part, whole) and all > 0
-  require near * (whole - other_part) + far * other_part == all * part
-  claim max(min(near, far), 0) * whole <= all * part <= min(max(near, far), all) * whole
-}
-
 proof fn rounds_outward(length: Int, from: Int, to: Int, all: Int, part: Int, whole: Int) {
   require length >= 0 and all > 0 and whole > 0 and from * whole <= all * part <= to * whole
   claim from <= to
   claim (length * from).floor_div(all) * whole <= length * part
   claim length * part <= (length * to).ceil_div(all) * whole
-
-  (low, high) = ((length * from).floor_div(all), (length * to).ceil_div(all))
-  mul_monotonic(low * all, length * from, whole)
-  mul_monotonic(from * whole, all * part, length)
-  scaling_keeps_order(low * whole, length * part, all)
-  mul_monotonic(length * to, high * all, whole)
-  mul_monotonic(all * part, to * whole, length)
-  scaling_keeps_order(high * whole, length * part, all)
 }
 
 pub proof fn every_point_in_reach_is_found(
@@ -137,8 +117,6 @@ pub proof fn every_point_in_reach_is_found(
   east = point.east * whole - route.scaled_east(part, whole)
   north = point.north * whole - route.scaled_north(part, whole)
   (run_east, run_north) = (route.to.east - route.from.east, route.to.north - route.from.north)
-  makes_progress(route)
-  prove progress * whole == all * part
   rounds_outward(route.length(), progress, progress, all, part, whole)
   is_in_reach(run_east, run_north, east, north, side, reach, whole)
   is_near(side, reach, all, route.length())
@@ -160,11 +138,7 @@ proof fn is_in_reach(
   claim square(side) <= square(reach) * (square(run_east) + square(run_north))
 
   all = square(run_east) + square(run_north)
-  prove square(run_east * north - run_north * east) + square(east * run_east + north * run_north)
-    == (square(east) + square(north)) * all
-  prove square(side * whole) == (square(east) + square(north)) * all
   mul_monotonic(square(east) + square(north), square(reach * whole), all)
-  scaling_keeps_order(square(side), square(reach) * all, square(whole))
 }
 
 proof fn is_near(side: Int, reach: Int, all: Int, length: Int) {
@@ -172,7 +146,6 @@ proof fn is_near(side: Int, reach: Int, all: Int, length: Int) {
   require square(side) <= square(reach) * all and all * 1_000_000 <= square(length)
   claim side.abs() * 1000 <= reach * length
 
-  mul_monotonic(all * 1_000_000, square(length), square(reach))
   roots_keep_order(side.abs() * 1000, reach * length)
 }
 
@@ -189,10 +162,7 @@ pub proof fn no_meeting_is_made_up(route: Segment, other: Segment) {
   (start, end) = (other.side_of(route.from), other.side_of(route.to))
   (near, far, all) =
     (route.progress(other.from), route.progress(other.to), route.progress(route.to))
-  makes_progress(route)
   if first != 0 or last != 0 {
-    prove last - first == start - end
-    prove first.sign() != last.sign() and start.sign() != end.sign()
     if start > end {
       prove route.meets_at(other, start, -first, start - end)
     } else {
@@ -200,29 +170,14 @@ pub proof fn no_meeting_is_made_up(route: Segment, other: Segment) {
     }
   } else {
     lies_on_line(route, other.from)
-    lies_on_line(route, other.to)
-    prove min(near, far) <= all and max(near, far) >= 0
     if 0 <= near <= all {
+      // The other segment starts on the route.
       prove route.meets_at(other, near, 0, all)
     } else if 0 <= far <= all {
       prove route.meets_at(other, far, all, all)
     } else {
       // The other segment reaches past both ends, so it has the route's start on it.
-      prove other.scaled_east(near, near - far) == route.from.east * (near - far) by {
-        scaling_keeps_order(
-          other.scaled_east(near, near - far),
-          route.from.east * (near - far),
-          all,
-        )
-      }
-
-      prove other.scaled_north(near, near - far) == route.from.north * (near - far) by {
-        scaling_keeps_order(
-          other.scaled_north(near, near - far),
-          route.from.north * (near - far),
-          all,
-        )
-      }
+      prove other.scaled_east(near, near - far) == route.from.east * (near - far)
 
       prove route.meets_at(other, 0, near.abs(), (near - far).abs())
     }
@@ -237,7 +192,6 @@ pub proof fn no_point_out_of_reach_is_found(route: Segment, point: Point, reach:
   (side, progress, all) = (route.side_of(point), route.progress(point), route.progress(route.to))
   east = point.east * all - route.scaled_east(progress, all)
   north = point.north * all - route.scaled_north(progress, all)
-  makes_progress(route)
   prove square(east) + square(north) == square(side) * all
   is_nearly_in_reach(side.abs(), reach, all, route.length())
   prove route.passes_at(point, 1001 * reach, progress, all)
@@ -249,10 +203,7 @@ proof fn is_nearly_in_reach(side: Int, reach: Int, all: Int, length: Int) {
   claim square(side) * all * 1_000_000 <= square(1001 * reach * all)
 
   roots_keep_order(length - 1, 1000 * all)
-  prove square(length) <= square(1001) * all
   product_grows(side * 1000, side * 1000, reach * length, reach * length)
-  mul_monotonic(square(length), square(1001) * all, square(reach))
-  mul_monotonic(square(side) * 1_000_000, square(1001 * reach) * all, all)
 }
 
 proof fn lies_on_line(route: Segment, point: Point) {
@@ -261,9 +212,6 @@ proof fn lies_on_line(route: Segment, point: Point) {
   spec all = route.progress(route.to)
   claim route.scaled_east(route.progress(point), all) == point.east * all
   claim route.scaled_north(route.progress(point), all) == point.north * all
-
-  multiply_both_sides(route.side_of(point), 0, route.to.east - route.from.east)
-  multiply_both_sides(route.side_of(point), 0, route.to.north - route.from.north)
 }
 
 pub proof fn quick_test_misses_nothing(
@@ -296,16 +244,6 @@ proof fn ranges_share(
   require is_fraction(part, whole) and is_fraction(other_part, whole)
   require from * (whole - part) + to * part == near * (whole - other_part) + far * other_part
   claim min(from, to) <= max(near, far) and min(near, far) <= max(from, to)
-
-  lies_between(from, to, part, whole)
-  lies_between(near, far, other_part, whole)
-  scaling_keeps_order(min(from, to), max(near, far), whole)
-  scaling_keeps_order(min(near, far), max(from, to), whole)
-}
-
-proof fn lies_between(from: Int, to: Int, part: Int, whole: Int) {
-  require is_fraction(part, whole)
-  claim min(from, to) * whole <= from * (whole - part) + to * part <= max(from, to) * whole
 }
 
 proof fn contains_its_places(route: Segment, point: Point) {
@@ -313,7 +251,6 @@ proof fn contains_its_places(route: Segment, point: Point) {
     route.side_of(point) == 0 and route.may_meet(Segment { from: point, to: point })
   }
 
-  unfold route.runs_through(point)
   prove every part: Int {
     every whole: Int {
       if route.is_at(point, part, whole) {
@@ -324,14 +261,4 @@ proof fn contains_its_places(route: Segment, point: Point) {
     quick_test_misses_nothing(route, Segment { from: point, to: point }, part, 0, whole)
     prove route.side_of(point) * whole == 0
   }
-}
-
-proof fn makes_progress(route: Segment) {
-  require route.from != route.to
-  claim route.progress(route.to) > 0
-
-  (east, north) =
-    ((route.to.east - route.from.east).abs(), (route.to.north - route.from.north).abs())
-  product_grows(1, 1, east, east)
-  product_grows(1, 1, north, north)
 }

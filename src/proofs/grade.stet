@@ -15,7 +15,6 @@ proof fn stops_every_start(span: Span, grade: Grade, limit: Limit, lowest: Grade
 
   claim span.is_held_by(grade, limit)
 
-  unfold span.is_held_by(grade, limit)
   prove every raised: Grade {
     if raised.start >= lowest.start and raised.end == lowest.end {
       scaled_level(raised.start, raised.end, span.length, limit.at) > limit.ceiling * span.length
@@ -34,7 +33,6 @@ pub proof fn stays_under(crown: Grade, length: Int, at: Int, level: Int, part: I
 
   mul_monotonic(at * whole, length * part, crown.start - crown.end)
   scaling_keeps_order(scaled_level(crown.start, crown.end, length, at), level * length, whole)
-  scaling_keeps_order(scaled_level(crown.start, crown.end, whole, part), level * whole, length)
 }
 
 pub proof fn was_over(crown: Grade, length: Int, at: Int, level: Int, part: Int, whole: Int) {
@@ -45,5 +43,4 @@ pub proof fn was_over(crown: Grade, length: Int, at: Int, level: Int, part: Int,
 
   mul_monotonic(length * part, at * whole, crown.start - crown.end)
   scaling_keeps_order(scaled_level(crown.start, crown.end, length, at), level * length, whole)
-  scaling_keeps_order(scaled_level(crown.start, crown.end, whole, part), level * whole, length)
 }

@@ -44,9 +44,6 @@ proof fn limits_keep_the_rules(pipe: Pipe, span: Span, plan: Plan) {
   prove keeps_to(span.limits[1], pipe.length, start, end)
   scaling_keeps_order(start, span.limits[0].ceiling, pipe.length)
   scaling_keeps_order(end, span.limits[1].ceiling, pipe.length)
-  prove every i, passed in pipe.spots {
-    span.limits[2 + i] == under_ground(plan, passed.along.from, passed.spot.ground)
-  }
 
   prove every i, crossing in pipe.crossings {
     span.limits[2 + pipe.spots.size + i] == past_main(plan, crossing, pipe.size)
@@ -59,14 +56,10 @@ proof fn rules_keep_the_limits(pipe: Pipe, span: Span, plan: Plan, other: Grade)
   claim other.start - other.end >= span.min_fall
   claim every limit in span.limits { keeps_to(limit, span.length, other.start, other.end) }
 
-  unfold pipe.has_limits(span, plan)
-  unfold pipe.could_lie_at(other, plan)
   mul_monotonic(other.start, pipe.from.ground.units - plan.cover.units, pipe.length)
   mul_monotonic(other.end, pipe.to.ground.units - plan.cover.units, pipe.length)
   prove every i in 0..span.limits.size {
     keeps_to(pipe.limit(i, plan), pipe.length, other.start, other.end)
-  } by {
-    cases i == 0, i == 1, i < 2 + pipe.spots.size
   }
 }
 
@@ -78,9 +71,6 @@ proof fn limit_holds_the_pipe(pipe: Pipe, span: Span, plan: Plan, index: Size) {
   claim pipe.is_held_by(pipe.hold_for(index), plan)
 
   limit_is_a_ceiling(pipe, span, plan, span.limits[index])
-  prove span.limits[index] == pipe.limit(index, plan) by { unfold pipe.has_limits(span, plan) }
-  unfold pipe.is_held_by(pipe.hold_for(index), plan)
-  cases index == 0, index == 1, index < 2 + pipe.spots.size
 }
 
 proof fn limit_is_a_ceiling(pipe: Pipe, span: Span, plan: Plan, limit: Limit) {
@@ -96,7 +86,4 @@ proof fn limit_is_a_ceiling(pipe: Pipe, span: Span, plan: Plan, limit: Limit) {
       span.stays_over(pipe.crown, crown.start, crown.end)
     }
   }
-
-  unfold span.is_held_by(pipe.crown, limit)
-  unfold pipe.is_held_under(limit.at, limit.ceiling, clearance)
 }
