@@ -3,12 +3,12 @@
 ## Open questions
 - **May a pipe run through the shaft of a structure that it doesn't join?** It's taken that it may
   not, as a main may not, so that's a problem. It may pass under the shaft's floor.
-- **Must a larger pipe's crown be as low as its feeder's?** It's taken that it must, so rule 5's "other
-  depths" join crown to crown or with a drop. Joining floor to floor could save a drain that's called
-  too low.
+- **Must a larger pipe's crown be as low as its feeder's?** It's taken that it must, so rule 5's
+  "other depths" join crown to crown or with a drop. Joining floor to floor could save a drain
+  that's called too low.
 - **When is a spot level "placed on a pipe"?** It's taken to be when it counts for a pipe as its
-  first form is accepted, at the place in that form. That's decided once, so one that was placed away
-  from every pipe never becomes a problem, even if it's later moved onto a pipe and off again.
+  first form is accepted, at the place in that form. That's decided once, so one that was placed
+  away from every pipe never becomes a problem, even if it's later moved onto a pipe and off again.
 - **May the drain arrive above its outlet?** It's taken that it may. Pipes lie as high as they can,
   and the height to spare is shown as a drop into the outlet.
 - **May a pipe pass over a water main?** It's taken that it may, if it keeps the clearance.
@@ -43,7 +43,8 @@
 - A main or a pipe that runs through a structure's shaft is a problem, and so are two pipes that run
   into each other. The program doesn't change depths to avoid these. They're judged on centre lines,
   so a near miss on the plan isn't one, and an outlet that no pipe reaches is in no pipe's way.
-- Where two pipes run along one line, the lowest part of one has to be above the highest of the other.
+- Where two pipes run along one line, the lowest part of one has to be above the highest of the
+  other.
 - A mark that has lost its pipe is listed after all other problems, and `!` goes to its middle.
   Renaming it, changing its level or reopening the plan doesn't clear the problem.
 - Each pipe that arrives too low gets one culprit, which is what holds it down now. Another may show
