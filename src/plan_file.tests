@@ -30,6 +30,17 @@ test "a change that someone else saved isn't overwritten" {
   expect open("plan.json").1.plan == fork()
 }
 
+test "a save that failed after it had replaced the file can be tried again" {
+  var file = open("plan.json").0
+  Fs.syncs_before_failure = 1  // The file is synced, and its folder isn't.
+  expect file.save("plan.json", fork()) fails io.Error { .. }
+  expect open("plan.json").1.plan == fork()
+
+  Fs.syncs_before_failure = none
+  file.save("plan.json", Plan.new())
+  expect open("plan.json").1.plan == Plan.new()
+}
+
 test "a file that was edited into nonsense is refused" {
   (good, bad) = each(
     (`"cover"`, `"covers"`),
