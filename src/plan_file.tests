@@ -1,6 +1,7 @@
 import io
 import system { FakeDisk }
-import ./sketch { fork, main_at, spot_at }
+import ./sketch { fork, main_at, spot_at, straight }
+import ./units { metres }
 
 with Fs, Disk, FileInfo, FileControl = FakeDisk.new()
 
@@ -39,6 +40,28 @@ test "a save that failed after it had replaced the file can be tried again" {
   Fs.syncs_before_failure = none
   file.save("plan.json", Plan.new())
   expect open("plan.json").1.plan == Plan.new()
+}
+
+// How many calls to the disk work before one fails. A whole save makes fewer than the most.
+type GoodCalls = Int where 0 <= it <= 40
+
+test "after any failed saves, only someone else's change stops the next" (faults: List<GoodCalls>) {
+  var file = open("plan.json").0
+  for index, good_calls in faults.first_items(5) {
+    Fs.failing_calls = [good_calls]
+    file.save("plan.json", Plan { ..Plan.new(), cover: metres(index) }) catch _ {}
+  }
+
+  Fs.failing_calls = []
+  if each(false, true) {
+    io.save("plan.json", contents(straight()))
+    expect file.save("plan.json", fork()) fails io.Error { reason: :changed, .. }
+    expect file.save("plan.json", fork()) fails io.Error { reason: :changed, .. }
+    expect open("plan.json").1.plan == straight()
+  } else {
+    file.save("plan.json", fork())
+    expect open("plan.json").1.plan == fork()
+  }
 }
 
 test "a file that was edited into nonsense is refused" {
