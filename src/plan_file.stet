@@ -4,8 +4,12 @@ import json
 import ./drain { Drain }
 import ./plan { Plan }
 
-// What the file held when it was last read or written here.
-pub type PlanFile { snapshot: Frozen<Snapshot> }
+pub type PlanFile {
+  // What the file held when it was last read or written here.
+  snapshot: Frozen<Snapshot>,
+  // What the last save was writing, if it failed. It may have replaced the file even so.
+  unconfirmed: Frozen<Snapshot>? = none,
+}
 
 // A missing file is an empty plan, but a damaged one is refused, so that it isn't saved over.
 pub fn open(path: Path) -> (PlanFile, Drain) {
@@ -18,12 +22,18 @@ pub fn contents(plan: Plan) -> Text { json.pretty(json.encode(plan)) }
 
 // Fails if something else has changed the file, such as a second copy of this program.
 pub fn PlanFile.save(edit self, path: Path, plan: Plan) {
-  claim never uses files except [Snapshot.replace_if_unchanged]
+  claim never uses files except [files.read, Snapshot.replace_if_unchanged]
   claim if succeeds { Snapshot.replace_if_unchanged returned _ }
 
+  if @unconfirmed is some(tried) and file_changes.snapshot(path).bytes == tried.bytes {
+    @snapshot = tried
+  }
+
   bytes = "{contents(plan)}\n".into_bytes()
+  written = Frozen.of(Snapshot { bytes })
+  @unconfirmed = written
   @snapshot.replace_if_unchanged(path, bytes)
-  @snapshot = Frozen.of(Snapshot { bytes })
+  (@snapshot, @unconfirmed) = (written, none)
 }
 
 // The file's name, without its folder or its extension.
