@@ -235,3 +235,18 @@ test "a main that was drawn across a pipe may be left behind" {
   expect desk.press("Lllljwkk\r98.6\r200\r").contains("because of the crossing of main W1.")
   expect desk.press("]\r\t\t\t20\r").contains("The drain works")
 }
+
+test "a low spot can be corrected and removed after an inlet is put on it" {
+  var desk = Desk.new(straight())
+  expect desk.press("Lg98\ri99.9\r5\r").contains("because of the low spot at G1.")
+  structures = copy desk.app.plan().structures
+  _ = desk.press("+++!\r98.5\r\r99.9\r")
+  expect desk.app.plan().spots[0].ground == 99.9 and desk.app.plan().structures == structures
+  expect desk.press("x").contains("Removed G1.")
+}
+
+test "the crossing that a plan opens at can be lowered, though a manhole is near" {
+  var desk = Desk.new(Plan { ..straight(), mains: [main_at("W1", 95, 98.5)] })
+  expect desk.press("\r97\r").contains("The drain works")
+  expect desk.app.plan().structures == straight().structures
+}
