@@ -1,6 +1,10 @@
 import /src/drain { Drain }
-import /src/plan { Plan }
+import /src/editing { Item }
+import /src/geometry { Point, Segment }
+import /src/plan { Main, Plan, Spot, Street }
 import /src/sketch { fork, inlet, main_at, manhole, outlet, point, straight }
+import /src/units { metres }
+import /src/viewport { Viewport }
 
 type Desk { app: App, session: ui.Session }
 
@@ -249,4 +253,76 @@ test "the crossing that a plan opens at can be lowered, though a manhole is near
   var desk = Desk.new(Plan { ..straight(), mains: [main_at("W1", 95, 98.5)] })
   expect desk.press("\r97\r").contains("The drain works")
   expect desk.app.plan().structures == straight().structures
+}
+
+// Places are within a few metres of M1, so that things lie on each other.
+type Nearby = Int where -3 <= it <= 3
+type ZoomSteps = Int where -3 <= it <= 5
+
+type ClutterKind = spot | main | street
+data Clutter { kind: ClutterKind, east: Nearby, north: Nearby }
+
+fn Clutter.at(self) -> Point { point(100 + @east, @north) }
+
+// None of this is in the drain's way, and all of it has one name.
+fn cluttered(clutter: [Clutter]) -> Plan {
+  var plan = straight()
+  for index, thing in clutter.first_items(4) {
+    route = Segment { from: thing.at(), to: point(100, 9 + index) }
+    match thing.kind {
+      :spot =>
+        plan.spots.push(Spot { name: "Elm", at: thing.at(), ground: metres(101_000 + index) })
+      :main => plan.mains.push(Main { name: "Elm", route, top: 90, diameter: 200 })
+      :street => plan.streets.push(Street { name: "Elm", route })
+    }
+  }
+
+  plan
+}
+
+test "anything can be removed, whatever lies on it" (
+  clutter: List<Clutter>,
+  pick: u8,
+  zoom: ZoomSteps,
+) {
+  plan = cluttered(clutter)
+  var places: List<(Item, Point)> = [(:structure(1), point(100)), (:pipe(1), point(101))]
+  for index, spot in plan.spots { places.push((:spot(index), spot.at)) }
+  for index, main in plan.mains { places.push((:main(index), main.route.from)) }
+  for index, street in plan.streets { places.push((:street(index), street.route.from)) }
+  (item, place) = places[pick % places.size]
+  var without = copy plan
+  editing.remove(edit without, item)
+
+  expect List.filled_by(9, count => "\t".repeat(count)).any(tabs => {
+    var desk = Desk.new(plan, 40, 10)
+    desk.app.viewport = Viewport.at(place)
+    desk.app.viewport.zoom_out(zoom)
+    _ = desk.press("{tabs}x")
+    desk.app.plan() == without
+  })
+}
+
+test "at a problem, x removes the mark that it names" (
+  clutter: List<Clutter>,
+  mark: Clutter,
+  zoom: ZoomSteps,
+) {
+  var plan = cluttered(clutter)
+  is_stray = each(false, true)
+  if is_stray { plan.structures[1].at.north = 9 }
+  without = copy plan
+  if mark.kind is :spot {
+    plan.spots.push(Spot { name: "Elm", at: mark.at(), ground: 98, needs_pipe: true })
+  } else {
+    route = Segment { from: mark.at().moved(0, -3), to: mark.at().moved(0, 3) }
+    plan.mains.push(Main { name: "Elm", route, top: 98.5, diameter: 600, needs_pipe: true })
+  }
+
+  var desk = Desk.new(plan, 40, 10)
+  desk.app.viewport.zoom_out(zoom)
+  desk.app.problems_visited = 0
+  expect desk.problems()[0].contains("Elm")
+  _ = desk.press("!x")
+  expect desk.app.plan() == without
 }
