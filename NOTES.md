@@ -53,6 +53,9 @@
 - A plan may have several outlets. Only one pipe leaves a structure, so a new one replaces the old.
 - An inlet or a manhole that's placed on a pipe splits it. At any zoom, it's offered at the nearest
   place on that pipe, rounded to whole metres, and another place can be typed in its form.
+- Of several things under the cursor, a structure is picked first, then a spot level, a main, a pipe
+  and a street. But `!` picks the crossing or spot level that its problem blames, and a mark stays
+  picked after its form is accepted. A choice lasts until the cursor moves.
 - Removing a structure removes its pipes.
 - Upstream of the selected structure, the side view takes the deepest branch.
 - A drain that has problems can be exported, with a DO NOT BUILD line at the top for each. An export

@@ -26,6 +26,8 @@ pub data App {
   page: Page = :plan,
   // The name of the structure whose run is in the side view. It stays when the cursor moves off.
   selected: Text? = none,
+  // Which of the things under the cursor was chosen, if it's not simply the first.
+  picked: Item? = none,
   // The selected row, on a page that's a table.
   row: Size = 0,
   line: Line? = none,
@@ -51,8 +53,28 @@ pub fn App.new(take drain: Drain) -> App {
 pub fn App.plan(self) -> read Plan { @document.plan() }
 pub fn App.drain(self) -> read Drain { @document.drain() }
 
+fn App.items_at_cursor(self) -> List<Item> {
+  editing.items_at(@plan(), @viewport.cursor, @viewport.reach())
+}
+
 pub fn App.item_at_cursor(self) -> Item? {
-  editing.item_at(@plan(), @viewport.cursor, @viewport.reach())
+  items = @items_at_cursor()
+  if @picked is some(item) and items.has(item) { item } else { items.first() }
+}
+
+// Pipes are drawn to a structure even while a mark that lies on it is picked.
+fn App.structure_at_cursor(self) -> Size? {
+  if @item_at_cursor() is some(:structure(index)) { return index }
+  if @items_at_cursor().first() is some(:structure(index)) { index } else { none }
+}
+
+pub fn App.pick_next(edit self) {
+  items = @items_at_cursor()
+  current = @item_at_cursor() else return @say("There's nothing here to pick.")
+  next = ((items.find(current) else panic("it's under the cursor")) + 1) % items.size
+  @picked = items[next]
+  @select_at_cursor()
+  @say("Picked {editing.description(@plan(), items[next])}, {next + 1} of {items.size} here.")
 }
 
 pub fn App.selected_position(self) -> Size? { @drain().position_of(try @selected) }
@@ -66,7 +88,7 @@ fn App.pipe_at_cursor(self) -> (Size, Segment)? {
 }
 
 fn App.select_at_cursor(edit self) {
-  if @item_at_cursor() is some(:structure(index)) {
+  if @item_at_cursor() is some(:structure(index) | :pipe(index)) {
     @selected = @plan().structures[index].name
   } else if @pipe_at_cursor() is some((index, _)) {
     @selected = @plan().structures[index].name
@@ -75,11 +97,13 @@ fn App.select_at_cursor(edit self) {
 
 fn App.go_to(edit self, point: Point) {
   @viewport.cursor = point
+  @picked = none
   @select_at_cursor()
 }
 
 pub fn App.step(edit self, east: Int, north: Int) {
   @viewport.step(east, north)
+  @picked = none
   @select_at_cursor()
 }
 
@@ -118,7 +142,10 @@ pub fn App.go_to_next_problem(edit self) {
   index = @problems_visited % count
   problem = @document.design.problems[index]
   @problems_visited += 1
-  @go_to(problem.at)
+
+  // A spot level may be to one side of the place where it holds its pipe down.
+  @go_to(if problem.mark is some(:spot(spot)) { @plan().spots[spot].at } else { problem.at })
+  @picked = problem.mark
   if problem.culprit is some(culprit) { @selected = @drain().structure(culprit.position).name }
   @say("{index + 1} of {count}: {problem.message}")
 }

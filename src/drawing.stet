@@ -13,7 +13,8 @@ pub fn App.line_start(self) -> Point? {
 
 // A structure splits a pipe that it's put on, and ends the one that's being drawn.
 pub fn App.place_structure(edit self, kind: Kind) {
-  if @item_at_cursor() is some(:structure(index)) {
+  if @structure_at_cursor() is some(index) {
+    @picked = :structure(index)
     return @say("{@plan().structures[index].name} is already here. Enter changes it.")
   }
 
@@ -40,8 +41,7 @@ pub fn App.place_spot(edit self) {
 }
 
 pub fn App.start_pipe(edit self) {
-  some(:structure(index)) =
-    @item_at_cursor() else return @say("A pipe starts at an inlet or a manhole.")
+  index = @structure_at_cursor() else return @say("A pipe starts at an inlet or a manhole.")
   if @plan().structures[index].kind is :outlet(_) { return @say("Draw pipes toward the outlet.") }
   @line = :pipe(index)
 }
@@ -65,8 +65,8 @@ pub fn App.finish_line(edit self) {
 }
 
 fn App.finish_pipe(edit self, from: Size) {
-  some(:structure(to)) =
-    @item_at_cursor() else return @say("A pipe ends at a structure. Press m to put a manhole here.")
+  to = @structure_at_cursor()
+    else return @say("A pipe ends at a structure. Press m to put a manhole here.")
   if to == from {
     @line = none
     return
@@ -93,6 +93,7 @@ pub fn App.remove_item(edit self) {
   var plan = copy @plan()
   @say("Removed {editing.description(plan, item)}. Press u to bring it back.")
   editing.remove(edit plan, item)
+  @picked = none
   @document.change_to(plan) catch _ { panic("a removal can't tangle the drain") }
 }
 
@@ -130,7 +131,9 @@ pub fn App.submit_form(edit self) -> Question? {
     return none
   }
 
-  if @form.take()?.subject is some(:item(:structure(index) | :pipe(index))) {
+  some(:item(item)) = @form.take()?.subject else return none
+  @picked = item
+  if item is :structure(index) | :pipe(index) {
     @go_to(@plan().structures[index].at)
     if @line is some(:pipe(_)) { @continue_pipe_from(index) }
   }

@@ -28,30 +28,38 @@ fn pipe_routes(plan: Plan) -> List<Segment?> {
   }))
 }
 
-fn nearest(distances: [Int?], reach: Int) -> Size? {
-  index = try distances.find_min_by(distance => distance else Int.max_value())
-  if try distances[index] <= reach { index } else { none }
+// The indexes of the distances that are within reach, nearest first.
+fn in_reach(distances: [Int?], reach: Int) -> List<Size> {
+  var found = List<(Int, Size)>()
+  for index, measured in distances {
+    if measured is some(distance) and distance <= reach { found.push((distance, index)) }
+  }
+
+  found.sorted().map(((_, index)) => index)
 }
 
-// Returns what's within `reach` millimetres of a point. Small things come before those that they
-// lie on.
-pub fn item_at(plan: Plan, point: Point, reach: Int) -> Item? {
-  structure = nearest(plan.structures.map(each => some(each.at.distance_to(point))), reach)
-  if structure is some(index) { return :structure(index) }
+// Returns all that's within `reach` millimetres of a point. Small things come before those that
+// they lie on.
+pub fn items_at(plan: Plan, point: Point, reach: Int) -> List<Item> {
+  structures = in_reach(plan.structures.map(each => some(each.at.distance_to(point))), reach)
+  spots = in_reach(plan.spots.map(each => some(each.at.distance_to(point))), reach)
+  mains = in_reach(plan.mains.map(each => some(each.route.distance_to(point))), reach)
+  pipes = pipes_in_reach(pipe_routes(plan), point, reach)
+  streets = in_reach(plan.streets.map(each => some(each.route.distance_to(point))), reach)
+  structures.map(index => Item.structure(index))
+    + spots.map(index => Item.spot(index))
+    + mains.map(index => Item.main(index))
+    + pipes.map(index => Item.pipe(index))
+    + streets.map(index => Item.street(index))
+}
 
-  spot = nearest(plan.spots.map(each => some(each.at.distance_to(point))), reach)
-  if spot is some(index) { return :spot(index) }
-
-  main = nearest(plan.mains.map(each => some(each.route.distance_to(point))), reach)
-  if main is some(index) { return :main(index) }
-  if pipe_at(plan, point, reach) is some((index, _)) { return :pipe(index) }
-
-  :street(try nearest(plan.streets.map(each => some(each.route.distance_to(point))), reach))
+fn pipes_in_reach(routes: [Segment?], point: Point, reach: Int) -> List<Size> {
+  in_reach(routes.map(route => route.map(line => line.distance_to(point))), reach)
 }
 
 pub fn pipe_at(plan: Plan, point: Point, reach: Int) -> (Size, Segment)? {
   routes = pipe_routes(plan)
-  index = try nearest(routes.map(route => route.map(line => line.distance_to(point))), reach)
+  index = try pipes_in_reach(routes, point, reach).first()
   (index, try routes[index])
 }
 

@@ -7,11 +7,12 @@ fn pipe_names(plan: Plan) -> List<Text> {
 test "a structure is picked before a main, and a main before a pipe or a street" {
   var plan = Plan { ..fork(), mains: [main_at("W1", 30, 98), main_at("W2", 100, 90)] }
   _ = add_street(edit plan, Segment { from: point(-50), to: point(50) })
-  expect item_at(plan, point(100, 1), 2000) == :structure(1)
-  expect item_at(plan, point(31), 2000) == :main(0)
-  expect item_at(plan, point(40), 2000) == :pipe(2)
-  expect item_at(plan, point(-20), 2000) == :street(0)
-  expect item_at(plan, point(60, 3), 2000) is none
+  expect items_at(plan, point(100, 1), 2000)
+    == [:structure(1), :main(1), :pipe(3), :pipe(1), :pipe(2)]
+  expect items_at(plan, point(31), 2000) == [:main(0), :pipe(2), :street(0)]
+  expect items_at(plan, point(40), 2000) == [:pipe(2), :street(0)]
+  expect items_at(plan, point(-20), 2000) == [:street(0)]
+  expect items_at(plan, point(60, 3), 2000) == []
 }
 
 test "a manhole that's put on a pipe splits it" {

@@ -196,7 +196,7 @@ pub fn Pipe.lay(
     + spots.map(passed => under_ground(plan, passed.along.from, passed.spot.ground))
     + crossings.map(crossing => past_main(plan, crossing, size))
   holds = [low_spot(from.name, 0, from.ground), low_spot(to.name, length, to.ground)]
-    + spots.map(passed => low_spot(passed.spot.name, passed.along.from, passed.spot.ground))
+    + spots.map(passed => passed_spot(passed))
     + crossings.map(crossing => crossed_main(crossing))
 
   highest = from.ground.units - plan.cover.units
@@ -248,7 +248,11 @@ fn low_spot(name: Str, along: Size, ground: Level) -> Hold {
   Hold { obstacle: :low_spot(name), along, level: ground.units }
 }
 
-fn crossed_main(crossing: Crossing) -> Hold {
+pub fn passed_spot(passed: PassedSpot) -> Hold {
+  low_spot(passed.spot.name, passed.along.from, passed.spot.ground)
+}
+
+pub fn crossed_main(crossing: Crossing) -> Hold {
   main = crossing.main
   Hold { obstacle: :crossing(main.name), along: crossing.along.from, level: main.centre() }
 }

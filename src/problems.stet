@@ -1,14 +1,16 @@
 // What keeps a drain from working.
 import ./clash { apart_if_far, are_apart, collision, is_laid, misses_shafts, shaft_in_the_way }
 import ./drain { Culprit, Drain }
+import ./editing { Item }
 import ./geometry { Point }
 import ./grade { Grade }
-import ./pipe { Pipe }
+import ./pipe { Pipe, crossed_main, passed_spot }
 import ./plan { Main, Spot }
 import ./units { LitresPerSecond, metres }
 
 // `at` is the place on the plan to look at. There's a culprit if the drain arrives too low.
-pub data Problem { message: Text, at: Point, culprit: Culprit? = none }
+// `mark` is the main or the spot level to put right, if it's about one.
+pub data Problem { message: Text, at: Point, culprit: Culprit? = none, mark: Item? = none }
 
 // A drain that arrives too low comes first.
 pub fn find(drain: Drain) -> List<Problem> {
@@ -178,7 +180,28 @@ fn low_arrival(drain: Drain, position: Size, shortfall: Int) -> Problem {
     message: "Arrives {metres(shortfall)} m below outlet {outlet} because of {cause}.",
     at: drain.pipe_from(culprit.position).route().point_at(culprit.hold.along),
     culprit,
+    mark: blamed_mark(drain, culprit),
   }
+}
+
+// Marks may share a name. This is none if it's the ground at a structure that's to blame.
+fn blamed_mark(drain: Drain, culprit: Culprit) -> Item? {
+  pipe = drain.pipe_from(culprit.position)
+  if pipe.crossings.first_where(crossing => crossed_main(crossing) == culprit.hold)
+      is some(crossing) {
+    return main_item(drain, crossing.main)
+  }
+
+  passed = try pipe.spots.first_where(each => passed_spot(each) == culprit.hold)
+  spot_item(drain, passed.spot)
+}
+
+fn main_item(drain: Drain, main: Main) -> Item {
+  :main(drain.plan.mains.find(main) else panic("the main is on the plan"))
+}
+
+fn spot_item(drain: Drain, spot: Spot) -> Item {
+  :spot(drain.plan.spots.find(spot) else panic("the spot level is on the plan"))
 }
 
 fn overloads(drain: Drain) -> List<Problem> {
@@ -293,6 +316,7 @@ fn stray_crossings(drain: Drain) -> List<Problem> {
   drain.plan.mains.filter(main => main.needs_pipe and not crossed.has(main)).map(main => Problem {
     message: "Crossing {main.name} is no longer on any pipe.",
     at: main.route.middle(),
+    mark: main_item(drain, main),
   })
 }
 
@@ -317,5 +341,6 @@ fn stray_spots(drain: Drain) -> List<Problem> {
   drain.plan.spots.filter(spot => spot.needs_pipe and not counted.has(spot)).map(spot => Problem {
     message: "Spot level {spot.name} is no longer on any pipe.",
     at: spot.at,
+    mark: spot_item(drain, spot),
   })
 }

@@ -16,6 +16,7 @@ const key_guide = """
   u r           undo, redo                s  street
   e             export the schedule       x  remove what's here
   q             quit                      Enter changes what's here
+                                          Tab picks something else here
 
   Each change is saved as you make it.
   """

@@ -82,6 +82,7 @@ fn drawing(edit app: App, key: Key) -> Bool {
     :char('m') => app.place_structure(:manhole)
     :char('o') => app.place_structure(:outlet(0))
     :char('g') => app.place_spot()
+    :tab => app.pick_next()
     :escape => app.line = none
     :enter | :char('p' | 'w' | 's') if is_drawing => app.finish_line()
     :char('p') => app.start_pipe()
