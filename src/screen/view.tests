@@ -87,6 +87,13 @@ test "a spot level counts for a pipe that's between the cursor's steps" {
   expect desk.press("Hg98\r").contains("because of the low spot at G1.")
 }
 
+test "a spot level counts for a pipe that ends just short of the cursor" {
+  var plan = straight()
+  plan.structures[0].at = point(4)
+  var desk = Desk.new(plan)
+  expect desk.press("lhg97\r").contains("because of the low spot at G1.")
+}
+
 test "a form stays open until its answers will do, and Esc drops it" {
   var desk = Desk.new(fork())
   expect desk.press("Hmq\r").contains("has to be a level") and not desk.session.has_quit()
