@@ -78,6 +78,20 @@ test "splitting a pipe loses no mark on it" (scene: Scene, mark: Aim, split: Aim
   expect pipes.any(laid => laid.crossings.size == 1) and pipes.any(laid => laid.spots.size == 1)
 }
 
+test "a spot level counts for the pipe under the cursor, even at its ends" (
+  scene: Scene,
+  aim: Aim,
+) {
+  (opened, pipe) = scene.opened() else return
+  var app = opened
+  _ = app.aim_at(pipe, Aim { ..aim, along: each(0, aim.along, 255) })
+  if app.pipe_at_cursor() is none { return }
+
+  app.place_spot()
+  app.answer(["99.1"])
+  expect app.drain().pipe_from(0).spots is [passed] and passed.spot.needs_pipe
+}
+
 type Sideways = Int where -8 <= it <= 8
 
 // A u8 picks one of the structures.
