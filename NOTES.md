@@ -53,6 +53,7 @@
 - A plan may have several outlets. Only one pipe leaves a structure, so a new one replaces the old.
 - An inlet or a manhole that's placed on a pipe splits it. At any zoom, it's offered at the nearest
   place on that pipe, rounded to whole metres, and another place can be typed in its form.
+  A crossing or a spot level is offered in the same way, even if that's at the pipe's end.
 - Of several things under the cursor, a structure is picked first, then a spot level, a main, a pipe
   and a street. But `!` picks the crossing or spot level that its problem blames, and a mark stays
   picked after its form is accepted. A choice lasts until the cursor moves.

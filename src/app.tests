@@ -78,10 +78,7 @@ test "splitting a pipe loses no mark on it" (scene: Scene, mark: Aim, split: Aim
   expect pipes.any(laid => laid.crossings.size == 1) and pipes.any(laid => laid.spots.size == 1)
 }
 
-test "a spot level counts for the pipe under the cursor, even at its ends" (
-  scene: Scene,
-  aim: Aim,
-) {
+test "a mark counts for the pipe under the cursor, even at its ends" (scene: Scene, aim: Aim) {
   (opened, pipe) = scene.opened() else return
   var app = opened
   _ = app.aim_at(pipe, Aim { ..aim, along: each(0, aim.along, 255) })
@@ -90,6 +87,11 @@ test "a spot level counts for the pipe under the cursor, even at its ends" (
   app.place_spot()
   app.answer(["99.1"])
   expect app.drain().pipe_from(0).spots is [passed] and passed.spot.needs_pipe
+
+  app.line = :main(app.viewport.cursor)
+  app.finish_line()
+  app.answer(["98.6", "200"])
+  expect app.drain().pipe_from(0).crossings is [crossing] and crossing.main.needs_pipe
 }
 
 type Sideways = Int where -8 <= it <= 8

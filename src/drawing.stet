@@ -25,16 +25,11 @@ pub fn App.place_structure(edit self, kind: Kind) {
   @form = Form.for_item(plan, item, is_new: true)
 }
 
-// Returns the pipe under the cursor, and how far along it the cursor is.
-fn App.place_on_pipe(self) -> (Segment, Size)? {
-  (_, route) = try @pipe_at_cursor()
-  (route, (try route.passing(@viewport.cursor, @viewport.scale())).from)
-}
-
 // From far out, a cursor that looks to be on a pipe can be too far from it for a spot to count. So
 // the spot goes on the pipe itself.
 pub fn App.place_spot(edit self) {
-  at = @place_on_pipe().map(((route, along)) => route.point_at(along)) else @viewport.cursor
+  cursor = @viewport.cursor
+  at = @pipe_at_cursor().map(((_, route)) => route.nearest_to(cursor)) else cursor
   var plan = copy @plan()
   item = editing.add_spot(edit plan, at)
   @form = Form.for_item(plan, item, is_new: true)
@@ -52,8 +47,8 @@ pub fn App.finish_line(edit self) {
     :pipe(from) => return @finish_pipe(from)
     // A main that ends where it starts marks a crossing of the pipe that's there.
     :main(start) if start == @viewport.cursor => {
-      (route, along) = @place_on_pipe() else return @say("Move to the main's other end.")
-      editing.add_crossing(edit plan, route, along)
+      (_, route) = @pipe_at_cursor() else return @say("Move to the main's other end.")
+      editing.add_crossing(edit plan, route, start)
     }
     :main(start) => editing.add_main(edit plan, Segment { from: start, to: @viewport.cursor })
     :street(start) if start == @viewport.cursor => return @say("Move to the street's other end.")

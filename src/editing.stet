@@ -103,9 +103,9 @@ pub fn add_main(edit plan: Plan, route: Segment, needs_pipe: Bool = false) -> It
   :main(plan.mains.size - 1)
 }
 
-// Adds a short length of main that crosses a pipe at this distance along it.
-pub fn add_crossing(edit plan: Plan, pipe: Segment, along: Size) -> Item {
-  middle = pipe.point_at(along)
+// Adds a short length of main that crosses a pipe where that's nearest to a point.
+pub fn add_crossing(edit plan: Plan, pipe: Segment, near: Point) -> Item {
+  middle = pipe.nearest_to(near)
   runs_east = (pipe.to.east - pipe.from.east).abs() >= (pipe.to.north - pipe.from.north).abs()
   (east, north) = if runs_east { (0, half_short_main) } else { (half_short_main, 0) }
   route = Segment { from: middle.moved(-east, -north), to: middle.moved(east, north) }
