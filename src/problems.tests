@@ -108,6 +108,14 @@ test "a pipe can't pass between an outlet's floor and the pipe that drops into i
   expect found(plan) == [("Pipe I3-O2 runs through the shaft of O1.", point(200))]
 }
 
+test "a pipe can pass under an outlet that no pipe reaches, but not through it" {
+  var plan = fork()
+  plan.structures.push(outlet("O2", point(150), 100, 97))
+  expect found(plan) == [("Pipe M1-O1 runs through the shaft of O2.", point(150))]
+  plan.structures[4].kind = :outlet(98.431)
+  expect found(plan) == []
+}
+
 test "each stray mark is reported, after a low arrival, even if its namesake is on a pipe" {
   plan = Plan {
     ..fork(),
