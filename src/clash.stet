@@ -41,7 +41,7 @@ pub spec fn misses_shafts(pipe: Pipe, other: Pipe) -> Bool {
     }
 }
 
-spec fn misses_shaft(pipe: Pipe, shaft: Point, floor: Int) -> Bool {
+pub spec fn misses_shaft(pipe: Pipe, shaft: Point, floor: Int) -> Bool {
   opaque
   ends_at(pipe, shaft) or every part: Int {
     every whole: Int {

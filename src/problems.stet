@@ -1,9 +1,12 @@
 // What keeps a drain from working.
-import ./clash { apart_if_far, are_apart, collision, is_laid, misses_shafts, shaft_in_the_way }
+import ./clash {
+  apart_if_far, are_apart, collision, is_laid, misses_shaft, misses_shafts, shaft_in_the_way,
+}
 import ./drain { Culprit, Drain }
 import ./editing { Item }
 import ./geometry { Point }
 import ./grade { Grade }
+import ./network { Structure }
 import ./pipe { Pipe, crossed_main, passed_spot }
 import ./plan { Main, Spot }
 import ./units { LitresPerSecond, metres }
@@ -32,6 +35,8 @@ pub fn find(drain: Drain) -> List<Problem> {
   claim if result.is_empty() {
     every i in 0..drain.pipes.size { mains_clear_shaft(drain, i) }
   }
+
+  claim if result.is_empty() { all_miss_outlets(drain) }
 
   // Nor is it passed while something that was marked on a pipe counts for no pipe.
   claim if result.is_empty() {
@@ -139,6 +144,21 @@ spec fn are_all_clear(pipes: [Pipe]) -> Bool {
 
 spec fn are_clear(one: Pipe, other: Pipe) -> Bool {
   are_apart(one, other) and misses_shafts(one, other) and misses_shafts(other, one)
+}
+
+// An outlet's shaft goes down to its fixed floor, whether or not a pipe reaches it.
+spec fn all_miss_outlets(drain: Drain) -> Bool {
+  every structure in drain.plan.structures {
+    every laid in drain.pipes { misses_outlet(laid, structure) }
+  }
+}
+
+spec fn misses_outlet(laid: Pipe?, structure: Structure) -> Bool {
+  if laid is some(pipe) and structure.kind is :outlet(invert) {
+    misses_shaft(pipe, structure.at, invert.units)
+  } else {
+    true
+  }
 }
 
 spec fn is_crossed(main: Main, pipes: [Pipe?]) -> Bool {
