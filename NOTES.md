@@ -42,7 +42,7 @@
 - A flow that no size carries gets the largest size, and is reported as a problem.
 - A main or a pipe that runs through a structure's shaft is a problem, and so are two pipes that run
   into each other. The program doesn't change depths to avoid these. They're judged on centre lines,
-  so a near miss on the plan isn't one, and an outlet that no pipe reaches is in no pipe's way.
+  so a near miss on the plan isn't one.
 - Where two pipes run along one line, the lowest part of one has to be above the highest of the
   other.
 - A mark that has lost its pipe is listed after all other problems, and `!` goes to its middle.

@@ -1,4 +1,4 @@
-// Whether one pipe of a drain is in the way of another, or of the shafts at its ends.
+// Whether one pipe of a drain is in the way of another, or of a shaft.
 part proofs/clash
 
 import ./geometry { Point, Segment, Stretch, every_meeting_is_found, quick_test_misses_nothing }
@@ -30,15 +30,10 @@ spec fn are_apart_at(one: Pipe, other: Pipe, part: Int, other_part: Int, whole: 
 
 spec fn ends_at(pipe: Pipe, place: Point) -> Bool { pipe.from.at == place or pipe.to.at == place }
 
-// The pipe misses the shafts at the other one's ends, which go down to it and to an outlet's floor.
+// The pipe misses the shafts at the other one's ends, as far as they go down for that pipe.
 pub spec fn misses_shafts(pipe: Pipe, other: Pipe) -> Bool {
   misses_shaft(pipe, other.from.at, other.crown.start - other.size.diameter)
     and misses_shaft(pipe, other.to.at, other.crown.end - other.size.diameter)
-    and if other.to.kind is :outlet(invert) {
-      misses_shaft(pipe, other.to.at, invert.units)
-    } else {
-      true
-    }
 }
 
 pub spec fn misses_shaft(pipe: Pipe, shaft: Point, floor: Int) -> Bool {
@@ -95,12 +90,10 @@ pub fn shaft_in_the_way(pipe: Pipe, other: Pipe) -> read Structure? {
   claim if result is none and is_laid(pipe) { misses_shafts(pipe, other) }
 
   if hits_shaft(pipe, other.from.at, other.start_invert()) { return other.from }
-  if hits_shaft(pipe, other.to.at, other.end_invert()) { return other.to }
-  :outlet(invert) = other.to.kind else return none
-  if hits_shaft(pipe, other.to.at, invert.units) { other.to } else { none }
+  if hits_shaft(pipe, other.to.at, other.end_invert()) { other.to } else { none }
 }
 
-fn hits_shaft(pipe: Pipe, shaft: Point, floor: Int) -> Bool {
+pub fn hits_shaft(pipe: Pipe, shaft: Point, floor: Int) -> Bool {
   claim if not result and is_laid(pipe) { misses_shaft(pipe, shaft, floor) }
 
   if shaft == pipe.from.at or shaft == pipe.to.at { return false }

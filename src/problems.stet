@@ -1,6 +1,7 @@
 // What keeps a drain from working.
 import ./clash {
-  apart_if_far, are_apart, collision, is_laid, misses_shaft, misses_shafts, shaft_in_the_way,
+  apart_if_far, are_apart, collision, hits_shaft, is_laid, misses_shaft, misses_shafts,
+  shaft_in_the_way,
 }
 import ./drain { Culprit, Drain }
 import ./editing { Item }
@@ -70,7 +71,7 @@ pub fn find(drain: Drain) -> List<Problem> {
   low_arrivals(drain)
     + overloads(drain)
     + mains_through_structures(drain)
-    + collisions(drain)
+    + clashes(drain)
     + dead_ends(drain)
     + stray_crossings(drain)
     + stray_spots(drain)
@@ -261,6 +262,47 @@ fn mains_through_structures(drain: Drain) -> List<Problem> {
   problems
 }
 
+fn clashes(drain: Drain) -> List<Problem> {
+  claim every problem in result { problem.culprit is none }
+  claim if result.is_empty() {
+    are_all_clear(drain.pipes.filter_map(pipe => pipe)) and all_miss_outlets(drain)
+  }
+
+  between_pipes = collisions(drain)
+  between_pipes + pipes_through_outlets(drain).filter(problem => not between_pipes.has(problem))
+}
+
+fn pipes_through_outlets(drain: Drain) -> List<Problem> {
+  claim every problem in result { problem.culprit is none }
+  claim if result.is_empty() { all_miss_outlets(drain) }
+
+  var problems = List<Problem>()
+  prove every laid in drain.pipes {
+    if laid is some(pipe) { is_laid(pipe) }
+  }
+
+  for index, structure in drain.plan.structures {
+    invariant if problems.is_empty() {
+      every i in 0..index {
+        every laid in drain.pipes { misses_outlet(laid, drain.plan.structures[i]) }
+      }
+    }
+
+    :outlet(invert) = structure.kind else continue
+    for position, laid in drain.pipes {
+      invariant if problems.is_empty() {
+        every i in 0..position { misses_outlet(drain.pipes[i], structure) }
+      }
+
+      if laid is some(pipe) and hits_shaft(pipe, structure.at, invert.units) {
+        problems.push(through_shaft(pipe, structure))
+      }
+    }
+  }
+
+  problems
+}
+
 fn collisions(drain: Drain) -> List<Problem> {
   claim every problem in result { problem.culprit is none }
   claim if result.is_empty() { are_all_clear(drain.pipes.filter_map(pipe => pipe)) }
@@ -299,12 +341,16 @@ fn add_clashes(edit problems: List<Problem>, one: Pipe, other: Pipe) {
   }
 
   // A shaft is found once for each of its own pipes.
-  if through_shaft(one, other) is some(problem) { _ = problems.push_unique(problem) }
-  if through_shaft(other, one) is some(problem) { _ = problems.push_unique(problem) }
+  if shaft_in_the_way(one, other) is some(shaft) {
+    _ = problems.push_unique(through_shaft(one, shaft))
+  }
+
+  if shaft_in_the_way(other, one) is some(shaft) {
+    _ = problems.push_unique(through_shaft(other, shaft))
+  }
 }
 
-fn through_shaft(pipe: Pipe, other: Pipe) -> Problem? {
-  shaft = try shaft_in_the_way(pipe, other)
+fn through_shaft(pipe: Pipe, shaft: Structure) -> Problem {
   Problem { message: "Pipe {pipe.name()} runs through the shaft of {shaft.name}.", at: shaft.at }
 }
 
