@@ -29,6 +29,11 @@ test "the side view shows a crossing that takes the drain below its outlet" {
     """
 }
 
+test "the manhole where the view is cut off has its own invert" {
+  plan = Plan { ..fork(), spots: [spot_at("G1", 105, 96)] }
+  expect drawn(plan, (30, 14)).contains("Invert   98.700      94.563")
+}
+
 test "a long run is shown around the selected structure" {
   run: List<Size> = [10, 11, 12, 13, 14, 15]
   expect part_around(run, 10, 3) == [10, 11, 12]
