@@ -1,7 +1,7 @@
 import /src/document { Document }
 import /src/drain { Drain }
 import /src/plan { Plan }
-import /src/sketch { fork, main_at, spot_at }
+import /src/sketch { fork, main_at, manhole, point, spot_at }
 
 fn drawn(plan: Plan, size: (Int, Int)) -> Text {
   var frame = Frame.new(size)
@@ -32,6 +32,34 @@ test "the side view shows a crossing that takes the drain below its outlet" {
 test "the manhole where the view is cut off has its own invert" {
   plan = Plan { ..fork(), spots: [spot_at("G1", 105, 96)] }
   expect drawn(plan, (30, 14)).contains("Invert   98.700      94.563")
+}
+
+// Each adds a manhole above one of the earlier ones. Its ground is in steps of 10 mm.
+data Branch { ground: u8, joins: u8 }
+
+test "each invert is the schedule's" (branches: List<Branch>, pick: u8, width: u8) {
+  var plan = Plan { ..Plan.new(), structures: [manhole("M0", point(0), 90, none)] }
+  for index, branch in branches.first_items(9) {
+    below = plan.structures[max(index - branch.joins % 2, 0)]
+    at = point(below.at.east + 100, index)
+    ground = metres(89_000 + 10 * Int(branch.ground))
+    plan.structures.push(manhole("M{index + 1}", at, ground, below.name))
+  }
+
+  design = Document.new(Drain.of(plan)).design
+  selected = pick % plan.structures.size
+  run = design.drain.run_through(selected)
+  if run.is_empty() { return }
+
+  var frame = Frame.new((26 + width % 60, rows_for_figures))
+  draw(edit frame, design, run, selected)
+  lines = frame.text().lines().map(line => line.words().map(word => copy word))
+  names = lines[rows_for_figures - 5].filter(word => word.starts_with("M"))
+  inverts = names.map(name => {
+    (design.structures.rows.first_where(row => row[0] == name) else panic("it's listed"))[5]
+  })
+
+  expect names.size >= 2 and lines[rows_for_figures - 3][1..] == inverts
 }
 
 test "a long run is shown around the selected structure" {
