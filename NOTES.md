@@ -58,7 +58,8 @@
   and a street. But `!` picks the crossing or spot level that its problem blames, and a mark stays
   picked after its form is accepted. A choice lasts until the cursor moves.
 - Removing a structure removes its pipes.
-- Upstream of the selected structure, the side view takes the deepest branch.
+- Upstream of the selected structure, the side view takes the deepest branch. Its inverts are the
+  schedule's, except that under an outlet it gives the level that the drain arrives at.
 - A drain that has problems can be exported, with a DO NOT BUILD line at the top for each. An export
   replaces the last one of that name.
 - If a save fails, or something else has changed the file, the screen says NOT SAVED and the save is

@@ -2,6 +2,7 @@
 // in millimetres.
 import extra/tui { Frame, Style }
 import /src/document { Design }
+import /src/drain { Drain }
 import /src/pipe { Pipe }
 import /src/units { metres }
 import ./dots { Dot, Dots }
@@ -63,7 +64,7 @@ pub fn draw(edit frame: Frame, design: Design, run: [Size], selected: Size) {
 
   for leg in legs { draw_marks(edit frame, axes, leg) }
   for leg in legs { draw_culprits(edit frame, axes, leg, design) }
-  draw_labels(edit frame, axes, legs, has_figures)
+  draw_labels(edit frame, axes, legs, design.drain, has_figures)
   if shown.first() != run.first() { frame.put(0, rows, "◂ more", styles.faint) }
   if shown.last() != run.last() {
     frame.put(frame.columns - 6, rows - 1, "more ▸", styles.faint)
@@ -164,11 +165,19 @@ fn draw_culprits(edit frame: Frame, axes: Axes, leg: Leg, design: Design) {
   }
 }
 
-fn draw_labels(edit frame: Frame, axes: Axes, legs: [Leg], has_figures: Bool) {
-  last = legs[legs.size - 1].pipe
+// The invert of the structure at a leg's end. At an outlet, it's the level that the drain arrives
+// at.
+fn invert_below(drain: Drain, leg: Leg) -> Int {
+  if leg.pipe.to.kind is :outlet(_) { return leg.pipe.end_invert() }
+  below = drain.network.next[leg.position] else panic("a pipe leads somewhere")
+  drain.invert(below) else panic("a pipe arrives there")
+}
+
+fn draw_labels(edit frame: Frame, axes: Axes, legs: [Leg], drain: Drain, has_figures: Bool) {
+  last = legs[legs.size - 1]
   distances = legs.map(leg => leg.start) + [axes.length]
-  structures = legs.map(leg => leg.pipe.from) + [last.to]
-  inverts = legs.map(leg => leg.pipe.start_invert()) + [last.end_invert()]
+  structures = legs.map(leg => leg.pipe.from) + [last.pipe.to]
+  inverts = legs.map(leg => leg.pipe.start_invert()) + [invert_below(drain, last)]
   lines: List<(Str, List<Text>)> = [
     ("", structures.map(structure => structure.name)),
     ("Ground", structures.map(structure => "{structure.ground}")),
