@@ -1,6 +1,24 @@
 # Notes
 
 ## Open questions
+- **How wide a berth do mains, pipes and shafts need on the plan?** It's taken that only centre
+  lines count, since no width of a shaft or sideways clearance is entered. So "The drain works" with
+  a 900 mm main 1 m beside a 1200 mm pipe at the same level, though their bores overlap, and with a
+  main 0.1 m from the middle of a manhole.
+- **Should a spot level count for a pipe that stops short of it?** It's taken that it shouldn't. So
+  a ditch 1.4 m from a manhole, on the outside of a bend, counts for neither pipe. That's a problem
+  only if it was placed on a pipe.
+- **Should rule 8 cover more marks?** It's taken to leave out a main that was drawn across a pipe
+  from end to end, and to be met by any pipe. So moving a manhole can take a pipe off such a main,
+  or off a crossing that a neighbour still meets, and turn "too low" into "works" with no warning.
+- **Should depths change to keep two pipes apart?** It's taken that they shouldn't, so two that
+  cross at the least cover are a problem until one is rerouted. Two along one line are a problem
+  unless the lowest part of one is above the highest of the other, even if they're parallel and 0.4
+  m apart.
+- **Is an outlet that no pipe reaches a problem?** It's taken not to be, unless something runs
+  through its shaft. One that's placed on a pipe doesn't join it.
+- **Should quitting check the file once more?** It's taken that it needn't. If another program
+  replaces the file after the last save, and nothing more is drawn, nothing is said.
 - **May a pipe run through the shaft of a structure that it doesn't join?** It's taken that it may
   not, as a main may not, so that's a problem. It may pass under the shaft's floor.
 - **Must a larger pipe's crown be as low as its feeder's?** It's taken that it must, so rule 5's
@@ -41,10 +59,7 @@
 - Only the flow chooses a size. A pipe is never made larger to get a flatter slope.
 - A flow that no size carries gets the largest size, and is reported as a problem.
 - A main or a pipe that runs through a structure's shaft is a problem, and so are two pipes that run
-  into each other. The program doesn't change depths to avoid these. They're judged on centre lines,
-  so a near miss on the plan isn't one.
-- Where two pipes run along one line, the lowest part of one has to be above the highest of the
-  other.
+  into each other. The program doesn't change depths to avoid these.
 - A mark that has lost its pipe is listed after all other problems, and `!` goes to its middle.
   Renaming it, changing its level or reopening the plan doesn't clear the problem.
 - Each pipe that arrives too low gets one culprit, which is what holds it down now. Another may show
@@ -62,5 +77,6 @@
   schedule's, except that under an outlet it gives the level that the drain arrives at.
 - A drain that has problems can be exported, with a DO NOT BUILD line at the top for each. An export
   replaces the last one of that name.
-- If a save fails, or something else has changed the file, the screen says NOT SAVED and the save is
-  tried again. A plan that's still unsaved at the end is printed, and the exit code is 1.
+- If a save fails, or finds that something else has changed the file, the screen says NOT SAVED and
+  the save is tried again. A plan that's still unsaved at the end is printed, and the exit code is
+  1.
