@@ -277,23 +277,15 @@ fn pipes_through_outlets(drain: Drain) -> List<Problem> {
   claim if result.is_empty() { all_miss_outlets(drain) }
 
   var problems = List<Problem>()
+
+  // The check of a shaft holds only for a pipe that falls along its whole route.
   prove every laid in drain.pipes {
     if laid is some(pipe) { is_laid(pipe) }
   }
 
-  for index, structure in drain.plan.structures {
-    invariant if problems.is_empty() {
-      every i in 0..index {
-        every laid in drain.pipes { misses_outlet(laid, drain.plan.structures[i]) }
-      }
-    }
-
+  for structure in drain.plan.structures {
     :outlet(invert) = structure.kind else continue
-    for position, laid in drain.pipes {
-      invariant if problems.is_empty() {
-        every i in 0..position { misses_outlet(drain.pipes[i], structure) }
-      }
-
+    for laid in drain.pipes {
       if laid is some(pipe) and hits_shaft(pipe, structure.at, invert.units) {
         problems.push(through_shaft(pipe, structure))
       }
