@@ -13,8 +13,8 @@
   or off a crossing that a neighbour still meets, and turn "too low" into "works" with no warning.
 - **Should depths change to keep two pipes apart?** It's taken that they shouldn't, so two that
   cross at the least cover are a problem until one is rerouted. Two along one line are a problem
-  unless the lowest part of one is above the highest of the other, even if they're parallel and 0.4
-  m apart.
+  unless the lowest part of one is above the highest of the other, even if they're parallel and
+  0.4 m apart.
 - **Is an outlet that no pipe reaches a problem?** It's taken not to be, unless something runs
   through its shaft. One that's placed on a pipe doesn't join it.
 - **Should quitting check the file once more?** It's taken that it needn't. If another program
@@ -78,5 +78,4 @@
 - A drain that has problems can be exported, with a DO NOT BUILD line at the top for each. An export
   replaces the last one of that name.
 - If a save fails, or finds that something else has changed the file, the screen says NOT SAVED and
-  the save is tried again. A plan that's still unsaved at the end is printed, and the exit code is
-  1.
+  the save is tried again. A plan that's still unsaved at the end is printed, with exit code 1.

@@ -10,6 +10,7 @@ pub fn lines(app: App) -> List<Text> {
   match app.item_at_cursor() {
     some(:main(index)) => of_main(app.drain(), plan.mains[index])
     some(:spot(index)) => of_spot(app.drain(), plan.spots[index])
+    some(:street(index)) if app.picked == :street(index) => [plan.streets[index].name]
     else => if app.selected_position() is some(position) {
       of_structure(app.drain(), position)
     } else {

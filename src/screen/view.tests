@@ -262,6 +262,13 @@ test "the crossing that a plan opens at can be lowered, though a manhole is near
   expect desk.app.plan().structures == straight().structures
 }
 
+test "the details are those of a street that's picked, and not of the manhole on it" {
+  var desk = Desk.new(straight())
+  screen = desk.press("sLL\r\r")
+  expect screen.contains("│Street 1") and not screen.contains("Manhole M1")
+  expect desk.press("\t").contains("Manhole M1")
+}
+
 // Places are within a few metres of M1, so that things lie on each other.
 type Nearby = Int where -3 <= it <= 3
 type ZoomSteps = Int where -3 <= it <= 5
