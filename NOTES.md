@@ -8,30 +8,6 @@
 - **Should a spot level count for a pipe that stops short of it?** It's taken that it shouldn't. So
   a ditch 1.4 m from a manhole, on the outside of a bend, counts for neither pipe. That's a problem
   only if it was placed on a pipe.
-- **Should rule 8 cover more marks?** It's taken to leave out a main that was drawn across a pipe
-  from end to end, and to be met by any pipe. So moving a manhole can take a pipe off such a main,
-  or off a crossing that a neighbour still meets, and turn "too low" into "works" with no warning.
-- **Should depths change to keep two pipes apart?** It's taken that they shouldn't, so two that
-  cross at the least cover are a problem until one is rerouted. Two along one line are a problem
-  unless the lowest part of one is above the highest of the other, even if they're parallel and
-  0.4 m apart.
-- **Is an outlet that no pipe reaches a problem?** It's taken not to be, unless something runs
-  through its shaft. One that's placed on a pipe doesn't join it.
-- **Should quitting check the file once more?** It's taken that it needn't. If another program
-  replaces the file after the last save, and nothing more is drawn, nothing is said.
-- **May a pipe run through the shaft of a structure that it doesn't join?** It's taken that it may
-  not, as a main may not, so that's a problem. It may pass under the shaft's floor.
-- **Must a larger pipe's crown be as low as its feeder's?** It's taken that it must, so rule 5's
-  "other depths" join crown to crown or with a drop. Joining floor to floor could save a drain
-  that's called too low.
-- **When is a spot level "placed on a pipe"?** It's taken to be when it counts for a pipe as its
-  first form is accepted, at the place in that form. That's decided once, so one that was placed
-  away from every pipe never becomes a problem, even if it's later moved onto a pipe and off again.
-- **May the drain arrive above its outlet?** It's taken that it may. Pipes lie as high as they can,
-  and the height to spare is shown as a drop into the outlet.
-- **May a pipe pass over a water main?** It's taken that it may, if it keeps the clearance.
-- **What does the engineer's table hold?** It's taken to give a diameter, a capacity and a least
-  slope for each size. A pipe that's laid steeper gets no credit for carrying more.
 
 ## Rules that must always hold
 1. Every pipe falls toward the outlet, at least as steeply as my table asks, and water never has to
@@ -40,7 +16,9 @@
 3. Each pipe's flow is exactly the sum of the inlets above it.
 4. Every pipe has its soil cover, and keeps clear of every water main that it crosses.
 5. If the drain would arrive below its outlet, I'm shown the crossing or low spot responsible, and
-   I'm never told so when other depths would have brought the same pipes in high enough.
+   I'm never told so when other depths would have brought the same pipes in high enough. Those
+   depths join crown to crown or with a drop, since floor to floor would back water up the smaller
+   pipe.
 6. A schedule never passes off a drain that doesn't work as one that does.
 7. My drawing is never lost or overwritten without my being told.
 8. I'm never told that the drain works while a crossing or spot level that I marked on a pipe counts
@@ -56,10 +34,25 @@
 - The ground runs straight between structures, except at a spot level within 3 m of the pipe.
 - Each length of water main is straight and level.
 - Pipes join crown to crown, or with a drop. There's no greatest slope, drop or depth.
-- Only the flow chooses a size. A pipe is never made larger to get a flatter slope.
+- Pipes lie as high as they can. The drain may arrive above its outlet, and the height to spare is
+  shown as a drop into the outlet.
+- A pipe may pass over a main, if it keeps the clearance.
+- The table gives a diameter, a capacity and a least slope for each size. Only the flow chooses a
+  size. A pipe is never made larger to get a flatter slope, and gets no credit for being steeper.
 - A flow that no size carries gets the largest size, and is reported as a problem.
 - A main or a pipe that runs through a structure's shaft is a problem, and so are two pipes that run
-  into each other. The program doesn't change depths to avoid these.
+  into each other. The program doesn't change depths to avoid these, so two pipes that cross at the
+  least cover are a problem until one is rerouted. A pipe may pass under a shaft's floor.
+- Two pipes along one line are a problem unless the lowest part of one there is above the highest of
+  the other, even if they're parallel and 0.4 m apart.
+- An outlet that no pipe reaches isn't a problem, though it has a shaft to keep clear of. One that's
+  placed on a pipe doesn't join it.
+- Rule 8 leaves out a main that was drawn from end to end, and is met by any pipe. So moving a
+  manhole can take a pipe off such a main, or off a crossing that a neighbour still meets, with no
+  warning.
+- A spot level is "marked on a pipe" if it counts for one as its first form is accepted, at the
+  place in that form. That's decided once, so one that was placed away from every pipe never becomes
+  a problem, even if it's later moved onto a pipe and off again.
 - A mark that has lost its pipe is listed after all other problems, and `!` goes to its middle.
   Renaming it, changing its level or reopening the plan doesn't clear the problem.
 - Each pipe that arrives too low gets one culprit, which is what holds it down now. Another may show
