@@ -1,9 +1,19 @@
 import ./geometry { Segment }
 import ./plan { Plan }
-import ./sketch { fork, inlet, main_at, manhole, outlet, point, spot_at }
+import ./sketch { fork, inlet, main_at, main_between, manhole, outlet, point, spot_at, straight }
 
 fn found(plan: Plan) -> List<(Text, Point)> {
   find(Drain.of(plan)).map(problem => (problem.message, problem.at))
+}
+
+fn verdict(plan: Plan) -> List<Text> {
+  drain = Drain.of(plan)
+  problems = find(drain)
+  if problems.is_empty() { [all_clear(drain)] } else { problems.map(problem => problem.message) }
+}
+
+fn works_with(spare: Str) -> List<Text> {
+  ["The drain works, and arrives with {spare} m to spare."]
 }
 
 test "a drain may arrive exactly at its outlet, but not a millimetre below" {
@@ -75,6 +85,14 @@ test "a manhole's shaft goes down to its lowest pipe, even at a dead end" {
   expect found(plan) == [("Main W1 doesn't clear the shaft of M1.", point(100))]
   plan.structures[1].drains_to = none
   expect found(plan)[0] == ("Main W1 doesn't clear the shaft of M1.", point(100))
+}
+
+test "a main may be exactly the clearance from a shaft's side, but no nearer" {
+  var plan = straight()
+  plan.mains = [main_between(point(101, -50), point(101, 50), 99.5, 200)]
+  expect verdict(plan) == works_with("0.120")
+  plan.mains[0].diameter = each(201, 300)
+  expect found(plan) == [("Main W1 doesn't clear the shaft of M1.", point(101))]
 }
 
 test "two pipes can cross only at different depths" {

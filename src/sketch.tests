@@ -2,7 +2,7 @@
 import ./geometry { Point, Segment }
 import ./network { Structure }
 import ./plan { Main, Plan, Spot }
-import ./units { Flow, Level }
+import ./units { Diameter, Flow, Level }
 
 pub fn point(east: Int, north: Int = 0) -> Point { Point { east, north } }
 
@@ -21,6 +21,10 @@ pub fn outlet(name: Str, at: Point, ground: Level, invert: Level) -> Structure {
 // A main of 200 mm that runs from south to north.
 pub fn main_at(name: Str, east: Int, top: Level) -> Main {
   Main { name, route: Segment { from: point(east, -10), to: point(east, 10) }, top, diameter: 200 }
+}
+
+pub fn main_between(from: Point, to: Point, top: Level, diameter: Diameter) -> Main {
+  Main { name: "W1", route: Segment { from, to }, top, diameter }
 }
 
 pub fn spot_at(name: Str, east: Int, ground: Level) -> Spot {

@@ -2,7 +2,7 @@ import /src/drain { Drain }
 import /src/editing { Item }
 import /src/geometry { Point, Segment }
 import /src/plan { Main, Plan, Spot, Street }
-import /src/sketch { fork, inlet, main_at, manhole, outlet, point, straight }
+import /src/sketch { fork, inlet, main_at, main_between, manhole, outlet, point, straight }
 import /src/units { metres }
 import /src/viewport { Viewport }
 
@@ -260,6 +260,14 @@ test "the crossing that a plan opens at can be lowered, though a manhole is near
   var desk = Desk.new(Plan { ..straight(), mains: [main_at("W1", 95, 98.5)] })
   expect desk.press("\r97\r").contains("The drain works")
   expect desk.app.plan().structures == straight().structures
+}
+
+test "a main that just misses a manhole's middle is a problem, and ! picks it to be lowered" {
+  main = main_between(point(99, -50), point(101, 51), 99.5, 300)
+  var desk = Desk.new(Plan { ..straight(), mains: [main] })
+  expect desk.problems() == ["Main W1 doesn't clear the shaft of M1."]
+  expect desk.press("!\r97.95\r").contains("The drain works, and arrives with 0.120 m to spare.")
+  expect desk.app.plan() == Plan { ..straight(), mains: [Main { ..main, top: 97.95 }] }
 }
 
 test "the details are those of a street that's picked, and not of the manhole on it" {
