@@ -215,6 +215,21 @@ pub fn Drain.invert(self, position: Size) -> Int? {
   if @structure(position).kind is :outlet(invert) { invert.units } else { @lowest_invert(position) }
 }
 
+// A shaft is 1.2 m across, or as wide as its largest pipe if that's more.
+pub spec fn Drain.has_shaft_width(self, position: Int, width: Int) -> Bool {
+  opaque
+  width >= 1200
+    and every i in 0..@pipes.size { @diameter_at(position, i) <= width }
+    and (width == 1200 or any i in 0..@pipes.size { @diameter_at(position, i) == width })
+}
+
+// This is 0 unless the pipe leaves the structure or arrives at it.
+spec fn Drain.diameter_at(self, position: Int, pipe_position: Int) -> Int {
+  some(some(pipe)) = @pipes.get(pipe_position) else return 0
+  is_joined = pipe_position == position or @network.next[pipe_position] == position
+  if is_joined { pipe.size.diameter } else { 0 }
+}
+
 // The arriving pipe that sets a structure's depth. Pipes join crown to crown, but at the end of a
 // drain it's the invert that counts.
 pub fn Drain.deepest_feeder(self, position: Size) -> Size? {

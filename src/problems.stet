@@ -31,7 +31,7 @@ pub fn find(drain: Drain) -> List<Problem> {
     }
   }
 
-  // Nor if a main or a pipe runs through a shaft, or two pipes run into each other.
+  // Nor if a main or a pipe doesn't clear a shaft, or two pipes run into each other.
   claim if result.is_empty() { are_all_clear(drain.pipes.filter_map(pipe => pipe)) }
   claim if result.is_empty() {
     every i in 0..drain.pipes.size { mains_clear_shaft(drain, i) }
@@ -123,16 +123,21 @@ spec fn is_overloaded(laid: Pipe?, flow: LitresPerSecond) -> Bool {
   laid is some(pipe) and flow > pipe.size.capacity
 }
 
-// Each main that runs by way of this structure is at least the clearance below its shaft.
+// Each main's bore is at least the clearance from the side of this shaft, or below its floor.
 spec fn mains_clear_shaft(drain: Drain, position: Int) -> Bool {
   every main in drain.plan.mains { clears_shaft(main, drain, position) }
 }
 
 spec fn clears_shaft(main: Main, drain: Drain, position: Int) -> Bool {
   structure = drain.network.structures.get(position) else return true
-  every level: Int {
-    if main.route.runs_through(structure.at) and drain.goes_down_to(position, level) {
-      level - main.top.units >= drain.plan.clearance.units
+  clearance = drain.plan.clearance.units
+  every width: Int {
+    every level: Int {
+      if drain.has_shaft_width(position, width)
+          and drain.goes_down_to(position, level)
+          and main.route.enters_circle(structure.at, width + main.diameter + 2 * clearance) {
+        level - main.top.units >= clearance
+      }
     }
   }
 }

@@ -20,6 +20,42 @@ pub spec fn Segment.passes_at(self, point: Point, reach: Int, part: Int, whole: 
     and (square(east) + square(north)) * 1_000_000 <= square(reach * whole)
 }
 
+// Whether the place that's `part / whole` of the way along this segment is less than half of
+// `width` millimetres from the one that's `other_part / whole` of the way along the other.
+pub spec fn Segment.is_within_at(
+  self,
+  other: Segment,
+  width: Int,
+  part: Int,
+  other_part: Int,
+  whole: Int,
+) -> Bool {
+  opaque
+  east = @scaled_east(part, whole) - other.scaled_east(other_part, whole)
+  north = @scaled_north(part, whole) - other.scaled_north(other_part, whole)
+  is_fraction(part, whole)
+    and is_fraction(other_part, whole)
+    and (square(east) + square(north)) * 4_000_000 < square(width * whole)
+}
+
+// Whether that place is inside a circle that's `width` millimetres across.
+pub spec fn Segment.is_in_circle_at(
+  self,
+  centre: Point,
+  width: Int,
+  part: Int,
+  whole: Int,
+) -> Bool {
+  @is_within_at(Segment { from: centre, to: centre }, width, part, 0, whole)
+}
+
+pub spec fn Segment.enters_circle(self, centre: Point, width: Int) -> Bool {
+  opaque
+  any part: Int {
+    any whole: Int { @is_in_circle_at(centre, width, part, whole) }
+  }
+}
+
 pub spec fn Segment.is_at(self, point: Point, part: Int, whole: Int) -> Bool {
   @meets_at(Segment { from: point, to: point }, part, 0, whole)
 }
