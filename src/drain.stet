@@ -7,10 +7,10 @@ import ./geometry {
 }
 import ./grade { Grade, stays_under, was_over }
 import ./network { Network, Structure }
-import ./pipe { Hold, Pipe }
+import ./pipe { Hold, Pipe, least_shaft_width }
 import ./plan { Crossing, Main, PassedSpot, Plan, Spot, spot_reach }
 import ./sizes { more_flow_never_gets_a_smaller_size }
-import ./units { LitresPerSecond }
+import ./units { Diameter, LitresPerSecond }
 
 // A structure is known by its position in the network. `flows` and `pipes` go by the same
 // positions, so `pipes[i]` is the pipe that leaves structure i, and it carries `flows[i]`.
@@ -228,6 +228,15 @@ spec fn Drain.diameter_at(self, position: Int, pipe_position: Int) -> Int {
   some(some(pipe)) = @pipes.get(pipe_position) else return 0
   is_joined = pipe_position == position or @network.next[pipe_position] == position
   if is_joined { pipe.size.diameter } else { 0 }
+}
+
+pub fn Drain.shaft_width(self, position: Size) -> Diameter {
+  require position < @pipes.size
+  claim every width: Int { @has_shaft_width(position, width) == (width == result) }
+
+  // No pipe that arrives is larger than one that leaves.
+  if @pipes[position] is some(pipe) { return pipe.shaft_width() }
+  @feeders(position).map(above => @pipe_from(above).shaft_width()).max() else least_shaft_width
 }
 
 // The arriving pipe that sets a structure's depth. Pipes join crown to crown, but at the end of a

@@ -1,6 +1,6 @@
 // Places on the street plan, which are in whole metres, and distances along lines, which are in
 // millimetres.
-part proofs/geometry
+part widths, proofs/geometry, proofs/widths
 
 pub const max_coordinate = 100_000
 
@@ -78,8 +78,6 @@ fn ranges_overlap(from: Int, to: Int, other_from: Int, other_to: Int) -> Bool {
 }
 
 pub fn Segment.contains(self, point: Point) -> Bool {
-  claim if @runs_through(point) { result } by { contains_its_places(self, point) }
-
   @side_of(point) == 0 and @may_meet(Segment { from: point, to: point })
 }
 
@@ -125,7 +123,7 @@ pub fn Segment.distance_to(self, point: Point) -> Int {
 
 // The place on the segment that's nearest to a point, rounded to whole metres.
 pub fn Segment.nearest_to(self, point: Point) -> Point {
-  require @from != @to
+  if @from == @to { return @from }
 
   whole = @progress(@to)
   @part_way(@progress(point).clamp(0, whole), whole)

@@ -7,10 +7,12 @@ import ./grade { Floor, Grade, Limit, Span, keeps_to, passes_over, scaled_level 
 import ./network { Structure }
 import ./plan { Crossing, PassedSpot, Plan }
 import ./sizes { PipeSize }
-import ./units { Level, Percent }
+import ./units { Diameter, Level, Percent }
 
 // A slope of 100%, in a Percent's units.
 const whole_slope = 100_000
+
+pub const least_shaft_width = 1200
 
 pub type Obstacle = low_spot(name: Text) | crossing(main: Text)
 
@@ -47,6 +49,9 @@ pub fn Pipe.route(self) -> Segment { Segment { from: @from.at, to: @to.at } }
 pub fn Pipe.start_invert(self) -> Int { @crown.start - @size.diameter }
 pub fn Pipe.end_invert(self) -> Int { @crown.end - @size.diameter }
 pub fn Pipe.slope(self) -> Percent { Percent.units(@crown.fall() * whole_slope / @length) }
+
+// How wide the shafts at its ends have to be.
+pub fn Pipe.shaft_width(self) -> Diameter { max(@size.diameter, least_shaft_width) }
 
 // This rounds up.
 pub fn Pipe.crown_at(self, along: Int) -> Int {

@@ -70,7 +70,7 @@ pub fn find(drain: Drain) -> List<Problem> {
 
   low_arrivals(drain)
     + overloads(drain)
-    + mains_through_structures(drain)
+    + mains_at_shafts(drain)
     + clashes(drain)
     + dead_ends(drain)
     + stray_crossings(drain)
@@ -246,20 +246,26 @@ fn overloads(drain: Drain) -> List<Problem> {
   problems
 }
 
-// Each pipe clears such a main, but the shaft that they meet in reaches up to the ground.
-fn mains_through_structures(drain: Drain) -> List<Problem> {
+// Each pipe may clear such a main, but the shaft that they meet in reaches up to the ground.
+fn mains_at_shafts(drain: Drain) -> List<Problem> {
   claim every problem in result { problem.culprit is none }
   claim if result.is_empty() {
     every i in 0..drain.pipes.size { mains_clear_shaft(drain, i) }
   }
 
   var problems = List<Problem>()
+  clearance = drain.plan.clearance.units
   for position, structure in drain.network.structures {
     floor = drain.invert(position) else continue
-    for main in drain.plan.mains {
-      if main.route.contains(structure.at) and floor < main.top.units + drain.plan.clearance.units {
-        message = "Main {main.name} doesn't clear the shaft of {structure.name}."
-        problems.push(Problem { message, at: structure.at })
+    width = drain.shaft_width(position)
+    for index, main in drain.plan.mains {
+      if floor < main.top.units + clearance
+          and main.route.overlaps_circle(structure.at, width + main.diameter + 2 * clearance) {
+        problems.push(Problem {
+          message: "Main {main.name} doesn't clear the shaft of {structure.name}.",
+          at: main.route.nearest_to(structure.at),
+          mark: :main(index),
+        })
       }
     }
   }

@@ -1,5 +1,6 @@
 import ./geometry { Segment }
 import ./plan { Plan }
+import ./sizes { PipeSize }
 import ./sketch { fork, inlet, main_at, main_between, manhole, outlet, point, spot_at, straight }
 
 fn found(plan: Plan) -> List<(Text, Point)> {
@@ -93,6 +94,18 @@ test "a main may be exactly the clearance from a shaft's side, but no nearer" {
   expect verdict(plan) == works_with("0.120")
   plan.mains[0].diameter = each(201, 300)
   expect found(plan) == [("Main W1 doesn't clear the shaft of M1.", point(101))]
+}
+
+test "a shaft is as wide as its largest pipe, even to a main that has no length" {
+  var plan = fork()
+  plan.sizes.add(PipeSize { diameter: 3000, capacity: 9000, min_slope: 0.02 })
+  plan.structures[0].kind = :outlet(90)
+  plan.structures[3].kind = :inlet(5000)
+  (name, at) = each(("I2", point(100, 52)), ("O1", point(202)))
+  plan.mains = [main_between(at, at, 100, 400)]
+  expect found(plan) == []
+  plan.mains[0].diameter = 401
+  expect found(plan) == [("Main W1 doesn't clear the shaft of {name}.", at)]
 }
 
 test "two pipes can cross only at different depths" {

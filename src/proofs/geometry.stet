@@ -60,13 +60,6 @@ pub spec fn Segment.is_at(self, point: Point, part: Int, whole: Int) -> Bool {
   @meets_at(Segment { from: point, to: point }, part, 0, whole)
 }
 
-pub spec fn Segment.runs_through(self, point: Point) -> Bool {
-  opaque
-  any part: Int {
-    any whole: Int { @is_at(point, part, whole) }
-  }
-}
-
 pub spec fn Segment.meets(self, other: Segment) -> Bool {
   opaque
   any part: Int {
@@ -280,21 +273,4 @@ proof fn ranges_share(
   require is_fraction(part, whole) and is_fraction(other_part, whole)
   require from * (whole - part) + to * part == near * (whole - other_part) + far * other_part
   claim min(from, to) <= max(near, far) and min(near, far) <= max(from, to)
-}
-
-proof fn contains_its_places(route: Segment, point: Point) {
-  claim if route.runs_through(point) {
-    route.side_of(point) == 0 and route.may_meet(Segment { from: point, to: point })
-  }
-
-  prove every part: Int {
-    every whole: Int {
-      if route.is_at(point, part, whole) {
-        route.side_of(point) == 0 and route.may_meet(Segment { from: point, to: point })
-      }
-    }
-  } by {
-    quick_test_misses_nothing(route, Segment { from: point, to: point }, part, 0, whole)
-    prove route.side_of(point) * whole == 0
-  }
 }
