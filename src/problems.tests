@@ -1,7 +1,9 @@
 import ./geometry { Segment }
 import ./plan { Plan }
 import ./sizes { PipeSize }
-import ./sketch { fork, inlet, main_at, main_between, manhole, outlet, point, spot_at, straight }
+import ./sketch {
+  fork, inlet, main_at, main_between, manhole, outlet, point, spot_at, straight, trunk,
+}
 
 fn found(plan: Plan) -> List<(Text, Point)> {
   find(Drain.of(plan)).map(problem => (problem.message, problem.at))
@@ -106,6 +108,18 @@ test "a shaft is as wide as its largest pipe, even to a main that has no length"
   expect found(plan) == []
   plan.mains[0].diameter = 401
   expect found(plan) == [("Main W1 doesn't clear the shaft of {name}.", at)]
+}
+
+test "a main beside a pipe needs the clearance on the plan or in height" {
+  (north, top, is_clear) =
+    each((1, 98_800, false), (1, 97_460, false), (1, 97_435, true), (2, 98_800, true))
+  plan = Plan {
+    ..trunk(),
+    mains: [main_between(point(20, north), point(80, north), metres(top), 900)],
+  }
+
+  expect verdict(plan)
+    == if is_clear { works_with("0.730") } else { ["Main W1 is too close to pipe I1-O1."] }
 }
 
 test "two pipes can cross only at different depths" {

@@ -43,6 +43,14 @@ pub fn straight() -> Plan {
   }
 }
 
+// One pipe of 1200 mm, whose crown falls from 99 m to 98.93 m. It arrives 0.73 m above its outlet.
+pub fn trunk() -> Plan {
+  Plan {
+    ..Plan.new(),
+    structures: [inlet("I1", point(0), 100, 1000, "O1"), outlet("O1", point(100), 100, 97)],
+  }
+}
+
 // Two inlets that join at a manhole. The drain arrives at 97.85 m, which is 0.35 m above its
 // outlet.
 pub fn fork() -> Plan {
