@@ -1,10 +1,11 @@
-// Whether one pipe of a drain is in the way of another, or of a shaft.
+// Whether one pipe of a drain is in the way of another, a shaft or a main.
 part proofs/clash
 
 import ./geometry { Point, Segment, Stretch, every_meeting_is_found, quick_test_misses_nothing }
 import ./grade { scaled_level, stays_under, was_over }
 import ./network { Structure }
 import ./pipe { Pipe }
+import ./plan { Main }
 
 // Wherever their routes meet, one pipe lies wholly above the other, unless they're joined there.
 pub spec fn are_apart(one: Pipe, other: Pipe) -> Bool {
@@ -45,6 +46,35 @@ pub spec fn misses_shaft(pipe: Pipe, shaft: Point, floor: Int) -> Bool {
       }
     }
   }
+}
+
+// At each place along the pipe, the two bores are the clearance apart on the plan or in height. A
+// main that meets the pipe is left out, since the pipe was laid to get past that one.
+pub spec fn passes_clear_of(pipe: Pipe, main: Main, clearance: Int) -> Bool {
+  opaque
+  pipe.route().meets(main.route) or every part: Int {
+    every main_part: Int {
+      every whole: Int {
+        is_clear_of_at(pipe, main, clearance, part, main_part, whole)
+      }
+    }
+  }
+}
+
+spec fn is_clear_of_at(
+  pipe: Pipe,
+  main: Main,
+  clearance: Int,
+  part: Int,
+  main_part: Int,
+  whole: Int,
+) -> Bool {
+  opaque
+  width = pipe.size.diameter + main.diameter + 2 * clearance
+  crown = scaled_level(pipe.crown.start, pipe.crown.end, whole, part)
+  not pipe.route().is_within_at(main.route, width, part, main_part, whole)
+    or crown <= (main.top.units - main.diameter - clearance) * whole
+    or crown >= (main.top.units + clearance + pipe.size.diameter) * whole
 }
 
 // All that these checks take for granted about a pipe.

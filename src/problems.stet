@@ -1,7 +1,7 @@
 // What keeps a drain from working.
 import ./clash {
   apart_if_far, are_apart, collision, hits_shaft, is_laid, misses_shaft, misses_shafts,
-  shaft_in_the_way,
+  passes_clear_of, shaft_in_the_way,
 }
 import ./drain { Culprit, Drain }
 import ./editing { Item }
@@ -9,7 +9,7 @@ import ./geometry { Point }
 import ./grade { Grade }
 import ./network { Structure }
 import ./pipe { Pipe, crossed_main, passed_spot }
-import ./plan { Main, Spot }
+import ./plan { Main, Plan, Spot }
 import ./units { LitresPerSecond, metres }
 
 // `at` is the place on the plan to look at. There's a culprit if the drain arrives too low.
@@ -38,6 +38,11 @@ pub fn find(drain: Drain) -> List<Problem> {
   }
 
   claim if result.is_empty() { all_miss_outlets(drain) }
+
+  // Nor if a main is too close beside a pipe.
+  claim if result.is_empty() {
+    every laid in drain.pipes { passes_mains(laid, drain.plan) }
+  }
 
   // Nor is it passed while something that was marked on a pipe counts for no pipe.
   claim if result.is_empty() {
@@ -140,6 +145,11 @@ spec fn clears_shaft(main: Main, drain: Drain, position: Int) -> Bool {
       }
     }
   }
+}
+
+spec fn passes_mains(laid: Pipe?, plan: Plan) -> Bool {
+  pipe = laid else return true
+  every main in plan.mains { passes_clear_of(pipe, main, plan.clearance.units) }
 }
 
 spec fn are_all_clear(pipes: [Pipe]) -> Bool {
