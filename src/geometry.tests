@@ -1,3 +1,5 @@
+import ./measuring { float_error, nearer_than }
+
 fn segment(east: Int, north: Int, to_east: Int, to_north: Int) -> Segment {
   Segment { from: Point { east, north }, to: Point { east: to_east, north: to_north } }
 }
@@ -150,4 +152,64 @@ fn check_strip(east: Int, north: Int) {
       }
     }
   }
+}
+
+test "a band has round ends, and its edge is outside it" {
+  expect street.within(segment(20, 3, 80, 3), 10_000) == Stretch { from: 16_000, to: 84_000 }
+  other = each(
+    segment(20, 3, 80, 3),
+    segment(50, 3, 50, 9),
+    segment(103, 0, 110, 0),
+    segment(-3, -5, -3, 5),
+  )
+  expect street.within(other, 6000) is none and street.within(other, 6001) is not none
+}
+
+test "so is the edge of the widest and longest band" {
+  far = max_coordinate
+  (route, other) = (segment(-far, 0, far, 0), segment(far, 119, -far, 119))
+  expect route.within(other, 238_000) is none
+  expect route.within(other, 238_001) == Stretch { from: 0, to: route.length() }
+}
+
+// What's found has all that's in the band, and nothing that's 2 mm outside it.
+fn check_band(route: Segment, other: Segment, width: Width) {
+  if route.from == route.to { return }
+
+  (found, length) = (route.within(other, width), F64(route.length()))
+  if nearer_than(F64(width) / 2.0 - float_error, route, other) is some((first, last)) {
+    expect found is some(stretch)
+      and F64(stretch.from) <= first * length
+      and last * length <= F64(stretch.to)
+  }
+
+  if found is some(stretch) {
+    expect nearer_than(F64(width) / 2.0 + 2.0, route, other) is some((first, last))
+      and first * length - float_error <= F64(stretch.from)
+      and F64(stretch.to) <= last * length + float_error
+  }
+}
+
+test "a segment is in a band just where a search finds" (ends: [Near; 8], width: Width) {
+  route = segment(ends[0], ends[1], ends[2], ends[3])
+  check_band(route, segment(ends[4], ends[5], ends[6], ends[7]), width % 9000)
+}
+
+test "so it is when the band is wide, or either is long" (ends: [i8; 8], width: Width) {
+  (long, other_long) = (each(0, 780), each(0, 780))
+  check_band(
+    segment(
+      ends[0] - long * ends[2],
+      ends[1] - long * ends[3],
+      (long + 1) * ends[2],
+      (long + 1) * ends[3],
+    ),
+    segment(
+      ends[4] - other_long * ends[6],
+      ends[5] - other_long * ends[7],
+      (other_long + 1) * ends[6],
+      (other_long + 1) * ends[7],
+    ),
+    width,
+  )
 }
