@@ -1,11 +1,14 @@
 // Whether one pipe of a drain is in the way of another, a shaft or a main.
 part proofs/clash
 
-import ./geometry { Point, Segment, Stretch, every_meeting_is_found, quick_test_misses_nothing }
+import ./geometry {
+  Point, Segment, Stretch, every_meeting_is_found, no_meeting_is_made_up, quick_test_misses_nothing,
+}
 import ./grade { scaled_level, stays_under, was_over }
 import ./network { Structure }
 import ./pipe { Pipe }
 import ./plan { Main }
+import ./units { Gap }
 
 // Wherever their routes meet, one pipe lies wholly above the other, unless they're joined there.
 pub spec fn are_apart(one: Pipe, other: Pipe) -> Bool {
@@ -130,4 +133,26 @@ pub fn hits_shaft(pipe: Pipe, shaft: Point, floor: Int) -> Bool {
   proof missed_if_passed_under(pipe, shaft, floor)
   along = pipe.route().meeting(Segment { from: shaft, to: shaft }) else return false
   pipe.crown_at(along.from) >= floor
+}
+
+// Returns a place on the main where it's too close beside the pipe.
+pub fn too_close_beside(pipe: Pipe, main: Main, clearance: Gap) -> Point? {
+  claim if result is none and is_laid(pipe) { passes_clear_of(pipe, main, clearance.units) }
+
+  route = pipe.route()
+  beside = try route.within(main.route, pipe.size.diameter + main.diameter + 2 * clearance.units)
+  if route.meeting(main.route) is not none {
+    proof no_meeting_is_made_up(route, main.route)
+    return none
+  }
+
+  over = main.top.units + clearance.units + pipe.size.diameter
+  under = main.top.units - main.diameter - clearance.units
+  last_over = ((pipe.crown.start - over) * pipe.length).floor_div(pipe.crown.fall())
+  first_under = ((pipe.crown.start - under) * pipe.length).ceil_div(pipe.crown.fall())
+  proof clear_if_over_or_under(pipe, main, clearance.units, beside)
+  if beside.to <= last_over or first_under <= beside.from { return none }
+
+  middle = (max(beside.from, last_over) + min(beside.to, first_under)) / 2
+  main.route.nearest_to(route.point_at(middle))
 }

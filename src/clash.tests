@@ -1,6 +1,7 @@
 import ./plan { Plan }
 import ./sizes { PipeSize }
-import ./sketch { manhole, point }
+import ./sketch { main_between, manhole, point }
+import ./units { metres }
 
 // A pipe of 300 mm whose crown starts at this level, and falls by 5 mm a metre.
 fn laid(from: Point, to: Point, start: Int) -> Pipe {
@@ -39,4 +40,18 @@ test "a pipe may pass a millimetre under a shaft, or at any height to one side" 
   (east, start, expected) = each((100, 89_249, false), (100, 89_250, true), (99, 95_000, false))
   passing = laid(point(east, 10), point(east, -10), start)
   expect (shaft_in_the_way(passing, eastward()) is not none) == expected
+}
+
+test "a main may be exactly the clearance to one side of a pipe" {
+  var main = main_between(point(20, 1), point(80, 1), 90, 1100)
+  expect too_close_beside(eastward(), main, 0.3) is none
+  main.diameter += 1
+  expect too_close_beside(eastward(), main, 0.3) == point(50, 1)
+}
+
+test "or exactly the clearance above or below it, and is shown where it isn't" {
+  (top, expected) =
+    each((91_500, none), (91_499, some(point(0, 1))), (88_901, some(point(100, 1))), (88_900, none))
+  main = main_between(point(-50, 1), point(150, 1), metres(top), 1200)
+  expect too_close_beside(eastward(), main, 0.3) == expected
 }

@@ -135,6 +135,7 @@ test "a crossing that its pipe has left is still a problem in the next run, and 
   Stdin.after(1s, "eq")
   expect main() == 0
   expect Fs.files["elm-schedule.csv"].starts_with(
-    "\u{feff}DO NOT BUILD,Crossing W1 is no longer on any pipe."
+    "\u{feff}DO NOT BUILD,Main W1 is too close to pipe I1-M1.\r\n"
+      + "DO NOT BUILD,Crossing W1 is no longer on any pipe."
   )
 }

@@ -1,7 +1,7 @@
 // What keeps a drain from working.
 import ./clash {
   apart_if_far, are_apart, collision, hits_shaft, is_laid, misses_shaft, misses_shafts,
-  passes_clear_of, shaft_in_the_way,
+  passes_clear_of, shaft_in_the_way, too_close_beside,
 }
 import ./drain { Culprit, Drain }
 import ./editing { Item }
@@ -76,6 +76,7 @@ pub fn find(drain: Drain) -> List<Problem> {
   low_arrivals(drain)
     + overloads(drain)
     + mains_at_shafts(drain)
+    + mains_beside_pipes(drain)
     + clashes(drain)
     + dead_ends(drain)
     + stray_crossings(drain)
@@ -185,6 +186,17 @@ spec fn is_passed(spot: Spot, pipes: [Pipe?]) -> Bool {
   pipes.any(laid => laid is some(pipe) and pipe.spots.any(passed => passed.spot == spot))
 }
 
+// The checks for clashes hold only for a pipe that falls along its whole route.
+proof fn all_are_laid(drain: Drain) {
+  claim every laid in drain.pipes {
+    if laid is some(pipe) { is_laid(pipe) }
+  }
+
+  prove every laid in drain.pipes {
+    if laid is some(pipe) { pipe.follows(drain.plan) and pipe.falls_enough() }
+  }
+}
+
 fn low_arrivals(drain: Drain) -> List<Problem> {
   claim result.size == drain.pipes.count(pipe => arrives_low(pipe))
   claim every problem in result { problem.culprit is not none }
@@ -283,6 +295,27 @@ fn mains_at_shafts(drain: Drain) -> List<Problem> {
   problems
 }
 
+fn mains_beside_pipes(drain: Drain) -> List<Problem> {
+  claim every problem in result { problem.culprit is none }
+  claim if result.is_empty() {
+    every laid in drain.pipes { passes_mains(laid, drain.plan) }
+  }
+
+  var problems = List<Problem>()
+  proof all_are_laid(drain)
+  for laid in drain.pipes {
+    pipe = laid else continue
+    for index, main in drain.plan.mains {
+      if too_close_beside(pipe, main, drain.plan.clearance) is some(at) {
+        message = "Main {main.name} is too close to pipe {pipe.name()}."
+        problems.push(Problem { message, at, mark: :main(index) })
+      }
+    }
+  }
+
+  problems
+}
+
 fn clashes(drain: Drain) -> List<Problem> {
   claim every problem in result { problem.culprit is none }
   claim if result.is_empty() {
@@ -298,12 +331,7 @@ fn pipes_through_outlets(drain: Drain) -> List<Problem> {
   claim if result.is_empty() { all_miss_outlets(drain) }
 
   var problems = List<Problem>()
-
-  // The check of a shaft holds only for a pipe that falls along its whole route.
-  prove every laid in drain.pipes {
-    if laid is some(pipe) { is_laid(pipe) }
-  }
-
+  proof all_are_laid(drain)
   for structure in drain.plan.structures {
     :outlet(invert) = structure.kind else continue
     for laid in drain.pipes {
@@ -323,7 +351,7 @@ fn collisions(drain: Drain) -> List<Problem> {
   var problems = List<Problem>()
   pipes = drain.pipes.filter_map(pipe => pipe)
   routes = pipes.map(pipe => pipe.route())
-  prove every pipe in pipes { is_laid(pipe) }
+  prove every pipe in pipes { is_laid(pipe) } by { all_are_laid(drain) }
   for later, route in routes {
     for earlier in 0..later {
       invariant if problems.is_empty() {

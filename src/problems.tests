@@ -104,7 +104,7 @@ test "a shaft is as wide as its largest pipe, even to a main that has no length"
   plan.structures[0].kind = :outlet(90)
   plan.structures[3].kind = :inlet(5000)
   (name, at) = each(("I2", point(100, 52)), ("O1", point(202)))
-  plan.mains = [main_between(at, at, 100, 400)]
+  plan.mains = [main_between(at, at, 101, 400)]
   expect found(plan) == []
   plan.mains[0].diameter = 401
   expect found(plan) == [("Main W1 doesn't clear the shaft of {name}.", at)]
@@ -120,6 +120,24 @@ test "a main beside a pipe needs the clearance on the plan or in height" {
 
   expect verdict(plan)
     == if is_clear { works_with("0.730") } else { ["Main W1 is too close to pipe I1-O1."] }
+}
+
+test "a main's problems at shafts come first, then those beside pipes, and then the pipes' own" {
+  var plan = Plan { ..trunk(), mains: [main_between(point(20, 1), point(100, 1), 98.8, 900)] }
+  plan.structures.push(outlet("O2", point(10), 100, 97))
+  expect verdict(plan) == [
+    "Main W1 doesn't clear the shaft of O1.",
+    "Main W1 is too close to pipe I1-O1.",
+    "Pipe I1-O1 runs through the shaft of O2.",
+  ]
+  expect Drain.of(plan).pipes[0] == Drain.of(trunk()).pipes[0]
+}
+
+test "a main that meets a pipe is judged there alone" {
+  var plan = Plan { ..trunk(), mains: [main_between(point(20), point(80, 1), 97.486, 900)] }
+  expect verdict(plan) == works_with("0.730")
+  plan.mains[0].route.from.north = 1
+  expect verdict(plan) == ["Main W1 is too close to pipe I1-O1."]
 }
 
 test "two pipes can cross only at different depths" {

@@ -178,3 +178,33 @@ proof fn missed_if_passed_under(pipe: Pipe, shaft: Point, floor: Int) {
     }
   }
 }
+
+proof fn clear_if_over_or_under(pipe: Pipe, main: Main, clearance: Int, beside: Stretch) {
+  spec width = pipe.size.diameter + main.diameter + 2 * clearance
+
+  require pipe.route().has_all_within(beside, main.route, width)
+
+  spec over = main.top.units + clearance + pipe.size.diameter
+  spec under = main.top.units - main.diameter - clearance
+  spec is_clear = scaled_level(pipe.crown.start, pipe.crown.end, pipe.length, beside.to)
+      >= over * pipe.length
+    or scaled_level(pipe.crown.start, pipe.crown.end, pipe.length, beside.from)
+      <= under * pipe.length
+  claim if is_laid(pipe) and is_clear { passes_clear_of(pipe, main, clearance) }
+
+  if not (is_laid(pipe) and is_clear) { return }
+  prove pipe.length > 0
+  prove every part: Int {
+    every main_part: Int {
+      every whole: Int {
+        is_clear_of_at(pipe, main, clearance, part, main_part, whole)
+      }
+    }
+  } by {
+    if pipe.route().is_within_at(main.route, width, part, main_part, whole) {
+      prove whole > 0 and beside.includes(pipe.length, part, whole)
+      was_over(pipe.crown, pipe.length, beside.to, over, part, whole)
+      stays_under(pipe.crown, pipe.length, beside.from, under, part, whole)
+    }
+  }
+}

@@ -180,7 +180,7 @@ test "an outlet splits no pipe, and stays at the cursor" {
 
 fn Desk.problems(self) -> List<Text> { @app.document.design.problems.map(each => each.message) }
 
-// W1 is marked at east 80, and then M1 is moved 4 m north.
+// W1 is marked at east 80, and then M1 is moved 4 m north. The pipe misses W1's end by 0.2 m.
 fn Desk.with_crossing_left_behind() -> Desk {
   var desk = Desk.new(straight())
   _ = desk.press("Llllw\r98.6\r200\rll\r\t\t\t4\r")
@@ -189,15 +189,19 @@ fn Desk.with_crossing_left_behind() -> Desk {
 
 test "a crossing that its pipe has left is a problem, which follows undo and redo" {
   var desk = Desk.with_crossing_left_behind()
-  expect desk.press("").contains("Crossing W1 is no longer on any pipe.")
+  left_behind: List<Text> = [
+    "Main W1 is too close to pipe I1-M1.",
+    "Crossing W1 is no longer on any pipe.",
+  ]
+  expect desk.press("").contains("{left_behind[0]} (+1 more)") and desk.problems() == left_behind
   expect desk.press("u")
     .contains("Arrives 0.428 m below outlet O1 because of the crossing of main W1.")
-  expect desk.press("r").contains("Crossing W1 is no longer on any pipe.")
+  expect desk.press("r").contains("{left_behind[0]} (+1 more)") and desk.problems() == left_behind
 }
 
 test "that problem goes when the crossing is on a pipe again, or is removed" {
   var desk = Desk.with_crossing_left_behind()
-  expect desk.press("!").contains("1 of 1: Crossing W1") and desk.app.viewport.cursor == point(80)
+  expect desk.press("!!").contains("2 of 2: Crossing W1") and desk.app.viewport.cursor == point(80)
   expect desk.press("x").contains("The drain works, and arrives with 0.118 m to spare.")
   _ = desk.press("u\r\t\t\t\t\t\t10\r")
   expect desk.problems() == ["Arrives 0.430 m below outlet O1 because of the crossing of main W1."]
@@ -345,6 +349,26 @@ test "at a problem, x removes the mark that it names" (
   desk.app.viewport.zoom_out(zoom)
   desk.app.problems_visited = 0
   expect desk.problems()[0].contains("Elm")
+  _ = desk.press("!x")
+  expect desk.app.plan() == without
+}
+
+test "at a main that's too close, x removes that main" (
+  clutter: List<Clutter>,
+  ends: [Clutter; 2],
+  zoom: ZoomSteps,
+  visited: u8,
+) {
+  var plan = cluttered(clutter)
+  plan.structures[2].kind = :outlet(90)
+  without = copy plan
+  plan.mains.push(Main { ..main_between(ends[0].at(), ends[1].at(), 99, 3000), name: "Elm" })
+  var desk = Desk.new(plan, 40, 10)
+  if desk.problems().is_empty() { return }
+
+  desk.app.viewport.zoom_out(-9)
+  desk.app.viewport.zoom_out(zoom)
+  desk.app.problems_visited = visited
   _ = desk.press("!x")
   expect desk.app.plan() == without
 }
