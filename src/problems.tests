@@ -164,6 +164,17 @@ test "a pipe can pass under a shaft but not through it" {
   expect found(plan) == []
 }
 
+test "a pipe can't graze a shaft" {
+  var plan = straight()
+  plan.structures.append([
+    inlet("I2", point(-1, -20), 100, 500, "O2"),
+    outlet("O2", point(-1, 20), 100, 97),
+  ])
+  expect found(plan) == [("Pipe I2-O2 runs through the shaft of I1.", point(0))]
+  plan.structures[3].kind = :inlet(400)
+  expect verdict(plan) == works_with("0.120")
+}
+
 test "a pipe can't pass between an outlet's floor and the pipe that drops into it" {
   var plan = with_high_pipe(fork(), point(200, 10), point(200, -10))
   plan.structures[4].ground = 98.7
