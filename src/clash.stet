@@ -51,6 +51,18 @@ pub spec fn misses_shaft(pipe: Pipe, shaft: Point, floor: Int) -> Bool {
   }
 }
 
+// Wherever the pipe overlaps a shaft that it doesn't join, it's under the floor.
+pub spec fn passes_under(pipe: Pipe, shaft: Point, width: Int, floor: Int) -> Bool {
+  opaque
+  ends_at(pipe, shaft) or every part: Int {
+    every whole: Int {
+      if pipe.route().is_in_circle_at(shaft, width + pipe.size.diameter, part, whole) {
+        scaled_level(pipe.crown.start, pipe.crown.end, whole, part) <= floor * whole
+      }
+    }
+  }
+}
+
 // At each place along the pipe, the two bores are the clearance apart on the plan or in height. A
 // main that meets the pipe is left out, since the pipe was laid to get past that one.
 pub spec fn passes_clear_of(pipe: Pipe, main: Main, clearance: Int) -> Bool {

@@ -1,7 +1,7 @@
 // What keeps a drain from working.
 import ./clash {
   apart_if_far, are_apart, collision, hits_shaft, is_laid, misses_shaft, misses_shafts,
-  passes_clear_of, shaft_in_the_way, too_close_beside,
+  passes_clear_of, passes_under, shaft_in_the_way, too_close_beside,
 }
 import ./drain { Culprit, Drain }
 import ./editing { Item }
@@ -38,6 +38,9 @@ pub fn find(drain: Drain) -> List<Problem> {
   }
 
   claim if result.is_empty() { all_miss_outlets(drain) }
+  claim if result.is_empty() {
+    every i in 0..drain.pipes.size { pipes_clear_shaft(drain, i) }
+  }
 
   // Nor if a main is too close beside a pipe.
   claim if result.is_empty() {
@@ -145,6 +148,24 @@ spec fn clears_shaft(main: Main, drain: Drain, position: Int) -> Bool {
         level - main.top.units >= clearance
       }
     }
+  }
+}
+
+spec fn pipes_clear_shaft(drain: Drain, position: Int) -> Bool {
+  opaque
+  structure = drain.network.structures.get(position) else return true
+  every width: Int {
+    every level: Int {
+      if drain.has_shaft_width(position, width) and drain.goes_down_to(position, level) {
+        all_pass_under(drain.pipes, structure.at, width, level)
+      }
+    }
+  }
+}
+
+spec fn all_pass_under(pipes: [Pipe?], shaft: Point, width: Int, floor: Int) -> Bool {
+  every laid in pipes {
+    if laid is some(pipe) { passes_under(pipe, shaft, width, floor) }
   }
 }
 
