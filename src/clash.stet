@@ -2,13 +2,13 @@
 part proofs/clash
 
 import ./geometry {
-  Point, Segment, Stretch, every_meeting_is_found, no_meeting_is_made_up, quick_test_misses_nothing,
+  Point, Segment, Stretch, boxes_miss_nothing, every_meeting_is_found, no_meeting_is_made_up,
 }
 import ./grade { scaled_level, stays_under, was_over }
 import ./network { Structure }
 import ./pipe { Pipe }
 import ./plan { Main }
-import ./units { Gap }
+import ./units { Diameter, Gap }
 
 // Wherever their routes meet, one pipe lies wholly above the other, unless they're joined there.
 pub spec fn are_apart(one: Pipe, other: Pipe) -> Bool {
@@ -34,21 +34,10 @@ spec fn are_apart_at(one: Pipe, other: Pipe, part: Int, other_part: Int, whole: 
 
 spec fn ends_at(pipe: Pipe, place: Point) -> Bool { pipe.from.at == place or pipe.to.at == place }
 
-// The pipe misses the shafts at the other one's ends, as far as they go down for that pipe.
+// The pipe misses the shafts at the other one's ends, as deep and as wide as that one needs them.
 pub spec fn misses_shafts(pipe: Pipe, other: Pipe) -> Bool {
-  misses_shaft(pipe, other.from.at, other.crown.start - other.size.diameter)
-    and misses_shaft(pipe, other.to.at, other.crown.end - other.size.diameter)
-}
-
-pub spec fn misses_shaft(pipe: Pipe, shaft: Point, floor: Int) -> Bool {
-  opaque
-  ends_at(pipe, shaft) or every part: Int {
-    every whole: Int {
-      if pipe.route().is_at(shaft, part, whole) {
-        scaled_level(pipe.crown.start, pipe.crown.end, whole, part) <= floor * whole
-      }
-    }
-  }
+  passes_under(pipe, other.from.at, other.shaft_width(), other.crown.start - other.size.diameter)
+    and passes_under(pipe, other.to.at, other.shaft_width(), other.crown.end - other.size.diameter)
 }
 
 // Wherever the pipe overlaps a shaft that it doesn't join, it's under the floor.
@@ -130,21 +119,28 @@ fn is_above(upper: Pipe, on_upper: Stretch, lower: Pipe, on_lower: Stretch) -> B
   is_clear
 }
 
-// Returns an end of the other pipe whose shaft this one runs through.
-pub fn shaft_in_the_way(pipe: Pipe, other: Pipe) -> read Structure? {
-  claim if result is none and is_laid(pipe) { misses_shafts(pipe, other) }
+// Returns the ends of the other pipe whose shafts this one runs through.
+pub fn shafts_in_the_way(pipe: Pipe, other: Pipe) -> List<Structure> {
+  claim if result.is_empty() and is_laid(pipe) { misses_shafts(pipe, other) }
 
-  if hits_shaft(pipe, other.from.at, other.start_invert()) { return other.from }
-  if hits_shaft(pipe, other.to.at, other.end_invert()) { other.to } else { none }
+  var shafts = List<Structure>()
+  width = other.shaft_width()
+  if hits_shaft(pipe, other.from.at, width, other.start_invert()) { shafts.push(other.from) }
+  if hits_shaft(pipe, other.to.at, width, other.end_invert()) { shafts.push(other.to) }
+  shafts
 }
 
-pub fn hits_shaft(pipe: Pipe, shaft: Point, floor: Int) -> Bool {
-  claim if not result and is_laid(pipe) { misses_shaft(pipe, shaft, floor) }
+pub fn hits_shaft(pipe: Pipe, shaft: Point, width: Diameter, floor: Int) -> Bool {
+  claim if not result and is_laid(pipe) { passes_under(pipe, shaft, width, floor) }
 
   if shaft == pipe.from.at or shaft == pipe.to.at { return false }
-  proof missed_if_passed_under(pipe, shaft, floor)
-  along = pipe.route().meeting(Segment { from: shaft, to: shaft }) else return false
-  pipe.crown_at(along.from) >= floor
+  overlap = pipe.route().in_circle(shaft, width + pipe.size.diameter) else return false
+  proof under_if_it_enters_under(pipe, shaft, width, floor, overlap)
+  if pipe.crown_at(overlap.from) > floor { return true }
+
+  // Nor may it touch the floor under the shaft's very middle.
+  pipe.route().meeting(Segment { from: shaft, to: shaft }) is some(middle)
+    and pipe.crown_at(middle.from) >= floor
 }
 
 // Returns a place on the main where it's too close beside the pipe.

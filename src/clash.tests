@@ -1,3 +1,4 @@
+import ./grade { Grade }
 import ./plan { Plan }
 import ./sizes { PipeSize }
 import ./sketch { main_between, manhole, point }
@@ -36,10 +37,23 @@ test "pipes on one line have to be apart all the way" {
   expect not collides(laid(point(90), point(10), 90_651))
 }
 
-test "a pipe may pass a millimetre under a shaft, or at any height to one side" {
-  (east, start, expected) = each((100, 89_249, false), (100, 89_250, true), (99, 95_000, false))
+test "a pipe may pass just under a shaft's edge, or at any height to one side" {
+  (east, start, expected) =
+    each((100, 89_246, false), (100, 89_247, true), (100, 89_250, true), (99, 95_000, false))
   passing = laid(point(east, 10), point(east, -10), start)
-  expect (shaft_in_the_way(passing, eastward()) is not none) == expected
+  expect shafts_in_the_way(passing, eastward()) == if expected { [eastward().to] } else { [] }
+}
+
+test "a pipe that only grazes a shaft may be level with its floor" {
+  grazing = laid(point(101), point(120), 89_200)
+  expect not hits_shaft(grazing, point(100), 1701, 89_200)
+  expect hits_shaft(grazing, point(100), 1701, 89_199)
+  expect not hits_shaft(grazing, point(100), 1700, 89_199)
+}
+
+test "but a pipe may not touch the floor at its very middle" {
+  flat = Pipe { ..eastward(), crown: Grade { start: 90_000, end: 89_999 } }
+  expect hits_shaft(flat, point(50), 1200, 90_000) and not hits_shaft(flat, point(50), 1200, 90_001)
 }
 
 test "a main may be exactly the clearance to one side of a pipe" {

@@ -67,18 +67,8 @@ fn Segment.stretch(self, from: Int, to: Int, whole: Int) -> Stretch {
   }
 }
 
-// A quick test of whether the boxes around two segments overlap.
-pub fn Segment.may_meet(self, other: Segment) -> Bool {
-  ranges_overlap(@from.east, @to.east, other.from.east, other.to.east)
-    and ranges_overlap(@from.north, @to.north, other.from.north, other.to.north)
-}
-
-fn ranges_overlap(from: Int, to: Int, other_from: Int, other_to: Int) -> Bool {
-  min(from, to) <= max(other_from, other_to) and min(other_from, other_to) <= max(from, to)
-}
-
 pub fn Segment.contains(self, point: Point) -> Bool {
-  @side_of(point) == 0 and @may_meet(Segment { from: point, to: point })
+  @meeting(Segment { from: point, to: point }) is not none
 }
 
 // Returns the part of this segment that the other one crosses, touches or runs along.

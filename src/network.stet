@@ -48,7 +48,10 @@ pub spec fn follows_names(next: [Size?], structures: [Structure]) -> Bool {
 
 spec fn is_link(link: Size?, from: Structure, structures: [Structure]) -> Bool {
   below = link else return from.drains_to is none
-  below < structures.size and from.drains_to is some(name) and name == structures[below].name
+  below < structures.size
+    and from.kind is not :outlet(_)
+    and from.drains_to is some(name)
+    and name == structures[below].name
 }
 
 pub spec fn leads_onward(next: [Size?]) -> Bool {

@@ -1,16 +1,18 @@
 // What keeps a drain from working.
+part proofs/problems
+
 import ./clash {
-  apart_if_far, are_apart, collision, hits_shaft, is_laid, misses_shaft, misses_shafts,
-  passes_clear_of, passes_under, shaft_in_the_way, too_close_beside,
+  apart_if_far, are_apart, collision, hits_shaft, is_laid, misses_shafts, passes_clear_of,
+  passes_under, shafts_in_the_way, too_close_beside, under_any_higher_floor,
 }
-import ./drain { Culprit, Drain }
+import ./drain { Culprit, Drain, shaft_suits_the_pipe_that_leaves }
 import ./editing { Item }
 import ./geometry { Point }
 import ./grade { Grade }
 import ./network { Structure }
 import ./pipe { Pipe, crossed_main, passed_spot }
 import ./plan { Main, Plan, Spot }
-import ./units { LitresPerSecond, metres }
+import ./units { Diameter, LitresPerSecond, metres }
 
 // `at` is the place on the plan to look at. There's a culprit if the drain arrives too low.
 // `mark` is the main or the spot level to put right, if it's about one.
@@ -37,7 +39,6 @@ pub fn find(drain: Drain) -> List<Problem> {
     every i in 0..drain.pipes.size { mains_clear_shaft(drain, i) }
   }
 
-  claim if result.is_empty() { all_miss_outlets(drain) }
   claim if result.is_empty() {
     every i in 0..drain.pipes.size { pipes_clear_shaft(drain, i) }
   }
@@ -184,38 +185,12 @@ spec fn are_clear(one: Pipe, other: Pipe) -> Bool {
   are_apart(one, other) and misses_shafts(one, other) and misses_shafts(other, one)
 }
 
-// An outlet's shaft goes down to its fixed floor, whether or not a pipe reaches it.
-spec fn all_miss_outlets(drain: Drain) -> Bool {
-  every structure in drain.plan.structures {
-    every laid in drain.pipes { misses_outlet(laid, structure) }
-  }
-}
-
-spec fn misses_outlet(laid: Pipe?, structure: Structure) -> Bool {
-  if laid is some(pipe) and structure.kind is :outlet(invert) {
-    misses_shaft(pipe, structure.at, invert.units)
-  } else {
-    true
-  }
-}
-
 spec fn is_crossed(main: Main, pipes: [Pipe?]) -> Bool {
   pipes.any(laid => laid is some(pipe) and pipe.crossings.any(crossing => crossing.main == main))
 }
 
 spec fn is_passed(spot: Spot, pipes: [Pipe?]) -> Bool {
   pipes.any(laid => laid is some(pipe) and pipe.spots.any(passed => passed.spot == spot))
-}
-
-// The checks for clashes hold only for a pipe that falls along its whole route.
-proof fn all_are_laid(drain: Drain) {
-  claim every laid in drain.pipes {
-    if laid is some(pipe) { is_laid(pipe) }
-  }
-
-  prove every laid in drain.pipes {
-    if laid is some(pipe) { pipe.follows(drain.plan) and pipe.falls_enough() }
-  }
 }
 
 fn low_arrivals(drain: Drain) -> List<Problem> {
@@ -339,26 +314,48 @@ fn mains_beside_pipes(drain: Drain) -> List<Problem> {
 
 fn clashes(drain: Drain) -> List<Problem> {
   claim every problem in result { problem.culprit is none }
+  claim if result.is_empty() { are_all_clear(drain.pipes.filter_map(pipe => pipe)) }
   claim if result.is_empty() {
-    are_all_clear(drain.pipes.filter_map(pipe => pipe)) and all_miss_outlets(drain)
+    every i in 0..drain.pipes.size { pipes_clear_shaft(drain, i) }
   }
 
   between_pipes = collisions(drain)
-  between_pipes + pipes_through_outlets(drain).filter(problem => not between_pipes.has(problem))
+  proof shafts_go_with_the_pipes_that_leave(drain)
+  between_pipes + pipes_through_ends(drain).filter(problem => not between_pipes.has(problem))
 }
 
-fn pipes_through_outlets(drain: Drain) -> List<Problem> {
+// At the end of a drain, the shaft may be deeper or wider than any one of its pipes needs.
+fn pipes_through_ends(drain: Drain) -> List<Problem> {
   claim every problem in result { problem.culprit is none }
-  claim if result.is_empty() { all_miss_outlets(drain) }
+  claim if result.is_empty() {
+    every i in 0..drain.pipes.size { drain.pipes[i] is not none or pipes_clear_shaft(drain, i) }
+  }
+
+  var problems = List<Problem>()
+  for position, structure in drain.network.structures {
+    invariant if problems.is_empty() {
+      every i in 0..position { drain.pipes[i] is not none or pipes_clear_shaft(drain, i) }
+    }
+
+    if drain.pipes[position] is not none { continue }
+    floor = drain.invert(position) else continue
+    width = drain.shaft_width(position)
+    proof clear_if_under_the_floor(drain, position, width, floor)
+    problems.append(pipes_through(drain, structure, width, floor))
+  }
+
+  problems
+}
+
+fn pipes_through(drain: Drain, shaft: Structure, width: Diameter, floor: Int) -> List<Problem> {
+  claim every problem in result { problem.culprit is none }
+  claim if result.is_empty() { all_pass_under(drain.pipes, shaft.at, width, floor) }
 
   var problems = List<Problem>()
   proof all_are_laid(drain)
-  for structure in drain.plan.structures {
-    :outlet(invert) = structure.kind else continue
-    for laid in drain.pipes {
-      if laid is some(pipe) and hits_shaft(pipe, structure.at, invert.units) {
-        problems.push(through_shaft(pipe, structure))
-      }
+  for laid in drain.pipes {
+    if laid is some(pipe) and hits_shaft(pipe, shaft.at, width, floor) {
+      problems.push(through_shaft(pipe, shaft))
     }
   }
 
@@ -372,6 +369,7 @@ fn collisions(drain: Drain) -> List<Problem> {
   var problems = List<Problem>()
   pipes = drain.pipes.filter_map(pipe => pipe)
   routes = pipes.map(pipe => pipe.route())
+  widths = pipes.map(pipe => pipe.shaft_width())
   prove every pipe in pipes { is_laid(pipe) } by { all_are_laid(drain) }
   for later, route in routes {
     for earlier in 0..later {
@@ -380,7 +378,7 @@ fn collisions(drain: Drain) -> List<Problem> {
       }
 
       proof apart_if_far(pipes[earlier], pipes[later])
-      if route.may_meet(routes[earlier]) {
+      if routes[earlier].may_be_within(route, widths[earlier] + widths[later]) {
         add_clashes(edit problems, pipes[earlier], pipes[later])
       }
     }
@@ -397,18 +395,32 @@ fn add_clashes(edit problems: List<Problem>, one: Pipe, other: Pipe) {
   claim problems.size >= old problems.size
   claim if problems.is_empty() and is_laid(one) and is_laid(other) { are_clear(one, other) }
 
-  if collision(one, other) is some(at) {
+  place = collision(one, other)
+  if place is some(at) {
     message = "Pipes {one.name()} and {other.name()} run into each other."
-    return problems.push(Problem { message, at })
+    problems.push(Problem { message, at })
   }
 
-  // A shaft is found once for each of its own pipes.
-  if shaft_in_the_way(one, other) is some(shaft) {
-    _ = problems.push_unique(through_shaft(one, shaft))
+  add_shafts(edit problems, one, other, place is not none)
+  add_shafts(edit problems, other, one, place is not none)
+}
+
+fn add_shafts(edit problems: List<Problem>, pipe: Pipe, other: Pipe, have_collided: Bool) {
+  claim if (old problems).all(problem => problem.culprit is none) {
+    every problem in problems { problem.culprit is none }
   }
 
-  if shaft_in_the_way(other, one) is some(shaft) {
-    _ = problems.push_unique(through_shaft(other, shaft))
+  claim problems.size >= old problems.size
+  claim if problems.is_empty() and is_laid(pipe) and not have_collided {
+    misses_shafts(pipe, other)
+  }
+
+  for shaft in shafts_in_the_way(pipe, other) {
+    // Running into the other pipe at the very middle of its shaft is one problem, and not two.
+    if have_collided and pipe.route().contains(shaft.at) { continue }
+
+    // A shaft is found once for each of its own pipes.
+    _ = problems.push_unique(through_shaft(pipe, shaft))
   }
 }
 

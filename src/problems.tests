@@ -175,6 +175,20 @@ test "a pipe can't graze a shaft" {
   expect verdict(plan) == works_with("0.120")
 }
 
+test "a pipe that runs into another is told of its shaft too, unless that's where they meet" {
+  (east, count) = each((0, 1), (1, 2))
+  var plan = straight()
+  plan.structures.append([
+    inlet("I2", point(east, -20), 100, 500, "O2"),
+    outlet("O2", point(east, 20), 100, 97),
+  ])
+  both: List<Text> = [
+    "Pipes I1-M1 and I2-O2 run into each other.",
+    "Pipe I2-O2 runs through the shaft of I1.",
+  ]
+  expect verdict(plan) == both[..count]
+}
+
 test "a pipe can't pass between an outlet's floor and the pipe that drops into it" {
   var plan = with_high_pipe(fork(), point(200, 10), point(200, -10))
   plan.structures[4].ground = 98.7
@@ -186,7 +200,11 @@ test "a pipe can pass under an outlet that no pipe reaches, but not through it" 
   var plan = fork()
   plan.structures.push(outlet("O2", point(150), 100, 97))
   expect found(plan) == [("Pipe M1-O1 runs through the shaft of O2.", point(150))]
-  plan.structures[4].kind = :outlet(98.431)
+
+  // The crown is at 98.430 under the shaft's middle, and just over 98.432 where they first overlap.
+  plan.structures[4].kind = each(:outlet(98.431), :outlet(98.432))
+  expect found(plan) == [("Pipe M1-O1 runs through the shaft of O2.", point(150))]
+  plan.structures[4].kind = :outlet(98.433)
   expect found(plan) == []
 }
 

@@ -20,17 +20,17 @@ spec fn lies_between(
 }
 
 pub proof fn apart_if_far(one: Pipe, other: Pipe) {
-  claim if not other.route().may_meet(one.route()) {
+  spec width = one.shaft_width() + other.shaft_width()
+  claim if not one.route().may_be_within(other.route(), width) {
     are_apart(one, other) and misses_shafts(one, other) and misses_shafts(other, one)
   }
 
-  if other.route().may_meet(one.route()) { return }
+  if one.route().may_be_within(other.route(), width) { return }
 
-  // The ends of each lie outside the box around the other.
-  missed_if_far(one, other.from.at)
-  missed_if_far(one, other.to.at)
-  missed_if_far(other, one.from.at)
-  missed_if_far(other, one.to.at)
+  // The shafts of each lie outside the box around the other.
+  missed_if_far(one, other)
+  missed_if_far(other, one)
+  boxes_miss_nothing(one.route(), other.route(), width)
   prove every part: Int {
     every other_part: Int {
       every whole: Int {
@@ -38,15 +38,35 @@ pub proof fn apart_if_far(one: Pipe, other: Pipe) {
       }
     }
   } by {
-    quick_test_misses_nothing(one.route(), other.route(), part, other_part, whole)
+    prove not one.route().is_within_at(other.route(), width, part, other_part, whole)
+    prove if whole > 0 { width * whole * (width * whole) > 0 }
   }
 }
 
-proof fn missed_if_far(pipe: Pipe, shaft: Point) {
-  require not pipe.route().may_meet(Segment { from: shaft, to: shaft })
-  claim every part: Int {
-    every whole: Int { not pipe.route().is_at(shaft, part, whole) }
-  }
+proof fn missed_if_far(pipe: Pipe, other: Pipe) {
+  spec width = other.shaft_width() + pipe.size.diameter
+
+  require not pipe.route().may_be_within(other.route(), width)
+
+  claim misses_shafts(pipe, other)
+
+  one_missed_if_far(
+    pipe,
+    other.from.at,
+    other.shaft_width(),
+    other.crown.start - other.size.diameter,
+  )
+  one_missed_if_far(pipe, other.to.at, other.shaft_width(), other.crown.end - other.size.diameter)
+}
+
+proof fn one_missed_if_far(pipe: Pipe, shaft: Point, width: Diameter, floor: Int) {
+  spec place = Segment { from: shaft, to: shaft }
+
+  require not pipe.route().may_be_within(place, width + pipe.size.diameter)
+
+  claim passes_under(pipe, shaft, width, floor)
+
+  boxes_miss_nothing(pipe.route(), place, width + pipe.size.diameter)
 }
 
 proof fn apart_unless_they_meet(one: Pipe, other: Pipe) {
@@ -153,29 +173,49 @@ proof fn above_all_along(
   }
 }
 
-proof fn missed_if_passed_under(pipe: Pipe, shaft: Point, floor: Int) {
-  spec place = Segment { from: shaft, to: shaft }
-  spec is_under = pipe.from.at != pipe.to.at
-    and if pipe.route().meeting(place) is some(along) {
-      scaled_level(pipe.crown.start, pipe.crown.end, pipe.length, along.from) <= floor * pipe.length
-    } else {
-      true
-    }
+proof fn under_if_it_enters_under(
+  pipe: Pipe,
+  shaft: Point,
+  width: Int,
+  floor: Int,
+  overlap: Stretch,
+) {
+  spec both = width + pipe.size.diameter
 
-  claim if is_laid(pipe) and is_under { misses_shaft(pipe, shaft, floor) }
+  require every part: Int {
+    every whole: Int {
+      if pipe.route().is_in_circle_at(shaft, both, part, whole) {
+        pipe.route().has_found(overlap, part, whole)
+      }
+    }
+  }
+
+  spec is_under =
+    scaled_level(pipe.crown.start, pipe.crown.end, pipe.length, overlap.from) <= floor * pipe.length
+  claim if is_laid(pipe) and is_under { passes_under(pipe, shaft, width, floor) }
 
   if not (is_laid(pipe) and is_under) { return }
+  prove pipe.length > 0
   prove every part: Int {
     every whole: Int {
-      if pipe.route().is_at(shaft, part, whole) {
+      if pipe.route().is_in_circle_at(shaft, both, part, whole) {
         scaled_level(pipe.crown.start, pipe.crown.end, whole, part) <= floor * whole
       }
     }
   } by {
-    every_meeting_is_found(pipe.route(), place, part, 0, whole)
-    if pipe.route().meeting(place) is some(along) {
-      stays_under(pipe.crown, pipe.length, along.from, floor, part, whole)
-    }
+    prove whole > 0 and overlap.includes(pipe.length, part, whole)
+    stays_under(pipe.crown, pipe.length, overlap.from, floor, part, whole)
+  }
+}
+
+pub proof fn under_any_higher_floor(pipe: Pipe, shaft: Point, width: Int, floor: Int, higher: Int) {
+  require passes_under(pipe, shaft, width, floor) and higher >= floor
+  claim passes_under(pipe, shaft, width, higher)
+
+  prove every whole: Int {
+    if whole > 0 { floor * whole <= higher * whole }
+  } by {
+    mul_monotonic(floor, higher, whole)
   }
 }
 

@@ -70,6 +70,26 @@ pub proof fn marks_that_count_are_on_the_pipe(drain: Drain, pipe: Pipe) {
   }
 }
 
+pub proof fn shaft_suits_the_pipe_that_leaves(drain: Drain, position: Int, pipe: Pipe) {
+  require drain.pipes.get(position) == some(some(pipe))
+  claim drain.network.structures.get(position) == some(pipe.from)
+  claim every width: Int {
+    if drain.has_shaft_width(position, width) { width == pipe.shaft_width() }
+  }
+
+  spec invert = pipe.crown.start - pipe.size.diameter
+  claim every level: Int {
+    if drain.goes_down_to(position, level) { level >= invert }
+  }
+
+  prove pipe.from.kind is not :outlet(_)
+  prove every i in 0..drain.pipes.size {
+    if drain.network.next[i] == position and drain.pipes[i] is some(feeder) {
+      feeder.crown.end - feeder.size.diameter >= invert
+    }
+  }
+}
+
 // The rules that other depths are held to are ones that the drain's own depths keep.
 pub proof fn own_depths_keep_the_rules(drain: Drain, crowns: List<Grade>) {
   require crowns.size == drain.pipes.size

@@ -242,35 +242,3 @@ proof fn lies_on_line(route: Segment, point: Point) {
   claim route.scaled_east(route.progress(point), all) == point.east * all
   claim route.scaled_north(route.progress(point), all) == point.north * all
 }
-
-pub proof fn quick_test_misses_nothing(
-  route: Segment,
-  other: Segment,
-  part: Int,
-  other_part: Int,
-  whole: Int,
-) {
-  require route.meets_at(other, part, other_part, whole)
-  claim route.may_meet(other) and other.may_meet(route)
-
-  ranges_share(
-    route.from.east, route.to.east, other.from.east, other.to.east, part, other_part, whole,
-  )
-  ranges_share(
-    route.from.north, route.to.north, other.from.north, other.to.north, part, other_part, whole,
-  )
-}
-
-proof fn ranges_share(
-  from: Int,
-  to: Int,
-  near: Int,
-  far: Int,
-  part: Int,
-  other_part: Int,
-  whole: Int,
-) {
-  require is_fraction(part, whole) and is_fraction(other_part, whole)
-  require from * (whole - part) + to * part == near * (whole - other_part) + far * other_part
-  claim min(from, to) <= max(near, far) and min(near, far) <= max(from, to)
-}
