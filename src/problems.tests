@@ -149,6 +149,21 @@ test "two pipes can cross only at different depths" {
   expect found(plan) == []
 }
 
+test "two pipes side by side can't overlap" {
+  var plan = trunk()
+  plan.structures.append([
+    inlet("I2", point(20, 1), 100, 1000, "O2"),
+    outlet("O2", point(80, 1), 100, 97),
+  ])
+  expect verdict(plan) == [
+    "Pipes I1-O1 and I2-O2 run into each other.",
+    "Pipe I1-O1 runs through the shaft of I2.",
+    "Pipe I1-O1 runs through the shaft of O2.",
+  ]
+  (plan.structures[2].at, plan.structures[3].at) = (point(20, 2), point(80, 2))
+  expect verdict(plan) == works_with("0.730")
+}
+
 // A second drain, whose one pipe passes well above the fork's.
 fn with_high_pipe(take plan: Plan, from: Point, to: Point) -> Plan {
   plan.structures.append([inlet("I3", from, 100.8, 1, "O2"), outlet("O2", to, 100.8, 99)])
