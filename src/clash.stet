@@ -32,6 +32,39 @@ spec fn are_apart_at(one: Pipe, other: Pipe, part: Int, other_part: Int, whole: 
     or other_crown - other.size.diameter * whole >= crown
 }
 
+// Unless their routes meet, some level lies between the stretches that overlap on the plan.
+pub spec fn are_apart_side_by_side(one: Pipe, other: Pipe) -> Bool {
+  opaque
+  one.route().meets(other.route())
+    or any level: Int { separates(level, one, other) or separates(level, other, one) }
+}
+
+spec fn separates(level: Int, upper: Pipe, lower: Pipe) -> Bool {
+  opaque
+  every part: Int {
+    every lower_part: Int {
+      every whole: Int { separates_at(level, upper, lower, part, lower_part, whole) }
+    }
+  }
+}
+
+spec fn separates_at(
+  level: Int,
+  upper: Pipe,
+  lower: Pipe,
+  part: Int,
+  lower_part: Int,
+  whole: Int,
+) -> Bool {
+  opaque
+  width = upper.size.diameter + lower.size.diameter
+  if not upper.route().is_within_at(lower.route(), width, part, lower_part, whole) { return true }
+
+  scaled_level(upper.crown.start, upper.crown.end, whole, part)
+      >= (level + upper.size.diameter) * whole
+    and scaled_level(lower.crown.start, lower.crown.end, whole, lower_part) <= level * whole
+}
+
 spec fn ends_at(pipe: Pipe, place: Point) -> Bool { pipe.from.at == place or pipe.to.at == place }
 
 // The pipe misses the shafts at the other one's ends, as deep and as wide as that one needs them.

@@ -2,8 +2,8 @@
 part proofs/problems
 
 import ./clash {
-  apart_if_far, are_apart, collision, hits_shaft, is_laid, misses_shafts, passes_clear_of,
-  passes_under, shafts_in_the_way, too_close_beside, under_any_higher_floor,
+  apart_if_far, are_apart, are_apart_side_by_side, collision, hits_shaft, is_laid, misses_shafts,
+  passes_clear_of, passes_under, shafts_in_the_way, too_close_beside, under_any_higher_floor,
 }
 import ./drain { Culprit, Drain, shaft_suits_the_pipe_that_leaves }
 import ./editing { Item }
@@ -182,7 +182,10 @@ spec fn are_all_clear(pipes: [Pipe]) -> Bool {
 }
 
 spec fn are_clear(one: Pipe, other: Pipe) -> Bool {
-  are_apart(one, other) and misses_shafts(one, other) and misses_shafts(other, one)
+  are_apart(one, other)
+    and are_apart_side_by_side(one, other)
+    and misses_shafts(one, other)
+    and misses_shafts(other, one)
 }
 
 spec fn is_crossed(main: Main, pipes: [Pipe?]) -> Bool {
