@@ -1,10 +1,10 @@
 # Notes
 
 ## Open questions
-- **How wide a berth do mains, pipes and shafts need on the plan?** It's taken that only centre
-  lines count, since no width of a shaft or sideways clearance is entered. So "The drain works" with
-  a 900 mm main 1 m beside a 1200 mm pipe at the same level, though their bores overlap, and with a
-  main 0.1 m from the middle of a manhole.
+- **Should two shafts that overlap be a problem?** It's taken that they shouldn't, since the rules
+  on widths don't name that pair. So two 1.2 m shafts may stand 1 m apart if their pipes are small.
+- **Should a very short pipe excuse its neighbours?** It's taken that it shouldn't. After 1 m of
+  1200 mm pipe, the next one overlaps the first shaft, which it doesn't join, and that's a problem.
 - **Should a spot level count for a pipe that stops short of it?** It's taken that it shouldn't. So
   a ditch 1.4 m from a manhole, on the outside of a bend, counts for neither pipe. That's a problem
   only if it was placed on a pipe.
@@ -23,13 +23,14 @@
 7. My drawing is never lost or overwritten without my being told.
 8. I'm never told that the drain works while a crossing or spot level that I marked on a pipe counts
    for no pipe.
+9. I'm never told that the drain works while a main, a pipe or a shaft is closer to another than
+   "Room between things" in README.md allows.
 
 ## Other rules
 - Units are metric. Levels are to the millimetre, flows to 0.1 L/s, and places to the metre, within
   100 km of the origin. A figure that's finer or out of range is refused, and never rounded.
 - A new plan has 1 m of cover, 0.3 m of clearance, and a sample table of concrete pipes.
-- Cover and clearance are measured to the pipe's bore, so they have to allow for its wall. Clearance
-  is vertical, and is measured where the centre lines meet.
+- Cover and clearance are measured to the pipe's bore, so they have to allow for its wall.
 - Cover is needed right up to the outlet, whose ground level is the top of the bank.
 - The ground runs straight between structures, except at a spot level within 3 m of the pipe.
 - Each length of water main is straight and level.
@@ -40,9 +41,10 @@
 - The table gives a diameter, a capacity and a least slope for each size. Only the flow chooses a
   size. A pipe is never made larger to get a flatter slope, and gets no credit for being steeper.
 - A flow that no size carries gets the largest size, and is reported as a problem.
-- A main or a pipe that runs through a structure's shaft is a problem, and so are two pipes that run
-  into each other. The program doesn't change depths to avoid these, so two pipes that cross at the
-  least cover are a problem until one is rerouted. A pipe may pass under a shaft's floor.
+- Two pipes that cross at the least cover are a problem until one is rerouted.
+- Pipes that cross may not touch, and nor may a pipe touch a shaft's floor under its very middle.
+- A pipe that runs into another at the very middle of an inlet or a manhole isn't also listed as
+  running through that shaft, unless it's found there by way of another pipe or the drain ends there.
 - Two pipes along one line are a problem unless the lowest part of one there is above the highest of
   the other, even if they're parallel and 0.4 m apart.
 - An outlet that no pipe reaches isn't a problem, though it has a shaft to keep clear of. One that's

@@ -2,7 +2,8 @@
 part proofs/clash
 
 import ./geometry {
-  Point, Segment, Stretch, boxes_miss_nothing, every_meeting_is_found, no_meeting_is_made_up,
+  Point, Segment, Stretch, boxes_miss_nothing, every_meeting_is_found, is_within_both_ways,
+  no_meeting_is_made_up,
 }
 import ./grade { scaled_level, stays_under, was_over }
 import ./network { Structure }
@@ -121,10 +122,13 @@ pub spec fn is_laid(pipe: Pipe) -> Bool {
 }
 
 pub fn collision(one: Pipe, other: Pipe) -> Point? {
-  claim if result is none and is_laid(one) and is_laid(other) { are_apart(one, other) }
+  claim if result is none and is_laid(one) and is_laid(other) {
+    are_apart(one, other) and are_apart_side_by_side(one, other)
+  }
 
   proof apart_unless_they_meet(one, other)
-  on_one = try one.route().meeting(other.route())
+  on_one = one.route().meeting(other.route()) else return overlap_side_by_side(one, other)
+  proof no_meeting_is_made_up(one.route(), other.route())
   on_other = try other.route().meeting(one.route())
   are_joined = [one.from.at, one.to.at].any(end => end == other.from.at or end == other.to.at)
   proof apart_if_only_joined(one, other, on_one)
@@ -150,6 +154,42 @@ fn is_above(upper: Pipe, on_upper: Stretch, lower: Pipe, on_lower: Stretch) -> B
   }
 
   is_clear
+}
+
+fn overlap_side_by_side(one: Pipe, other: Pipe) -> Point? {
+  claim if result is none and is_laid(one) and is_laid(other) { are_apart_side_by_side(one, other) }
+
+  width = one.size.diameter + other.size.diameter
+  proof apart_unless_they_overlap(one, other)
+  on_one = try one.route().within(other.route(), width)
+  on_other = try other.route().within(one.route(), width)
+  if stays_over(one, on_one, other, on_other) or stays_over(other, on_other, one, on_one) {
+    return none
+  }
+
+  one.route().point_at((on_one.from + on_one.to) / 2)
+}
+
+// Unlike two pipes that cross, these may be exactly level, floor to crown.
+fn stays_over(upper: Pipe, on_upper: Stretch, lower: Pipe, on_lower: Stretch) -> Bool {
+  proved require are_overlaps(upper, on_upper, lower, on_lower)
+  claim if result and is_laid(upper) and is_laid(lower) {
+    any level: Int { separates(level, upper, lower) }
+  }
+
+  highest = lower.crown_at(on_lower.from)
+  proof separates_all_along(highest, upper, on_upper, lower, on_lower)
+  on_upper.to <= last_over(upper, highest)
+}
+
+// How far along its line the pipe's floor stays at or above a level.
+fn last_over(pipe: Pipe, level: Int) -> Int {
+  ((pipe.start_invert() - level) * pipe.length).floor_div(pipe.crown.fall())
+}
+
+// How far along its line the pipe's crown has come down to a level.
+fn first_under(pipe: Pipe, level: Int) -> Int {
+  ((pipe.crown.start - level) * pipe.length).ceil_div(pipe.crown.fall())
 }
 
 // Returns the ends of the other pipe whose shafts this one runs through.
@@ -187,13 +227,11 @@ pub fn too_close_beside(pipe: Pipe, main: Main, clearance: Gap) -> Point? {
     return none
   }
 
-  over = main.top.units + clearance.units + pipe.size.diameter
-  under = main.top.units - main.diameter - clearance.units
-  last_over = ((pipe.crown.start - over) * pipe.length).floor_div(pipe.crown.fall())
-  first_under = ((pipe.crown.start - under) * pipe.length).ceil_div(pipe.crown.fall())
+  from = last_over(pipe, main.top.units + clearance.units)
+  to = first_under(pipe, main.top.units - main.diameter - clearance.units)
   proof clear_if_over_or_under(pipe, main, clearance.units, beside)
-  if beside.to <= last_over or first_under <= beside.from { return none }
+  if beside.to <= from or to <= beside.from { return none }
 
-  middle = (max(beside.from, last_over) + min(beside.to, first_under)) / 2
+  middle = (max(beside.from, from) + min(beside.to, to)) / 2
   main.route.nearest_to(route.point_at(middle))
 }

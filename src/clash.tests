@@ -69,3 +69,25 @@ test "or exactly the clearance above or below it, and is shown where it isn't" {
   main = main_between(point(-50, 1), point(150, 1), metres(top), 1200)
   expect too_close_beside(eastward(), main, 0.3) == expected
 }
+
+test "pipes side by side may touch, on the plan or in height" {
+  (diameter, start, expected) = each(
+    (1700, 90_000, false),
+    (1701, 90_000, true),
+    (1701, 89_201, true),
+    (1701, 89_200, false),
+    (1701, 92_200, true),
+    (1701, 92_201, false),
+  )
+  var beside = laid(point(0, 1), point(100, 1), start)
+  beside.size.diameter = diameter
+  expect collides(beside) == expected
+}
+
+test "only the stretches that overlap are compared" {
+  // They overlap from 0.75 m before the second pipe, where the first one's crown is at 89.754.
+  (start, expected) = each((92_208, false), (92_207, true))
+  var beside = laid(point(50, 1), point(200, 1), start)
+  beside.size.diameter = 2200
+  expect collides(beside) == expected
+}

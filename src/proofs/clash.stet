@@ -22,7 +22,10 @@ spec fn lies_between(
 pub proof fn apart_if_far(one: Pipe, other: Pipe) {
   spec width = one.shaft_width() + other.shaft_width()
   claim if not one.route().may_be_within(other.route(), width) {
-    are_apart(one, other) and misses_shafts(one, other) and misses_shafts(other, one)
+    are_apart(one, other)
+      and are_apart_side_by_side(one, other)
+      and misses_shafts(one, other)
+      and misses_shafts(other, one)
   }
 
   if one.route().may_be_within(other.route(), width) { return }
@@ -30,6 +33,10 @@ pub proof fn apart_if_far(one: Pipe, other: Pipe) {
   // The shafts of each lie outside the box around the other.
   missed_if_far(one, other)
   missed_if_far(other, one)
+
+  boxes_miss_nothing(one.route(), other.route(), one.size.diameter + other.size.diameter)
+  apart_unless_they_overlap(one, other)
+
   boxes_miss_nothing(one.route(), other.route(), width)
   prove every part: Int {
     every other_part: Int {
@@ -170,6 +177,54 @@ proof fn above_all_along(
   } by {
     stays_under(lower.crown, lower.length, on_lower.from, level, lower_part, whole)
     was_over(upper.crown, upper.length, on_upper.to, level + upper.size.diameter, part, whole)
+  }
+}
+
+spec fn are_overlaps(one: Pipe, on_one: Stretch, other: Pipe, on_other: Stretch) -> Bool {
+  width = one.size.diameter + other.size.diameter
+  one.route().has_all_within(on_one, other.route(), width)
+    and other.route().has_all_within(on_other, one.route(), width)
+}
+
+proof fn apart_unless_they_overlap(one: Pipe, other: Pipe) {
+  spec width = one.size.diameter + other.size.diameter
+  claim if one.route().has_all_within(none, other.route(), width)
+      or other.route().has_all_within(none, one.route(), width) {
+    are_apart_side_by_side(one, other)
+  }
+
+  if one.route().has_all_within(none, other.route(), width) { prove separates(0, one, other) }
+  if other.route().has_all_within(none, one.route(), width) { prove separates(0, other, one) }
+}
+
+proof fn separates_all_along(
+  level: Int,
+  upper: Pipe,
+  on_upper: Stretch,
+  lower: Pipe,
+  on_lower: Stretch,
+) {
+  require are_overlaps(upper, on_upper, lower, on_lower)
+
+  spec is_between =
+    is_laid(upper) and is_laid(lower) and lies_between(level, upper, on_upper, lower, on_lower)
+  claim if is_between { separates(level, upper, lower) }
+
+  if not is_between { return }
+  prove upper.length > 0 and lower.length > 0
+  width = upper.size.diameter + lower.size.diameter
+  prove every part: Int {
+    every lower_part: Int {
+      every whole: Int { separates_at(level, upper, lower, part, lower_part, whole) }
+    }
+  } by {
+    if upper.route().is_within_at(lower.route(), width, part, lower_part, whole) {
+      is_within_both_ways(upper.route(), lower.route(), width, part, lower_part, whole)
+      prove whole > 0 and on_upper.includes(upper.length, part, whole)
+      prove on_lower.includes(lower.length, lower_part, whole)
+      stays_under(lower.crown, lower.length, on_lower.from, level, lower_part, whole)
+      was_over(upper.crown, upper.length, on_upper.to, level + upper.size.diameter, part, whole)
+    }
   }
 }
 

@@ -34,6 +34,18 @@ spec fn scaled(start: Int, end: Int, part: Int, whole: Int) -> Int {
   start * (whole - part) + end * part
 }
 
+pub proof fn is_within_both_ways(
+  route: Segment,
+  other: Segment,
+  width: Int,
+  part: Int,
+  other_part: Int,
+  whole: Int,
+) {
+  require route.is_within_at(other, width, part, other_part, whole)
+  claim other.is_within_at(route, width, other_part, part, whole)
+}
+
 pub proof fn boxes_miss_nothing(route: Segment, other: Segment, width: Width) {
   claim route.may_be_within(other, width) or route.has_all_within(none, other, width)
 
