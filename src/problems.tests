@@ -39,6 +39,21 @@ test "so is a ditch" {
     == [("Arrives 1.080 m below outlet O1 because of the low spot at G1.", point(150))]
 }
 
+test "a ditch just outside a bend counts" {
+  var plan = Plan { ..straight(), spots: [Spot { name: "G1", at: point(101, -1), ground: 98.5 }] }
+  plan.structures[2].at = point(100, 100)
+  expect found(plan)
+    == [("Arrives 0.940 m below outlet O1 because of the low spot at G1.", point(100))]
+  plan.spots[0].at = point(103, -1)
+  expect verdict(plan) == works_with("0.120")
+}
+
+test "so does one 3 m behind an inlet, but not the stream bed past an outlet" {
+  expect verdict(Plan { ..straight(), spots: [spot_at("G1", -3, 99.5)] })
+    == ["Arrives 0.380 m below outlet O1 because of the low spot at G1."]
+  expect verdict(Plan { ..straight(), spots: [spot_at("G1", 202, 97)] }) == works_with("0.120")
+}
+
 test "each pipe that arrives too low has its own culprit, placed on its route" {
   plan = Plan {
     ..Plan.new(),
