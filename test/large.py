@@ -118,8 +118,10 @@ for index in range(COUNT - 1, 0, -1):
     head, foot = complex(*upper["at"].values()), complex(*lower["at"].values())
     for spot in plan["spots"]:
         place = (complex(*spot["at"].values()) - head) / (foot - head)
-        if 0 <= place.real <= 1 and abs(place.imag) * length <= 3:
-            crown = start + (end - start) * place.real + height
+        nearest = min(max(place.real, 0), 1)
+        is_stream_bed = lower["name"] == "S0" and place.real > 1
+        if abs(place - nearest) * length <= 3 + EPSILON and not is_stream_bed:
+            crown = start + (end - start) * nearest + height
             assert crown + COVER <= spot["ground"] + EPSILON, (pipe, spot)
             spots_passed += 1
 

@@ -30,7 +30,15 @@ pub proof fn no_pipe_hits_a_main(
   }
 }
 
-// Wherever a pipe passes within 3 m of any spot level on the plan, it has its cover.
+spec fn is_past_outlet(spot: Spot, pipe: Pipe) -> Bool {
+  (from, to) = (pipe.from.at, pipe.to.at)
+  ahead = (spot.at.east - to.east) * (to.east - from.east)
+    + (spot.at.north - to.north) * (to.north - from.north)
+  pipe.to.kind is :outlet(_) and ahead > 0
+}
+
+// A pipe that comes within 3 m of any spot level on the plan has its cover at the nearest place,
+// unless that spot level is past its outlet.
 pub proof fn no_pipe_is_bare_at_a_spot(
   drain: Drain,
   pipe: Pipe,
@@ -39,7 +47,7 @@ pub proof fn no_pipe_is_bare_at_a_spot(
   whole: Int,
 ) {
   require drain.pipes.has(pipe) and drain.plan.spots.has(spot)
-  require pipe.route().passes_at(spot.at, 3000, part, whole)
+  require pipe.route().passes_at(spot.at, 3000, part, whole) and not is_past_outlet(spot, pipe)
 
   spec crown = pipe.crown.start * (whole - part) + pipe.crown.end * part
   claim spot.ground.units * whole - crown >= drain.plan.cover.units * whole
@@ -58,6 +66,7 @@ pub proof fn marks_that_count_are_on_the_pipe(drain: Drain, pipe: Pipe) {
   require drain.pipes.has(pipe)
   claim every crossing in pipe.crossings { pipe.route().meets(crossing.main.route) }
   claim every passed in pipe.spots { pipe.route().passes(passed.spot.at, 3003) }
+  claim every passed in pipe.spots { not is_past_outlet(passed.spot, pipe) }
 
   prove pipe.follows(drain.plan)
 

@@ -10,13 +10,14 @@ pub spec fn Segment.meets_at(self, other: Segment, part: Int, other_part: Int, w
     and @scaled_north(part, whole) == other.scaled_north(other_part, whole)
 }
 
-// Whether a point is straight to one side of the place that's `part / whole` of the way along, and
-// at most `reach` millimetres from it.
+// Whether the place that's `part / whole` of the way along is the nearest one to a point, and at
+// most `reach` millimetres from it. The point is straight to one side of it, unless it's an end.
 pub spec fn Segment.passes_at(self, point: Point, reach: Int, part: Int, whole: Int) -> Bool {
   east = point.east * whole - @scaled_east(part, whole)
   north = point.north * whole - @scaled_north(part, whole)
+  ahead = east * (@to.east - @from.east) + north * (@to.north - @from.north)
   is_fraction(part, whole)
-    and east * (@to.east - @from.east) + north * (@to.north - @from.north) == 0
+    and (ahead == 0 or (ahead < 0 and part == 0) or (ahead > 0 and part == whole))
     and (square(east) + square(north)) * 1_000_000 <= square(reach * whole)
 }
 
