@@ -5,16 +5,14 @@
   on widths don't name that pair. So two 1.2 m shafts may stand 1 m apart if their pipes are small.
 - **Should a very short pipe excuse its neighbours?** It's taken that it shouldn't. After 1 m of
   1200 mm pipe, the next one overlaps the first shaft, which it doesn't join, and that's a problem.
-- **Should a spot level count for a pipe that stops short of it?** It's taken that it shouldn't. So
-  a ditch 1.4 m from a manhole, on the outside of a bend, counts for neither pipe. That's a problem
-  only if it was placed on a pipe.
 
 ## Rules that must always hold
 1. Every pipe falls toward the outlet, at least as steeply as my table asks, and water never has to
    step up in a manhole.
 2. Sizes never shrink downstream, and each is the smallest in my table that carries the flow.
 3. Each pipe's flow is exactly the sum of the inlets above it.
-4. Every pipe has its soil cover, and keeps clear of every water main that it crosses.
+4. Every pipe has its soil cover, at its ends and at each spot level that counts for it, and keeps
+   clear of every water main that it crosses.
 5. If the drain would arrive below its outlet, I'm shown the crossing or low spot responsible, and
    I'm never told so when other depths would have brought the same pipes in high enough. Those
    depths join crown to crown or with a drop, since floor to floor would back water up the smaller
@@ -32,7 +30,9 @@
 - A new plan has 1 m of cover, 0.3 m of clearance, and a sample table of concrete pipes.
 - Cover and clearance are measured to the pipe's bore, so they have to allow for its wall.
 - Cover is needed right up to the outlet, whose ground level is the top of the bank.
-- The ground runs straight between structures, except at a spot level within 3 m of the pipe.
+- The ground runs straight between structures, except at a spot level that counts for the pipe.
+- A spot level that's straight to one side of an outlet counts. One past it may still count for
+  another pipe.
 - Each length of water main is straight and level.
 - Pipes join crown to crown, or with a drop. There's no greatest slope, drop or depth.
 - Pipes lie as high as they can. The drain may arrive above its outlet, and the height to spare is

@@ -1,7 +1,7 @@
 // Changes to a plan. One that tangles the drain is refused later, when the drain is worked out.
 import ./geometry { Point, Segment }
 import ./network { Kind, Name, Structure }
-import ./plan { Main, Plan, Spot, Street, spot_reach }
+import ./plan { Main, Plan, Spot, Street, place_of_spot }
 
 // In metres.
 const half_short_main = 3
@@ -65,7 +65,9 @@ pub fn pipe_at(plan: Plan, point: Point, reach: Int) -> (Size, Segment)? {
 
 // Whether a spot level here would count for some pipe.
 pub fn is_by_a_pipe(plan: Plan, at: Point) -> Bool {
-  pipe_routes(plan).any(route => route is some(line) and line.passing(at, spot_reach) is not none)
+  kinds = Map.of(plan.structures, structure => (structure.at, structure.kind))
+  pipe_routes(plan)
+    .any(route => route is some(line) and place_of_spot(at, line, kinds[line.to]) is not none)
 }
 
 fn free_name(prefix: Str, names: [Text]) -> Name {

@@ -94,15 +94,23 @@ fn Segment.overlap(self, other: Segment) -> Stretch? {
   if from <= to { @stretch(from, to, whole) } else { none }
 }
 
-// Returns where the segment passes a point that's at most `reach` metres to one side of it.
+// Returns the place on the segment that's nearest to a point, if that's within `reach` metres.
 pub fn Segment.passing(self, point: Point, reach: Reach) -> Stretch? {
   require @from != @to
   claim never panics
 
   (progress, whole) = (@progress(point), @progress(@to))
-  is_near = @side_of(point).abs() * 1000 <= reach * @length()
-  if is_near and 0 <= progress <= whole { @stretch(progress, progress, whole) } else { none }
+  nearest = progress.clamp(0, whole)
+  is_near = if progress == nearest {
+    @side_of(point).abs() * 1000 <= reach * @length()
+  } else {
+    @distance_to(point) <= reach * 1000
+  }
+
+  if is_near { @stretch(nearest, nearest, whole) } else { none }
 }
+
+pub fn Segment.stops_short_of(self, point: Point) -> Bool { @progress(point) > @progress(@to) }
 
 // The distance from a point to the nearest part of the segment.
 pub fn Segment.distance_to(self, point: Point) -> Int {

@@ -35,10 +35,11 @@ test "the longest segments cross without overflow" {
   expect meeting == Stretch { from: 141_421_356, to: 141_421_357 }
 }
 
-test "a segment passes only the points that are beside it" {
+test "a segment passes only the points that are in reach" {
   expect street.passing(Point { east: 30, north: -2 }, 2) == Stretch { from: 30_000, to: 30_000 }
   expect street.passing(Point { east: 30, north: 3 }, 2) is none
-  expect street.passing(Point { east: 101, north: 0 }, 2) is none
+  expect street.passing(Point { east: 101, north: 0 }, 2) == Stretch { from: 100_000, to: 100_000 }
+  expect street.passing(Point { east: 102, north: 1 }, 2) is none
 }
 
 test "the distance to a segment is to its side or its nearer end" {
@@ -125,7 +126,7 @@ test "so do two in a block that's stretched across the plan" (
   )
 }
 
-test "a segment at any slant passes the points in a strip 3 m to each side" {
+test "a segment at any slant passes the points within 3 m of its side or its ends" {
   for east in -7..=7 {
     for north in -7..=7 {
       if (east, north) != (0, 0) { check_strip(east, north) }
@@ -143,10 +144,10 @@ fn check_strip(east: Int, north: Int) {
       along = F64(x) * angle.cos() + F64(y) * angle.sin()
       aside = F64(y) * angle.cos() - F64(x) * angle.sin()
       found = route.passing(route.from.moved(x, y), 3)
-      expect (found is not none)
-        == (-slack <= along <= length + slack and aside.abs() <= 3.0 + slack)
+      nearest = along.clamp(0.0, length)
+      expect (found is not none) == (aside.hypot(along - nearest) <= 3.0 + slack)
       if found is some(stretch) {
-        exact = F64(route.length()) * along / length
+        exact = F64(route.length()) * nearest / length
         expect F64(stretch.from) == (exact + slack).floor()
           and F64(stretch.to) == (exact - slack).ceil()
       }

@@ -82,7 +82,7 @@ pub spec fn Pipe.follows(self, plan: Plan) -> Bool {
   opaque
   @length == @route().length()
     and plan.has_crossings(@route(), @crossings)
-    and plan.has_spots_along(@route(), @spots)
+    and plan.has_spots_along(@route(), @to.kind, @spots)
 }
 
 pub spec fn Pipe.falls_enough(self) -> Bool {
@@ -176,7 +176,7 @@ pub fn Pipe.lay(
   claim result.from == from and result.to == to and result.size == size
   claim if incoming is some(crown) { result.crown.start <= crown }
   claim result.length == result.route().length()
-  claim result.spots == plan.spots_along(result.route())
+  claim result.spots == plan.spots_along(result.route(), to.kind)
   claim result.crossings == plan.crossings(result.route())
   claim result.follows(plan)
   claim result.falls_enough()
@@ -193,7 +193,7 @@ pub fn Pipe.lay(
 
   route = Segment { from: from.at, to: to.at }
   length = route.length()
-  spots = plan.spots_along(route)
+  spots = plan.spots_along(route, to.kind)
   crossings = plan.crossings(route)
 
   // These two lists are in step.

@@ -1,11 +1,11 @@
 // All that the engineer has drawn and entered. Nothing here is worked out.
 import json { Json }
 import ./geometry { Point, Segment, Stretch }
-import ./network { Name, Structure }
+import ./network { Kind, Name, Structure }
 import ./sizes { SizeTable }
 import ./units { Diameter, Gap, Level }
 
-// A spot level counts for each pipe that passes within this many metres of it.
+// A spot level counts for each pipe that comes within this many metres of it.
 pub const spot_reach = 3
 
 // A straight, level length of water main.
@@ -28,6 +28,14 @@ pub data Spot {
   ground: Level,
   // It was placed on a pipe, so it's a problem whenever it counts for none.
   needs_pipe: Bool = false,
+}
+
+// Returns where a spot level counts on a pipe's route, which ends at a structure of the kind `end`.
+// What's past an outlet is the stream bed.
+pub fn place_of_spot(at: Point, route: Segment, end: Kind) -> Stretch? {
+  require route.from != route.to
+
+  if end is :outlet(_) and route.stops_short_of(at) { none } else { route.passing(at, spot_reach) }
 }
 
 // Streets are only a backdrop to draw on.
@@ -72,13 +80,13 @@ pub spec fn Plan.has_crossings(self, route: Segment, found: [Crossing]) -> Bool 
     }
 }
 
-pub spec fn Plan.has_spots_along(self, route: Segment, found: [PassedSpot]) -> Bool {
+pub spec fn Plan.has_spots_along(self, route: Segment, end: Kind, found: [PassedSpot]) -> Bool {
   route.from != route.to
     and every spot in @spots {
-      if route.passing(spot.at, spot_reach) is some(along) { found.has(PassedSpot { spot, along }) }
+      if place_of_spot(spot.at, route, end) is some(along) { found.has(PassedSpot { spot, along }) }
     }
     and every passed in found {
-      @spots.has(passed.spot) and route.passing(passed.spot.at, spot_reach) == passed.along
+      @spots.has(passed.spot) and place_of_spot(passed.spot.at, route, end) == passed.along
     }
 }
 
@@ -92,11 +100,11 @@ pub fn Plan.crossings(self, route: Segment) -> List<Crossing> {
     .sorted_by(crossing => crossing.along.from)
 }
 
-pub fn Plan.spots_along(self, route: Segment) -> List<PassedSpot> {
+pub fn Plan.spots_along(self, route: Segment, end: Kind) -> List<PassedSpot> {
   require route.from != route.to
-  claim @has_spots_along(route, result)
+  claim @has_spots_along(route, end, result)
 
   @spots
-    .filter_map(spot => route.passing(spot.at, spot_reach).map(along => PassedSpot { spot, along }))
+    .filter_map(spot => place_of_spot(spot.at, route, end).map(along => PassedSpot { spot, along }))
     .sorted_by(passed => passed.along.from)
 }

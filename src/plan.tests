@@ -18,6 +18,15 @@ test "so are spot levels, and both of two that are in one place" {
     spots: [0, 30, -1, 100, 101, 30].map(east => spot_at("G{east}", east, 99)),
   }
 
-  expect plan.spots_along(westward).map(passed => (passed.spot.name, passed.along.from))
-    == [("G100", 0), ("G30", 70_000), ("G30", 70_000), ("G0", 100_000)]
+  on_bank: List<(Name, Size)> = [
+    ("G100", 0),
+    ("G101", 0),
+    ("G30", 70_000),
+    ("G30", 70_000),
+    ("G0", 100_000),
+  ]
+  expect plan.spots_along(westward, :outlet(0)).map(passed => (passed.spot.name, passed.along.from))
+    == on_bank
+  expect plan.spots_along(westward, :manhole).map(passed => (passed.spot.name, passed.along.from))
+    == on_bank + [("G-1", 100_000)]
 }

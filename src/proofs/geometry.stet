@@ -147,10 +147,39 @@ pub proof fn every_point_in_reach_is_found(
   east = point.east * whole - route.scaled_east(part, whole)
   north = point.north * whole - route.scaled_north(part, whole)
   (run_east, run_north) = (route.to.east - route.from.east, route.to.north - route.from.north)
-  rounds_outward(route.length(), progress, progress, all, part, whole)
-  is_in_reach(run_east, run_north, east, north, side, reach, whole)
-  is_near(side, reach, all, route.length())
-  prove route.passing(point, reach) == route.stretch(progress, progress, all)
+  ahead = east * run_east + north * run_north
+  prove all > 0 and ahead == progress * whole - all * part
+  scaling_keeps_order(progress, 0, whole)
+  scaling_keeps_order(progress, all, whole)
+  if ahead == 0 {
+    mul_monotonic(part, whole, all)
+    prove 0 <= progress <= all
+    rounds_outward(route.length(), progress, progress, all, part, whole)
+    is_in_reach(run_east, run_north, east, north, side, reach, whole)
+    is_near(side, reach, all, route.length())
+    prove route.passing(point, reach) == route.stretch(progress, progress, all)
+  } else if ahead < 0 {
+    end_is_in_reach(route.from, point, east, north, 1000 * reach, whole)
+    prove route.passing(point, reach) == route.stretch(0, 0, all)
+  } else {
+    end_is_in_reach(route.to, point, east, north, 1000 * reach, whole)
+    rounds_outward(route.length(), all, all, all, part, whole)
+    prove route.passing(point, reach) == route.stretch(all, all, all)
+  }
+}
+
+proof fn end_is_in_reach(end: Point, point: Point, east: Int, north: Int, reach: Int, whole: Int) {
+  require east == (point.east - end.east) * whole and north == (point.north - end.north) * whole
+  require whole > 0
+    and reach >= 0
+    and (square(east) + square(north)) * 1_000_000 <= square(reach * whole)
+  claim end.distance_to(point) <= reach
+
+  exact = (square(point.east - end.east) + square(point.north - end.north)) * 1_000_000
+  prove square(whole) > 0
+  scaling_keeps_order(exact, square(reach), square(whole))
+  prove exact <= square(reach)
+  if end.distance_to(point) > 0 { is_nearer_zero(end.distance_to(point) - 1, reach) }
 }
 
 proof fn is_in_reach(
@@ -220,6 +249,15 @@ pub proof fn no_point_out_of_reach_is_found(route: Segment, point: Point, reach:
   claim route.passes(point, 1001 * reach)
 
   (side, progress, all) = (route.side_of(point), route.progress(point), route.progress(route.to))
+  if not 0 <= progress <= all {
+    (end, part) = if progress < 0 { (route.from, 0) } else { (route.to, 1) }
+    distance = end.distance_to(point)
+    prove all > 0 and distance <= 1001 * reach
+    product_grows(distance, distance, 1001 * reach, 1001 * reach)
+    prove route.passes_at(point, 1001 * reach, part, 1)
+    return
+  }
+
   east = point.east * all - route.scaled_east(progress, all)
   north = point.north * all - route.scaled_north(progress, all)
   prove square(east) + square(north) == square(side) * all

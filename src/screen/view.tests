@@ -245,6 +245,13 @@ test "a new spot level needs a pipe if it counts for one where its form puts it"
     == if needs_pipe { ["Spot level G1 is no longer on any pipe."] } else { [] }
 }
 
+test "so does one that's off a pipe's end, unless that's its outlet" {
+  (east, needs_pipe) = each((-4, false), (-3, true), (200, true), (201, false))
+  var desk = Desk.new(straight())
+  expect desk.press("g100\t\t{east}\r").contains("The drain works")
+  expect desk.app.plan().spots == [Spot { name: "G1", at: point(east), ground: 100, needs_pipe }]
+}
+
 test "a main that was drawn across a pipe may be left behind" {
   var desk = Desk.new(straight())
   expect desk.press("Lllljwkk\r98.6\r200\r").contains("because of the crossing of main W1.")
