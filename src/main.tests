@@ -111,6 +111,23 @@ test "whatever fails, the file is whole, and a change is saved or printed" {
   }
 }
 
+test "quitting says so if the old plan was put back after the last save" {
+  run_as_written()
+  io.save("elm.json", plan_file.contents(straight()))
+  Stdin.after(1s, "g100\r")
+  Stdin.after(3s, "q")
+  (code, _) = tasks.all(
+    () => main(),
+    () => {
+      _ = tasks.sleep(2s)
+      io.save("elm.json", plan_file.contents(straight()))
+    },
+  )
+  expect code == 1 and Stdout.out.contains(`"name": "G1"`)
+  expect Log.lines.any(line => line.contains("has changed"))
+  expect Fs.files["elm.json"] == plan_file.contents(straight())
+}
+
 test "e exports the schedule" {
   run_as_written()
   Stdin.after(1s, "{inlet_to_outlet}eq")
