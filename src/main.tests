@@ -1,4 +1,5 @@
 // These tests run the real main on a fake terminal. Time is simulated, so waiting takes no time.
+import file_changes
 import sockets { FakeSignals }
 import system { FakeDisk, FakeEnv, FakeLog, FakeStdin, FakeStdout }
 import tasks
@@ -126,6 +127,64 @@ test "quitting says so if the old plan was put back after the last save" {
   expect code == 1 and Stdout.out.contains(`"name": "G1"`)
   expect Log.lines.any(line => line.contains("has changed"))
   expect Fs.files["elm.json"] == plan_file.contents(straight())
+}
+
+type Meddling = nothing | replace | empty | delete
+type Closing = quit | interrupt | terminate | hang_up | end_of_input
+
+// Types these keys, meddles with the file, and then closes the screen. Returns the exit code, and
+// what the meddling left in the file.
+fn run_with(keys: Str, meddling: Meddling, closing: Closing) -> (u8, List<u8>?) {
+  Stdin.after(1s, keys)
+  match closing {
+    :quit => Stdin.after(3s, "q")
+    :interrupt => Stdin.after(3s, "\x03")
+    :terminate => Signals.after(3s, :term)
+    :hang_up => Signals.after(3s, :hup)
+    :end_of_input => {
+      Stdin.after(3s, "l")
+      Stdin.stays_open = false
+    }
+  }
+
+  tasks.all(
+    () => main(),
+    () => {
+      _ = tasks.sleep(2s)
+      match meddling {
+        :nothing => {}
+        :replace => io.save("elm.json", plan_file.contents(Plan.new()))
+        :empty => io.save("elm.json", "")
+        :delete => io.remove("elm.json")
+      }
+
+      file_changes.snapshot("elm.json").bytes
+    },
+  )
+}
+
+test "however the screen closes, a plan that was changed is in the file or else is printed" {
+  run_as_written()
+  io.save("elm.json", plan_file.contents(straight()))
+  (keys, plan) = each(("6c1.1\r", Plan { ..straight(), cover: 1.1 }), ("xu", straight()))
+  (meddling, closing) = (each(Meddling.all), each(Closing.all))
+  (code, left) = run_with(keys, meddling, closing)
+  expect file_changes.snapshot("elm.json").bytes == left
+  expect Stdout.out.contains(plan_file.contents(plan)) == (meddling is not :nothing)
+  if meddling is :nothing {
+    expect open("elm.json").1.plan == plan and Log.lines.is_empty()
+    expect code == if closing is :quit { 0 } else { 130 }
+  } else {
+    expect code == 1 and Log.lines is [line] and line.contains("has changed")
+  }
+}
+
+test "after only looking, it quits quietly whatever became of the file" {
+  run_as_written()
+  io.save("elm.json", plan_file.contents(straight()))
+  (code, left) = run_with("\r\rl3e", each(Meddling.all), :quit)
+  expect code == 0 and Log.lines.is_empty() and not Stdout.out.contains(`"structures"`)
+  expect file_changes.snapshot("elm.json").bytes == left
 }
 
 test "e exports the schedule" {
