@@ -18,7 +18,8 @@
    depths join crown to crown or with a drop, since floor to floor would back water up the smaller
    pipe.
 6. A schedule never passes off a drain that doesn't work as one that does.
-7. My drawing is never lost or overwritten without my being told.
+7. My drawing is never lost or overwritten without my being told, and I never quit believing that my
+   changes are in the file when they aren't.
 8. I'm never told that the drain works while a crossing or spot level that I marked on a pipe counts
    for no pipe.
 9. I'm never told that the drain works while a main, a pipe or a shaft is closer to another than
@@ -74,3 +75,6 @@
   replaces the last one of that name.
 - If a save fails, or finds that something else has changed the file, the screen says NOT SAVED and
   the save is tried again. A plan that's still unsaved at the end is printed, with exit code 1.
+- Once the plan has been changed, even if that was undone, the file is checked again however the
+  screen closes. If it differs by a byte, is gone or can't be read, it's left alone and the plan
+  counts as unsaved. After a signal the plan is printed too, and the exit is by that signal.

@@ -69,6 +69,15 @@ fn autosave(edit state: State, path: Path) {
   }
 }
 
+// Something else may have replaced the file since the last save.
+fn finish_saving(edit state: State, path: Path) {
+  claim if succeeds { save_changes returned _ }
+  claim if succeeds and state.app.document.revision > 0 { PlanFile.check returned _ }
+
+  save_changes(edit state, path)
+  if state.app.document.revision > 0 { state.file.check(path) }
+}
+
 fn export(edit app: App, stem: Str) {
   claim before io.save(_, bytes, _) { bytes == schedule.to_csv((old app).drain()) }
 
@@ -82,8 +91,8 @@ fn export(edit app: App, stem: Str) {
 }
 
 fn run(path: Path, stem: Str) -> ui.Ending {
-  // However the screen closes, the plan is then saved or printed.
-  claim after ui.run(_, _, _) returned _ { save_changes returned _ or Console.print called }
+  // However the screen closes, a plan that was changed is then found in the file, or printed.
+  claim after ui.run(_, _, _) returned _ { finish_saving returned _ or Console.print called }
 
   (file, drain) = open(path)
   var state = State { app: App.new(drain), file }
@@ -103,7 +112,7 @@ fn run(path: Path, stem: Str) -> ui.Ending {
   // If a signal stopped the program, it exits by that signal once main has returned.
   if received is some(signal) { Signals.exit_with_signal(signal) }
 
-  save_changes(edit state, path) catch e {
+  finish_saving(edit state, path) catch e {
     Console.print(plan_file.contents(state.app.plan()))
     fail Failure { message: "can't save the plan, so it's printed above: {e}" }
   }

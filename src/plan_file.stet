@@ -1,5 +1,6 @@
 // The file that a plan is kept in.
 import file_changes { Snapshot }
+import io
 import json
 import ./drain { Drain }
 import ./plan { Plan }
@@ -34,6 +35,16 @@ pub fn PlanFile.save(edit self, path: Path, plan: Plan) {
   @unconfirmed = written
   @snapshot.replace_if_unchanged(path, bytes)
   (@snapshot, @unconfirmed) = (written, none)
+}
+
+// Fails unless the file still holds what was last saved.
+pub fn PlanFile.check(self, path: Path) {
+  claim never uses files except [files.read]
+  claim if succeeds {
+    last file_changes.snapshot returned found and found.bytes == @snapshot.bytes
+  }
+
+  if file_changes.snapshot(path).bytes != @snapshot.bytes { fail io.error(path, :changed) }
 }
 
 // The file's name, without its folder or its extension.
