@@ -2,6 +2,7 @@ import /src/drain { Drain }
 import /src/editing { Item }
 import /src/geometry { Point, Segment }
 import /src/plan { Main, Plan, Spot, Street }
+import /src/schedule
 import /src/sketch { fork, inlet, main_at, main_between, manhole, outlet, point, straight }
 import /src/units { metres }
 import /src/viewport { Viewport }
@@ -112,6 +113,26 @@ test "the schedule fits on the screen" {
     .contains("M1 O1 100.000  450 120.0 0.260 98.110 97.850 1.440 1.700    145.0")
   expect desk.press("4").contains("M1 Manhole")
   expect desk.press("5").contains("over 0.480")
+}
+
+fn straight_with_names(first: Str, second: Str, third: Str) -> Plan {
+  Plan {
+    ..Plan.new(),
+    structures: [
+      inlet(first, point(0), 100, 50, second),
+      manhole(second, point(100), 100, third),
+      outlet(third, point(200), 100, 97.7),
+    ],
+  }
+}
+
+test "long names are shortened to fit the screen, but not in the export" {
+  plan = straight_with_names("ELM-STREET-N-CB-0101", "ELM-STREET-N-MH-0102", "ELM-STREET-N-OF-0103")
+  figures = "100.000  300 50.0 0.440 98.700 98.260 1.000 1.440     64.0"
+  var narrow = Desk.new(plan), wide = Desk.new(plan, 120)
+  expect narrow.press("3").contains("ELM…0101 ELM-…0102 {figures}")
+  expect wide.press("3").contains("ELM-STREET-N-CB-0101 ELM-STREET-N-MH-0102 {figures}")
+  expect schedule.to_csv(narrow.app.drain()).contains("ELM-STREET-N-CB-0101,ELM-STREET-N-MH-0102,")
 }
 
 test "the drain follows changes to the table and the cover" {
