@@ -135,6 +135,29 @@ test "long names are shortened to fit the screen, but not in the export" {
   expect schedule.to_csv(narrow.app.drain()).contains("ELM-STREET-N-CB-0101,ELM-STREET-N-MH-0102,")
 }
 
+// The figures of these pipes leave just enough room for both ends of each name at 69 columns.
+type Columns = Int where 69 <= it <= 160
+
+test "whatever the names, a row shows both ends of each, and all of its figures" (
+  middles: [Text; 3],
+  repeats: [u8; 3],
+  columns: Columns,
+) {
+  long = List.filled_by(3, index => middles[index].repeat(repeats[index] % 30))
+  var plan = straight_with_names("α{long[0]}β", "γ{long[1]}δ", "O1")
+  plan.mains = [main_at("ε{long[2]}ζ", 50, 98)]
+  (page, ends, figures) = each(
+    ("3", "αβγδ", "100.000 300 50.0 0.440 98.700 98.260 1.000 1.440 64.0"),
+    ("4", "αβ", "Inlet 0 0 100.000 98.700 1.300 50.0"),
+    ("5", "εζαβγδ", "50.000 98.000 over 0.480"),
+  )
+  var desk = Desk.new(plan, columns, 10)
+  expect desk.press(page).lines().any(line => {
+    line.words().list().join(" ").contains(figures)
+      and ends.char_list().all(end => line.contains("{end}"))
+  })
+}
+
 test "the drain follows changes to the table and the cover" {
   var desk = Desk.new(fork())
   expect desk.press("6\r\t\t0.5\r").contains("0.290 m to spare")
