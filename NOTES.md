@@ -71,6 +71,8 @@
 - Removing a structure removes its pipes.
 - Upstream of the selected structure, the side view takes the deepest branch. Its inverts are the
   schedule's, except that under an outlet it gives the level that the drain arrives at.
+- On pages 3 to 5, names are shortened to fit before any figure is cut, with … in the middle. The
+  widest column of names gives way first, down to three characters. The export keeps whole names.
 - A drain that has problems can be exported, with a DO NOT BUILD line at the top for each. An export
   replaces the last one of that name.
 - If a save fails, or finds that something else has changed the file, the screen says NOT SAVED and

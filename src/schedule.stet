@@ -4,7 +4,13 @@ import ./drain { Drain }
 import ./problems
 import ./units { metres }
 
-pub data Section { title: Text, headings: List<Text>, rows: List<List<Text>> }
+// The first `name_columns` hold names, which the screen may shorten.
+pub data Section {
+  title: Text,
+  headings: List<Text>,
+  rows: List<List<Text>>,
+  name_columns: Size = 0,
+}
 
 // The rows are in the order of the flow.
 pub fn pipes(drain: Drain) -> Section {
@@ -30,7 +36,7 @@ pub fn pipes(drain: Drain) -> Section {
     "From", "To", "Length m", "Size mm", "Flow L/s", "Slope %", "Start invert m", "End invert m",
     "Start cover m", "End cover m", "Capacity L/s",
   ]
-  Section { title: "Pipes", headings, rows }
+  Section { title: "Pipes", headings, rows, name_columns: 2 }
 }
 
 pub fn structures(drain: Drain) -> Section {
@@ -52,7 +58,7 @@ pub fn structures(drain: Drain) -> Section {
   headings: List<Text> = [
     "Name", "Kind", "East m", "North m", "Ground m", "Invert m", "Depth m", "Inflow L/s",
   ]
-  Section { title: "Manholes, inlets and outlets", headings, rows }
+  Section { title: "Manholes, inlets and outlets", headings, rows, name_columns: 1 }
 }
 
 pub fn crossings(drain: Drain) -> Section {
@@ -75,7 +81,7 @@ pub fn crossings(drain: Drain) -> Section {
   headings: List<Text> = [
     "Main", "From", "To", "Distance m", "Top of main m", "Drain goes", "Gap m",
   ]
-  Section { title: "Crossings", headings, rows }
+  Section { title: "Crossings", headings, rows, name_columns: 3 }
 }
 
 spec fn has_warned_of(message: Str) -> Bool {

@@ -39,10 +39,10 @@ pub fn show(edit app: App) {
         side_panel(app, :fixed(side_view_rows(rows)))
       }
       :side_view => side_panel(app, :fill)
-      :pipes => app.row = tables.show(app.document.design.pipes, app.row)
-      :manholes => app.row = tables.show(app.document.design.structures, app.row)
-      :crossings => app.row = tables.show(app.document.design.crossings, app.row)
-      :sizes => app.row = tables.show(tables.sizes(app.plan()), app.row)
+      :pipes => app.row = tables.show(app.document.design.pipes, app.row, columns)
+      :manholes => app.row = tables.show(app.document.design.structures, app.row, columns)
+      :crossings => app.row = tables.show(app.document.design.crossings, app.row, columns)
+      :sizes => app.row = tables.show(tables.sizes(app.plan()), app.row, columns)
     }
 
     if app.save_error is some(error) { ui.text("NOT SAVED: {error}", style: styles.culprit) }

@@ -135,6 +135,11 @@ test "long names are shortened to fit the screen, but not in the export" {
   expect schedule.to_csv(narrow.app.drain()).contains("ELM-STREET-N-CB-0101,ELM-STREET-N-MH-0102,")
 }
 
+test "a tab in a name is shown as a space, and moves no figure" {
+  var desk = Desk.new(straight_with_names("Elm\tSt\tCB\t1", "M1", "O1"), 69)
+  expect desk.press("4").contains("Elm St CB 1   Inlet    0     0 100.000 98.700 1.300   50.0")
+}
+
 // The figures of these pipes leave just enough room for both ends of each name at 69 columns.
 type Columns = Int where 69 <= it <= 160
 
