@@ -44,8 +44,8 @@
 - A flow that no size carries gets the largest size, and is reported as a problem.
 - Two pipes that cross at the least cover are a problem until one is rerouted.
 - Pipes that cross may not touch, and nor may a pipe touch a shaft's floor under its very middle.
-- A pipe that runs into another at the very middle of an inlet or a manhole isn't also listed as
-  running through that shaft, unless it's found there by way of another pipe or the drain ends there.
+- A pipe that runs through a shaft's very middle, and into the pipe that leaves it, needn't be listed
+  for the shaft as well.
 - Two pipes along one line are a problem unless the lowest part of one there is above the highest of
   the other, even if they're parallel and 0.4 m apart.
 - An outlet that no pipe reaches isn't a problem, though it has a shaft to keep clear of. One that's
