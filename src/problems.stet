@@ -3,7 +3,7 @@ part proofs/problems
 
 import ./clash {
   apart_if_far, are_apart, are_apart_side_by_side, collision, hits_shaft, is_laid, misses_shafts,
-  passes_clear_of, passes_under, shafts_in_the_way, too_close_beside, under_any_higher_floor,
+  passes_clear_of, passes_under, shafts_in_the_way, too_close_beside,
 }
 import ./drain { Culprit, Drain, shaft_suits_the_pipe_that_leaves }
 import ./editing { Item }
@@ -336,10 +336,6 @@ fn pipes_through_ends(drain: Drain) -> List<Problem> {
 
   var problems = List<Problem>()
   for position, structure in drain.network.structures {
-    invariant if problems.is_empty() {
-      every i in 0..position { drain.pipes[i] is not none or pipes_clear_shaft(drain, i) }
-    }
-
     if drain.pipes[position] is not none { continue }
     floor = drain.invert(position) else continue
     width = drain.shaft_width(position)

@@ -28,6 +28,8 @@ pub fn Segment.within(self, other: Segment, width: Width) -> Stretch? {
   } by {
     is_in_part_of_band(self, other, width, part, other_part, whole)
     spanning_loses_nothing(self, first, between, part, whole)
+
+    // So the place is kept, whichever of the three parts it's in.
     spanning_loses_nothing(self, spanning(first, between), last, part, whole)
   }
 
@@ -50,7 +52,7 @@ fn gap(from: Coordinate, to: Coordinate, other_from: Coordinate, other_to: Coord
 }
 
 pub fn Segment.overlaps_circle(self, centre: Point, width: Width) -> Bool {
-  claim if @enters_circle(centre, width) { result } by { point_in_circle(self, centre, width) }
+  claim if @enters_circle(centre, width) { result }
 
   if @from != @to { return @in_circle(centre, width) is not none }
   offset = @from.offset_to(centre)
@@ -105,7 +107,6 @@ fn Segment.alongside(self, other: Segment, width: Width) -> Stretch? {
     }
   } by {
     is_between_edges(start, end, square(width) * all, edge, part, whole)
-    common_part_loses_nothing(self, between_sides, between_ends, part, whole)
   }
 
   found
@@ -142,8 +143,6 @@ fn Segment.where_between(self, start: Int, end: Int, low: Int, high: Int) -> Str
     }
   } by {
     if start == end {
-      scaling_keeps_order(low, start, whole)
-      scaling_keeps_order(start, high, whole)
       rounds_outward(@length(), 0, 1, 1, part, whole)
     } else {
       is_in_stretch(@length(), first, last, all, part, whole)

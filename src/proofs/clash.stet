@@ -34,9 +34,10 @@ pub proof fn apart_if_far(one: Pipe, other: Pipe) {
   missed_if_far(one, other)
   missed_if_far(other, one)
 
+  // Their bores don't overlap.
   boxes_miss_nothing(one.route(), other.route(), one.size.diameter + other.size.diameter)
-  apart_unless_they_overlap(one, other)
 
+  // Nor do their centre lines meet.
   boxes_miss_nothing(one.route(), other.route(), width)
   prove every part: Int {
     every other_part: Int {
@@ -45,7 +46,6 @@ pub proof fn apart_if_far(one: Pipe, other: Pipe) {
       }
     }
   } by {
-    prove not one.route().is_within_at(other.route(), width, part, other_part, whole)
     prove if whole > 0 { width * whole * (width * whole) > 0 }
   }
 }
@@ -63,6 +63,8 @@ proof fn missed_if_far(pipe: Pipe, other: Pipe) {
     other.shaft_width(),
     other.crown.start - other.size.diameter,
   )
+
+  // The same goes for the shaft at its other end.
   one_missed_if_far(pipe, other.to.at, other.shaft_width(), other.crown.end - other.size.diameter)
 }
 
@@ -221,7 +223,6 @@ proof fn separates_all_along(
     if upper.route().is_within_at(lower.route(), width, part, lower_part, whole) {
       is_within_both_ways(upper.route(), lower.route(), width, part, lower_part, whole)
       prove whole > 0 and on_upper.includes(upper.length, part, whole)
-      prove on_lower.includes(lower.length, lower_part, whole)
       stays_under(lower.crown, lower.length, on_lower.from, level, lower_part, whole)
       was_over(upper.crown, upper.length, on_upper.to, level + upper.size.diameter, part, whole)
     }
@@ -258,19 +259,7 @@ proof fn under_if_it_enters_under(
       }
     }
   } by {
-    prove whole > 0 and overlap.includes(pipe.length, part, whole)
     stays_under(pipe.crown, pipe.length, overlap.from, floor, part, whole)
-  }
-}
-
-pub proof fn under_any_higher_floor(pipe: Pipe, shaft: Point, width: Int, floor: Int, higher: Int) {
-  require passes_under(pipe, shaft, width, floor) and higher >= floor
-  claim passes_under(pipe, shaft, width, higher)
-
-  prove every whole: Int {
-    if whole > 0 { floor * whole <= higher * whole }
-  } by {
-    mul_monotonic(floor, higher, whole)
   }
 }
 

@@ -90,13 +90,6 @@ pub proof fn shaft_suits_the_pipe_that_leaves(drain: Drain, position: Int, pipe:
   claim every level: Int {
     if drain.goes_down_to(position, level) { level >= invert }
   }
-
-  prove pipe.from.kind is not :outlet(_)
-  prove every i in 0..drain.pipes.size {
-    if drain.network.next[i] == position and drain.pipes[i] is some(feeder) {
-      feeder.crown.end - feeder.size.diameter >= invert
-    }
-  }
 }
 
 // The rules that other depths are held to are ones that the drain's own depths keep.

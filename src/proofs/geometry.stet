@@ -149,11 +149,8 @@ pub proof fn every_point_in_reach_is_found(
   (run_east, run_north) = (route.to.east - route.from.east, route.to.north - route.from.north)
   ahead = east * run_east + north * run_north
   prove all > 0 and ahead == progress * whole - all * part
-  scaling_keeps_order(progress, 0, whole)
   scaling_keeps_order(progress, all, whole)
   if ahead == 0 {
-    mul_monotonic(part, whole, all)
-    prove 0 <= progress <= all
     rounds_outward(route.length(), progress, progress, all, part, whole)
     is_in_reach(run_east, run_north, east, north, side, reach, whole)
     is_near(side, reach, all, route.length())
@@ -164,7 +161,6 @@ pub proof fn every_point_in_reach_is_found(
   } else {
     end_is_in_reach(route.to, point, east, north, 1000 * reach, whole)
     rounds_outward(route.length(), all, all, all, part, whole)
-    prove route.passing(point, reach) == route.stretch(all, all, all)
   }
 }
 
@@ -176,10 +172,7 @@ proof fn end_is_in_reach(end: Point, point: Point, east: Int, north: Int, reach:
   claim end.distance_to(point) <= reach
 
   exact = (square(point.east - end.east) + square(point.north - end.north)) * 1_000_000
-  prove square(whole) > 0
-  scaling_keeps_order(exact, square(reach), square(whole))
   prove exact <= square(reach)
-  if end.distance_to(point) > 0 { is_nearer_zero(end.distance_to(point) - 1, reach) }
 }
 
 proof fn is_in_reach(
@@ -228,7 +221,6 @@ pub proof fn no_meeting_is_made_up(route: Segment, other: Segment) {
       prove route.meets_at(other, -start, first, end - start)
     }
   } else {
-    lies_on_line(route, other.from)
     if 0 <= near <= all {
       // The other segment starts on the route.
       prove route.meets_at(other, near, 0, all)
@@ -253,7 +245,6 @@ pub proof fn no_point_out_of_reach_is_found(route: Segment, point: Point, reach:
     (end, part) = if progress < 0 { (route.from, 0) } else { (route.to, 1) }
     distance = end.distance_to(point)
     prove all > 0 and distance <= 1001 * reach
-    product_grows(distance, distance, 1001 * reach, 1001 * reach)
     prove route.passes_at(point, 1001 * reach, part, 1)
     return
   }
@@ -272,12 +263,4 @@ proof fn is_nearly_in_reach(side: Int, reach: Int, all: Int, length: Int) {
 
   roots_keep_order(length - 1, 1000 * all)
   product_grows(side * 1000, side * 1000, reach * length, reach * length)
-}
-
-proof fn lies_on_line(route: Segment, point: Point) {
-  require route.side_of(point) == 0
-
-  spec all = route.progress(route.to)
-  claim route.scaled_east(route.progress(point), all) == point.east * all
-  claim route.scaled_north(route.progress(point), all) == point.north * all
 }

@@ -6,10 +6,6 @@ proof fn all_are_laid(drain: Drain) {
   claim every laid in drain.pipes {
     if laid is some(pipe) { is_laid(pipe) }
   }
-
-  prove every laid in drain.pipes {
-    if laid is some(pipe) { pipe.follows(drain.plan) and pipe.falls_enough() }
-  }
 }
 
 // A shaft that a pipe leaves is just as deep and as wide as that pipe needs.
@@ -29,12 +25,10 @@ proof fn shafts_go_with_the_pipes_that_leave(drain: Drain) {
   } by {
     if drain.pipes[i] is some(leaving) {
       (width, floor) = (leaving.shaft_width(), leaving.crown.start - leaving.size.diameter)
-      prove pipes.has(leaving)
-      prove every laid in drain.pipes {
-        if laid is some(pipe) { pipes.has(pipe) }
-      }
 
       prove all_pass_under(drain.pipes, leaving.from.at, width, floor)
+
+      // No pipe that arrives is lower or larger.
       shaft_suits_the_pipe_that_leaves(drain, i, leaving)
       clear_if_under_the_floor(drain, i, width, floor)
     }
@@ -59,7 +53,5 @@ proof fn clear_if_under_the_floor(drain: Drain, position: Int, width: Int, floor
     every laid in drain.pipes {
       if level >= floor and laid is some(pipe) { passes_under(pipe, shaft, width, level) }
     }
-  } by {
-    if laid is some(other) { under_any_higher_floor(other, shaft, width, floor, level) }
   }
 }

@@ -100,9 +100,6 @@ proof fn stays_in_range(start: Int, end: Int, part: Int, whole: Int) {
 proof fn both_are_nearer_zero(one: Int, other: Int, more: Int) {
   require more >= 0 and square(one) + square(other) < square(more)
   claim -more < one < more and -more < other < more
-
-  is_nearer_zero(one, more)
-  is_nearer_zero(other, more)
 }
 
 proof fn is_in_part_of_band(
@@ -123,11 +120,6 @@ proof fn is_in_part_of_band(
   north = route.scaled_north(part, whole) - other.scaled_north(other_part, whole)
   along = run.east * east + run.north * north
   progress = scaled(other.progress(route.from), other.progress(route.to), part, whole)
-  prove is_fraction(part, whole) and is_fraction(other_part, whole) and all >= 0
-  prove (square(east) + square(north)) * 4_000_000 < square(width * whole)
-  prove progress == along + all * other_part
-  mul_monotonic(0, other_part, all)
-  mul_monotonic(other_part, whole, all)
 
   // A place that's past an end is nearest to that end.
   if progress <= 0 {
@@ -175,22 +167,12 @@ proof fn is_no_further(
   require (step >= 0 and along <= 0) or (step <= 0 and along >= 0)
 
   claim square(new_east) + square(new_north) <= square(east) + square(north)
-
-  prove step * along <= 0
-  prove square(east) + square(north)
-    == square(new_east)
-      + square(new_north)
-      - 2 * step * along
-      + square(run.east * step)
-      + square(run.north * step)
 }
 
 proof fn is_near_line(squared: Int, along: Int, aside: Int, all: Int, width: Int, whole: Int) {
   require all > 0 and squared * 4_000_000 < square(width * whole)
   require squared * all == square(along) + square(aside)
   claim square(aside * 2000) < square(width) * all * square(whole)
-
-  scaling_keeps_order(squared * 4_000_000, square(width * whole), all)
 }
 
 proof fn is_between_edges(start: Int, end: Int, squared: Int, edge: Int, part: Int, whole: Int) {
@@ -199,7 +181,6 @@ proof fn is_between_edges(start: Int, end: Int, squared: Int, edge: Int, part: I
   claim is_between(start, end, -edge, edge, part, whole)
 
   mul_monotonic(squared, square(edge), square(whole))
-  is_nearer_zero(scaled(start, end, part, whole), edge * whole)
 }
 
 proof fn spanning_loses_nothing(
@@ -212,40 +193,6 @@ proof fn spanning_loses_nothing(
   require whole > 0
   claim if route.has_found(one, part, whole) or route.has_found(other, part, whole) {
     route.has_found(spanning(one, other), part, whole)
-  }
-
-  if one is some(first) and other is some(second) {
-    scaling_keeps_order(first.from, second.from, whole)
-    scaling_keeps_order(first.to, second.to, whole)
-  }
-}
-
-proof fn common_part_loses_nothing(
-  route: Segment,
-  one: Stretch?,
-  other: Stretch?,
-  part: Int,
-  whole: Int,
-) {
-  require whole > 0 and route.has_found(one, part, whole) and route.has_found(other, part, whole)
-  claim route.has_found(common_part(one, other), part, whole)
-
-  if one is some(first) and other is some(second) {
-    scaling_keeps_order(max(first.from, second.from), min(first.to, second.to), whole)
-  }
-}
-
-proof fn point_in_circle(route: Segment, centre: Point, width: Width) {
-  spec squared = square(centre.east - route.from.east) + square(centre.north - route.from.north)
-  claim if route.from == route.to and route.enters_circle(centre, width) {
-    squared * 4_000_000 < square(width)
-  }
-
-  if route.from != route.to or squared * 4_000_000 < square(width) { return }
-  prove every part: Int {
-    every whole: Int { not route.is_in_circle_at(centre, width, part, whole) }
-  } by {
-    mul_monotonic(square(width), squared * 4_000_000, square(whole))
   }
 }
 
@@ -276,8 +223,6 @@ proof fn lies_on_chord(
   east = route.scaled_east(part, whole) - centre.east * whole
   north = route.scaled_north(part, whole) - centre.north * whole
   along = all * part - route.progress(centre) * whole
-  prove all > 0
-  prove (square(east) + square(north)) * 4_000_000 < square(width * whole)
   run = route.direction()
   pythagoras(run.east, run.north, east, north, all, along, -side * whole)
   is_under_half_chord(square(east) + square(north), along, side, all, width, half_chord, whole)
@@ -314,14 +259,7 @@ proof fn is_under_half_chord(
   require square(half_chord) >= square(width) * all - square(side * 2000)
   claim -half_chord * whole < along * 2000 < half_chord * whole
 
-  scaling_keeps_order(squared * 4_000_000, square(width * whole), all)
   mul_monotonic(square(width) * all - square(side * 2000), square(half_chord), square(whole))
-  is_nearer_zero(along * 2000, half_chord * whole)
-}
-
-proof fn is_nearer_zero(less: Int, more: Int) {
-  require more >= 0 and square(less) < square(more)
-  claim -more < less < more
 }
 
 // A place between `low / all` and `high / all` is in the part of that which is on the segment.
@@ -331,7 +269,4 @@ proof fn is_in_stretch(length: Int, low: Int, high: Int, all: Int, part: Int, wh
   claim max(low, 0) < min(high, all)
   claim (length * max(low, 0)).floor_div(all) * whole <= length * part
   claim length * part <= (length * min(high, all)).ceil_div(all) * whole
-
-  mul_monotonic(part, whole, all)
-  rounds_outward(length, max(low, 0), min(high, all), all, part, whole)
 }
