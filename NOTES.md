@@ -42,10 +42,11 @@
 - The table gives a diameter, a capacity and a least slope for each size. Only the flow chooses a
   size. A pipe is never made larger to get a flatter slope, and gets no credit for being steeper.
 - A flow that no size carries gets the largest size, and is reported as a problem.
+- A main that's too close to a pipe is listed once for the pair, just after the mains at shafts.
 - Two pipes that cross at the least cover are a problem until one is rerouted.
 - Pipes that cross may not touch, and nor may a pipe touch a shaft's floor under its very middle.
-- A pipe that runs through a shaft's very middle, and into the pipe that leaves it, needn't be listed
-  for the shaft as well.
+- A pipe that runs through a shaft's very middle, and into the pipe that leaves it, needn't be
+  listed for the shaft as well.
 - Two pipes along one line are a problem unless the lowest part of one there is above the highest of
   the other, even if they're parallel and 0.4 m apart.
 - An outlet that no pipe reaches isn't a problem, though it has a shaft to keep clear of. One that's
