@@ -1,22 +1,25 @@
 # Notes
 
 ## Open questions
-- **Should two shafts that overlap be a problem?** It's taken that they shouldn't, since the rules
-  on widths don't name that pair. So two 1.2 m shafts may stand 1 m apart if their pipes are small.
-- **Should a very short pipe excuse its neighbours?** It's taken that it shouldn't. After 1 m of
-  1200 mm pipe, the next one overlaps the first shaft, which it doesn't join, and that's a problem.
+- **Is a pipe beyond my limits when the least slope wins?** It's taken that it isn't. With both
+  slopes at 0.44%, 7 m of pipe falls 0.031 m, which the schedule gives as 0.442%, and that works.
+- **Should a drain that's too low try its smaller pipes as high as they can lie?** It's taken that
+  it shouldn't, since it's to get the sizes that no gives. So rule 5 is about those pipes, and the
+  smaller ones that the fall allowed might have come in high enough at other depths.
 
 ## Rules that must always hold
 1. Every pipe falls toward the outlet, at least as steeply as my table asks, and water never has to
-   step up in a manhole.
-2. Sizes never shrink downstream, and each is the smallest in my table that carries the flow.
+   step up in a manhole. None falls more steeply than its size's greatest slope, unless no fall in
+   whole millimetres lies between the two slopes. Then the least wins.
+2. Sizes never shrink downstream, and each is the smallest in my table that carries the flow and is
+   no smaller than a pipe that feeds it.
 3. Each pipe's flow is exactly the sum of the inlets above it.
 4. Every pipe has its soil cover, at its ends and at each spot level that counts for it, and keeps
    clear of every water main that it crosses.
 5. If the drain would arrive below its outlet, I'm shown the crossing or low spot responsible, and
-   I'm never told so when other depths would have brought the same pipes in high enough. Those
-   depths join crown to crown or with a drop, since floor to floor would back water up the smaller
-   pipe.
+   I'm never told so when other depths, within their greatest slopes, would have brought the same
+   pipes in high enough. Those depths join crown to crown or with a drop, since floor to floor would
+   back water up the smaller pipe.
 6. A schedule never passes off a drain that doesn't work as one that does.
 7. My drawing is never lost or overwritten without my being told, and I never quit believing that my
    changes are in the file when they aren't.
@@ -24,25 +27,52 @@
    for no pipe.
 9. I'm never told that the drain works while a main, a pipe or a shaft is closer to another than
    "Room between things" in README.md allows.
+10. I'm never told that the drain works while a pipe can't carry its flow as it's laid, or a pipe or
+    a shaft is beyond my limits.
+11. Using the fall never makes a pipe larger, or makes a drain arrive too low that otherwise
+    wouldn't.
 
 ## Other rules
 - Units are metric. Levels are to the millimetre, flows to 0.1 L/s, and places to the metre, within
   100 km of the origin. A figure that's finer or out of range is refused, and never rounded.
-- A new plan has 1 m of cover, 0.3 m of clearance, and a sample table of concrete pipes.
+- A new plan has 1 m of cover, 0.3 m of clearance, and a sample table of concrete pipes, whose
+  greatest slopes are 25 times their least. It has no greatest depth, and doesn't use the fall.
+- An older plan opens with no greatest slopes or depth, and doesn't use the fall.
+- An optional figure shows "none" when it's unset, and typing that clears it. A size that's added
+  starts with no greatest slope. "none", "yes" and "no" may be typed in capitals.
+- A greatest slope that's below its size's least is refused, in a form or in a file.
 - Cover and clearance are measured to the pipe's bore, so they have to allow for its wall.
 - Cover is needed right up to the outlet, whose ground level is the top of the bank.
 - The ground runs straight between structures, except at a spot level that counts for the pipe.
 - A spot level that's straight to one side of an outlet counts. One past it may still count for
   another pipe.
 - Each length of water main is straight and level.
-- Pipes join crown to crown, or with a drop. There's no greatest slope, drop or depth.
-- Pipes lie as high as they can. The drain may arrive above its outlet, and the height to spare is
-  shown as a drop into the outlet.
+- Pipes join crown to crown, or with a drop. There's no greatest drop.
+- A slope is a pipe's fall over its length in the schedule, which is rounded up to the millimetre.
+- Without the fall, a pipe ends as high as it can, and then starts as high as it can.
+- Using the fall, pipes are settled from upstream down. Each takes the depths whose start and end
+  add up highest, and in a tie the highest end. It's never steepened to gain capacity.
+- If a pipe that uses the fall would arrive below its outlet, it and every pipe above it get the
+  sizes, depths and capacities that they'd have without it, and their details say "Laid to save
+  height". Other pipes into that outlet aren't affected, and nor is a drain that has no outlet yet.
+- An outlet's details leave out "Depth set by" when its deepest pipe uses the fall.
+- The drain may arrive above its outlet, and the height to spare is shown as a drop into the outlet.
+- A structure's drop is the highest arriving invert less its own, and is empty if no pipe arrives.
+  It's negative at an outlet that every pipe arrives below.
+- Each inlet or manhole that the schedule gives as deeper than the greatest depth is a problem.
+  These come just after overloads, in the schedule's order. The limit changes no depth, and doesn't
+  apply to outlets.
 - A pipe may pass over a main, if it keeps the clearance.
-- The table gives a diameter, a capacity and a least slope for each size. Only the flow chooses a
-  size. A pipe is never made larger to get a flatter slope, and gets no credit for being steeper.
+- The table gives a diameter, a capacity, a least slope and an optional greatest slope for each
+  size. A pipe is never made larger to get a flatter slope.
+- A pipe that uses the fall carries the table's capacity times the square root of its slope over its
+  size's least, rounded down to 0.1 L/s. Any other pipe gets no credit for being steeper.
 - A flow that no size carries gets the largest size, and is reported as a problem.
 - A main that's too close to a pipe is listed once for the pair, just after the mains at shafts.
+- Two shafts that overlap aren't a problem, so two of 1.2 m may stand 1 m apart if their pipes are
+  small.
+- A very short pipe doesn't excuse its neighbours. After 1 m of 1200 mm pipe, the next one overlaps
+  the first shaft, which it doesn't join, and that's a problem.
 - Two pipes that cross at the least cover are a problem until one is rerouted.
 - Pipes that cross may not touch, and nor may a pipe touch a shaft's floor under its very middle.
 - A pipe that runs through a shaft's very middle, and into the pipe that leaves it, needn't be
