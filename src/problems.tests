@@ -258,3 +258,12 @@ test "a stray crossing is reported even if it has no length, and there are no pi
   expect found(Plan { ..Plan.new(), mains: [main] })
     == [("Crossing W1 is no longer on any pipe.", point(5, 7))]
 }
+
+test "two shafts may overlap, but a very short pipe doesn't excuse its neighbour" {
+  var plan = straight()
+  plan.structures[1].at = point(1)
+  expect verdict(plan) == works_with("0.119")
+  plan.structures[0].kind = :inlet(1000)
+  plan.structures[2].kind = :outlet(97)
+  expect verdict(plan) == ["Pipe M1-O1 runs through the shaft of I1."]
+}
