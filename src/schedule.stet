@@ -41,6 +41,7 @@ pub fn pipes(drain: Drain) -> Section {
 
 pub fn structures(drain: Drain) -> Section {
   var rows = List<List<Text>>()
+  arrivals = highest_arrivals(drain)
   for position, structure in drain.network.structures {
     invert = drain.invert(position).map(level => metres(level))
     rows.push([
@@ -52,13 +53,30 @@ pub fn structures(drain: Drain) -> Section {
       if invert is some(level) { "{level}" } else { "" },
       if invert is some(level) { "{structure.ground - level}" } else { "" },
       if structure.kind is :inlet(inflow) { "{inflow}" } else { "" },
+      if invert is some(level) and arrivals[position] is some(arrival) {
+        "{metres(arrival) - level}"
+      } else {
+        ""
+      },
     ])
   }
 
   headings: List<Text> = [
-    "Name", "Kind", "East m", "North m", "Ground m", "Invert m", "Depth m", "Inflow L/s",
+    "Name", "Kind", "East m", "North m", "Ground m", "Invert m", "Depth m", "Inflow L/s", "Drop m",
   ]
   Section { title: "Manholes, inlets and outlets", headings, rows, name_columns: 1 }
+}
+
+// Returns the highest invert that arrives at each structure.
+fn highest_arrivals(drain: Drain) -> List<Int?> {
+  var highest: List<Int?> = List.filled(drain.pipes.size, none)
+  for position, next in drain.network.next {
+    below = next else continue
+    invert = drain.pipe_from(position).end_invert()
+    highest[below] = max(invert, highest[below] else invert)
+  }
+
+  highest
 }
 
 pub fn crossings(drain: Drain) -> Section {

@@ -16,16 +16,28 @@ test "the schedule of a fork matches the working by hand" {
     M1,O1,100.000,450,120.0,0.260,98.110,97.850,1.440,1.700,145.0
     ,
     "Manholes, inlets and outlets"
-    Name,Kind,East m,North m,Ground m,Invert m,Depth m,Inflow L/s
-    I1,Inlet,0,0,100.000,98.700,1.300,50.0
-    I2,Inlet,100,50,101.000,99.625,1.375,70.0
-    M1,Manhole,100,0,100.000,98.110,1.890,
-    O1,Outlet,200,0,100.000,97.500,2.500,
+    Name,Kind,East m,North m,Ground m,Invert m,Depth m,Inflow L/s,Drop m
+    I1,Inlet,0,0,100.000,98.700,1.300,50.0,
+    I2,Inlet,100,50,101.000,99.625,1.375,70.0,
+    M1,Manhole,100,0,100.000,98.110,1.890,,0.515
+    O1,Outlet,200,0,100.000,97.500,2.500,,0.350
     ,
     Crossings
     Main,From,To,Distance m,Top of main m,Drain goes,Gap m
     W1,I1,M1,50.000,98.000,over,0.480
     """
+}
+
+fn drops(plan: Plan) -> List<Text> {
+  structures(Drain.of(plan)).rows.map(row => "{row[0]} {row[row.size - 1]}")
+}
+
+test "a drop is negative at an outlet that's too high, and is given at a dead end" {
+  var plan = fork()
+  plan.structures[0].kind = :outlet(98)
+  expect drops(plan) == ["I1 ", "I2 ", "M1 0.515", "O1 -0.150"]
+  plan.structures[1].drains_to = none
+  expect drops(plan) == ["I1 ", "I2 ", "O1 ", "M1 0.365"]
 }
 
 test "a drain that doesn't work says so on the first line" {

@@ -111,7 +111,7 @@ test "the schedule fits on the screen" {
   var desk = Desk.new(Plan { ..fork(), mains: [main_at("W1", 50, 98)] })
   expect desk.press("3")
     .contains("M1 O1 100.000  450 120.0 0.260 98.110 97.850 1.440 1.700    145.0")
-  expect desk.press("4").contains("M1 Manhole")
+  expect desk.press("4").contains("M1 Manhole  100     0 100.000 98.110 1.890        0.515")
   expect desk.press("5").contains("over 0.480")
 }
 
