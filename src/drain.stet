@@ -48,6 +48,7 @@ spec fn is_well_laid(
     and pipe.size == plan.sizes.size_for(flow)
     and pipe.follows(plan)
     and pipe.falls_enough()
+    and not pipe.is_too_steep()
     and pipe.has_cover(plan.cover.units)
     and pipe.clears_mains(plan.clearance.units)
 }
@@ -63,7 +64,7 @@ spec fn joins_well(pipes: [Pipe?], position: Int, next: Size?) -> Bool {
   }
 }
 
-// Whether the same pipes could be laid at these depths: each with its slope, cover and clearances,
+// Whether the same pipes could be laid at these depths: each with its slopes, cover and clearances,
 // and starting no higher than those that feed it end.
 pub spec fn Drain.could_lie_at(self, crowns: [Grade]) -> Bool {
   keeps_rules(crowns, @pipes, @network.next, @plan)

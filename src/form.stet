@@ -11,21 +11,22 @@ const a_gap = "from 0 to 100 m, with up to 3 decimals"
 const a_flow = "from 0 to 10000000 L/s, with up to 1 decimal"
 const a_coordinate = "whole metres from -100000 to 100000"
 
-pub table Question | title: Str          | wanted: Str {
-  called           | "Name"              | "a name"
-  ground           | "Ground level (m)"  | a_level
-  invert           | "Outlet invert (m)" | a_level
-  top              | "Top of main (m)"   | a_level
-  inflow           | "Inflow (L/s)"      | a_flow
-  capacity         | "Capacity (L/s)"    | a_flow
-  diameter         | "Diameter (mm)"     | "whole millimetres from 1 to 20000"
-  min_slope        | "Least slope (%)"   | "from 0.001 to 100, with up to 3 decimals"
-  cover            | "Soil cover (m)"    | a_gap
-  clearance        | "Gap to mains (m)"  | a_gap
-  east             | "East (m)"          | a_coordinate
-  north            | "North (m)"         | a_coordinate
-  to_east          | "To east (m)"       | a_coordinate
-  to_north         | "To north (m)"      | a_coordinate
+pub table Question | title: Str           | wanted: Str {
+  called           | "Name"               | "a name"
+  ground           | "Ground level (m)"   | a_level
+  invert           | "Outlet invert (m)"  | a_level
+  top              | "Top of main (m)"    | a_level
+  inflow           | "Inflow (L/s)"       | a_flow
+  capacity         | "Capacity (L/s)"     | a_flow
+  diameter         | "Diameter (mm)"      | "whole millimetres from 1 to 20000"
+  min_slope        | "Least slope (%)"    | "from 0.001 to 100, with up to 3 decimals"
+  max_slope        | "Greatest slope (%)" | "from the least slope to 100, with up to 3 decimals, or none"
+  cover            | "Soil cover (m)"     | a_gap
+  clearance        | "Gap to mains (m)"   | a_gap
+  east             | "East (m)"           | a_coordinate
+  north            | "North (m)"          | a_coordinate
+  to_east          | "To east (m)"        | a_coordinate
+  to_north         | "To north (m)"       | a_coordinate
 }
 
 // A field keeps its `current` value unless something is typed. One that has none has to be filled.
@@ -52,6 +53,10 @@ pub data BadAnswer { field: Field }
 
 fn field<T: Shown>(question: Question, current: T) -> Field {
   Field { question, current: "{current}" }
+}
+
+pub fn or_none<T: Shown>(figure: T?) -> Text {
+  if figure is some(set) { "{set}" } else { "none" }
 }
 
 fn place_fields(at: Point) -> List<Field> { [field(:east, at.east), field(:north, at.north)] }
@@ -114,9 +119,10 @@ pub fn Form.for_size(take plan: Plan, row: Size?) -> Form {
       field(:diameter, size.diameter),
       field(:capacity, size.capacity),
       field(:min_slope, size.min_slope),
+      field(:max_slope, or_none(size.max_slope)),
     ]
   } else {
-    [field(:diameter, ""), field(:capacity, ""), field(:min_slope, "")]
+    [field(:diameter, ""), field(:capacity, ""), field(:min_slope, ""), field(:max_slope, "none")]
   }
 
   Form { title: "Pipe size", subject: :size(row), draft: Frozen.of(plan), fields }
@@ -146,7 +152,7 @@ pub fn Form.filled_in(self) -> Plan {
     }
     :item(:street(index)) => plan.streets[index] = Street { name: @name(), route: @route() }
     :size(row) => {
-      size = PipeSize { diameter: @diameter(), capacity: @flow(:capacity), min_slope: @slope() }
+      size = @size()
       if row is some(index) { plan.sizes.change(index, size) } else { plan.sizes.add(size) }
     }
     :rules => (plan.cover, plan.clearance) = (@gap(:cover), @gap(:clearance))
@@ -173,9 +179,24 @@ fn Form.spot(self, before: Spot) -> Spot {
   spot
 }
 
+fn Form.size(self) -> PipeSize {
+  (diameter, capacity, min_slope) = (@diameter(), @flow(:capacity), @slope(:min_slope))
+  max_slope = if @is_cleared(:max_slope) {
+    none
+  } else {
+    some(@slope(:max_slope, least: min_slope))
+  }
+
+  PipeSize { diameter, capacity, min_slope, max_slope }
+}
+
 fn Form.parsed<T: Owned>(self, question: Question, parse: fn(Str) -> T?) -> T {
   asked = @fields.first_where(each => each.question == question) else panic("the form asks this")
   parse(asked.answer()) else fail BadAnswer { field: asked }
+}
+
+fn Form.is_cleared(self, question: Question) -> Bool {
+  @parsed(question, text => some(text.equals_no_case_ascii("none")))
 }
 
 fn Form.name(self) -> Text { @parsed<Text>(:called, text => some(copy text)) }
@@ -192,8 +213,11 @@ fn Form.flow(self, question: Question) -> Flow {
   @parsed(question, text => Flow.of(try LitresPerSecond.read(text)))
 }
 
-fn Form.slope(self) -> Slope {
-  @parsed(:min_slope, text => Slope.of(try Percent.read(text)))
+fn Form.slope(self, question: Question, least: Percent = 0) -> Slope {
+  @parsed(question, text => {
+    slope = try Percent.read(text)
+    if slope < least { none } else { Slope.of(slope) }
+  })
 }
 
 fn Form.diameter(self) -> Diameter { @parsed(:diameter, text => Diameter.of(try text.to_int())) }

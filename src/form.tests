@@ -40,3 +40,20 @@ test "a size whose diameter changes moves to its place in the table" {
   expect diameters[..3] == if row == 0 { [375, 400, 450] } else { [300, 375, 400] }
   expect answered(Form.for_size(fork(), row), ["375"]) fails :repeated_diameter
 }
+
+test "a greatest slope can be set and cleared, but can't be below the least" {
+  form = Form.for_size(fork(), 0)
+  expect answered(form, ["", "", "", "0.44"]).sizes.rows[0].max_slope == 0.44
+  expect answered(form, ["", "", "12", each("none", " None ")]).sizes.rows[0].max_slope is none
+  (least, greatest) =
+    each(("", "0.439"), ("11.001", ""), ("", "100.001"), ("", "5.0001"), ("", "no"))
+  expect answered(form, ["", "", least, greatest]) fails BadAnswer {
+    field: Field { question: :max_slope, .. },
+  }
+}
+
+test "a new size has no greatest slope unless one is typed" {
+  added = answered(Form.for_size(fork(), none), ["100", "5", "1"])
+  expect added.sizes.rows[0] == PipeSize { diameter: 100, capacity: 5, min_slope: 1 }
+  expect Form.for_size(added, 0).filled_in() == added
+}

@@ -12,9 +12,18 @@ fn Limit.is_within(self, length: Size) -> Bool {
   @at <= length and (@way_over?.at else 0) <= length
 }
 
-// The route of a pipe. It can't start above `top`, and has to drop by at least `min_fall`.
-pub data Span { length: Size, min_fall: Size, top: Int, limits: List<Limit> }
-  where length > 0 and limits.all(limit => limit.is_within(length))
+// The route of a pipe. It can't start above `top`, and has to drop by at least `min_fall`, and by
+// no more than any `max_fall`.
+pub data Span {
+  length: Size,
+  min_fall: Size,
+  max_fall: Size? = none,
+  top: Int,
+  limits: List<Limit>,
+}
+  where length > 0
+    and min_fall <= (max_fall else min_fall)
+    and limits.all(limit => limit.is_within(length))
 
 // The levels at a pipe's two ends.
 pub data Grade { start: Int, end: Int }
@@ -35,6 +44,7 @@ pub spec fn keeps_to(limit: Limit, length: Int, start: Int, end: Int) -> Bool {
 pub spec fn Span.allows(self, start: Int, end: Int) -> Bool {
   start <= @top
     and start - end >= @min_fall
+    and start - end <= (@max_fall else (start - end))
     and every limit in @limits { keeps_to(limit, @length, start, end) }
 }
 
@@ -103,9 +113,9 @@ fn Span.highest_start(self, end: Int) -> Int? {
     if @allows(other, end) { result is some(start) and other <= start }
   }
 
-  var start = @top
+  var start = if @max_fall is some(fall) { min(@top, end + fall) } else { @top }
   while start - end >= @min_fall {
-    invariant start <= @top
+    invariant start <= @top and start - end <= (@max_fall else (start - end))
 
     // Every higher start has been ruled out.
     invariant every other: Int {

@@ -48,12 +48,27 @@ test "and not by ground that it grazes, even if it grazes the first main too" {
   expect laid([grazed, over, main_at(99_000, 8019, 9519)]) == (9900, 8000, 2)
 }
 
+test "a pipe that can't be as steep as the ground starts deeper" {
+  route = Span { ..span([Limit { at: 100_000, ceiling: 7000 }]), max_fall: 1000 }
+  expect route.highest_grade() == Grade { start: 8000, end: 7000 }
+}
+
+test "a pipe that can't dive steeply enough goes under both mains" {
+  route = span([main_at(0, 7000, 10_000), main_at(80_000, 8800, 9900)])
+  expect Span { ..route, max_fall: 1500 }.highest_grade() == Grade { start: 10_000, end: 8500 }
+  gentler = Span { ..route, max_fall: 1499 }
+  expect gentler.highest_grade() == Grade { start: 7000, end: 6500 }
+  expect gentler.holding_down(gentler.highest_grade()) == 0
+}
+
 type Small = Int where 0 <= it <= 12
 
 test "no grade is higher, when every one is tried" (
   marks: List<(Small, Small, Small?)>,
   min_fall: Small,
+  extra_fall: Small?,
 ) {
+  max_fall = extra_fall.map(extra => min_fall + extra)
   limits = marks.first_items(4).map(((at, ceiling, thickness)) => {
     Limit { at, ceiling, way_over: thickness.map(extra => Floor { at, level: ceiling + extra }) }
   })
@@ -67,11 +82,11 @@ test "no grade is higher, when every one is tried" (
           or (limit.way_over is some(floor) and twelfths >= 12 * floor.level)
       })
 
-      if is_allowed { best = Grade { start, end } }
+      if is_allowed and start - end <= (max_fall else 24) { best = Grade { start, end } }
     }
   }
 
-  route = Span { length: 12, min_fall, top: 12, limits }
+  route = Span { length: 12, min_fall, max_fall, top: 12, limits }
   grade = route.highest_grade()
   expect best == grade
   expect route.holding_down(grade) is not none or grade.end == 12 - min_fall

@@ -14,6 +14,7 @@ import ./network { Tangle }
 import ./plan_file { PlanFile }
 import ./schedule
 import ./screen/view
+import ./sizes { TableError }
 
 // Lays out a storm drain on the street plan in the file PLAN, which needn't exist yet. Each change
 // is saved as it's made.
@@ -39,6 +40,7 @@ fn open(path: Path) -> (PlanFile, Drain) {
     reason: LogLine = match e {
       io.Error(error) => "{error}"
       json.Error(error) => "{error}"
+      TableError(error) => "{system.unquoted_line(error.message)}"
       Tangle(tangle) => "{system.unquoted_line(tangle.message())}"
     }
 

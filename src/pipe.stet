@@ -90,6 +90,13 @@ pub spec fn Pipe.falls_enough(self) -> Bool {
     and (@crown.start - @crown.end) * 100_000 >= @size.min_slope.units * @length
 }
 
+// The least slope wins if no fall in whole millimetres lies between the two.
+pub spec fn Pipe.is_too_steep(self) -> Bool {
+  @size.max_slope is some(greatest)
+    and (@crown.start - @crown.end) * 100_000 > greatest.units * @length
+    and not @has_least_slope()
+}
+
 pub spec fn Pipe.has_cover(self, cover: Int) -> Bool {
   @crown.start + cover <= @from.ground.units
     and @crown.end + cover <= @to.ground.units
@@ -106,11 +113,12 @@ pub spec fn Pipe.clears_mains(self, clearance: Int) -> Bool {
   }
 }
 
-// Whether the same pipe would have its slope, cover and clearances at another depth.
+// Whether the same pipe would have its slopes, cover and clearances at another depth.
 pub spec fn Pipe.could_lie_at(self, crown: Grade, plan: Plan) -> Bool {
   opaque
   moved = Pipe { ..self, crown }
   moved.falls_enough()
+    and not moved.is_too_steep()
     and moved.has_cover(plan.cover.units)
     and moved.clears_mains(plan.clearance.units)
 }
@@ -179,7 +187,7 @@ pub fn Pipe.lay(
   claim result.spots == plan.spots_along(result.route(), to.kind)
   claim result.crossings == plan.crossings(result.route())
   claim result.follows(plan)
-  claim result.falls_enough()
+  claim result.falls_enough() and not result.is_too_steep()
   claim result.has_cover(plan.cover.units)
   claim result.clears_mains(plan.clearance.units)
   claim every other: Grade {
@@ -207,7 +215,8 @@ pub fn Pipe.lay(
   highest = from.ground.units - plan.cover.units
   span = Span {
     length,
-    min_fall: (size.min_slope.units * length).ceil_div(whole_slope),
+    min_fall: min_fall(size, length),
+    max_fall: max_fall(size, length),
     top: min(highest, incoming else highest),
     limits,
   }
@@ -233,6 +242,15 @@ pub fn Pipe.lay(
   }
 
   pipe
+}
+
+fn min_fall(size: PipeSize, length: Size) -> Size {
+  (size.min_slope.units * length).ceil_div(whole_slope)
+}
+
+fn max_fall(size: PipeSize, length: Size) -> Size? {
+  greatest = try size.max_slope
+  max(greatest.units * length / whole_slope, min_fall(size, length))
 }
 
 fn under_ground(plan: Plan, at: Size, ground: Level) -> Limit {

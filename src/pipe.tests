@@ -46,3 +46,17 @@ test "a main that runs along the pipe is cleared all the way" {
   pipe = laid(Plan { ..Plan.new(), mains: [main] })
   expect not pipe.passes_over(pipe.crossings[0]) and pipe.crown_at(40_000) == 97_700
 }
+
+test "the least slope wins if no whole fall lies between the two" {
+  (max_slope, fall) = each((440, 31), (457, 31), (458, 32))
+  size = PipeSize {
+    diameter: 300,
+    capacity: 64,
+    min_slope: 0.44,
+    max_slope: Percent.units(max_slope),
+  }
+
+  (from, to) = (manhole("M1", point(0), 100, "M2"), manhole("M2", point(7), 99, none))
+  expect Pipe.lay(Plan.new(), from, to, size, none).crown
+    == Grade { start: 98_000 + fall, end: 98_000 }
+}

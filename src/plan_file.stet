@@ -16,6 +16,7 @@ pub type PlanFile {
 pub fn open(path: Path) -> (PlanFile, Drain) {
   snapshot = file_changes.snapshot(path)
   plan = if snapshot.bytes is some(bytes) { json.decode_saved<Plan>(bytes) } else { Plan.new() }
+  plan.sizes.check_slopes()
   (PlanFile { snapshot: Frozen.of(snapshot) }, Drain.of(plan))
 }
 

@@ -75,6 +75,13 @@ test "a file that was edited into nonsense is refused" {
   expect open("plan.json") fails json.Error { .. }
 }
 
+test "a file with a greatest slope that's below the least is refused" {
+  io.save("plan.json", json.encode(fork()).replace(`"max_slope":11.000`, `"max_slope":0.439`))
+  expect open("plan.json") fails :slopes_reversed
+  io.save("plan.json", json.encode(fork()).replace(`"max_slope":11.000`, `"max_slope":0.44`))
+  expect open("plan.json").1.plan.sizes.rows[0].max_slope == 0.44
+}
+
 test "a file whose pipes run in a circle is refused" {
   io.save("plan.json", json.encode(fork()).replace(`"drains_to":"O1"`, `"drains_to":"I1"`))
   expect open("plan.json") fails :circle("M1")

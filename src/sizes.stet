@@ -2,7 +2,7 @@
 import json { Json }
 import ./units { Diameter, Flow, LitresPerSecond, Slope }
 
-pub data PipeSize { diameter: Diameter, capacity: Flow, min_slope: Slope }
+pub data PipeSize { diameter: Diameter, capacity: Flow, min_slope: Slope, max_slope: Slope? = none }
 
 pub type SizeTable { pub readonly rows: List<PipeSize> }
   claim @rows.size > 0, "the table needs at least one size"
@@ -20,21 +20,29 @@ spec fn is_rising(rows: [PipeSize]) -> Bool {
 pub table TableError | message: Str {
   repeated_diameter  | "The table already has that diameter."
   last_size          | "The table needs at least one size."
+  slopes_reversed    | "A size's greatest slope is below its least."
 }
 
-// Concrete pipes flowing full at about 0.9 m/s, by Manning's formula with n = 0.013.
+// Concrete pipes flowing full at about 0.9 m/s, by Manning's formula with n = 0.013. At 25 times
+// the slope, they flow five times as fast.
 pub fn SizeTable.standard() -> SizeTable {
   SizeTable {
     rows: [
-      PipeSize { diameter: 300, capacity: 64, min_slope: 0.44 },
-      PipeSize { diameter: 375, capacity: 99, min_slope: 0.32 },
-      PipeSize { diameter: 450, capacity: 145, min_slope: 0.26 },
-      PipeSize { diameter: 525, capacity: 197, min_slope: 0.21 },
-      PipeSize { diameter: 600, capacity: 253, min_slope: 0.17 },
-      PipeSize { diameter: 750, capacity: 401, min_slope: 0.13 },
-      PipeSize { diameter: 900, capacity: 572, min_slope: 0.1 },
-      PipeSize { diameter: 1200, capacity: 1031, min_slope: 0.07 },
+      PipeSize { diameter: 300, capacity: 64, min_slope: 0.44, max_slope: 11 },
+      PipeSize { diameter: 375, capacity: 99, min_slope: 0.32, max_slope: 8 },
+      PipeSize { diameter: 450, capacity: 145, min_slope: 0.26, max_slope: 6.5 },
+      PipeSize { diameter: 525, capacity: 197, min_slope: 0.21, max_slope: 5.25 },
+      PipeSize { diameter: 600, capacity: 253, min_slope: 0.17, max_slope: 4.25 },
+      PipeSize { diameter: 750, capacity: 401, min_slope: 0.13, max_slope: 3.25 },
+      PipeSize { diameter: 900, capacity: 572, min_slope: 0.1, max_slope: 2.5 },
+      PipeSize { diameter: 1200, capacity: 1031, min_slope: 0.07, max_slope: 1.75 },
     ],
+  }
+}
+
+pub fn SizeTable.check_slopes(self) {
+  if @rows.any(row => row.max_slope is some(greatest) and greatest < row.min_slope) {
+    fail TableError.slopes_reversed
   }
 }
 

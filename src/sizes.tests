@@ -21,3 +21,7 @@ test "the last size can't be removed" {
   while sizes.rows.size > 1 { sizes.remove(0) }
   expect sizes.remove(0) fails :last_size
 }
+
+test "the sample table's greatest slopes are 25 times its least" {
+  expect SizeTable.standard().rows.all(size => size.max_slope?.units == 25 * size.min_slope.units)
+}

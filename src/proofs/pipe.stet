@@ -5,7 +5,8 @@ part of pipe
 spec fn Pipe.has_limits(self, span: Span, plan: Plan) -> Bool {
   opaque
   span.length == @length
-    and span.min_fall == (@size.min_slope.units * @length).ceil_div(whole_slope)
+    and span.min_fall == min_fall(@size, @length)
+    and span.max_fall == max_fall(@size, @length)
     and span.limits.size == 2 + @spots.size + @crossings.size
     and every i in 0..span.limits.size { span.limits[i] == @limit(i, plan) }
 }
@@ -34,7 +35,7 @@ spec fn Pipe.hold_for(self, index: Int) -> Hold {
 
 proof fn limits_keep_the_rules(pipe: Pipe, span: Span, plan: Plan) {
   require pipe.has_limits(span, plan) and span.allows(pipe.crown.start, pipe.crown.end)
-  claim pipe.falls_enough()
+  claim pipe.falls_enough() and not pipe.is_too_steep()
   claim pipe.has_cover(plan.cover.units)
   claim pipe.clears_mains(plan.clearance.units)
 
@@ -54,6 +55,7 @@ proof fn rules_keep_the_limits(pipe: Pipe, span: Span, plan: Plan, other: Grade)
   require pipe.has_limits(span, plan) and pipe.could_lie_at(other, plan)
   claim other.start <= pipe.from.ground.units - plan.cover.units
   claim other.start - other.end >= span.min_fall
+  claim if span.max_fall is some(fall) { other.start - other.end <= fall }
   claim every limit in span.limits { keeps_to(limit, span.length, other.start, other.end) }
 
   mul_monotonic(other.start, pipe.from.ground.units - plan.cover.units, pipe.length)

@@ -2,6 +2,7 @@
 import unicode
 import extra/term_ui as ui
 import extra/tui
+import /src/form { or_none }
 import /src/plan { Plan }
 import /src/schedule { Section }
 import ./styles
@@ -15,12 +16,12 @@ const narrowest_name = 3
 pub fn sizes(plan: Plan) -> Section {
   var rows = List<List<Text>>()
   for size in plan.sizes.rows {
-    rows.push(["{size.diameter}", "{size.capacity}", "{size.min_slope}"])
+    rows.push(["{size.diameter}", "{size.capacity}", "{size.min_slope}", or_none(size.max_slope)])
   }
 
   Section {
     title: "Pipe sizes, with {plan.cover} m of cover and {plan.clearance} m to mains",
-    headings: ["Diameter mm", "Capacity L/s", "Least slope %"],
+    headings: ["Diameter mm", "Capacity L/s", "Least slope %", "Greatest slope %"],
     rows,
   }
 }

@@ -171,6 +171,15 @@ test "the drain follows changes to the table and the cover" {
   expect desk.press("\x1b[Fxxxxxxxxx").contains("needs at least one size")
 }
 
+test "page 6 shows each greatest slope, and its form refuses one that's below the least" {
+  var desk = Desk.new(Plan.new())
+  screen = desk.press("6")
+  expect screen.contains("64.0 0.440   11.000") and screen.contains("1031.0 0.070    1.750")
+  expect desk.press("\r\t\t\t0.439\r").contains("Greatest slope (%) has to be from the least")
+  expect desk.press("\x7f".repeat(5) + "none\r").contains("64.0 0.440     none")
+  expect desk.press("\r").contains("Greatest slope (%) none")
+}
+
 test "any key closes the help, and does nothing else" {
   var desk = Desk.new(fork())
   expect desk.press("?").contains("export the schedule")
