@@ -23,6 +23,7 @@ pub table Question | title: Str           | wanted: Str {
   max_slope        | "Greatest slope (%)" | "from the least slope to 100, with up to 3 decimals, or none"
   cover            | "Soil cover (m)"     | a_gap
   clearance        | "Gap to mains (m)"   | a_gap
+  max_depth        | "Greatest depth (m)" | "from 0 to 100 m, with up to 3 decimals, or none"
   east             | "East (m)"           | a_coordinate
   north            | "North (m)"          | a_coordinate
   to_east          | "To east (m)"        | a_coordinate
@@ -129,7 +130,11 @@ pub fn Form.for_size(take plan: Plan, row: Size?) -> Form {
 }
 
 pub fn Form.for_rules(take plan: Plan) -> Form {
-  fields: List<Field> = [field(:cover, plan.cover), field(:clearance, plan.clearance)]
+  fields: List<Field> = [
+    field(:cover, plan.cover),
+    field(:clearance, plan.clearance),
+    field(:max_depth, or_none(plan.max_depth)),
+  ]
   Form { title: "Cover and clearance", subject: :rules, draft: Frozen.of(plan), fields }
 }
 
@@ -155,7 +160,10 @@ pub fn Form.filled_in(self) -> Plan {
       size = @size()
       if row is some(index) { plan.sizes.change(index, size) } else { plan.sizes.add(size) }
     }
-    :rules => (plan.cover, plan.clearance) = (@gap(:cover), @gap(:clearance))
+    :rules => {
+      (plan.cover, plan.clearance) = (@gap(:cover), @gap(:clearance))
+      plan.max_depth = if @is_cleared(:max_depth) { none } else { @gap(:max_depth) }
+    }
   }
 
   plan

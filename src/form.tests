@@ -57,3 +57,12 @@ test "a new size has no greatest slope unless one is typed" {
   expect added.sizes.rows[0] == PipeSize { diameter: 100, capacity: 5, min_slope: 1 }
   expect Form.for_size(added, 0).filled_in() == added
 }
+
+test "the greatest depth has the cover's range, and can be cleared" {
+  form = Form.for_rules(Plan { ..fork(), max_depth: 4 })
+  expect form.filled_in().max_depth == 4 and answered(form, ["", "", "0"]).max_depth == 0
+  expect answered(form, ["", "", "none"]) == fork()
+  expect answered(form, ["", "", each("-1", "100.001", "4.0001", "no")]) fails BadAnswer {
+    field: Field { question: :max_depth, .. },
+  }
+}

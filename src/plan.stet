@@ -49,6 +49,8 @@ pub data Plan {
   sizes: SizeTable,
   cover: Gap,
   clearance: Gap,
+  // Of an inlet or a manhole. One that's deeper is a problem, and isn't raised.
+  max_depth: Gap? = none,
 }
 
 pub Plan is Json { is_saved = true }

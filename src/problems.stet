@@ -33,6 +33,11 @@ pub fn find(drain: Drain) -> List<Problem> {
     }
   }
 
+  // Nor if an inlet or a manhole is too deep.
+  claim if result.is_empty() {
+    every i in 0..drain.pipes.size { is_within_depth(drain, i) }
+  }
+
   // Nor if a main or a pipe doesn't clear a shaft, or two pipes run into each other.
   claim if result.is_empty() { are_all_clear(drain.pipes.filter_map(pipe => pipe)) }
   claim if result.is_empty() {
@@ -79,6 +84,7 @@ pub fn find(drain: Drain) -> List<Problem> {
 
   low_arrivals(drain)
     + overloads(drain)
+    + deep_shafts(drain)
     + mains_at_shafts(drain)
     + mains_beside_pipes(drain)
     + clashes(drain)
@@ -131,6 +137,14 @@ spec fn explains(problem: Problem, drain: Drain, last: Int) -> Bool {
 
 spec fn is_overloaded(laid: Pipe?, flow: LitresPerSecond) -> Bool {
   laid is some(pipe) and flow > pipe.size.capacity
+}
+
+spec fn is_within_depth(drain: Drain, position: Int) -> Bool {
+  structure = drain.network.structures.get(position) else return true
+  limit = drain.plan.max_depth else return true
+  structure.kind is :outlet(_) or every level: Int {
+    if drain.goes_down_to(position, level) { structure.ground.units - level <= limit.units }
+  }
 }
 
 // Each main's bore is at least the clearance from the side of this shaft, or below its floor.
@@ -261,6 +275,27 @@ fn overloads(drain: Drain) -> List<Problem> {
     if drain.pipes[position] is some(pipe) and flow > pipe.size.capacity {
       message = "No size in the table carries the {flow} L/s in {pipe.name()}."
       problems.push(Problem { message, at: pipe.from.at })
+    }
+  }
+
+  problems
+}
+
+fn deep_shafts(drain: Drain) -> List<Problem> {
+  claim every problem in result { problem.culprit is none }
+  claim if result.is_empty() {
+    every i in 0..drain.pipes.size { is_within_depth(drain, i) }
+  }
+
+  limit = drain.plan.max_depth else return []
+  var problems = List<Problem>()
+  for position, structure in drain.network.structures {
+    if structure.kind is :outlet(_) { continue }
+    floor = drain.invert(position) else continue
+    depth = structure.ground - metres(floor)
+    if depth > limit {
+      message = "{structure.name} is {depth} m deep, and the limit is {limit} m."
+      problems.push(Problem { message, at: structure.at })
     }
   }
 

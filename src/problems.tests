@@ -2,7 +2,7 @@ import ./geometry { Segment }
 import ./plan { Plan }
 import ./sizes { PipeSize }
 import ./sketch {
-  fork, inlet, main_at, main_between, manhole, outlet, point, spot_at, straight, trunk,
+  fork, hill, inlet, main_at, main_between, manhole, outlet, point, spot_at, straight, trunk,
 }
 
 fn found(plan: Plan) -> List<(Text, Point)> {
@@ -77,6 +77,33 @@ test "a flow that's too large for the table is reported" {
   var plan = fork()
   while plan.sizes.rows.size > 2 { plan.sizes.remove(2) }
   expect found(plan) == [("No size in the table carries the 120.0 L/s in M1-O1.", point(100))]
+}
+
+test "a shaft may be as deep as the limit, and an outlet may be deeper" {
+  plan = hill(max_slope: 5)
+  expect verdict(Plan { ..plan, max_depth: 3.7 }) == works_with("1.860")
+  expect found(Plan { ..plan, max_depth: 3.699 })
+    == [("I1 is 3.700 m deep, and the limit is 3.699 m.", point(0))]
+  expect verdict(Plan { ..plan, max_depth: 3 }) == ["I1 is 3.700 m deep, and the limit is 3.000 m."]
+  expect Drain.of(Plan { ..plan, max_depth: 0 }).pipes == Drain.of(plan).pipes
+}
+
+test "deep shafts come just after overloads, in the schedule's order, and a dead end counts" {
+  var plan = Plan { ..fork(), max_depth: 1.3, mains: [main_at("W1", 0, 99.6)] }
+  while plan.sizes.rows.size > 1 { plan.sizes.remove(1) }
+  plan.structures[1].drains_to = none
+  plan.structures[2].ground = 100.1
+  plan.structures.push(manhole("M2", point(0, 50), 100, none))
+  plan.cover = 1.001
+  expect verdict(plan) == [
+    "No size in the table carries the 70.0 L/s in I2-M1.",
+    "I1 is 1.301 m deep, and the limit is 1.300 m.",
+    "I2 is 1.301 m deep, and the limit is 1.300 m.",
+    "M1 is 1.641 m deep, and the limit is 1.300 m.",
+    "Main W1 doesn't clear the shaft of I1.",
+    "No pipe leads on from M1 toward an outlet.",
+    "No pipe leads on from M2 toward an outlet.",
+  ]
 }
 
 test "a drain that stops short is reported" {

@@ -7,6 +7,7 @@ import ./units { metres }
 // The first `name_columns` hold names, which the screen may shorten.
 pub data Section {
   title: Text,
+  subtitle: Text? = none,
   headings: List<Text>,
   rows: List<List<Text>>,
   name_columns: Size = 0,

@@ -2,7 +2,8 @@
 import ./geometry { Point, Segment }
 import ./network { Structure }
 import ./plan { Main, Plan, Spot }
-import ./units { Diameter, Flow, Level }
+import ./sizes { PipeSize, SizeTable }
+import ./units { Diameter, Flow, Level, Slope }
 
 pub fn point(east: Int, north: Int = 0) -> Point { Point { east, north } }
 
@@ -48,6 +49,29 @@ pub fn trunk() -> Plan {
   Plan {
     ..Plan.new(),
     structures: [inlet("I1", point(0), 100, 1000, "O1"), outlet("O1", point(100), 100, 97)],
+  }
+}
+
+// The sample table, with a greatest slope for 300 mm at most.
+pub fn sample_table(max_slope: Slope? = none) -> SizeTable {
+  var sizes = SizeTable.standard()
+  for row, size in SizeTable.standard().rows {
+    sizes.change(row, PipeSize { ..size, max_slope: if row == 0 { max_slope } else { none } })
+  }
+
+  sizes
+}
+
+// A street that falls at 8%, and is then level.
+pub fn hill(inflow: Flow = 50, max_slope: Slope? = none) -> Plan {
+  Plan {
+    ..Plan.new(),
+    sizes: sample_table(max_slope),
+    structures: [
+      inlet("I1", point(0), 100, inflow, "M1"),
+      manhole("M1", point(80), 93.6, "O1"),
+      outlet("O1", point(180), 93.6, 90),
+    ],
   }
 }
 

@@ -19,8 +19,10 @@ pub fn sizes(plan: Plan) -> Section {
     rows.push(["{size.diameter}", "{size.capacity}", "{size.min_slope}", or_none(size.max_slope)])
   }
 
+  depth = or_none(plan.max_depth.map(limit => "{limit} m"))
   Section {
     title: "Pipe sizes, with {plan.cover} m of cover and {plan.clearance} m to mains",
+    subtitle: "Greatest depth: {depth}",
     headings: ["Diameter mm", "Capacity L/s", "Least slope %", "Greatest slope %"],
     rows,
   }
@@ -39,6 +41,7 @@ pub fn show(section: Section, selected: Size, columns: Size) -> Size {
 
   var chosen = selected
   ui.panel(section.title, height: :fill, () => {
+    if section.subtitle is some(subtitle) { ui.label(subtitle) }
     for line in 0..(words.map(heading => heading.size).max() else 0) {
       ui.label(
         aligned(words.map(heading => copy (heading.get(line) else "")), widths),

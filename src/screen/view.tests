@@ -3,7 +3,7 @@ import /src/editing { Item }
 import /src/geometry { Point, Segment }
 import /src/plan { Main, Plan, Spot, Street }
 import /src/schedule
-import /src/sketch { fork, inlet, main_at, main_between, manhole, outlet, point, straight }
+import /src/sketch { fork, hill, inlet, main_at, main_between, manhole, outlet, point, straight }
 import /src/units { metres }
 import /src/viewport { Viewport }
 
@@ -178,6 +178,20 @@ test "page 6 shows each greatest slope, and its form refuses one that's below th
   expect desk.press("\r\t\t\t0.439\r").contains("Greatest slope (%) has to be from the least")
   expect desk.press("\x7f".repeat(5) + "none\r").contains("64.0 0.440     none")
   expect desk.press("\r").contains("Greatest slope (%) none")
+}
+
+test "a shaft that's too deep is a problem until a manhole splits its pipe" {
+  var desk = Desk.new(hill(max_slope: 5))
+  expect desk.press("6").contains("Greatest depth: none")
+  expect desk.press("c\t\t3\r").contains("Greatest depth: 3.000 m")
+  too_deep = "I1 is 3.700 m deep, and the limit is 3.000 m."
+  expect schedule.to_csv(desk.app.drain()).contains("DO NOT BUILD,\"{too_deep}\"")
+  expect desk.press("1]!").contains("1 of 1: {too_deep}") and desk.app.viewport.cursor == point(0)
+
+  expect desk.press("llllm96.8\r").contains("The drain works, and arrives with 1.860 m to spare.")
+  screen = desk.press("4")
+  expect screen.contains("I1   Inlet    0     0 100.000 97.500 2.500   50.0")
+  expect screen.contains("M2 Manhole   40     0  96.800 94.300 2.500        1.200")
 }
 
 test "any key closes the help, and does nothing else" {
