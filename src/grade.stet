@@ -1,6 +1,6 @@
 // Lays one straight pipe as high as it can go. All lengths and levels here are in millimetres, and
 // the levels are those of the pipe's crown, which is its top.
-part proofs/grade
+part digging, proofs/grade
 
 // A place where the pipe has to be at or below `ceiling`, unless it can pass over what's there.
 pub data Limit { at: Size, ceiling: Int, way_over: Floor? = none }

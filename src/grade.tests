@@ -91,3 +91,63 @@ test "no grade is higher, when every one is tried" (
   expect best == grade
   expect route.holding_down(grade) is not none or grade.end == 12 - min_fall
 }
+
+test "the shallowest grade dives under a main near its end, and lies flat under one near its start" {
+  expect span([main_at(90_000, 8200, 20_000)]).shallowest_grade()
+    == Grade { start: 10_000, end: 8000 }
+  expect span([main_at(10_000, 8200, 20_000)]).shallowest_grade()
+    == Grade { start: 8250, end: 7750 }
+}
+
+test "of the grades that tie under a main in the middle, it's the one that ends highest" {
+  expect span([main_at(50_000, 8200, 20_000)]).shallowest_grade()
+    == Grade { start: 8450, end: 7950 }
+}
+
+test "the shallowest grade is exact, however far down it is" {
+  (at, start, end) = each(
+    (0, -10_000_000, -10_000_500),
+    (49_999, -9_999_750, -10_000_251),
+    (50_000, -9_999_750, -10_000_250),
+    (50_001, 200, -19_999_800),
+    (100_000, 10_000, -10_000_000),
+  )
+  expect span([Limit { at, ceiling: -10_000_000 }]).shallowest_grade() == Grade { start, end }
+}
+
+type Coarse = Int where 0 <= it <= 40
+
+// A mark has its place, its ceiling, and for a main, its thickness and how far it runs along.
+test "no grade digs less, when every one is tried" (
+  marks: List<(Small, Coarse, (Small, Small)?)>,
+  min_fall: Small,
+  extra_fall: Coarse?,
+) {
+  length = each(12, 13)
+  max_fall = extra_fall.map(extra => min_fall + extra)
+  limits = marks.first_items(5).map(((at, ceiling, main)) => Limit {
+    at,
+    ceiling,
+    way_over: main.map(((thickness, run)) => Floor {
+      at: min(at + run / 4, length),
+      level: ceiling + thickness,
+    }),
+  })
+
+  // A grade from 0 to -12 is under every mark, so one that ends below -52 digs more.
+  var allowed = List<Grade>()
+  for end in -52..=40 {
+    for start in (end + min_fall)..=40 {
+      is_allowed = start - end <= (max_fall else 92) and limits.all(limit => {
+        length * start - (start - end) * limit.at <= length * limit.ceiling
+          or (limit.way_over is some(floor)
+            and length * start - (start - end) * floor.at >= length * floor.level)
+      })
+
+      if is_allowed { allowed.push(Grade { start, end }) }
+    }
+  }
+
+  expect Span { length, min_fall, max_fall, top: 40, limits }.shallowest_grade()
+    == allowed.max_by(grade => (grade.start + grade.end, grade.end))
+}
