@@ -1,13 +1,13 @@
 // One pipe of the drain, laid under the ground and past the mains on its route. Lengths and levels
 // are in millimetres.
-part proofs/pipe
+part fall, proofs/pipe
 
 import ./geometry { Segment }
 import ./grade { Floor, Grade, Limit, Span, keeps_to, passes_over, scaled_level }
 import ./network { Structure }
 import ./plan { Crossing, PassedSpot, Plan }
 import ./sizes { PipeSize }
-import ./units { Diameter, Level, Percent }
+import ./units { Diameter, Level, LitresPerSecond, Percent }
 
 // A slope of 100%, in a Percent's units.
 const whole_slope = 100_000
@@ -40,8 +40,10 @@ pub data Pipe {
   crown: Grade,
   spots: List<PassedSpot>,
   crossings: List<Crossing>,
-  // This is none if it's the pipes above that hold this one down.
+  // This is none if it's the pipes above that hold this one down, or if it uses the fall.
   hold: Hold?,
+  // It's laid for the least digging and not the highest end, and gets credit for its slope.
+  uses_fall: Bool = false,
 }
 
 pub fn Pipe.name(self) -> Text { "{@from.name}-{@to.name}" }
@@ -173,7 +175,8 @@ spec fn Pipe.scaled_crown(self, along: Int) -> Int {
   scaled_level(@crown.start, @crown.end, @length, along)
 }
 
-// `incoming` is the lowest crown of the pipes that arrive at `from`.
+// Lays a pipe to end as high as it can. `incoming` is the lowest crown of the pipes that arrive at
+// `from`.
 pub fn Pipe.lay(
   plan: Plan,
   from: Structure,
@@ -181,7 +184,7 @@ pub fn Pipe.lay(
   size: PipeSize,
   incoming: Int?,
 ) -> Pipe {
-  claim result.from == from and result.to == to and result.size == size
+  claim result.from == from and result.to == to and result.size == size and not result.uses_fall
   claim if incoming is some(crown) { result.crown.start <= crown }
   claim result.length == result.route().length()
   claim result.spots == plan.spots_along(result.route(), to.kind)
@@ -203,23 +206,12 @@ pub fn Pipe.lay(
   length = route.length()
   spots = plan.spots_along(route, to.kind)
   crossings = plan.crossings(route)
+  span = span_between(plan, from, to, spots, crossings, size, incoming)
 
-  // These two lists are in step.
-  limits = [under_ground(plan, 0, from.ground), under_ground(plan, length, to.ground)]
-    + spots.map(passed => under_ground(plan, passed.along.from, passed.spot.ground))
-    + crossings.map(crossing => past_main(plan, crossing, size))
+  // This list is in step with the span's limits.
   holds = [low_spot(from.name, 0, from.ground), low_spot(to.name, length, to.ground)]
     + spots.map(passed => passed_spot(passed))
     + crossings.map(crossing => crossed_main(crossing))
-
-  highest = from.ground.units - plan.cover.units
-  span = Span {
-    length,
-    min_fall: min_fall(size, length),
-    max_fall: max_fall(size, length),
-    top: min(highest, incoming else highest),
-    limits,
-  }
 
   crown = span.highest_grade()
   holding = span.holding_down(crown)
@@ -242,6 +234,28 @@ pub fn Pipe.lay(
   }
 
   pipe
+}
+
+fn span_between(
+  plan: Plan,
+  from: Structure,
+  to: Structure,
+  spots: [PassedSpot],
+  crossings: [Crossing],
+  size: PipeSize,
+  incoming: Int?,
+) -> Span {
+  length = from.at.distance_to(to.at)
+  highest = from.ground.units - plan.cover.units
+  Span {
+    length,
+    min_fall: min_fall(size, length),
+    max_fall: max_fall(size, length),
+    top: min(highest, incoming else highest),
+    limits: [under_ground(plan, 0, from.ground), under_ground(plan, length, to.ground)]
+      + spots.map(passed => under_ground(plan, passed.along.from, passed.spot.ground))
+      + crossings.map(crossing => past_main(plan, crossing, size)),
+  }
 }
 
 fn min_fall(size: PipeSize, length: Size) -> Size {

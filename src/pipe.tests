@@ -60,3 +60,34 @@ test "the least slope wins if no whole fall lies between the two" {
   expect Pipe.lay(Plan.new(), from, to, size, none).crown
     == Grade { start: 98_000 + fall, end: 98_000 }
 }
+
+// 100 m of pipe under ground that falls by 2 m.
+fn on_a_slope(flow: LitresPerSecond, feed: Feed = Feed {}) -> Pipe {
+  (from, to) = (manhole("M1", point(0), 100, "M2"), manhole("M2", point(100), 98, none))
+  plan = Plan.new()
+  Pipe.lay(plan, from, to, plan.sizes.size_for(flow), none).using_the_fall(plan, flow, feed)
+}
+
+test "a pipe that uses the fall is the smallest that carries its flow at its slope" {
+  (flow, diameter, capacity) =
+    each((0, 300, 1364), (1364, 300, 1364), (1365, 375, 2475), (99_000, 1200, 51_550))
+  pipe = on_a_slope(LitresPerSecond.units(flow))
+  expect pipe.size.diameter == diameter and pipe.capacity().units == capacity
+}
+
+test "it's no smaller than a pipe that feeds it, and starts no higher" {
+  pipe = on_a_slope(0, Feed { crown: 98_000, diameter: 450 })
+  expect pipe.size.diameter == 450 and pipe.crown == Grade { start: 98_000, end: 97_000 }
+}
+
+test "a pipe that doesn't use the fall gets no credit for its slope" {
+  expect Pipe { ..on_a_slope(0), uses_fall: false }.capacity() == 64
+}
+
+test "a capacity is exact at the ends of the ranges" {
+  size = PipeSize { diameter: 300, capacity: 10_000_000, min_slope: 0.001 }
+  steep = Pipe { ..on_a_slope(0), size, length: 1000, crown: Grade { start: 16_000_000, end: 0 } }
+  expect steep.capacity() == 400_000_000_000
+  expect Pipe { ..steep, crown: Grade { start: 15_999_999, end: 0 } }.capacity()
+    == 399_999_987_499.9
+}
