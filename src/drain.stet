@@ -1,5 +1,5 @@
 // The whole drain as it's worked out from a plan: every flow, size and depth.
-part proofs/drain
+part sloping, proofs/drain
 
 import ./geometry {
   every_meeting_is_found, every_point_in_reach_is_found, no_meeting_is_made_up,
@@ -7,7 +7,7 @@ import ./geometry {
 }
 import ./grade { Grade, stays_under, was_over }
 import ./network { Network, Structure }
-import ./pipe { Hold, Pipe, least_shaft_width }
+import ./pipe { Feed, Hold, Pipe, arrives_low, least_shaft_width }
 import ./plan { Crossing, Main, PassedSpot, Plan, Spot, spot_reach }
 import ./sizes { more_flow_never_gets_a_smaller_size }
 import ./units { Diameter, LitresPerSecond }
@@ -27,13 +27,18 @@ pub type Drain {
   claim every i in 0..@pipes.size { is_well_laid(@pipes[i], i, @plan, @network, @flows[i]) }
   claim every i in 0..@pipes.size { joins_well(@pipes, i, @network.next[i]) }
   claim every i in 0..@pipes.size { is_held_down(@pipes, i, @network.next, @plan) }
-  // No depths that keep the rules would bring any pipe in higher.
+  // A pipe uses the fall only if the plan does, and never if it then arrives too low.
+  claim every laid in @pipes {
+    if laid is some(pipe) and pipe.uses_fall { @plan.uses_fall and not arrives_low(laid) }
+  }
+  // No depths that keep the rules would bring any other pipe in higher.
   claim every crowns: List<Grade> {
     if keeps_rules(crowns, @pipes, @network.next, @plan) { ends_no_higher(crowns, @pipes) }
   }
 
-// There's a pipe wherever one was drawn. It has the table's size, falls, and has its cover and
-// clearances from all that the plan puts on its route.
+// There's a pipe wherever one was drawn. It has the table's size for its flow, or no larger if it
+// uses the fall. It keeps its slopes, and has its cover and clearances from all that the plan puts
+// on its route.
 spec fn is_well_laid(
   laid: Pipe?,
   position: Int,
@@ -45,7 +50,9 @@ spec fn is_well_laid(
   laid is some(pipe)
     and network.structures.get(position) == some(pipe.from)
     and network.structures.get(below) == some(pipe.to)
-    and pipe.size == plan.sizes.size_for(flow)
+    and plan.sizes.rows.has(pipe.size)
+    and pipe.size.diameter <= plan.sizes.size_for(flow).diameter
+    and (pipe.uses_fall or pipe.size == plan.sizes.size_for(flow))
     and pipe.follows(plan)
     and pipe.falls_enough()
     and not pipe.is_too_steep()
@@ -53,12 +60,15 @@ spec fn is_well_laid(
     and pipe.clears_mains(plan.clearance.units)
 }
 
-// The next pipe is no smaller, and its top is no higher. So its floor is no higher either.
+// The next pipe is no smaller, and its top is no higher. So its floor is no higher either. Both use
+// the fall, or neither does.
 spec fn joins_well(pipes: [Pipe?], position: Int, next: Size?) -> Bool {
   if next is some(below)
       and pipes.get(position) is some(some(upper))
       and pipes.get(below) is some(some(lower)) {
-    lower.size.diameter >= upper.size.diameter and lower.crown.start <= upper.crown.end
+    lower.size.diameter >= upper.size.diameter
+      and lower.crown.start <= upper.crown.end
+      and lower.uses_fall == upper.uses_fall
   } else {
     true
   }
@@ -82,13 +92,15 @@ spec fn keeps_rules(crowns: [Grade], pipes: [Pipe?], next: [Size?], plan: Plan) 
 
 spec fn ends_no_higher(crowns: [Grade], pipes: [Pipe?]) -> Bool {
   pipes.size <= crowns.size and every i in 0..pipes.size {
-    if pipes[i] is some(pipe) { crowns[i].end <= pipe.crown.end }
+    if pipes[i] is some(pipe) { pipe.uses_fall or crowns[i].end <= pipe.crown.end }
   }
 }
 
-// A pipe is held down by something on its route, or else by a pipe that feeds it.
+// Unless it uses the fall, a pipe is held down by something on its route, or else by a pipe that
+// feeds it.
 spec fn is_held_down(pipes: [Pipe?], position: Int, next: [Size?], plan: Plan) -> Bool {
   some(some(pipe)) = pipes.get(position) else return true
+  if pipe.uses_fall { return pipe.hold is none }
   if pipe.hold is some(hold) { return pipe.is_held_by(hold, plan) }
   pipe.has_least_slope() and is_fed_at(pipe.crown.start, position, pipes, next)
 }
@@ -106,16 +118,18 @@ pub fn Drain.of(take plan: Plan) -> Drain {
   network = Network.of(plan.structures)
   flows = network.flows()
   pipes = lay_pipes(plan, network, flows)
-  Drain { plan, network, flows, pipes }
+  highest = Drain { plan, network, flows, pipes }
+  if highest.plan.uses_fall { highest.using_the_fall() } else { highest }
 }
 
+// Lays each pipe to end as high as it can, with no credit for its slope.
 fn lay_pipes(plan: Plan, network: Network, flows: [LitresPerSecond]) -> List<Pipe?> {
   proved require flows.size == network.next.size
   proved require every i in 0..flows.size {
     if network.next[i] is some(below) { flows[i] <= flows[below] }
   }
 
-  claim result.size == flows.size
+  claim result.size == flows.size and none_uses_fall(result)
   claim every i in 0..result.size { is_well_laid(result[i], i, plan, network, flows[i]) }
   claim every i in 0..result.size { joins_well(result, i, network.next[i]) }
   claim every i in 0..result.size { is_held_down(result, i, network.next, plan) }
@@ -245,7 +259,7 @@ pub fn Drain.shaft_width(self, position: Size) -> Diameter {
 pub fn Drain.deepest_feeder(self, position: Size) -> Size? {
   require position < @pipes.size
   claim if result is some(above) { above < position and @network.next[above] == position }
-  claim if @pipes[position] is some(pipe) and pipe.hold is none {
+  claim if @pipes[position] is some(pipe) and pipe.hold is none and not pipe.uses_fall {
     result is some(above) and @pipes[above] is some(feeder) and feeder.crown.end == pipe.crown.start
   }
 
@@ -283,6 +297,7 @@ spec fn Drain.loses_no_height(self, first: Int, last: Int) -> Bool {
 
 // Follows a pipe upstream to what keeps it from ending any higher.
 pub fn Drain.culprit(self, last: Size) -> Culprit {
+  require not @pipe_from(last).uses_fall
   claim @is_culprit(result, last)
 
   var position = last

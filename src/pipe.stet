@@ -52,6 +52,17 @@ pub fn Pipe.start_invert(self) -> Int { @crown.start - @size.diameter }
 pub fn Pipe.end_invert(self) -> Int { @crown.end - @size.diameter }
 pub fn Pipe.slope(self) -> Percent { Percent.units(@crown.fall() * whole_slope / @length) }
 
+// How far above its outlet it arrives, if it ends at one.
+pub fn Pipe.height_to_spare(self) -> Int? {
+  if @to.kind is :outlet(invert) { @end_invert() - invert.units } else { none }
+}
+
+pub spec fn arrives_low(laid: Pipe?) -> Bool {
+  laid is some(pipe)
+    and pipe.to.kind is :outlet(invert)
+    and pipe.crown.end - pipe.size.diameter < invert.units
+}
+
 // How wide the shafts at its ends have to be.
 pub fn Pipe.shaft_width(self) -> Diameter { max(@size.diameter, least_shaft_width) }
 

@@ -49,6 +49,8 @@ pub data Plan {
   sizes: SizeTable,
   cover: Gap,
   clearance: Gap,
+  // Pipes are laid for the least digging, and get credit for being steep.
+  uses_fall: Bool = false,
   // Of an inlet or a manhole. One that's deeper is a problem, and isn't raised.
   max_depth: Gap? = none,
 }

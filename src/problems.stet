@@ -10,7 +10,7 @@ import ./editing { Item }
 import ./geometry { Point }
 import ./grade { Grade }
 import ./network { Structure }
-import ./pipe { Pipe, crossed_main, passed_spot }
+import ./pipe { Pipe, arrives_low, crossed_main, passed_spot }
 import ./plan { Main, Plan, Spot }
 import ./units { Diameter, LitresPerSecond, metres }
 
@@ -101,20 +101,9 @@ pub fn all_clear(drain: Drain) -> Text {
   // Nothing can say that a drain works without having found that it does.
   proved require found_in(drain) is some(problems) and problems.is_empty()
 
-  spare = drain.pipes.filter_map(pipe => height_to_spare(try pipe)).min()
+  spare = drain.pipes.filter_map(pipe => (try pipe).height_to_spare()).min()
     else return "No pipes are drawn yet."
   "The drain works, and arrives with {metres(spare)} m to spare."
-}
-
-// How far above its outlet a pipe arrives, if it ends at one.
-pub fn height_to_spare(pipe: Pipe) -> Int? {
-  if pipe.to.kind is :outlet(invert) { pipe.end_invert() - invert.units } else { none }
-}
-
-spec fn arrives_low(laid: Pipe?) -> Bool {
-  laid is some(pipe)
-    and pipe.to.kind is :outlet(invert)
-    and pipe.crown.end - pipe.size.diameter < invert.units
 }
 
 // Each pipe that arrives too low has its culprit in the list, and nothing else is blamed.
@@ -136,7 +125,7 @@ spec fn explains(problem: Problem, drain: Drain, last: Int) -> Bool {
 }
 
 spec fn is_overloaded(laid: Pipe?, flow: LitresPerSecond) -> Bool {
-  laid is some(pipe) and flow > pipe.size.capacity
+  laid is some(pipe) and not pipe.carries(flow.units)
 }
 
 spec fn is_within_depth(drain: Drain, position: Int) -> Bool {
@@ -223,7 +212,7 @@ fn low_arrivals(drain: Drain) -> List<Problem> {
       }
     }
 
-    if laid is some(pipe) and height_to_spare(pipe) is some(spare) and spare < 0 {
+    if laid is some(pipe) and pipe.height_to_spare() is some(spare) and spare < 0 {
       problems.push(low_arrival(drain, position, -spare))
     }
   }
@@ -272,7 +261,7 @@ fn overloads(drain: Drain) -> List<Problem> {
 
   var problems = List<Problem>()
   for position, flow in drain.flows {
-    if drain.pipes[position] is some(pipe) and flow > pipe.size.capacity {
+    if drain.pipes[position] is some(pipe) and flow > pipe.capacity() {
       message = "No size in the table carries the {flow} L/s in {pipe.name()}."
       problems.push(Problem { message, at: pipe.from.at })
     }

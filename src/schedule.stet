@@ -29,7 +29,7 @@ pub fn pipes(drain: Drain) -> Section {
       "{metres(pipe.end_invert())}",
       "{pipe.from.ground - metres(pipe.crown.start)}",
       "{pipe.to.ground - metres(pipe.crown.end)}",
-      "{pipe.size.capacity}",
+      "{pipe.capacity()}",
     ])
   }
 

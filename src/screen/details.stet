@@ -2,7 +2,6 @@
 import /src/app { App }
 import /src/drain { Drain }
 import /src/plan { Main, Spot }
-import /src/problems
 import /src/units { metres }
 
 pub fn lines(app: App) -> List<Text> {
@@ -36,11 +35,14 @@ fn of_structure(drain: Drain, position: Size) -> List<Text> {
     shown.push("Pipe to {pipe.to.name}, {pipe.size.diameter} mm")
     shown.push("{metres(pipe.length)} m at {pipe.slope()}%")
     shown.push("Ends at {metres(pipe.end_invert())}")
+    if drain.plan.uses_fall and not pipe.uses_fall { shown.push("Laid to save height") }
   } else if drain.deepest_feeder(position) is some(last)
-      and problems.height_to_spare(drain.pipe_from(last)) is some(spare) {
+      and drain.pipe_from(last).height_to_spare() is some(spare) {
     side = if spare < 0 { "below" } else { "above" }
     shown.push("Arrives {metres(spare.abs())} m {side}")
-    shown.push("Depth set by {drain.culprit(last).hold.obstacle.label()}")
+    if not drain.pipe_from(last).uses_fall {
+      shown.push("Depth set by {drain.culprit(last).hold.obstacle.label()}")
+    }
   }
 
   shown

@@ -194,6 +194,24 @@ test "a shaft that's too deep is a problem until a manhole splits its pipe" {
   expect screen.contains("M2 Manhole   40     0  96.800 94.300 2.500        1.200")
 }
 
+test "the details say which pipes save height, and what sets the depth only of those" {
+  (invert, saves_height) = each((91_113, false), (91_114, true))
+  var plan = Plan { ..hill(), uses_fall: true, mains: [main_at("W1", 75, 92.8)] }
+  plan.structures[2].kind = :outlet(metres(invert))
+  plan.structures.push(inlet("I2", point(180, 100), 95.6, 120, "O1"))
+  var desk = Desk.new(plan)
+  expect desk.press("").contains("Laid to save height") == saves_height
+  expect desk.press("n").contains("Laid to save height") == saves_height
+  at_outlet = desk.press("n")
+  expect at_outlet.contains("m above") and at_outlet.contains("Depth set by") == saves_height
+  expect not desk.press("n").contains("Laid to save height") and desk.app.selected == "I2"
+}
+
+test "without the fall, no pipe is said to save height" {
+  var desk = Desk.new(hill())
+  expect not desk.press("").contains("Laid to") and desk.press("nn").contains("Depth set by M1")
+}
+
 test "any key closes the help, and does nothing else" {
   var desk = Desk.new(fork())
   expect desk.press("?").contains("export the schedule")
