@@ -23,6 +23,7 @@ pub table Question | title: Str           | wanted: Str {
   max_slope        | "Greatest slope (%)" | "from the least slope to 100, with up to 3 decimals, or none"
   cover            | "Soil cover (m)"     | a_gap
   clearance        | "Gap to mains (m)"   | a_gap
+  uses_fall        | "Use the fall"       | "yes or no"
   max_depth        | "Greatest depth (m)" | "from 0 to 100 m, with up to 3 decimals, or none"
   east             | "East (m)"           | a_coordinate
   north            | "North (m)"          | a_coordinate
@@ -58,6 +59,10 @@ fn field<T: Shown>(question: Question, current: T) -> Field {
 
 pub fn or_none<T: Shown>(figure: T?) -> Text {
   if figure is some(set) { "{set}" } else { "none" }
+}
+
+pub fn yes_or_no(is_yes: Bool) -> Text {
+  if is_yes { "yes" } else { "no" }
 }
 
 fn place_fields(at: Point) -> List<Field> { [field(:east, at.east), field(:north, at.north)] }
@@ -133,6 +138,7 @@ pub fn Form.for_rules(take plan: Plan) -> Form {
   fields: List<Field> = [
     field(:cover, plan.cover),
     field(:clearance, plan.clearance),
+    field(:uses_fall, yes_or_no(plan.uses_fall)),
     field(:max_depth, or_none(plan.max_depth)),
   ]
   Form { title: "Cover and clearance", subject: :rules, draft: Frozen.of(plan), fields }
@@ -162,6 +168,7 @@ pub fn Form.filled_in(self) -> Plan {
     }
     :rules => {
       (plan.cover, plan.clearance) = (@gap(:cover), @gap(:clearance))
+      plan.uses_fall = @is_yes(:uses_fall)
       plan.max_depth = if @is_cleared(:max_depth) { none } else { @gap(:max_depth) }
     }
   }
@@ -205,6 +212,14 @@ fn Form.parsed<T: Owned>(self, question: Question, parse: fn(Str) -> T?) -> T {
 
 fn Form.is_cleared(self, question: Question) -> Bool {
   @parsed(question, text => some(text.equals_no_case_ascii("none")))
+}
+
+fn Form.is_yes(self, question: Question) -> Bool {
+  @parsed<Bool>(question, text => match text.lower_ascii() {
+    "yes" => true
+    "no" => false
+    else => none
+  })
 }
 
 fn Form.name(self) -> Text { @parsed<Text>(:called, text => some(copy text)) }

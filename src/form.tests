@@ -60,9 +60,18 @@ test "a new size has no greatest slope unless one is typed" {
 
 test "the greatest depth has the cover's range, and can be cleared" {
   form = Form.for_rules(Plan { ..fork(), max_depth: 4 })
-  expect form.filled_in().max_depth == 4 and answered(form, ["", "", "0"]).max_depth == 0
-  expect answered(form, ["", "", "none"]) == fork()
-  expect answered(form, ["", "", each("-1", "100.001", "4.0001", "no")]) fails BadAnswer {
+  expect form.filled_in().max_depth == 4 and answered(form, ["", "", "", "0"]).max_depth == 0
+  expect answered(form, ["", "", "", "none"]) == fork()
+  expect answered(form, ["", "", "", each("-1", "100.001", "4.0001", "no")]) fails BadAnswer {
     field: Field { question: :max_depth, .. },
+  }
+}
+
+test "using the fall is a yes or a no" {
+  plan = answered(Form.for_rules(fork()), ["", "", each("yes", "Yes")])
+  expect plan == Plan { ..fork(), uses_fall: true } and Form.for_rules(plan).filled_in() == plan
+  expect answered(Form.for_rules(plan), ["", "", "no"]) == fork()
+  expect answered(Form.for_rules(plan), ["", "", each("maybe", "none", "1")]) fails BadAnswer {
+    field: Field { question: :uses_fall, .. },
   }
 }

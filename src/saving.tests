@@ -1,6 +1,6 @@
 // These tests run whole copies of the program on one simulated machine.
 import extra/tui
-import server/scenarios { HostProcess, becomes_true, read_file, start_command }
+import server/scenarios { HostProcess, becomes_true, read_file, start_command, write_file }
 import ./main
 
 fn screen(app: HostProcess) -> Text {
@@ -27,5 +27,27 @@ test "a second copy doesn't overwrite the first one's work, and a kill loses non
     expect read_file("elm.json") is some(saved)
       and saved.contains("I1")
       and not saved.contains("M1")
+  })
+}
+
+// It was saved before there were limits, or any use of the fall.
+const elm_street: [u8] = embed "../examples/elm-street.json"
+
+test "an older plan's answers stand, and the new settings are saved and undone" with scenarios {
+  scenarios.run(main.main, autostart: false, () => {
+    write_file("elm.json", elm_street)
+    first = start_command("elm.json", has_terminal: true)
+    press(first, "6", "Use the fall: no   Greatest depth: none")
+    expect screen(first).contains("Arrives 0.179 m below") and screen(first).count("none") == 6
+    press(first, "c\t\tyes\t4\r\r\t\t\t5\r", "64.0 0.440    5.000")
+    first.type_text("q")
+    expect first.wait_for_exit(1s) == 0
+
+    second = start_command("elm.json", has_terminal: true)
+    press(second, "6", "Use the fall: yes   Greatest depth: 4.000 m")
+    expect screen(second).contains("64.0 0.440    5.000")
+    press(second, "c\t\t\tnone\r", "Greatest depth: none")
+    press(second, "u", "Greatest depth: 4.000 m")
+    press(second, "c\t\tmaybe\r", "Use the fall has to be yes or no.")
   })
 }

@@ -2,7 +2,7 @@
 import unicode
 import extra/term_ui as ui
 import extra/tui
-import /src/form { or_none }
+import /src/form { or_none, yes_or_no }
 import /src/plan { Plan }
 import /src/schedule { Section }
 import ./styles
@@ -22,7 +22,7 @@ pub fn sizes(plan: Plan) -> Section {
   depth = or_none(plan.max_depth.map(limit => "{limit} m"))
   Section {
     title: "Pipe sizes, with {plan.cover} m of cover and {plan.clearance} m to mains",
-    subtitle: "Greatest depth: {depth}",
+    subtitle: "Use the fall: {yes_or_no(plan.uses_fall)}   Greatest depth: {depth}",
     headings: ["Diameter mm", "Capacity L/s", "Least slope %", "Greatest slope %"],
     rows,
   }

@@ -183,7 +183,7 @@ test "page 6 shows each greatest slope, and its form refuses one that's below th
 test "a shaft that's too deep is a problem until a manhole splits its pipe" {
   var desk = Desk.new(hill(max_slope: 5))
   expect desk.press("6").contains("Greatest depth: none")
-  expect desk.press("c\t\t3\r").contains("Greatest depth: 3.000 m")
+  expect desk.press("c\t\t\t3\r").contains("Greatest depth: 3.000 m")
   too_deep = "I1 is 3.700 m deep, and the limit is 3.000 m."
   expect schedule.to_csv(desk.app.drain()).contains("DO NOT BUILD,\"{too_deep}\"")
   expect desk.press("1]!").contains("1 of 1: {too_deep}") and desk.app.viewport.cursor == point(0)
@@ -212,6 +212,14 @@ test "without the fall, no pipe is said to save height" {
   expect not desk.press("").contains("Laid to") and desk.press("nn").contains("Depth set by M1")
 }
 
+test "page 6 has room for the widest settings" {
+  var desk = Desk.new(Plan.new())
+  screen = desk.press("6c100\t100\tyes\t100\ra20000\t10000000\t100\t100\r")
+  expect screen.contains("with 100.000 m of cover and 100.000 m to mains")
+  expect screen.contains("Use the fall: yes   Greatest depth: 100.000 m")
+  expect screen.contains("20000 10000000.0 100.000  100.000")
+}
+
 test "any key closes the help, and does nothing else" {
   var desk = Desk.new(fork())
   expect desk.press("?").contains("export the schedule")
@@ -220,6 +228,7 @@ test "any key closes the help, and does nothing else" {
 
 const strokes = [
   "3", "4", "5", "6", "\x1b[F", "a900\r1\r100\r", "a20000\r1\r100\r", "c0\t0\r",
+  "6c\t\tyes\r1", "6c\t\tno\t2\r1", "6\r\t\t\t0.44\r1", "6\r\t\t\tnone\r1",
   "h", "j", "k", "l", "H", "K", "n", "[", "]", "!", "+", "-", "f", "u", "r", "x", "p", "w", "s",
   "\r", "\x1b", "\t", "i", "1", "2", "i100\r90\r", "i-10000\r10000000\r", "m99.5\r", "m10000\r",
   "o99\r97.5\r", "g98\r", "pn\r", "w\r98.5\r300\r", "wK\r98\r100\r", "sH\r\r",
