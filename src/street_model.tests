@@ -1,0 +1,174 @@
+// Checks drains on any slope against a slow model, which tries every fall of every pipe.
+import ./drain { Drain }
+import ./geometry { Segment }
+import ./network { Structure }
+import ./plan { Plan, Spot }
+import ./problems
+import ./sizes { PipeSize }
+import ./sketch { inlet, main_at, outlet, point }
+import ./units { LitresPerSecond, Percent, metres }
+
+// Levels are in steps of 10 mm, and a spot level's place is in 255ths of the pipe.
+data Branch { ground: u8, inflow: u8, joins: u8, north: u8, main: (u8, u8)?, spot: (u8, u8)? }
+
+// Each greatest slope is so many hundredths of a percent above the least.
+data Hillside { branches: List<Branch>, outlet: u8, extra_slopes: [u8?; 4], max_depth: u8? }
+
+fn Hillside.plan(self) -> Plan {
+  var plan = Plan {
+    ..Plan.new(),
+    structures: [outlet("O1", point(0), 100, metres(96_500 + 10 * Int(@outlet)))],
+    max_depth: @max_depth.map(depth => metres(1300 + 10 * Int(depth))),
+  }
+
+  while plan.sizes.rows.size > 4 { plan.sizes.remove(4) }
+  for row, extra in @extra_slopes {
+    size = plan.sizes.rows[row]
+    max_slope = extra.map(hundredths => size.min_slope + Percent.units(10 * Int(hundredths)))
+    plan.sizes.change(row, PipeSize { ..size, max_slope })
+  }
+
+  for index, branch in @branches.first_items(5) {
+    at = point(20 * index + 20, Int(branch.north % 10))
+    below = plan.structures[plan.structures.size - 1 - branch.joins % plan.structures.size]
+    ground = below.ground + metres(10 * Int(branch.ground % 200) - 300)
+    inflow = LitresPerSecond.units(Int(branch.inflow) * 7)
+    plan.structures.push(inlet("I{index}", at, ground, inflow, below.name))
+    if branch.main is some((east, depth)) {
+      plan.mains.push(main_at("W", at.east - east % 21, ground - metres(500 + 10 * Int(depth))))
+    }
+
+    if branch.spot is some((along, depth)) {
+      route = Segment { from: at, to: below.at }
+      place = route.point_at(route.length() * along / 255)
+      plan.spots.push(Spot { name: "G", at: place, ground: ground - metres(10 * Int(depth)) })
+    }
+  }
+
+  plan
+}
+
+// The levels are those of the crown, and the flow and capacity are in tenths.
+data Laid { name: Text, diameter: Int, start: Int, end: Int, flow: Int, capacity: Int }
+
+// Returns the start and end that are best for a pipe of this size, of those that start by `top`.
+fn depths(plan: Plan, from: Structure, to: Structure, size: PipeSize, top: Int) -> (Int, Int) {
+  route = Segment { from: from.at, to: to.at }
+  (length, cover, clearance) = (route.length(), plan.cover.units, plan.clearance.units)
+  (spots, crossings) = (plan.spots_along(route, to.kind), plan.crossings(route))
+  least = (size.min_slope.units * length + 99_999) / 100_000
+  var best: (Int, Int)? = none
+  var fall = least
+  loop {
+    var start = min(top, min(from.ground.units, to.ground.units + fall) - cover)
+    for passed in spots {
+      start = min(start, passed.spot.ground.units - cover + fall * passed.along.from / length)
+    }
+
+    // Going under one main can run it into another.
+    for _ in crossings {
+      for crossing in crossings {
+        main = crossing.main
+        floor = (start - size.diameter) * length - fall * crossing.along.to
+        under = main.top.units - main.diameter - clearance + fall * crossing.along.from / length
+        if floor < (main.top.units + clearance) * length { start = min(start, under) }
+      }
+    }
+
+    tried = (start, start - fall)
+    if best is none or best is some(other) and rank(plan, tried) > rank(plan, other) {
+      best = tried
+    }
+
+    fall += 1
+    chosen = best else panic("one was tried")
+    is_too_steep = size.max_slope is some(slope) and fall * 100_000 > slope.units * length
+    if is_too_steep or rank(plan, (top, top - fall)) < rank(plan, chosen) { return chosen }
+  }
+}
+
+fn rank(plan: Plan, depths: (Int, Int)) -> (Int, Int) {
+  (start, end) = depths
+  if plan.uses_fall { (start + end, end) } else { (end, start) }
+}
+
+// Returns the pipes above a structure, and then the one that leaves it.
+fn lay(plan: Plan, from: Structure, to: Structure) -> List<Laid> {
+  var pipes = List<Laid>(), top = from.ground.units - plan.cover.units, smallest = 0
+  var flow = if from.kind is :inlet(inflow) { inflow.units } else { 0 }
+  for above in plan.structures.filter(each => each.drains_to == from.name) {
+    pipes.append(lay(plan, above, from))
+    feeder = pipes[pipes.size - 1]
+    (top, smallest) = (min(top, feeder.end), max(smallest, feeder.diameter))
+    flow += feeder.flow
+  }
+
+  length = from.at.distance_to(to.at)
+  tried = plan.sizes.rows.filter(size => size.diameter >= smallest).map(size => {
+    (start, end) = depths(plan, from, to, size, top)
+    listed = size.capacity.units
+    square = listed * listed * (start - end) * 100_000 / (size.min_slope.units * length)
+    capacity = if plan.uses_fall { square.isqrt() } else { listed }
+    Laid { name: from.name, diameter: size.diameter, start, end, flow, capacity }
+  })
+
+  pipes.push(tried[tried.find_where(pipe => pipe.capacity >= flow) else (tried.size - 1)])
+  pipes
+}
+
+fn modelled(plan: Plan) -> List<Laid> {
+  end = plan.structures[0]
+  :outlet(invert) = end.kind else panic("the outlet comes first")
+  plan.structures.filter(each => each.drains_to == end.name).flat_map(from => {
+    branch = lay(plan, from, end)
+    last = branch[branch.size - 1]
+    is_low = last.end - last.diameter < invert.units
+    if is_low { lay(Plan { ..plan, uses_fall: false }, from, end) } else { branch }
+  })
+}
+
+fn worked_out(drain: Drain) -> List<Laid> {
+  var pipes = List<Laid>()
+  for position, laid in drain.pipes {
+    pipe = laid else continue
+    pipes.push(Laid {
+      name: pipe.from.name,
+      diameter: pipe.size.diameter,
+      start: pipe.crown.start,
+      end: pipe.crown.end,
+      flow: drain.flows[position].units,
+      capacity: pipe.capacity().units,
+    })
+  }
+
+  pipes.sorted_by(pipe => pipe.name[..])
+}
+
+fn count_saying(drain: Drain, words: Str) -> Int {
+  problems.find(drain).count(problem => problem.message.contains(words))
+}
+
+test "sizes, depths, capacities and their problems are the model's" (
+  hillside: Hillside,
+  uses_fall: Bool,
+) {
+  plan = Plan { ..hillside.plan(), uses_fall }
+  (drain, expected) = (Drain.of(plan), modelled(plan).sorted_by(pipe => pipe.name[..]))
+  expect worked_out(drain) == expected
+  expect count_saying(drain, "carries") == expected.count(pipe => pipe.flow > pipe.capacity)
+  expect count_saying(drain, "m deep") == expected.count(pipe => {
+    from = plan.structures.first_where(each => each.name == pipe.name) else panic("it's drawn")
+    plan.max_depth is some(limit) and from.ground.units - pipe.start + pipe.diameter > limit.units
+  })
+}
+
+test "using the fall makes no pipe larger, and no arrival low that wasn't" (hillside: Hillside) {
+  without = Drain.of(hillside.plan())
+  using = Drain.of(Plan { ..hillside.plan(), uses_fall: true })
+  larger = worked_out(without)
+  for index, pipe in worked_out(using) { expect pipe.diameter <= larger[index].diameter }
+
+  // It can cure one, since a smaller pipe has a higher invert.
+  before = problems.find(without)
+  expect problems.find(using).all(problem => problem.culprit is none or before.has(problem))
+}
