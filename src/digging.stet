@@ -71,10 +71,60 @@ fn Span.may_be_clear(self, low: Grade, high: Grade, limit: Limit) -> Bool {
 // lowers the far half of the pipe, and raises the near half. Returns the least tilt that takes
 // `low` under the limit or `high` over it.
 fn Span.tilt_past(self, limit: Limit, low: Grade, high: Grade) -> Int? {
-  under = tilt_to_gain(@height_above(low, limit.at, limit.ceiling), 2 * limit.at - @length)
-  floor = limit.way_over else return under
-  over = tilt_to_gain(-@height_above(high, floor.at, floor.level), @length - 2 * floor.at)
+  proved require limit.is_within(@length) and low.end == high.end
+  proved require not @may_be_clear(low, high, limit)
+  claim if result is some(tilt) { tilt > 0 }
+  claim every other: Grade {
+    if other.end <= low.end
+        and low.start + low.end <= other.start + other.end <= high.start + high.end
+        and keeps_to(limit, @length, other.start, other.end) {
+      result is some(tilt) and other.end <= low.end - tilt
+    }
+  }
+
+  under = @tilt_under(limit, low)
+  over = @tilt_over(limit.way_over else return under, high)
   if under is some(one) and over is some(other) { min(one, other) } else { under else over }
+}
+
+fn Span.tilt_under(self, limit: Limit, grade: Grade) -> Int? {
+  proved require limit.at <= @length
+  proved require scaled_level(grade.start, grade.end, @length, limit.at) > limit.ceiling * @length
+  claim if result is some(tilt) { tilt > 0 }
+  claim every other: Grade {
+    if other.end <= grade.end
+        and other.start + other.end >= grade.start + grade.end
+        and scaled_level(other.start, other.end, @length, limit.at) <= limit.ceiling * @length {
+      result is some(tilt) and other.end <= grade.end - tilt
+    }
+  } by {
+    tilting_moves_the_level(grade, other, @length, limit.at)
+    scaling_keeps_order(2 * limit.at - @length, 0, grade.end - other.end)
+  }
+
+  leverage = 2 * limit.at - @length
+  if leverage <= 0 { return none }
+  @height_above(grade, limit.at, limit.ceiling).ceil_div(leverage)
+}
+
+fn Span.tilt_over(self, floor: Floor, grade: Grade) -> Int? {
+  proved require floor.at <= @length
+  proved require scaled_level(grade.start, grade.end, @length, floor.at) < floor.level * @length
+  claim if result is some(tilt) { tilt > 0 }
+  claim every other: Grade {
+    if other.end <= grade.end
+        and other.start + other.end <= grade.start + grade.end
+        and scaled_level(other.start, other.end, @length, floor.at) >= floor.level * @length {
+      result is some(tilt) and other.end <= grade.end - tilt
+    }
+  } by {
+    tilting_moves_the_level(grade, other, @length, floor.at)
+    scaling_keeps_order(2 * floor.at - @length, 0, grade.end - other.end)
+  }
+
+  leverage = @length - 2 * floor.at
+  if leverage <= 0 { return none }
+  (-@height_above(grade, floor.at, floor.level)).ceil_div(leverage)
 }
 
 // This is times the length, so that nothing is rounded.
@@ -82,9 +132,4 @@ fn Span.height_above(self, grade: Grade, at: Size, level: Int) -> Int {
   claim result == scaled_level(grade.start, grade.end, @length, at) - level * @length
 
   (grade.end - level) * @length + grade.fall() * (@length - at)
-}
-
-// Each millimetre of tilt gains `leverage`.
-fn tilt_to_gain(height: Int, leverage: Int) -> Int? {
-  if leverage > 0 { height.ceil_div(leverage) } else { none }
 }

@@ -6,7 +6,7 @@ import ./geometry {
   no_point_out_of_reach_is_found,
 }
 import ./grade { Grade, stays_under, was_over }
-import ./network { Network, Structure }
+import ./network { Network, Structure, leads_onward }
 import ./pipe { Feed, Hold, Pipe, arrives_low, least_shaft_width }
 import ./plan { Crossing, Main, PassedSpot, Plan, Spot, spot_reach }
 import ./sizes { more_flow_never_gets_a_smaller_size }
@@ -24,6 +24,9 @@ pub type Drain {
   claim @flows.size == @network.next.size and @pipes.size == @network.next.size
   // Each flow is exactly the sum of the inlets above.
   claim every i in 0..@flows.size { @flows[i].units == @network.inflow_above(i) }
+  claim every i in 0..@flows.size {
+    if @network.next[i] is some(below) { @flows[i] <= @flows[below] }
+  }
   claim every i in 0..@pipes.size { is_well_laid(@pipes[i], i, @plan, @network, @flows[i]) }
   claim every i in 0..@pipes.size { joins_well(@pipes, i, @network.next[i]) }
   claim every i in 0..@pipes.size { is_held_down(@pipes, i, @network.next, @plan) }
@@ -31,6 +34,7 @@ pub type Drain {
   claim every laid in @pipes {
     if laid is some(pipe) and pipe.uses_fall { @plan.uses_fall and not arrives_low(laid) }
   }
+  claim every i in 0..@pipes.size { uses_fall_well(@pipes, i, @network.next, @plan, @flows[i]) }
   // No depths that keep the rules would bring any other pipe in higher.
   claim every crowns: List<Grade> {
     if keeps_rules(crowns, @pipes, @network.next, @plan) { ends_no_higher(crowns, @pipes) }
@@ -304,6 +308,7 @@ pub fn Drain.culprit(self, last: Size) -> Culprit {
   loop {
     // It climbs only past pipes that a feeder holds down.
     invariant position <= last and @loses_no_height(position, last)
+    invariant @pipes.get(position) is some(some(pipe)) and not pipe.uses_fall
 
     if @pipe_from(position).hold is some(hold) { return Culprit { position, hold } }
     position = @deepest_feeder(position) else panic("a pipe that's held from above has a feeder")

@@ -45,13 +45,64 @@ fn square_root(square: i128) -> Int {
   low
 }
 
-// Returns a pipe on the same route, of the smallest size that carries the flow once it's laid for
-// the least digging, and is no smaller than its feed. If none will do, it has the largest.
+// Of the depths that keep the rules and start no higher than `incoming`, it has the shallowest.
+pub spec fn Pipe.digs_least(self, plan: Plan, incoming: Int?) -> Bool {
+  opaque
+  @could_lie_at(@crown, plan)
+    and @crown.start <= (incoming else @crown.start)
+    and every other: Grade {
+      if @could_lie_at(other, plan) and other.start <= (incoming else other.start) {
+        @crown.digs_no_more_than(other)
+      }
+    }
+}
+
+// Whether this size wouldn't carry the flow, if it were laid here for the least digging.
+spec fn Pipe.is_overloaded_as(self, size: PipeSize, plan: Plan, flow: Int, incoming: Int?) -> Bool {
+  opaque
+  every crown: Grade {
+    other = Pipe { ..self, size, crown, hold: none, uses_fall: true }
+    if other.digs_least(plan, incoming) { not other.carries(flow) }
+  }
+}
+
+// It digs least, and has the smallest size that then carries the flow and is no smaller than its
+// feed. If there's no such size, it has the largest.
+pub spec fn Pipe.makes_best_use_of_fall(self, plan: Plan, flow: Int, feed: Feed) -> Bool {
+  opaque
+  @digs_least(plan, feed.crown)
+    and (@carries(flow) or every size in plan.sizes.rows { size.diameter <= @size.diameter })
+    and every size in plan.sizes.rows {
+      if feed.diameter <= size.diameter < @size.diameter {
+        @is_overloaded_as(size, plan, flow, feed.crown)
+      }
+    }
+}
+
+// Returns a pipe on the same route.
 pub fn Pipe.using_the_fall(self, plan: Plan, flow: LitresPerSecond, feed: Feed) -> Pipe {
+  proved require @follows(plan)
+  proved require feed.diameter <= plan.sizes.size_for(flow).diameter
+  claim result
+    == Pipe { ..self, size: result.size, crown: result.crown, hold: none, uses_fall: true }
+  claim result.follows(plan) and result.digs_least(plan, feed.crown)
+  claim result.makes_best_use_of_fall(plan, flow.units, feed)
+  claim plan.sizes.rows.has(result.size)
+  claim feed.diameter <= result.size.diameter <= plan.sizes.size_for(flow).diameter
+
   sizes = plan.sizes.rows
-  for size in sizes[..sizes.size - 1] {
+  for row, size in sizes[..sizes.size - 1] {
+    // No smaller size will do, so none that the table lists for this flow has been passed over.
+    invariant every i in 0..row {
+      if sizes[i].diameter >= feed.diameter {
+        @is_overloaded_as(sizes[i], plan, flow.units, feed.crown) and sizes[i].capacity < flow
+      }
+    }
+
     if size.diameter < feed.diameter { continue }
     pipe = @laid_shallow(plan, size, feed.crown)
+    proof one_grade_digs_least(self, pipe, plan, flow.units, feed.crown)
+    proof carries_what_is_listed(pipe)
     if pipe.capacity() >= flow { return pipe }
   }
 
@@ -59,6 +110,21 @@ pub fn Pipe.using_the_fall(self, plan: Plan, flow: LitresPerSecond, feed: Feed) 
 }
 
 fn Pipe.laid_shallow(self, plan: Plan, size: PipeSize, incoming: Int?) -> Pipe {
+  proved require @follows(plan)
+  claim result == Pipe { ..self, size, crown: result.crown, hold: none, uses_fall: true }
+  claim result.falls_enough() and result.digs_least(plan, incoming)
+
   span = span_between(plan, @from, @to, @spots, @crossings, size, incoming)
-  Pipe { ..self, size, crown: span.shallowest_grade(), hold: none, uses_fall: true }
+  pipe = Pipe { ..self, size, crown: span.shallowest_grade(), hold: none, uses_fall: true }
+  prove pipe.has_limits(span, plan)
+  proof limits_keep_the_rules(pipe, span, plan)
+  prove every other: Grade {
+    if pipe.could_lie_at(other, plan) and other.start <= (incoming else other.start) {
+      span.allows(other.start, other.end)
+    }
+  } by {
+    rules_keep_the_limits(pipe, span, plan, other)
+  }
+
+  pipe
 }

@@ -33,7 +33,7 @@ pub fn find(drain: Drain) -> List<Problem> {
     }
   }
 
-  // Nor if an inlet or a manhole is too deep.
+  // Nor if an inlet or a manhole is too deep. No pipe of a Drain is too steep.
   claim if result.is_empty() {
     every i in 0..drain.pipes.size { is_within_depth(drain, i) }
   }

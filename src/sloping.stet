@@ -7,26 +7,110 @@ spec fn none_uses_fall(pipes: [Pipe?]) -> Bool {
   }
 }
 
-// The pipes that have to save height stay just as they are.
+// A pipe that uses the fall has the best size and depths for the pipes that feed it.
+spec fn uses_fall_well(
+  pipes: [Pipe?],
+  position: Int,
+  next: [Size?],
+  plan: Plan,
+  flow: LitresPerSecond,
+) -> Bool {
+  some(some(pipe)) = pipes.get(position) else return true
+  not pipe.uses_fall or any feed: Feed {
+    is_feed(feed, position, pipes, next) and pipe.makes_best_use_of_fall(plan, flow.units, feed)
+  }
+}
+
+// Whether this is the lowest crown and the largest diameter that arrive at a structure.
+spec fn is_feed(feed: Feed, position: Int, pipes: [Pipe?], next: [Size?]) -> Bool {
+  pipes.size <= next.size
+    and every above in 0..pipes.size {
+      if next[above] == position and pipes[above] is some(pipe) {
+        feed.crown is some(lowest)
+          and lowest <= pipe.crown.end
+          and pipe.size.diameter <= feed.diameter
+      }
+    }
+    and (feed.crown is none
+      or feed.crown is some(lowest) and is_fed_at(lowest, position, pipes, next))
+    and (feed.diameter == 0 or any above in 0..pipes.size {
+      next[above] == position and pipes[above] is some(pipe) and pipe.size.diameter == feed.diameter
+    })
+}
+
 fn Drain.using_the_fall(take self) -> Drain {
-  var pipes = @pipes_using_the_fall()
-  for position, saves in saving_height(pipes, @network.next) {
-    if saves { pipes[position] = @pipes[position] }
+  proved require @plan.uses_fall and none_uses_fall(@pipes)
+  claim result.plan == (old self).plan and result.pipes.size == (old self).pipes.size
+
+  // No pipe gets larger. One that saves height, as any that's too low does, is just as it was.
+  claim every i in 0..result.pipes.size {
+    if result.pipes[i] is some(pipe) {
+      (old self).pipes[i] is some(before)
+        and pipe.size.diameter <= before.size.diameter
+        and (pipe == before or (pipe.uses_fall and not arrives_low(pipe)))
+    }
+  }
+
+  shallow = @pipes_using_the_fall()
+  saves = saving_height(shallow, @network.next)
+  pipes = List.filled_by(saves.size, i => if saves[i] { @pipes[i] } else { shallow[i] })
+  prove every i in 0..pipes.size { uses_fall_well(pipes, i, @network.next, @plan, @flows[i]) } by {
+    if not saves[i] {
+      same_feeders_same_choice(shallow, pipes, i, @network.next, @plan, @flows[i])
+    }
+  }
+
+  prove every crowns: List<Grade> {
+    if keeps_rules(crowns, pipes, @network.next, @plan) { ends_no_higher(crowns, pipes) }
+  } by {
+    kept_pipes_end_highest(self, pipes, saves, crowns)
   }
 
   Drain { ..self, pipes }
 }
 
 fn Drain.pipes_using_the_fall(self) -> List<Pipe?> {
+  claim result.size == @pipes.size
+  claim every laid in result {
+    if laid is some(pipe) { pipe.uses_fall and pipe.hold is none }
+  }
+
+  claim every i in 0..result.size { is_well_laid(result[i], i, @plan, @network, @flows[i]) }
+  claim every i in 0..result.size { joins_well(result, i, @network.next[i]) }
+  claim every i in 0..result.size { uses_fall_well(result, i, @network.next, @plan, @flows[i]) }
+
   var pipes = List<Pipe?>()
   var feeds = List.filled(@pipes.size, Feed {})
   for position, next in @network.next {
+    invariant pipes.size == position and feeds.size == @pipes.size
+    invariant every i in 0..feeds.size { is_feed(feeds[i], i, pipes, @network.next) }
+    invariant every i in 0..feeds.size {
+      feeds[i].diameter <= @plan.sizes.size_for(@flows[i]).diameter
+    }
+
+    invariant every i in 0..position { is_well_laid(pipes[i], i, @plan, @network, @flows[i]) }
+    invariant every i in 0..position {
+      if pipes[i] is some(pipe) {
+        pipe.uses_fall
+          and pipe.hold is none
+          and pipe.makes_best_use_of_fall(@plan, @flows[i].units, feeds[i])
+          and pipe.size.diameter >= feeds[i].diameter
+          and pipe.crown.start <= (feeds[i].crown else pipe.crown.start)
+      }
+    }
+
     below = next else {
       pipes.push(none)
       continue
     }
 
+    proof more_flow_never_gets_a_smaller_size(@plan.sizes, @flows[position], @flows[below])
     pipe = @pipe_from(position).using_the_fall(@plan, @flows[position], feeds[position])
+    prove is_well_laid(pipe, position, @plan, @network, @flows[position]) by {
+      unfold pipe.digs_least(@plan, feeds[position].crown)
+      unfold pipe.could_lie_at(pipe.crown, @plan)
+    }
+
     feeds[below] = feeds[below].joined_by(pipe)
     pipes.push(pipe)
   }
@@ -36,8 +120,26 @@ fn Drain.pipes_using_the_fall(self) -> List<Pipe?> {
 
 // Marks each pipe that arrives below its outlet, and every pipe above those.
 fn saving_height(pipes: [Pipe?], next: [Size?]) -> List<Bool> {
+  proved require pipes.size == next.size and leads_onward(next)
+  claim result.size == pipes.size
+  claim every i in 0..result.size {
+    result[i]
+      == (pipes[i] is not none
+        and next[i] is some(below)
+        and (arrives_low(pipes[i]) or result.get(below) == true))
+  }
+
   var saves = List.filled(pipes.size, false)
   for position in reverse 0..pipes.size {
+    invariant saves.size == pipes.size
+    invariant every i in 0..position { not saves[i] }
+    invariant every i in position..saves.size {
+      saves[i]
+        == (pipes[i] is not none
+          and next[i] is some(below)
+          and (arrives_low(pipes[i]) or saves.get(below) == true))
+    }
+
     if pipes[position] is some(pipe) and next[position] is some(below) {
       saves[position] = saves[below] or (pipe.height_to_spare() is some(spare) and spare < 0)
     }

@@ -101,3 +101,66 @@ pub proof fn own_depths_keep_the_rules(drain: Drain, crowns: List<Grade>) {
 
   claim drain.could_lie_at(crowns)
 }
+
+// A pipe's size and depths depend only on the pipes that feed it.
+proof fn same_feeders_same_choice(
+  before: [Pipe?],
+  after: [Pipe?],
+  position: Int,
+  next: [Size?],
+  plan: Plan,
+  flow: LitresPerSecond,
+) {
+  require before.size == next.size and after.size == next.size and 0 <= position < next.size
+  require every i in 0..next.size {
+    if i == position or next[i] == position { before[i] == after[i] }
+  }
+
+  require uses_fall_well(before, position, next, plan, flow)
+  claim uses_fall_well(after, position, next, plan, flow)
+
+  prove every feed: Feed {
+    if is_feed(feed, position, before, next) { is_feed(feed, position, after, next) }
+  }
+}
+
+// Whole branches are kept from a drain whose pipes all end as high as they can. Other depths for
+// those branches, with the drain's own for the rest, would be other depths for that drain.
+proof fn kept_pipes_end_highest(
+  drain: Drain,
+  pipes: [Pipe?],
+  is_kept: [Bool],
+  crowns: List<Grade>,
+) {
+  require none_uses_fall(drain.pipes)
+  require pipes.size == drain.pipes.size and is_kept.size == pipes.size
+  require every i in 0..pipes.size {
+    if is_kept[i] {
+      pipes[i] == drain.pipes[i]
+    } else {
+      pipes[i] is none or pipes[i] is some(pipe) and pipe.uses_fall
+    }
+  }
+
+  require every i in 0..pipes.size {
+    if drain.network.next[i] is some(below) and drain.pipes[below] is not none {
+      is_kept[i] == is_kept[below]
+    }
+  }
+
+  require keeps_rules(crowns, pipes, drain.network.next, drain.plan)
+  claim ends_no_higher(crowns, pipes)
+
+  mixed = List.filled_by(crowns.size, i => if not is_kept[i] and drain.pipes[i] is some(pipe) {
+    pipe.crown
+  } else {
+    crowns[i]
+  })
+
+  prove every i in 0..pipes.size {
+    if drain.pipes[i] is some(pipe) { pipe.could_lie_at(mixed[i], drain.plan) }
+  }
+
+  prove keeps_rules(mixed, drain.pipes, drain.network.next, drain.plan)
+  prove ends_no_higher(mixed, drain.pipes)
+}

@@ -5,10 +5,19 @@ part of pipe
 spec fn Pipe.has_limits(self, span: Span, plan: Plan) -> Bool {
   opaque
   span.length == @length
-    and span.min_fall == min_fall(@size, @length)
-    and span.max_fall == max_fall(@size, @length)
+    and @has_falls(span)
     and span.limits.size == 2 + @spots.size + @crossings.size
     and every i in 0..span.limits.size { span.limits[i] == @limit(i, plan) }
+}
+
+spec fn Pipe.has_falls(self, span: Span) -> Bool {
+  span.min_fall == (@size.min_slope.units * @length).ceil_div(whole_slope)
+    and if @size.max_slope is some(greatest) {
+      span.max_fall is some(most)
+        and most == max(greatest.units * @length / whole_slope, span.min_fall)
+    } else {
+      span.max_fall is none
+    }
 }
 
 spec fn Pipe.limit(self, index: Int, plan: Plan) -> Limit {
@@ -33,6 +42,17 @@ spec fn Pipe.hold_for(self, index: Int) -> Hold {
   low_spot(passed.spot.name, passed.along.from, passed.spot.ground)
 }
 
+// The falls in whole millimetres are just those that the two slopes allow.
+proof fn falls_match_slopes(pipe: Pipe, span: Span) {
+  require pipe.length > 0 and pipe.has_falls(span)
+
+  spec fall = pipe.crown.start - pipe.crown.end
+  claim pipe.falls_enough() == (fall >= span.min_fall)
+  claim if pipe.falls_enough() {
+    pipe.is_too_steep() == (span.max_fall is some(most) and fall > most)
+  }
+}
+
 proof fn limits_keep_the_rules(pipe: Pipe, span: Span, plan: Plan) {
   require pipe.has_limits(span, plan) and span.allows(pipe.crown.start, pipe.crown.end)
   claim pipe.falls_enough() and not pipe.is_too_steep()
@@ -40,6 +60,7 @@ proof fn limits_keep_the_rules(pipe: Pipe, span: Span, plan: Plan) {
   claim pipe.clears_mains(plan.clearance.units)
 
   unfold pipe.has_limits(span, plan)
+  falls_match_slopes(pipe, span)
   (start, end) = (pipe.crown.start, pipe.crown.end)
   prove keeps_to(span.limits[0], pipe.length, start, end)
   prove keeps_to(span.limits[1], pipe.length, start, end)
@@ -58,11 +79,23 @@ proof fn rules_keep_the_limits(pipe: Pipe, span: Span, plan: Plan, other: Grade)
   claim if span.max_fall is some(fall) { other.start - other.end <= fall }
   claim every limit in span.limits { keeps_to(limit, span.length, other.start, other.end) }
 
-  mul_monotonic(other.start, pipe.from.ground.units - plan.cover.units, pipe.length)
-  mul_monotonic(other.end, pipe.to.ground.units - plan.cover.units, pipe.length)
+  unfold pipe.has_limits(span, plan)
+  unfold pipe.could_lie_at(other, plan)
+  falls_match_slopes(Pipe { ..pipe, crown: other }, span)
   prove every i in 0..span.limits.size {
     keeps_to(pipe.limit(i, plan), pipe.length, other.start, other.end)
+  } by {
+    rules_keep_a_limit(pipe, plan, other, i)
   }
+}
+
+proof fn rules_keep_a_limit(pipe: Pipe, plan: Plan, other: Grade, index: Int) {
+  require pipe.could_lie_at(other, plan) and 0 <= index < 2 + pipe.spots.size + pipe.crossings.size
+  claim keeps_to(pipe.limit(index, plan), pipe.length, other.start, other.end)
+
+  unfold pipe.could_lie_at(other, plan)
+  mul_monotonic(other.start, pipe.from.ground.units - plan.cover.units, pipe.length)
+  mul_monotonic(other.end, pipe.to.ground.units - plan.cover.units, pipe.length)
 }
 
 proof fn limit_holds_the_pipe(pipe: Pipe, span: Span, plan: Plan, index: Size) {
@@ -87,5 +120,34 @@ proof fn limit_is_a_ceiling(pipe: Pipe, span: Span, plan: Plan, limit: Limit) {
     } {
       span.stays_over(pipe.crown, crown.start, crown.end)
     }
+  }
+}
+
+// Only one grade digs least, so the capacity that a size has there is the only one it can have.
+proof fn one_grade_digs_least(route: Pipe, laid: Pipe, plan: Plan, flow: Int, incoming: Int?) {
+  require laid == Pipe { ..route, size: laid.size, crown: laid.crown, hold: none, uses_fall: true }
+  require laid.digs_least(plan, incoming)
+  claim if not laid.carries(flow) { route.is_overloaded_as(laid.size, plan, flow, incoming) }
+
+  prove every crown: Grade {
+    if Pipe { ..laid, crown }.digs_least(plan, incoming) { crown == laid.crown }
+  } by {
+    other = Pipe { ..laid, crown }
+    unfold laid.digs_least(plan, incoming)
+    unfold other.digs_least(plan, incoming)
+    prove laid.could_lie_at(crown, plan) and other.could_lie_at(laid.crown, plan)
+  }
+}
+
+proof fn carries_what_is_listed(pipe: Pipe) {
+  claim if pipe.falls_enough() { pipe.carries(pipe.size.capacity.units) }
+
+  listed = pipe.size.capacity.units
+  if pipe.falls_enough() {
+    mul_monotonic(
+      pipe.size.min_slope.units * pipe.length,
+      (pipe.crown.start - pipe.crown.end) * 100_000,
+      listed * listed,
+    )
   }
 }
