@@ -18,8 +18,6 @@ pub fn Span.shallowest_grade(self) -> Grade {
   // totals at a time, from the top down, and widens the band for as long as that works.
   var most = 2 * @top - @min_fall, width = 1
   loop {
-    invariant width >= 1
-
     // Every higher total has been ruled out.
     invariant every other: Grade {
       if @allows(other.start, other.end) { other.start + other.end <= most }
@@ -97,9 +95,6 @@ fn Span.tilt_under(self, limit: Limit, grade: Grade) -> Int? {
         and scaled_level(other.start, other.end, @length, limit.at) <= limit.ceiling * @length {
       result is some(tilt) and other.end <= grade.end - tilt
     }
-  } by {
-    tilting_moves_the_level(grade, other, @length, limit.at)
-    scaling_keeps_order(2 * limit.at - @length, 0, grade.end - other.end)
   }
 
   leverage = 2 * limit.at - @length
@@ -117,9 +112,6 @@ fn Span.tilt_over(self, floor: Floor, grade: Grade) -> Int? {
         and scaled_level(other.start, other.end, @length, floor.at) >= floor.level * @length {
       result is some(tilt) and other.end <= grade.end - tilt
     }
-  } by {
-    tilting_moves_the_level(grade, other, @length, floor.at)
-    scaling_keeps_order(2 * floor.at - @length, 0, grade.end - other.end)
   }
 
   leverage = @length - 2 * floor.at

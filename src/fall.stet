@@ -36,6 +36,7 @@ fn square_root(square: i128) -> Int {
 
   var low = 0, high = Int.max_value()
   while high - low > 1 {
+    // The root is at least `low`, and below `high`.
     invariant 0 <= low < high and low * low <= square < high * high
 
     middle = low + (high - low) / 2
@@ -116,7 +117,8 @@ fn Pipe.laid_shallow(self, plan: Plan, size: PipeSize, incoming: Int?) -> Pipe {
 
   span = span_between(plan, @from, @to, @spots, @crossings, size, incoming)
   pipe = Pipe { ..self, size, crown: span.shallowest_grade(), hold: none, uses_fall: true }
-  prove pipe.has_limits(span, plan)
+
+  // The span allows just the depths that the engineer's rules do.
   proof limits_keep_the_rules(pipe, span, plan)
   prove every other: Grade {
     if pipe.could_lie_at(other, plan) and other.start <= (incoming else other.start) {

@@ -84,11 +84,13 @@ fn Drain.pipes_using_the_fall(self) -> List<Pipe?> {
   for position, next in @network.next {
     invariant pipes.size == position and feeds.size == @pipes.size
     invariant every i in 0..feeds.size { is_feed(feeds[i], i, pipes, @network.next) }
+
+    // No pipe is larger than the table's size for its flow, so that size is always open to the
+    // next.
     invariant every i in 0..feeds.size {
       feeds[i].diameter <= @plan.sizes.size_for(@flows[i]).diameter
     }
 
-    invariant every i in 0..position { is_well_laid(pipes[i], i, @plan, @network, @flows[i]) }
     invariant every i in 0..position {
       if pipes[i] is some(pipe) {
         pipe.uses_fall
@@ -106,10 +108,7 @@ fn Drain.pipes_using_the_fall(self) -> List<Pipe?> {
 
     proof more_flow_never_gets_a_smaller_size(@plan.sizes, @flows[position], @flows[below])
     pipe = @pipe_from(position).using_the_fall(@plan, @flows[position], feeds[position])
-    prove is_well_laid(pipe, position, @plan, @network, @flows[position]) by {
-      unfold pipe.digs_least(@plan, feeds[position].crown)
-      unfold pipe.could_lie_at(pipe.crown, @plan)
-    }
+    prove is_well_laid(pipe, position, @plan, @network, @flows[position])
 
     feeds[below] = feeds[below].joined_by(pipe)
     pipes.push(pipe)
@@ -131,15 +130,6 @@ fn saving_height(pipes: [Pipe?], next: [Size?]) -> List<Bool> {
 
   var saves = List.filled(pipes.size, false)
   for position in reverse 0..pipes.size {
-    invariant saves.size == pipes.size
-    invariant every i in 0..position { not saves[i] }
-    invariant every i in position..saves.size {
-      saves[i]
-        == (pipes[i] is not none
-          and next[i] is some(below)
-          and (arrives_low(pipes[i]) or saves.get(below) == true))
-    }
-
     if pipes[position] is some(pipe) and next[position] is some(below) {
       saves[position] = saves[below] or (pipe.height_to_spare() is some(spare) and spare < 0)
     }

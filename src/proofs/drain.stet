@@ -118,10 +118,6 @@ proof fn same_feeders_same_choice(
 
   require uses_fall_well(before, position, next, plan, flow)
   claim uses_fall_well(after, position, next, plan, flow)
-
-  prove every feed: Feed {
-    if is_feed(feed, position, before, next) { is_feed(feed, position, after, next) }
-  }
 }
 
 // Whole branches are kept from a drain whose pipes all end as high as they can. Other depths for
@@ -157,10 +153,5 @@ proof fn kept_pipes_end_highest(
     crowns[i]
   })
 
-  prove every i in 0..pipes.size {
-    if drain.pipes[i] is some(pipe) { pipe.could_lie_at(mixed[i], drain.plan) }
-  }
-
   prove keeps_rules(mixed, drain.pipes, drain.network.next, drain.plan)
-  prove ends_no_higher(mixed, drain.pipes)
 }

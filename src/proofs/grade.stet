@@ -15,6 +15,7 @@ proof fn stops_every_start(span: Span, grade: Grade, limit: Limit, lowest: Grade
 
   claim span.is_held_by(grade, limit)
 
+  // Raising the start raises the pipe all along.
   prove every raised: Grade {
     if raised.start >= lowest.start and raised.end == lowest.end {
       scaled_level(raised.start, raised.end, span.length, limit.at) > limit.ceiling * span.length
@@ -43,17 +44,4 @@ pub proof fn was_over(crown: Grade, length: Int, at: Int, level: Int, part: Int,
 
   mul_monotonic(length * part, at * whole, crown.start - crown.end)
   scaling_keeps_order(scaled_level(crown.start, crown.end, length, at), level * length, whole)
-}
-
-// Another grade is this one tilted, and then given a different start.
-proof fn tilting_moves_the_level(grade: Grade, other: Grade, length: Int, at: Int) {
-  require at <= length
-
-  spec gain = other.start + other.end - grade.start - grade.end
-  spec tilted =
-    scaled_level(grade.start, grade.end, length, at) - (grade.end - other.end) * (2 * at - length)
-  claim if gain >= 0 { scaled_level(other.start, other.end, length, at) >= tilted }
-  claim if gain <= 0 { scaled_level(other.start, other.end, length, at) <= tilted }
-
-  scaling_keeps_order(gain, 0, length - at)
 }

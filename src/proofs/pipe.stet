@@ -59,13 +59,11 @@ proof fn limits_keep_the_rules(pipe: Pipe, span: Span, plan: Plan) {
   claim pipe.has_cover(plan.cover.units)
   claim pipe.clears_mains(plan.clearance.units)
 
-  unfold pipe.has_limits(span, plan)
   falls_match_slopes(pipe, span)
   (start, end) = (pipe.crown.start, pipe.crown.end)
   prove keeps_to(span.limits[0], pipe.length, start, end)
   prove keeps_to(span.limits[1], pipe.length, start, end)
   scaling_keeps_order(start, span.limits[0].ceiling, pipe.length)
-  scaling_keeps_order(end, span.limits[1].ceiling, pipe.length)
 
   prove every i, crossing in pipe.crossings {
     span.limits[2 + pipe.spots.size + i] == past_main(plan, crossing, pipe.size)
@@ -79,9 +77,6 @@ proof fn rules_keep_the_limits(pipe: Pipe, span: Span, plan: Plan, other: Grade)
   claim if span.max_fall is some(fall) { other.start - other.end <= fall }
   claim every limit in span.limits { keeps_to(limit, span.length, other.start, other.end) }
 
-  unfold pipe.has_limits(span, plan)
-  unfold pipe.could_lie_at(other, plan)
-  falls_match_slopes(Pipe { ..pipe, crown: other }, span)
   prove every i in 0..span.limits.size {
     keeps_to(pipe.limit(i, plan), pipe.length, other.start, other.end)
   } by {
@@ -93,9 +88,7 @@ proof fn rules_keep_a_limit(pipe: Pipe, plan: Plan, other: Grade, index: Int) {
   require pipe.could_lie_at(other, plan) and 0 <= index < 2 + pipe.spots.size + pipe.crossings.size
   claim keeps_to(pipe.limit(index, plan), pipe.length, other.start, other.end)
 
-  unfold pipe.could_lie_at(other, plan)
   mul_monotonic(other.start, pipe.from.ground.units - plan.cover.units, pipe.length)
-  mul_monotonic(other.end, pipe.to.ground.units - plan.cover.units, pipe.length)
 }
 
 proof fn limit_holds_the_pipe(pipe: Pipe, span: Span, plan: Plan, index: Size) {
@@ -113,7 +106,6 @@ proof fn limit_is_a_ceiling(pipe: Pipe, span: Span, plan: Plan, limit: Limit) {
   claim pipe.is_held_under(limit.at, limit.ceiling, plan.clearance.units)
 
   clearance = plan.clearance.units
-  unfold pipe.has_limits(span, plan)
   prove every crown: Grade {
     if every crossing in pipe.crossings {
       if pipe.is_over(crossing, clearance) { Pipe { ..pipe, crown }.is_over(crossing, clearance) }
@@ -131,23 +123,9 @@ proof fn one_grade_digs_least(route: Pipe, laid: Pipe, plan: Plan, flow: Int, in
 
   prove every crown: Grade {
     if Pipe { ..laid, crown }.digs_least(plan, incoming) { crown == laid.crown }
-  } by {
-    other = Pipe { ..laid, crown }
-    unfold laid.digs_least(plan, incoming)
-    unfold other.digs_least(plan, incoming)
-    prove laid.could_lie_at(crown, plan) and other.could_lie_at(laid.crown, plan)
   }
 }
 
 proof fn carries_what_is_listed(pipe: Pipe) {
   claim if pipe.falls_enough() { pipe.carries(pipe.size.capacity.units) }
-
-  listed = pipe.size.capacity.units
-  if pipe.falls_enough() {
-    mul_monotonic(
-      pipe.size.min_slope.units * pipe.length,
-      (pipe.crown.start - pipe.crown.end) * 100_000,
-      listed * listed,
-    )
-  }
 }
