@@ -1,12 +1,12 @@
 // Checks drains on any slope against a slow model, which tries every fall of every pipe.
 import ./drain { Drain }
-import ./geometry { Segment }
+import ./geometry { Point, Segment }
 import ./network { Structure }
 import ./plan { Plan, Spot }
 import ./problems
 import ./sizes { PipeSize }
-import ./sketch { inlet, main_at, outlet, point }
-import ./units { LitresPerSecond, Percent, metres }
+import ./sketch { inlet, main_at, main_between, outlet, point }
+import ./units { Diameter, Flow, Gap, Level, LitresPerSecond, Percent, metres }
 
 // Levels are in steps of 10 mm, and a spot level's place is in 255ths of the pipe.
 data Branch { ground: u8, inflow: u8, joins: u8, north: u8, main: (u8, u8)?, spot: (u8, u8)? }
@@ -171,4 +171,42 @@ test "using the fall makes no pipe larger, and no arrival low that wasn't" (hill
   // It can cure one, since a smaller pipe has a higher invert.
   before = problems.find(without)
   expect problems.find(using).all(problem => problem.culprit is none or before.has(problem))
+}
+
+// These are too large for the model. Each mark is so many 255ths of the way along the first pipe.
+test "any figures that the forms accept can be worked out with the fall" (
+  places: [Point; 3],
+  grounds: [Level; 3],
+  inflow: Flow,
+  size: PipeSize,
+  gaps: [Gap; 2],
+  marks: List<(u8, Level, Diameter?)>,
+) {
+  if Set.of(places).size < 3 { return }
+  var plan = Plan {
+    ..Plan.new(),
+    structures: [
+      inlet("I1", places[0], grounds[0], inflow, "I2"),
+      inlet("I2", places[1], grounds[1], inflow, "O1"),
+      outlet("O1", places[2], grounds[2], -10_000),
+    ],
+    cover: gaps[0],
+    clearance: gaps[1],
+    uses_fall: true,
+  }
+
+  plan.sizes.change(0, size) catch :repeated_diameter {}
+  route = Segment { from: places[0], to: places[1] }
+  for (along, level, main) in marks.first_items(4) {
+    at = route.point_at(route.length() * along / 255)
+    if main is some(diameter) {
+      plan.mains.push(main_between(at.moved(-2, -3), at.moved(2, 3), level, diameter))
+    } else {
+      plan.spots.push(Spot { name: "G", at, ground: level })
+    }
+  }
+
+  drain = Drain.of(plan)
+  expect count_saying(drain, "carries")
+    == worked_out(drain).count(pipe => pipe.flow > pipe.capacity)
 }

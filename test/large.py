@@ -1,6 +1,7 @@
 #!/usr/bin/env python3
 """Exports a district of 5,000 structures from the built program, $PROGRAM, and checks the schedule
-against the spec's rules, with none of the program's own code."""
+against the spec's rules, with none of the program's own code. It does that for a plan in the older
+format, and again with greatest slopes and the fall in use."""
 import csv
 import fcntl
 import json
@@ -14,6 +15,8 @@ import termios
 
 COUNT, COVER, CLEARANCE = 5000, 1.0, 0.3
 SIZES = [(300, 64, 0.44), (600, 253, 0.17), (1200, 1031, 0.07), (3000, 99999, 0.02)]
+# A size's greatest slope, where it has one, is so many times its least.
+STEEPEST = 10
 # Levels are given to the millimetre, so this only allows for floating point.
 EPSILON = 1e-6
 
@@ -77,52 +80,69 @@ def exported_pipes(plan):
     return {pipe["From"]: pipe for pipe in pipes}
 
 
+def check(plan):
+    is_sloping = "uses_fall" in plan
+    pipes = exported_pipes(plan)
+    structures = {structure["name"]: structure for structure in plan["structures"]}
+    assert len(pipes) == COUNT - 1
+
+    spots_passed = smaller = 0
+    tenths = dict.fromkeys(structures, 0)
+    for index in range(COUNT - 1, 0, -1):
+        upper = structures[f"S{index}"]
+        lower = structures[upper["drains_to"]]
+        pipe = pipes[upper["name"]]
+        if upper["kind"] != "manhole":
+            tenths[upper["name"]] += round(upper["kind"]["inlet"] * 10)
+        flow = tenths[upper["name"]]
+        tenths[lower["name"]] += flow
+        assert pipe["To"] == lower["name"] and pipe["Flow L/s"] == f"{flow // 10}.{flow % 10}", pipe
+
+        diameter, capacity, min_slope = next(size for size in SIZES if size[0] == int(pipe["Size mm"]))
+        listed = next(size[0] for size in SIZES if size[1] * 10 >= flow)
+        assert diameter <= listed if is_sloping else diameter == listed, pipe
+        smaller += diameter < listed
+
+        start, end, height = float(pipe["Start invert m"]), float(pipe["End invert m"]), diameter / 1000
+        length = math.dist(upper["at"].values(), lower["at"].values())
+        assert start - end >= length * min_slope / 100 - EPSILON, pipe
+        if is_sloping:
+            fall, run = round((start - end) * 1000), round(float(pipe["Length m"]) * 1000)
+            least = round(min_slope * 1000) * run
+            assert fall * 100_000 <= STEEPEST * least, pipe
+            carried = math.isqrt((capacity * 10) ** 2 * fall * 100_000 // least)
+            assert flow <= round(float(pipe["Capacity L/s"]) * 10) == carried, pipe
+        assert start + height + COVER <= upper["ground"] + EPSILON, pipe
+        assert end + height + COVER <= lower["ground"] + EPSILON, pipe
+
+        if following := pipes.get(lower["name"]):
+            assert int(following["Size mm"]) >= diameter and float(following["Start invert m"]) <= end, pipe
+
+        east, west = upper["at"]["east"], lower["at"]["east"]
+        for main in plan["mains"]:
+            at = main["route"]["from"]["east"]
+            if west <= at <= east:
+                invert = end + (start - end) * (at - west) / (east - west)
+                gap = max(invert - main["top"], main["top"] - main["diameter"] / 1000 - invert - height)
+                assert gap >= CLEARANCE - EPSILON, (pipe, main)
+
+        # As complex numbers, dividing by the pipe's route lays it from 0 to 1.
+        head, foot = complex(*upper["at"].values()), complex(*lower["at"].values())
+        for spot in plan["spots"]:
+            place = (complex(*spot["at"].values()) - head) / (foot - head)
+            nearest = min(max(place.real, 0), 1)
+            is_stream_bed = lower["name"] == "S0" and place.real > 1
+            if abs(place - nearest) * length <= 3 + EPSILON and not is_stream_bed:
+                crown = start + (end - start) * nearest + height
+                assert crown + COVER <= spot["ground"] + EPSILON, (pipe, spot)
+                spots_passed += 1
+
+    assert spots_passed > 100 and (smaller > 0) == is_sloping
+
+
 plan = district()
-pipes = exported_pipes(plan)
-structures = {structure["name"]: structure for structure in plan["structures"]}
-assert len(pipes) == COUNT - 1
-
-spots_passed = 0
-tenths = dict.fromkeys(structures, 0)
-for index in range(COUNT - 1, 0, -1):
-    upper = structures[f"S{index}"]
-    lower = structures[upper["drains_to"]]
-    pipe = pipes[upper["name"]]
-    if upper["kind"] != "manhole":
-        tenths[upper["name"]] += round(upper["kind"]["inlet"] * 10)
-    flow = tenths[upper["name"]]
-    tenths[lower["name"]] += flow
-    assert pipe["To"] == lower["name"] and pipe["Flow L/s"] == f"{flow // 10}.{flow % 10}", pipe
-
-    diameter, _, min_slope = next(size for size in SIZES if size[1] * 10 >= flow)
-    assert int(pipe["Size mm"]) == diameter, pipe
-
-    start, end, height = float(pipe["Start invert m"]), float(pipe["End invert m"]), diameter / 1000
-    length = math.dist(upper["at"].values(), lower["at"].values())
-    assert start - end >= length * min_slope / 100 - EPSILON, pipe
-    assert start + height + COVER <= upper["ground"] + EPSILON, pipe
-    assert end + height + COVER <= lower["ground"] + EPSILON, pipe
-
-    if following := pipes.get(lower["name"]):
-        assert int(following["Size mm"]) >= diameter and float(following["Start invert m"]) <= end, pipe
-
-    east, west = upper["at"]["east"], lower["at"]["east"]
-    for main in plan["mains"]:
-        at = main["route"]["from"]["east"]
-        if west <= at <= east:
-            invert = end + (start - end) * (at - west) / (east - west)
-            gap = max(invert - main["top"], main["top"] - main["diameter"] / 1000 - invert - height)
-            assert gap >= CLEARANCE - EPSILON, (pipe, main)
-
-    # As complex numbers, dividing by the pipe's route lays it from 0 to 1.
-    head, foot = complex(*upper["at"].values()), complex(*lower["at"].values())
-    for spot in plan["spots"]:
-        place = (complex(*spot["at"].values()) - head) / (foot - head)
-        nearest = min(max(place.real, 0), 1)
-        is_stream_bed = lower["name"] == "S0" and place.real > 1
-        if abs(place - nearest) * length <= 3 + EPSILON and not is_stream_bed:
-            crown = start + (end - start) * nearest + height
-            assert crown + COVER <= spot["ground"] + EPSILON, (pipe, spot)
-            spots_passed += 1
-
-assert spots_passed > 100
+check(plan)
+plan["uses_fall"] = True
+for row in plan["sizes"]["rows"]:
+    row["max_slope"] = round(STEEPEST * row["min_slope"], 3)
+check(plan)
