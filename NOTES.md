@@ -55,7 +55,8 @@
 - If a pipe that uses the fall would arrive below its outlet, it and every pipe above it get the
   sizes, depths and capacities that they'd have without it, and their details say "Laid to save
   height". Other pipes into that outlet aren't affected, and nor is a drain that has no outlet yet.
-- An outlet's details leave out "Depth set by" when its deepest pipe uses the fall.
+- An outlet's details leave out "Depth set by" when its deepest pipe uses the fall. Of two
+  that tie, it's the first in the schedule that counts.
 - The drain may arrive above its outlet, and the height to spare is shown as a drop into the outlet.
 - A structure's drop is the highest arriving invert less its own, and is empty if no pipe arrives.
   It's negative at an outlet that every pipe arrives below.
