@@ -1,18 +1,19 @@
 # Notes
 
 ## Open questions
-- **Is a pipe beyond my limits when the least slope wins?** It's taken that it isn't. With both
-  slopes at 0.44%, 7 m of pipe falls 0.031 m, which the schedule gives as 0.442%, and that works.
-- **Should a drain that's too low try its smaller pipes as high as they can lie?** It's taken that
-  it shouldn't, since it's to get the sizes that no gives. So rule 5 is about those pipes, and the
-  smaller ones that the fall allowed might have come in high enough at other depths.
+- **What if I set a size that's smaller than a pipe that feeds it?** The ticket says that the pipe
+  takes my size, but SPEC.md and rule 2 say that sizes never shrink downstream. It's taken that
+  rule 2 wins. The setting is kept, the pipe is sized as on auto, and that's a problem: "M1-O1 is
+  set to 300 mm, but a larger pipe feeds it, so it's laid at 450 mm." It isn't refused, since a
+  change to an inflow or a level far upstream can bring it about, or cure it.
 
 ## Rules that must always hold
 1. Every pipe falls toward the outlet, at least as steeply as my table asks, and water never has to
    step up in a manhole. None falls more steeply than its size's greatest slope, unless no fall in
    whole millimetres lies between the two slopes. Then the least wins.
-2. Sizes never shrink downstream, and each is the smallest in my table that carries the flow and is
-   no smaller than a pipe that feeds it.
+2. Sizes never shrink downstream. A pipe has the size that I set, unless a larger pipe feeds it. Any
+   other has the smallest in my table that carries the flow and is no smaller than a pipe that feeds
+   it.
 3. Each pipe's flow is exactly the sum of the inlets above it.
 4. Every pipe has its soil cover, at its ends and at each spot level that counts for it, and keeps
    clear of every water main that it crosses.
@@ -31,6 +32,9 @@
     a shaft is beyond my limits.
 11. Using the fall never makes a pipe larger, or makes a drain arrive too low that otherwise
     wouldn't.
+12. A size that I set is never silently ignored.
+13. In a plan with no size set, no pipe is larger than the smallest that my table lists for its
+    flow, and every answer is what it was before sizes could be set.
 
 ## Other rules
 - Units are metric. Levels are to the millimetre, flows to 0.1 L/s, and places to the metre, within
@@ -41,6 +45,19 @@
 - An optional figure shows "none" when it's unset, and typing that clears it. A size that's added
   starts with no greatest slope. "none", "yes" and "no" may be typed in capitals.
 - A greatest slope that's below its size's least is refused, in a form or in a file.
+- A pipe isn't beyond my limits when the least slope wins. With both slopes at 0.44%, 7 m of pipe
+  falls 0.031 m, which the schedule gives as 0.442%, and that works.
+- "Pipe size (mm)" is the last field of an inlet or a manhole that a pipe leaves. It takes a
+  diameter from my table, or "auto" in capitals or not. An older plan opens with every pipe on auto.
+- A pipe that's set has that size's slopes and capacity, and the usual rules for its depths, with or
+  without the fall, and when it's laid to save height.
+- Splitting a pipe sets both halves to its size, and the new structure's form can change the lower
+  one. Moving or renaming either end keeps the size, and so does drawing the pipe to the same
+  structure. Removing the pipe or either end clears it, and so does drawing it to another structure.
+- A size that a pipe is set to can't be removed from the table or given another diameter, even while
+  a larger pipe feeds that one. The refusal names the first such pipe in the schedule, and comes
+  before those for the last size and for a repeated diameter.
+- A file is refused if it sets a size that isn't in its table, or sets one where no pipe leaves.
 - Cover and clearance are measured to the pipe's bore, so they have to allow for its wall.
 - Cover is needed right up to the outlet, whose ground level is the top of the bank.
 - The ground runs straight between structures, except at a spot level that counts for the pipe.
@@ -55,6 +72,8 @@
 - If a pipe that uses the fall would arrive below its outlet, it and every pipe above it get the
   sizes, depths and capacities that they'd have without it, and their details say "Laid to save
   height". Other pipes into that outlet aren't affected, and nor is a drain that has no outlet yet.
+- Such a branch doesn't try the smaller pipes that the fall allowed, though they might have come in
+  high enough at other depths. Rule 5 is about the pipes that it gets.
 - An outlet's details leave out "Depth set by" when its deepest pipe uses the fall. Of two
   that tie, it's the first in the schedule that counts.
 - The drain may arrive above its outlet, and the height to spare is shown as a drop into the outlet.
@@ -65,10 +84,15 @@
   apply to outlets.
 - A pipe may pass over a main, if it keeps the clearance.
 - The table gives a diameter, a capacity, a least slope and an optional greatest slope for each
-  size. A pipe is never made larger to get a flatter slope.
+  size. The program never makes a pipe larger to get a flatter slope.
 - A pipe that uses the fall carries the table's capacity times the square root of its slope over its
   size's least, rounded down to 0.1 L/s. Any other pipe gets no credit for being steeper.
-- A flow that no size carries gets the largest size, and is reported as a problem.
+- On auto, a flow that no size carries gets the largest size, and is reported as a problem. Sizes
+  that are smaller than a pipe that feeds it don't count.
+- If a pipe has my size and can't carry its flow as it's laid, its problem names that size, in place
+  of "No size in the table" and at the same place in the list.
+- Pipes that are set smaller than one that feeds them are listed just before overloads, in the
+  schedule's order. Their details say "Can't be 300 mm as set", and not "Size set by hand".
 - A main that's too close to a pipe is listed once for the pair, just after the mains at shafts.
 - Two shafts that overlap aren't a problem, so two of 1.2 m may stand 1 m apart if their pipes are
   small.
