@@ -120,6 +120,7 @@ pub fn Drain.of(take plan: Plan) -> Drain {
   claim if succeeds { result.plan == old plan }
 
   network = Network.of(plan.structures)
+  plan.check_set_sizes()
   flows = network.flows()
   pipes = lay_pipes(plan, network, flows)
   highest = Drain { plan, network, flows, pipes }

@@ -88,6 +88,7 @@ pub fn add_structure(edit plan: Plan, kind: Kind, at: Point, splitting: Size?) -
     route = pipe_routes(plan)[above] else panic("there's a pipe to split")
     added.at = route.nearest_to(at)
     added.drains_to = replace(edit plan.structures[above].drains_to, name)
+    added.pipe_size = plan.structures[above].pipe_size
   }
 
   plan.structures.push(added)
@@ -123,21 +124,29 @@ pub fn add_street(edit plan: Plan, route: Segment) -> Item {
   :street(plan.streets.size - 1)
 }
 
-// This replaces any pipe that already leaves `from`.
+// This replaces any pipe that leads from `from` to another structure.
 pub fn connect(edit plan: Plan, from: Size, to: Size) {
-  plan.structures[from].drains_to = plan.structures[to].name
+  name = plan.structures[to].name
+  if plan.structures[from].drains_to == name { return }
+  remove_pipe(edit plan.structures[from])
+  plan.structures[from].drains_to = name
+}
+
+fn remove_pipe(edit from: Structure) {
+  from.drains_to = none
+  from.pipe_size = none
 }
 
 // Its pipes stay joined to it, even if it's renamed.
 pub fn replace_structure(edit plan: Plan, index: Size, take structure: Structure) {
-  redirect(edit plan, index, structure.name)
+  edit_feeders(edit plan, index, (edit feeder) => { feeder.drains_to = structure.name })
   plan.structures[index] = structure
 }
 
-fn redirect(edit plan: Plan, index: Size, to: Str?) {
+fn edit_feeders(edit plan: Plan, index: Size, change: fn(edit Structure)) {
   name = plan.structures[index].name
   for edit structure in plan.structures {
-    if structure.drains_to == name { structure.drains_to = to }
+    if structure.drains_to == name { change(edit structure) }
   }
 }
 
@@ -145,10 +154,10 @@ fn redirect(edit plan: Plan, index: Size, to: Str?) {
 pub fn remove(edit plan: Plan, item: Item) {
   match item {
     :structure(index) => {
-      redirect(edit plan, index, none)
+      edit_feeders(edit plan, index, remove_pipe)
       plan.structures.remove(index)
     }
-    :pipe(index) => plan.structures[index].drains_to = none
+    :pipe(index) => remove_pipe(edit plan.structures[index])
     :spot(index) => plan.spots.remove(index)
     :main(index) => plan.mains.remove(index)
     :street(index) => plan.streets.remove(index)

@@ -1,6 +1,6 @@
 // The inlets, manholes and outlets, the pipes between them, and the water that each pipe carries.
 import ./geometry { Point }
-import ./units { Flow, Level, LitresPerSecond }
+import ./units { Diameter, Flow, Level, LitresPerSecond }
 
 pub type Name = Text where not it.is_blank(), "can't be blank"
 
@@ -15,7 +15,15 @@ pub fn Kind.title(self) -> Text {
 }
 
 // At most one pipe leaves a structure, so a drain can join but never split.
-pub data Structure { name: Name, kind: Kind, at: Point, ground: Level, drains_to: Text? = none }
+pub data Structure {
+  name: Name,
+  kind: Kind,
+  at: Point,
+  ground: Level,
+  drains_to: Text? = none,
+  // The size that the engineer set for that pipe. It's none on auto.
+  pipe_size: Diameter? = none,
+}
 
 pub fn Structure.is_dead_end(self) -> Bool { @drains_to is none and @kind is not :outlet(_) }
 
@@ -25,6 +33,8 @@ pub type Tangle =
   | unknown_name(Text)
   | leaves_outlet(Text)
   | circle(Text)
+  | unknown_size(Text, Diameter)
+  | size_without_pipe(Text)
 
 pub fn Tangle.message(self) -> Text {
   match self {
@@ -33,6 +43,9 @@ pub fn Tangle.message(self) -> Text {
     :unknown_name(name) => "A pipe leads to {name}, which isn't on the plan."
     :leaves_outlet(name) => "No pipe can leave the outlet {name}."
     :circle(name) => "The water from {name} would run in a circle."
+    :unknown_size(name, size) =>
+      "The pipe from {name} is set to {size} mm, which isn't in the table."
+    :size_without_pipe(name) => "A pipe size is set at {name}, which no pipe leaves."
   }
 }
 
@@ -47,7 +60,7 @@ pub spec fn follows_names(next: [Size?], structures: [Structure]) -> Bool {
 }
 
 spec fn is_link(link: Size?, from: Structure, structures: [Structure]) -> Bool {
-  below = link else return from.drains_to is none
+  below = link else return from.drains_to is none and from.pipe_size is none
   below < structures.size
     and from.kind is not :outlet(_)
     and from.drains_to is some(name)
@@ -102,6 +115,7 @@ fn links(structures: [Structure]) -> List<Size?> {
       below = positions.get(name) else fail Tangle.unknown_name(name)
       next.push(below)
     } else {
+      if structure.pipe_size is not none { fail Tangle.size_without_pipe(structure.name) }
       next.push(none)
     }
   }

@@ -1,7 +1,7 @@
 // All that the engineer has drawn and entered. Nothing here is worked out.
 import json { Json }
 import ./geometry { Point, Segment, Stretch }
-import ./network { Kind, Name, Structure }
+import ./network { Kind, Name, Structure, Tangle }
 import ./sizes { SizeTable }
 import ./units { Diameter, Gap, Level }
 
@@ -59,6 +59,14 @@ pub Plan is Json { is_saved = true }
 
 pub fn Plan.new() -> Plan {
   Plan { sizes: SizeTable.standard(), cover: 1, clearance: 0.3 }
+}
+
+pub fn Plan.check_set_sizes(self) {
+  for structure in @structures {
+    if structure.pipe_size is some(diameter) and @sizes.with_diameter(diameter) is none {
+      fail Tangle.unknown_size(structure.name, diameter)
+    }
+  }
 }
 
 // The places of all that's drawn, beginning with the structures.

@@ -1,6 +1,6 @@
 import io
 import system { FakeDisk }
-import ./sketch { fork, main_at, spot_at, straight }
+import ./sketch { fork, main_at, spot_at, straight, with_size }
 import ./units { metres }
 
 with Fs, Disk, FileInfo, FileControl = FakeDisk.new()
@@ -80,6 +80,15 @@ test "a file with a greatest slope that's below the least is refused" {
   expect open("plan.json") fails :slopes_reversed
   io.save("plan.json", json.encode(fork()).replace(`"max_slope":11.000`, `"max_slope":0.44`))
   expect open("plan.json").1.plan.sizes.rows[0].max_slope == 0.44
+}
+
+test "a file may set a size only from its table, and only for a pipe" {
+  io.save("plan.json", contents(with_size(fork(), "I1", 450)))
+  expect open("plan.json").1.plan == with_size(fork(), "I1", 450)
+  io.save("plan.json", contents(with_size(fork(), "I1", 400)))
+  expect open("plan.json") fails :unknown_size("I1", 400)
+  io.save("plan.json", contents(with_size(fork(), "O1", 450)))
+  expect open("plan.json") fails :size_without_pipe("O1")
 }
 
 test "a file whose pipes run in a circle is refused" {

@@ -74,6 +74,10 @@ pub fn SizeTable.change(edit self, row: Size, size: PipeSize) {
   }
 }
 
+pub fn SizeTable.with_diameter(self, diameter: Int) -> PipeSize? {
+  @rows.first_where(row => row.diameter == diameter)
+}
+
 // Returns the smallest size that carries the flow. If none does, it returns the largest, so that
 // the rest of the drain can still be worked out.
 pub fn SizeTable.size_for(self, flow: LitresPerSecond) -> PipeSize {

@@ -32,6 +32,13 @@ pub fn spot_at(name: Str, east: Int, ground: Level) -> Spot {
   Spot { name, at: point(east), ground }
 }
 
+// Sets the size of the pipe that leaves a structure.
+pub fn with_size(take plan: Plan, from: Str, diameter: Diameter) -> Plan {
+  index = plan.structures.find_where(each => each.name == from) else panic("it's on the plan")
+  plan.structures[index].pipe_size = diameter
+  plan
+}
+
 // Two pipes in a line. The drain arrives 0.12 m above its outlet.
 pub fn straight() -> Plan {
   Plan {
