@@ -7,7 +7,7 @@ import ./geometry {
 }
 import ./grade { Grade, stays_under, was_over }
 import ./network { Network, Structure, leads_onward }
-import ./pipe { Feed, Hold, Pipe, arrives_low, least_shaft_width }
+import ./pipe { Feed, Hold, Pipe, arrives_low, least_shaft_width, set_size }
 import ./plan { Crossing, Main, PassedSpot, Plan, Spot, spot_reach }
 import ./sizes { more_flow_never_gets_a_smaller_size }
 import ./units { Diameter, LitresPerSecond }
@@ -27,41 +27,65 @@ pub type Drain {
   claim every i in 0..@flows.size {
     if @network.next[i] is some(below) { @flows[i] <= @flows[below] }
   }
-  claim every i in 0..@pipes.size { is_well_laid(@pipes[i], i, @plan, @network, @flows[i]) }
+  claim every i in 0..@pipes.size { is_well_laid(@pipes[i], i, @plan, @network) }
   claim every i in 0..@pipes.size { joins_well(@pipes, i, @network.next[i]) }
   claim every i in 0..@pipes.size { is_held_down(@pipes, i, @network.next, @plan) }
   // A pipe uses the fall only if the plan does, and never if it then arrives too low.
   claim every laid in @pipes {
     if laid is some(pipe) and pipe.uses_fall { @plan.uses_fall and not arrives_low(laid) }
   }
-  claim every i in 0..@pipes.size { uses_fall_well(@pipes, i, @network.next, @plan, @flows[i]) }
+  claim every i in 0..@pipes.size { suits_its_feed(@pipes, i, @network.next, @plan, @flows[i]) }
   // No depths that keep the rules would bring any other pipe in higher.
   claim every crowns: List<Grade> {
     if keeps_rules(crowns, @pipes, @network.next, @plan) { ends_no_higher(crowns, @pipes) }
   }
 
-// There's a pipe wherever one was drawn. It has the table's size for its flow, or no larger if it
-// uses the fall. It keeps its slopes, and has its cover and clearances from all that the plan puts
-// on its route.
-spec fn is_well_laid(
-  laid: Pipe?,
-  position: Int,
-  plan: Plan,
-  network: Network,
-  flow: LitresPerSecond,
-) -> Bool {
+// There's a pipe wherever one was drawn. It has a size from the table, keeps its slopes, and has
+// its cover and clearances from all that the plan puts on its route.
+spec fn is_well_laid(laid: Pipe?, position: Int, plan: Plan, network: Network) -> Bool {
   some(some(below)) = network.next.get(position) else return laid is none
   laid is some(pipe)
     and network.structures.get(position) == some(pipe.from)
     and network.structures.get(below) == some(pipe.to)
     and plan.sizes.rows.has(pipe.size)
-    and pipe.size.diameter <= plan.sizes.size_for(flow).diameter
-    and (pipe.uses_fall or pipe.size == plan.sizes.size_for(flow))
     and pipe.follows(plan)
     and pipe.falls_enough()
     and not pipe.is_too_steep()
     and pipe.has_cover(plan.cover.units)
     and pipe.clears_mains(plan.clearance.units)
+}
+
+// A pipe has the right size for the pipes that feed it, and the best depths if it uses the fall.
+spec fn suits_its_feed(
+  pipes: [Pipe?],
+  position: Int,
+  next: [Size?],
+  plan: Plan,
+  flow: LitresPerSecond,
+) -> Bool {
+  some(some(pipe)) = pipes.get(position) else return true
+  any feed: Feed {
+    is_feed(feed, position, pipes, next)
+      and pipe.is_sized_for(plan, flow, feed)
+      and (not pipe.uses_fall or pipe.makes_best_use_of_fall(plan, flow.units, feed))
+  }
+}
+
+// Whether this is the lowest crown and the largest diameter that arrive at a structure.
+spec fn is_feed(feed: Feed, position: Int, pipes: [Pipe?], next: [Size?]) -> Bool {
+  pipes.size <= next.size
+    and every above in 0..pipes.size {
+      if next[above] == position and pipes[above] is some(pipe) {
+        feed.crown is some(lowest)
+          and lowest <= pipe.crown.end
+          and pipe.size.diameter <= feed.diameter
+      }
+    }
+    and (feed.crown is none
+      or feed.crown is some(lowest) and is_fed_at(lowest, position, pipes, next))
+    and (feed.diameter == 0 or any above in 0..pipes.size {
+      next[above] == position and pipes[above] is some(pipe) and pipe.size.diameter == feed.diameter
+    })
 }
 
 // The next pipe is no smaller, and its top is no higher. So its floor is no higher either. Both use
@@ -130,27 +154,25 @@ pub fn Drain.of(take plan: Plan) -> Drain {
 // Lays each pipe to end as high as it can, with no credit for its slope.
 fn lay_pipes(plan: Plan, network: Network, flows: [LitresPerSecond]) -> List<Pipe?> {
   proved require flows.size == network.next.size
-  proved require every i in 0..flows.size {
-    if network.next[i] is some(below) { flows[i] <= flows[below] }
-  }
-
   claim result.size == flows.size and none_uses_fall(result)
-  claim every i in 0..result.size { is_well_laid(result[i], i, plan, network, flows[i]) }
+  claim every i in 0..result.size { is_well_laid(result[i], i, plan, network) }
   claim every i in 0..result.size { joins_well(result, i, network.next[i]) }
+  claim every i in 0..result.size { suits_its_feed(result, i, network.next, plan, flows[i]) }
   claim every i in 0..result.size { is_held_down(result, i, network.next, plan) }
   claim every crowns: List<Grade> {
     if keeps_rules(crowns, result, network.next, plan) { ends_no_higher(crowns, result) }
   }
 
   var pipes = List<Pipe?>()
-  var lowest_incoming: List<Int?> = List.filled(flows.size, none)
+  var feeds = List.filled(flows.size, Feed {})
   for position, from in network.structures {
-    invariant pipes.size == position and lowest_incoming.size == flows.size
+    invariant pipes.size == position and feeds.size == flows.size
+    invariant every i in 0..feeds.size { is_feed(feeds[i], i, pipes, network.next) }
     invariant every i in 0..position {
-      if network.next[i] is some(below) and pipes[i] is some(pipe) {
-        lowest_incoming[below] is some(lowest)
-          and lowest <= pipe.crown.end
-          and pipe.size.diameter <= plan.sizes.size_for(flows[below]).diameter
+      if pipes[i] is some(pipe) {
+        pipe.is_sized_for(plan, flows[i], feeds[i])
+          and pipe.size.diameter >= feeds[i].diameter
+          and pipe.crown.start <= (feeds[i].crown else pipe.crown.start)
       }
     }
 
@@ -159,20 +181,15 @@ fn lay_pipes(plan: Plan, network: Network, flows: [LitresPerSecond]) -> List<Pip
       if keeps_rules(crowns, pipes, network.next, plan) { ends_no_higher(crowns, pipes) }
     }
 
-    invariant every i in 0..flows.size {
-      if lowest_incoming[i] is some(lowest) { is_fed_at(lowest, i, pipes, network.next) }
-    }
-
     below = network.next[position] else {
       pipes.push(none)
       continue
     }
 
-    // Sizes can't shrink downstream, because flows don't.
-    proof more_flow_never_gets_a_smaller_size(plan.sizes, flows[position], flows[below])
-    size = plan.sizes.size_for(flows[position])
-    pipe = Pipe.lay(plan, from, network.structures[below], size, lowest_incoming[position])
-    lowest_incoming[below] = min(pipe.crown.end, lowest_incoming[below] else pipe.crown.end)
+    feed = feeds[position]
+    size = set_size(plan, from, feed) else plan.sizes.size_for(flows[position], feed.diameter)
+    pipe = Pipe.lay(plan, from, network.structures[below], size, feed.crown)
+    feeds[below] = feeds[below].joined_by(pipe)
     pipes.push(pipe)
   }
 

@@ -1,16 +1,6 @@
 // Sizes and lays one pipe so that it uses the fall of the ground.
 part of pipe
 
-// The lowest crown and the largest diameter of the pipes that arrive at a structure, if any do.
-pub data Feed { crown: Int? = none, diameter: Int = 0 }
-
-pub fn Feed.joined_by(self, pipe: Pipe) -> Feed {
-  Feed {
-    crown: min(pipe.crown.end, @crown else pipe.crown.end),
-    diameter: max(pipe.size.diameter, @diameter),
-  }
-}
-
 // The flow is in tenths of a litre a second. Both sides are squared, so that nothing is rounded.
 pub spec fn Pipe.carries(self, flow: Int) -> Bool {
   opaque
@@ -67,10 +57,11 @@ spec fn Pipe.is_overloaded_as(self, size: PipeSize, plan: Plan, flow: Int, incom
   }
 }
 
-// It digs least, and has the smallest size that then carries the flow and is no smaller than its
-// feed. If there's no such size, it has the largest.
+// It digs least. Unless it takes a size that's set, it has the smallest that then carries the flow
+// and is no smaller than its feed. If there's no such size, it has the largest.
 pub spec fn Pipe.makes_best_use_of_fall(self, plan: Plan, flow: Int, feed: Feed) -> Bool {
   opaque
+  if @takes_set_size(feed) { return @digs_least(plan, feed.crown) }
   @digs_least(plan, feed.crown)
     and (@carries(flow) or every size in plan.sizes.rows { size.diameter <= @size.diameter })
     and every size in plan.sizes.rows {
@@ -83,13 +74,15 @@ pub spec fn Pipe.makes_best_use_of_fall(self, plan: Plan, flow: Int, feed: Feed)
 // Returns a pipe on the same route.
 pub fn Pipe.using_the_fall(self, plan: Plan, flow: LitresPerSecond, feed: Feed) -> Pipe {
   proved require @follows(plan)
-  proved require feed.diameter <= plan.sizes.size_for(flow).diameter
+  proved require feed.diameter <= plan.sizes.size_for(flow, feed.diameter).diameter
   claim result
     == Pipe { ..self, size: result.size, crown: result.crown, hold: none, uses_fall: true }
   claim result.follows(plan) and result.digs_least(plan, feed.crown)
   claim result.makes_best_use_of_fall(plan, flow.units, feed)
   claim plan.sizes.rows.has(result.size)
-  claim feed.diameter <= result.size.diameter <= plan.sizes.size_for(flow).diameter
+  claim result.is_sized_for(plan, flow, feed)
+
+  if set_size(plan, @from, feed) is some(size) { return @laid_shallow(plan, size, feed.crown) }
 
   sizes = plan.sizes.rows
   for row, size in sizes[..sizes.size - 1] {

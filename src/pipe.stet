@@ -1,6 +1,6 @@
 // One pipe of the drain, laid under the ground and past the mains on its route. Lengths and levels
 // are in millimetres.
-part fall, proofs/pipe
+part sizing, fall, proofs/pipe
 
 import ./geometry { Segment }
 import ./grade { Floor, Grade, Limit, Span, keeps_to, passes_over, scaled_level }

@@ -33,6 +33,11 @@ pub fn find(drain: Drain) -> List<Problem> {
     }
   }
 
+  // Nor if any size that was set isn't that of a pipe from its structure.
+  claim if result.is_empty() {
+    every structure in drain.plan.structures { gets_its_size(structure, drain.pipes) }
+  }
+
   // Nor if an inlet or a manhole is too deep. No pipe of a Drain is too steep.
   claim if result.is_empty() {
     every i in 0..drain.pipes.size { is_within_depth(drain, i) }
@@ -83,6 +88,7 @@ pub fn find(drain: Drain) -> List<Problem> {
   }
 
   low_arrivals(drain)
+    + overruled_sizes(drain)
     + overloads(drain)
     + deep_shafts(drain)
     + mains_at_shafts(drain)
@@ -126,6 +132,13 @@ spec fn explains(problem: Problem, drain: Drain, last: Int) -> Bool {
 
 spec fn is_overloaded(laid: Pipe?, flow: LitresPerSecond) -> Bool {
   laid is some(pipe) and not pipe.carries(flow.units)
+}
+
+spec fn gets_its_size(structure: Structure, pipes: [Pipe?]) -> Bool {
+  diameter = structure.pipe_size else return true
+  pipes.any(
+    laid => laid is some(pipe) and pipe.from == structure and pipe.size.diameter == diameter
+  )
 }
 
 spec fn is_within_depth(drain: Drain, position: Int) -> Bool {
@@ -254,6 +267,25 @@ fn spot_item(drain: Drain, spot: Spot) -> Item {
   :spot(drain.plan.spots.find(spot) else panic("the spot level is on the plan"))
 }
 
+// Sizes never shrink downstream, even where they're set to.
+fn overruled_sizes(drain: Drain) -> List<Problem> {
+  claim every problem in result { problem.culprit is none }
+  claim if result.is_empty() {
+    every structure in drain.plan.structures { gets_its_size(structure, drain.pipes) }
+  }
+
+  var problems = List<Problem>()
+  for laid in drain.pipes {
+    if laid is some(pipe) and pipe.from.pipe_size is some(diameter) and not pipe.has_set_size() {
+      message = "{pipe.name()} is set to {diameter} mm, but a larger pipe feeds it, "
+        + "so it's laid at {pipe.size.diameter} mm."
+      problems.push(Problem { message, at: pipe.from.at })
+    }
+  }
+
+  problems
+}
+
 fn overloads(drain: Drain) -> List<Problem> {
   claim every problem in result { problem.culprit is none }
   claim result.is_empty()
@@ -262,7 +294,12 @@ fn overloads(drain: Drain) -> List<Problem> {
   var problems = List<Problem>()
   for position, flow in drain.flows {
     if drain.pipes[position] is some(pipe) and flow > pipe.capacity() {
-      message = "No size in the table carries the {flow} L/s in {pipe.name()}."
+      message = if pipe.has_set_size() {
+        "{pipe.name()} is set to {pipe.size.diameter} mm, which doesn't carry its {flow} L/s."
+      } else {
+        "No size in the table carries the {flow} L/s in {pipe.name()}."
+      }
+
       problems.push(Problem { message, at: pipe.from.at })
     }
   }

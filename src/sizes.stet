@@ -78,17 +78,21 @@ pub fn SizeTable.with_diameter(self, diameter: Int) -> PipeSize? {
   @rows.first_where(row => row.diameter == diameter)
 }
 
-// Returns the smallest size that carries the flow. If none does, it returns the largest, so that
-// the rest of the drain can still be worked out.
-pub fn SizeTable.size_for(self, flow: LitresPerSecond) -> PipeSize {
+// Returns the smallest size that carries the flow, of those that are `at_least` so wide. If none
+// does, it returns the largest, so that the rest of the drain can still be worked out.
+pub fn SizeTable.size_for(self, flow: LitresPerSecond, at_least: Int = 0) -> PipeSize {
   claim @rows.has(result)
+  spec will_do = result.capacity >= flow and result.diameter >= at_least
   claim every row in @rows {
-    if row.capacity >= flow { result.capacity >= flow and result.diameter <= row.diameter }
+    if row.capacity >= flow and row.diameter >= at_least {
+      will_do and result.diameter <= row.diameter
+    }
   }
 
-  claim result.capacity >= flow or every row in @rows { row.diameter <= result.diameter }
+  claim will_do or every row in @rows { row.diameter <= result.diameter }
 
-  @rows[@rows.find_where(row => row.capacity >= flow) else (@rows.size - 1)]
+  found = @rows.find_where(row => row.capacity >= flow and row.diameter >= at_least)
+  @rows[found else (@rows.size - 1)]
 }
 
 // This holds even for a table whose capacities don't rise with its diameters.

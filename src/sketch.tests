@@ -82,6 +82,28 @@ pub fn hill(inflow: Flow = 50, max_slope: Slope? = none) -> Plan {
   }
 }
 
+// One pipe, under a street that falls at 2%.
+pub fn incline(inflow: Flow = 120) -> Plan {
+  Plan {
+    ..Plan.new(),
+    sizes: sample_table(),
+    structures: [inlet("I1", point(0), 100, inflow, "O1"), outlet("O1", point(100), 98, 96)],
+  }
+}
+
+// Two pipes under a level street. On auto, the drain arrives 0.22 m below its outlet.
+pub fn flat() -> Plan {
+  Plan {
+    ..Plan.new(),
+    sizes: sample_table(),
+    structures: [
+      inlet("I1", point(0), 100, 50, "M1"),
+      manhole("M1", point(150), 100, "O1"),
+      outlet("O1", point(300), 100, 97.6),
+    ],
+  }
+}
+
 // Two inlets that join at a manhole. The drain arrives at 97.85 m, which is 0.35 m above its
 // outlet.
 pub fn fork() -> Plan {

@@ -7,37 +7,6 @@ spec fn none_uses_fall(pipes: [Pipe?]) -> Bool {
   }
 }
 
-// A pipe that uses the fall has the best size and depths for the pipes that feed it.
-spec fn uses_fall_well(
-  pipes: [Pipe?],
-  position: Int,
-  next: [Size?],
-  plan: Plan,
-  flow: LitresPerSecond,
-) -> Bool {
-  some(some(pipe)) = pipes.get(position) else return true
-  not pipe.uses_fall or any feed: Feed {
-    is_feed(feed, position, pipes, next) and pipe.makes_best_use_of_fall(plan, flow.units, feed)
-  }
-}
-
-// Whether this is the lowest crown and the largest diameter that arrive at a structure.
-spec fn is_feed(feed: Feed, position: Int, pipes: [Pipe?], next: [Size?]) -> Bool {
-  pipes.size <= next.size
-    and every above in 0..pipes.size {
-      if next[above] == position and pipes[above] is some(pipe) {
-        feed.crown is some(lowest)
-          and lowest <= pipe.crown.end
-          and pipe.size.diameter <= feed.diameter
-      }
-    }
-    and (feed.crown is none
-      or feed.crown is some(lowest) and is_fed_at(lowest, position, pipes, next))
-    and (feed.diameter == 0 or any above in 0..pipes.size {
-      next[above] == position and pipes[above] is some(pipe) and pipe.size.diameter == feed.diameter
-    })
-}
-
 fn Drain.using_the_fall(take self) -> Drain {
   proved require @plan.uses_fall and none_uses_fall(@pipes)
   claim result.plan == (old self).plan and result.pipes.size == (old self).pipes.size
@@ -54,7 +23,7 @@ fn Drain.using_the_fall(take self) -> Drain {
   shallow = @pipes_using_the_fall()
   saves = saving_height(shallow, @network.next)
   pipes = List.filled_by(saves.size, i => if saves[i] { @pipes[i] } else { shallow[i] })
-  prove every i in 0..pipes.size { uses_fall_well(pipes, i, @network.next, @plan, @flows[i]) } by {
+  prove every i in 0..pipes.size { suits_its_feed(pipes, i, @network.next, @plan, @flows[i]) } by {
     if not saves[i] {
       same_feeders_same_choice(shallow, pipes, i, @network.next, @plan, @flows[i])
     }
@@ -75,9 +44,9 @@ fn Drain.pipes_using_the_fall(self) -> List<Pipe?> {
     if laid is some(pipe) { pipe.uses_fall and pipe.hold is none }
   }
 
-  claim every i in 0..result.size { is_well_laid(result[i], i, @plan, @network, @flows[i]) }
+  claim every i in 0..result.size { is_well_laid(result[i], i, @plan, @network) }
   claim every i in 0..result.size { joins_well(result, i, @network.next[i]) }
-  claim every i in 0..result.size { uses_fall_well(result, i, @network.next, @plan, @flows[i]) }
+  claim every i in 0..result.size { suits_its_feed(result, i, @network.next, @plan, @flows[i]) }
 
   var pipes = List<Pipe?>()
   var feeds = List.filled(@pipes.size, Feed {})
@@ -85,16 +54,11 @@ fn Drain.pipes_using_the_fall(self) -> List<Pipe?> {
     invariant pipes.size == position and feeds.size == @pipes.size
     invariant every i in 0..feeds.size { is_feed(feeds[i], i, pipes, @network.next) }
 
-    // No pipe is larger than the table's size for its flow, so that size is always open to the
-    // next.
-    invariant every i in 0..feeds.size {
-      feeds[i].diameter <= @plan.sizes.size_for(@flows[i]).diameter
-    }
-
     invariant every i in 0..position {
       if pipes[i] is some(pipe) {
         pipe.uses_fall
           and pipe.hold is none
+          and pipe.is_sized_for(@plan, @flows[i], feeds[i])
           and pipe.makes_best_use_of_fall(@plan, @flows[i].units, feeds[i])
           and pipe.size.diameter >= feeds[i].diameter
           and pipe.crown.start <= (feeds[i].crown else pipe.crown.start)
@@ -106,9 +70,8 @@ fn Drain.pipes_using_the_fall(self) -> List<Pipe?> {
       continue
     }
 
-    proof more_flow_never_gets_a_smaller_size(@plan.sizes, @flows[position], @flows[below])
     pipe = @pipe_from(position).using_the_fall(@plan, @flows[position], feeds[position])
-    prove is_well_laid(pipe, position, @plan, @network, @flows[position])
+    prove is_well_laid(pipe, position, @plan, @network)
 
     feeds[below] = feeds[below].joined_by(pipe)
     pipes.push(pipe)

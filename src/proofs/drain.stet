@@ -79,6 +79,29 @@ pub proof fn marks_that_count_are_on_the_pipe(drain: Drain, pipe: Pipe) {
   }
 }
 
+// With no size set, a pipe has the table's size for its flow alone, or no larger if it uses the
+// fall.
+pub proof fn auto_sizes_go_by_flow(drain: Drain, position: Size) {
+  require every structure in drain.plan.structures { structure.pipe_size is none }
+  require position < drain.pipes.size
+  decreases position
+
+  spec listed = drain.plan.sizes.size_for(drain.flows[position])
+  claim if drain.pipes[position] is some(pipe) {
+    pipe.size.diameter <= listed.diameter and (pipe.uses_fall or pipe.size == listed)
+  }
+
+  // No pipe that feeds it is larger than that, because none has more flow.
+  prove every above in 0..position {
+    if drain.network.next[above] == position and drain.pipes[above] is some(feeder) {
+      feeder.size.diameter <= listed.diameter
+    }
+  } by {
+    auto_sizes_go_by_flow(drain, above)
+    more_flow_never_gets_a_smaller_size(drain.plan.sizes, drain.flows[above], drain.flows[position])
+  }
+}
+
 pub proof fn shaft_suits_the_pipe_that_leaves(drain: Drain, position: Int, pipe: Pipe) {
   require drain.pipes.get(position) == some(some(pipe))
   claim drain.network.structures.get(position) == some(pipe.from)
@@ -116,8 +139,8 @@ proof fn same_feeders_same_choice(
     if i == position or next[i] == position { before[i] == after[i] }
   }
 
-  require uses_fall_well(before, position, next, plan, flow)
-  claim uses_fall_well(after, position, next, plan, flow)
+  require suits_its_feed(before, position, next, plan, flow)
+  claim suits_its_feed(after, position, next, plan, flow)
 }
 
 // Whole branches are kept from a drain whose pipes all end as high as they can. Other depths for
