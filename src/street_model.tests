@@ -48,6 +48,20 @@ fn Hillside.plan(self) -> Plan {
   plan
 }
 
+// The row of the table that each pipe is set to, if any.
+type SetRows = [u8?; 5]
+
+// Each test runs with every pipe on auto, and again with these sizes.
+fn Hillside.plans(self, rows: SetRows) -> List<Plan> {
+  var sized = @plan()
+  for index in 1..sized.structures.size {
+    sized.structures[index].pipe_size =
+      rows[index - 1].map(row => sized.sizes.rows[row % 4].diameter)
+  }
+
+  [@plan(), sized]
+}
+
 // The levels are those of the crown, and the flow and capacity are in tenths.
 data Laid { name: Text, diameter: Int, start: Int, end: Int, flow: Int, capacity: Int }
 
@@ -112,7 +126,8 @@ fn lay(plan: Plan, from: Structure, to: Structure) -> List<Laid> {
     Laid { name: from.name, diameter: size.diameter, start, end, flow, capacity }
   })
 
-  pipes.push(tried[tried.find_where(pipe => pipe.capacity >= flow) else (tried.size - 1)])
+  set = tried.find_where(pipe => from.pipe_size == pipe.diameter)
+  pipes.push(tried[set else tried.find_where(pipe => pipe.capacity >= flow) else (tried.size - 1)])
   pipes
 }
 
@@ -150,21 +165,33 @@ fn count_saying(drain: Drain, words: Str) -> Int {
 
 test "sizes, depths, capacities and their problems are the model's" (
   hillside: Hillside,
+  rows: SetRows,
   uses_fall: Bool,
 ) {
-  plan = Plan { ..hillside.plan(), uses_fall }
+  plan = Plan { ..each(hillside.plans(rows)), uses_fall }
   (drain, expected) = (Drain.of(plan), modelled(plan).sorted_by(pipe => pipe.name[..]))
   expect worked_out(drain) == expected
-  expect count_saying(drain, "carries") == expected.count(pipe => pipe.flow > pipe.capacity)
+
+  set = Map.of(plan.structures, from => (from.name, from.pipe_size))
+  overloaded = expected.filter(pipe => pipe.flow > pipe.capacity)
+  expect count_saying(drain, "carries") == overloaded.count(pipe => set[pipe.name] != pipe.diameter)
+  expect count_saying(drain, "doesn't carry")
+    == overloaded.count(pipe => set[pipe.name] == pipe.diameter)
+  expect count_saying(drain, "a larger pipe")
+    == expected.count(pipe => set[pipe.name] is some(diameter) and diameter != pipe.diameter)
   expect count_saying(drain, "m deep") == expected.count(pipe => {
     from = plan.structures.first_where(each => each.name == pipe.name) else panic("it's drawn")
     plan.max_depth is some(limit) and from.ground.units - pipe.start + pipe.diameter > limit.units
   })
 }
 
-test "using the fall makes no pipe larger, and no arrival low that wasn't" (hillside: Hillside) {
-  without = Drain.of(hillside.plan())
-  using = Drain.of(Plan { ..hillside.plan(), uses_fall: true })
+test "using the fall makes no pipe larger, and no arrival low that wasn't" (
+  hillside: Hillside,
+  rows: SetRows,
+) {
+  plan = each(hillside.plans(rows))
+  without = Drain.of(plan)
+  using = Drain.of(Plan { ..plan, uses_fall: true })
   larger = worked_out(without)
   for index, pipe in worked_out(using) { expect pipe.diameter <= larger[index].diameter }
 
