@@ -3,7 +3,7 @@ part drawing
 
 import ./document { Document }
 import ./drain { Drain }
-import ./editing { Item }
+import ./editing { Item, SizeInUse }
 import ./form { BadAnswer, Form, Question }
 import ./geometry { Point, Segment }
 import ./network { Kind }

@@ -94,7 +94,13 @@ pub fn App.remove_item(edit self) {
 
 pub fn App.remove_size(edit self) {
   var plan = copy @plan()
-  plan.sizes.remove(@row) catch error { return @say(error.message) }
+  editing.remove_size(edit plan, @row) catch e {
+    match e {
+      TableError(error) => return @say(error.message)
+      SizeInUse(error) => return @say(error.message)
+    }
+  }
+
   @row = min(@row, plan.sizes.rows.size - 1)
   @document.change_to(plan) catch _ { panic("a size can't tangle the drain") }
 }
@@ -115,6 +121,10 @@ pub fn App.submit_form(edit self) -> Question? {
         return asked
       }
       TableError(error) => {
+        form.error = error.message
+        return none
+      }
+      SizeInUse(error) => {
         form.error = error.message
         return none
       }

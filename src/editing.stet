@@ -1,7 +1,9 @@
 // Changes to a plan. One that tangles the drain is refused later, when the drain is worked out.
 import ./geometry { Point, Segment }
-import ./network { Kind, Name, Structure }
+import ./network { Kind, Name, Network, Structure }
 import ./plan { Main, Plan, Spot, Street, place_of_spot }
+import ./sizes { PipeSize }
+import ./units { Diameter }
 
 // In metres.
 const half_short_main = 3
@@ -161,5 +163,28 @@ pub fn remove(edit plan: Plan, item: Item) {
     :spot(index) => plan.spots.remove(index)
     :main(index) => plan.mains.remove(index)
     :street(index) => plan.streets.remove(index)
+  }
+}
+
+pub data SizeInUse { message: Text }
+
+pub fn remove_size(edit plan: Plan, row: Size) {
+  check_unused(plan, plan.sizes.rows[row].diameter)
+  plan.sizes.remove(row)
+}
+
+pub fn change_size(edit plan: Plan, row: Size, size: PipeSize) {
+  replaced = plan.sizes.rows[row].diameter
+  if size.diameter != replaced { check_unused(plan, replaced) }
+  plan.sizes.change(row, size)
+}
+
+// Fails at the first pipe in the schedule that's set to this size.
+fn check_unused(plan: Plan, diameter: Diameter) {
+  network = Network.of(plan.structures) catch _ { panic("this plan has been worked out before") }
+  for from in network.structures {
+    if from.pipe_size == diameter and from.drains_to is some(to) {
+      fail SizeInUse { message: "{from.name}-{to} is set to {diameter} mm." }
+    }
   }
 }

@@ -164,7 +164,11 @@ pub fn Form.filled_in(self) -> Plan {
     :item(:street(index)) => plan.streets[index] = Street { name: @name(), route: @route() }
     :size(row) => {
       size = @size()
-      if row is some(index) { plan.sizes.change(index, size) } else { plan.sizes.add(size) }
+      if row is some(index) {
+        editing.change_size(edit plan, index, size)
+      } else {
+        plan.sizes.add(size)
+      }
     }
     :rules => {
       (plan.cover, plan.clearance) = (@gap(:cover), @gap(:clearance))

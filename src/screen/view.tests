@@ -3,7 +3,9 @@ import /src/editing { Item }
 import /src/geometry { Point, Segment }
 import /src/plan { Main, Plan, Spot, Street }
 import /src/schedule
-import /src/sketch { fork, hill, inlet, main_at, main_between, manhole, outlet, point, straight }
+import /src/sketch {
+  flat, fork, hill, inlet, main_at, main_between, manhole, outlet, point, straight, with_size,
+}
 import /src/units { metres }
 import /src/viewport { Viewport }
 
@@ -210,6 +212,28 @@ test "the details say which pipes save height, and what sets the depth only of t
 test "without the fall, no pipe is said to save height" {
   var desk = Desk.new(hill())
   expect not desk.press("").contains("Laid to") and desk.press("nn").contains("Depth set by M1")
+}
+
+test "a size that's set can't be removed or given another diameter, but its slope can change" {
+  plan = with_size(with_size(flat(), "M1", 450), "I1", 450)
+  var desk = Desk.new(plan)
+  expect desk.press("6\x1b[B\x1b[Bx").contains("I1-M1 is set to 450 mm.")
+  expect not desk.press("\r").contains("is set to")
+  expect desk.press("{each(460, 600)}\r").contains("I1-M1 is set to 450 mm.")
+  expect not desk.press("\x1b").contains("is set to") and desk.app.plan() == plan
+  expect desk.press("\r\t\t0.3\r").contains("The drain works, and arrives with 0.050 m to spare.")
+}
+
+test "that refusal names the first pipe in the schedule, and other sizes can still go" {
+  var desk = Desk.new(with_size(with_size(fork(), "M1", 1200), "I2", 1200))
+  expect desk.press("6\r310\r").contains("310") and desk.app.form is none
+  expect desk.press("xxxxxxxx").contains("I2-M1 is set to 1200 mm.")
+  expect desk.app.plan().sizes.rows.size == 1
+}
+
+test "a size that's set stays in the table while a larger feeder overrules it" {
+  var desk = Desk.new(with_size(fork(), "M1", 300))
+  expect desk.press("6x").contains("M1-O1 is set to 300 mm.")
 }
 
 test "page 6 has room for the widest settings" {
