@@ -19,6 +19,7 @@ pub table Question | title: Str           | wanted: Str {
   inflow           | "Inflow (L/s)"       | a_flow
   capacity         | "Capacity (L/s)"     | a_flow
   diameter         | "Diameter (mm)"      | "whole millimetres from 1 to 20000"
+  pipe_size        | "Pipe size (mm)"     | "a diameter from the table, or auto"
   min_slope        | "Least slope (%)"    | "from 0.001 to 100, with up to 3 decimals"
   max_slope        | "Greatest slope (%)" | "from the least slope to 100, with up to 3 decimals, or none"
   cover            | "Soil cover (m)"     | a_gap
@@ -79,11 +80,12 @@ fn item_fields(plan: Plan, item: Item) -> (Text, List<Field>, List<Field>) {
       var surveyed: List<Field> = [field(:ground, structure.ground)]
       if structure.kind is :inlet(inflow) { surveyed.push(field(:inflow, inflow)) }
       if structure.kind is :outlet(invert) { surveyed.push(field(:invert, invert)) }
-      (
-        structure.kind.title(),
-        surveyed,
-        [field(:called, structure.name)] + place_fields(structure.at),
-      )
+      var others = [field(:called, structure.name)] + place_fields(structure.at)
+      if structure.drains_to is not none {
+        others.push(field(:pipe_size, structure.pipe_size.map(size => "{size}") else "auto"))
+      }
+
+      (structure.kind.title(), surveyed, others)
     }
     :spot(index) => {
       spot = plan.spots[index]
@@ -188,7 +190,14 @@ fn Form.structure(self, before: Structure) -> Structure {
     :outlet(_) => :outlet(@level(:invert))
   }
 
-  Structure { ..before, name: @name(), kind, at: @point(:east, :north), ground }
+  (name, at) = (@name(), @point(:east, :north))
+  pipe_size = if before.drains_to is none { none } else { @pipe_size() }
+  Structure { ..before, name, kind, at, ground, pipe_size }
+}
+
+fn Form.pipe_size(self) -> Diameter? {
+  if @is_cleared(:pipe_size, word: "auto") { return none }
+  @parsed(:pipe_size, text => @draft.sizes.with_diameter(try text.to_int())).diameter
 }
 
 // A new spot's place may be typed, so only now is it known whether it was placed on a pipe.
@@ -214,8 +223,8 @@ fn Form.parsed<T: Owned>(self, question: Question, parse: fn(Str) -> T?) -> T {
   parse(asked.answer()) else fail BadAnswer { field: asked }
 }
 
-fn Form.is_cleared(self, question: Question) -> Bool {
-  @parsed(question, text => some(text.equals_no_case_ascii("none")))
+fn Form.is_cleared(self, question: Question, word: Str = "none") -> Bool {
+  @parsed(question, text => some(text.equals_no_case_ascii(word)))
 }
 
 fn Form.is_yes(self, question: Question) -> Bool {

@@ -1,4 +1,4 @@
-import ./sketch { fork, main_at, point, spot_at }
+import ./sketch { fork, main_at, point, spot_at, with_size }
 
 fn answered(take form: Form, answers: [Str]) -> Plan {
   for index, answer in answers { form.fields[index].typed = answer }
@@ -74,4 +74,25 @@ test "using the fall is a yes or a no" {
   expect answered(Form.for_rules(plan), ["", "", each("maybe", "none", "1")]) fails BadAnswer {
     field: Field { question: :uses_fall, .. },
   }
+}
+
+test "a pipe's size is a diameter from the table, or auto" {
+  plan = answered(Form.for_item(fork(), each(:structure(1), :pipe(1))), ["", "", "", "", " 600"])
+  expect plan == with_size(fork(), "M1", 600)
+
+  form = Form.for_item(plan, :structure(1))
+  expect form.fields.last() == Field { question: :pipe_size, current: "600" }
+  expect form.filled_in() == plan
+  expect answered(form, ["", "", "", "", each("auto", "AUTO", " Auto ")]) == fork()
+  refused = each("400", "0", "big", "none", "-450", "450.5", "99999999999999999999")
+  expect answered(form, ["", "", "", "", refused]) fails BadAnswer {
+    field: Field { question: :pipe_size, .. },
+  }
+}
+
+test "only a structure that a pipe leaves is asked for a size" {
+  var plan = fork()
+  editing.remove(edit plan, :pipe(1))
+  (index, question) = each((0, Question.north), (1, Question.north), (2, Question.pipe_size))
+  expect Form.for_item(plan, :structure(index)).fields.last()?.question == question
 }

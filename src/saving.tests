@@ -1,7 +1,12 @@
 // These tests run whole copies of the program on one simulated machine.
+import json
 import extra/tui
-import server/scenarios { HostProcess, becomes_true, read_file, start_command, write_file }
+import server/scenarios {
+  HostProcess, becomes_true, read_file, run_command, start_command, write_file,
+}
 import ./main
+import ./plan { Plan }
+import ./sketch { flat }
 
 fn screen(app: HostProcess) -> Text {
   var pane = tui.Pane.new(80, 24, 0)
@@ -49,5 +54,50 @@ test "an older plan's answers stand, and the new settings are saved and undone" 
     press(second, "c\t\t\tnone\r", "Greatest depth: none")
     press(second, "u", "Greatest depth: 4.000 m")
     press(second, "c\t\tmaybe\r", "Use the fall has to be yes or no.")
+  })
+}
+
+fn quit(app: HostProcess) {
+  app.type_text("q")
+  expect app.wait_for_exit(1s) == 0
+}
+
+test "an older plan opens with every pipe on auto" with scenarios {
+  scenarios.run(main.main, autostart: false, () => {
+    write_file("elm.json", elm_street)
+    app = start_command("elm.json", has_terminal: true)
+    press(app, "]]", "Outlet O1")
+    for name in ["I1", "I2", "M1", "I3", "I4", "M2"] {
+      press(app, "n\r", "Name               {name}")
+      expect screen(app).contains("Pipe size (mm)     auto")
+      press(app, "\r", "Arrives 0.179 m below")
+    }
+
+    press(app, "n\r", "Outlet invert (m)")
+    expect not screen(app).contains("Pipe size")
+  })
+}
+
+test "sizes are saved and undone, and a file that has lost one is left alone" with scenarios {
+  scenarios.run(main.main, autostart: false, () => {
+    write_file("elm.json", json.encode(flat()))
+    first = start_command("elm.json", has_terminal: true)
+    press(first, "\r\t\t\t\t\t450\r]\r\t\t\t\t450\r", "0.170 m to spare")
+    quit(first)
+
+    second = start_command("elm.json", has_terminal: true)
+    press(second, "]\r", "Pipe size (mm)     450")
+    press(second, "\r[\r", "Inflow (L/s)")
+    expect screen(second).contains("Pipe size (mm)     450")
+    press(second, "\t\t\t\t\tAUTO\r", "Arrives 0.100 m below")
+    press(second, "u", "0.170 m to spare")
+    quit(second)
+
+    var plan = json.decode_saved<Plan>(read_file("elm.json") else panic("it was saved"))
+    plan.sizes.remove(2)
+    write_file("elm.json", json.encode(plan))
+    refusal = run_command("elm.json")
+    expect refusal.exit_code == 1 and read_file("elm.json") == json.encode(plan)
+    expect refusal.stderr.contains("The pipe from I1 is set to 450 mm, which isn't in the table.")
   })
 }

@@ -4,7 +4,8 @@ import /src/geometry { Point, Segment }
 import /src/plan { Main, Plan, Spot, Street }
 import /src/schedule
 import /src/sketch {
-  flat, fork, hill, inlet, main_at, main_between, manhole, outlet, point, straight, with_size,
+  flat, fork, hill, incline, inlet, main_at, main_between, manhole, outlet, point, straight,
+  with_size,
 }
 import /src/units { metres }
 import /src/viewport { Viewport }
@@ -214,6 +215,34 @@ test "without the fall, no pipe is said to save height" {
   expect not desk.press("").contains("Laid to") and desk.press("nn").contains("Depth set by M1")
 }
 
+fn Desk.pipes(self) -> List<Text> {
+  @app.document.design.pipes.rows.map(row => "{row[0]}-{row[1]} {row[3]} {row[6]} {row[7]}")
+}
+
+test "a drain that's too low is cured by typing larger sizes" {
+  var desk = Desk.new(flat())
+  expect desk.press("]\r").contains("Pipe size (mm)     auto")
+  expect desk.press("\t\t\t\t{each("400", "0", "big")}\r").contains("Pipe size (mm) has to be a")
+  expect desk.press("\x7f\x7f\x7f450\r").contains("Arrives 0.100 m below outlet O1")
+  expect desk.press("[\r\t\t\t\t\t450\r").contains("arrives with 0.170 m to spare.")
+}
+
+test "a size lasts through a split and a new name, but not once its pipe is removed" {
+  var desk = Desk.new(with_size(incline(), "I1", 600))
+  desk.app.viewport.cursor = point(50)
+  expect desk.press("m").contains("Pipe size (mm)     600")
+  _ = desk.press("99\r")
+  expect desk.pipes() == ["I1-M1 600 98.400 97.400", "M1-O1 600 97.400 96.400"]
+  _ = desk.press("]\r\t\tCreek\r")
+  expect desk.pipes() == ["I1-M1 600 98.400 97.400", "M1-Creek 600 97.400 96.400"]
+  expect desk.app.plan().structures.map(each => each.pipe_size) == [600, none, 600]
+
+  desk.app.viewport.cursor = point(25)
+  expect desk.press("x").contains("Removed the pipe from I1.")
+  expect desk.press("!pN\r[\r").contains("Pipe size (mm)     auto")
+  expect desk.pipes() == ["I1-M1 450 98.550 97.550", "M1-Creek 600 97.400 96.400"]
+}
+
 test "a size that's set can't be removed or given another diameter, but its slope can change" {
   plan = with_size(with_size(flat(), "M1", 450), "I1", 450)
   var desk = Desk.new(plan)
@@ -253,6 +282,7 @@ test "any key closes the help, and does nothing else" {
 const strokes = [
   "3", "4", "5", "6", "\x1b[F", "a900\r1\r100\r", "a20000\r1\r100\r", "c0\t0\r",
   "6c\t\tyes\r1", "6c\t\tno\t2\r1", "6\r\t\t\t0.44\r1", "6\r\t\t\tnone\r1",
+  "\r\t\t\t\t300\r", "n\r\t\t\t\t600\r", "[\r\t\t\t\t\t900\r", "\r\t\t\t\tauto\r", "6x1",
   "h", "j", "k", "l", "H", "K", "n", "[", "]", "!", "+", "-", "f", "u", "r", "x", "p", "w", "s",
   "\r", "\x1b", "\t", "i", "1", "2", "i100\r90\r", "i-10000\r10000000\r", "m99.5\r", "m10000\r",
   "o99\r97.5\r", "g98\r", "pn\r", "w\r98.5\r300\r", "wK\r98\r100\r", "sH\r\r",
