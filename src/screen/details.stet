@@ -30,9 +30,19 @@ fn of_structure(drain: Drain, position: Size) -> List<Text> {
     shown.push("Depth  {structure.ground - metres(invert)} m")
   }
 
-  shown.append(["Flow   {drain.flows[position]} L/s", ""])
+  shown.push("Flow   {drain.flows[position]} L/s")
+
+  // The gap gives way to the line for a set size, since 24 rows have none to spare if a problem
+  // wraps.
+  if structure.pipe_size is none { shown.push("") }
   if drain.pipes[position] is some(pipe) {
     shown.push("Pipe to {pipe.to.name}, {pipe.size.diameter} mm")
+    if structure.pipe_size is some(diameter) {
+      shown.push(
+        if pipe.has_set_size() { "Size set by hand" } else { "Can't be {diameter} mm as set" }
+      )
+    }
+
     shown.push("{metres(pipe.length)} m at {pipe.slope()}%")
     shown.push("Ends at {metres(pipe.end_invert())}")
     if drain.plan.uses_fall and not pipe.uses_fall { shown.push("Laid to save height") }

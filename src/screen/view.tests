@@ -224,7 +224,29 @@ test "a drain that's too low is cured by typing larger sizes" {
   expect desk.press("]\r").contains("Pipe size (mm)     auto")
   expect desk.press("\t\t\t\t{each("400", "0", "big")}\r").contains("Pipe size (mm) has to be a")
   expect desk.press("\x7f\x7f\x7f450\r").contains("Arrives 0.100 m below outlet O1")
-  expect desk.press("[\r\t\t\t\t\t450\r").contains("arrives with 0.170 m to spare.")
+  expect desk.press("").contains("Size set by hand") and not desk.press("[").contains("by hand")
+  expect desk.press("\r\t\t\t\t\t450\r").contains("arrives with 0.170 m to spare.")
+}
+
+test "the details have room for a set size and for saving height, even if a problem wraps" {
+  var plan = Plan { ..with_size(hill(), "M1", 375), uses_fall: true }
+  (invert, main, verdict) =
+    each((91_500, "W1", "0.083 m to spare"), (91_600, "Elm Street trunk main", "0.017 m below"))
+  plan.structures[2].kind = :outlet(metres(invert))
+  plan.mains = [main_at(main, 75, 92.8)]
+  var desk = Desk.new(plan)
+  screen = desk.press("n")
+  expect screen.contains("Pipe to O1, 375 mm") and screen.contains(verdict)
+  expect screen.contains("Laid to save height") and screen.contains("Size set by hand")
+}
+
+test "a size is overruled only while a larger pipe feeds it, and the details say so" {
+  var desk = Desk.new(with_size(hill(), "M1", 300))
+  screen = desk.press("\r\t120\r]")
+  expect screen.contains("M1-O1 is set to 300 mm, but a larger pipe feeds it, so it's laid at 450")
+  expect screen.contains("Can't be 300 mm as set") and not screen.contains("by hand")
+  expect desk.press("\r").contains("Pipe size (mm)     300")
+  expect desk.press("\r[\r\t60\r]").contains("Size set by hand") and desk.problems() == []
 }
 
 test "a size lasts through a split and a new name, but not once its pipe is removed" {
