@@ -275,7 +275,11 @@ fn overruled_sizes(drain: Drain) -> List<Problem> {
   }
 
   var problems = List<Problem>()
-  for laid in drain.pipes {
+  for position, laid in drain.pipes {
+    invariant if problems.is_empty() {
+      every i in 0..position { gets_its_size(drain.network.structures[i], drain.pipes) }
+    }
+
     if laid is some(pipe) and pipe.from.pipe_size is some(diameter) and not pipe.has_set_size() {
       message = "{pipe.name()} is set to {diameter} mm, but a larger pipe feeds it, "
         + "so it's laid at {pipe.size.diameter} mm."

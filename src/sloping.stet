@@ -21,10 +21,16 @@ fn Drain.using_the_fall(take self) -> Drain {
   }
 
   shallow = @pipes_using_the_fall()
+  prove every i in 0..shallow.size { is_no_larger(shallow[i], @pipes[i]) } by {
+    no_pipe_grows(self, shallow, i)
+  }
+
   saves = saving_height(shallow, @network.next)
   pipes = List.filled_by(saves.size, i => if saves[i] { @pipes[i] } else { shallow[i] })
   prove every i in 0..pipes.size { suits_its_feed(pipes, i, @network.next, @plan, @flows[i]) } by {
-    if not saves[i] {
+    if saves[i] {
+      same_feeders_same_choice(@pipes, pipes, i, @network.next, @plan, @flows[i])
+    } else {
       same_feeders_same_choice(shallow, pipes, i, @network.next, @plan, @flows[i])
     }
   }

@@ -141,6 +141,54 @@ proof fn same_feeders_same_choice(
 
   require suits_its_feed(before, position, next, plan, flow)
   claim suits_its_feed(after, position, next, plan, flow)
+
+  prove every feed: Feed {
+    if is_feed(feed, position, before, next) { is_feed(feed, position, after, next) }
+  }
+}
+
+// Laying a drain again makes a pipe no larger, because it makes none that feeds it larger.
+proof fn no_pipe_grows(drain: Drain, pipes: [Pipe?], position: Size) {
+  require none_uses_fall(drain.pipes) and position < pipes.size and pipes.size == drain.pipes.size
+  require every i in 0..pipes.size { is_well_laid(pipes[i], i, drain.plan, drain.network) }
+  require every i in 0..pipes.size {
+    suits_its_feed(pipes, i, drain.network.next, drain.plan, drain.flows[i])
+  }
+
+  decreases position
+  claim is_no_larger(pipes[position], drain.pipes[position])
+
+  pipe = pipes[position] else return
+  before = drain.pipes[position] else return
+  prove every above in 0..position { is_no_larger(pipes[above], drain.pipes[above]) } by {
+    no_pipe_grows(drain, pipes, above)
+  }
+
+  (next, flow) = (drain.network.next, drain.flows[position])
+  prove every feed: Feed {
+    every larger: Feed {
+      if is_feed(feed, position, pipes, next) and is_feed(larger, position, drain.pipes, next) {
+        feed.diameter <= larger.diameter
+      }
+    }
+  }
+
+  prove every feed: Feed {
+    every larger: Feed {
+      if feed.diameter <= larger.diameter
+          and pipe.is_sized_for(drain.plan, flow, feed)
+          and before.is_sized_for(drain.plan, flow, larger) {
+        pipe.size.diameter <= before.size.diameter
+      }
+    }
+  } by {
+    smaller_feed_needs_no_larger_pipe(pipe, before, drain.plan, flow, feed, larger)
+  }
+}
+
+spec fn is_no_larger(laid: Pipe?, before: Pipe?) -> Bool {
+  pipe = laid else return true
+  before is some(other) and pipe.size.diameter <= other.size.diameter
 }
 
 // Whole branches are kept from a drain whose pipes all end as high as they can. Other depths for
