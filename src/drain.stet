@@ -7,9 +7,7 @@ import ./geometry {
 }
 import ./grade { Grade, stays_under, was_over }
 import ./network { Network, Structure, leads_onward }
-import ./pipe {
-  Feed, Hold, Pipe, arrives_low, least_shaft_width, set_size, smaller_feed_needs_no_larger_pipe,
-}
+import ./pipe { Feed, Hold, Pipe, arrives_low, least_shaft_width, set_size }
 import ./plan { Crossing, Main, PassedSpot, Plan, Spot, spot_reach }
 import ./sizes { more_flow_never_gets_a_smaller_size }
 import ./units { Diameter, LitresPerSecond }
@@ -189,6 +187,16 @@ fn lay_pipes(plan: Plan, network: Network, flows: [LitresPerSecond]) -> List<Pip
     }
 
     feed = feeds[position]
+
+    // Some pipe does arrive that low, and no other depths would bring it in higher.
+    prove every crowns: List<Grade> {
+      if keeps_rules(crowns, pipes, network.next, plan) and feed.crown is some(lowest) {
+        any above in 0..position {
+          network.next[above] == position and crowns[above].end <= lowest
+        }
+      }
+    }
+
     size = set_size(plan, from, feed) else plan.sizes.size_for(flows[position], feed.diameter)
     pipe = Pipe.lay(plan, from, network.structures[below], size, feed.crown)
     prove pipe.is_sized_for(plan, flows[position], feed)

@@ -91,14 +91,22 @@ pub proof fn auto_sizes_go_by_flow(drain: Drain, position: Size) {
     pipe.size.diameter <= listed.diameter and (pipe.uses_fall or pipe.size == listed)
   }
 
-  // No pipe that feeds it is larger than that, because none has more flow.
+  // No pipe that feeds it is larger than that.
   prove every above in 0..position {
     if drain.network.next[above] == position and drain.pipes[above] is some(feeder) {
       feeder.size.diameter <= listed.diameter
     }
   } by {
     auto_sizes_go_by_flow(drain, above)
-    more_flow_never_gets_a_smaller_size(drain.plan.sizes, drain.flows[above], drain.flows[position])
+
+    // The table's sizes can't shrink downstream, because flows don't.
+    if drain.network.next[above] == position {
+      more_flow_never_gets_a_smaller_size(
+        drain.plan.sizes,
+        drain.flows[above],
+        drain.flows[position],
+      )
+    }
   }
 }
 
@@ -141,13 +149,10 @@ proof fn same_feeders_same_choice(
 
   require suits_its_feed(before, position, next, plan, flow)
   claim suits_its_feed(after, position, next, plan, flow)
-
-  prove every feed: Feed {
-    if is_feed(feed, position, before, next) { is_feed(feed, position, after, next) }
-  }
 }
 
-// Laying a drain again makes a pipe no larger, because it makes none that feeds it larger.
+// Laying a drain again makes a pipe no larger, because it makes none that feeds it larger. That
+// holds even if only the larger feed overrules a size that's set.
 proof fn no_pipe_grows(drain: Drain, pipes: [Pipe?], position: Size) {
   require none_uses_fall(drain.pipes) and position < pipes.size and pipes.size == drain.pipes.size
   require every i in 0..pipes.size { is_well_laid(pipes[i], i, drain.plan, drain.network) }
@@ -158,31 +163,8 @@ proof fn no_pipe_grows(drain: Drain, pipes: [Pipe?], position: Size) {
   decreases position
   claim is_no_larger(pipes[position], drain.pipes[position])
 
-  pipe = pipes[position] else return
-  before = drain.pipes[position] else return
   prove every above in 0..position { is_no_larger(pipes[above], drain.pipes[above]) } by {
     no_pipe_grows(drain, pipes, above)
-  }
-
-  (next, flow) = (drain.network.next, drain.flows[position])
-  prove every feed: Feed {
-    every larger: Feed {
-      if is_feed(feed, position, pipes, next) and is_feed(larger, position, drain.pipes, next) {
-        feed.diameter <= larger.diameter
-      }
-    }
-  }
-
-  prove every feed: Feed {
-    every larger: Feed {
-      if feed.diameter <= larger.diameter
-          and pipe.is_sized_for(drain.plan, flow, feed)
-          and before.is_sized_for(drain.plan, flow, larger) {
-        pipe.size.diameter <= before.size.diameter
-      }
-    }
-  } by {
-    smaller_feed_needs_no_larger_pipe(pipe, before, drain.plan, flow, feed, larger)
   }
 }
 

@@ -129,17 +129,3 @@ proof fn one_grade_digs_least(route: Pipe, laid: Pipe, plan: Plan, flow: Int, in
 proof fn carries_what_is_listed(pipe: Pipe) {
   claim if pipe.falls_enough() { pipe.carries(pipe.size.capacity.units) }
 }
-
-// This holds even if only the larger feed overrules a size that's set.
-pub proof fn smaller_feed_needs_no_larger_pipe(
-  pipe: Pipe,
-  before: Pipe,
-  plan: Plan,
-  flow: LitresPerSecond,
-  smaller: Feed,
-  larger: Feed,
-) {
-  require pipe.from == before.from and not before.uses_fall and smaller.diameter <= larger.diameter
-  require pipe.is_sized_for(plan, flow, smaller) and before.is_sized_for(plan, flow, larger)
-  claim pipe.size.diameter <= before.size.diameter
-}
