@@ -1,6 +1,6 @@
 import json
 import ./plan_file
-import ./sketch { inlet, outlet, point, straight }
+import ./sketch { inlet, outlet, point, straight, with_size }
 
 // Types these answers into the form's first fields, and accepts it.
 fn App.answer(edit self, answers: [Str]) {
@@ -163,5 +163,17 @@ test "after any edits, a mark on a pipe either counts or is a problem" (edits: L
       == pipes.all(pipe => pipe.crossings.is_empty())
     expect messages.has("Spot level {app.plan().spots[0].name} is no longer on any pipe.")
       == pipes.all(pipe => pipe.spots.is_empty())
+  }
+}
+
+test "any edit that would work on auto works with sizes set" (edits: List<Edit>) {
+  var auto = App.new(Drain.of(straight()))
+  var sized = App.new(Drain.of(with_size(with_size(straight(), "I1", 600), "M1", each(450, 750))))
+  for change in edits {
+    if change is :change_crossing(_) | :change_spot(_) { continue }  // These plans have no marks.
+    auto.make(change)
+    sized.make(change)
+    expect sized.plan().structures.map(each => network.Structure { ..each, pipe_size: none })
+      == auto.plan().structures
   }
 }

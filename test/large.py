@@ -1,7 +1,8 @@
 #!/usr/bin/env python3
 """Exports a district of 5,000 structures from the built program, $PROGRAM, and checks the schedule
 against the spec's rules, with none of the program's own code. It does that for a plan in the older
-format, and again with greatest slopes and the fall in use."""
+format, and again with greatest slopes and the fall in use. Then it does both with some sizes set."""
+import copy
 import csv
 import fcntl
 import json
@@ -52,7 +53,8 @@ def district():
     }
 
 
-def exported_pipes(plan):
+def exported(plan):
+    """Returns the pipes, and the problems."""
     with open("district.json", "w") as file:
         json.dump(plan, file)
 
@@ -77,17 +79,18 @@ def exported_pipes(plan):
         rows = list(csv.reader(file))
     first = rows.index(["Pipes"]) + 2
     pipes = [dict(zip(rows[first - 1], row)) for row in rows[first:rows.index(["", ""], first)]]
-    return {pipe["From"]: pipe for pipe in pipes}
+    return {pipe["From"]: pipe for pipe in pipes}, {row[1] for row in rows if row[0] == "DO NOT BUILD"}
 
 
 def check(plan):
     is_sloping = "uses_fall" in plan
-    pipes = exported_pipes(plan)
+    pipes, problems = exported(plan)
     structures = {structure["name"]: structure for structure in plan["structures"]}
     assert len(pipes) == COUNT - 1
 
-    spots_passed = smaller = 0
+    spots_passed = smaller = taken = overruled = 0
     tenths = dict.fromkeys(structures, 0)
+    largest_feeder = dict.fromkeys(structures, 0)
     for index in range(COUNT - 1, 0, -1):
         upper = structures[f"S{index}"]
         lower = structures[upper["drains_to"]]
@@ -99,9 +102,22 @@ def check(plan):
         assert pipe["To"] == lower["name"] and pipe["Flow L/s"] == f"{flow // 10}.{flow % 10}", pipe
 
         diameter, capacity, min_slope = next(size for size in SIZES if size[0] == int(pipe["Size mm"]))
-        listed = next(size[0] for size in SIZES if size[1] * 10 >= flow)
-        assert diameter <= listed if is_sloping else diameter == listed, pipe
-        smaller += diameter < listed
+        feed, wanted = largest_feeder[upper["name"]], upper.get("pipe_size")
+        largest_feeder[lower["name"]] = max(largest_feeder[lower["name"]], diameter)
+        is_set = f"{pipe['From']}-{pipe['To']} is set to {wanted} mm"
+        if wanted and wanted >= feed:
+            assert diameter == wanted, pipe
+            is_reported = f"{is_set}, which doesn't carry its {pipe['Flow L/s']} L/s." in problems
+            assert is_reported == (flow > round(float(pipe["Capacity L/s"]) * 10)), pipe
+            taken += 1
+        else:
+            listed = next(size[0] for size in SIZES if size[1] * 10 >= flow and size[0] >= feed)
+            assert diameter <= listed if is_sloping else diameter == listed, pipe
+            assert flow <= round(float(pipe["Capacity L/s"]) * 10), pipe
+            smaller += diameter < listed
+            if wanted:
+                assert f"{is_set}, but a larger pipe feeds it, so it's laid at {diameter} mm." in problems, pipe
+                overruled += 1
 
         start, end, height = float(pipe["Start invert m"]), float(pipe["End invert m"]), diameter / 1000
         length = math.dist(upper["at"].values(), lower["at"].values())
@@ -111,7 +127,7 @@ def check(plan):
             least = round(min_slope * 1000) * run
             assert fall * 100_000 <= STEEPEST * least, pipe
             carried = math.isqrt((capacity * 10) ** 2 * fall * 100_000 // least)
-            assert flow <= round(float(pipe["Capacity L/s"]) * 10) == carried, pipe
+            assert round(float(pipe["Capacity L/s"]) * 10) == carried, pipe
         assert start + height + COVER <= upper["ground"] + EPSILON, pipe
         assert end + height + COVER <= lower["ground"] + EPSILON, pipe
 
@@ -138,11 +154,23 @@ def check(plan):
                 spots_passed += 1
 
     assert spots_passed > 100 and (smaller > 0) == is_sloping
+    assert (taken > 0 and overruled > 0) == any("pipe_size" in each for each in plan["structures"])
+
+
+def with_sizes_set(plan):
+    """Sets every third pipe. That leaves the few that the fall can make smaller on auto."""
+    rng, sized = random.Random(2), copy.deepcopy(plan)
+    for structure in sized["structures"]:
+        if "drains_to" in structure and int(structure["name"][1:]) % 3 == 0:
+            structure["pipe_size"] = rng.choice(SIZES[:3])[0]
+    return sized
 
 
 plan = district()
 check(plan)
+check(with_sizes_set(plan))
 plan["uses_fall"] = True
 for row in plan["sizes"]["rows"]:
     row["max_slope"] = round(STEEPEST * row["min_slope"], 3)
 check(plan)
+check(with_sizes_set(plan))
