@@ -1,11 +1,7 @@
 # Notes
 
 ## Open questions
-- **What if I set a size that's smaller than a pipe that feeds it?** The ticket says that the pipe
-  takes my size, but SPEC.md and rule 2 say that sizes never shrink downstream. It's taken that
-  rule 2 wins. The setting is kept, the pipe is sized as on auto, and that's a problem: "M1-O1 is
-  set to 300 mm, but a larger pipe feeds it, so it's laid at 450 mm." It isn't refused, since a
-  change to an inflow or a level far upstream can bring it about, or cure it.
+None.
 
 ## Rules that must always hold
 1. Every pipe falls toward the outlet, at least as steeply as my table asks, and water never has to
@@ -91,6 +87,9 @@
   that are smaller than a pipe that feeds it don't count.
 - If a pipe has my size and can't carry its flow as it's laid, its problem names that size, in place
   of "No size in the table" and at the same place in the list.
+- A pipe that's set smaller than one that feeds it keeps its setting, is sized as on auto, and is a
+  problem: "M1-O1 is set to 300 mm, but a larger pipe feeds it, so it's laid at 450 mm." It isn't
+  refused, since a change to an inflow or a level far upstream can bring it about, or cure it.
 - Pipes that are set smaller than one that feeds them are listed just before overloads, in the
   schedule's order. Their details say "Can't be 300 mm as set", and not "Size set by hand".
 - A main that's too close to a pipe is listed once for the pair, just after the mains at shafts.
