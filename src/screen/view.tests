@@ -1,4 +1,3 @@
-import /src/drain { Drain }
 import /src/editing { Item }
 import /src/geometry { Point, Segment }
 import /src/plan { Main, Plan, Spot, Street }
@@ -9,20 +8,7 @@ import /src/sketch {
 }
 import /src/units { metres }
 import /src/viewport { Viewport }
-
-type Desk { app: App, session: ui.Session }
-
-fn Desk.new(plan: Plan, columns: Int = 80, rows: Int = 24) -> Desk {
-  var app = App.new(Drain.of(plan))
-  app.fit(plan_area(columns, rows))
-  Desk { app, session: ui.Session.new((columns, rows)) }
-}
-
-// Returns the text on the screen after these keys.
-fn Desk.press(edit self, typed: Str) -> Text {
-  @session.send_keys(typed, uses_alt: false)
-  @session.render((edit provider) => with ui.View = edit provider { show(edit @app) }).text()
-}
+import ./desk { Desk }
 
 test "the side view follows the cursor from branch to branch" {
   var desk = Desk.new(fork())
@@ -352,8 +338,6 @@ test "an outlet splits no pipe, and stays at the cursor" {
   expect desk.app.plan().structures
     == slanting().structures + [outlet("O2", point(80, 10), 100, 97)]
 }
-
-fn Desk.problems(self) -> List<Text> { @app.document.design.problems.map(each => each.message) }
 
 // W1 is marked at east 80, and then M1 is moved 4 m north. The pipe misses W1's end by 0.2 m.
 fn Desk.with_crossing_left_behind() -> Desk {

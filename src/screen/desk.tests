@@ -1,0 +1,27 @@
+// The program on a screen, for tests to type at.
+import extra/term_ui as ui
+import extra/tui { Frame }
+import /src/app { App }
+import /src/drain { Drain }
+import /src/plan { Plan }
+import ./view
+
+pub data Desk { app: App, session: ui.Session }
+
+pub fn Desk.new(plan: Plan, columns: Int = 80, rows: Int = 24) -> Desk {
+  var app = App.new(Drain.of(plan))
+  app.fit(view.plan_area(columns, rows))
+  Desk { app, session: ui.Session.new((columns, rows)) }
+}
+
+pub fn Desk.frame(edit self) -> Frame {
+  @session.render((edit provider) => with ui.View = edit provider { view.show(edit @app) })
+}
+
+// Returns the text on the screen after these keys.
+pub fn Desk.press(edit self, typed: Str) -> Text {
+  @session.send_keys(typed, uses_alt: false)
+  @frame().text()
+}
+
+pub fn Desk.problems(self) -> List<Text> { @app.document.design.problems.map(each => each.message) }
