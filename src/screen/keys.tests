@@ -1,6 +1,8 @@
+import /src/editing { Item }
 import /src/plan { Plan }
-import /src/sketch { flat, inlet, outlet, point, sample_table }
+import /src/sketch { flat, inlet, main_between, manhole, outlet, point, sample_table }
 import ./desk { Desk }
+import ./details
 
 fn Desk.is_on_symbol(edit self, symbol: Char) -> Bool {
   frame = @frame()
@@ -68,4 +70,85 @@ test "at an outlet that's to blame, the side view still has the pipe that's too 
   screens = [desk.press(""), desk.press("!")]
   expect screens.all(screen => screen.contains("Outlet O1"))
   expect ["I1", "I2"].all(name => screens.any(screen => screen.contains("from {name} to O1")))
+}
+
+// Two drains and a main, near enough to each other that most zooms put several under the cursor.
+data Block { shifts: [(u8, u8); 7], has_low_bank: Bool }
+
+fn Block.plan(self) -> Plan {
+  at = List.filled_by(7, index => {
+    (east, north) = @shifts[index]
+    point(index % 3 * 40 + east % 39, index / 3 * 8 + north % 8)
+  })
+
+  Plan {
+    ..Plan.new(),
+    structures: [
+      inlet("I1", at[0], 100, 50, "M1"),
+      manhole("M1", at[1], 100, "O1"),
+      outlet("O1", at[2], if @has_low_bank { 96 } else { 100 }, 96),
+      inlet("I2", at[3], 100, 50, "M2"),
+      manhole("M2", at[4], 100, "O2"),
+      outlet("O2", at[5], 100, 96),
+    ],
+    mains: [main_between(at[6], at[6].moved(0, -14), 90, 200)],
+  }
+}
+
+const zooms = ["+", "-", "--", "f"]
+
+const strokes = [
+  "h", "j", "k", "l", "l", "L", "n", "[", "]", "!", "\t", "\t\t", "\t\t\t", "x", "u", "r", "p",
+  "pn\r", "m", "\r\r", "\r\t\t\t60\r", "g99.9\r",
+]
+
+// Leaves no form open, and no line half drawn.
+fn Desk.wander(edit self, choice: u8) {
+  _ = @press(
+    if choice % 4 == 0 {
+      zooms[choice / 4 % zooms.size]
+    } else {
+      strokes[choice / 4 % strokes.size]
+    }
+  )
+  (@app.form, @app.line) = (none, none)
+  _ = @press("")
+}
+
+// The name of the structure in the details, which are also those of the pipe that leaves it.
+fn Desk.shown(self) -> Text? {
+  ["Inlet" | "Manhole" | "Outlet", name, ..] =
+    details.lines(@app)[0].words().list() else return none
+  name.trim_suffix(",")
+}
+
+// Tries Enter, and returns what it would change.
+fn Desk.entered(self) -> Item? {
+  var app = copy @app
+  app.open_item()
+  if app.form?.subject is some(:item(item)) { item } else { none }
+}
+
+test "after any keys, Enter and x act on what the details show" (block: Block, choices: List<u8>) {
+  var desk = Desk.new(block.plan(), 60, 16)
+  for choice in choices.first_items(20) {
+    desk.wander(choice)
+    some(:structure(index) | :pipe(index)) = desk.entered() else continue
+    name = desk.app.plan().structures[index].name
+    expect desk.shown() == name
+
+    var removing = copy desk.app
+    removing.remove_item()
+    expect removing.notice.contains(" {name}.")
+  }
+}
+
+test "after any keys, a zoom stays on the same structure" (block: Block, choices: List<u8>) {
+  var desk = Desk.new(block.plan(), 60, 16)
+  for choice in choices.first_items(20) {
+    desk.wander(choice)
+    some(:structure(index)) = desk.entered() else continue
+    _ = desk.press(zooms[choice % zooms.size])
+    expect desk.entered() == :structure(index)
+  }
 }
