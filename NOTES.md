@@ -31,6 +31,7 @@ None.
 12. A size that I set is never silently ignored.
 13. In a plan with no size set, no pipe is larger than the smallest that my table lists for its
     flow, and every answer is what it was before sizes could be set.
+14. No key changes one structure or pipe while the details tell me that I'm on another.
 
 ## Other rules
 - Units are metric. Levels are to the millimetre, flows to 0.1 L/s, and places to the metre, within
@@ -123,6 +124,11 @@ None.
 - Of several things under the cursor, a structure is picked first, then a spot level, a main, a pipe
   and a street. But `!` picks the crossing or spot level that its problem blames, and a mark stays
   picked after its form is accepted. A choice lasts until the cursor moves.
+- A zoom or `f` keeps the cursor on the structure that it was on, and moves it there if it would be
+  off its symbol. Otherwise the details turn to what's now under the cursor, as they do after a
+  removal. If `-` brings a structure within reach, the cursor goes onto its symbol too. But no zoom
+  moves the end of a main or a street that's being drawn.
+- With nothing under the cursor, or just a street that wasn't picked, the details stay as they were.
 - Removing a structure removes its pipes.
 - Upstream of the selected structure, the side view takes the deepest branch. Its inverts are the
   schedule's, except that under an outlet it gives the level that the drain arrives at.

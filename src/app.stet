@@ -68,12 +68,16 @@ fn App.structure_at_cursor(self) -> Size? {
   if @items_at_cursor().first() is some(:structure(index)) { index } else { none }
 }
 
+fn App.pick(edit self, item: Item?) {
+  @picked = item
+  @select_at_cursor()
+}
+
 pub fn App.pick_next(edit self) {
   items = @items_at_cursor()
   current = @item_at_cursor() else return @say("There's nothing here to pick.")
   next = ((items.find(current) else panic("it's under the cursor")) + 1) % items.size
-  @picked = items[next]
-  @select_at_cursor()
+  @pick(items[next])
   @say("Picked {editing.description(@plan(), items[next])}, {next + 1} of {items.size} here.")
 }
 
@@ -97,18 +101,41 @@ fn App.select_at_cursor(edit self) {
 
 fn App.go_to(edit self, point: Point) {
   @viewport.cursor = point
-  @picked = none
-  @select_at_cursor()
+  @pick(none)
 }
 
 pub fn App.step(edit self, east: Int, north: Int) {
   @viewport.step(east, north)
-  @picked = none
-  @select_at_cursor()
+  @pick(none)
 }
 
 pub fn App.fit(edit self, area: Area) {
-  @viewport = Viewport.fitting([@viewport.cursor] + @plan().points(), area)
+  @change_view(Viewport.fitting([@viewport.cursor] + @plan().points(), area))
+}
+
+pub fn App.zoom_out(edit self, steps: Int) {
+  var viewport = copy @viewport
+  viewport.zoom_out(steps)
+  @change_view(viewport)
+
+  // A structure that has just come within reach may be drawn in the next square.
+  if @item_at_cursor() is some(:structure(index)) { @stay_on(index) }
+}
+
+// How far the cursor reaches depends on the zoom.
+fn App.change_view(edit self, viewport: Viewport) {
+  before = @item_at_cursor()
+  @viewport = viewport
+  if before is some(:structure(index)) { @stay_on(index) }
+  if @item_at_cursor() != before { @select_at_cursor() }
+}
+
+fn App.stay_on(edit self, index: Size) {
+  if @line is some(:main(_) | :street(_)) { return }  // The cursor is that line's end.
+
+  at = @plan().structures[index].at
+  if not @viewport.is_on(at) { @viewport.cursor = at }
+  @picked = :structure(index)
 }
 
 // Goes through the structures in the order that they were placed.
@@ -146,7 +173,13 @@ pub fn App.go_to_next_problem(edit self) {
   // A spot level may be to one side of the place where it holds its pipe down.
   @go_to(if problem.mark is some(:spot(spot)) { @plan().spots[spot].at } else { problem.at })
   @picked = problem.mark
-  if problem.culprit is some(culprit) { @selected = @drain().structure(culprit.position).name }
+
+  // The side view has to show the culprit. A structure that's blamed may be on another run too.
+  if problem.culprit is some(culprit)
+      and (problem.mark is not none or not @selected_run().has(culprit.position)) {
+    @selected = @drain().structure(culprit.position).name
+  }
+
   @say("{index + 1} of {count}: {problem.message}")
 }
 

@@ -14,7 +14,7 @@ pub fn App.line_start(self) -> Point? {
 // A structure splits a pipe that it's put on, and ends the one that's being drawn.
 pub fn App.place_structure(edit self, kind: Kind) {
   if @structure_at_cursor() is some(index) {
-    @picked = :structure(index)
+    @pick(:structure(index))
     return @say("{@plan().structures[index].name} is already here. Enter changes it.")
   }
 
@@ -88,8 +88,8 @@ pub fn App.remove_item(edit self) {
   var plan = copy @plan()
   @say("Removed {editing.description(plan, item)}. Press u to bring it back.")
   editing.remove(edit plan, item)
-  @picked = none
   @document.change_to(plan) catch _ { panic("a removal can't tangle the drain") }
+  @pick(none)
 }
 
 pub fn App.remove_size(edit self) {
@@ -141,6 +141,8 @@ pub fn App.submit_form(edit self) -> Question? {
   if item is :structure(index) | :pipe(index) {
     @go_to(@plan().structures[index].at)
     if @line is some(:pipe(_)) { @continue_pipe_from(index) }
+  } else if @item_at_cursor() != item {
+    @select_at_cursor()
   }
 
   none

@@ -38,6 +38,13 @@ pub fn Viewport.scale(self) -> Int { scales[@zoom] }
 // How near the cursor has to be to pick something, in millimetres. It reaches a square's corners.
 pub fn Viewport.reach(self) -> Int { @scale() * 710 }
 
+// Whether the cursor is drawn on a point, and reaches it.
+pub fn Viewport.is_on(self, point: Point) -> Bool {
+  @square(point.east) == @square(@cursor.east)
+    and @square(point.north) == @square(@cursor.north)
+    and @cursor.distance_to(point) <= @reach()
+}
+
 pub fn Viewport.zoom_out(edit self, steps: Int) {
   @zoom = (@zoom + steps).clamp(0, scales.size - 1)
 }

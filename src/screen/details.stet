@@ -7,6 +7,11 @@ import /src/units { metres }
 pub fn lines(app: App) -> List<Text> {
   plan = app.plan()
   match app.item_at_cursor() {
+    some(:structure(index) | :pipe(index)) => {
+      position =
+        app.drain().position_of(plan.structures[index].name) else panic("it's in the drain")
+      of_structure(app.drain(), position)
+    }
     some(:main(index)) => of_main(app.drain(), plan.mains[index])
     some(:spot(index)) => of_spot(app.drain(), plan.spots[index])
     some(:street(index)) if app.picked == :street(index) => [plan.streets[index].name]

@@ -66,8 +66,8 @@ fn moving(edit app: App, key: Key, has_shift: Bool, area: Area) -> Bool {
   }
 
   match key {
-    :char('+' | '=') => app.viewport.zoom_out(-1)
-    :char('-') => app.viewport.zoom_out(1)
+    :char('+' | '=') => app.zoom_out(-1)
+    :char('-') => app.zoom_out(1)
     :char('f') => app.fit(area)
     else => return false
   }

@@ -21,8 +21,16 @@ test "a zoom in keeps the cursor on its structure" {
 test "a zoom out turns the details to the structure that comes under the cursor" {
   var desk = Desk.new(flat())
   expect desk.press("+LLllll").contains("Inlet I1")
-  expect desk.press(each("-", "f")).contains("Manhole M1") and desk.is_on_symbol('●')
+  key = each("-", "f")
+  expect desk.press(key).contains("Manhole M1")
+  expect if key == "-" { desk.is_on_symbol('●') } else { desk.app.viewport.cursor == point(140) }
   expect desk.press("x").contains("Removed M1.")
+}
+
+test "a zoom doesn't move the end of a main that's being drawn" {
+  var desk = Desk.new(flat())
+  _ = desk.press("LllKwJ+\r90\r200\r")
+  expect desk.app.plan().mains == [main_between(point(140, 100), point(140), 90, 200)]
 }
 
 // Two drains that are drawn as one line when the plan opens.
