@@ -80,6 +80,65 @@ test "at an outlet that's to blame, the side view still has the pipe that's too 
   expect ["I1", "I2"].all(name => screens.any(screen => screen.contains("from {name} to O1")))
 }
 
+test "a crossing goes on the pipe that Tab picked" {
+  (tab, north, verdict) = each(
+    ("\t", 8, "Arrives 0.680 m below outlet O2 because of the crossing of main W1."),
+    ("", 0, "The drain works"),
+  )
+  var desk = Desk.new(twins())
+  expect desk.press("L{tab}w\r98.3\r200\r").contains(verdict)
+  route = desk.app.plan().mains[0].route
+  expect route.from == point(100, north - 3) and route.to == point(100, north + 3)
+}
+
+test "so does a spot level" {
+  (tab, north, verdict) = each(
+    ("\t", 8, "Arrives 0.480 m below outlet O2 because of the low spot at G1."),
+    ("", 0, "The drain works"),
+  )
+  var desk = Desk.new(twins())
+  expect desk.press("L{tab}g99\r").contains(verdict)
+  expect desk.app.plan().spots[0].at == point(100, north)
+}
+
+fn Desk.flows(self) -> List<Text> {
+  @app.document.design.pipes.rows.map(row => "{row[0]}-{row[1]} {row[4]}").sorted()
+}
+
+test "a manhole or an inlet splits the pipe that Tab picked" {
+  (keys, north, flows) = each(
+    ("L\tm100\r", 8, "I1-O1 50.0, I2-M1 50.0, M1-O2 50.0"),
+    ("L\ti100\r10\r", 8, "I1-O1 50.0, I2-I3 50.0, I3-O2 60.0"),
+    ("Lm100\r", 0, "I1-M1 50.0, I2-O2 50.0, M1-O1 50.0"),
+    ("Li100\r10\r", 0, "I1-I3 50.0, I2-O2 50.0, I3-O1 60.0"),
+  )
+  var desk = Desk.new(twins())
+  _ = desk.press(keys)
+  expect desk.flows().join(", ") == flows and desk.app.plan().structures[4].at == point(100, north)
+}
+
+test "on a mark, a key takes the pipe that the mark's details list" {
+  var desk = Desk.new(twins())
+  expect desk.press("L\t{each("w\r90\r200\r", "g100\r")}{each("", "lh")}").contains("│I2-O2 ")
+  _ = desk.press("m100\r")
+  expect desk.flows().has("I2-M1 50.0")
+}
+
+test "at an outlet, a mark goes on the pipe that arrives there" {
+  var desk = Desk.new(twins())
+  expect desk.press("LLL\t").contains("Outlet O2")
+  _ = desk.press("g99\r")
+  expect desk.app.plan().spots[0].at == point(300, 8)
+}
+
+test "a pipe is drawn from or to an end of the pipe that Tab picked" {
+  (keys, flows) =
+    each(("\t\t\tpLLL\r", "I1-O1 50.0, I2-O1 50.0"), ("pLLL\t\t\t\r", "I1-O2 50.0, I2-O2 50.0"))
+  var desk = Desk.new(twins())
+  _ = desk.press(keys)
+  expect desk.flows().join(", ") == flows
+}
+
 // Two drains and a main, near enough to each other that most zooms put several under the cursor.
 data Block { shifts: [(u8, u8); 7], has_low_bank: Bool }
 
