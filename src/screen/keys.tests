@@ -196,9 +196,16 @@ fn Desk.entered(self) -> Item? {
   if app.form?.subject is some(:item(item)) { item } else { none }
 }
 
-test "after any keys, Enter and x act on what the details show" (block: Block, choices: List<u8>) {
+// Tries these keys, and returns the plan that their form would start from.
+fn Desk.offered(self, letters: Str) -> Plan? {
+  var app = copy @app
+  for letter in letters.chars { _ = drawing(edit app, :char(letter)) }
+  (try app.form).draft
+}
+
+test "after any keys, Enter and x act on what the details show" (block: Block, choices: [u8; 20]) {
   var desk = Desk.new(block.plan(), 60, 16)
-  for choice in choices.first_items(20) {
+  for choice in choices {
     desk.wander(choice)
     some(:structure(index) | :pipe(index)) = desk.entered() else continue
     name = desk.app.plan().structures[index].name
@@ -210,12 +217,47 @@ test "after any keys, Enter and x act on what the details show" (block: Block, c
   }
 }
 
-test "after any keys, a zoom stays on the same structure" (block: Block, choices: List<u8>) {
+test "after any keys, a zoom stays on the same structure" (block: Block, choices: [u8; 20]) {
   var desk = Desk.new(block.plan(), 60, 16)
-  for choice in choices.first_items(20) {
+  for choice in choices {
     desk.wander(choice)
     some(:structure(index)) = desk.entered() else continue
     _ = desk.press(zooms[choice % zooms.size])
     expect desk.entered() == :structure(index)
+  }
+}
+
+fn Desk.check_marks_and_splits(self) {
+  (lines, viewport) = (details.lines(@app), @app.viewport)
+  shown = @app.drain().pipes.filter_map(laid => laid).filter(pipe => {
+    pipe.route().distance_to(viewport.cursor) <= viewport.reach()
+      and (@shown() == pipe.from.name or lines.any(line => line.starts_with(pipe.name())))
+  })
+
+  if shown.is_empty() { return }
+  places = shown.map(pipe => pipe.route().nearest_to(viewport.cursor))
+  expect @offered("g")?.spots.last() is some(spot) and places.has(spot.at)
+  expect @offered("ww")?.mains.last() is some(main) and places.has(main.route.middle())
+  for key in ["i", "m"] {
+    // These are refused where there's a structure already.
+    structures = @offered(key)?.structures else continue
+    added = structures[structures.size - 1]
+    expect structures.first_where(each => each.drains_to == added.name) is some(above)
+      and shown.any(pipe => pipe.from.name == above.name)
+  }
+}
+
+test "after any keys, marks and splits go on a pipe in the details" (
+  block: Block,
+  choices: [u8; 12],
+) {
+  var desk = Desk.new(block.plan(), 60, 16)
+  for choice in choices {
+    desk.wander(choice)
+    desk.check_marks_and_splits()
+    for _ in 0..choice % 7 {
+      desk.app.pick_next()
+      desk.check_marks_and_splits()
+    }
   }
 }
