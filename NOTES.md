@@ -124,6 +124,12 @@ None.
 - Of several things under the cursor, a structure is picked first, then a spot level, a main, a pipe
   and a street. But `!` picks the crossing or spot level that its problem blames, and a mark stays
   picked after its form is accepted. A choice lasts until the cursor moves.
+- Of the pipes under the cursor, `w`, `g`, `i` and `m` take the one that the details show. On a
+  structure that's the pipe that leaves it, or if none does, one that arrives. On a mark it's one
+  that the mark counts for. Where that leaves a choice, it's the pipe in the side view, or else the
+  nearest. `i` and `m` are refused while a structure is under the cursor, whatever is picked.
+- While a pipe is picked, `p` starts or ends at one of its ends if that's under the cursor. The
+  details turn to the structure that `p` takes.
 - A zoom or `f` keeps the cursor on the structure that it was on, and moves it there if it would be
   off its symbol. Otherwise the details turn to what's now under the cursor, as they do after a
   removal. If `-` brings a structure within reach, the cursor goes onto its symbol too. But no zoom

@@ -7,6 +7,7 @@ import ./editing { Item, SizeInUse }
 import ./form { BadAnswer, Form, Question }
 import ./geometry { Point, Segment }
 import ./network { Kind }
+import ./pipe { Pipe }
 import ./plan { Plan }
 import ./sizes { TableError }
 import ./viewport { Area, Viewport }
@@ -62,10 +63,16 @@ pub fn App.item_at_cursor(self) -> Item? {
   if @picked is some(item) and items.has(item) { item } else { items.first() }
 }
 
-// Pipes are drawn to a structure even while a mark that lies on it is picked.
+// Pipes are drawn to a structure even while something else that's there is picked. If that's a
+// pipe, its own ends come first.
 fn App.structure_at_cursor(self) -> Size? {
-  if @item_at_cursor() is some(:structure(index)) { return index }
-  if @items_at_cursor().first() is some(:structure(index)) { index } else { none }
+  item = try @item_at_cursor()
+  if item is :structure(index) { return index }
+
+  here = @items_at_cursor().filter_map(each => if each is :structure(index) { index } else { none })
+  :pipe(from) = item else return here.first()
+  structures = @plan().structures
+  here.min_by(index => (index != from, structures[from].drains_to != structures[index].name))
 }
 
 fn App.pick(edit self, item: Item?) {
@@ -87,8 +94,31 @@ pub fn App.selected_run(self) -> List<Size> {
   @drain().run_through(@selected_position() else return [])
 }
 
+// Of the pipes under the cursor, this is one that the details show. If they show several or none,
+// a choice lasts until the cursor moves, and then it's the nearest.
 fn App.pipe_at_cursor(self) -> (Size, Segment)? {
-  editing.pipe_at(@plan(), @viewport.cursor, @viewport.reach())
+  item = try @item_at_cursor()
+  var shown = Set<Text>()
+  for laid in @drain().pipes {
+    if laid is some(pipe) and @is_in_details(pipe, item) { shown.add(pipe.from.name) }
+  }
+
+  editing.pipes_at(@plan(), @viewport.cursor, @viewport.reach()).min_by(((index, _)) => {
+    name = @plan().structures[index].name
+    (not shown.has(name), @picked is none or @selected != name)
+  })
+}
+
+fn App.is_in_details(self, pipe: Pipe, item: Item) -> Bool {
+  match item {
+    :structure(index) | :pipe(index) => {
+      structure = @plan().structures[index]
+      structure.at == if structure.drains_to is none { pipe.to.at } else { pipe.from.at }
+    }
+    :spot(index) => pipe.spots.any(passed => passed.spot == @plan().spots[index])
+    :main(index) => pipe.crossings.any(crossing => crossing.main == @plan().mains[index])
+    :street(_) => false
+  }
 }
 
 fn App.select_at_cursor(edit self) {

@@ -38,6 +38,7 @@ pub fn App.place_spot(edit self) {
 pub fn App.start_pipe(edit self) {
   index = @structure_at_cursor() else return @say("A pipe starts at an inlet or a manhole.")
   if @plan().structures[index].kind is :outlet(_) { return @say("Draw pipes toward the outlet.") }
+  @pick(:structure(index))
   @line = :pipe(index)
 }
 
@@ -70,6 +71,7 @@ fn App.finish_pipe(edit self, from: Size) {
   var plan = copy @plan()
   editing.connect(edit plan, from, to)
   @document.change_to(plan) catch tangle { return @say(tangle.message()) }
+  @pick(:structure(to))
   @continue_pipe_from(to)
 }
 

@@ -59,10 +59,10 @@ fn pipes_in_reach(routes: [Segment?], point: Point, reach: Int) -> List<Size> {
   in_reach(routes.map(route => route.map(line => line.distance_to(point))), reach)
 }
 
-pub fn pipe_at(plan: Plan, point: Point, reach: Int) -> (Size, Segment)? {
+// Nearest first.
+pub fn pipes_at(plan: Plan, point: Point, reach: Int) -> List<(Size, Segment)> {
   routes = pipe_routes(plan)
-  index = try pipes_in_reach(routes, point, reach).first()
-  (index, try routes[index])
+  pipes_in_reach(routes, point, reach).filter_map(index => (index, try routes[index]))
 }
 
 // Whether a spot level here would count for some pipe.

@@ -1,6 +1,6 @@
 import /src/editing { Item }
 import /src/plan { Plan }
-import /src/sketch { flat, inlet, main_between, manhole, outlet, point, sample_table }
+import /src/sketch { flat, inlet, main_at, main_between, manhole, outlet, point, sample_table }
 import ./desk { Desk }
 import ./details
 
@@ -122,6 +122,19 @@ test "on a mark, a key takes the pipe that the mark's details list" {
   expect desk.press("L\t{each("w\r90\r200\r", "g100\r")}{each("", "lh")}").contains("│I2-O2 ")
   _ = desk.press("m100\r")
   expect desk.flows().has("I2-M1 50.0")
+}
+
+test "a pipe stays chosen under a main that crosses both, until the cursor moves" {
+  var desk = Desk.new(Plan { ..twins(), mains: [main_at("W1", 100, 90)] })
+  (moves, split) = each(("", "I2-M1 50.0"), ("lh", "I1-M1 50.0"))
+  expect desk.press("L\t\t\t{moves}").contains("Water main W1")
+  _ = desk.press("m100\r")
+  expect desk.flows().has(split)
+}
+
+test "the details turn to the structure that a pipe is started from" {
+  var desk = Desk.new(flat())
+  expect desk.press("]\t").contains("Inlet I1") and desk.press("p").contains("Manhole M1")
 }
 
 test "at an outlet, a mark goes on the pipe that arrives there" {
