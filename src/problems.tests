@@ -2,8 +2,10 @@ import ./geometry { Segment }
 import ./plan { Plan }
 import ./sizes { PipeSize }
 import ./sketch {
-  fork, hill, inlet, main_at, main_between, manhole, outlet, point, spot_at, straight, trunk,
+  fork, hill, inlet, main_at, main_between, manhole, outlet, point, sample_table, spot_at, straight,
+  trunk,
 }
+import ./units { Level }
 
 fn found(plan: Plan) -> List<(Text, Point)> {
   find(Drain.of(plan)).map(problem => (problem.message, problem.at))
@@ -175,11 +177,35 @@ test "a main's problems at shafts come first, then those beside pipes, and then 
   expect Drain.of(plan).pipes[0] == Drain.of(trunk()).pipes[0]
 }
 
-test "a main that meets a pipe is judged there alone" {
-  var plan = Plan { ..trunk(), mains: [main_between(point(20), point(80, 1), 97.486, 900)] }
+test "a main that meets a pipe is judged there alone, but only for 3 m" {
+  var plan = Plan { ..trunk(), mains: [main_between(point(20), point(21, 1), 97.486, 900)] }
   expect verdict(plan) == works_with("0.730")
-  plan.mains[0].route.from.north = 1
+  plan.mains[0].route = Segment { from: point(20, each(0, 1)), to: point(80, 1) }
   expect verdict(plan) == ["Main W1 is too close to pipe I1-O1."]
+}
+
+// One pipe of 300 mm, to an outlet with this ground and invert.
+fn single(ground: Level, invert: Level, main: Main) -> Plan {
+  Plan {
+    ..Plan.new(),
+    sizes: sample_table(),
+    structures: [inlet("I1", point(0), 100, 50, "O1"), outlet("O1", point(100), ground, invert)],
+    mains: [main],
+  }
+}
+
+test "a pipe can't run into a main that it crosses at a sharp angle" {
+  (from, to, top, is_clear) = each(
+    (point(10, -1), point(90, 1), 95_900, false),
+    (point(44, -1), point(56, 1), 95_900, false),
+    (point(46, -1), point(54, 1), 95_900, true),
+    (point(50, -9), point(50, 9), 95_900, true),
+    (point(10, -1), point(90, 1), 94_000, true),
+  )
+  plan = single(95, 90, main_between(from, to, metres(top), 300))
+  expect verdict(plan)
+    == if is_clear { works_with("3.700") } else { ["Main W1 is too close to pipe I1-O1."] }
+  expect Drain.of(plan).pipe_from(0).crown == Grade { start: 99_000, end: 94_000 }
 }
 
 test "two pipes can cross only at different depths" {
