@@ -86,14 +86,15 @@ pub spec fn passes_under(pipe: Pipe, shaft: Point, width: Int, floor: Int) -> Bo
   }
 }
 
-// At each place along the pipe, the two bores are the clearance apart on the plan or in height. A
-// main that meets the pipe is left out, since the pipe was laid to get past that one.
+// At each place along the pipe, the two bores are the clearance apart on the plan or in height. The
+// 3 m to each side of a meeting are left out, since the pipe was laid to get past the main there.
 pub spec fn passes_clear_of(pipe: Pipe, main: Main, clearance: Int) -> Bool {
   opaque
-  pipe.route().meets(main.route) or every part: Int {
+  every part: Int {
     every main_part: Int {
       every whole: Int {
         is_clear_of_at(pipe, main, clearance, part, main_part, whole)
+          or pipe.route().meets_near(main.route, 3000, part, whole)
       }
     }
   }

@@ -55,10 +55,13 @@ fn check(is_reported: Bool, is_broken: fn(F64) -> Bool) {
 
 // The lowest floor and highest crown of the part of a pipe that's within `reach` of its side.
 fn levels_near(pipe: Pipe, other: Segment, reach: F64) -> (F64, F64)? {
-  diameter = F64(pipe.size.diameter)
-  (first, last) = try nearer_than(diameter / 2.0 + reach, pipe.route(), other)
+  (first, last) = try nearer_than(F64(pipe.size.diameter) / 2.0 + reach, pipe.route(), other)
+  levels_between(pipe, first, last)
+}
+
+fn levels_between(pipe: Pipe, first: F64, last: F64) -> (F64, F64) {
   (start, fall) = (F64(pipe.crown.start), F64(pipe.crown.start - pipe.crown.end))
-  (start - last * fall - diameter, start - first * fall)
+  (start - last * fall - F64(pipe.size.diameter), start - first * fall)
 }
 
 data Shaft { middle: Segment, radius: F64, floor: F64 }
@@ -88,10 +91,22 @@ fn main_is_by_shaft(main: Main, shaft: Shaft, gap: F64) -> Bool {
       is not none
 }
 
-fn main_is_by_pipe(main: Main, pipe: Pipe, gap: F64) -> Bool {
-  levels_near(pipe, main.route, F64(main.diameter) / 2.0 + gap) is some((lowest, highest))
-    and lowest - F64(main.top.units) < gap
-    and F64(main.top.units - main.diameter) - highest < gap
+fn main_is_by_pipe(main: Main, pipe: Pipe, clearance: F64, margin: F64) -> Bool {
+  gap = clearance + margin
+  reach = F64(pipe.size.diameter + main.diameter) / 2.0 + gap
+  (first, last) = nearer_than(reach, pipe.route(), main.route) else return false
+  var parts: List<(F64, F64)> = [(first, last)]
+  if nearer_than(float_error, pipe.route(), main.route) is some((met, parted)) {
+    let_off = (3000.0 - margin) / F64(pipe.length)
+    parts = [(first, min(last, met - let_off)), (max(first, parted + let_off), last)]
+  }
+
+  parts.any(((from, to)) => {
+    (lowest, highest) = levels_between(pipe, from, to)
+    from < to
+      and lowest - F64(main.top.units) < gap
+      and F64(main.top.units - main.diameter) - highest < gap
+  })
 }
 
 fn pipe_is_by_shaft(pipe: Pipe, shaft: Shaft, gap: F64) -> Bool {
@@ -147,10 +162,43 @@ test "what's too close is reported once, and nothing that has 3 mm to spare" (ya
   for index, pipe in pipes {
     check(
       messages.has("Main W1 is too close to pipe {pipe.name()}."),
-      margin => pipe.crossings.is_empty() and main_is_by_pipe(main, pipe, clearance + margin),
+      margin => main_is_by_pipe(main, pipe, clearance, margin),
     )
     for other in pipes[..index].filter(each => each.route().meeting(pipe.route()) is none) {
       check(have_collided(pipe, other, messages), margin => pipe_is_by_pipe(other, pipe, margin))
     }
   }
+}
+
+// One pipe, and a main whose ends are within a few metres of its line. Each end is given by how far
+// along it is, and how far to the north.
+data Street { end: (u8, u8), fall: u16, main_ends: [(u8, u8); 2], main_depth: u16, clearance: u16 }
+
+test "a main at any angle is reported if it's too close, over 3 m from the meeting" (
+  street: Street,
+) {
+  end = point(5 + street.end.0 % 60, max(Int(street.end.1) % 40 - 20, 0))
+  ends = street.main_ends.map(((along, aside)) => {
+    point(end.east * along / 200, end.north * along / 200 + [0, 1, -1, 2, -4][aside % 5])
+  })
+
+  fall = Int(street.fall % 9000)
+  top = 99_300 - fall / 2 - street.main_depth % 1500
+  drain = Drain.of(Plan {
+    ..Plan.new(),
+    structures: [
+      inlet("I1", point(0), 100, 50, "O1"),
+      outlet("O1", end, metres(100_000 - fall), 70),
+    ],
+    mains: [main_between(ends[0], ends[1], metres(top), each(300, 901))],
+    clearance: metres(street.clearance % 3000),
+  })
+
+  (plan, pipe) = (drain.plan, drain.pipe_from(0))
+  count = problems.find(drain).count(each => each.message == "Main W1 is too close to pipe I1-O1.")
+  expect count <= 1
+  check(
+    count == 1,
+    margin => main_is_by_pipe(plan.mains[0], pipe, F64(plan.clearance.units), margin),
+  )
 }

@@ -70,6 +70,20 @@ pub spec fn Segment.meets(self, other: Segment) -> Bool {
   }
 }
 
+// Whether they meet at most `reach` millimetres along this segment from the place that's
+// `part / whole` of the way along it.
+pub spec fn Segment.meets_near(self, other: Segment, reach: Int, part: Int, whole: Int) -> Bool {
+  opaque
+  any met: Int {
+    any other_met: Int {
+      any all: Int {
+        @meets_at(other, met, other_met, all)
+          and @length() * (part * all - met * whole).abs() <= reach * whole * all
+      }
+    }
+  }
+}
+
 pub spec fn Segment.passes(self, point: Point, reach: Int) -> Bool {
   opaque
   any part: Int {
