@@ -93,7 +93,8 @@ None.
   refused, since a change to an inflow or a level far upstream can bring it about, or cure it.
 - Pipes that are set smaller than one that feeds them are listed just before overloads, in the
   schedule's order. Their details say "Can't be 300 mm as set", and not "Size set by hand".
-- A main that's too close to a pipe is listed once for the pair, just after the mains at shafts.
+- A main that's too close to a pipe is listed once for the pair, just after the mains at shafts. If
+  it's too close on both sides of a crossing, `!` goes to the upstream one.
 - Two shafts that overlap aren't a problem, so two of 1.2 m may stand 1 m apart if their pipes are
   small.
 - A very short pipe doesn't excuse its neighbours. After 1 m of 1200 mm pipe, the next one overlaps

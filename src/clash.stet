@@ -11,6 +11,9 @@ import ./pipe { Pipe }
 import ./plan { Main }
 import ./units { Diameter, Gap }
 
+// A main that meets a pipe is judged there alone for this many millimetres along it, each way.
+const crossing_reach = 3000
+
 // Wherever their routes meet, one pipe lies wholly above the other, unless they're joined there.
 pub spec fn are_apart(one: Pipe, other: Pipe) -> Bool {
   opaque
@@ -223,16 +226,20 @@ pub fn too_close_beside(pipe: Pipe, main: Main, clearance: Gap) -> Point? {
 
   route = pipe.route()
   beside = try route.within(main.route, pipe.size.diameter + main.diameter + 2 * clearance.units)
-  if route.meeting(main.route) is not none {
-    proof no_meeting_is_made_up(route, main.route)
-    return none
-  }
-
   from = last_over(pipe, main.top.units + clearance.units)
   to = first_under(pipe, main.top.units - main.diameter - clearance.units)
-  proof clear_if_over_or_under(pipe, main, clearance.units, beside)
+  let_off = route.around_meeting(main.route, crossing_reach)
+  proof clear_unless_beside_and_level(pipe, main, clearance.units, beside, from, to, let_off)
   if beside.to <= from or to <= beside.from { return none }
 
-  middle = (max(beside.from, from) + min(beside.to, to)) / 2
-  main.route.nearest_to(route.point_at(middle))
+  close = Stretch { from: max(beside.from, from), to: min(beside.to, to) }
+  shown = try part_outside(close, let_off)
+  main.route.nearest_to(route.point_at((shown.from + shown.to) / 2))
+}
+
+// If there's a part on each side, this returns the first.
+fn part_outside(stretch: Stretch, left_out: Stretch?) -> Stretch? {
+  gap = left_out else return stretch
+  if stretch.from < gap.from { return Stretch { ..stretch, to: min(stretch.to, gap.from) } }
+  if stretch.to > gap.to { Stretch { ..stretch, from: max(stretch.from, gap.to) } } else { none }
 }

@@ -70,6 +70,19 @@ test "or exactly the clearance above or below it, and is shown where it isn't" {
   expect too_close_beside(eastward(), main, 0.3) == expected
 }
 
+test "a main that crosses or runs along a pipe is let off for exactly 3 m each way" {
+  (from, to) = each((point(50, -9), point(50, 9)), (point(0), point(9)), (point(91), point(120)))
+  expect too_close_beside(eastward(), main_between(from, to, 90, 300), 2.7) is none
+  expect too_close_beside(eastward(), main_between(from, to, 90, 301), 2.7) is not none
+}
+
+test "it's shown on the side where it's too close" {
+  // The crown is at 89.750 where they meet, and they're too close on the plan for 24 m each way.
+  (top, east) = each((89_150, 64), (90_350, 36))
+  main = main_between(point(10, -1), point(90, 1), metres(top), 300)
+  expect too_close_beside(eastward(), main, 0.3) == point(east)
+}
+
 test "pipes side by side may touch, on the plan or in height" {
   (diameter, start, expected) = each(
     (1700, 90_000, false),

@@ -76,22 +76,50 @@ pub fn Segment.meeting(self, other: Segment) -> Stretch? {
   require @from != @to
   claim never panics
 
+  (from, to, whole) = try @exact_meeting(other)
+  @stretch(from, to, whole)
+}
+
+// Returns the part of this segment's line that's within `reach` millimetres of their meeting,
+// rounded inward.
+pub fn Segment.around_meeting(self, other: Segment, reach: Size) -> Stretch? {
+  require @from != @to
+  claim @is_near_meeting(result, other, reach)
+
+  (from, to, all) = try @exact_meeting(other)
+  (first, last) = (@stretch(from, from, all).to, @stretch(to, to, all).from)
+  found = Stretch { from: max(first - reach, 0), to: last + reach }
+  prove every part: Int {
+    every whole: Int {
+      if whole > 0 and found.includes(@length(), part, whole) {
+        @meets_near(other, reach, part, whole)
+      }
+    }
+  } by {
+    they_meet_at_each_end(self, other, from, all, first, reach, part, whole)
+    they_meet_at_each_end(self, other, to, all, last, reach, part, whole)
+  }
+
+  found
+}
+
+// Returns `(from, to, whole)`, where they meet from `from / whole` to `to / whole` of the way
+// along.
+fn Segment.exact_meeting(self, other: Segment) -> (Int, Int, Int)? {
   (first_side, last_side) = (@side_of(other.from), @side_of(other.to))
   if first_side == 0 and last_side == 0 { return @overlap(other) }
 
   (start_side, end_side) = (other.side_of(@from), other.side_of(@to))
   if first_side.sign() == last_side.sign() or start_side.sign() == end_side.sign() { return none }
-  @stretch(start_side.abs(), start_side.abs(), start_side.abs() + end_side.abs())
+  (start_side.abs(), start_side.abs(), start_side.abs() + end_side.abs())
 }
 
 // The other segment has to lie on this one's line.
-fn Segment.overlap(self, other: Segment) -> Stretch? {
-  require @from != @to
-
+fn Segment.overlap(self, other: Segment) -> (Int, Int, Int)? {
   whole = @progress(@to)
   from = max(min(@progress(other.from), @progress(other.to)), 0)
   to = min(max(@progress(other.from), @progress(other.to)), whole)
-  if from <= to { @stretch(from, to, whole) } else { none }
+  if from <= to { (from, to, whole) } else { none }
 }
 
 // Returns the place on the segment that's nearest to a point, if that's within `reach` metres.

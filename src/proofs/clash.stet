@@ -263,17 +263,31 @@ proof fn under_if_it_enters_under(
   }
 }
 
-proof fn clear_if_over_or_under(pipe: Pipe, main: Main, clearance: Int, beside: Stretch) {
+// The pipe is over the main as far as `from`, and under it from `to` on.
+proof fn clear_unless_beside_and_level(
+  pipe: Pipe,
+  main: Main,
+  clearance: Int,
+  beside: Stretch,
+  from: Int,
+  to: Int,
+  let_off: Stretch?,
+) {
   spec width = pipe.size.diameter + main.diameter + 2 * clearance
 
   require pipe.route().has_all_within(beside, main.route, width)
+  require pipe.route().is_near_meeting(let_off, main.route, 3000)
 
   spec over = main.top.units + clearance + pipe.size.diameter
   spec under = main.top.units - main.diameter - clearance
-  spec is_clear = scaled_level(pipe.crown.start, pipe.crown.end, pipe.length, beside.to)
+  spec is_clear = scaled_level(pipe.crown.start, pipe.crown.end, pipe.length, from)
       >= over * pipe.length
-    or scaled_level(pipe.crown.start, pipe.crown.end, pipe.length, beside.from)
-      <= under * pipe.length
+    and scaled_level(pipe.crown.start, pipe.crown.end, pipe.length, to) <= under * pipe.length
+    and (beside.to <= from
+      or to <= beside.from
+      or (let_off is some(gap)
+        and gap.from <= max(beside.from, from)
+        and min(beside.to, to) <= gap.to))
   claim if is_laid(pipe) and is_clear { passes_clear_of(pipe, main, clearance) }
 
   if not (is_laid(pipe) and is_clear) { return }
@@ -282,13 +296,39 @@ proof fn clear_if_over_or_under(pipe: Pipe, main: Main, clearance: Int, beside: 
     every main_part: Int {
       every whole: Int {
         is_clear_of_at(pipe, main, clearance, part, main_part, whole)
+          or pipe.route().meets_near(main.route, 3000, part, whole)
       }
     }
   } by {
     if pipe.route().is_within_at(main.route, width, part, main_part, whole) {
       prove whole > 0 and beside.includes(pipe.length, part, whole)
-      was_over(pipe.crown, pipe.length, beside.to, over, part, whole)
-      stays_under(pipe.crown, pipe.length, beside.from, under, part, whole)
+      if pipe.length * part <= from * whole {
+        was_over(pipe.crown, pipe.length, from, over, part, whole)
+      } else if to * whole <= pipe.length * part {
+        stays_under(pipe.crown, pipe.length, to, under, part, whole)
+      } else {
+        is_in_common_part(pipe.length, beside, from, to, let_off, part, whole)
+        prove pipe.route().has_found(let_off, part, whole)
+      }
     }
+  }
+}
+
+proof fn is_in_common_part(
+  length: Int,
+  stretch: Stretch,
+  from: Int,
+  to: Int,
+  around: Stretch?,
+  part: Int,
+  whole: Int,
+) {
+  require whole > 0 and stretch.includes(length, part, whole)
+  require from * whole < length * part < to * whole
+  claim from < stretch.to and stretch.from < to
+  claim if around is some(wider)
+      and wider.from <= max(stretch.from, from)
+      and min(stretch.to, to) <= wider.to {
+    wider.includes(length, part, whole)
   }
 }

@@ -70,16 +70,42 @@ pub spec fn Segment.meets(self, other: Segment) -> Bool {
   }
 }
 
-// Whether they meet at most `reach` millimetres along this segment from the place that's
-// `part / whole` of the way along it.
+// Whether the place that's `part / whole` of the way along this segment is at most `reach`
+// millimetres before they first meet, and at most that far past where they last do.
 pub spec fn Segment.meets_near(self, other: Segment, reach: Int, part: Int, whole: Int) -> Bool {
+  opaque
+  @meets_by(other, reach, part, whole) and @meets_since(other, reach, part, whole)
+}
+
+spec fn Segment.meets_by(self, other: Segment, reach: Int, part: Int, whole: Int) -> Bool {
   opaque
   any met: Int {
     any other_met: Int {
       any all: Int {
         @meets_at(other, met, other_met, all)
-          and @length() * (part * all - met * whole).abs() <= reach * whole * all
+          and @length() * (met * whole - part * all) <= reach * whole * all
       }
+    }
+  }
+}
+
+spec fn Segment.meets_since(self, other: Segment, reach: Int, part: Int, whole: Int) -> Bool {
+  opaque
+  any met: Int {
+    any other_met: Int {
+      any all: Int {
+        @meets_at(other, met, other_met, all)
+          and @length() * (part * all - met * whole) <= reach * whole * all
+      }
+    }
+  }
+}
+
+pub spec fn Segment.is_near_meeting(self, found: Stretch?, other: Segment, reach: Int) -> Bool {
+  opaque
+  every part: Int {
+    every whole: Int {
+      if whole > 0 and @has_found(found, part, whole) { @meets_near(other, reach, part, whole) }
     }
   }
 }
@@ -246,6 +272,91 @@ pub proof fn no_meeting_is_made_up(route: Segment, other: Segment) {
 
       prove route.meets_at(other, 0, near.abs(), (near - far).abs())
     }
+  }
+}
+
+// `end / all` is one end of their meeting, which is rounded to the distance `along`.
+proof fn they_meet_at_each_end(
+  route: Segment,
+  other: Segment,
+  end: Int,
+  all: Int,
+  along: Int,
+  reach: Int,
+  part: Int,
+  whole: Int,
+) {
+  require route.from != route.to and whole > 0
+  require route.exact_meeting(other) is some((from, to, out_of))
+    and (end == from or end == to)
+    and all == out_of
+
+  spec length = route.length()
+  claim if length * end <= along * all and (along - reach) * whole <= length * part {
+    route.meets_by(other, reach, part, whole)
+  }
+
+  claim if length * end >= along * all and (along + reach) * whole >= length * part {
+    route.meets_since(other, reach, part, whole)
+  }
+
+  prove route.progress(route.to) > 0
+  (first, last) = (route.side_of(other.from), route.side_of(other.to))
+  (near, far) = (route.progress(other.from), route.progress(other.to))
+  if first != 0 or last != 0 {
+    is_near_a_meeting(route, other, end, first.abs(), all, along, reach, part, whole)
+  } else if end == near {
+    is_near_a_meeting(route, other, end, 0, all, along, reach, part, whole)
+  } else if end == far {
+    is_near_a_meeting(route, other, end, all, all, along, reach, part, whole)
+  } else {
+    // The other segment reaches past this end of the route.
+    span = (near - far).abs()
+    prove all == route.progress(route.to) and span > 0
+    if end == 0 {
+      prove other.scaled_east(near, near - far) == route.from.east * (near - far)
+      prove other.scaled_north(near, near - far) == route.from.north * (near - far)
+      scaling_keeps_order(0, along, all)
+      scaling_keeps_order(0, along, span)
+      is_near_a_meeting(route, other, 0, near.abs(), span, along, reach, part, whole)
+    } else {
+      prove other.scaled_east(near - all, near - far) == route.to.east * (near - far)
+      prove other.scaled_north(near - all, near - far) == route.to.north * (near - far)
+      scaling_keeps_order(length, along, all)
+      scaling_keeps_order(length, along, span)
+      is_near_a_meeting(route, other, span, (near - all).abs(), span, along, reach, part, whole)
+    }
+  }
+}
+
+proof fn is_near_a_meeting(
+  route: Segment,
+  other: Segment,
+  met: Int,
+  other_met: Int,
+  all: Int,
+  along: Int,
+  reach: Int,
+  part: Int,
+  whole: Int,
+) {
+  require route.meets_at(other, met, other_met, all) and all <= Int.max_value() and whole > 0
+
+  spec length = route.length()
+  claim if length * met <= along * all and (along - reach) * whole <= length * part {
+    route.meets_by(other, reach, part, whole)
+  }
+
+  claim if length * met >= along * all and (along + reach) * whole >= length * part {
+    route.meets_since(other, reach, part, whole)
+  }
+
+  prove if length * met <= along * all and (along - reach) * whole <= length * part {
+    length * (met * whole - part * all) <= reach * whole * all
+  }
+
+  prove if length * met >= along * all and (along + reach) * whole >= length * part {
+    length * (part * all - met * whole) <= reach * whole * all
   }
 }
 
