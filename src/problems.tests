@@ -208,6 +208,30 @@ test "a pipe can't run into a main that it crosses at a sharp angle" {
   expect Drain.of(plan).pipe_from(0).crown == Grade { start: 99_000, end: 94_000 }
 }
 
+test "a main can't be above all the ground that's given for a pipe that it crosses" {
+  var plan = single(100, 98, main_between(point(50, -3), point(50, 3), 100, 200))
+  crown = Drain.of(plan).pipe_from(0).crown
+  expect verdict(plan) == works_with("0.260")
+  plan.mains[0].top = each(985, 100.001)
+  expect found(plan) == [("Main W1 is above the ground at pipe I1-O1.", point(50))]
+  expect Drain.of(plan).pipe_from(0).crown == crown
+  plan.mains[0].top = 100.5
+  expect verdict(Plan { ..plan, spots: [spot_at("G1", 50, 101.5)] }) == works_with("0.260")
+  plan.mains[0].top = 98.5
+  expect verdict(plan) == ["Arrives 0.520 m below outlet O1 because of the crossing of main W1."]
+}
+
+test "that comes after the mains that are too close, and before the pipes' own problems" {
+  beside = main_between(point(20, 1), point(80, 1), 98.8, 900)
+  var plan = Plan { ..trunk(), mains: [main_at("W2", 15, 985), beside] }
+  plan.structures.push(outlet("O2", point(10), 100, 97))
+  expect verdict(plan) == [
+    "Main W1 is too close to pipe I1-O1.",
+    "Main W2 is above the ground at pipe I1-O1.",
+    "Pipe I1-O1 runs through the shaft of O2.",
+  ]
+}
+
 test "two pipes can cross only at different depths" {
   var plan = fork()
   plan.structures.push(inlet("I3", point(50, 10), 99.8, 1, "M2"))

@@ -440,6 +440,13 @@ test "a main that just misses a manhole's middle is a problem, and ! picks it to
   expect desk.app.plan() == Plan { ..straight(), mains: [Main { ..main, top: 97.95 }] }
 }
 
+test "a main that's above the ground is in the export, and ! picks it to be corrected" {
+  var desk = Desk.new(Plan { ..straight(), mains: [main_at("W1", each(50, 97), 985)] })
+  expect schedule.to_csv(desk.app.drain())
+    .contains("DO NOT BUILD,Main W1 is above the ground at pipe I1-M1.")
+  expect desk.press("n!\r97\r").contains("The drain works") and desk.app.plan().mains[0].top == 97
+}
+
 test "the details are those of a street that's picked, and not of the manhole on it" {
   var desk = Desk.new(straight())
   screen = desk.press("sLL\r\r")
