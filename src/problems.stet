@@ -58,6 +58,11 @@ pub fn find(drain: Drain) -> List<Problem> {
     every laid in drain.pipes { passes_mains(laid, drain.plan) }
   }
 
+  // Nor if a main is above all the ground that's given for a pipe that it crosses.
+  claim if result.is_empty() {
+    every laid in drain.pipes { crosses_only_buried_mains(laid) }
+  }
+
   // Nor is it passed while something that was marked on a pipe counts for no pipe.
   claim if result.is_empty() {
     every main in drain.plan.mains {
@@ -189,6 +194,16 @@ spec fn all_pass_under(pipes: [Pipe?], shaft: Point, width: Int, floor: Int) -> 
 spec fn passes_mains(laid: Pipe?, plan: Plan) -> Bool {
   pipe = laid else return true
   every main in plan.mains { passes_clear_of(pipe, main, plan.clearance.units) }
+}
+
+spec fn crosses_only_buried_mains(laid: Pipe?) -> Bool {
+  pipe = laid else return true
+  every crossing in pipe.crossings {
+    top = crossing.main.top
+    top <= pipe.from.ground
+      or top <= pipe.to.ground
+      or any passed in pipe.spots { top <= passed.spot.ground }
+  }
 }
 
 spec fn are_all_clear(pipes: [Pipe]) -> Bool {

@@ -164,6 +164,10 @@ test "what's too close is reported once, and nothing that has 3 mm to spare" (ya
       messages.has("Main W1 is too close to pipe {pipe.name()}."),
       margin => main_is_by_pipe(main, pipe, clearance, margin),
     )
+    expect messages.has("Main W1 is above the ground at pipe {pipe.name()}.")
+      == (nearer_than(float_error, pipe.route(), main.route) is not none
+        and main.top > pipe.from.ground
+        and main.top > pipe.to.ground)
     for other in pipes[..index].filter(each => each.route().meeting(pipe.route()) is none) {
       check(have_collided(pipe, other, messages), margin => pipe_is_by_pipe(other, pipe, margin))
     }
