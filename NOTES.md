@@ -23,7 +23,8 @@ None.
 8. I'm never told that the drain works while a crossing or spot level that I marked on a pipe counts
    for no pipe.
 9. I'm never told that the drain works while a main, a pipe or a shaft is closer to another than
-   "Room between things" in README.md allows.
+   "Room between things" in README.md allows, or while a main's top is above all the ground that I
+   gave for a pipe that it crosses.
 10. I'm never told that the drain works while a pipe can't carry its flow as it's laid, or a pipe or
     a shaft is beyond my limits.
 11. Using the fall never makes a pipe larger, or makes a drain arrive too low that otherwise
@@ -95,6 +96,8 @@ None.
   schedule's order. Their details say "Can't be 300 mm as set", and not "Size set by hand".
 - A main that's too close to a pipe is listed once for the pair, just after the mains at shafts. If
   it's too close on both sides of a crossing, `!` goes to the upstream one.
+- A main that's above the ground is listed once for each pipe that it's above, just after the mains
+  that are too close to pipes, in the order of the schedule's crossings.
 - Two shafts that overlap aren't a problem, so two of 1.2 m may stand 1 m apart if their pipes are
   small.
 - A very short pipe doesn't excuse its neighbours. After 1 m of 1200 mm pipe, the next one overlaps

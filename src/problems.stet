@@ -98,6 +98,7 @@ pub fn find(drain: Drain) -> List<Problem> {
     + deep_shafts(drain)
     + mains_at_shafts(drain)
     + mains_beside_pipes(drain)
+    + mains_above_ground(drain)
     + clashes(drain)
     + dead_ends(drain)
     + stray_crossings(drain)
@@ -388,6 +389,32 @@ fn mains_beside_pipes(drain: Drain) -> List<Problem> {
       if too_close_beside(pipe, main, drain.plan.clearance) is some(at) {
         message = "Main {main.name} is too close to pipe {pipe.name()}."
         problems.push(Problem { message, at, mark: :main(index) })
+      }
+    }
+  }
+
+  problems
+}
+
+// Such a top has been mistyped, so the real main may be in the pipe's way.
+fn mains_above_ground(drain: Drain) -> List<Problem> {
+  claim every problem in result { problem.culprit is none }
+  claim if result.is_empty() {
+    every laid in drain.pipes { crosses_only_buried_mains(laid) }
+  }
+
+  var problems = List<Problem>()
+  for laid in drain.pipes {
+    pipe = laid else continue
+    for crossing in pipe.crossings {
+      main = crossing.main
+      if main.top > max(pipe.from.ground, pipe.to.ground)
+          and pipe.spots.all(passed => main.top > passed.spot.ground) {
+        problems.push(Problem {
+          message: "Main {main.name} is above the ground at pipe {pipe.name()}.",
+          at: pipe.route().point_at(crossing.along.from),
+          mark: main_item(drain, main),
+        })
       }
     }
   }

@@ -217,6 +217,7 @@ test "a main can't be above all the ground that's given for a pipe that it cross
   expect Drain.of(plan).pipe_from(0).crown == crown
   plan.mains[0].top = 100.5
   expect verdict(Plan { ..plan, spots: [spot_at("G1", 50, 101.5)] }) == works_with("0.260")
+  expect found(Plan { ..plan, spots: [spot_at("G1", each(-4, 101), 101.5)] }) == found(plan)
   plan.mains[0].top = 98.5
   expect verdict(plan) == ["Arrives 0.520 m below outlet O1 because of the crossing of main W1."]
 }
