@@ -32,6 +32,42 @@ test "the large side view walks along the run" {
   expect desk.app.selected == "M1"
 }
 
+// The words in one row of the large side view.
+fn figures(screen: Str, title: Str) -> Text {
+  row = screen.lines().first_where(line => line.starts_with("│{title}")) else return ""
+  row.replace("│", " ").words().list()[1..].join(" ")
+}
+
+// A short pipe of 300 mm, and then a long one of 900 mm.
+fn short_and_long() -> Plan {
+  Plan {
+    ..flat(),
+    structures: [
+      inlet("I1", point(0), 100, 50, "I2"),
+      inlet("I2", point(20), 100, 400, "O1"),
+      outlet("O1", point(200), 100, 97),
+    ],
+  }
+}
+
+test "the large side view gives the selected figures first, and says that others don't fit" {
+  (keys, inverts, sizes, slopes) = each(
+    ("2l", "98.012 97.832", "900 mm", "0.100%"),
+    ("2", "98.700 97.832", "300 mm 900 mm", "0.440% 0.100%"),
+  )
+  var desk = Desk.new(short_and_long())
+  screen = desk.press(keys)
+  expect figures(screen, "Ground") == "100.000 100.000" and figures(screen, "Invert") == inverts
+  expect figures(screen, "Size") == sizes and figures(screen, "Slope") == slopes
+  expect screen.contains("Some figures don't fit")
+}
+
+test "it gives them even if long messages take some of its rows" {
+  plan = Plan { ..short_and_long(), mains: [main_at("Elm Street ".repeat(20), 100, 985)] }
+  var desk = Desk.new(plan)
+  expect figures(desk.press("2!"), "Size") == "900 mm"
+}
+
 test "every page can be drawn at any size" (page: Page, columns: u8, rows: u8) {
   var desk = Desk.new(fork(), columns, rows)
   _ = desk.press("{Int(page) + 1}")
