@@ -1,7 +1,7 @@
 import /src/document { Document }
 import /src/drain { Drain }
 import /src/plan { Plan }
-import /src/sketch { fork, main_at, manhole, point, spot_at }
+import /src/sketch { fork, main_at, manhole, point, sample_table, spot_at }
 
 fn drawn(plan: Plan, size: (Int, Int)) -> Text {
   var frame = Frame.new(size)
@@ -60,6 +60,71 @@ test "each invert is the schedule's" (branches: List<Branch>, pick: u8, width: u
   })
 
   expect names.size >= 2 and lines[rows_for_figures - 3][1..] == inverts
+}
+
+// Up to seven pipes, which all fit in 80 columns. No two have a figure in common.
+fn stairs(lengths: [Int], top: Int) -> Plan {
+  var plan = Plan { ..Plan.new(), sizes: sample_table() }, east = 0, ground = top
+  for index, length in lengths {
+    var from = manhole("M{index}", point(east), metres(ground), "M{index + 1}")
+    from.pipe_size = plan.sizes.rows[index].diameter
+    plan.structures.push(from)
+    east += length
+    ground -= 10 * (index + 1) * length
+  }
+
+  plan.structures.push(manhole("M{lengths.size}", point(east), metres(ground), none))
+  plan
+}
+
+test "a figure is given if it's selected or has room, and otherwise that's said" (
+  picks: [u8; 7],
+  count: u8,
+  pick: u8,
+  width: u8,
+) {
+  lengths = picks[..1 + count % 7].map(each => 1 + Int(each % 16) * (each % 16))
+  design = Document.new(Drain.of(stairs(lengths, each(100_000, -9_000_000)))).design
+  (run, selected) = (design.drain.run_through(0), pick % (lengths.size + 1))
+  var frame = Frame.new((78 + width % 60, 19))
+  draw(edit frame, design, run, selected)
+
+  (structures, pipes) = (design.structures.rows, design.pipes.rows)
+  shafts = design.drain.plan.structures.map(each => {
+    left_margin
+      + each.at.east * (2 * (frame.columns - left_margin - right_margin) - 1) / lengths.sum() / 2
+  })
+
+  var is_complete = true
+  for (title, figures) in [
+    ("Ground", structures.map(row => row[4])),
+    ("Invert", structures.map(row => row[5])),
+    ("Size", pipes.map(row => "{row[3]} mm")),
+    ("Slope", pipes.map(row => "{row[5]}%")),
+  ] {
+    text = frame.text()
+    line =
+      (text.lines().first_where(each => each.starts_with(title)) else "").pad_end(frame.columns)
+    for index, figure in figures {
+      found = line.find_bytes(" {figure}").map(space => space + 1)
+      if found is none { is_complete = false }
+      if index == selected {
+        expect found == shafts[index]
+      } else if figures.size == structures.size {
+        expect found is none or found == shafts[index]
+      } else if found is some(column) {
+        // It's beneath its own pipe, and no other.
+        expect shafts[index] <= column <= shafts[index + 1]
+        expect index == pipes.size - 1 or column + figure.size - 1 <= shafts[index + 1]
+      } else {
+        expect not line[shafts[index] - 1..shafts[index + 1] + 2].contains(
+          " ".repeat(figure.size + 2)
+        )
+      }
+    }
+  }
+
+  expect frame.text().contains("Some figures don't fit") == not is_complete
 }
 
 test "a long run is shown around the selected structure" {
