@@ -142,6 +142,11 @@ None.
 - Removing a structure removes its pipes.
 - Upstream of the selected structure, the side view takes the deepest branch. Its inverts are the
   schedule's, except that under an outlet it gives the level that the drain arrives at.
+- At 80 by 24 and larger, the large side view gives the selected structure's name, ground and
+  invert, and its pipe's size and slope, in the selected pipe's colour. Another pipe's figure goes in
+  the first free room beneath it, and doesn't reach under the next pipe. If a figure of anything
+  that's wholly in view is left out, the last row says "Some figures don't fit". The side view on
+  page 1 does the same when it's tall enough for figures.
 - On pages 3 to 5, names are shortened to fit before any figure is cut, with … in the middle. The
   widest column of names gives way first, down to three characters. The export keeps whole names.
 - A drain that has problems can be exported, with a DO NOT BUILD line at the top for each. An export

@@ -5,6 +5,7 @@ import /src/document { Design }
 import /src/drain { Drain }
 import /src/pipe { Pipe }
 import /src/units { metres }
+import ./caption { Caption, Label }
 import ./dots { Dot, Dots }
 import ./styles
 
@@ -36,12 +37,17 @@ fn Axes.dot(self, distance: Int, level: Int) -> Dot {
   }
 }
 
-// `run` has the positions of its pipes, and `selected` is the position of a structure on it.
-pub fn draw(edit frame: Frame, design: Design, run: [Size], selected: Size) {
-  has_figures = frame.rows >= rows_for_figures
+// `run` has the positions of its pipes, and `selected` is the position of a structure on it. With
+// `needs_figures`, it's the drawing that gives way in a low frame.
+pub fn draw(
+  edit frame: Frame,
+  design: Design,
+  run: [Size],
+  selected: Size,
+  needs_figures: Bool = false,
+) {
   columns = frame.columns - left_margin - right_margin
-  rows = frame.rows - if has_figures { 5 } else { 1 }
-  if run.is_empty() or columns < columns_per_pipe or rows < 1 { return }
+  if run.is_empty() or columns < columns_per_pipe { return }
 
   shown = part_around(run, selected, columns / columns_per_pipe)
   var legs = List<Leg>(), length = 0
@@ -52,7 +58,20 @@ pub fn draw(edit frame: Frame, design: Design, run: [Size], selected: Size) {
   }
 
   levels = legs.flat_map(leg => levels_of(leg.pipe)).sorted()
-  axes = Axes { columns, rows, length, lowest: levels[0], highest: levels[levels.size - 1] }
+  whole = Axes {
+    columns,
+    rows: frame.rows,
+    length,
+    lowest: levels[0],
+    highest: levels[levels.size - 1],
+  }
+
+  has_figures = needs_figures or frame.rows >= rows_for_figures
+  captions = captions_of(whole, legs, design.drain, selected, has_figures)
+  rows = frame.rows - captions.size
+  if rows < 1 { return }
+
+  axes = Axes { ..whole, rows }
   var dots = Dots.new(frame.columns, rows)
   for leg in legs { draw_ground(edit dots, axes, leg) }
   for leg in legs { draw_pipe(edit dots, axes, leg, leg.position == selected) }
@@ -64,7 +83,7 @@ pub fn draw(edit frame: Frame, design: Design, run: [Size], selected: Size) {
 
   for leg in legs { draw_marks(edit frame, axes, leg) }
   for leg in legs { draw_culprits(edit frame, axes, leg, design) }
-  draw_labels(edit frame, axes, legs, design.drain, has_figures)
+  for line, caption in captions { caption.draw(edit frame, rows + line) }
   if shown.first() != run.first() { frame.put(0, rows, "◂ more", styles.faint) }
   if shown.last() != run.last() {
     frame.put(frame.columns - 6, rows - 1, "more ▸", styles.faint)
@@ -173,28 +192,52 @@ fn invert_below(drain: Drain, leg: Leg) -> Int {
   drain.invert(below) else panic("a pipe arrives there")
 }
 
-fn draw_labels(edit frame: Frame, axes: Axes, legs: [Leg], drain: Drain, has_figures: Bool) {
+// The rows below the drawing.
+fn captions_of(
+  axes: Axes,
+  legs: [Leg],
+  drain: Drain,
+  selected: Size,
+  has_figures: Bool,
+) -> List<Caption> {
   last = legs[legs.size - 1]
-  distances = legs.map(leg => leg.start) + [axes.length]
+  shafts = legs.map(leg => axes.column(leg.start)) + [axes.column(axes.length)]
   structures = legs.map(leg => leg.pipe.from) + [last.pipe.to]
-  inverts = legs.map(leg => leg.pipe.start_invert()) + [invert_below(drain, last)]
-  lines: List<(Str, List<Text>)> = [
-    ("", structures.map(structure => structure.name)),
-    ("Ground", structures.map(structure => "{structure.ground}")),
-    ("Invert", inverts.map(invert => "{metres(invert)}")),
-    ("Size", legs.map(leg => "{leg.pipe.size.diameter} mm")),
-    ("Slope", legs.map(leg => "{leg.pipe.slope()}%")),
-  ]
-  for line, (title, labels) in lines.first_items(if has_figures { lines.size } else { 1 }) {
-    frame.put(0, axes.rows + line, title, styles.faint)
+  names = List.filled_by(shafts.size, index => Label.at(shafts[index], structures[index].name))
+  if not has_figures { return [Caption.new("", names, none)] }
 
-    // A label is left out if it would run into the one before, where it could be misread.
-    var first_free = 0
-    for index, label in labels {
-      column = axes.column(distances[index])
-      if column < first_free { continue }
-      frame.put(column, axes.rows + line, label, styles.plain)
-      first_free = column + tui.display_width(label) + 1
-    }
+  chosen = structures.find(drain.structure(selected))
+  inverts = legs.map(leg => leg.pipe.start_invert()) + [invert_below(drain, last)]
+  lines: List<(Str, List<Label>)> = [
+    ("Ground", below_shafts(shafts, structures.map(structure => "{structure.ground}"))),
+    ("Invert", below_shafts(shafts, inverts.map(invert => "{metres(invert)}"))),
+    ("Size", below_pipes(shafts, legs.map(leg => "{leg.pipe.size.diameter} mm"))),
+    ("Slope", below_pipes(shafts, legs.map(leg => "{leg.pipe.slope()}%"))),
+  ]
+  var figures = lines.map(((title, labels)) => Caption.new(title, labels, chosen))
+  if not figures.all(each => each.is_complete) {
+    figures.push(Caption.new("Some figures don't fit", [], none))
   }
+
+  [Caption.new("", names, chosen)] + figures
+}
+
+// A figure moves left if it would be cut off at the end of the margin.
+fn below_shafts(shafts: [Int], figures: [Text]) -> List<Label> {
+  edge = shafts[shafts.size - 1] + 1 + right_margin
+  List.filled_by(figures.size, index => {
+    Label.at(min(shafts[index], edge - figures[index].size), figures[index])
+  })
+}
+
+// A pipe's figure may slide along it, but not as far as the next pipe.
+fn below_pipes(shafts: [Int], figures: [Text]) -> List<Label> {
+  var labels = below_shafts(shafts, figures)
+  for index, edit label in labels {
+    end = shafts[index + 1]
+    overhang = if index == figures.size - 1 { right_margin } else { 0 }
+    label.last_start = min(end, end + 1 + overhang - label.text.size)
+  }
+
+  labels
 }

@@ -34,6 +34,13 @@ test "the manhole where the view is cut off has its own invert" {
   expect drawn(plan, (30, 14)).contains("Invert   98.700      94.563")
 }
 
+test "a figure that's wider than the margin isn't cut off" {
+  var plan = fork()
+  plan.structures[0].ground = -10_000
+  screen = drawn(plan, (78, 19))
+  expect screen.contains("-10000.000") and screen.contains("-10001.450")
+}
+
 // Each adds a manhole above one of the earlier ones. Its ground is in steps of 10 mm.
 data Branch { ground: u8, joins: u8 }
 

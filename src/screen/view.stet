@@ -17,6 +17,9 @@ const bar_rows = 3
 const details_columns = 28
 const borders = 2
 
+// On a screen this tall, the large side view keeps its figures while long messages take its rows.
+const full_screen_rows = 24
+
 fn side_view_rows(screen_rows: Int) -> Size { max(screen_rows - bar_rows, 0) * 2 / 5 }
 
 // The room that the plan has on a screen of this size.
@@ -38,7 +41,7 @@ pub fn show(edit app: App) {
         ui.row(height: :fill, () => plan_panels(app))
         side_panel(app, :fixed(side_view_rows(rows)))
       }
-      :side_view => side_panel(app, :fill)
+      :side_view => side_panel(app, :fill, needs_figures: rows >= full_screen_rows)
       :pipes => app.row = tables.show(app.document.design.pipes, app.row, columns)
       :manholes => app.row = tables.show(app.document.design.structures, app.row, columns)
       :crossings => app.row = tables.show(app.document.design.crossings, app.row, columns)
@@ -78,7 +81,7 @@ fn plan_panels(app: App) {
   })
 }
 
-fn side_panel(app: App, height: ui.Length) {
+fn side_panel(app: App, height: ui.Length, needs_figures: Bool = false) {
   run = app.selected_run()
   if run.is_empty() {
     return ui.panel("Side view", height: height, () => {
@@ -90,7 +93,9 @@ fn side_panel(app: App, height: ui.Length) {
   head = app.drain().pipe_from(run[0]).from
   end = app.drain().pipe_from(run[run.size - 1]).to
   ui.panel("Side view from {head.name} to {end.name}", height: height, () => {
-    ui.canvas((edit frame) => side_view.draw(edit frame, app.document.design, run, selected))
+    ui.canvas((edit frame) => {
+      side_view.draw(edit frame, app.document.design, run, selected, needs_figures)
+    })
   })
 }
 
