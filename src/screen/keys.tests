@@ -274,3 +274,12 @@ test "after any keys, marks and splits go on a pipe in the details" (
     }
   }
 }
+
+test "j and k move the row of a table" {
+  (keys, removed) = each(("6jjx", 450), ("6jjkx", 375))
+  var desk = Desk.new(flat())
+  _ = desk.press(keys)
+  expect desk.app.plan().sizes.rows == flat().sizes.rows.filter(row => row.diameter != removed)
+  _ = desk.press("3j")
+  expect desk.app.row == 1
+}
