@@ -283,3 +283,23 @@ test "j and k move the row of a table" {
   _ = desk.press("3j")
   expect desk.app.row == 1
 }
+
+const letters_and_arrows = [
+  ("j", "\x1b[B"),
+  ("k", "\x1b[A"),
+  ("h", "\x1b[D"),
+  ("l", "\x1b[C"),
+  ("J", "\x1b[1;2B"),
+  ("K", "\x1b[1;2A"),
+  ("H", "\x1b[1;2D"),
+  ("L", "\x1b[1;2C"),
+]
+
+test "on every page, the letters do what the arrows do" {
+  plan = Plan { ..flat(), mains: each([], [main_at("W1", 50, 90), main_at("W2", 200, 90)]) }
+  (letter, arrow) = each(letters_and_arrows)
+  start = "]{each(1..=6)}{each("", "\x1b[F")}"  // End goes to a table's last row.
+  var by_letter = Desk.new(plan, 60, 16), by_arrow = Desk.new(plan, 60, 16)
+  expect by_letter.press(start + letter.repeat(2)) == by_arrow.press(start + arrow.repeat(2))
+  expect by_letter.app.row == by_arrow.app.row and by_letter.app.selected == by_arrow.app.selected
+}
