@@ -280,6 +280,8 @@ test "j and k move the row of a table" {
   var desk = Desk.new(flat())
   _ = desk.press(keys)
   expect desk.app.plan().sizes.rows == flat().sizes.rows.filter(row => row.diameter != removed)
+  _ = desk.press("6\rj\x1b?j")
+  expect desk.app.row == 0
   _ = desk.press("3j")
   expect desk.app.row == 1
 }
