@@ -228,3 +228,18 @@ test "overruled sizes come before overloads, which keep the schedule's order" {
     "No size in the table carries the 1500.0 L/s in M2-O1.",
   ]
 }
+
+test "an overload says if a feeder rules out a size that would carry it" {
+  var plan = with_size(flat(), "I1", 450)
+  while plan.sizes.rows.size > 1 { plan.sizes.remove(1) }
+  plan.sizes.change(0, PipeSize { diameter: 300, capacity: 100, min_slope: 1 })
+  plan.sizes.add(PipeSize { diameter: 450, capacity: 40, min_slope: 0.02 })
+  expect problems.find(Drain.of(plan)).map(problem => problem.message) == [
+    "I1-M1 is set to 450 mm, which doesn't carry its 50.0 L/s.",
+    "No size of 450 mm or more carries the 50.0 L/s in M1-O1.",
+  ]
+
+  plan = flat()
+  plan.structures[0].kind = :inlet(2000)
+  expect verdict(plan).ends_with("No size in the table carries the 2000.0 L/s in M1-O1.")
+}
