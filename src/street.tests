@@ -5,7 +5,7 @@ import ./problems
 import ./schedule
 import ./sizes { PipeSize }
 import ./sketch {
-  flat, hill, incline, inlet, main_at, manhole, outlet, point, sample_table, with_size,
+  flat, fork, hill, incline, inlet, main_at, manhole, outlet, point, sample_table, with_size,
 }
 import ./units { Flow, Level, LitresPerSecond }
 
@@ -242,4 +242,26 @@ test "an overload says if a feeder rules out a size that would carry it" {
   plan = flat()
   plan.structures[0].kind = :inlet(2000)
   expect verdict(plan).ends_with("No size in the table carries the 2000.0 L/s in M1-O1.")
+}
+
+test "whatever the table, an overload says truly which sizes don't carry it" (
+  capacities: [u8; 4],
+  set_rows: [u8; 2],
+  uses_fall: Bool,
+) {
+  var plan = Plan { ..fork(), uses_fall }
+  while plan.sizes.rows.size > capacities.size { plan.sizes.remove(0) }
+  for row, capacity in capacities {
+    listed = LitresPerSecond.units(1197 + Int(capacity % 5))
+    plan.sizes.change(row, PipeSize { ..plan.sizes.rows[row], capacity: listed })
+  }
+
+  feeders = set_rows.map(row => plan.sizes.rows[row % capacities.size].diameter)
+  largest = max(feeders[0], feeders[1])
+  said = verdict(with_size(with_size(plan, "I1", feeders[0]), "I2", feeders[1]))
+  carrying = plan.sizes.rows.filter(size => size.capacity >= 120)
+  expect said.contains("No size in the table carries the 120.0 L/s in M1-O1.")
+    == carrying.is_empty()
+  expect said.contains("No size of {largest} mm or more carries the 120.0 L/s in M1-O1.")
+    == (carrying.last() is some(size) and size.diameter < largest)
 }
