@@ -86,7 +86,8 @@ None.
 - A pipe that uses the fall carries the table's capacity times the square root of its slope over its
   size's least, rounded down to 0.1 L/s. Any other pipe gets no credit for being steeper.
 - On auto, a flow that no size carries gets the largest size, and is reported as a problem. Sizes
-  that are smaller than a pipe that feeds it don't count.
+  that are smaller than a pipe that feeds it don't count. If the table's capacity for one of those
+  covers the flow, it says "No size of 450 mm or more carries", with the largest feeder's size.
 - If a pipe has my size and can't carry its flow as it's laid, its problem names that size, in place
   of "No size in the table" and at the same place in the list.
 - A pipe that's set smaller than one that feeds it keeps its setting, is sized as on auto, and is a

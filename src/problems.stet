@@ -316,6 +316,8 @@ fn overloads(drain: Drain) -> List<Problem> {
     if drain.pipes[position] is some(pipe) and flow > pipe.capacity() {
       message = if pipe.has_set_size() {
         "{pipe.name()} is set to {pipe.size.diameter} mm, which doesn't carry its {flow} L/s."
+      } else if feeder_in_the_way(drain, position) is some(diameter) {
+        "No size of {diameter} mm or more carries the {flow} L/s in {pipe.name()}."
       } else {
         "No size in the table carries the {flow} L/s in {pipe.name()}."
       }
@@ -325,6 +327,13 @@ fn overloads(drain: Drain) -> List<Problem> {
   }
 
   problems
+}
+
+// Returns the size of a pipe's largest feeder, if the table lists a smaller size for its flow.
+fn feeder_in_the_way(drain: Drain, position: Size) -> Diameter? {
+  listed = try drain.plan.sizes.rows.first_where(size => size.capacity >= drain.flows[position])
+  largest = try drain.feeders(position).map(above => drain.pipe_from(above).size.diameter).max()
+  if listed.diameter < largest { largest } else { none }
 }
 
 fn deep_shafts(drain: Drain) -> List<Problem> {
