@@ -62,6 +62,16 @@ fn quit(app: HostProcess) {
   expect app.wait_for_exit(1s) == 0
 }
 
+test "the example's export has just its one problem" with scenarios {
+  scenarios.run(main.main, autostart: false, () => {
+    write_file("elm.json", elm_street)
+    press(start_command("elm.json", has_terminal: true), "e", "Exported")
+    exported = read_file("elm-schedule.csv") else panic("it was exported")
+    expect exported.count("DO NOT BUILD") == 1
+    expect exported.contains("Arrives 0.179 m below outlet O1 because of the crossing of main W2.")
+  })
+}
+
 test "an older plan opens with every pipe on auto" with scenarios {
   scenarios.run(main.main, autostart: false, () => {
     write_file("elm.json", elm_street)
