@@ -291,7 +291,6 @@ proof fn clear_unless_beside_and_level(
   claim if is_laid(pipe) and is_clear { passes_clear_of(pipe, main, clearance) }
 
   if not (is_laid(pipe) and is_clear) { return }
-  prove pipe.length > 0
   prove every part: Int {
     every main_part: Int {
       every whole: Int {
@@ -301,14 +300,12 @@ proof fn clear_unless_beside_and_level(
     }
   } by {
     if pipe.route().is_within_at(main.route, width, part, main_part, whole) {
-      prove whole > 0 and beside.includes(pipe.length, part, whole)
       if pipe.length * part <= from * whole {
         was_over(pipe.crown, pipe.length, from, over, part, whole)
       } else if to * whole <= pipe.length * part {
         stays_under(pipe.crown, pipe.length, to, under, part, whole)
       } else {
         is_in_common_part(pipe.length, beside, from, to, let_off, part, whole)
-        prove pipe.route().has_found(let_off, part, whole)
       }
     }
   }

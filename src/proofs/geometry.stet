@@ -322,6 +322,8 @@ proof fn they_meet_at_each_end(
     } else {
       prove other.scaled_east(near - all, near - far) == route.to.east * (near - far)
       prove other.scaled_north(near - all, near - far) == route.to.north * (near - far)
+
+      // The route's end is both `all / all` and `span / span` of the way along it.
       scaling_keeps_order(length, along, all)
       scaling_keeps_order(length, along, span)
       is_near_a_meeting(route, other, span, (near - all).abs(), span, along, reach, part, whole)
@@ -349,14 +351,6 @@ proof fn is_near_a_meeting(
 
   claim if length * met >= along * all and (along + reach) * whole >= length * part {
     route.meets_since(other, reach, part, whole)
-  }
-
-  prove if length * met <= along * all and (along - reach) * whole <= length * part {
-    length * (met * whole - part * all) <= reach * whole * all
-  }
-
-  prove if length * met >= along * all and (along + reach) * whole >= length * part {
-    length * (part * all - met * whole) <= reach * whole * all
   }
 }
 
