@@ -131,8 +131,9 @@ None.
   picked after its form is accepted. A choice lasts until the cursor moves.
 - Of the pipes under the cursor, `w`, `g`, `i` and `m` take the one that the details show. On a
   structure that's the pipe that leaves it, or if none does, one that arrives. On a mark it's one
-  that the mark counts for. Where that leaves a choice, it's the pipe in the side view, or else the
-  nearest. `i` and `m` are refused while a structure is under the cursor, whatever is picked.
+  that the mark counts for. Where that leaves a choice, it's the one that was last picked here, or
+  else the nearest. On a structure with no pipe at all, the details turn to the one that's marked.
+  `i` and `m` are refused while a structure is under the cursor, whatever is picked.
 - While a pipe is picked, `p` starts or ends at one of its ends if that's under the cursor. The
   details turn to the structure that `p` takes.
 - A zoom or `f` keeps the cursor on the structure that it was on, and moves it there if it would be
@@ -144,8 +145,8 @@ None.
 - Upstream of the selected structure, the side view takes the deepest branch. Its inverts are the
   schedule's, except that under an outlet it gives the level that the drain arrives at.
 - At 80 by 24 and larger, the large side view gives the selected structure's name, ground and
-  invert, and its pipe's size and slope, in the selected pipe's colour. Another pipe's figure goes in
-  the first free room beneath it, and doesn't reach under the next pipe. If a figure of anything
+  invert, and its pipe's size and slope, in the selected pipe's colour. Another pipe's figure goes
+  in the first free room beneath it, and doesn't reach under the next pipe. If a figure of anything
   that's wholly in view is left out, the last row says "Some figures don't fit". The side view on
   page 1 does the same when it's tall enough for figures.
 - On pages 3 to 5, names are shortened to fit before any figure is cut, with … in the middle. The

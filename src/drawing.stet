@@ -25,11 +25,22 @@ pub fn App.place_structure(edit self, kind: Kind) {
   @form = Form.for_item(plan, item, is_new: true)
 }
 
+// If the details show a structure that has no pipe of its own, they turn to the one that's marked.
+fn App.pipe_to_mark(edit self) -> Segment? {
+  (from, route) = try @pipe_at_cursor()
+  if @item_at_cursor() is some(:structure(index))
+      and not [route.from, route.to].has(@plan().structures[index].at) {
+    @pick(:pipe(from))
+  }
+
+  route
+}
+
 // From far out, a cursor that looks to be on a pipe can be too far from it for a spot to count. So
 // the spot goes on the pipe itself.
 pub fn App.place_spot(edit self) {
   cursor = @viewport.cursor
-  at = @pipe_at_cursor().map(((_, route)) => route.nearest_to(cursor)) else cursor
+  at = @pipe_to_mark().map(route => route.nearest_to(cursor)) else cursor
   var plan = copy @plan()
   item = editing.add_spot(edit plan, at)
   @form = Form.for_item(plan, item, is_new: true)
@@ -48,7 +59,7 @@ pub fn App.finish_line(edit self) {
     :pipe(from) => return @finish_pipe(from)
     // A main that ends where it starts marks a crossing of the pipe that's there.
     :main(start) if start == @viewport.cursor => {
-      (_, route) = @pipe_at_cursor() else return @say("Move to the main's other end.")
+      route = @pipe_to_mark() else return @say("Move to the main's other end.")
       editing.add_crossing(edit plan, route, start)
     }
     :main(start) => editing.add_main(edit plan, Segment { from: start, to: @viewport.cursor })

@@ -137,6 +137,15 @@ test "the details turn to the structure that a pipe is started from" {
   expect desk.press("]\t").contains("Inlet I1") and desk.press("p").contains("Manhole M1")
 }
 
+test "they turn from a structure that has no pipe to the one that's being marked" {
+  var plan = twins()
+  plan.structures.push(outlet("O3", point(100, -5), 100, 96))
+  var desk = Desk.new(plan)
+  expect desk.press("L").contains("Outlet O3")
+  _ = desk.press(each("g", "w\r"))
+  expect desk.shown() == "I1" and desk.app.form is not none
+}
+
 test "at an outlet, a mark goes on the pipe that arrives there" {
   var desk = Desk.new(twins())
   expect desk.press("LLL\t").contains("Outlet O2")
