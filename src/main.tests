@@ -5,7 +5,7 @@ import system { FakeDisk, FakeEnv, FakeLog, FakeStdin, FakeStdout }
 import tasks
 import unix { FakeTerminal }
 import ./plan { Plan }
-import ./sketch { straight }
+import ./sketch { flat, straight }
 
 with Env = FakeEnv { vars: Map(), arguments: ["elm.json"] },
   Fs, Disk, FileInfo, FileControl = FakeDisk.new(),
@@ -192,6 +192,14 @@ test "e exports the schedule" {
   Stdin.after(1s, "{inlet_to_outlet}eq")
   expect main() == 0
   expect Fs.files["elm-schedule.csv"].contains("I1,O1,50.000,300,50.0,0.440,98.700,98.480")
+}
+
+test "the export of a drain that doesn't work is said to be marked" {
+  run_as_written()
+  io.save("elm.json", plan_file.contents(flat()))
+  Stdin.after(1s, "e")
+  Stdin.after(2s, "q")
+  expect main() == 0 and Stdout.out.contains("Exported elm-schedule.csv, marked DO NOT BUILD.")
 }
 
 test "an export that fails says so" {

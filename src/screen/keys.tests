@@ -314,3 +314,62 @@ test "on every page, the letters do what the arrows do" {
   expect by_letter.press(start + letter.repeat(2)) == by_arrow.press(start + arrow.repeat(2))
   expect by_letter.app.row == by_arrow.app.row and by_letter.app.selected == by_arrow.app.selected
 }
+
+test "on an empty plan, each key says what it's missing" {
+  (keys, notice) = each(
+    ("\r", "There's nothing here to change."),
+    ("x", "There's nothing here to remove."),
+    ("\t", "There's nothing here to pick."),
+    ("!", "There are no problems."),
+    ("u", "There's nothing to undo."),
+    ("r", "There's nothing to redo."),
+    ("p", "A pipe starts at an inlet or a manhole."),
+    ("w\r", "Move to the main's other end."),
+    ("s\r", "Move to the street's other end."),
+  )
+  var desk = Desk.new(Plan.new())
+  screen = desk.press("")
+  expect screen.contains("No pipes are drawn yet.") and screen.contains("Nothing is selected.")
+  expect desk.press(keys).contains(notice) and desk.app.plan() == Plan.new()
+}
+
+test "a pipe can't start at an outlet" {
+  var desk = Desk.new(flat())
+  screen = desk.press("Np")
+  expect screen.contains("Outlet O1") and screen.contains("Draw pipes toward the outlet.")
+  expect desk.app.line is none and desk.app.plan() == flat()
+}
+
+test "a pipe can't end away from a structure" {
+  var desk = Desk.new(flat())
+  expect desk.press("pl\r").contains("A pipe ends at a structure. Press m to put a manhole here.")
+  expect desk.app.plan() == flat()
+}
+
+test "a pipe's drawing ignores x, and stops at Enter on its start or at another page" {
+  (keys, is_drawing) = each(("plx", true), ("p\r", false), ("pl21", false))
+  var desk = Desk.new(flat())
+  expect desk.press(keys).contains("Move downstream.") == is_drawing and desk.app.plan() == flat()
+}
+
+test "Tab goes round what's under the cursor, and says what it picked" {
+  var desk = Desk.new(flat())
+  expect desk.press("\t").contains("Picked the pipe from I1, 2 of 2 here.")
+  expect desk.press("\t").contains("Picked I1, 1 of 2 here.")
+}
+
+test "= zooms in" {
+  var desk = Desk.new(flat())
+  expect desk.press("").contains("steps of 20 m") and desk.press("=").contains("steps of 10 m")
+}
+
+test "Delete removes a manhole and both of its pipes" {
+  var desk = Desk.new(flat())
+  expect desk.press("Lll\x1b[3~").contains("Removed M1. Press u to bring it back.")
+  expect desk.problems() == ["No pipe leads on from I1 toward an outlet."]
+}
+
+test "a table's row moves without clearing the last notice" {
+  var desk = Desk.new(flat())
+  expect desk.press("6u{each("j", "k", "\x1b[B")}").contains("There's nothing to undo.")
+}

@@ -1,7 +1,8 @@
 import /src/document { Document }
 import /src/drain { Drain }
 import /src/plan { Plan }
-import /src/sketch { fork, main_at, manhole, point, sample_table, spot_at }
+import /src/sketch { fork, inlet, main_at, manhole, outlet, point, sample_table, spot_at }
+import ./desk { Desk }
 
 fn drawn(plan: Plan, size: (Int, Int)) -> Text {
   var frame = Frame.new(size)
@@ -140,4 +141,25 @@ test "a long run is shown around the selected structure" {
   expect part_around(run, 13, 3) == [12, 13, 14]
   expect part_around(run, 16, 3) == [13, 14, 15]
   expect drawn(fork(), (30, 6)).contains("more ▸")
+}
+
+test "the large side view shows the middle of a long run, and that there's more each way" {
+  var plan = Plan { ..Plan.new(), sizes: sample_table() }
+  for number in 1..=12 {
+    below = if number == 12 { "O1" } else { "I{number + 1}" }
+    plan.structures.push(inlet("I{number}", point(20 * number - 20), 100, 1, below))
+  }
+
+  plan.structures.push(outlet("O1", point(240), 100, 96))
+  var desk = Desk.new(plan)
+  screen = desk.press("2lllll")
+  expect screen.contains("The drain works, and arrives with 1.644 m to spare.")
+  expect figures(screen, "◂ more") == "I3 I4 I5 I6 I7 I8 I9 I10" and screen.contains("more ▸")
+  expect figures(screen, "Invert") == "98.524 98.436 98.348 98.260 98.172 98.084 97.996 97.908"
+}
+
+// The words after a title in one row of the large side view.
+fn figures(screen: Str, title: Str) -> Text {
+  row = screen.lines().filter_map(line => line.strip_prefix("│{title}")).first() else return ""
+  row.replace("│", " ").words().list().join(" ")
 }
