@@ -4,7 +4,7 @@ part drawing
 import ./document { Document }
 import ./drain { Drain }
 import ./editing { Item, SizeInUse }
-import ./form { BadAnswer, Form, Question }
+import ./form { Form, Question }
 import ./geometry { Point, Segment }
 import ./network { Kind }
 import ./pipe { Pipe }

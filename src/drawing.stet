@@ -121,35 +121,17 @@ pub fn App.remove_size(edit self) {
 // Closes the form if its answers will do. Otherwise it may return the question to go back to.
 pub fn App.submit_form(edit self) -> Question? {
   edit form = @form else return none
-  plan = form.filled_in() catch e {
-    match e {
-      BadAnswer(bad) => {
-        asked = bad.field.question
-        form.error = if bad.field.answer().is_empty() {
-          ""
-        } else {
-          "{asked.title} has to be {asked.wanted}."
-        }
-
-        return asked
-      }
-      TableError(error) => {
-        form.error = error.message
-        return none
-      }
-      SizeInUse(error) => {
-        form.error = error.message
-        return none
-      }
-    }
+  form.apply_to(edit @document) catch refusal {
+    form.error = refusal.message
+    return refusal.question
   }
 
-  @document.change_to(plan) catch tangle {
-    form.error = tangle.message()
-    return none
-  }
+  if @form.take()?.subject is some(:item(item)) { @go_on_from(item) }
+  none
+}
 
-  some(:item(item)) = @form.take()?.subject else return none
+// The cursor stays with an item whose form was accepted, and so does a pipe that's being drawn.
+fn App.go_on_from(edit self, item: Item) {
   @picked = item
   if item is :structure(index) | :pipe(index) {
     @go_to(@plan().structures[index].at)
@@ -157,8 +139,6 @@ pub fn App.submit_form(edit self) -> Question? {
   } else if @item_at_cursor() != item {
     @select_at_cursor()
   }
-
-  none
 }
 
 pub fn App.undo(edit self) {

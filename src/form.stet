@@ -1,9 +1,10 @@
 // The forms in which levels, flows and sizes are entered.
-import ./editing { Item }
+import ./document { Document }
+import ./editing { Item, SizeInUse }
 import ./geometry { Coordinate, Point, Segment }
-import ./network { Kind, Structure }
+import ./network { Kind, Structure, Tangle }
 import ./plan { Main, Plan, Spot, Street }
-import ./sizes { PipeSize }
+import ./sizes { PipeSize, TableError }
 import ./units { Diameter, Flow, Gap, Level, LitresPerSecond, Metres, Percent, Slope }
 
 const a_level = "a level from -10000 to 10000, with up to 3 decimals"
@@ -52,7 +53,16 @@ pub data Form {
   error: Text = "",
 }
 
-pub data BadAnswer { field: Field }
+data BadAnswer { field: Field }
+
+// A field that's still empty is only returned to.
+fn BadAnswer.message(self) -> Text {
+  asked = @field.question
+  if @field.answer().is_empty() { "" } else { "{asked.title} has to be {asked.wanted}." }
+}
+
+// Why a form's answers won't do, and the question to go back to if it's one of them that's wrong.
+pub data Refusal { message: Text, question: Question? = none }
 
 fn field<T: Shown>(question: Question, current: T) -> Field {
   Field { question, current: "{current}" }
@@ -146,8 +156,19 @@ pub fn Form.for_rules(take plan: Plan) -> Form {
   Form { title: "Cover and clearance", subject: :rules, draft: Frozen.of(plan), fields }
 }
 
+pub fn Form.apply_to(self, edit document: Document) {
+  document.change_to(@filled_in()) catch e {
+    fail match e {
+      BadAnswer(bad) => Refusal { message: bad.message(), question: bad.field.question }
+      TableError(error) => Refusal { message: error.message }
+      SizeInUse(error) => Refusal { message: error.message }
+      Tangle(tangle) => Refusal { message: tangle.message() }
+    }
+  }
+}
+
 // Returns the plan with the answers in it, or fails at the first field that won't do.
-pub fn Form.filled_in(self) -> Plan {
+fn Form.filled_in(self) -> Plan {
   var plan: Plan = @draft
   match @subject {
     :item(:structure(index) | :pipe(index)) => {
