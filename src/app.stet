@@ -143,9 +143,10 @@ pub fn App.fit(edit self, area: Area) {
   @change_view(Viewport.fitting([@viewport.cursor] + @plan().points(), area))
 }
 
-pub fn App.zoom_out(edit self, steps: Int) {
-  var viewport = copy @viewport
-  viewport.zoom_out(steps)
+pub fn App.zoom_in(edit self) { @zoom_to(@viewport.zoomed_in()) }
+pub fn App.zoom_out(edit self) { @zoom_to(@viewport.zoomed_out()) }
+
+fn App.zoom_to(edit self, viewport: Viewport) {
   @change_view(viewport)
 
   // A structure that has just come within reach may be drawn in the next square.

@@ -1,6 +1,6 @@
 import json
 import ./plan_file
-import ./sketch { inlet, outlet, point, straight, with_size }
+import ./sketch { inlet, outlet, point, straight, with_size, zoomed }
 
 // Types these answers into the form's first fields, and accepts it.
 fn App.answer(edit self, answers: [Str]) {
@@ -19,8 +19,7 @@ data Scene { zoom: ZoomSteps, from: (i8, i8), to: (i8, i8) }
 data Aim { along: u8, east: i8, north: i8 }
 
 fn Scene.opened(self) -> (App, Segment)? {
-  var viewport = Viewport.at(point(0))
-  viewport.zoom_out(@zoom)
+  viewport = zoomed(Viewport.at(point(0)), @zoom)
   ends = [@from, @to].map(
     ((east, north)) => point(viewport.scale() * east / 3, viewport.scale() * north / 3)
   )

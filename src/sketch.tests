@@ -4,6 +4,7 @@ import ./network { Structure }
 import ./plan { Main, Plan, Spot }
 import ./sizes { PipeSize, SizeTable }
 import ./units { Diameter, Flow, Level, Slope }
+import ./viewport { Viewport }
 
 pub fn point(east: Int, north: Int = 0) -> Point { Point { east, north } }
 
@@ -116,4 +117,13 @@ pub fn fork() -> Plan {
       inlet("I2", point(100, 50), 101, 70, "M1"),
     ],
   }
+}
+
+// The view that's so many zooms further out, or further in if that's negative.
+pub fn zoomed(take viewport: Viewport, steps: Int) -> Viewport {
+  for _ in 0..steps.abs() {
+    viewport = if steps < 0 { viewport.zoomed_in() } else { viewport.zoomed_out() }
+  }
+
+  viewport
 }

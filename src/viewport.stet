@@ -45,8 +45,10 @@ pub fn Viewport.is_on(self, point: Point) -> Bool {
     and @cursor.distance_to(point) <= @reach()
 }
 
-pub fn Viewport.zoom_out(edit self, steps: Int) {
-  @zoom = (@zoom + steps).clamp(0, scales.size - 1)
+pub fn Viewport.zoomed_in(self) -> Viewport { Viewport { ..self, zoom: max(@zoom - 1, 0) } }
+
+pub fn Viewport.zoomed_out(self) -> Viewport {
+  Viewport { ..self, zoom: min(@zoom + 1, scales.size - 1) }
 }
 
 fn Viewport.square(self, coordinate: Int) -> Int {

@@ -1,4 +1,4 @@
-import ./sketch { point }
+import ./sketch { point, zoomed }
 
 const area = Area { columns: 50, rows: 11 }
 
@@ -16,7 +16,7 @@ test "a step lands on the grid, and leaves the other coordinate alone" {
 test "the cursor stays in view" (start: Point, moves: List<(i8, i8, i8)>) {
   var viewport = Viewport.fitting([start], area)
   for (east, north, zoom) in moves {
-    viewport.zoom_out(zoom)
+    viewport = zoomed(viewport, zoom)
     viewport.step(east, north)
     viewport.follow_cursor(area)
     expect viewport.shows(viewport.cursor, area)

@@ -66,8 +66,8 @@ fn moving(edit app: App, key: Key, has_shift: Bool, area: Area) -> Bool {
   }
 
   match key {
-    :char('+' | '=') => app.zoom_out(-1)
-    :char('-') => app.zoom_out(1)
+    :char('+' | '=') => app.zoom_in()
+    :char('-') => app.zoom_out()
     :char('f') => app.fit(area)
     else => return false
   }

@@ -4,7 +4,7 @@ import /src/plan { Main, Plan, Spot, Street }
 import /src/schedule
 import /src/sketch {
   flat, fork, hill, incline, inlet, main_at, main_between, manhole, outlet, point, straight,
-  with_size,
+  with_size, zoomed,
 }
 import /src/units { metres }
 import /src/viewport { Viewport }
@@ -531,8 +531,7 @@ test "anything can be removed, whatever lies on it" (
 
   expect List.filled_by(9, count => "\t".repeat(count)).any(tabs => {
     var desk = Desk.new(plan, 40, 10)
-    desk.app.viewport = Viewport.at(place)
-    desk.app.viewport.zoom_out(zoom)
+    desk.app.viewport = zoomed(Viewport.at(place), zoom)
     _ = desk.press("{tabs}x")
     desk.app.plan() == without
   })
@@ -555,7 +554,7 @@ test "at a problem, x removes the mark that it names" (
   }
 
   var desk = Desk.new(plan, 40, 10)
-  desk.app.viewport.zoom_out(zoom)
+  desk.app.viewport = zoomed(desk.app.viewport, zoom)
   desk.app.problems_visited = 0
   expect desk.problems()[0].contains("Elm")
   _ = desk.press("!x")
@@ -575,8 +574,7 @@ test "at a main that's too close, x removes that main" (
   var desk = Desk.new(plan, 40, 10)
   if desk.problems().is_empty() { return }
 
-  desk.app.viewport.zoom_out(-9)
-  desk.app.viewport.zoom_out(zoom)
+  desk.app.viewport = zoomed(zoomed(desk.app.viewport, -9), zoom)
   desk.app.problems_visited = visited
   _ = desk.press("!x")
   expect desk.app.plan() == without
