@@ -30,15 +30,17 @@ fn Scene.opened(self) -> (App, Segment)? {
     structures: [inlet("I1", ends[0], 100, 50, "O1"), outlet("O1", ends[1], 100, 90)],
   }
 
-  (App { viewport, document: Document.new(Drain.of(plan)) }, Segment { from: ends[0], to: ends[1] })
+  drain = Drain.of(plan)
+  app = App { focus: Focus.new(drain, viewport), document: Document.new(drain) }
+  (app, Segment { from: ends[0], to: ends[1] })
 }
 
 // Returns false if the cursor then misses the pipe, or picks one of its ends.
 fn App.aim_at(edit self, pipe: Segment, aim: Aim) -> Bool {
-  scale = @viewport.scale()
+  scale = @focus.viewport.scale()
   target = pipe.point_at(pipe.length() * aim.along / 255)
   @go_to(target.moved(scale * aim.east / 256, scale * aim.north / 256))
-  @pipe_at_cursor() is not none and @item_at_cursor() is not some(:structure(_))
+  @focus.pipe(@drain()) is not none and @focus.item(@drain()) is not some(:structure(_))
 }
 
 test "a structure that splits a pipe goes at the nearest place on it" (scene: Scene, aim: Aim) {
@@ -46,7 +48,7 @@ test "a structure that splits a pipe goes at the nearest place on it" (scene: Sc
   var app = opened
   if not app.aim_at(pipe, aim) { return }
 
-  cursor = app.viewport.cursor
+  cursor = app.focus.cursor()
   (east, north) = (F64(pipe.to.east - pipe.from.east), F64(pipe.to.north - pipe.from.north))
   share = (F64(cursor.east - pipe.from.east) * east + F64(cursor.north - pipe.from.north) * north)
     / (east * east + north * north)
@@ -65,7 +67,7 @@ test "splitting a pipe loses no mark on it" (scene: Scene, mark: Aim, split: Aim
 
   app.place_spot()
   app.answer(["99.1"])
-  app.line = :main(app.viewport.cursor)
+  app.line = :main(app.focus.cursor())
   app.finish_line()
   app.answer(["98.6", "200"])
   if not app.aim_at(pipe, split) { return }
@@ -81,13 +83,13 @@ test "a mark counts for the pipe under the cursor, even at its ends" (scene: Sce
   (opened, pipe) = scene.opened() else return
   var app = opened
   _ = app.aim_at(pipe, Aim { ..aim, along: each(0, aim.along, 255) })
-  if app.pipe_at_cursor() is none { return }
+  if app.focus.pipe(app.drain()) is none { return }
 
   app.place_spot()
   app.answer(["99.1"])
   expect app.drain().pipe_from(0).spots is [passed] and passed.spot.needs_pipe
 
-  app.line = :main(app.viewport.cursor)
+  app.line = :main(app.focus.cursor())
   app.finish_line()
   app.answer(["98.6", "200"])
   expect app.drain().pipe_from(0).crossings is [crossing] and crossing.main.needs_pipe

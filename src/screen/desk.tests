@@ -25,3 +25,8 @@ pub fn Desk.press(edit self, typed: Str) -> Text {
 }
 
 pub fn Desk.problems(self) -> List<Text> { @app.document.design.problems.map(each => each.message) }
+
+// Zooms out so many times, or in if that's negative.
+pub fn Desk.zoom(edit self, steps: Int) {
+  _ = @press((if steps < 0 { "+" } else { "-" }).repeat(steps.abs()))
+}

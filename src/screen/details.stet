@@ -6,7 +6,7 @@ import /src/units { metres }
 
 pub fn lines(app: App) -> List<Text> {
   plan = app.plan()
-  match app.item_at_cursor() {
+  match app.focus.item(app.drain()) {
     some(:structure(index) | :pipe(index)) => {
       position =
         app.drain().position_of(plan.structures[index].name) else panic("it's in the drain")
@@ -14,7 +14,7 @@ pub fn lines(app: App) -> List<Text> {
     }
     some(:main(index)) => of_main(app.drain(), plan.mains[index])
     some(:spot(index)) => of_spot(app.drain(), plan.spots[index])
-    some(:street(index)) if app.picked == :street(index) => [plan.streets[index].name]
+    some(:street(index)) if app.focus.picked == :street(index) => [plan.streets[index].name]
     else => if app.selected_position() is some(position) {
       of_structure(app.drain(), position)
     } else {

@@ -20,7 +20,7 @@ pub fn handle(edit app: App, event: Event, area: Area) -> Bool {
     :pipes | :manholes | :crossings => false
   }
 
-  app.viewport.follow_cursor(area)
+  app.focus.scroll_to_cursor(area)
   is_used
 }
 
@@ -86,8 +86,8 @@ fn drawing(edit app: App, key: Key) -> Bool {
     :escape => app.line = none
     :enter | :char('p' | 'w' | 's') if is_drawing => app.finish_line()
     :char('p') => app.start_pipe()
-    :char('w') => app.line = :main(app.viewport.cursor)
-    :char('s') => app.line = :street(app.viewport.cursor)
+    :char('w') => app.line = :main(app.focus.cursor())
+    :char('s') => app.line = :street(app.focus.cursor())
     :enter => app.open_item()
     :delete | :char('x') if not is_drawing => app.remove_item()
     else => return false

@@ -23,7 +23,7 @@ test "a zoom out turns the details to the structure that comes under the cursor"
   expect desk.press("+LLllll").contains("Inlet I1")
   key = each("-", "f")
   expect desk.press(key).contains("Manhole M1")
-  expect if key == "-" { desk.is_on_symbol('●') } else { desk.app.viewport.cursor == point(140) }
+  expect if key == "-" { desk.is_on_symbol('●') } else { desk.app.focus.cursor() == point(140) }
   expect desk.press("x").contains("Removed M1.")
 }
 
@@ -250,7 +250,7 @@ test "after any keys, a zoom stays on the same structure" (block: Block, choices
 }
 
 fn Desk.check_marks_and_splits(self) {
-  (lines, viewport) = (details.lines(@app), @app.viewport)
+  (lines, viewport) = (details.lines(@app), @app.focus.viewport)
   shown = @app.drain().pipes.filter_map(laid => laid).filter(pipe => {
     pipe.route().distance_to(viewport.cursor) <= viewport.reach()
       and (@shown() == pipe.from.name or lines.any(line => line.starts_with(pipe.name())))
@@ -312,7 +312,8 @@ test "on every page, the letters do what the arrows do" {
   start = "]{each(1..=6)}{each("", "\x1b[F")}"  // End goes to a table's last row.
   var by_letter = Desk.new(plan, 60, 16), by_arrow = Desk.new(plan, 60, 16)
   expect by_letter.press(start + letter.repeat(2)) == by_arrow.press(start + arrow.repeat(2))
-  expect by_letter.app.row == by_arrow.app.row and by_letter.app.selected == by_arrow.app.selected
+  expect by_letter.app.row == by_arrow.app.row
+    and by_letter.app.focus.selected == by_arrow.app.focus.selected
 }
 
 test "on an empty plan, each key says what it's missing" {

@@ -67,11 +67,11 @@ fn page_titles(current: Page) {
 }
 
 fn plan_panels(app: App) {
-  cursor = app.viewport.cursor
-  title = "East {cursor.east}, north {cursor.north}, in steps of {app.viewport.scale()} m"
+  cursor = app.focus.cursor()
+  title = "East {cursor.east}, north {cursor.north}, in steps of {app.focus.viewport.scale()} m"
   ui.panel(title, width: :fill, () => ui.canvas((edit frame) => {
     // The screen may have shrunk since the last key.
-    var viewport = copy app.viewport
+    var viewport = copy app.focus.viewport
     viewport.follow_cursor(Area { columns: frame.columns, rows: frame.rows })
     plan_view.draw(edit frame, app.document.design, viewport, app.selected_run(), app.line_start())
   }))

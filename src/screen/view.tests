@@ -1,4 +1,5 @@
 import /src/editing { Item }
+import /src/focus { Focus }
 import /src/geometry { Point, Segment }
 import /src/plan { Main, Plan, Spot, Street }
 import /src/schedule
@@ -20,16 +21,16 @@ test "the side view follows the cursor from branch to branch" {
 test "a plan that's too low opens at the crossing that's responsible" {
   var desk = Desk.new(Plan { ..fork(), mains: [main_at("W1", 30, 98.7)] })
   screen = desk.press("")
-  expect desk.app.viewport.cursor == point(30)
+  expect desk.app.focus.cursor() == point(30)
   expect screen.contains("Arrives 0.318 m below outlet O1 because of the crossing of main W1.")
   expect screen.contains("!W1") and screen.contains("I1-M1 under by 0.300")
 }
 
 test "the large side view walks along the run" {
   var desk = Desk.new(fork())
-  expect desk.press("2hhh").contains("0.440%") and desk.app.selected == "I1"
+  expect desk.press("2hhh").contains("0.440%") and desk.app.focus.selected == "I1"
   _ = desk.press("l")
-  expect desk.app.selected == "M1"
+  expect desk.app.focus.selected == "M1"
 }
 
 // The words in one row of the large side view.
@@ -211,7 +212,7 @@ test "a shaft that's too deep is a problem until a manhole splits its pipe" {
   expect desk.press("c\t\t\t3\r").contains("Greatest depth: 3.000 m")
   too_deep = "I1 is 3.700 m deep, and the limit is 3.000 m."
   expect schedule.to_csv(desk.app.drain()).contains("DO NOT BUILD,\"{too_deep}\"")
-  expect desk.press("1]!").contains("1 of 1: {too_deep}") and desk.app.viewport.cursor == point(0)
+  expect desk.press("1]!").contains("1 of 1: {too_deep}") and desk.app.focus.cursor() == point(0)
 
   expect desk.press("llllm96.8\r").contains("The drain works, and arrives with 1.860 m to spare.")
   screen = desk.press("4")
@@ -229,7 +230,7 @@ test "the details say which pipes save height, and what sets the depth only of t
   expect desk.press("n").contains("Laid to save height") == saves_height
   at_outlet = desk.press("n")
   expect at_outlet.contains("m above") and at_outlet.contains("Depth set by") == saves_height
-  expect not desk.press("n").contains("Laid to save height") and desk.app.selected == "I2"
+  expect not desk.press("n").contains("Laid to save height") and desk.app.focus.selected == "I2"
 }
 
 test "without the fall, no pipe is said to save height" {
@@ -273,7 +274,7 @@ test "a size is overruled only while a larger pipe feeds it, and the details say
 
 test "a size lasts through a split and a new name, but not once its pipe is removed" {
   var desk = Desk.new(with_size(incline(), "I1", 600))
-  desk.app.viewport.cursor = point(50)
+  desk.app.go_to(point(50))
   expect desk.press("m").contains("Pipe size (mm)     600")
   _ = desk.press("99\r")
   expect desk.pipes() == ["I1-M1 600 98.400 97.400", "M1-O1 600 97.400 96.400"]
@@ -281,7 +282,7 @@ test "a size lasts through a split and a new name, but not once its pipe is remo
   expect desk.pipes() == ["I1-M1 600 98.400 97.400", "M1-Creek 600 97.400 96.400"]
   expect desk.app.plan().structures.map(each => each.pipe_size) == [600, none, 600]
 
-  desk.app.viewport.cursor = point(25)
+  desk.app.go_to(point(25))
   expect desk.press("x").contains("Removed the pipe from I1.")
   expect desk.press("!pN\r[\r").contains("Pipe size (mm)     auto")
   expect desk.pipes() == ["I1-M1 450 98.550 97.550", "M1-Creek 600 97.400 96.400"]
@@ -396,7 +397,7 @@ test "a crossing that its pipe has left is a problem, which follows undo and red
 
 test "that problem goes when the crossing is on a pipe again, or is removed" {
   var desk = Desk.with_crossing_left_behind()
-  expect desk.press("!!").contains("2 of 2: Crossing W1") and desk.app.viewport.cursor == point(80)
+  expect desk.press("!!").contains("2 of 2: Crossing W1") and desk.app.focus.cursor() == point(80)
   expect desk.press("x").contains("The drain works, and arrives with 0.118 m to spare.")
   _ = desk.press("u\r\t\t\t\t\t\t10\r")
   expect desk.problems() == ["Arrives 0.430 m below outlet O1 because of the crossing of main W1."]
@@ -531,7 +532,7 @@ test "anything can be removed, whatever lies on it" (
 
   expect List.filled_by(9, count => "\t".repeat(count)).any(tabs => {
     var desk = Desk.new(plan, 40, 10)
-    desk.app.viewport = zoomed(Viewport.at(place), zoom)
+    desk.app.focus = Focus.new(desk.app.drain(), zoomed(Viewport.at(place), zoom))
     _ = desk.press("{tabs}x")
     desk.app.plan() == without
   })
@@ -554,7 +555,7 @@ test "at a problem, x removes the mark that it names" (
   }
 
   var desk = Desk.new(plan, 40, 10)
-  desk.app.viewport = zoomed(desk.app.viewport, zoom)
+  desk.zoom(zoom)
   desk.app.problems_visited = 0
   expect desk.problems()[0].contains("Elm")
   _ = desk.press("!x")
@@ -574,7 +575,8 @@ test "at a main that's too close, x removes that main" (
   var desk = Desk.new(plan, 40, 10)
   if desk.problems().is_empty() { return }
 
-  desk.app.viewport = zoomed(zoomed(desk.app.viewport, -9), zoom)
+  desk.zoom(-9)
+  desk.zoom(zoom)
   desk.app.problems_visited = visited
   _ = desk.press("!x")
   expect desk.app.plan() == without

@@ -1,0 +1,172 @@
+// What the cursor is on, and so what each key will act on. Only this module can change that.
+//
+//   Enter and x    change or remove `item`, and Tab goes on to the next of `items`.
+//   p              starts or ends a pipe at `structure`, and i, m and o are refused there.
+//   w, g, i and m  mark or split `pipe`.
+//
+// The side view shows `run`.
+import ./drain { Drain }
+import ./editing { Item }
+import ./geometry { Point, Segment }
+import ./pipe { Pipe }
+import ./problems { Problem }
+import ./viewport { Area, Viewport }
+
+pub type Focus {
+  pub readonly viewport: Viewport,
+  // The name of the structure whose run is in the side view. It stays when the cursor moves off.
+  pub readonly selected: Text? = none,
+  // Which of the things under the cursor was chosen, if it's not simply the first.
+  pub readonly picked: Item? = none,
+}
+
+// A pipe under the cursor. `from` is the index in the plan of the structure that it leaves.
+pub data NearPipe { from: Size, route: Segment }
+
+pub fn Focus.new(drain: Drain, viewport: Viewport) -> Focus {
+  var focus = Focus { viewport }
+  focus.pick(drain, none)
+  focus
+}
+
+pub fn Focus.cursor(self) -> Point { @viewport.cursor }
+
+pub fn Focus.items(self, drain: Drain) -> List<Item> {
+  editing.items_at(drain.plan, @cursor(), @viewport.reach())
+}
+
+pub fn Focus.item(self, drain: Drain) -> Item? {
+  items = @items(drain)
+  if @picked is some(item) and items.has(item) { item } else { items.first() }
+}
+
+// Pipes are drawn to a structure even while something else that's there is picked. If that's a
+// pipe, it's the pipe's start, or else its end, or else the nearest.
+pub fn Focus.structure(self, drain: Drain) -> Size? {
+  item = try @item(drain)
+  if item is :structure(index) { return index }
+
+  here = @items(drain).filter_map(each => if each is :structure(index) { index } else { none })
+  :pipe(from) = item else return here.first()
+  if here.has(from) { return from }
+
+  structures = drain.plan.structures
+  here.first_where(index => structures[from].drains_to == structures[index].name) else here.first()
+}
+
+// Of the pipes under the cursor, it's one that the details show, if there is one. Where that leaves
+// a choice, it's the one that was last picked here, or else the nearest.
+pub fn Focus.pipe(self, drain: Drain) -> NearPipe? {
+  item = try @item(drain)
+  near = editing.pipes_at(drain.plan, @cursor(), @viewport.reach())
+    .map(((from, route)) => NearPipe { from, route })
+  var in_details = Set<Point>()
+  for laid in drain.pipes {
+    if laid is some(pipe) and is_in_details(drain, pipe, item) { in_details.add(pipe.from.at) }
+  }
+
+  shown = near.filter(pipe => in_details.has(pipe.route.from))
+  choices = if shown.is_empty() { near } else { shown }
+  if @picked is none { return choices.first() }
+  choices.first_where(pipe => @selected == drain.plan.structures[pipe.from].name)
+    else choices.first()
+}
+
+fn is_in_details(drain: Drain, pipe: Pipe, item: Item) -> Bool {
+  plan = drain.plan
+  match item {
+    :structure(index) | :pipe(index) => {
+      structure = plan.structures[index]
+      structure.at == if structure.drains_to is none { pipe.to.at } else { pipe.from.at }
+    }
+    :spot(index) => pipe.spots.any(passed => passed.spot == plan.spots[index])
+    :main(index) => pipe.crossings.any(crossing => crossing.main == plan.mains[index])
+    :street(_) => false
+  }
+}
+
+pub fn Focus.selected_position(self, drain: Drain) -> Size? { drain.position_of(try @selected) }
+
+pub fn Focus.run(self, drain: Drain) -> List<Size> {
+  drain.run_through(@selected_position(drain) else return [])
+}
+
+// Picks an item, or with none the first that's here, and turns the side view to it.
+pub fn Focus.pick(edit self, drain: Drain, item: Item?) {
+  @picked = item
+  @refresh(drain)
+}
+
+// Picks an item, and leaves the side view as it is unless that item is out of reach.
+pub fn Focus.pick_on_same_run(edit self, drain: Drain, item: Item) {
+  @picked = item
+  if @item(drain) != item { @refresh(drain) }
+}
+
+// Turns the side view to what's now under the cursor. If that's on no run, it stays as it is.
+pub fn Focus.refresh(edit self, drain: Drain) {
+  index = match @item(drain) else return {
+    :structure(index) | :pipe(index) => index
+    :spot(_) | :main(_) | :street(_) => @pipe(drain)?.from else return
+  }
+
+  @selected = drain.plan.structures[index].name
+}
+
+// If the details show a structure that isn't an end of this pipe, they turn to the pipe.
+pub fn Focus.turn_to_pipe(edit self, drain: Drain, pipe: NearPipe) {
+  if @item(drain) is some(:structure(index))
+      and not [pipe.route.from, pipe.route.to].has(drain.plan.structures[index].at) {
+    @pick(drain, :pipe(pipe.from))
+  }
+}
+
+pub fn Focus.go_to(edit self, drain: Drain, point: Point) {
+  @viewport.cursor = point
+  @pick(drain, none)
+}
+
+pub fn Focus.step(edit self, drain: Drain, east: Int, north: Int) {
+  @viewport.step(east, north)
+  @pick(drain, none)
+}
+
+pub fn Focus.go_to_problem(edit self, drain: Drain, problem: Problem) {
+  // A spot level may be to one side of the place where it holds its pipe down.
+  place = if problem.mark is some(:spot(index)) { drain.plan.spots[index].at } else { problem.at }
+  @go_to(drain, place)
+  if problem.mark is some(mark) { @pick_on_same_run(drain, mark) }
+
+  // The side view has to show the culprit. A structure that's blamed may be on another run too.
+  if problem.culprit is some(culprit)
+      and (problem.mark is not none or not @run(drain).has(culprit.position)) {
+    @selected = drain.structure(culprit.position).name
+  }
+}
+
+// How far the cursor reaches depends on the zoom, so it's moved to stay on its structure, unless
+// it's pinned.
+pub fn Focus.change_view(edit self, drain: Drain, viewport: Viewport, is_pinned: Bool) {
+  before = @item(drain)
+  @viewport = viewport
+  if before is some(:structure(index)) and not is_pinned {
+    @stay_on(drain, index)
+  } else if @item(drain) != before {
+    @refresh(drain)
+  }
+}
+
+// Unlike a fit, this also goes onto a structure that has just come within reach, since that may be
+// drawn in the next square.
+pub fn Focus.zoom_to(edit self, drain: Drain, viewport: Viewport, is_pinned: Bool) {
+  @change_view(drain, viewport, is_pinned)
+  if not is_pinned and @item(drain) is some(:structure(index)) { @stay_on(drain, index) }
+}
+
+fn Focus.stay_on(edit self, drain: Drain, index: Size) {
+  at = drain.plan.structures[index].at
+  if not @viewport.is_on(at) { @viewport.cursor = at }
+  @pick_on_same_run(drain, :structure(index))
+}
+
+pub fn Focus.scroll_to_cursor(edit self, area: Area) { @viewport.follow_cursor(area) }
