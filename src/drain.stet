@@ -236,6 +236,25 @@ pub fn Drain.feeders(self, position: Size) -> List<Size> {
   feeders
 }
 
+// The position of each pipe that crosses a main, and where it does.
+pub fn Drain.crossings_of(self, main: Main) -> List<(Size, Crossing)> {
+  @found_on_pipes(pipe => pipe.crossings.first_where(crossing => crossing.main == main))
+}
+
+// The position of each pipe that a spot level counts for, and where it does.
+pub fn Drain.passes_of(self, spot: Spot) -> List<(Size, PassedSpot)> {
+  @found_on_pipes(pipe => pipe.spots.first_where(passed => passed.spot == spot))
+}
+
+fn Drain.found_on_pipes<T: Owned>(self, find: fn(Pipe) -> T?) -> List<(Size, T)> {
+  var found = List<(Size, T)>()
+  for position, laid in @pipes {
+    if laid is some(pipe) and find(pipe) is some(each) { found.push((position, each)) }
+  }
+
+  found
+}
+
 // The lowest invert of the pipes at a structure, in millimetres.
 fn Drain.lowest_invert(self, position: Size) -> Int? {
   if @pipes[position] is some(pipe) { return pipe.start_invert() }

@@ -4,11 +4,11 @@
 //   p              starts or ends a pipe at `structure`, and i, m and o are refused there.
 //   w, g, i and m  mark or split `pipe`.
 //
-// The side view shows `run`.
+// The details show `details`, and the side view shows `run`.
 import ./drain { Drain }
 import ./editing { Item }
 import ./geometry { Point, Segment }
-import ./pipe { Pipe }
+import ./plan { Crossing, Main, PassedSpot, Spot, Street }
 import ./problems { Problem }
 import ./viewport { Area, Viewport }
 
@@ -17,11 +17,30 @@ pub type Focus {
   // The name of the structure whose run is in the side view. It stays when the cursor moves off.
   pub readonly selected: Text? = none,
   // Which of the things under the cursor was chosen, if it's not simply the first.
-  pub readonly picked: Item? = none,
+  picked: Item? = none,
 }
 
 // A pipe under the cursor. `from` is the index in the plan of the structure that it leaves.
 pub data NearPipe { from: Size, route: Segment }
+
+// What the details show. A structure's are also those of the pipe that leaves it. A mark's list
+// each pipe that it counts for. Structures and pipes go by their positions in the drain.
+pub type Details =
+  | structure(Size)
+  | main(Main, List<(Size, Crossing)>)
+  | spot(Spot, List<(Size, PassedSpot)>)
+  | street(Street)
+
+// A structure that no pipe leaves stands for those that arrive.
+fn Details.pipes(self, drain: Drain) -> List<Size> {
+  match self {
+    :structure(position) if drain.pipes[position] is none => drain.feeders(position)
+    :structure(position) => [position]
+    :main(_, crossings) => crossings.map(((position, _)) => position)
+    :spot(_, passes) => passes.map(((position, _)) => position)
+    :street(_) => []
+  }
+}
 
 pub fn Focus.new(drain: Drain, viewport: Viewport) -> Focus {
   var focus = Focus { viewport }
@@ -57,31 +76,30 @@ pub fn Focus.structure(self, drain: Drain) -> Size? {
 // Of the pipes under the cursor, it's one that the details show, if there is one. Where that leaves
 // a choice, it's the one that was last picked here, or else the nearest.
 pub fn Focus.pipe(self, drain: Drain) -> NearPipe? {
-  item = try @item(drain)
   near = editing.pipes_at(drain.plan, @cursor(), @viewport.reach())
     .map(((from, route)) => NearPipe { from, route })
-  var in_details = Set<Point>()
-  for laid in drain.pipes {
-    if laid is some(pipe) and is_in_details(drain, pipe, item) { in_details.add(pipe.from.at) }
-  }
+  if near.is_empty() { return none }
 
-  shown = near.filter(pipe => in_details.has(pipe.route.from))
+  details = @details(drain) else panic("there's a pipe under the cursor")
+  starts = Set.of(details.pipes(drain).map(position => drain.structure(position).at))
+  shown = near.filter(pipe => starts.has(pipe.route.from))
   choices = if shown.is_empty() { near } else { shown }
   if @picked is none { return choices.first() }
   choices.first_where(pipe => @selected == drain.plan.structures[pipe.from].name)
     else choices.first()
 }
 
-fn is_in_details(drain: Drain, pipe: Pipe, item: Item) -> Bool {
+// With nothing under the cursor, or just a street that wasn't picked, they stay on the selected
+// structure.
+pub fn Focus.details(self, drain: Drain) -> Details? {
   plan = drain.plan
-  match item {
-    :structure(index) | :pipe(index) => {
-      structure = plan.structures[index]
-      structure.at == if structure.drains_to is none { pipe.to.at } else { pipe.from.at }
-    }
-    :spot(index) => pipe.spots.any(passed => passed.spot == plan.spots[index])
-    :main(index) => pipe.crossings.any(crossing => crossing.main == plan.mains[index])
-    :street(_) => false
+  match @item(drain) {
+    some(:structure(index) | :pipe(index)) =>
+      :structure(drain.position_of(plan.structures[index].name) else panic("it's in the drain"))
+    some(:main(index)) => :main(plan.mains[index], drain.crossings_of(plan.mains[index]))
+    some(:spot(index)) => :spot(plan.spots[index], drain.passes_of(plan.spots[index]))
+    some(:street(index)) if @picked == :street(index) => :street(plan.streets[index])
+    some(:street(_)) | none => :structure(try @selected_position(drain))
   }
 }
 

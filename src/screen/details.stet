@@ -1,25 +1,16 @@
-// The figures for whatever is under the cursor.
+// The lines of the details. It's focus.stet that decides what they're about.
 import /src/app { App }
 import /src/drain { Drain }
-import /src/plan { Main, Spot }
+import /src/plan { Crossing, Main, PassedSpot, Spot }
 import /src/units { metres }
 
 pub fn lines(app: App) -> List<Text> {
-  plan = app.plan()
-  match app.focus.item(app.drain()) {
-    some(:structure(index) | :pipe(index)) => {
-      position =
-        app.drain().position_of(plan.structures[index].name) else panic("it's in the drain")
-      of_structure(app.drain(), position)
-    }
-    some(:main(index)) => of_main(app.drain(), plan.mains[index])
-    some(:spot(index)) => of_spot(app.drain(), plan.spots[index])
-    some(:street(index)) if app.focus.picked == :street(index) => [plan.streets[index].name]
-    else => if app.selected_position() is some(position) {
-      of_structure(app.drain(), position)
-    } else {
-      ["Nothing is selected."]
-    }
+  drain = app.drain()
+  match app.focus.details(drain) else return ["Nothing is selected."] {
+    :structure(position) => of_structure(drain, position)
+    :main(main, crossings) => of_main(drain, main, crossings)
+    :spot(spot, passes) => of_spot(drain, spot, passes)
+    :street(street) => [street.name]
   }
 }
 
@@ -63,26 +54,21 @@ fn of_structure(drain: Drain, position: Size) -> List<Text> {
   shown
 }
 
-fn of_main(drain: Drain, main: Main) -> List<Text> {
-  var crossings = List<Text>()
-  for laid in drain.pipes {
-    pipe = laid else continue
-    crossing = pipe.crossings.first_where(each => each.main == main) else continue
-    crossings.push("{pipe.name()} {pipe.way_past(crossing)} by {metres(pipe.gap_to(crossing))}")
-  }
+fn of_main(drain: Drain, main: Main, crossings: [(Size, Crossing)]) -> List<Text> {
+  var gaps = crossings.map(((position, crossing)) => {
+    pipe = drain.pipe_from(position)
+    "{pipe.name()} {pipe.way_past(crossing)} by {metres(pipe.gap_to(crossing))}"
+  })
 
-  if crossings.is_empty() { crossings.push("It crosses no pipe.") }
-  ["Water main {main.name}, {main.diameter} mm", "Top {main.top}"] + crossings
+  if gaps.is_empty() { gaps.push("It crosses no pipe.") }
+  ["Water main {main.name}, {main.diameter} mm", "Top {main.top}"] + gaps
 }
 
-fn of_spot(drain: Drain, spot: Spot) -> List<Text> {
-  var covers = List<Text>()
-  for laid in drain.pipes {
-    pipe = laid else continue
-    passed = pipe.spots.first_where(each => each.spot == spot) else continue
-    cover = spot.ground - metres(pipe.crown_at(passed.along.from))
-    covers.push("{pipe.name()} has {cover} cover")
-  }
+fn of_spot(drain: Drain, spot: Spot, passes: [(Size, PassedSpot)]) -> List<Text> {
+  var covers = passes.map(((position, passed)) => {
+    pipe = drain.pipe_from(position)
+    "{pipe.name()} has {spot.ground - metres(pipe.crown_at(passed.along.from))} cover"
+  })
 
   if covers.is_empty() { covers.push("No pipe passes it.") }
   ["Spot level {spot.name}", "Ground {spot.ground}"] + covers
