@@ -18,6 +18,9 @@ import ./units { Diameter, LitresPerSecond, metres }
 // `mark` is the main or the spot level to put right, if it's about one.
 pub data Problem { message: Text, at: Point, culprit: Culprit? = none, mark: Item? = none }
 
+// Any problem but a low arrival.
+type Fault = Problem where it.culprit is none
+
 // A drain that arrives too low comes first.
 pub fn find(drain: Drain) -> List<Problem> {
   // A drain is never passed if water would back up in it.
@@ -284,13 +287,12 @@ fn spot_item(drain: Drain, spot: Spot) -> Item {
 }
 
 // Sizes never shrink downstream, even where they're set to.
-fn overruled_sizes(drain: Drain) -> List<Problem> {
-  claim every problem in result { problem.culprit is none }
+fn overruled_sizes(drain: Drain) -> List<Fault> {
   claim if result.is_empty() {
     every structure in drain.plan.structures { gets_its_size(structure, drain.pipes) }
   }
 
-  var problems = List<Problem>()
+  var problems = List<Fault>()
   for position, laid in drain.pipes {
     invariant if problems.is_empty() {
       every i in 0..position { gets_its_size(drain.network.structures[i], drain.pipes) }
@@ -306,12 +308,11 @@ fn overruled_sizes(drain: Drain) -> List<Problem> {
   problems
 }
 
-fn overloads(drain: Drain) -> List<Problem> {
-  claim every problem in result { problem.culprit is none }
+fn overloads(drain: Drain) -> List<Fault> {
   claim result.is_empty()
     == every i in 0..drain.pipes.size { not is_overloaded(drain.pipes[i], drain.flows[i]) }
 
-  var problems = List<Problem>()
+  var problems = List<Fault>()
   for position, flow in drain.flows {
     if drain.pipes[position] is some(pipe) and flow > pipe.capacity() {
       message = if pipe.has_set_size() {
@@ -336,14 +337,13 @@ fn feeder_in_the_way(drain: Drain, position: Size) -> Diameter? {
   if listed.diameter < largest { largest } else { none }
 }
 
-fn deep_shafts(drain: Drain) -> List<Problem> {
-  claim every problem in result { problem.culprit is none }
+fn deep_shafts(drain: Drain) -> List<Fault> {
   claim if result.is_empty() {
     every i in 0..drain.pipes.size { is_within_depth(drain, i) }
   }
 
   limit = drain.plan.max_depth else return []
-  var problems = List<Problem>()
+  var problems = List<Fault>()
   for position, structure in drain.network.structures {
     if structure.kind is :outlet(_) { continue }
     floor = drain.invert(position) else continue
@@ -358,13 +358,12 @@ fn deep_shafts(drain: Drain) -> List<Problem> {
 }
 
 // Each pipe may clear such a main, but the shaft that they meet in reaches up to the ground.
-fn mains_at_shafts(drain: Drain) -> List<Problem> {
-  claim every problem in result { problem.culprit is none }
+fn mains_at_shafts(drain: Drain) -> List<Fault> {
   claim if result.is_empty() {
     every i in 0..drain.pipes.size { mains_clear_shaft(drain, i) }
   }
 
-  var problems = List<Problem>()
+  var problems = List<Fault>()
   clearance = drain.plan.clearance.units
   for position, structure in drain.network.structures {
     floor = drain.invert(position) else continue
@@ -384,13 +383,12 @@ fn mains_at_shafts(drain: Drain) -> List<Problem> {
   problems
 }
 
-fn mains_beside_pipes(drain: Drain) -> List<Problem> {
-  claim every problem in result { problem.culprit is none }
+fn mains_beside_pipes(drain: Drain) -> List<Fault> {
   claim if result.is_empty() {
     every laid in drain.pipes { passes_mains(laid, drain.plan) }
   }
 
-  var problems = List<Problem>()
+  var problems = List<Fault>()
   proof all_are_laid(drain)
   for laid in drain.pipes {
     pipe = laid else continue
@@ -406,13 +404,12 @@ fn mains_beside_pipes(drain: Drain) -> List<Problem> {
 }
 
 // Such a top has been mistyped, so the real main may be in the pipe's way.
-fn mains_above_ground(drain: Drain) -> List<Problem> {
-  claim every problem in result { problem.culprit is none }
+fn mains_above_ground(drain: Drain) -> List<Fault> {
   claim if result.is_empty() {
     every laid in drain.pipes { crosses_only_buried_mains(laid) }
   }
 
-  var problems = List<Problem>()
+  var problems = List<Fault>()
   for laid in drain.pipes {
     pipe = laid else continue
     for crossing in pipe.crossings {
@@ -431,8 +428,7 @@ fn mains_above_ground(drain: Drain) -> List<Problem> {
   problems
 }
 
-fn clashes(drain: Drain) -> List<Problem> {
-  claim every problem in result { problem.culprit is none }
+fn clashes(drain: Drain) -> List<Fault> {
   claim if result.is_empty() { are_all_clear(drain.pipes.filter_map(pipe => pipe)) }
   claim if result.is_empty() {
     every i in 0..drain.pipes.size { pipes_clear_shaft(drain, i) }
@@ -444,13 +440,12 @@ fn clashes(drain: Drain) -> List<Problem> {
 }
 
 // At the end of a drain, the shaft may be deeper or wider than any one of its pipes needs.
-fn pipes_through_ends(drain: Drain) -> List<Problem> {
-  claim every problem in result { problem.culprit is none }
+fn pipes_through_ends(drain: Drain) -> List<Fault> {
   claim if result.is_empty() {
     every i in 0..drain.pipes.size { drain.pipes[i] is not none or pipes_clear_shaft(drain, i) }
   }
 
-  var problems = List<Problem>()
+  var problems = List<Fault>()
   for position, structure in drain.network.structures {
     if drain.pipes[position] is not none { continue }
     floor = drain.invert(position) else continue
@@ -462,11 +457,10 @@ fn pipes_through_ends(drain: Drain) -> List<Problem> {
   problems
 }
 
-fn pipes_through(drain: Drain, shaft: Structure, width: Diameter, floor: Int) -> List<Problem> {
-  claim every problem in result { problem.culprit is none }
+fn pipes_through(drain: Drain, shaft: Structure, width: Diameter, floor: Int) -> List<Fault> {
   claim if result.is_empty() { all_pass_under(drain.pipes, shaft.at, width, floor) }
 
-  var problems = List<Problem>()
+  var problems = List<Fault>()
   proof all_are_laid(drain)
   for laid in drain.pipes {
     if laid is some(pipe) and hits_shaft(pipe, shaft.at, width, floor) {
@@ -477,11 +471,10 @@ fn pipes_through(drain: Drain, shaft: Structure, width: Diameter, floor: Int) ->
   problems
 }
 
-fn collisions(drain: Drain) -> List<Problem> {
-  claim every problem in result { problem.culprit is none }
+fn collisions(drain: Drain) -> List<Fault> {
   claim if result.is_empty() { are_all_clear(drain.pipes.filter_map(pipe => pipe)) }
 
-  var problems = List<Problem>()
+  var problems = List<Fault>()
   pipes = drain.pipes.filter_map(pipe => pipe)
   routes = pipes.map(pipe => pipe.route())
   widths = pipes.map(pipe => pipe.shaft_width())
@@ -502,11 +495,7 @@ fn collisions(drain: Drain) -> List<Problem> {
   problems
 }
 
-fn add_clashes(edit problems: List<Problem>, one: Pipe, other: Pipe) {
-  claim if (old problems).all(problem => problem.culprit is none) {
-    every problem in problems { problem.culprit is none }
-  }
-
+fn add_clashes(edit problems: List<Fault>, one: Pipe, other: Pipe) {
   claim problems.size >= old problems.size
   claim if problems.is_empty() and is_laid(one) and is_laid(other) { are_clear(one, other) }
 
@@ -520,11 +509,7 @@ fn add_clashes(edit problems: List<Problem>, one: Pipe, other: Pipe) {
   add_shafts(edit problems, other, one, place is not none)
 }
 
-fn add_shafts(edit problems: List<Problem>, pipe: Pipe, other: Pipe, have_collided: Bool) {
-  claim if (old problems).all(problem => problem.culprit is none) {
-    every problem in problems { problem.culprit is none }
-  }
-
+fn add_shafts(edit problems: List<Fault>, pipe: Pipe, other: Pipe, have_collided: Bool) {
   claim problems.size >= old problems.size
   claim if problems.is_empty() and is_laid(pipe) and not have_collided {
     misses_shafts(pipe, other)
@@ -539,19 +524,18 @@ fn add_shafts(edit problems: List<Problem>, pipe: Pipe, other: Pipe, have_collid
   }
 }
 
-fn through_shaft(pipe: Pipe, shaft: Structure) -> Problem {
+fn through_shaft(pipe: Pipe, shaft: Structure) -> Fault {
   Problem { message: "Pipe {pipe.name()} runs through the shaft of {shaft.name}.", at: shaft.at }
 }
 
-fn dead_ends(drain: Drain) -> List<Problem> {
+fn dead_ends(drain: Drain) -> List<Fault> {
   drain.plan.structures.filter(structure => structure.is_dead_end()).map(structure => Problem {
     message: "No pipe leads on from {structure.name} toward an outlet.",
     at: structure.at,
   })
 }
 
-fn stray_crossings(drain: Drain) -> List<Problem> {
-  claim every problem in result { problem.culprit is none }
+fn stray_crossings(drain: Drain) -> List<Fault> {
   claim if result.is_empty() {
     every main in drain.plan.mains {
       if main.needs_pipe { is_crossed(main, drain.pipes) }
@@ -575,8 +559,7 @@ fn stray_crossings(drain: Drain) -> List<Problem> {
   })
 }
 
-fn stray_spots(drain: Drain) -> List<Problem> {
-  claim every problem in result { problem.culprit is none }
+fn stray_spots(drain: Drain) -> List<Fault> {
   claim if result.is_empty() {
     every spot in drain.plan.spots {
       if spot.needs_pipe { is_passed(spot, drain.pipes) }
