@@ -103,7 +103,7 @@ pub fn find(drain: Drain) -> List<Problem> {
     + mains_at_shafts(drain)
     + mains_beside_pipes(drain)
     + mains_above_ground(drain)
-    + clashes(drain)
+    + pipes_in_the_way(drain)
     + dead_ends(drain)
     + stray_crossings(drain)
     + stray_spots(drain)

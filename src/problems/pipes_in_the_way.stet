@@ -1,50 +1,27 @@
 // Pipes that run into each other, or through a shaft that they don't join.
 part of problems
 
-fn clashes(drain: Drain) -> List<Fault> {
+fn pipes_in_the_way(drain: Drain) -> List<Fault> {
   claim if result.is_empty() { are_all_clear(drain.pipes.filter_map(pipe => pipe)) }
   claim if result.is_empty() {
     every i in 0..drain.pipes.size { pipes_clear_shaft(drain, i) }
   }
 
-  between_pipes = collisions(drain)
+  var problems = between_all_pipes(drain)
   proof shafts_go_with_the_pipes_that_leave(drain)
-  between_pipes + pipes_through_ends(drain).filter(problem => not between_pipes.has(problem))
-}
-
-// At the end of a drain, the shaft may be deeper or wider than any one of its pipes needs.
-fn pipes_through_ends(drain: Drain) -> List<Fault> {
-  claim if result.is_empty() {
-    every i in 0..drain.pipes.size { drain.pipes[i] is not none or pipes_clear_shaft(drain, i) }
-  }
-
-  var problems = List<Fault>()
-  for position, structure in drain.network.structures {
-    if drain.pipes[position] is not none { continue }
-    floor = drain.invert(position) else continue
-    width = drain.shaft_width(position)
-    proof clear_if_under_the_floor(drain, position, width, floor)
-    problems.append(pipes_through(drain, structure, width, floor))
-  }
-
+  add_unlisted(edit problems, through_end_shafts(drain))
   problems
 }
 
-fn pipes_through(drain: Drain, shaft: Structure, width: Diameter, floor: Int) -> List<Fault> {
-  claim if result.is_empty() { all_pass_under(drain.pipes, shaft.at, width, floor) }
+// A shaft is tried once for each of its own pipes, and again if no pipe leaves it.
+fn add_unlisted(edit problems: List<Fault>, found: [Fault]) {
+  claim problems.is_empty() == ((old problems).is_empty() and found.is_empty())
 
-  var problems = List<Fault>()
-  proof all_are_laid(drain)
-  for laid in drain.pipes {
-    if laid is some(pipe) and hits_shaft(pipe, shaft.at, width, floor) {
-      problems.push(through_shaft(pipe, shaft))
-    }
-  }
-
-  problems
+  unlisted = found.filter(problem => not problems.has(problem))
+  problems.append(unlisted)
 }
 
-fn collisions(drain: Drain) -> List<Fault> {
+fn between_all_pipes(drain: Drain) -> List<Fault> {
   claim if result.is_empty() { are_all_clear(drain.pipes.filter_map(pipe => pipe)) }
 
   var problems = List<Fault>()
@@ -60,7 +37,7 @@ fn collisions(drain: Drain) -> List<Fault> {
 
       proof apart_if_far(pipes[earlier], pipes[later])
       if routes[earlier].may_be_within(route, widths[earlier] + widths[later]) {
-        add_clashes(edit problems, pipes[earlier], pipes[later])
+        add_between_two_pipes(edit problems, pipes[earlier], pipes[later])
       }
     }
   }
@@ -68,33 +45,54 @@ fn collisions(drain: Drain) -> List<Fault> {
   problems
 }
 
-fn add_clashes(edit problems: List<Fault>, one: Pipe, other: Pipe) {
-  claim problems.size >= old problems.size
+// A pipe that runs through a shaft at one of another pipe's ends.
+data ShaftHit { problem: Fault, is_through_middle: Bool }
+
+fn add_between_two_pipes(edit problems: List<Fault>, one: Pipe, other: Pipe) {
+  claim if problems.is_empty() { (old problems).is_empty() }
   claim if problems.is_empty() and is_laid(one) and is_laid(other) { are_clear(one, other) }
 
-  place = collision(one, other)
-  if place is some(at) {
+  var hits = shaft_hits(one, other) + shaft_hits(other, one)
+  if collision(one, other) is some(at) {
     message = "Pipes {one.name()} and {other.name()} run into each other."
     problems.push(Problem { message, at })
+
+    // Running into the other pipe at the very middle of its shaft is one problem, and not two.
+    hits.retain(hit => not hit.is_through_middle)
   }
 
-  add_shafts(edit problems, one, other, place is not none)
-  add_shafts(edit problems, other, one, place is not none)
+  add_unlisted(edit problems, hits.map(hit => hit.problem))
 }
 
-fn add_shafts(edit problems: List<Fault>, pipe: Pipe, other: Pipe, have_collided: Bool) {
-  claim problems.size >= old problems.size
-  claim if problems.is_empty() and is_laid(pipe) and not have_collided {
-    misses_shafts(pipe, other)
+fn shaft_hits(pipe: Pipe, other: Pipe) -> List<ShaftHit> {
+  shafts_in_the_way(pipe, other).map(shaft => ShaftHit {
+    problem: through_shaft(pipe, shaft),
+    is_through_middle: pipe.route().contains(shaft.at),
+  })
+}
+
+// At the end of a drain, the shaft may be deeper or wider than any one of its pipes needs.
+fn through_end_shafts(drain: Drain) -> List<Fault> {
+  claim if result.is_empty() {
+    every i in 0..drain.pipes.size { drain.pipes[i] is not none or pipes_clear_shaft(drain, i) }
   }
 
-  for shaft in shafts_in_the_way(pipe, other) {
-    // Running into the other pipe at the very middle of its shaft is one problem, and not two.
-    if have_collided and pipe.route().contains(shaft.at) { continue }
+  var problems = List<Fault>()
+  proof all_are_laid(drain)
+  for position, shaft in drain.network.structures {
+    if drain.pipes[position] is not none { continue }
+    floor = drain.invert(position) else continue
+    width = drain.shaft_width(position)
+    found = drain.pipes.filter_map(laid => {
+      pipe = try laid
+      if hits_shaft(pipe, shaft.at, width, floor) { through_shaft(pipe, shaft) } else { none }
+    })
 
-    // A shaft is found once for each of its own pipes.
-    _ = problems.push_unique(through_shaft(pipe, shaft))
+    proof clear_if_under_the_floor(drain, position, width, floor)
+    problems.append(found)
   }
+
+  problems
 }
 
 fn through_shaft(pipe: Pipe, shaft: Structure) -> Fault {
