@@ -105,8 +105,7 @@ pub fn find(drain: Drain) -> List<Problem> {
     + mains_above_ground(drain)
     + pipes_in_the_way(drain)
     + dead_ends(drain)
-    + stray_crossings(drain)
-    + stray_spots(drain)
+    + stray_marks(drain)
 }
 
 // To a proof this is none if `find` doesn't return, which lets a type's claim or a require use it.

@@ -110,3 +110,10 @@ spec fn is_crossed(main: Main, pipes: [Pipe?]) -> Bool {
 spec fn is_passed(spot: Spot, pipes: [Pipe?]) -> Bool {
   pipes.any(laid => laid is some(pipe) and pipe.spots.any(passed => passed.spot == spot))
 }
+
+spec fn counts_for_a_pipe(mark: Mark, pipes: [Pipe?]) -> Bool {
+  match mark {
+    :main(main) => is_crossed(main, pipes)
+    :spot(spot) => is_passed(spot, pipes)
+  }
+}
