@@ -104,6 +104,17 @@ pub fn App.turn_to(edit self, page: Page) {
   @line = none
 }
 
+// This is none on a page that isn't a table.
+pub fn App.row_count(self) -> Size? {
+  match @page {
+    :plan | :side_view => none
+    :pipes => @document.design.pipes.rows.size
+    :manholes => @document.design.structures.rows.size
+    :crossings => @document.design.crossings.rows.size
+    :sizes => @plan().sizes.rows.size
+  }
+}
+
 pub fn App.go_to_next_problem(edit self) {
   count = @document.design.problems.size
   if count == 0 { return @say("There are no problems.") }

@@ -1,4 +1,5 @@
-// What each key does. Each function returns false for a key that it has no use for.
+// What each key does, but for those that a dialog or a table's list takes first. Each function
+// returns false for a key that it has no use for.
 import extra/term_ui as ui
 import extra/tui { Event, Key }
 import /src/app { App, Page }
@@ -11,6 +12,7 @@ const long_step = 5
 pub fn handle(edit app: App, event: Event, area: Area) -> Bool {
   :key(key, mods) = event else return false
   if mods is not :plain | :shift { return false }
+  if mods is :plain and in_table(edit app, key) { return true }
 
   app.notice.clear()
   is_used = on_any_page(edit app, key) or match app.page {
@@ -22,6 +24,18 @@ pub fn handle(edit app: App, event: Event, area: Area) -> Bool {
 
   app.focus.scroll_to_cursor(area)
   is_used
+}
+
+// These do just what the list does with the arrows, so they leave the notice up.
+fn in_table(edit app: App, key: Key) -> Bool {
+  count = app.row_count() else return false
+  match key {
+    :char('j') => if app.row + 1 < count { app.row += 1 }
+    :char('k') => if app.row > 0 { app.row -= 1 }
+    else => return false
+  }
+
+  true
 }
 
 fn on_any_page(edit app: App, key: Key) -> Bool {

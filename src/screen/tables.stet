@@ -57,9 +57,6 @@ pub fn show(section: Section, selected: Size, columns: Size) -> Size {
     )
   })
 
-  // The list takes the arrows itself.
-  if ui.is_pressed(:char('j')) and chosen + 1 < section.rows.size { chosen += 1 }
-  if ui.is_pressed(:char('k')) and chosen > 0 { chosen -= 1 }
   chosen
 }
 
