@@ -6,6 +6,7 @@ import ./network { Kind, Structure, Tangle }
 import ./plan { Main, Plan, Spot, Street }
 import ./sizes { PipeSize, TableError }
 import ./units { Diameter, Flow, Gap, Level, LitresPerSecond, Metres, Percent, Slope }
+import ./wording { or_none, yes_or_no }
 
 const a_level = "a level from -10000 to 10000, with up to 3 decimals"
 const a_gap = "from 0 to 100 m, with up to 3 decimals"
@@ -66,14 +67,6 @@ pub data Refusal { message: Text, question: Question? = none }
 
 fn field<T: Shown>(question: Question, current: T) -> Field {
   Field { question, current: "{current}" }
-}
-
-pub fn or_none<T: Shown>(figure: T?) -> Text {
-  if figure is some(set) { "{set}" } else { "none" }
-}
-
-pub fn yes_or_no(is_yes: Bool) -> Text {
-  if is_yes { "yes" } else { "no" }
 }
 
 fn place_fields(at: Point) -> List<Field> { [field(:east, at.east), field(:north, at.north)] }

@@ -2,9 +2,9 @@
 import unicode
 import extra/term_ui as ui
 import extra/tui
-import /src/form { or_none, yes_or_no }
 import /src/plan { Plan }
 import /src/schedule { Section }
+import /src/wording { or_none, yes_or_no }
 import ./styles
 
 // The columns that the panel's borders and the list's scroll bar take.
