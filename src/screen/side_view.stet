@@ -3,6 +3,7 @@
 import extra/tui { Frame, Style }
 import /src/document { Design }
 import /src/drain { Drain }
+import /src/network { Structure }
 import /src/pipe { Pipe }
 import /src/units { metres }
 import ./caption { Caption, Label }
@@ -16,36 +17,30 @@ const right_margin = 8
 // A long run is shown a part at a time, so that each pipe gets about this many columns.
 const columns_per_pipe = 8
 
-// A frame this tall gets rows of figures below the names.
-const rows_for_figures = 14
-
 // A pipe, its position in the drain, and how far along the view it starts.
 data Leg { pipe: Pipe, position: Size, start: Int }
 
 fn Leg.end(self) -> Int { @start + @pipe.length }
 
-// Places distances and levels on a frame.
-data Axes { columns: Int, rows: Int, length: Int, lowest: Int, highest: Int }
+// Places distances across a frame.
+data Ruler { columns: Int, length: Int }
 
-fn Axes.column(self, distance: Int) -> Int { @dot(distance, @highest).x / 2 }
+fn Ruler.x(self, distance: Int) -> Int { 2 * left_margin + distance * (2 * @columns - 1) / @length }
+
+fn Ruler.column(self, distance: Int) -> Int { @x(distance) / 2 }
+
+// Places distances and levels in the drawing.
+data Axes { ruler: Ruler, rows: Int, lowest: Int, highest: Int }
+
+fn Axes.column(self, distance: Int) -> Int { @ruler.column(distance) }
 fn Axes.row(self, level: Int) -> Int { @dot(0, level).y / 4 }
 
 fn Axes.dot(self, distance: Int, level: Int) -> Dot {
-  Dot {
-    x: 2 * left_margin + distance * (2 * @columns - 1) / @length,
-    y: (@highest - level) * (4 * @rows - 1) / (@highest - @lowest),
-  }
+  Dot { x: @ruler.x(distance), y: (@highest - level) * (4 * @rows - 1) / (@highest - @lowest) }
 }
 
-// `run` has the positions of its pipes, and `selected` is the position of a structure on it. With
-// `needs_figures`, it's the drawing that gives way in a low frame.
-pub fn draw(
-  edit frame: Frame,
-  design: Design,
-  run: [Size],
-  selected: Size,
-  needs_figures: Bool = false,
-) {
+// `run` has the positions of its pipes, and `selected` is the position of a structure on it.
+pub fn draw(edit frame: Frame, design: Design, run: [Size], selected: Size, has_figures: Bool) {
   columns = frame.columns - left_margin - right_margin
   if run.is_empty() or columns < columns_per_pipe { return }
 
@@ -57,21 +52,19 @@ pub fn draw(
     length += pipe.length
   }
 
-  levels = legs.flat_map(leg => levels_of(leg.pipe)).sorted()
-  whole = Axes {
-    columns,
-    rows: frame.rows,
-    length,
-    lowest: levels[0],
-    highest: levels[levels.size - 1],
+  // The captions are laid out first, and the drawing gets the rows that they leave.
+  ruler = Ruler { columns, length }
+  captions = if has_figures {
+    names_and_figures(ruler, legs, design.drain, selected)
+  } else {
+    [names(ruler, legs, none)]
   }
 
-  has_figures = needs_figures or frame.rows >= rows_for_figures
-  captions = captions_of(whole, legs, design.drain, selected, has_figures)
   rows = frame.rows - captions.size
   if rows < 1 { return }
 
-  axes = Axes { ..whole, rows }
+  levels = legs.flat_map(leg => levels_of(leg.pipe)).sorted()
+  axes = Axes { ruler, rows, lowest: levels[0], highest: levels[levels.size - 1] }
   var dots = Dots.new(frame.columns, rows)
   for leg in legs { draw_ground(edit dots, axes, leg) }
   for leg in legs { draw_pipe(edit dots, axes, leg, leg.position == selected) }
@@ -192,22 +185,25 @@ fn invert_below(drain: Drain, leg: Leg) -> Int {
   drain.invert(below) else panic("a pipe arrives there")
 }
 
-// The rows below the drawing.
-fn captions_of(
-  axes: Axes,
-  legs: [Leg],
-  drain: Drain,
-  selected: Size,
-  has_figures: Bool,
-) -> List<Caption> {
-  last = legs[legs.size - 1]
-  shafts = legs.map(leg => axes.column(leg.start)) + [axes.column(axes.length)]
-  structures = legs.map(leg => leg.pipe.from) + [last.pipe.to]
-  names = List.filled_by(shafts.size, index => Label.at(shafts[index], structures[index].name))
-  if not has_figures { return [Caption.new("", names, none)] }
+fn shaft_columns(ruler: Ruler, legs: [Leg]) -> List<Int> {
+  legs.map(leg => ruler.column(leg.start)) + [ruler.column(ruler.length)]
+}
 
+fn structures_of(legs: [Leg]) -> List<Structure> {
+  legs.map(leg => leg.pipe.from) + [legs[legs.size - 1].pipe.to]
+}
+
+// `chosen` is the structure to pick out, counted from the first that's in view.
+fn names(ruler: Ruler, legs: [Leg], chosen: Size?) -> Caption {
+  (shafts, structures) = (shaft_columns(ruler, legs), structures_of(legs))
+  labels = List.filled_by(shafts.size, index => Label.at(shafts[index], structures[index].name))
+  Caption.new("", labels, chosen)
+}
+
+fn names_and_figures(ruler: Ruler, legs: [Leg], drain: Drain, selected: Size) -> List<Caption> {
+  (shafts, structures) = (shaft_columns(ruler, legs), structures_of(legs))
   chosen = structures.find(drain.structure(selected))
-  inverts = legs.map(leg => leg.pipe.start_invert()) + [invert_below(drain, last)]
+  inverts = legs.map(leg => leg.pipe.start_invert()) + [invert_below(drain, legs[legs.size - 1])]
   lines: List<(Str, List<Label>)> = [
     ("Ground", below_shafts(shafts, structures.map(structure => "{structure.ground}"))),
     ("Invert", below_shafts(shafts, inverts.map(invert => "{metres(invert)}"))),
@@ -219,7 +215,7 @@ fn captions_of(
     figures.push(Caption.new("Some figures don't fit", [], none))
   }
 
-  [Caption.new("", names, chosen)] + figures
+  [names(ruler, legs, chosen)] + figures
 }
 
 // A figure moves left if it would be cut off at the end of the margin.

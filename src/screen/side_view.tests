@@ -4,9 +4,9 @@ import /src/plan { Plan }
 import /src/sketch { fork, inlet, main_at, manhole, outlet, point, sample_table, spot_at }
 import ./desk { Desk }
 
-fn drawn(plan: Plan, size: (Int, Int)) -> Text {
+fn drawn(plan: Plan, size: (Int, Int), has_figures: Bool = true) -> Text {
   var frame = Frame.new(size)
-  draw(edit frame, Document.new(Drain.of(plan)).design, [0, 2], 0)
+  draw(edit frame, Document.new(Drain.of(plan)).design, [0, 2], 0, has_figures)
   frame.text()
 }
 
@@ -59,15 +59,15 @@ test "each invert is the schedule's" (branches: List<Branch>, pick: u8, width: u
   run = design.drain.run_through(selected)
   if run.is_empty() { return }
 
-  var frame = Frame.new((26 + width % 60, rows_for_figures))
-  draw(edit frame, design, run, selected)
+  var frame = Frame.new((26 + width % 60, 14))
+  draw(edit frame, design, run, selected, has_figures: true)
   lines = frame.text().lines().map(line => line.words().map(word => copy word))
-  names = lines[rows_for_figures - 5].filter(word => word.starts_with("M"))
-  inverts = names.map(name => {
+  shown = lines[frame.rows - 5].filter(word => word.starts_with("M"))
+  inverts = shown.map(name => {
     (design.structures.rows.first_where(row => row[0] == name) else panic("it's listed"))[5]
   })
 
-  expect names.size >= 2 and lines[rows_for_figures - 3][1..] == inverts
+  expect shown.size >= 2 and lines[frame.rows - 3][1..] == inverts
 }
 
 // Up to seven pipes, which all fit in 80 columns. No two have a figure in common.
@@ -95,7 +95,7 @@ test "a figure is given if it's selected or has room, and otherwise that's said"
   design = Document.new(Drain.of(stairs(lengths, each(100_000, -9_000_000)))).design
   (run, selected) = (design.drain.run_through(0), pick % (lengths.size + 1))
   var frame = Frame.new((78 + width % 60, 19))
-  draw(edit frame, design, run, selected)
+  draw(edit frame, design, run, selected, has_figures: true)
 
   (structures, pipes) = (design.structures.rows, design.pipes.rows)
   shafts = design.drain.plan.structures.map(each => {
@@ -140,7 +140,7 @@ test "a long run is shown around the selected structure" {
   expect part_around(run, 10, 3) == [10, 11, 12]
   expect part_around(run, 13, 3) == [12, 13, 14]
   expect part_around(run, 16, 3) == [13, 14, 15]
-  expect drawn(fork(), (30, 6)).contains("more ▸")
+  expect drawn(fork(), (30, 6), has_figures: false).contains("more ▸")
 }
 
 test "the large side view shows the middle of a long run, and that there's more each way" {

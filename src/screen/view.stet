@@ -16,11 +16,16 @@ import ./tables
 const bar_rows = 3
 const details_columns = 28
 const borders = 2
-
-// On a screen this tall, the large side view keeps its figures while long messages take its rows.
-const full_screen_rows = 24
+const rows_for_figures = 14
+const usual_screen_rows = 24
 
 fn side_view_rows(screen_rows: Int) -> Size { max(screen_rows - bar_rows, 0) * 2 / 5 }
+
+// Any side view that's tall enough gives figures. On a screen of the usual height, the large one
+// gives them even while long messages take its rows, and it's the drawing that gives way.
+fn side_view_has_figures(page: Page, frame_rows: Int, screen_rows: Int) -> Bool {
+  frame_rows >= rows_for_figures or (page is :side_view and screen_rows >= usual_screen_rows)
+}
 
 // The room that the plan has on a screen of this size.
 pub fn plan_area(columns: Int, rows: Int) -> Area {
@@ -39,9 +44,9 @@ pub fn show(edit app: App) {
     match app.page {
       :plan => {
         ui.row(height: :fill, () => plan_panels(app))
-        side_panel(app, :fixed(side_view_rows(rows)))
+        side_panel(app, :fixed(side_view_rows(rows)), rows)
       }
-      :side_view => side_panel(app, :fill, needs_figures: rows >= full_screen_rows)
+      :side_view => side_panel(app, :fill, rows)
       :pipes => app.row = tables.show(app.document.design.pipes, app.row, columns)
       :manholes => app.row = tables.show(app.document.design.structures, app.row, columns)
       :crossings => app.row = tables.show(app.document.design.crossings, app.row, columns)
@@ -81,7 +86,7 @@ fn plan_panels(app: App) {
   })
 }
 
-fn side_panel(app: App, height: ui.Length, needs_figures: Bool = false) {
+fn side_panel(app: App, height: ui.Length, screen_rows: Int) {
   run = app.selected_run()
   if run.is_empty() {
     return ui.panel("Side view", height: height, () => {
@@ -94,7 +99,8 @@ fn side_panel(app: App, height: ui.Length, needs_figures: Bool = false) {
   end = app.drain().pipe_from(run[run.size - 1]).to
   ui.panel("Side view from {head.name} to {end.name}", height: height, () => {
     ui.canvas((edit frame) => {
-      side_view.draw(edit frame, app.document.design, run, selected, needs_figures)
+      has_figures = side_view_has_figures(app.page, frame.rows, screen_rows)
+      side_view.draw(edit frame, app.document.design, run, selected, has_figures)
     })
   })
 }

@@ -69,6 +69,12 @@ test "it gives them even if long messages take some of its rows" {
   expect figures(desk.press("2!"), "Size") == "900 mm"
 }
 
+test "a side view gives figures once it's tall enough, on either page" {
+  (page, rows, has_figures) = each((1, 42, false), (1, 43, true), (2, 18, false), (2, 19, true))
+  var desk = Desk.new(fork(), 80, rows)
+  expect desk.press("{page}").contains("│Slope") == has_figures
+}
+
 test "every page can be drawn at any size" (page: Page, columns: u8, rows: u8) {
   var desk = Desk.new(fork(), columns, rows)
   _ = desk.press("{Int(page) + 1}")
