@@ -9,7 +9,7 @@ import ./form { Form, Question }
 import ./geometry { Point, Segment }
 import ./network { Kind }
 import ./plan { Plan }
-import ./sizes { TableError }
+import ./size_table { TableError }
 import ./viewport { Area, Viewport }
 
 pub table Page | title: Str {

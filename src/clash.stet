@@ -167,7 +167,8 @@ fn overlap_side_by_side(one: Pipe, other: Pipe) -> Point? {
   proof apart_unless_they_overlap(one, other)
   on_one = try one.route().within(other.route(), width)
   on_other = try other.route().within(one.route(), width)
-  if stays_over(one, on_one, other, on_other) or stays_over(other, on_other, one, on_one) {
+  if is_above_side_by_side(one, on_one, other, on_other)
+      or is_above_side_by_side(other, on_other, one, on_one) {
     return none
   }
 
@@ -175,7 +176,7 @@ fn overlap_side_by_side(one: Pipe, other: Pipe) -> Point? {
 }
 
 // Unlike two pipes that cross, these may be exactly level, floor to crown.
-fn stays_over(upper: Pipe, on_upper: Stretch, lower: Pipe, on_lower: Stretch) -> Bool {
+fn is_above_side_by_side(upper: Pipe, on_upper: Stretch, lower: Pipe, on_lower: Stretch) -> Bool {
   proved require are_overlaps(upper, on_upper, lower, on_lower)
   claim if result and is_laid(upper) and is_laid(lower) {
     any level: Int { separates(level, upper, lower) }

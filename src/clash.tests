@@ -1,6 +1,6 @@
 import ./grade { Grade }
 import ./plan { Plan }
-import ./sizes { PipeSize }
+import ./size_table { PipeSize }
 import ./sketch { main_between, manhole, point }
 import ./units { metres }
 

@@ -1,5 +1,5 @@
 // The whole drain as it's worked out from a plan: every flow, size and depth.
-part sloping, proofs/drain
+part drain_using_fall, proofs/drain
 
 import ./geometry {
   every_meeting_is_found, every_point_in_reach_is_found, no_meeting_is_made_up,
@@ -9,7 +9,7 @@ import ./grade { Grade, stays_under, was_over }
 import ./network { Network, Structure, leads_onward }
 import ./pipe { Feed, Hold, Pipe, arrives_low, least_shaft_width, set_size }
 import ./plan { Crossing, Main, PassedSpot, Plan, Spot, spot_reach }
-import ./sizes { more_flow_never_gets_a_smaller_size }
+import ./size_table { more_flow_never_gets_a_smaller_size }
 import ./units { Diameter, LitresPerSecond }
 
 // A structure is known by its position in the network. `flows` and `pipes` go by the same

@@ -2,7 +2,7 @@
 import ./geometry { Point, Segment }
 import ./network { Kind, Name, Network, Structure }
 import ./plan { Main, Plan, Spot, Street, place_of_spot }
-import ./sizes { PipeSize }
+import ./size_table { PipeSize }
 import ./units { Diameter }
 
 // In metres.

@@ -4,7 +4,7 @@ import ./editing { Item, SizeInUse }
 import ./geometry { Coordinate, Point, Segment }
 import ./network { Kind, Structure, Tangle }
 import ./plan { Main, Plan, Spot, Street }
-import ./sizes { PipeSize, TableError }
+import ./size_table { PipeSize, TableError }
 import ./units { Diameter, Flow, Gap, Level, LitresPerSecond, Metres, Percent, Slope }
 import ./wording { or_none, yes_or_no }
 

@@ -1,6 +1,6 @@
 // Lays one straight pipe as high as it can go. All lengths and levels here are in millimetres, and
 // the levels are those of the pipe's crown, which is its top.
-part digging, proofs/grade
+part shallowest_grade, proofs/grade
 
 // A place where the pipe has to be at or below `ceiling`, unless it can pass over what's there.
 pub data Limit { at: Size, ceiling: Int, way_over: Floor? = none }
@@ -174,13 +174,13 @@ pub spec fn Span.is_held_by(self, grade: Grade, limit: Limit) -> Bool {
     and every raised: Grade {
       if raised.end == grade.end + 1
           and raised.start - raised.end >= @min_fall
-          and @stays_over(grade, raised.start, raised.end) {
+          and @passes_over_all_of(grade, raised.start, raised.end) {
         scaled_level(raised.start, raised.end, @length, limit.at) > limit.ceiling * @length
       }
     }
 }
 
-pub spec fn Span.stays_over(self, grade: Grade, start: Int, end: Int) -> Bool {
+pub spec fn Span.passes_over_all_of(self, grade: Grade, start: Int, end: Int) -> Bool {
   every limit in @limits {
     if passes_over(limit, @length, grade.start, grade.end) {
       passes_over(limit, @length, start, end)
@@ -236,7 +236,7 @@ pub fn Span.holding_down(self, highest: Grade) -> Size? {
 fn Span.lowest_start_over(self, grade: Grade, end: Int) -> Int {
   require end >= grade.end
   claim every other: Int {
-    (other >= result) == (other - end >= @min_fall and @stays_over(grade, other, end))
+    (other >= result) == (other - end >= @min_fall and @passes_over_all_of(grade, other, end))
   }
 
   var start = end + @min_fall

@@ -14,7 +14,7 @@ import ./network { Tangle }
 import ./plan_file { PlanFile }
 import ./schedule
 import ./screen/view
-import ./sizes { TableError }
+import ./size_table { TableError }
 
 // Lays out a storm drain on the street plan in the file PLAN, which needn't exist yet. Each change
 // is saved as it's made.

@@ -1,12 +1,12 @@
 // One pipe of the drain, laid under the ground and past the mains on its route. Lengths and levels
 // are in millimetres.
-part sizing, fall, proofs/pipe
+part feed, pipe_using_fall, proofs/pipe
 
 import ./geometry { Segment }
 import ./grade { Floor, Grade, Limit, Span, keeps_to, passes_over, scaled_level }
 import ./network { Structure }
 import ./plan { Crossing, PassedSpot, Plan }
-import ./sizes { PipeSize }
+import ./size_table { PipeSize }
 import ./units { Diameter, Level, LitresPerSecond, Percent }
 
 // A slope of 100%, in a Percent's units.

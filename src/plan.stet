@@ -2,7 +2,7 @@
 import json { Json }
 import ./geometry { Point, Segment, Stretch }
 import ./network { Kind, Name, Structure, Tangle }
-import ./sizes { SizeTable }
+import ./size_table { SizeTable }
 import ./units { Diameter, Gap, Level }
 
 // A spot level counts for each pipe that comes within this many metres of it.

@@ -1,6 +1,6 @@
 import ./geometry { Segment }
 import ./plan { Plan }
-import ./sizes { PipeSize }
+import ./size_table { PipeSize }
 import ./sketch {
   fork, hill, inlet, main_at, main_between, manhole, outlet, point, sample_table, spot_at, straight,
   trunk,

@@ -2,7 +2,7 @@
 import ./geometry { Point, Segment }
 import ./network { Structure }
 import ./plan { Main, Plan, Spot }
-import ./sizes { PipeSize, SizeTable }
+import ./size_table { PipeSize, SizeTable }
 import ./units { Diameter, Flow, Level, Slope }
 import ./viewport { Viewport }
 

@@ -6,7 +6,7 @@ import ./network { Structure }
 import ./pipe { Pipe }
 import ./plan { Main, Plan }
 import ./problems
-import ./sizes { PipeSize }
+import ./size_table { PipeSize }
 import ./sketch { inlet, main_between, outlet, point }
 import ./units { LitresPerSecond, metres }
 

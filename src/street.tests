@@ -3,7 +3,7 @@ import ./drain { Drain }
 import ./plan { Plan }
 import ./problems
 import ./schedule
-import ./sizes { PipeSize }
+import ./size_table { PipeSize }
 import ./sketch {
   flat, fork, hill, incline, inlet, main_at, manhole, outlet, point, sample_table, with_size,
 }

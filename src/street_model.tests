@@ -4,7 +4,7 @@ import ./geometry { Point, Segment }
 import ./network { Structure }
 import ./plan { Plan, Spot }
 import ./problems
-import ./sizes { PipeSize }
+import ./size_table { PipeSize }
 import ./sketch { inlet, main_at, main_between, outlet, point }
 import ./units { Diameter, Flow, Gap, Level, LitresPerSecond, Percent, metres }
 

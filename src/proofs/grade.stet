@@ -8,7 +8,7 @@ proof fn stops_every_start(span: Span, grade: Grade, limit: Limit, lowest: Grade
   require scaled_level(lowest.start, lowest.end, span.length, limit.at)
     > limit.ceiling * span.length
   require every start: Int {
-    if start - lowest.end >= span.min_fall and span.stays_over(grade, start, lowest.end) {
+    if start - lowest.end >= span.min_fall and span.passes_over_all_of(grade, start, lowest.end) {
       start >= lowest.start
     }
   }

@@ -110,7 +110,7 @@ proof fn limit_is_a_ceiling(pipe: Pipe, span: Span, plan: Plan, limit: Limit) {
     if every crossing in pipe.crossings {
       if pipe.is_over(crossing, clearance) { Pipe { ..pipe, crown }.is_over(crossing, clearance) }
     } {
-      span.stays_over(pipe.crown, crown.start, crown.end)
+      span.passes_over_all_of(pipe.crown, crown.start, crown.end)
     }
   }
 }
