@@ -142,7 +142,7 @@ fn App.make(edit self, change: Edit) {
     }
   }
 
-  @document.change_to(plan) catch _ {}  // A tangle is refused, and leaves the plan as it was.
+  @document.change_to(plan) catch _ {}  // A refusal leaves the plan as it was.
 }
 
 test "after any edits, a mark on a pipe either counts or is a problem" (edits: List<Edit>) {

@@ -76,7 +76,7 @@ fn App.finish_pipe(edit self, from: Size) {
 
   var plan = copy @plan()
   editing.connect(edit plan, from, to)
-  @document.change_to(plan) catch tangle { return @say(tangle.message()) }
+  @document.change_to(plan) catch error { return @say(error.message()) }
   @pick(:structure(to))
   @continue_pipe_from(to)
 }
@@ -96,7 +96,7 @@ pub fn App.remove_item(edit self) {
   var plan = copy @plan()
   @say("Removed {editing.description(plan, item)}. Press u to bring it back.")
   editing.remove(edit plan, item)
-  @document.change_to(plan) catch _ { panic("a removal can't tangle the drain") }
+  @document.change_to(plan) catch _ { panic("a removal leaves no pipe or set size behind") }
   @pick(none)
 }
 
@@ -110,7 +110,7 @@ pub fn App.remove_size(edit self) {
   }
 
   @row = min(@row, plan.sizes.rows.size - 1)
-  @document.change_to(plan) catch _ { panic("a size can't tangle the drain") }
+  @document.change_to(plan) catch _ { panic("no pipe is set to the size that was removed") }
 }
 
 // Closes the form if its answers will do. Otherwise it may return the question to go back to.

@@ -1,4 +1,4 @@
-// Changes to a plan. One that tangles the drain is refused later, when the drain is worked out.
+// Changes to a plan. One that makes a PlanError is refused later, when the drain is worked out.
 import ./geometry { Point, Segment }
 import ./network { Kind, Name, Network, Structure }
 import ./plan { Main, Plan, Spot, Street, place_of_spot }

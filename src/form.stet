@@ -2,11 +2,12 @@
 import ./document { Document }
 import ./editing { Item, SizeInUse }
 import ./geometry { Coordinate, Point, Segment }
-import ./network { Kind, Structure, Tangle }
+import ./network { Kind, Structure }
 import ./plan { Main, Plan, Spot, Street }
 import ./size_table { PipeSize, TableError }
 import ./units { Diameter, Flow, Gap, Level, LitresPerSecond, Metres, Percent, Slope }
 import ./wording { or_none, yes_or_no }
+import ./plan_error { PlanError }
 
 const a_level = "a level from -10000 to 10000, with up to 3 decimals"
 const a_gap = "from 0 to 100 m, with up to 3 decimals"
@@ -155,7 +156,7 @@ pub fn Form.apply_to(self, edit document: Document) {
       BadAnswer(bad) => Refusal { message: bad.message(), question: bad.field.question }
       TableError(error) => Refusal { message: error.message }
       SizeInUse(error) => Refusal { message: error.message }
-      Tangle(tangle) => Refusal { message: tangle.message() }
+      PlanError(error) => Refusal { message: error.message() }
     }
   }
 }

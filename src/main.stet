@@ -10,11 +10,11 @@ import terminal
 import extra/term_ui as ui
 import ./app { App }
 import ./drain { Drain }
-import ./network { Tangle }
 import ./plan_file { PlanFile }
 import ./schedule
 import ./screen/view
 import ./size_table { TableError }
+import ./plan_error { PlanError }
 
 // Lays out a storm drain on the street plan in the file PLAN, which needn't exist yet. Each change
 // is saved as it's made.
@@ -41,7 +41,7 @@ fn open(path: Path) -> (PlanFile, Drain) {
       io.Error(error) => "{error}"
       json.Error(error) => "{error}"
       TableError(error) => "{system.unquoted_line(error.message)}"
-      Tangle(tangle) => "{system.unquoted_line(tangle.message())}"
+      PlanError(error) => "{system.unquoted_line(error.message())}"
     }
 
     fail Failure { message: "can't open the plan: {reason}" }

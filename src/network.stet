@@ -1,6 +1,7 @@
 // The inlets, manholes and outlets, the pipes between them, and the water that each pipe carries.
 import ./geometry { Point }
 import ./units { Diameter, Flow, Level, LitresPerSecond }
+import ./plan_error { PlanError }
 
 pub type Name = Text where not it.is_blank(), "can't be blank"
 
@@ -26,28 +27,6 @@ pub data Structure {
 }
 
 pub fn Structure.is_dead_end(self) -> Bool { @drains_to is none and @kind is not :outlet(_) }
-
-pub type Tangle =
-  | repeated_name(Text)
-  | same_place(Text, Text)
-  | unknown_name(Text)
-  | leaves_outlet(Text)
-  | circle(Text)
-  | unknown_size(Text, Diameter)
-  | size_without_pipe(Text)
-
-pub fn Tangle.message(self) -> Text {
-  match self {
-    :repeated_name(name) => "Two structures can't both be called {name}."
-    :same_place(first, second) => "{first} and {second} can't stand in the same place."
-    :unknown_name(name) => "A pipe leads to {name}, which isn't on the plan."
-    :leaves_outlet(name) => "No pipe can leave the outlet {name}."
-    :circle(name) => "The water from {name} would run in a circle."
-    :unknown_size(name, size) =>
-      "The pipe from {name} is set to {size} mm, which isn't in the table."
-    :size_without_pipe(name) => "A pipe size is set at {name}, which no pipe leaves."
-  }
-}
 
 // The structures are in the order of the flow, and `next` has the position that each drains to.
 pub type Network { pub readonly structures: List<Structure>, pub readonly next: List<Size?> }
@@ -90,7 +69,10 @@ pub fn Network.of(drawn: [Structure]) -> Network {
 fn check_places(structures: [Structure]) {
   var occupants = Map<Point, Text>()
   for structure in structures {
-    if occupants.get(structure.at) is some(other) { fail Tangle.same_place(other, structure.name) }
+    if occupants.get(structure.at) is some(other) {
+      fail PlanError.same_place(other, structure.name)
+    }
+
     occupants[structure.at] = structure.name
   }
 }
@@ -102,7 +84,7 @@ fn links(structures: [Structure]) -> List<Size?> {
   for position, structure in structures {
     invariant every name, found in positions { found < position and structures[found].name == name }
 
-    if positions.has(structure.name) { fail Tangle.repeated_name(structure.name) }
+    if positions.has(structure.name) { fail PlanError.repeated_name(structure.name) }
     positions[structure.name] = position
   }
 
@@ -111,11 +93,12 @@ fn links(structures: [Structure]) -> List<Size?> {
     invariant next.size == position
 
     if structure.drains_to is some(name) {
-      if structure.kind is :outlet(_) { fail Tangle.leaves_outlet(structure.name) }
-      below = positions.get(name) else fail Tangle.unknown_name(name)
+      if structure.kind is :outlet(_) { fail PlanError.leaves_outlet(structure.name) }
+      below = positions.get(name) else fail PlanError.unknown_name(name)
       next.push(below)
     } else {
-      if structure.pipe_size is not none { fail Tangle.size_without_pipe(structure.name) }
+      if structure.pipe_size is not none { fail PlanError.size_without_pipe(structure.name) }
+
       next.push(none)
     }
   }
@@ -129,7 +112,7 @@ fn count_pipes_below(structures: [Structure]) -> Map<Text, Int> {
   for start, structure in structures {
     var position = start, count = 0
     while next[position] is some(below) {
-      if count == structures.size { fail Tangle.circle(structure.name) }
+      if count == structures.size { fail PlanError.circle(structure.name) }
       position = below
       count += 1
     }

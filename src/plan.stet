@@ -1,9 +1,10 @@
 // All that the engineer has drawn and entered. Nothing here is worked out.
 import json { Json }
 import ./geometry { Point, Segment, Stretch }
-import ./network { Kind, Name, Structure, Tangle }
+import ./network { Kind, Name, Structure }
 import ./size_table { SizeTable }
 import ./units { Diameter, Gap, Level }
+import ./plan_error { PlanError }
 
 // A spot level counts for each pipe that comes within this many metres of it.
 pub const spot_reach = 3
@@ -64,7 +65,7 @@ pub fn Plan.new() -> Plan {
 pub fn Plan.check_set_sizes(self) {
   for structure in @structures {
     if structure.pipe_size is some(diameter) and @sizes.with_diameter(diameter) is none {
-      fail Tangle.unknown_size(structure.name, diameter)
+      fail PlanError.unknown_size(structure.name, diameter)
     }
   }
 }
