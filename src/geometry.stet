@@ -2,6 +2,8 @@
 // millimetres.
 part widths, proofs/geometry, proofs/widths
 
+import ./roots { root_up }
+
 pub const max_coordinate = 100_000
 
 pub type Coordinate = Int where -max_coordinate <= it <= max_coordinate

@@ -6,6 +6,7 @@ import ./geometry { Segment }
 import ./grade { Floor, Grade, Limit, Span, keeps_to, passes_over, scaled_level }
 import ./network { Structure }
 import ./plan { Crossing, PassedSpot, Plan }
+import ./roots { root_down }
 import ./size_table { PipeSize }
 import ./units { Diameter, Level, LitresPerSecond, Percent }
 

@@ -16,24 +16,7 @@ pub fn Pipe.capacity(self) -> LitresPerSecond {
   if not @uses_fall { return @size.capacity }
   listed = i128(@size.capacity.units)
   square = listed * listed * (@crown.fall() * whole_slope) / (@size.min_slope.units * @length)
-  LitresPerSecond.units(square_root(square))
-}
-
-// This rounds down. The square of a capacity can be too large for an Int.
-fn square_root(square: i128) -> Int {
-  require 0 <= square < i128(Int.max_value()) * Int.max_value()
-  claim result >= 0 and result * result <= square < (result + 1) * (result + 1)
-
-  var low = 0, high = Int.max_value()
-  while high - low > 1 {
-    // The root is at least `low`, and below `high`.
-    invariant 0 <= low < high and low * low <= square < high * high
-
-    middle = low + (high - low) / 2
-    if i128(middle) * middle <= square { low = middle } else { high = middle }
-  }
-
-  low
+  LitresPerSecond.units(root_down(square))
 }
 
 // Of the depths that keep the rules and start no higher than `incoming`, it has the shallowest.

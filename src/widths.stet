@@ -151,13 +151,3 @@ fn Segment.where_between(self, start: Int, end: Int, low: Int, high: Int) -> Str
 
   found
 }
-
-// The square root, rounded up, of a number that may be too large for `isqrt`.
-fn root_up(squared: i128) -> Size {
-  require squared >= 0
-  claim square(result) >= squared
-
-  var root = F64(squared).sqrt().to_int() else panic("the root fits in an Int")
-  while i128(root) * root < squared { root += 1 }
-  root
-}
