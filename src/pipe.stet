@@ -218,16 +218,11 @@ pub fn Pipe.lay(
   length = route.length()
   spots = plan.spots_along(route, to.kind)
   crossings = plan.crossings(route)
-  span = span_between(plan, from, to, spots, crossings, size, incoming)
-
-  // This list is in step with the span's limits.
-  holds = [low_spot(from.name, 0, from.ground), low_spot(to.name, length, to.ground)]
-    + spots.map(passed => passed_spot(passed))
-    + crossings.map(crossing => crossed_main(crossing))
-
+  checkpoints = checkpoints_between(from, to, spots, crossings)
+  span = span_between(plan, from, to, checkpoints, size, incoming)
   crown = span.highest_grade()
   holding = span.holding_down(crown)
-  hold = holding.map(index => holds[index])
+  hold = holding.map(index => checkpoints[index].hold())
   pipe = Pipe { from, to, size, length, crown, spots, crossings, hold }
 
   // The span allows just the depths that the engineer's rules do.
@@ -248,12 +243,44 @@ pub fn Pipe.lay(
   pipe
 }
 
-fn span_between(
-  plan: Plan,
+// A place on a pipe's route where something limits its depth.
+type Checkpoint = ground(name: Str, along: Size, level: Level) | main(read Crossing)
+
+fn checkpoints_between(
   from: Structure,
   to: Structure,
   spots: [PassedSpot],
   crossings: [Crossing],
+) -> List<Checkpoint> {
+  [
+    Checkpoint.ground(from.name, 0, from.ground),
+    Checkpoint.ground(to.name, from.at.distance_to(to.at), to.ground),
+  ]
+    + spots.map(
+      passed => Checkpoint.ground(passed.spot.name, passed.along.from, passed.spot.ground)
+    )
+    + crossings.map(crossing => Checkpoint.main(crossing))
+}
+
+fn Checkpoint.limit(self, plan: Plan, size: PipeSize) -> Limit {
+  match self {
+    :ground(_, along, level) => under_ground(plan, along, level)
+    :main(crossing) => past_main(plan, crossing, size)
+  }
+}
+
+fn Checkpoint.hold(self) -> Hold {
+  match self {
+    :ground(name, along, level) => low_spot(name, along, level)
+    :main(crossing) => crossed_main(crossing)
+  }
+}
+
+fn span_between(
+  plan: Plan,
+  from: Structure,
+  to: Structure,
+  checkpoints: [Checkpoint],
   size: PipeSize,
   incoming: Int?,
 ) -> Span {
@@ -264,9 +291,7 @@ fn span_between(
     min_fall: min_fall(size, length),
     max_fall: max_fall(size, length),
     top: min(highest, incoming else highest),
-    limits: [under_ground(plan, 0, from.ground), under_ground(plan, length, to.ground)]
-      + spots.map(passed => under_ground(plan, passed.along.from, passed.spot.ground))
-      + crossings.map(crossing => past_main(plan, crossing, size)),
+    limits: checkpoints.map(checkpoint => checkpoint.limit(plan, size)),
   }
 }
 

@@ -91,7 +91,8 @@ fn Pipe.laid_shallow(self, plan: Plan, size: PipeSize, incoming: Int?) -> Pipe {
   claim result == Pipe { ..self, size, crown: result.crown, hold: none, uses_fall: true }
   claim result.falls_enough() and result.digs_least(plan, incoming)
 
-  span = span_between(plan, @from, @to, @spots, @crossings, size, incoming)
+  checkpoints = checkpoints_between(@from, @to, @spots, @crossings)
+  span = span_between(plan, @from, @to, checkpoints, size, incoming)
   pipe = Pipe { ..self, size, crown: span.shallowest_grade(), hold: none, uses_fall: true }
 
   // The span allows just the depths that the engineer's rules do.
