@@ -1,24 +1,14 @@
 import ./geometry { Segment }
 import ./plan { Plan }
+import ./reading { verdict, works_with }
 import ./size_table { PipeSize }
 import ./sketch {
-  fork, hill, inlet, main_at, main_between, manhole, outlet, point, sample_table, spot_at, straight,
-  trunk,
+  fork, hill, inlet, main_at, main_between, manhole, one_pipe, outlet, point, spot_at, straight,
+  table_of, trunk,
 }
-import ./units { Level }
 
 fn found(plan: Plan) -> List<(Text, Point)> {
   find(Drain.of(plan)).map(problem => (problem.message, problem.at))
-}
-
-fn verdict(plan: Plan) -> List<Text> {
-  drain = Drain.of(plan)
-  problems = find(drain)
-  if problems.is_empty() { [all_clear(drain)] } else { problems.map(problem => problem.message) }
-}
-
-fn works_with(spare: Str) -> List<Text> {
-  ["The drain works, and arrives with {spare} m to spare."]
 }
 
 test "a drain may arrive exactly at its outlet, but not a millimetre below" {
@@ -77,7 +67,7 @@ test "each pipe that arrives too low has its own culprit, placed on its route" {
 
 test "a flow that's too large for the table is reported" {
   var plan = fork()
-  while plan.sizes.rows.size > 2 { plan.sizes.remove(2) }
+  plan.sizes = table_of(plan.sizes.rows.first_items(2))
   expect found(plan) == [("No size in the table carries the 120.0 L/s in M1-O1.", point(100))]
 }
 
@@ -92,7 +82,7 @@ test "a shaft may be as deep as the limit, and an outlet may be deeper" {
 
 test "deep shafts come just after overloads, in the schedule's order, and a dead end counts" {
   var plan = Plan { ..fork(), max_depth: 1.3, mains: [main_at("W1", 0, 99.6)] }
-  while plan.sizes.rows.size > 1 { plan.sizes.remove(1) }
+  plan.sizes = table_of(plan.sizes.rows.first_items(1))
   plan.structures[1].drains_to = none
   plan.structures[2].ground = 100.1
   plan.structures.push(manhole("M2", point(0, 50), 100, none))
@@ -184,16 +174,6 @@ test "a main that meets a pipe is judged there alone, but only for 3 m" {
   expect verdict(plan) == ["Main W1 is too close to pipe I1-O1."]
 }
 
-// One pipe of 300 mm, to an outlet with this ground and invert.
-fn single(ground: Level, invert: Level, main: Main) -> Plan {
-  Plan {
-    ..Plan.new(),
-    sizes: sample_table(),
-    structures: [inlet("I1", point(0), 100, 50, "O1"), outlet("O1", point(100), ground, invert)],
-    mains: [main],
-  }
-}
-
 test "a pipe can't run into a main that it crosses at a sharp angle" {
   (from, to, top, is_clear) = each(
     (point(10, -1), point(90, 1), 95_900, false),
@@ -202,14 +182,16 @@ test "a pipe can't run into a main that it crosses at a sharp angle" {
     (point(50, -9), point(50, 9), 95_900, true),
     (point(10, -1), point(90, 1), 94_000, true),
   )
-  plan = single(95, 90, main_between(from, to, metres(top), 300))
+  main = main_between(from, to, metres(top), 300)
+  plan = Plan { ..one_pipe(50, ground: 95, invert: 90), mains: [main] }
   expect verdict(plan)
     == if is_clear { works_with("3.700") } else { ["Main W1 is too close to pipe I1-O1."] }
   expect Drain.of(plan).pipe_from(0).crown == Grade { start: 99_000, end: 94_000 }
 }
 
 test "a main can't be above all the ground that's given for a pipe that it crosses" {
-  var plan = single(100, 98, main_between(point(50, -3), point(50, 3), 100, 200))
+  main = main_between(point(50, -3), point(50, 3), 100, 200)
+  var plan = Plan { ..one_pipe(50, ground: 100, invert: 98), mains: [main] }
   crown = Drain.of(plan).pipe_from(0).crown
   expect verdict(plan) == works_with("0.260")
   plan.mains[0].top = each(985, 100.001)

@@ -1,3 +1,5 @@
+import ./sketch { table_of }
+
 test "a size is used right up to its capacity" {
   sizes = SizeTable.standard()
   expect sizes.size_for(0).diameter == 300
@@ -17,8 +19,7 @@ test "a new size goes in order, and a diameter can't be listed twice" {
 }
 
 test "the last size can't be removed" {
-  var sizes = SizeTable.standard()
-  while sizes.rows.size > 1 { sizes.remove(0) }
+  var sizes = table_of(SizeTable.standard().rows.last_items(1))
   expect sizes.remove(0) fails :last_size
 }
 

@@ -52,12 +52,33 @@ pub fn straight() -> Plan {
   }
 }
 
-// One pipe of 1200 mm, whose crown falls from 99 m to 98.93 m. It arrives 0.73 m above its outlet.
-pub fn trunk() -> Plan {
+// One pipe, from I1, whose ground is at 100 m, to O1, which has this ground and invert.
+pub fn one_pipe(
+  inflow: Flow,
+  ground: Level,
+  invert: Level,
+  end: Point = point(100),
+  sizes: SizeTable = sample_table(),
+) -> Plan {
   Plan {
     ..Plan.new(),
-    structures: [inlet("I1", point(0), 100, 1000, "O1"), outlet("O1", point(100), 100, 97)],
+    sizes,
+    structures: [inlet("I1", point(0), 100, inflow, "O1"), outlet("O1", end, ground, invert)],
   }
+}
+
+// One pipe of 1200 mm, whose crown falls from 99 m to 98.93 m. It arrives 0.73 m above its outlet.
+pub fn trunk() -> Plan {
+  one_pipe(1000, ground: 100, invert: 97, sizes: SizeTable.standard())
+}
+
+// A table of just these sizes.
+pub fn table_of(rows: [PipeSize]) -> SizeTable {
+  var sizes = SizeTable.standard()
+  for _ in 1..sizes.rows.size { sizes.remove(1) }
+  sizes.change(0, rows[0])
+  for row in rows[1..] { sizes.add(row) }
+  sizes
 }
 
 // The sample table, with a greatest slope for 300 mm at most.
@@ -84,13 +105,7 @@ pub fn hill(inflow: Flow = 50, max_slope: Slope? = none) -> Plan {
 }
 
 // One pipe, under a street that falls at 2%.
-pub fn incline(inflow: Flow = 120) -> Plan {
-  Plan {
-    ..Plan.new(),
-    sizes: sample_table(),
-    structures: [inlet("I1", point(0), 100, inflow, "O1"), outlet("O1", point(100), 98, 96)],
-  }
-}
+pub fn incline(inflow: Flow = 120) -> Plan { one_pipe(inflow, ground: 98, invert: 96) }
 
 // Two pipes under a level street. On auto, the drain arrives 0.22 m below its outlet.
 pub fn flat() -> Plan {

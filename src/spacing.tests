@@ -6,8 +6,8 @@ import ./network { Structure }
 import ./pipe { Pipe }
 import ./plan { Main, Plan }
 import ./problems
-import ./size_table { PipeSize }
-import ./sketch { inlet, main_between, outlet, point }
+import ./size_table { PipeSize, SizeTable }
+import ./sketch { inlet, main_between, one_pipe, outlet, point }
 import ./units { LitresPerSecond, metres }
 
 // The structures are I1, which drains through I2 to O1, and I3, which drains to O1 or O2.
@@ -189,11 +189,7 @@ test "a main at any angle is reported if it's too close, over 3 m from the meeti
   fall = Int(street.fall % 9000)
   top = 99_300 - fall / 2 - street.main_depth % 1500
   drain = Drain.of(Plan {
-    ..Plan.new(),
-    structures: [
-      inlet("I1", point(0), 100, 50, "O1"),
-      outlet("O1", end, metres(100_000 - fall), 70),
-    ],
+    ..one_pipe(50, metres(100_000 - fall), invert: 70, end: end, sizes: SizeTable.standard()),
     mains: [main_between(ends[0], ends[1], metres(top), each(300, 901))],
     clearance: metres(street.clearance % 3000),
   })

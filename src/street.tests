@@ -2,18 +2,14 @@
 import ./drain { Drain }
 import ./plan { Plan }
 import ./problems
+import ./reading { pipes, verdict, works_with }
 import ./schedule
 import ./size_table { PipeSize }
 import ./sketch {
-  flat, fork, hill, incline, inlet, main_at, manhole, outlet, point, sample_table, with_size,
+  flat, fork, hill, incline, inlet, main_at, manhole, one_pipe, outlet, point, sample_table,
+  table_of, with_size,
 }
 import ./units { Flow, Level, LitresPerSecond }
-
-// Each pipe's name, size, start and end inverts, and capacity.
-fn pipes(plan: Plan) -> List<Text> {
-  schedule.pipes(Drain.of(plan)).rows
-    .map(row => "{row[0]}-{row[1]} {row[3]} {row[6]} {row[7]} {row[10]}")
-}
 
 fn column(plan: Plan, heading: Str) -> List<Text> {
   section = schedule.structures(Drain.of(plan))
@@ -21,17 +17,6 @@ fn column(plan: Plan, heading: Str) -> List<Text> {
   section.rows.map(row => row[index])
 }
 
-fn verdict(plan: Plan) -> Text {
-  drain = Drain.of(plan)
-  found = problems.find(drain)
-  if found.is_empty() {
-    problems.all_clear(drain)
-  } else {
-    found.map(each => each.message).join(" ")
-  }
-}
-
-fn works_with(spare: Str) -> Text { "The drain works, and arrives with {spare} m to spare." }
 fn with_fall(plan: Plan) -> Plan { Plan { ..plan, uses_fall: true } }
 
 // It falls at 2%, is level, and falls again.
@@ -101,7 +86,7 @@ test "a branch that would arrive too low is laid to save height, and no other is
   expect pipes(two_hills(91.114)) == saving and verdict(two_hills(91.114)) == works_with("0.424")
   expect pipes(two_hills(91.6)) == saving
   expect verdict(two_hills(91.6))
-    == "Arrives 0.062 m below outlet O1 because of the crossing of main W1."
+    == ["Arrives 0.062 m below outlet O1 because of the crossing of main W1."]
 }
 
 test "a greatest slope starts a pipe deeper, and limits its capacity" {
@@ -113,11 +98,7 @@ test "a greatest slope starts a pipe deeper, and limits its capacity" {
 }
 
 fn flood(inflow: Flow, invert: Level = 97) -> Plan {
-  Plan {
-    ..Plan.new(),
-    sizes: sample_table(),
-    structures: [inlet("I1", point(0), 100, inflow, "O1"), outlet("O1", point(100), 99.8, invert)],
-  }
+  one_pipe(inflow, ground: 99.8, invert: invert)
 }
 
 fn overload(flow: LitresPerSecond) -> Text {
@@ -125,16 +106,16 @@ fn overload(flow: LitresPerSecond) -> Text {
 }
 
 test "the fall can carry more than the table does, but a pipe isn't steepened for it" {
-  expect verdict(flood(1500)) == overload(1500)
+  expect verdict(flood(1500)) == [overload(1500)]
   expect pipes(with_fall(flood(each(1500, 1800)))) == ["I1-O1 1200 97.800 97.600 1742.7"]
   expect verdict(with_fall(flood(1500))) == works_with("0.600")
-  expect verdict(with_fall(flood(1800))) == overload(1800)
+  expect verdict(with_fall(flood(1800))) == [overload(1800)]
 }
 
 test "a pipe that's laid to save height loses the credit for its slope" {
   plan = flood(1500, invert: 97.601)
   expect pipes(with_fall(plan)) == pipes(plan) and verdict(with_fall(plan)) == verdict(plan)
-  expect verdict(plan).ends_with(overload(1500))
+  expect verdict(plan).last() == overload(1500)
 }
 
 test "clashes are checked at the depths that the fall gives" {
@@ -144,14 +125,14 @@ test "clashes are checked at the depths that the fall gives" {
     outlet("O2", point(20, 10), 98.3, 90),
   ])
   expect verdict(plan) == works_with("1.538")
-  expect verdict(with_fall(plan)) == "Pipes I1-M1 and I2-O2 run into each other."
+  expect verdict(with_fall(plan)) == ["Pipes I1-M1 and I2-O2 run into each other."]
 }
 
 test "larger pipes that are set by hand lie flatter, and bring a flat street in high enough" {
-  expect verdict(flat()) == "Arrives 0.220 m below outlet O1 because of the low spot at I1."
+  expect verdict(flat()) == ["Arrives 0.220 m below outlet O1 because of the low spot at I1."]
   lower = with_size(flat(), "M1", 450)
   expect pipes(lower) == ["I1-M1 300 98.700 98.040 64.0", "M1-O1 450 97.890 97.500 145.0"]
-  expect verdict(lower) == "Arrives 0.100 m below outlet O1 because of the low spot at I1."
+  expect verdict(lower) == ["Arrives 0.100 m below outlet O1 because of the low spot at I1."]
   both = with_size(lower, "I1", 450)
   expect pipes(both) == ["I1-M1 450 98.550 98.160 145.0", "M1-O1 450 98.160 97.770 145.0"]
   expect verdict(both) == works_with("0.170")
@@ -173,14 +154,14 @@ test "a size that's set is kept even if it doesn't carry the flow as it's laid" 
   plan = with_size(incline(), "I1", 300)
   expect pipes(plan) == ["I1-O1 300 98.700 96.700 64.0"]
   too_small = "I1-O1 is set to 300 mm, which doesn't carry its 120.0 L/s."
-  expect verdict(plan) == too_small
+  expect verdict(plan) == [too_small]
   expect schedule.to_csv(Drain.of(plan)).starts_with("\u{feff}DO NOT BUILD,\"{too_small}\"")
 
   expect pipes(with_fall(plan)) == ["I1-O1 300 98.700 96.700 136.4"]
   expect verdict(with_fall(plan)) == works_with("0.700")
   flooded = with_fall(with_size(incline(136.5), "I1", 300))
   expect pipes(flooded) == pipes(with_fall(plan))
-  expect verdict(flooded) == "I1-O1 is set to 300 mm, which doesn't carry its 136.5 L/s."
+  expect verdict(flooded) == ["I1-O1 is set to 300 mm, which doesn't carry its 136.5 L/s."]
 }
 
 test "the size that's set decides whether a pipe fits over a main" {
@@ -205,22 +186,22 @@ test "a pipe that's set smaller than its feeder is sized as on auto, and that's 
   plan = with_size(auto, "M2", 375)
   expect pipes(plan) == pipes(auto)
   expect verdict(plan)
-    == "M2-O1 is set to 375 mm, but a larger pipe feeds it, so it's laid at 450 mm."
+    == ["M2-O1 is set to 375 mm, but a larger pipe feeds it, so it's laid at 450 mm."]
   expect problems.find(Drain.of(plan))[0].at == point(200)
   expect verdict(with_size(auto, "M2", 450)) == verdict(auto)
 }
 
 test "a feeder that grows to save height can overrule a size" {
   var plan = with_size(with_fall(hill(90)), "M1", 300)
-  expect verdict(plan) == "M1-O1 is set to 300 mm, which doesn't carry its 90.0 L/s."
+  expect verdict(plan) == ["M1-O1 is set to 300 mm, which doesn't carry its 90.0 L/s."]
   plan.structures[2].kind = :outlet(91.9)
   expect verdict(plan)
-    == "M1-O1 is set to 300 mm, but a larger pipe feeds it, so it's laid at 375 mm."
+    == ["M1-O1 is set to 300 mm, but a larger pipe feeds it, so it's laid at 375 mm."]
 }
 
 test "overruled sizes come before overloads, which keep the schedule's order" {
   plan = with_size(with_size(terrace(1500), "I1", 300), "M2", 900)
-  expect problems.find(Drain.of(plan)).map(problem => problem.message) == [
+  expect verdict(plan) == [
     "Arrives 0.200 m below outlet O1 because of the low spot at O1.",
     "M2-O1 is set to 900 mm, but a larger pipe feeds it, so it's laid at 1200 mm.",
     "I1-M1 is set to 300 mm, which doesn't carry its 1500.0 L/s.",
@@ -231,17 +212,18 @@ test "overruled sizes come before overloads, which keep the schedule's order" {
 
 test "an overload says if a feeder rules out a size that would carry it" {
   var plan = with_size(flat(), "I1", 450)
-  while plan.sizes.rows.size > 1 { plan.sizes.remove(1) }
-  plan.sizes.change(0, PipeSize { diameter: 300, capacity: 100, min_slope: 1 })
-  plan.sizes.add(PipeSize { diameter: 450, capacity: 40, min_slope: 0.02 })
-  expect problems.find(Drain.of(plan)).map(problem => problem.message) == [
+  plan.sizes = table_of([
+    PipeSize { diameter: 300, capacity: 100, min_slope: 1 },
+    PipeSize { diameter: 450, capacity: 40, min_slope: 0.02 },
+  ])
+  expect verdict(plan) == [
     "I1-M1 is set to 450 mm, which doesn't carry its 50.0 L/s.",
     "No size of 450 mm or more carries the 50.0 L/s in M1-O1.",
   ]
 
   plan = flat()
   plan.structures[0].kind = :inlet(2000)
-  expect verdict(plan).ends_with("No size in the table carries the 2000.0 L/s in M1-O1.")
+  expect verdict(plan).last() == "No size in the table carries the 2000.0 L/s in M1-O1."
 }
 
 test "whatever the table, an overload says truly which sizes don't carry it" (
@@ -250,7 +232,7 @@ test "whatever the table, an overload says truly which sizes don't carry it" (
   uses_fall: Bool,
 ) {
   var plan = Plan { ..fork(), uses_fall }
-  while plan.sizes.rows.size > capacities.size { plan.sizes.remove(0) }
+  plan.sizes = table_of(plan.sizes.rows.last_items(capacities.size))
   for row, capacity in capacities {
     listed = LitresPerSecond.units(1197 + Int(capacity % 5))
     plan.sizes.change(row, PipeSize { ..plan.sizes.rows[row], capacity: listed })
@@ -260,8 +242,7 @@ test "whatever the table, an overload says truly which sizes don't carry it" (
   largest = max(feeders[0], feeders[1])
   said = verdict(with_size(with_size(plan, "I1", feeders[0]), "I2", feeders[1]))
   carrying = plan.sizes.rows.filter(size => size.capacity >= 120)
-  expect said.contains("No size in the table carries the 120.0 L/s in M1-O1.")
-    == carrying.is_empty()
-  expect said.contains("No size of {largest} mm or more carries the 120.0 L/s in M1-O1.")
+  expect said.has("No size in the table carries the 120.0 L/s in M1-O1.") == carrying.is_empty()
+  expect said.has("No size of {largest} mm or more carries the 120.0 L/s in M1-O1.")
     == (carrying.last() is some(size) and size.diameter < largest)
 }

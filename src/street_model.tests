@@ -5,7 +5,7 @@ import ./network { Structure }
 import ./plan { Plan, Spot }
 import ./problems
 import ./size_table { PipeSize }
-import ./sketch { inlet, main_at, main_between, outlet, point }
+import ./sketch { inlet, main_at, main_between, outlet, point, table_of }
 import ./units { Diameter, Flow, Gap, Level, LitresPerSecond, Percent, metres }
 
 // Levels are in steps of 10 mm, and a spot level's place is in 255ths of the pipe.
@@ -21,7 +21,7 @@ fn Hillside.plan(self) -> Plan {
     max_depth: @max_depth.map(depth => metres(1300 + 10 * Int(depth))),
   }
 
-  while plan.sizes.rows.size > 4 { plan.sizes.remove(4) }
+  plan.sizes = table_of(plan.sizes.rows.first_items(4))
   for row, extra in @extra_slopes {
     size = plan.sizes.rows[row]
     max_slope = extra.map(hundredths => size.min_slope + Percent.units(10 * Int(hundredths)))

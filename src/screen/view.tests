@@ -3,9 +3,10 @@ import /src/focus { Focus }
 import /src/geometry { Point, Segment }
 import /src/plan { Main, Plan, Spot, Street }
 import /src/schedule
+import /src/size_table { SizeTable }
 import /src/sketch {
-  flat, fork, hill, incline, inlet, main_at, main_between, manhole, outlet, point, straight,
-  with_size, zoomed,
+  flat, fork, hill, incline, inlet, main_at, main_between, manhole, one_pipe, outlet, point,
+  straight, with_size, zoomed,
 }
 import /src/units { metres }
 import /src/viewport { Viewport }
@@ -348,10 +349,7 @@ test "whatever is typed, undo gets back to the start" (choices: List<u8>) {
 
 // One pipe, which runs between the cursor's steps of 10 m.
 fn slanting() -> Plan {
-  Plan {
-    ..Plan.new(),
-    structures: [inlet("I1", point(0), 100, 50, "O1"), outlet("O1", point(160, 30), 100, 97.6)],
-  }
+  one_pipe(50, ground: 100, invert: 97.6, end: point(160, 30), sizes: SizeTable.standard())
 }
 
 test "a crossing still counts once a manhole has split its pipe" {
