@@ -1,5 +1,5 @@
-import ./geometry { Segment }
 import ./pipe { Obstacle }
+import ./random_drain { Branch, grown }
 import ./sketch { fork, inlet, main_at, outlet, point, spot_at }
 import ./units { metres }
 
@@ -10,9 +10,11 @@ fn Drain.summary(self, name: Str) -> (LitresPerSecond, Int, Int, Int) {
   (@flows[@at(name)], pipe.size.diameter, pipe.start_invert(), pipe.end_invert())
 }
 
-fn Drain.blamed(self) -> Obstacle {
-  @culprit(@deepest_feeder(@at("O1")) else panic("a pipe arrives")).hold.obstacle
+fn Drain.outlet_culprit(self) -> Culprit {
+  @culprit(@deepest_feeder(@at("O1")) else panic("a pipe arrives"))
 }
+
+fn Drain.blamed(self) -> Obstacle { @outlet_culprit().hold.obstacle }
 
 test "a fork matches the working by hand" {
   drain = Drain.of(fork())
@@ -42,37 +44,8 @@ test "a crossing isn't blamed if the drain has to go deeper still below it" {
   expect Drain.of(plan).blamed() == :low_spot("G1")
 }
 
-// Levels are in steps of 10 mm. A spot has its level, and its place in 255ths of the pipe.
-data Branch { ground: u8, inflow: u8, joins: u8, north: u8, main_top: u8?, spot: (u8, u8)? }
-
-fn drawn(branches: [Branch]) -> Plan {
-  var plan = Plan { ..Plan.new(), structures: [outlet("O1", point(0), 100, 97)] }
-  for index, branch in branches {
-    at = point(20 * index + 20, Int(branch.north % 10))
-    below = plan.structures[branch.joins % plan.structures.size]
-    ground = metres(99_000 + 10 * Int(branch.ground))
-    plan.structures.push(
-      inlet("I{index}", at, ground, LitresPerSecond.units(branch.inflow * 7), below.name)
-    )
-    if branch.main_top is some(top) {
-      plan.mains.push(main_at("W{index}", 20 * index + 7, metres(97_000 + 10 * Int(top))))
-    }
-
-    if branch.spot is some((level, along)) {
-      route = Segment { from: at, to: below.at }
-      plan.spots.push(Spot {
-        name: "G{index}",
-        at: route.point_at(route.length() * along / 255),
-        ground: metres(98_000 + 10 * Int(level)),
-      })
-    }
-  }
-
-  plan
-}
-
-// Where the drain arrives if the room under an obstacle is raised by so many millimetres.
-fn arrival_with(take plan: Plan, obstacle: Obstacle, raised_by: Int) -> Int {
+// The drain if the room under an obstacle is raised by so many millimetres.
+fn drain_with(take plan: Plan, obstacle: Obstacle, raised_by: Int) -> Drain {
   match obstacle {
     :low_spot(name) => {
       for edit structure in plan.structures {
@@ -88,15 +61,64 @@ fn arrival_with(take plan: Plan, obstacle: Obstacle, raised_by: Int) -> Int {
     }
   }
 
-  drain = Drain.of(plan)
+  Drain.of(plan)
+}
+
+fn arrival_with(plan: Plan, obstacle: Obstacle, raised_by: Int) -> Int {
+  drain = drain_with(plan, obstacle, raised_by)
   drain.lowest_invert(drain.at("O1")) else panic("a pipe arrives")
 }
 
+// Whether another pipe ends just as deep as this one, or as one that's below it.
+fn Drain.is_tied(self, position: Size) -> Bool {
+  below = @network.next[position] else return false
+  (pipe, is_end) = (@pipe_from(position), @pipes[below] is none)
+  @is_tied(below) or @feeders(below).any(above => {
+    other = @pipe_from(above)
+    above != position
+      and if is_end {
+        other.end_invert() == pipe.end_invert()
+      } else {
+        other.crown.end == pipe.crown.end
+      }
+  })
+}
+
 // It's moved both ways, because a tie with something else can hide either one.
-test "moving the culprit moves the drain at its outlet" (first: Branch, rest: List<Branch>) {
-  plan = drawn([first] + rest.first_items(12))
-  culprit = Drain.of(plan).blamed()
-  expect arrival_with(plan, culprit, -1) < arrival_with(plan, culprit, 1)
+fn moves_with_its_culprit(plan: Plan) -> Bool {
+  drain = Drain.of(plan)
+  (position, obstacle) = (drain.outlet_culprit().position, drain.blamed())
+  (low, high) = (arrival_with(plan, obstacle, -1), arrival_with(plan, obstacle, 1))
+  if low != high or not drain.is_tied(position) { return low < high }
+
+  // A tie hides both if the culprit's pipe can get a little lower there and still end as high.
+  (lowered, raised) = (drain_with(plan, obstacle, -1), drain_with(plan, obstacle, 1))
+  lowered.pipe_from(position).crown.end < raised.pipe_from(position).crown.end
+}
+
+test "moving the culprit moves the drain at its outlet, or in a tie its own pipe" (
+  first: Branch,
+  rest: List<Branch>,
+) {
+  expect moves_with_its_culprit(grown(:plain, 97, [first] + rest.first_items(12)))
+}
+
+test "of two branches that tie, the one that's blamed is held by its culprit" {
+  plain = Branch { ground: 0, inflow: 0, joins: 0, north: 0, main: none, spot: none }
+  plan = grown(:plain, 97, [
+    Branch { ..plain, north: 6 },
+    Branch { ..plain, north: 9 },
+    Branch { ..plain, north: 3, spot: some((107, 3)) },
+    plain,
+    Branch { ..plain, ground: 4, joins: 3, north: 9, main: some((0, 16)) },
+    Branch { ..plain, inflow: 92, joins: 1 },
+    plain,
+    plain,
+    Branch { ..plain, joins: 7 },
+  ])
+  expect Drain.of(plan).blamed() == :low_spot("G2")
+  expect arrival_with(plan, :low_spot("G2"), -1) == arrival_with(plan, :low_spot("G2"), 1)
+  expect moves_with_its_culprit(plan)
 }
 
 test "the main that a pipe dives under is blamed, and not the one that it clears" {

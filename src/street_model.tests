@@ -4,45 +4,22 @@ import ./geometry { Point, Segment }
 import ./network { Structure }
 import ./plan { Plan, Spot }
 import ./problems
+import ./random_drain { Branch, grown }
 import ./size_table { PipeSize }
-import ./sketch { inlet, main_at, main_between, outlet, point, table_of }
-import ./units { Diameter, Flow, Gap, Level, LitresPerSecond, Percent, metres }
-
-// Levels are in steps of 10 mm, and a spot level's place is in 255ths of the pipe.
-data Branch { ground: u8, inflow: u8, joins: u8, north: u8, main: (u8, u8)?, spot: (u8, u8)? }
+import ./sketch { inlet, main_between, outlet, table_of }
+import ./units { Diameter, Flow, Gap, Level, Percent, metres }
 
 // Each greatest slope is so many hundredths of a percent above the least.
 data Hillside { branches: List<Branch>, outlet: u8, extra_slopes: [u8?; 4], max_depth: u8? }
 
 fn Hillside.plan(self) -> Plan {
-  var plan = Plan {
-    ..Plan.new(),
-    structures: [outlet("O1", point(0), 100, metres(96_500 + 10 * Int(@outlet)))],
-    max_depth: @max_depth.map(depth => metres(1300 + 10 * Int(depth))),
-  }
-
+  var plan = grown(:hillside, metres(96_500 + 10 * Int(@outlet)), @branches.first_items(5))
+  plan.max_depth = @max_depth.map(depth => metres(1300 + 10 * Int(depth)))
   plan.sizes = table_of(plan.sizes.rows.first_items(4))
   for row, extra in @extra_slopes {
     size = plan.sizes.rows[row]
     max_slope = extra.map(hundredths => size.min_slope + Percent.units(10 * Int(hundredths)))
     plan.sizes.change(row, PipeSize { ..size, max_slope })
-  }
-
-  for index, branch in @branches.first_items(5) {
-    at = point(20 * index + 20, Int(branch.north % 10))
-    below = plan.structures[plan.structures.size - 1 - branch.joins % plan.structures.size]
-    ground = below.ground + metres(10 * Int(branch.ground % 200) - 300)
-    inflow = LitresPerSecond.units(Int(branch.inflow) * 7)
-    plan.structures.push(inlet("I{index}", at, ground, inflow, below.name))
-    if branch.main is some((east, depth)) {
-      plan.mains.push(main_at("W", at.east - east % 21, ground - metres(500 + 10 * Int(depth))))
-    }
-
-    if branch.spot is some((along, depth)) {
-      route = Segment { from: at, to: below.at }
-      place = route.point_at(route.length() * along / 255)
-      plan.spots.push(Spot { name: "G", at: place, ground: ground - metres(10 * Int(depth)) })
-    }
   }
 
   plan
