@@ -1,10 +1,9 @@
 import ./geometry { Segment }
-import ./plan { Plan }
 import ./reading { verdict, works_with }
 import ./size_table { PipeSize }
 import ./sketch {
-  fork, hill, inlet, main_at, main_between, manhole, one_pipe, outlet, point, spot_at, straight,
-  table_of, trunk,
+  flat, fork, hill, inlet, main_at, main_between, manhole, one_pipe, outlet, point, spot_at,
+  straight, table_of, terrace, trunk, with_size,
 }
 
 fn found(plan: Plan) -> List<(Text, Point)> {
@@ -69,6 +68,54 @@ test "a flow that's too large for the table is reported" {
   var plan = fork()
   plan.sizes = table_of(plan.sizes.rows.first_items(2))
   expect found(plan) == [("No size in the table carries the 120.0 L/s in M1-O1.", point(100))]
+}
+
+test "an overload says if a feeder rules out a size that would carry it" {
+  var plan = with_size(flat(), "I1", 450)
+  plan.sizes = table_of([
+    PipeSize { diameter: 300, capacity: 100, min_slope: 1 },
+    PipeSize { diameter: 450, capacity: 40, min_slope: 0.02 },
+  ])
+  expect verdict(plan) == [
+    "I1-M1 is set to 450 mm, which doesn't carry its 50.0 L/s.",
+    "No size of 450 mm or more carries the 50.0 L/s in M1-O1.",
+  ]
+
+  plan = flat()
+  plan.structures[0].kind = :inlet(2000)
+  expect verdict(plan).last() == "No size in the table carries the 2000.0 L/s in M1-O1."
+}
+
+test "whatever the table, an overload says truly which sizes don't carry it" (
+  capacities: [u8; 4],
+  set_rows: [u8; 2],
+  uses_fall: Bool,
+) {
+  var plan = Plan { ..fork(), uses_fall }
+  plan.sizes = table_of(plan.sizes.rows.last_items(capacities.size))
+  for row, capacity in capacities {
+    listed = LitresPerSecond.units(1197 + Int(capacity % 5))
+    plan.sizes.change(row, PipeSize { ..plan.sizes.rows[row], capacity: listed })
+  }
+
+  feeders = set_rows.map(row => plan.sizes.rows[row % capacities.size].diameter)
+  largest = max(feeders[0], feeders[1])
+  said = verdict(with_size(with_size(plan, "I1", feeders[0]), "I2", feeders[1]))
+  carrying = plan.sizes.rows.filter(size => size.capacity >= 120)
+  expect said.has("No size in the table carries the 120.0 L/s in M1-O1.") == carrying.is_empty()
+  expect said.has("No size of {largest} mm or more carries the 120.0 L/s in M1-O1.")
+    == (carrying.last() is some(size) and size.diameter < largest)
+}
+
+test "overruled sizes come before overloads, which keep the schedule's order" {
+  plan = with_size(with_size(terrace(1500), "I1", 300), "M2", 900)
+  expect verdict(plan) == [
+    "Arrives 0.200 m below outlet O1 because of the low spot at O1.",
+    "M2-O1 is set to 900 mm, but a larger pipe feeds it, so it's laid at 1200 mm.",
+    "I1-M1 is set to 300 mm, which doesn't carry its 1500.0 L/s.",
+    "No size in the table carries the 1500.0 L/s in M1-M2.",
+    "No size in the table carries the 1500.0 L/s in M2-O1.",
+  ]
 }
 
 test "a shaft may be as deep as the limit, and an outlet may be deeper" {

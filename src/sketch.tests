@@ -142,3 +142,23 @@ pub fn zoomed(take viewport: Viewport, steps: Int) -> Viewport {
 
   viewport
 }
+
+pub fn with_fall(plan: Plan) -> Plan { Plan { ..plan, uses_fall: true } }
+
+// It falls at 2%, is level, and falls again.
+pub fn terrace(inflow: Flow = 120) -> Plan {
+  Plan {
+    ..Plan.new(),
+    sizes: sample_table(),
+    structures: [
+      inlet("I1", point(0), 100, inflow, "M1"),
+      manhole("M1", point(100), 98, "M2"),
+      manhole("M2", point(200), 98, "O1"),
+      outlet("O1", point(300), 96, 94),
+    ],
+  }
+}
+
+pub fn hill_with_main(east: Int, top: Level) -> Plan {
+  Plan { ..hill(), mains: [main_at("W1", east, top)] }
+}
