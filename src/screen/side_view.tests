@@ -1,7 +1,6 @@
 import /src/document { Document }
-import /src/drain { Drain }
-import /src/plan { Plan }
-import /src/sketch { fork, inlet, main_at, manhole, outlet, point, sample_table, spot_at }
+import /src/plan { Plan, Street }
+import /src/sketch { flat, fork, inlet, main_at, manhole, outlet, point, sample_table, spot_at }
 import ./desk { Desk }
 
 fn drawn(plan: Plan, size: (Int, Int), has_figures: Bool = true) -> Text {
@@ -143,6 +142,56 @@ test "a long run is shown around the selected structure" {
   expect drawn(fork(), (30, 6), has_figures: false).contains("more ▸")
 }
 
+test "the side view follows the cursor from branch to branch" {
+  var desk = Desk.new(fork())
+  expect desk.press("").contains("Side view from I1 to O1")
+  screen = desk.press("HHkk")
+  expect screen.contains("Side view from I2 to O1") and screen.contains("Pipe to M1, 375 mm")
+}
+
+test "the large side view walks along the run" {
+  var desk = Desk.new(fork())
+  expect desk.press("2hhh").contains("0.440%") and desk.app.focus.selected == "I1"
+  _ = desk.press("l")
+  expect desk.app.focus.selected == "M1"
+}
+
+// The words after a title in one row of the large side view.
+fn figures(screen: Str, title: Str) -> Text {
+  row = screen.lines().filter_map(line => line.strip_prefix("│{title}")).first() else return ""
+  row.replace("│", " ").words().list().join(" ")
+}
+
+// A short pipe of 300 mm, and then a long one of 900 mm.
+fn short_and_long() -> Plan {
+  Plan {
+    ..flat(),
+    structures: [
+      inlet("I1", point(0), 100, 50, "I2"),
+      inlet("I2", point(20), 100, 400, "O1"),
+      outlet("O1", point(200), 100, 97),
+    ],
+  }
+}
+
+test "the large side view gives the selected figures first, and says that others don't fit" {
+  (keys, inverts, sizes, slopes) = each(
+    ("2l", "98.012 97.832", "900 mm", "0.100%"),
+    ("2", "98.700 97.832", "300 mm 900 mm", "0.440% 0.100%"),
+  )
+  var desk = Desk.new(short_and_long())
+  screen = desk.press(keys)
+  expect figures(screen, "Ground") == "100.000 100.000" and figures(screen, "Invert") == inverts
+  expect figures(screen, "Size") == sizes and figures(screen, "Slope") == slopes
+  expect screen.contains("Some figures don't fit")
+}
+
+test "it gives them even if long messages take some of its rows" {
+  plan = Plan { ..short_and_long(), mains: [main_at("Elm Street ".repeat(20), 100, 985)] }
+  var desk = Desk.new(plan)
+  expect figures(desk.press("2!"), "Size") == "900 mm"
+}
+
 test "the large side view shows the middle of a long run, and that there's more each way" {
   var plan = Plan { ..Plan.new(), sizes: sample_table() }
   for number in 1..=12 {
@@ -156,10 +205,4 @@ test "the large side view shows the middle of a long run, and that there's more 
   expect screen.contains("The drain works, and arrives with 1.644 m to spare.")
   expect figures(screen, "◂ more") == "I3 I4 I5 I6 I7 I8 I9 I10" and screen.contains("more ▸")
   expect figures(screen, "Invert") == "98.524 98.436 98.348 98.260 98.172 98.084 97.996 97.908"
-}
-
-// The words after a title in one row of the large side view.
-fn figures(screen: Str, title: Str) -> Text {
-  row = screen.lines().filter_map(line => line.strip_prefix("│{title}")).first() else return ""
-  row.replace("│", " ").words().list().join(" ")
 }

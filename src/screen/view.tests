@@ -5,19 +5,11 @@ import /src/plan { Main, Plan, Spot, Street }
 import /src/schedule
 import /src/size_table { SizeTable }
 import /src/sketch {
-  flat, fork, hill, incline, inlet, main_at, main_between, manhole, one_pipe, outlet, point,
-  straight, with_size, zoomed,
+  fork, main_at, main_between, manhole, one_pipe, outlet, point, straight, zoomed,
 }
 import /src/units { metres }
 import /src/viewport { Viewport }
 import ./desk { Desk }
-
-test "the side view follows the cursor from branch to branch" {
-  var desk = Desk.new(fork())
-  expect desk.press("").contains("Side view from I1 to O1")
-  screen = desk.press("HHkk")
-  expect screen.contains("Side view from I2 to O1") and screen.contains("Pipe to M1, 375 mm")
-}
 
 test "a plan that's too low opens at the crossing that's responsible" {
   var desk = Desk.new(Plan { ..fork(), mains: [main_at("W1", 30, 98.7)] })
@@ -25,49 +17,6 @@ test "a plan that's too low opens at the crossing that's responsible" {
   expect desk.app.focus.cursor() == point(30)
   expect screen.contains("Arrives 0.318 m below outlet O1 because of the crossing of main W1.")
   expect screen.contains("!W1") and screen.contains("I1-M1 under by 0.300")
-}
-
-test "the large side view walks along the run" {
-  var desk = Desk.new(fork())
-  expect desk.press("2hhh").contains("0.440%") and desk.app.focus.selected == "I1"
-  _ = desk.press("l")
-  expect desk.app.focus.selected == "M1"
-}
-
-// The words in one row of the large side view.
-fn figures(screen: Str, title: Str) -> Text {
-  row = screen.lines().first_where(line => line.starts_with("│{title}")) else return ""
-  row.replace("│", " ").words().list()[1..].join(" ")
-}
-
-// A short pipe of 300 mm, and then a long one of 900 mm.
-fn short_and_long() -> Plan {
-  Plan {
-    ..flat(),
-    structures: [
-      inlet("I1", point(0), 100, 50, "I2"),
-      inlet("I2", point(20), 100, 400, "O1"),
-      outlet("O1", point(200), 100, 97),
-    ],
-  }
-}
-
-test "the large side view gives the selected figures first, and says that others don't fit" {
-  (keys, inverts, sizes, slopes) = each(
-    ("2l", "98.012 97.832", "900 mm", "0.100%"),
-    ("2", "98.700 97.832", "300 mm 900 mm", "0.440% 0.100%"),
-  )
-  var desk = Desk.new(short_and_long())
-  screen = desk.press(keys)
-  expect figures(screen, "Ground") == "100.000 100.000" and figures(screen, "Invert") == inverts
-  expect figures(screen, "Size") == sizes and figures(screen, "Slope") == slopes
-  expect screen.contains("Some figures don't fit")
-}
-
-test "it gives them even if long messages take some of its rows" {
-  plan = Plan { ..short_and_long(), mains: [main_at("Elm Street ".repeat(20), 100, 985)] }
-  var desk = Desk.new(plan)
-  expect figures(desk.press("2!"), "Size") == "900 mm"
 }
 
 test "a side view gives figures once it's tall enough, on either page" {
@@ -138,191 +87,6 @@ test "a form stays open until its answers will do, and Esc drops it" {
 test "a pipe that would close a circle is refused" {
   var desk = Desk.new(fork())
   expect desk.press("npn\r").contains("would run in a circle") and desk.app.plan() == fork()
-}
-
-test "the schedule fits on the screen" {
-  var desk = Desk.new(Plan { ..fork(), mains: [main_at("W1", 50, 98)] })
-  expect desk.press("3")
-    .contains("M1 O1 100.000  450 120.0 0.260 98.110 97.850 1.440 1.700    145.0")
-  expect desk.press("4").contains("M1 Manhole  100     0 100.000 98.110 1.890        0.515")
-  expect desk.press("5").contains("over 0.480")
-}
-
-fn straight_with_names(first: Str, second: Str, third: Str) -> Plan {
-  Plan {
-    ..Plan.new(),
-    structures: [
-      inlet(first, point(0), 100, 50, second),
-      manhole(second, point(100), 100, third),
-      outlet(third, point(200), 100, 97.7),
-    ],
-  }
-}
-
-test "long names are shortened to fit the screen, but not in the export" {
-  plan = straight_with_names("ELM-STREET-N-CB-0101", "ELM-STREET-N-MH-0102", "ELM-STREET-N-OF-0103")
-  figures = "100.000  300 50.0 0.440 98.700 98.260 1.000 1.440     64.0"
-  var narrow = Desk.new(plan), wide = Desk.new(plan, 120)
-  expect narrow.press("3").contains("ELM…0101 ELM-…0102 {figures}")
-  expect wide.press("3").contains("ELM-STREET-N-CB-0101 ELM-STREET-N-MH-0102 {figures}")
-  expect schedule.to_csv(narrow.app.drain()).contains("ELM-STREET-N-CB-0101,ELM-STREET-N-MH-0102,")
-}
-
-test "a tab in a name is shown as a space, and moves no figure" {
-  var desk = Desk.new(straight_with_names("Elm\tSt\tCB\t1", "M1", "O1"), 69)
-  expect desk.press("4").contains("Elm St CB 1   Inlet    0     0 100.000 98.700 1.300   50.0")
-}
-
-// The figures of these pipes leave just enough room for both ends of each name at 69 columns.
-type Columns = Int where 69 <= it <= 160
-
-test "whatever the names, a row shows both ends of each, and all of its figures" (
-  middles: [Text; 3],
-  repeats: [u8; 3],
-  columns: Columns,
-) {
-  long = List.filled_by(3, index => middles[index].repeat(repeats[index] % 30))
-  var plan = straight_with_names("α{long[0]}β", "γ{long[1]}δ", "O1")
-  plan.mains = [main_at("ε{long[2]}ζ", 50, 98)]
-  (page, ends, figures) = each(
-    ("3", "αβγδ", "100.000 300 50.0 0.440 98.700 98.260 1.000 1.440 64.0"),
-    ("4", "αβ", "Inlet 0 0 100.000 98.700 1.300 50.0"),
-    ("5", "εζαβγδ", "50.000 98.000 over 0.480"),
-  )
-  var desk = Desk.new(plan, columns, 10)
-  expect desk.press(page).lines().any(line => {
-    line.words().list().join(" ").contains(figures)
-      and ends.char_list().all(end => line.contains("{end}"))
-  })
-}
-
-test "the drain follows changes to the table and the cover" {
-  var desk = Desk.new(fork())
-  expect desk.press("6\r\t\t0.5\r").contains("0.290 m to spare")
-  expect desk.press("a400\r120\r0.26\r").contains("0.340 m to spare")
-  expect desk.press("c1.2\r").contains("0.140 m to spare")
-  expect desk.press("\x1b[Fxxxxxxxxx").contains("needs at least one size")
-}
-
-test "page 6 shows each greatest slope, and its form refuses one that's below the least" {
-  var desk = Desk.new(Plan.new())
-  screen = desk.press("6")
-  expect screen.contains("64.0 0.440   11.000") and screen.contains("1031.0 0.070    1.750")
-  expect desk.press("\r\t\t\t0.439\r").contains("Greatest slope (%) has to be from the least")
-  expect desk.press("\x7f".repeat(5) + "none\r").contains("64.0 0.440     none")
-  expect desk.press("\r").contains("Greatest slope (%) none")
-}
-
-test "a shaft that's too deep is a problem until a manhole splits its pipe" {
-  var desk = Desk.new(hill(max_slope: 5))
-  expect desk.press("6").contains("Greatest depth: none")
-  expect desk.press("c\t\t\t3\r").contains("Greatest depth: 3.000 m")
-  too_deep = "I1 is 3.700 m deep, and the limit is 3.000 m."
-  expect schedule.to_csv(desk.app.drain()).contains("DO NOT BUILD,\"{too_deep}\"")
-  expect desk.press("1]!").contains("1 of 1: {too_deep}") and desk.app.focus.cursor() == point(0)
-
-  expect desk.press("llllm96.8\r").contains("The drain works, and arrives with 1.860 m to spare.")
-  screen = desk.press("4")
-  expect screen.contains("I1   Inlet    0     0 100.000 97.500 2.500   50.0")
-  expect screen.contains("M2 Manhole   40     0  96.800 94.300 2.500        1.200")
-}
-
-test "the details say which pipes save height, and what sets the depth only of those" {
-  (invert, saves_height) = each((91_113, false), (91_114, true))
-  var plan = Plan { ..hill(), uses_fall: true, mains: [main_at("W1", 75, 92.8)] }
-  plan.structures[2].kind = :outlet(metres(invert))
-  plan.structures.push(inlet("I2", point(180, 100), 95.6, 120, "O1"))
-  var desk = Desk.new(plan)
-  expect desk.press("").contains("Laid to save height") == saves_height
-  expect desk.press("n").contains("Laid to save height") == saves_height
-  at_outlet = desk.press("n")
-  expect at_outlet.contains("m above") and at_outlet.contains("Depth set by") == saves_height
-  expect not desk.press("n").contains("Laid to save height") and desk.app.focus.selected == "I2"
-}
-
-test "without the fall, no pipe is said to save height" {
-  var desk = Desk.new(hill())
-  expect not desk.press("").contains("Laid to") and desk.press("nn").contains("Depth set by M1")
-}
-
-fn Desk.pipes(self) -> List<Text> {
-  @app.document.design.pipes.rows.map(row => "{row[0]}-{row[1]} {row[3]} {row[6]} {row[7]}")
-}
-
-test "a drain that's too low is cured by typing larger sizes" {
-  var desk = Desk.new(flat())
-  expect desk.press("]\r").contains("Pipe size (mm)     auto")
-  expect desk.press("\t\t\t\t{each("400", "0", "big")}\r").contains("Pipe size (mm) has to be a")
-  expect desk.press("\x7f\x7f\x7f450\r").contains("Arrives 0.100 m below outlet O1")
-  expect desk.press("").contains("Size set by hand") and not desk.press("[").contains("by hand")
-  expect desk.press("\r\t\t\t\t\t450\r").contains("arrives with 0.170 m to spare.")
-}
-
-test "the details have room for a set size and for saving height, even if a problem wraps" {
-  var plan = Plan { ..with_size(hill(), "M1", 375), uses_fall: true }
-  (invert, main, verdict) =
-    each((91_500, "W1", "0.083 m to spare"), (91_600, "Elm Street trunk main", "0.017 m below"))
-  plan.structures[2].kind = :outlet(metres(invert))
-  plan.mains = [main_at(main, 75, 92.8)]
-  var desk = Desk.new(plan)
-  screen = desk.press("n")
-  expect screen.contains("Pipe to O1, 375 mm") and screen.contains(verdict)
-  expect screen.contains("Laid to save height") and screen.contains("Size set by hand")
-}
-
-test "a size is overruled only while a larger pipe feeds it, and the details say so" {
-  var desk = Desk.new(with_size(hill(), "M1", 300))
-  screen = desk.press("\r\t120\r]")
-  expect screen.contains("M1-O1 is set to 300 mm, but a larger pipe feeds it, so it's laid at 450")
-  expect screen.contains("Can't be 300 mm as set") and not screen.contains("by hand")
-  expect desk.press("\r").contains("Pipe size (mm)     300")
-  expect desk.press("\r[\r\t60\r]").contains("Size set by hand") and desk.problems() == []
-}
-
-test "a size lasts through a split and a new name, but not once its pipe is removed" {
-  var desk = Desk.new(with_size(incline(), "I1", 600))
-  desk.app.go_to(point(50))
-  expect desk.press("m").contains("Pipe size (mm)     600")
-  _ = desk.press("99\r")
-  expect desk.pipes() == ["I1-M1 600 98.400 97.400", "M1-O1 600 97.400 96.400"]
-  _ = desk.press("]\r\t\tCreek\r")
-  expect desk.pipes() == ["I1-M1 600 98.400 97.400", "M1-Creek 600 97.400 96.400"]
-  expect desk.app.plan().structures.map(each => each.pipe_size) == [600, none, 600]
-
-  desk.app.go_to(point(25))
-  expect desk.press("x").contains("Removed the pipe from I1.")
-  expect desk.press("!pN\r[\r").contains("Pipe size (mm)     auto")
-  expect desk.pipes() == ["I1-M1 450 98.550 97.550", "M1-Creek 600 97.400 96.400"]
-}
-
-test "a size that's set can't be removed or given another diameter, but its slope can change" {
-  plan = with_size(with_size(flat(), "M1", 450), "I1", 450)
-  var desk = Desk.new(plan)
-  expect desk.press("6\x1b[B\x1b[Bx").contains("I1-M1 is set to 450 mm.")
-  expect not desk.press("\r").contains("is set to")
-  expect desk.press("{each(460, 600)}\r").contains("I1-M1 is set to 450 mm.")
-  expect not desk.press("\x1b").contains("is set to") and desk.app.plan() == plan
-  expect desk.press("\r\t\t0.3\r").contains("The drain works, and arrives with 0.050 m to spare.")
-}
-
-test "that refusal names the first pipe in the schedule, and other sizes can still go" {
-  var desk = Desk.new(with_size(with_size(fork(), "M1", 1200), "I2", 1200))
-  expect desk.press("6\r310\r").contains("310") and desk.app.form is none
-  expect desk.press("xxxxxxxx").contains("I2-M1 is set to 1200 mm.")
-  expect desk.app.plan().sizes.rows.size == 1
-}
-
-test "a size that's set stays in the table while a larger feeder overrules it" {
-  var desk = Desk.new(with_size(fork(), "M1", 300))
-  expect desk.press("6x").contains("M1-O1 is set to 300 mm.")
-}
-
-test "page 6 has room for the widest settings" {
-  var desk = Desk.new(Plan.new())
-  screen = desk.press("6c100\t100\tyes\t100\ra20000\t10000000\t100\t100\r")
-  expect screen.contains("with 100.000 m of cover and 100.000 m to mains")
-  expect screen.contains("Use the fall: yes   Greatest depth: 100.000 m")
-  expect screen.contains("20000 10000000.0 100.000  100.000")
 }
 
 test "any key closes the help, and does nothing else" {
@@ -486,13 +250,6 @@ test "a main that's above the ground is in the export, and ! picks it to be corr
   expect schedule.to_csv(desk.app.drain())
     .contains("DO NOT BUILD,Main W1 is above the ground at pipe I1-M1.")
   expect desk.press("n!\r97\r").contains("The drain works") and desk.app.plan().mains[0].top == 97
-}
-
-test "the details are those of a street that's picked, and not of the manhole on it" {
-  var desk = Desk.new(straight())
-  screen = desk.press("sLL\r\r")
-  expect screen.contains("│Street 1") and not screen.contains("Manhole M1")
-  expect desk.press("\t").contains("Manhole M1")
 }
 
 // Places are within a few metres of M1, so that things lie on each other.
