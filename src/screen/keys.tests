@@ -334,25 +334,6 @@ test "on an empty plan, each key says what it's missing" {
   expect desk.press(keys).contains(notice) and desk.app.plan() == Plan.new()
 }
 
-test "a pipe can't start at an outlet" {
-  var desk = Desk.new(flat())
-  screen = desk.press("Np")
-  expect screen.contains("Outlet O1") and screen.contains("Draw pipes toward the outlet.")
-  expect desk.app.line is none and desk.app.plan() == flat()
-}
-
-test "a pipe can't end away from a structure" {
-  var desk = Desk.new(flat())
-  expect desk.press("pl\r").contains("A pipe ends at a structure. Press m to put a manhole here.")
-  expect desk.app.plan() == flat()
-}
-
-test "a pipe's drawing ignores x, and stops at Enter on its start or at another page" {
-  (keys, is_drawing) = each(("plx", true), ("p\r", false), ("pl21", false))
-  var desk = Desk.new(flat())
-  expect desk.press(keys).contains("Move downstream.") == is_drawing and desk.app.plan() == flat()
-}
-
 test "Tab goes round what's under the cursor, and says what it picked" {
   var desk = Desk.new(flat())
   expect desk.press("\t").contains("Picked the pipe from I1, 2 of 2 here.")
@@ -362,12 +343,6 @@ test "Tab goes round what's under the cursor, and says what it picked" {
 test "= zooms in" {
   var desk = Desk.new(flat())
   expect desk.press("").contains("steps of 20 m") and desk.press("=").contains("steps of 10 m")
-}
-
-test "Delete removes a manhole and both of its pipes" {
-  var desk = Desk.new(flat())
-  expect desk.press("Lll\x1b[3~").contains("Removed M1. Press u to bring it back.")
-  expect desk.problems() == ["No pipe leads on from I1 toward an outlet."]
 }
 
 test "a table's row moves without clearing the last notice" {

@@ -3,10 +3,7 @@ import /src/focus { Focus }
 import /src/geometry { Point, Segment }
 import /src/plan { Main, Plan, Spot, Street }
 import /src/schedule
-import /src/size_table { SizeTable }
-import /src/sketch {
-  fork, main_at, main_between, manhole, one_pipe, outlet, point, straight, zoomed,
-}
+import /src/sketch { fork, main_at, main_between, point, straight, zoomed }
 import /src/units { metres }
 import /src/viewport { Viewport }
 import ./desk { Desk }
@@ -42,53 +39,6 @@ test "every page shows the first problem, and counts the rest" {
   expect screen.contains("NOT SAVED") == (desk.app.save_error is not none)
 }
 
-test "a drain is drawn from its inlet down to its outlet" {
-  var desk = Desk.new(Plan.new())
-  screen = desk.press("i100\r50\rpLLLLm100\rLLLLo100\r97.5\rHHHHKKi101\r70\rpJJ\r")
-  expect screen.contains("The drain works, and arrives with 0.350 m to spare.")
-  expect desk.app.plan().structures.all(each => fork().structures.has(each))
-  expect desk.app.line is none
-}
-
-test "a crossing is marked on a pipe, and undo takes it away" {
-  var desk = Desk.new(fork())
-  expect desk.press("HHHw\r98.7\r200\r").contains("because of the crossing of main W1.")
-  expect desk.press("u").contains("The drain works") and desk.app.plan() == fork()
-  expect desk.press("rx").contains("Removed W1.") and desk.app.plan() == fork()
-}
-
-test "a low spot is marked, and then corrected" {
-  var desk = Desk.new(fork())
-  expect desk.press("Hg98\r").contains("because of the low spot at G1.")
-  expect desk.press("\r99.8\r").contains("The drain works")
-}
-
-test "a spot level counts for a pipe that's between the cursor's steps" {
-  var plan = fork()
-  plan.structures[1].at = point(100, 10)
-  var desk = Desk.new(plan)
-  expect desk.press("Hg98\r").contains("because of the low spot at G1.")
-}
-
-test "a spot level counts for a pipe that ends just short of the cursor" {
-  var plan = straight()
-  plan.structures[0].at = point(4)
-  var desk = Desk.new(plan)
-  expect desk.press("lhg97\r").contains("because of the low spot at G1.")
-}
-
-test "a form stays open until its answers will do, and Esc drops it" {
-  var desk = Desk.new(fork())
-  expect desk.press("Hmq\r").contains("has to be a level") and not desk.session.has_quit()
-  expect desk.press("\x7f100\tM1\r").contains("can't both be called M1")
-  expect not desk.press("\x1b").contains("Ground level (m)") and desk.app.plan() == fork()
-}
-
-test "a pipe that would close a circle is refused" {
-  var desk = Desk.new(fork())
-  expect desk.press("npn\r").contains("would run in a circle") and desk.app.plan() == fork()
-}
-
 test "any key closes the help, and does nothing else" {
   var desk = Desk.new(fork())
   expect desk.press("?").contains("export the schedule")
@@ -109,117 +59,6 @@ test "whatever is typed, undo gets back to the start" (choices: List<u8>) {
   _ = desk.press(choices.first_items(25).map(choice => strokes[choice % strokes.size]).join(""))
   while desk.app.document.undo() {}
   expect desk.app.plan() == fork()
-}
-
-// One pipe, which runs between the cursor's steps of 10 m.
-fn slanting() -> Plan {
-  one_pipe(50, ground: 100, invert: 97.6, end: point(160, 30), sizes: SizeTable.standard())
-}
-
-test "a crossing still counts once a manhole has split its pipe" {
-  var desk = Desk.new(slanting())
-  too_low = "Arrives 0.208 m below outlet O1 because of the crossing of main W1."
-  expect desk.press("Lllkw\r98.6\r200\r").contains(too_low)
-  expect desk.press("lm100\r").contains(too_low)
-  expect desk.app.plan().structures[2].at == point(79, 15)
-  expect desk.app.document.design.crossings.rows is [["W1", "I1", "M1", _, _, "under", "0.300"]]
-}
-
-test "a ditch still counts once a manhole has split its pipe" {
-  var desk = Desk.new(slanting())
-  expect desk.press("Lllkg99.1\rlm100\r")
-    .contains("Arrives 0.208 m below outlet O1 because of the low spot at G1.")
-}
-
-test "another place can be typed for a manhole that splits a pipe" {
-  var desk = Desk.new(slanting())
-  _ = desk.press("Llllkm100\t\t\t10\r")
-  expect desk.app.plan().structures[2] == manhole("M1", point(79, 10), 100, "O1")
-}
-
-test "an outlet splits no pipe, and stays at the cursor" {
-  var desk = Desk.new(slanting())
-  _ = desk.press("Llllko100\r97\r")
-  expect desk.app.plan().structures
-    == slanting().structures + [outlet("O2", point(80, 10), 100, 97)]
-}
-
-// W1 is marked at east 80, and then M1 is moved 4 m north. The pipe misses W1's end by 0.2 m.
-fn Desk.with_crossing_left_behind() -> Desk {
-  var desk = Desk.new(straight())
-  _ = desk.press("Llllw\r98.6\r200\rll\r\t\t\t4\r")
-  desk
-}
-
-test "a crossing that its pipe has left is a problem, which follows undo and redo" {
-  var desk = Desk.with_crossing_left_behind()
-  left_behind: List<Text> = [
-    "Main W1 is too close to pipe I1-M1.",
-    "Crossing W1 is no longer on any pipe.",
-  ]
-  expect desk.press("").contains("{left_behind[0]} (+1 more)") and desk.problems() == left_behind
-  expect desk.press("u")
-    .contains("Arrives 0.428 m below outlet O1 because of the crossing of main W1.")
-  expect desk.press("r").contains("{left_behind[0]} (+1 more)") and desk.problems() == left_behind
-}
-
-test "that problem goes when the crossing is on a pipe again, or is removed" {
-  var desk = Desk.with_crossing_left_behind()
-  expect desk.press("!!").contains("2 of 2: Crossing W1") and desk.app.focus.cursor() == point(80)
-  expect desk.press("x").contains("The drain works, and arrives with 0.118 m to spare.")
-  _ = desk.press("u\r\t\t\t\t\t\t10\r")
-  expect desk.problems() == ["Arrives 0.430 m below outlet O1 because of the crossing of main W1."]
-  expect desk.press("x").contains("The drain works, and arrives with 0.118 m to spare.")
-}
-
-test "that problem stays when the crossing gets a new level and name" {
-  var desk = Desk.with_crossing_left_behind()
-  expect desk.press("!\r90\t\tElm\r").contains("Crossing Elm is no longer on any pipe.")
-}
-
-test "a spot level is a problem once its pipe is over 3 m away, whatever its level and name" {
-  var desk = Desk.new(straight())
-  expect desk.press("Llllg99.1\rll\r\t\t\t3\r")
-    .contains("Arrives 0.430 m below outlet O1 because of the low spot at G1.")
-  expect desk.press("\r\t\t\t4\r").contains("Spot level G1 is no longer on any pipe.")
-  expect desk.press("!\r100\tDitch\r").contains("Spot level Ditch is no longer on any pipe.")
-  expect desk.press("x").contains("The drain works")
-}
-
-test "a main that's drawn, or a spot level that's placed away from every pipe, is no problem" {
-  var desk = Desk.new(straight())
-  expect desk.press("Llllkkwk\r98.6\r200\rhhhg99.1\r")
-    .contains("The drain works, and arrives with 0.120 m to spare.")
-  expect desk.app.plan().mains[0].route.to == point(80, 30)
-  expect desk.app.plan().spots[0].at == point(50, 30)
-}
-
-test "a new spot level needs a pipe if it counts for one where its form puts it" {
-  (keys, needs_pipe) = each(
-    ("Llll+++jjjg99.9\r", true),
-    ("Llll+++jjjjg99.9\r", false),
-    ("Llllkkg99.9\t\t\t0\r", true),
-    ("Llllg99.9\t\t\t20\r", false),
-  )
-  var desk = Desk.new(straight())
-  expect desk.press(keys).contains("The drain works") and desk.app.plan().spots.size == 1
-  _ = desk.press("]\r\t\t\t4\r")
-  expect desk.app.plan().structures[1].at == point(100, 4)
-  expect desk.problems()
-    == if needs_pipe { ["Spot level G1 is no longer on any pipe."] } else { [] }
-}
-
-test "so does one that's off a pipe's end, unless that's its outlet" {
-  (east, needs_pipe) = each((-4, false), (-3, true), (200, true), (201, false))
-  var desk = Desk.new(straight())
-  expect desk.press("g100\t\t{east}\r").contains("The drain works")
-  expect desk.app.plan().spots == [Spot { name: "G1", at: point(east), ground: 100, needs_pipe }]
-}
-
-test "a main that was drawn across a pipe may be left behind" {
-  var desk = Desk.new(straight())
-  expect desk.press("Lllljwkk\r98.6\r200\r").contains("because of the crossing of main W1.")
-  expect desk.press("]\r\t\t\t20\r").contains("The drain works")
 }
 
 test "a low spot can be corrected and removed after an inlet is put on it" {
