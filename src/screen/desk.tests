@@ -4,6 +4,7 @@ import extra/tui { Frame }
 import /src/app { App }
 import /src/drain { Drain }
 import /src/plan { Plan }
+import ./details
 import ./view
 
 pub data Desk { app: App, session: ui.Session }
@@ -29,4 +30,11 @@ pub fn Desk.problems(self) -> List<Text> { @app.document.design.problems.map(eac
 // Zooms out so many times, or in if that's negative.
 pub fn Desk.zoom(edit self, steps: Int) {
   _ = @press((if steps < 0 { "+" } else { "-" }).repeat(steps.abs()))
+}
+
+// The name of the structure in the details, which are also those of the pipe that leaves it.
+pub fn Desk.shown(self) -> Text? {
+  ["Inlet" | "Manhole" | "Outlet", name, ..] =
+    details.lines(@app)[0].words().list() else return none
+  name.trim_suffix(",")
 }
