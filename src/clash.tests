@@ -51,7 +51,7 @@ test "a pipe that only grazes a shaft may be level with its floor" {
   expect not hits_shaft(grazing, point(100), 1700, 89_199)
 }
 
-test "but a pipe may not touch the floor at its very middle" {
+test "a pipe may not touch a shaft's floor at its very middle" {
   flat = Pipe { ..eastward(), crown: Grade { start: 90_000, end: 89_999 } }
   expect hits_shaft(flat, point(50), 1200, 90_000) and not hits_shaft(flat, point(50), 1200, 90_001)
 }
@@ -63,7 +63,7 @@ test "a main may be exactly the clearance to one side of a pipe" {
   expect too_close_beside(eastward(), main, 0.3) == point(50, 1)
 }
 
-test "or exactly the clearance above or below it, and is shown where it isn't" {
+test "a main may be exactly the clearance above or below a pipe, and is shown where it isn't" {
   (top, expected) =
     each((91_500, none), (91_499, some(point(0, 1))), (88_901, some(point(100, 1))), (88_900, none))
   main = main_between(point(-50, 1), point(150, 1), metres(top), 1200)
@@ -76,7 +76,7 @@ test "a main that crosses or runs along a pipe is let off for exactly 3 m each w
   expect too_close_beside(eastward(), main_between(from, to, 90, 301), 2.7) is not none
 }
 
-test "it's shown on the side where it's too close" {
+test "a main that crosses a pipe is shown on the side where it's too close" {
   // The crown is at 89.750 where they meet, and they're too close on the plan for 24 m each way.
   (top, east) = each((89_150, 64), (90_350, 36))
   main = main_between(point(10, -1), point(90, 1), metres(top), 300)
@@ -97,7 +97,7 @@ test "pipes side by side may touch, on the plan or in height" {
   expect collides(beside) == expected
 }
 
-test "only the stretches that overlap are compared" {
+test "of two pipes side by side, only the stretches that overlap are compared" {
   // They overlap from 0.75 m before the second pipe, where the first one's crown is at 89.754.
   (start, expected) = each((92_208, false), (92_207, true))
   var beside = laid(point(50, 1), point(200, 1), start)

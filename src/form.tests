@@ -13,7 +13,7 @@ test "a form that's left alone changes nothing" {
   expect Form.for_size(plan, 3).filled_in() == plan and Form.for_rules(plan).filled_in() == plan
 }
 
-test "only what's typed changes" {
+test "a form changes only what's typed" {
   inlet = answered(Form.for_item(fork(), :structure(2)), ["", " 12.5 ", "", "-7"]).structures[2]
   expect inlet == Structure { ..fork().structures[2], kind: :inlet(12.5), at: point(-7) }
 }

@@ -105,7 +105,7 @@ test "every two segments in a block meet just where a search finds" {
 
 type Spacing = Int where 1 <= it <= 2 * max_coordinate / 3
 
-test "so do two in a block that's stretched across the plan" (
+test "two segments in a block that's stretched across the plan meet just where a search finds" (
   picks: [u8; 4],
   wide: Spacing,
   tall: Spacing,
@@ -166,7 +166,7 @@ test "a band has round ends, and its edge is outside it" {
   expect street.within(other, 6000) is none and street.within(other, 6001) is not none
 }
 
-test "so is the edge of the widest and longest band" {
+test "the edge of the widest and longest band is outside it" {
   far = max_coordinate
   (route, other) = (segment(-far, 0, far, 0), segment(far, 119, -far, 119))
   expect route.within(other, 238_000) is none
@@ -196,7 +196,10 @@ test "a segment is in a band just where a search finds" (ends: [Near; 8], width:
   check_band(route, segment(ends[4], ends[5], ends[6], ends[7]), width % 9000)
 }
 
-test "so it is when the band is wide, or either is long" (ends: [i8; 8], width: Width) {
+test "a long segment is in a wide or long band just where a search finds" (
+  ends: [i8; 8],
+  width: Width,
+) {
   (long, other_long) = (each(0, 780), each(0, 780))
   check_band(
     segment(

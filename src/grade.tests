@@ -42,7 +42,7 @@ test "a pipe that dives is held down by the main that it goes under" {
   expect laid([main_at(0, 8900, 10_000), main_at(80_000, 8800, 9900)]) == (10_000, 8500, 1)
 }
 
-test "and not by ground that it grazes, even if it grazes the first main too" {
+test "a pipe that dives isn't held down by ground that it grazes, even if it grazes a main too" {
   grazed = Limit { at: 10_000, ceiling: 9710 }
   over = main_at(20_000, 8300, each(9500, 9520))
   expect laid([grazed, over, main_at(99_000, 8019, 9519)]) == (9900, 8000, 2)

@@ -37,7 +37,7 @@ test "the terminal is put back after SIGTERM" {
   expect Terminal.mode is :normal and Signals.exit_signal == :term
 }
 
-test "it says so if there's no terminal" {
+test "the program says so if there's no terminal" {
   Terminal.attached = false
   expect main() == 1 and Log.lines.any(line => line.contains("can't use the terminal"))
 }
@@ -179,7 +179,7 @@ test "however the screen closes, a plan that was changed is in the file or else 
   }
 }
 
-test "after only looking, it quits quietly whatever became of the file" {
+test "after only looking, the program quits quietly whatever became of the file" {
   run_as_written()
   io.save("elm.json", plan_file.contents(straight()))
   (code, left) = run_with("\r\rl3e", each(Meddling.all), :quit)

@@ -75,7 +75,7 @@ test "a pipe that uses the fall is the smallest that carries its flow at its slo
   expect pipe.size.diameter == diameter and pipe.capacity().units == capacity
 }
 
-test "it's no smaller than a pipe that feeds it, and starts no higher" {
+test "a pipe that uses the fall is no smaller than one that feeds it, and starts no higher" {
   pipe = on_a_slope(0, Feed { crown: 98_000, diameter: 450 })
   expect pipe.size.diameter == 450 and pipe.crown == Grade { start: 98_000, end: 97_000 }
 }

@@ -12,7 +12,7 @@ test "mains are listed in the order that the route meets them, with those at its
     == [("W100", 0), ("W70", 30_000), ("W30", 70_000), ("W0", 100_000)]
 }
 
-test "so are spot levels, and both of two that are in one place" {
+test "spot levels are listed in the order that the route passes them, even two in one place" {
   plan = Plan {
     ..Plan.new(),
     spots: [0, 30, -1, 100, 101, 30].map(east => spot_at("G{east}", east, 99)),

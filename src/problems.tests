@@ -25,7 +25,7 @@ test "the crossing that's responsible is named and placed" {
     == [("Arrives 0.318 m below outlet O1 because of the crossing of main W1.", point(30))]
 }
 
-test "so is a ditch" {
+test "a ditch that's responsible is named and placed" {
   expect found(Plan { ..fork(), spots: [spot_at("G1", 150, 98)] })
     == [("Arrives 1.080 m below outlet O1 because of the low spot at G1.", point(150))]
 }
@@ -39,7 +39,7 @@ test "a ditch just outside a bend counts" {
   expect verdict(plan) == works_with("0.120")
 }
 
-test "so does one 3 m behind an inlet, but not the stream bed past an outlet" {
+test "a ditch 3 m behind an inlet counts, but not the stream bed past an outlet" {
   expect verdict(Plan { ..straight(), spots: [spot_at("G1", -3, 99.5)] })
     == ["Arrives 0.380 m below outlet O1 because of the low spot at G1."]
   expect verdict(Plan { ..straight(), spots: [spot_at("G1", 202, 97)] }) == works_with("0.120")
@@ -251,7 +251,7 @@ test "a main can't be above all the ground that's given for a pipe that it cross
   expect verdict(plan) == ["Arrives 0.520 m below outlet O1 because of the crossing of main W1."]
 }
 
-test "that comes after the mains that are too close, and before the pipes' own problems" {
+test "a main above the ground comes after those that are too close, and before pipes in the way" {
   beside = main_between(point(20, 1), point(80, 1), 98.8, 900)
   var plan = Plan { ..trunk(), mains: [main_at("W2", 15, 985), beside] }
   plan.structures.push(outlet("O2", point(10), 100, 97))

@@ -24,7 +24,7 @@ test "a pipe on auto is no smaller than a set one that feeds it" {
   expect pipes(plan)[1] == "M1-O1 450 98.160 97.770 145.0" and verdict(plan) == works_with("0.170")
 }
 
-test "it still has to carry its flow, in a table whose capacities don't rise" {
+test "a pipe on auto below a set one still carries its flow, if capacities don't rise" {
   var plan = Plan { ..with_size(flat(), "I1", 450), uses_fall: each(false, true) }
   plan.structures[1].kind = :inlet(10)
   plan.sizes.change(2, PipeSize { ..plan.sizes.rows[2], capacity: 55 })

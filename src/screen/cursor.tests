@@ -96,7 +96,7 @@ test "a crossing goes on the pipe that Tab picked" {
   expect route.from == point(100, north - 3) and route.to == point(100, north + 3)
 }
 
-test "so does a spot level" {
+test "a spot level goes on the pipe that Tab picked" {
   (tab, north, verdict) = each(
     ("\t", 8, "Arrives 0.480 m below outlet O2 because of the low spot at G1."),
     ("", 0, "The drain works"),
@@ -142,7 +142,7 @@ test "the details turn to the structure that a pipe is started from" {
   expect desk.press("]\t").contains("Inlet I1") and desk.press("p").contains("Manhole M1")
 }
 
-test "they turn from a structure that has no pipe to the one that's being marked" {
+test "the details turn from a structure that has no pipe to the pipe that's being marked" {
   var plan = twins()
   plan.structures.push(outlet("O3", point(100, -5), 100, 96))
   var desk = Desk.new(plan)

@@ -49,7 +49,7 @@ test "a crossing that its pipe has left is a problem, which follows undo and red
   expect desk.press("r").contains("{left_behind[0]} (+1 more)") and desk.problems() == left_behind
 }
 
-test "that problem goes when the crossing is on a pipe again, or is removed" {
+test "a stray crossing is no problem once it's on a pipe again, or is removed" {
   var desk = Desk.with_crossing_left_behind()
   expect desk.press("!!").contains("2 of 2: Crossing W1") and desk.app.focus.cursor() == point(80)
   expect desk.press("x").contains("The drain works, and arrives with 0.118 m to spare.")
@@ -58,7 +58,7 @@ test "that problem goes when the crossing is on a pipe again, or is removed" {
   expect desk.press("x").contains("The drain works, and arrives with 0.118 m to spare.")
 }
 
-test "that problem stays when the crossing gets a new level and name" {
+test "a stray crossing is still a problem with a new level and name" {
   var desk = Desk.with_crossing_left_behind()
   expect desk.press("!\r90\t\tElm\r").contains("Crossing Elm is no longer on any pipe.")
 }
@@ -95,7 +95,7 @@ test "a new spot level needs a pipe if it counts for one where its form puts it"
     == if needs_pipe { ["Spot level G1 is no longer on any pipe."] } else { [] }
 }
 
-test "so does one that's off a pipe's end, unless that's its outlet" {
+test "a new spot level just off a pipe's end needs a pipe, unless it's past the outlet" {
   (east, needs_pipe) = each((-4, false), (-3, true), (200, true), (201, false))
   var desk = Desk.new(straight())
   expect desk.press("g100\t\t{east}\r").contains("The drain works")

@@ -50,7 +50,7 @@ test "a size that's set can't be removed or given another diameter, but its slop
   expect desk.press("\r\t\t0.3\r").contains("The drain works, and arrives with 0.050 m to spare.")
 }
 
-test "that refusal names the first pipe in the schedule, and other sizes can still go" {
+test "refusing to remove a size names the first pipe that's set to it, and other sizes can go" {
   var desk = Desk.new(with_size(with_size(fork(), "M1", 1200), "I2", 1200))
   expect desk.press("6\r310\r").contains("310") and desk.app.form is none
   expect desk.press("xxxxxxxx").contains("I2-M1 is set to 1200 mm.")

@@ -44,7 +44,11 @@ test "a figure that's wider than the margin isn't cut off" {
 // Each adds a manhole above one of the earlier ones. Its ground is in steps of 10 mm.
 data Branch { ground: u8, joins: u8 }
 
-test "each invert is the schedule's" (branches: List<Branch>, pick: u8, width: u8) {
+test "each invert in the side view is the schedule's" (
+  branches: List<Branch>,
+  pick: u8,
+  width: u8,
+) {
   var plan = Plan { ..Plan.new(), structures: [manhole("M0", point(0), 90, none)] }
   for index, branch in branches.first_items(9) {
     below = plan.structures[max(index - branch.joins % 2, 0)]
@@ -186,7 +190,7 @@ test "the large side view gives the selected figures first, and says that others
   expect screen.contains("Some figures don't fit")
 }
 
-test "it gives them even if long messages take some of its rows" {
+test "the large side view gives figures even if long messages take some of its rows" {
   plan = Plan { ..short_and_long(), mains: [main_at("Elm Street ".repeat(20), 100, 985)] }
   var desk = Desk.new(plan)
   expect figures(desk.press("2!"), "Size") == "900 mm"
