@@ -1,23 +1,10 @@
-// These tests run whole copies of the program on one simulated machine.
+// What's saved and opened again, by whole copies of the program on one simulated machine.
 import json
-import extra/tui
-import server/scenarios {
-  HostProcess, becomes_true, read_file, run_command, start_command, write_file,
-}
+import server/scenarios { read_file, run_command, start_command, write_file }
 import ./main
 import ./plan { Plan }
 import ./sketch { flat }
-
-fn screen(app: HostProcess) -> Text {
-  var pane = tui.Pane.new(80, 24, 0)
-  _ = pane.push(app.terminal_output().bytes)
-  pane.frame(0).text()
-}
-
-fn press(app: HostProcess, keys: Str, expected: Str) {
-  app.type_text(keys)
-  expect becomes_true(1s, () => screen(app).contains(expected))
-}
+import ./typing { press, quit, screen }
 
 test "a second copy doesn't overwrite the first one's work, and a kill loses none" with scenarios {
   scenarios.run(main.main, autostart: false, () => {
@@ -45,8 +32,7 @@ test "an older plan's answers stand, and the new settings are saved and undone" 
     press(first, "6", "Use the fall: no   Greatest depth: none")
     expect screen(first).contains("Arrives 0.179 m below") and screen(first).count("none") == 6
     press(first, "c\t\tyes\t4\r\r\t\t\t5\r", "64.0 0.440    5.000")
-    first.type_text("q")
-    expect first.wait_for_exit(1s) == 0
+    quit(first)
 
     second = start_command("elm.json", has_terminal: true)
     press(second, "6", "Use the fall: yes   Greatest depth: 4.000 m")
@@ -54,21 +40,6 @@ test "an older plan's answers stand, and the new settings are saved and undone" 
     press(second, "c\t\t\tnone\r", "Greatest depth: none")
     press(second, "u", "Greatest depth: 4.000 m")
     press(second, "c\t\tmaybe\r", "Use the fall has to be yes or no.")
-  })
-}
-
-fn quit(app: HostProcess) {
-  app.type_text("q")
-  expect app.wait_for_exit(1s) == 0
-}
-
-test "the example's export has just its one problem" with scenarios {
-  scenarios.run(main.main, autostart: false, () => {
-    write_file("elm.json", elm_street)
-    press(start_command("elm.json", has_terminal: true), "e", "Exported")
-    exported = read_file("elm-schedule.csv") else panic("it was exported")
-    expect exported.count("DO NOT BUILD") == 1
-    expect exported.contains("Arrives 0.179 m below outlet O1 because of the crossing of main W2.")
   })
 }
 
