@@ -4,7 +4,7 @@ part drawing
 import ./document { Document }
 import ./drain { Drain }
 import ./editing { Item, SizeInUse }
-import ./focus { Focus }
+import ./focus { Focus, Snap }
 import ./form { Form, Question }
 import ./geometry { Point, Segment }
 import ./network { Kind }
@@ -66,19 +66,17 @@ pub fn App.go_to(edit self, point: Point) { @focus.go_to(@document.drain(), poin
 pub fn App.step(edit self, east: Int, north: Int) { @focus.step(@document.drain(), east, north) }
 
 pub fn App.fit(edit self, area: Area) {
-  viewport = Viewport.fitting([@focus.cursor()] + @plan().points(), area)
-  @focus.change_view(@document.drain(), viewport, @is_cursor_pinned())
+  @change_view(Viewport.fitting([@focus.cursor()] + @plan().points(), area), :same_structure)
 }
 
-pub fn App.zoom_in(edit self) { @zoom_to(@focus.viewport.zoomed_in()) }
-pub fn App.zoom_out(edit self) { @zoom_to(@focus.viewport.zoomed_out()) }
+pub fn App.zoom_in(edit self) { @change_view(@focus.viewport.zoomed_in(), :any_structure) }
+pub fn App.zoom_out(edit self) { @change_view(@focus.viewport.zoomed_out(), :any_structure) }
 
-fn App.zoom_to(edit self, viewport: Viewport) {
-  @focus.zoom_to(@document.drain(), viewport, @is_cursor_pinned())
+// While a main or a street is being drawn, the cursor is its end, and mustn't be moved.
+fn App.change_view(edit self, viewport: Viewport, snap: Snap) {
+  is_line_end = @line is some(:main(_) | :street(_))
+  @focus.change_view(@document.drain(), viewport, if is_line_end { :nothing } else { snap })
 }
-
-// The cursor is the end of a main or a street that's being drawn, so a zoom mustn't move it.
-fn App.is_cursor_pinned(self) -> Bool { @line is some(:main(_) | :street(_)) }
 
 // Goes through the structures in the order that they were placed.
 pub fn App.go_to_next_structure(edit self, direction: Int) {

@@ -23,7 +23,7 @@ pub fn description(plan: Plan, item: Item) -> Text {
 
 // Returns the pipe that leaves each structure.
 fn pipe_routes(plan: Plan) -> List<Segment?> {
-  places = Map.of(plan.structures, structure => (structure.name, structure.at))
+  places = Map.of(plan.structures, structure => (structure.name[..], structure.at))
   plan.structures.map(from => from.drains_to.map(name => Segment {
     from: from.at,
     to: places[name],

@@ -162,23 +162,18 @@ pub fn Focus.go_to_problem(edit self, drain: Drain, problem: Problem) {
   }
 }
 
-// How far the cursor reaches depends on the zoom, so it's moved to stay on its structure, unless
-// it's pinned.
-pub fn Focus.change_view(edit self, drain: Drain, viewport: Viewport, is_pinned: Bool) {
+// How far the cursor reaches depends on the zoom, so a change of view may move it onto a structure.
+// That's the one that it was on, or with `any_structure` also one that has just come within reach.
+pub type Snap = nothing | same_structure | any_structure
+
+pub fn Focus.change_view(edit self, drain: Drain, viewport: Viewport, snap: Snap) {
   before = @item(drain)
   @viewport = viewport
-  if before is some(:structure(index)) and not is_pinned {
-    @stay_on(drain, index)
-  } else if @item(drain) != before {
-    @refresh(drain)
-  }
-}
+  if before is some(:structure(index)) and snap is not :nothing { return @stay_on(drain, index) }
 
-// Unlike a fit, this also goes onto a structure that has just come within reach, since that may be
-// drawn in the next square.
-pub fn Focus.zoom_to(edit self, drain: Drain, viewport: Viewport, is_pinned: Bool) {
-  @change_view(drain, viewport, is_pinned)
-  if not is_pinned and @item(drain) is some(:structure(index)) { @stay_on(drain, index) }
+  after = @item(drain)
+  if after != before { @refresh(drain) }
+  if after is some(:structure(index)) and snap is :any_structure { @stay_on(drain, index) }
 }
 
 fn Focus.stay_on(edit self, drain: Drain, index: Size) {
