@@ -168,6 +168,8 @@ fn lay_pipes(plan: Plan, network: Network, flows: [LitresPerSecond]) -> List<Pip
   for position, from in network.structures {
     invariant pipes.size == position and feeds.size == flows.size
     invariant every i in 0..feeds.size { is_feed(feeds[i], i, pipes, network.next) }
+
+    // Each pipe so far suits the pipes that feed it, which were all laid before it.
     invariant every i in 0..position {
       if pipes[i] is some(pipe) {
         pipe.is_sized_for(plan, flows[i], feeds[i])
@@ -199,7 +201,6 @@ fn lay_pipes(plan: Plan, network: Network, flows: [LitresPerSecond]) -> List<Pip
 
     size = set_size(plan, from, feed) else plan.sizes.size_for(flows[position], feed.diameter)
     pipe = Pipe.lay(plan, from, network.structures[below], size, feed.crown)
-    prove pipe.is_sized_for(plan, flows[position], feed)
 
     feeds[below] = feeds[below].joined_by(pipe)
     pipes.push(pipe)

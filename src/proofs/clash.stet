@@ -113,7 +113,6 @@ proof fn apart_if_only_joined(one: Pipe, other: Pipe, on_one: Stretch) {
     }
   } by {
     found_on_both(one, other, part, other_part, whole)
-    scaling_keeps_order(part, 0, one.length)
   }
 }
 

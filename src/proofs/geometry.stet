@@ -325,7 +325,6 @@ proof fn they_meet_at_each_end(
 
       // The route's end is both `all / all` and `span / span` of the way along it.
       scaling_keeps_order(length, along, all)
-      scaling_keeps_order(length, along, span)
       is_near_a_meeting(route, other, span, (near - all).abs(), span, along, reach, part, whole)
     }
   }

@@ -20,8 +20,6 @@ proof fn stops_every_start(span: Span, grade: Grade, limit: Limit, lowest: Grade
     if raised.start >= lowest.start and raised.end == lowest.end {
       scaled_level(raised.start, raised.end, span.length, limit.at) > limit.ceiling * span.length
     }
-  } by {
-    mul_monotonic(lowest.start, raised.start, span.length - limit.at)
   }
 }
 

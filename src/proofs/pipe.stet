@@ -87,8 +87,6 @@ proof fn rules_keep_the_limits(pipe: Pipe, span: Span, plan: Plan, other: Grade)
 proof fn rules_keep_a_limit(pipe: Pipe, plan: Plan, other: Grade, index: Int) {
   require pipe.could_lie_at(other, plan) and 0 <= index < 2 + pipe.spots.size + pipe.crossings.size
   claim keeps_to(pipe.limit(index, plan), pipe.length, other.start, other.end)
-
-  mul_monotonic(other.start, pipe.from.ground.units - plan.cover.units, pipe.length)
 }
 
 proof fn limit_holds_the_pipe(pipe: Pipe, span: Span, plan: Plan, index: Size) {
