@@ -15,6 +15,7 @@ fn pipes_in_the_way(drain: Drain) -> List<Fault> {
 
 // A shaft is tried once for each of its own pipes, and again if no pipe leaves it.
 fn add_unlisted(edit problems: List<Fault>, found: [Fault]) {
+  claim problems.size >= old problems.size
   claim problems.is_empty() == ((old problems).is_empty() and found.is_empty())
 
   unlisted = found.filter(problem => not problems.has(problem))
@@ -49,7 +50,7 @@ fn between_all_pipes(drain: Drain) -> List<Fault> {
 data ShaftHit { problem: Fault, is_through_middle: Bool }
 
 fn add_between_two_pipes(edit problems: List<Fault>, one: Pipe, other: Pipe) {
-  claim if problems.is_empty() { (old problems).is_empty() }
+  claim problems.size >= old problems.size
   claim if problems.is_empty() and is_laid(one) and is_laid(other) { are_clear(one, other) }
 
   var hits = shaft_hits(one, other) + shaft_hits(other, one)
