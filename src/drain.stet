@@ -202,6 +202,9 @@ fn lay_pipes(plan: Plan, network: Network, flows: [LitresPerSecond]) -> List<Pip
     size = set_size(plan, from, feed) else plan.sizes.size_for(flows[position], feed.diameter)
     pipe = Pipe.lay(plan, from, network.structures[below], size, feed.crown)
 
+    // Without this step, the invariant on sizes needs a long search.
+    prove pipe.is_sized_for(plan, flows[position], feed)
+
     feeds[below] = feeds[below].joined_by(pipe)
     pipes.push(pipe)
   }
